@@ -1,0 +1,3 @@
+# File Server Replication Partners
+
+An HTTP service that tells file servers whom to synchronize with. SPEC.md describes it.

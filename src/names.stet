@@ -1,0 +1,14 @@
+// The names of offices, links, servers and folders.
+
+// Upper case is left out so that a host name has only one spelling.
+pub type Name = Text
+  where is_name(it), "must be 1 to 64 of a-z, 0-9, '-', '_' and '.', and not begin with '.'"
+
+fn is_name(text: Str) -> Bool {
+  1 <= text.size <= 64
+    and not text.starts_with(".")
+    and text.bytes.all(byte => byte is 'a'..='z' | '0'..='9' | '-' | '_' | '.')
+}
+
+expect is_name("fs-1.paris_2") and is_name("a".repeat(64))
+expect not is_name(each("", "..", "Paris", "a b", "a/b", "é", "a".repeat(65)))
