@@ -1,0 +1,75 @@
+// Opening hours: a set of the 168 hours of the week, in UTC.
+import json { Json }
+
+pub const per_week = 7 * 24
+
+// Hour 0 begins on Monday at 00:00.
+pub type HourOfWeek = Int where 0 <= it < per_week
+
+// Each day has a bit for each of its hours.
+pub data Hours { days: [u32; 7] }
+
+pub const closed = Hours { days: [0; 7] }
+pub const all_week = Hours { days: [(1 << 24) - 1; 7] }
+
+pub fn Hours.has(self, hour: HourOfWeek) -> Bool { (@days[hour / 24] >> (hour % 24)) & 1 == 1 }
+
+pub fn Hours.is_empty(self) -> Bool { @days.all(day => day == 0) }
+
+pub fn Hours.shared_with(self, other: Hours) -> Hours {
+  var days = @days
+  for day in 0..7 { days[day] &= other.days[day] }
+  Hours { days }
+}
+
+pub fn Hours.without(self, other: Hours) -> Hours {
+  var days = @days
+  for day in 0..7 { days[day] &= ~other.days[day] }
+  Hours { days }
+}
+
+pub type Weekday = mon | tue | wed | thu | fri | sat | sun
+pub type OpeningHour = Int where 0 <= it <= 23
+pub type ClosingHour = Int where 0 <= it <= 24
+
+// Hours as clients write them. A window whose `to` is less than its `from` ends on the next day.
+pub data Window { days: List<Weekday>, from: OpeningHour, to: ClosingHour }
+  where from != to, "can't begin and end at the same hour. A whole day is from 0 to 24"
+
+pub Window is Json
+
+pub fn from_windows(windows: [Window]) -> Hours {
+  var days = [u32(0); 7]
+  for window in windows {
+    end = if window.to < window.from { window.to + 24 } else { window.to }
+    for day in window.days {
+      for hour in window.from..end { days[(Int(day) + hour / 24) % 7] |= 1 << (hour % 24) }
+    }
+  }
+
+  Hours { days }
+}
+
+// Returns windows that don't cross midnight. Days that have the same one share it.
+pub fn Hours.windows(self) -> List<Window> {
+  var windows = List<Window>()
+  for day in Weekday.all {
+    midnight = Int(day) * 24
+    var from = 0
+    while from < 24 {
+      var to = from
+      while to < 24 and @has(midnight + to) { to += 1 }
+      if to > from {
+        if windows.find_where(window => window.from == from and window.to == to) is some(same) {
+          windows[same].days.push(day)
+        } else {
+          windows.push(Window { days: [day], from, to })
+        }
+      }
+
+      from = to + 1
+    }
+  }
+
+  windows
+}
