@@ -8,15 +8,17 @@ import server/config
 import server/http
 import server/saved_state
 import ./access
+import ./links
 import ./offices
 import ./state { database }
 
 fn add_routes(edit router: http.Router<Text>) {
   offices.add_routes(edit router)
+  links.add_routes(edit router)
   router.health("/healthz", () => true)
 }
 
-fn main() {
+pub fn main() {
   system.private_file_modes()  // so that this machine's other users can't read what it saves
   host = settings.host("HOST") else "127.0.0.1"
   port = settings.port("PORT") else 8080

@@ -1,0 +1,69 @@
+// The administrators' routes for links between offices.
+import error
+import json { Json }
+import server/http { Request, Response }
+import server/verbs { Verbs }
+import ./access { Admin }
+import ./hours { Window }
+import ./names { Name }
+import ./replies { Listing, WantedPage }
+import ./state { database, Cost, Link }
+
+pub fn add_routes(edit router: http.Router<Text>) {
+  router.read("GET /links", list)
+  router.write("PUT /links/:name", put)
+  router.write("DELETE /links/:name", remove)
+}
+
+type Ends = List<Name> where it.size == 2 and it[0] != it[1], "must be two different offices"
+
+// A link without `hours` is always open.
+data LinkSettings is Json { offices: Ends, cost: Cost, hours: List<Window>?, is_up: Bool = true }
+
+data LinkView is Json {
+  name: Text,
+  offices: (Text, Text),
+  cost: Int,
+  hours: List<Window>,
+  is_up: Bool,
+}
+
+fn view(name: Str, link: Link) -> LinkView {
+  LinkView {
+    name,
+    offices: link.offices,
+    cost: link.cost,
+    hours: link.hours.windows(),
+    is_up: link.is_up,
+  }
+}
+
+fn list(_: Admin, request: Request, wanted: WantedPage) -> Listing<LinkView> {
+  database.read(request, state => {
+    rows = state.links.all()
+    replies.listing(rows.page(wanted.from, wanted.limit, (name, link) => some(view(name, link))))
+  })
+}
+
+fn put(admin: Admin, request: Request, name: Name, settings: LinkSettings) -> Response {
+  link = Link {
+    offices: (settings.offices[0], settings.offices[1]),
+    cost: settings.cost,
+    hours: settings.hours.map(windows => hours.from_windows(windows)) else hours.all_week,
+    is_up: settings.is_up,
+  }
+
+  database.write(request, admin, (state, _) => {
+    is_new = not state.links.has(name)
+    state.links.put(name, link)
+    replies.saved(view(name, link), is_new)
+  })
+}
+
+fn remove(admin: Admin, request: Request, name: Name) -> Response {
+  database.write(request, admin, (state, _) => {
+    if not state.links.has(name) { fail error.not_found() }
+    state.links.remove(name)
+    http.empty(204)
+  })
+}

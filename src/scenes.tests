@@ -1,0 +1,25 @@
+// Helpers for the tests that run the real server on a simulated network, disk and clock.
+import json
+import server/scenarios { TestClient, as_user }
+import ./main
+
+const admin_token = "a-long-token-for-the-tests"
+
+pub fn with_server(scene: fn()) {
+  scenarios.run(main.main, settings: ["ADMIN_TOKENS=ann:{admin_token}"], scene)
+}
+
+pub fn admin() -> TestClient {
+  as_user("ann").with_header("authorization", "Bearer {admin_token}")
+}
+
+pub fn add_offices(names: [Str]) {
+  for name in names { expect admin().put("/offices/{name}", `{}`).status() == 201 }
+}
+
+// Saves a link that's always open, and is named as in "paris-rome".
+pub fn put_link(a: Str, b: Str, cost: Int, is_up: Bool = true) {
+  offices: List<Text> = [a, b]
+  body = json.object().put("offices", offices).put("cost", cost).put("is_up", is_up).finish()
+  expect admin().put("/links/{a}-{b}", body).status() is 200 | 201
+}
