@@ -10,11 +10,13 @@ import server/saved_state
 import ./access
 import ./links
 import ./offices
+import ./servers
 import ./state { database }
 
 fn add_routes(edit router: http.Router<Text>) {
   offices.add_routes(edit router)
   links.add_routes(edit router)
+  servers.add_routes(edit router)
   router.health("/healthz", () => true)
 }
 

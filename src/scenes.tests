@@ -23,3 +23,15 @@ pub fn put_link(a: Str, b: Str, cost: Int, is_up: Bool = true) {
   body = json.object().put("offices", offices).put("cost", cost).put("is_up", is_up).finish()
   expect admin().put("/links/{a}-{b}", body).status() is 200 | 201
 }
+
+// Registers a file server, and returns a client that has its key.
+pub fn add_server(name: Str, office: Str) -> TestClient {
+  expect admin().put("/servers/{name}", json.object().put("office", office).finish()).status()
+    == 201
+  with_new_key(name)
+}
+
+pub fn with_new_key(name: Str) -> TestClient {
+  key = admin().post("/servers/{name}/key", "").text_at("key")
+  as_user(name).with_header("authorization", "Bearer {key}")
+}

@@ -1,4 +1,5 @@
 // The stored data, and the rules that every change to it has to keep.
+import error
 import server/saved_state { Tx }
 import server/store
 import ./hours { Hours }
@@ -19,10 +20,23 @@ LinkIndexes is store.Indexes<Text, Link> {
   }
 }
 
+// A file server. It can't check in until it has been given a key.
+pub data Server { office: Text, key_hash: Text? = none }
+
+pub data ServerIndexes { office: store.Index<Text>, key_hash: store.Index<Text> }
+
+ServerIndexes is store.Indexes<Text, Server> {
+  fn add_keys(edit self, _name: Text, server: Server) {
+    @office.add(server.office)
+    if server.key_hash is some(hash) { @key_hash.add_unique(hash) }
+  }
+}
+
 // Each table's key is the name of the thing.
 pub type State {
   pub offices: store.Table<Text, Office> = store.Table(),
   pub links: store.Table<Text, Link, store.InMemory, LinkIndexes> = store.Table(),
+  pub servers: store.Table<Text, Server, store.InMemory, ServerIndexes> = store.Table(),
 }
 
 pub State is store.Tables
@@ -30,8 +44,14 @@ pub State is store.Tables
 pub const database = saved_state.Database<State>.new()
 
 pub State is saved_state.Stored {
+  // A key that was replaced or removed after its request began can't save anything.
+  fn check_caller(self, user: saved_state.AppUser, _now: Moment) {
+    hash = user.key_hash else return
+    if @servers.find(it => it.key_hash, hash) is none { fail error.new(401, code: "key_revoked") }
+  }
+
   fn rules(before: State, after: State, edit tx: Tx) {
-    State { offices, links } = after  // A new table won't compile until it's listed here.
+    State { offices, links, servers } = after  // A new table won't compile until it's listed here.
 
     tx.guard_rule(
       "few enough offices",
@@ -39,6 +59,11 @@ pub State is saved_state.Stored {
       message: "The limit is 1,000 offices.",
     )
     tx.guard_rule("few enough links", links.size() <= 5_000, message: "The limit is 5,000 links.")
+    tx.guard_rule(
+      "few enough servers",
+      servers.size() <= 2_000,
+      message: "The limit is 2,000 servers.",
+    )
 
     ends_exist = links.all_new_values(
       before.links,
@@ -48,10 +73,18 @@ pub State is saved_state.Stored {
 
     tx.guard_rule("a link's offices exist", ends_exist, message: "There's no such office.")
 
+    home_exists = servers.all_new_values(before.servers, it => it.office, name => offices.has(name))
+    tx.guard_rule("a server's office exists", home_exists, message: "There's no such office.")
+
     none_in_use = offices.all_changes(before.offices, (name, _, office) => {
-      office is not none or links.count_by(it => it.office, name) == 0
+      office is not none
+        or links.count_by(it => it.office, name) + servers.count_by(it => it.office, name) == 0
     })
 
-    tx.guard_rule("an office in use stays", none_in_use, message: "The office still has links.")
+    tx.guard_rule(
+      "an office in use stays",
+      none_in_use,
+      message: "The office still has links or servers.",
+    )
   }
 }

@@ -1,0 +1,31 @@
+import server/scenarios
+import ./scenes { add_offices, add_server, admin, with_new_key, with_server }
+
+with scenarios
+
+// A key that's known gets 403 from an administrators' route, and one that isn't gets 401.
+test "a key works until it's replaced or its server is removed" {
+  with_server(() => {
+    add_offices(["paris"])
+    first = add_server("p1", "paris")
+    expect first.get("/servers").status() == 403
+    second = with_new_key("p1")
+    expect first.get("/servers").status() == 401 and second.get("/servers").status() == 403
+    expect admin().delete("/servers/p1").status() == 204
+    expect second.get("/servers").status() == 401
+    expect admin().post("/servers/p1/key", "").status() == 404
+  })
+}
+
+test "a server keeps its key when it moves, and its office has to exist" {
+  with_server(() => {
+    add_offices(["paris", "rome"])
+    server = add_server("p1", "paris")
+    expect admin().put("/servers/p1", `{"office":"oslo"}`).status() == 409
+    expect admin().delete("/offices/paris").status() == 409
+    expect admin().put("/servers/p1", `{"office":"rome"}`).status() == 200
+    expect admin().get("/servers").text_at("items.0.office") == "rome"
+    expect server.get("/servers").status() == 403
+    expect admin().delete("/offices/paris").status() == 204
+  })
+}
