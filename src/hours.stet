@@ -22,6 +22,12 @@ pub fn Hours.shared_with(self, other: Hours) -> Hours {
   Hours { days }
 }
 
+pub fn Hours.joined_with(self, other: Hours) -> Hours {
+  var days = @days
+  for day in 0..7 { days[day] |= other.days[day] }
+  Hours { days }
+}
+
 pub fn Hours.without(self, other: Hours) -> Hours {
   var days = @days
   for day in 0..7 { days[day] &= ~other.days[day] }

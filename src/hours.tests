@@ -23,5 +23,6 @@ test "hours combine as sets do" (first: List<Window>, second: List<Window>) {
   (a, b) = (from_windows(first), from_windows(second))
   expect open_hours(a.shared_with(b)) == open_hours(a).filter(hour => b.has(HourOfWeek(hour)))
   expect open_hours(a.without(b)) == open_hours(a).filter(hour => not b.has(HourOfWeek(hour)))
+  expect a.joined_with(b) == from_windows(first + second)
   expect a.is_empty() == open_hours(a).is_empty()
 }
