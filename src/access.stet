@@ -1,8 +1,10 @@
 // Who is calling. Administrators' tokens come from a setting, and they issue the servers' keys.
 import codec
+import error
 import server/auth
 import server/config
 import server/http
+import server/verbs
 import ./state { database }
 
 const server_role = 0
@@ -12,6 +14,19 @@ pub const admin_role = 1
 const server_prefix = "server:"
 
 pub type Admin = http.Staff<Text>
+
+// A file server that has signed in with its own key.
+pub check FileServer { pub caller: http.SignedIn<Text>, pub name: Text }
+
+pub FileServer is verbs.Caller<Text> {
+  checks = ["file server"]
+  fn admit(take by: http.SignedIn<Text>, _given: (), edit _tx: verbs.NoDatabase) -> FileServer {
+    if by.role != server_role { fail error.forbidden() }
+    name: Text =
+      by.id.strip_prefix(server_prefix) else panic("sign_in gives every server the prefix")
+    FileServer { caller: by, name }
+  }
+}
 
 pub fn sign_in(admins: config.Tokens, request: http.SignInRequest) -> auth.SignIn<Text> {
   if auth.verify_token(request.bearer(), admins) is some(proof) {

@@ -8,6 +8,8 @@ import server/config
 import server/http
 import server/saved_state
 import ./access
+import ./check_in
+import ./folders
 import ./links
 import ./offices
 import ./servers
@@ -17,6 +19,8 @@ fn add_routes(edit router: http.Router<Text>) {
   offices.add_routes(edit router)
   links.add_routes(edit router)
   servers.add_routes(edit router)
+  folders.add_routes(edit router)
+  check_in.add_routes(edit router)
   router.health("/healthz", () => true)
 }
 

@@ -1,6 +1,6 @@
 // Helpers for the tests that run the real server on a simulated network, disk and clock.
 import json
-import server/scenarios { TestClient, as_user }
+import server/scenarios { Reply, TestClient, as_user }
 import ./main
 
 const admin_token = "a-long-token-for-the-tests"
@@ -34,4 +34,17 @@ pub fn add_server(name: Str, office: Str) -> TestClient {
 pub fn with_new_key(name: Str) -> TestClient {
   key = admin().post("/servers/{name}/key", "").text_at("key")
   as_user(name).with_header("authorization", "Bearer {key}")
+}
+
+// Registers a folder whose deletions are remembered for 30 days.
+pub fn add_folder(name: Str) {
+  expect admin().put("/folders/{name}", `{"deletions_remembered_days":30}`).status() == 201
+}
+
+// Checks in with these folders, and no exchanges.
+pub fn check_in(server: TestClient, folders: [Str]) -> Reply {
+  reports = folders.map(name => json.object().put("name", name).finish())
+  reply = server.post("/check-in", `{"folders":[` + reports.join(",") + `]}`)
+  expect reply.status() == 200
+  reply
 }

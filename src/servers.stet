@@ -8,6 +8,7 @@ import server/verbs { Verbs }
 import ./access { Admin }
 import ./names { Name }
 import ./replies { Listing, WantedPage }
+import ./reports
 import ./state { database, Server }
 
 pub fn add_routes(edit router: http.Router<Text>) {
@@ -18,11 +19,16 @@ pub fn add_routes(edit router: http.Router<Text>) {
 }
 
 data ServerSettings is Json { office: Name }
-data ServerView { name: Text, office: Text, has_key: Bool }
+data ServerView { name: Text, office: Text, has_key: Bool, checked_in_at: Moment? }
 ServerView is Json { writes_null = true }
 
 fn view(name: Str, server: Server) -> ServerView {
-  ServerView { name, office: server.office, has_key: server.key_hash is not none }
+  ServerView {
+    name,
+    office: server.office,
+    has_key: server.key_hash is not none,
+    checked_in_at: server.checked_in_at,
+  }
 }
 
 fn list(_: Admin, request: Request, wanted: WantedPage) -> Listing<ServerView> {
@@ -60,6 +66,7 @@ fn issue_key(admin: Admin, request: Request, name: Name) -> Response {
 fn remove(admin: Admin, request: Request, name: Name) -> Response {
   database.write(request, admin, (state, _) => {
     if not state.servers.has(name) { fail error.not_found() }
+    reports.release_others(edit state, name, kept: [])
     state.servers.remove(name)
     http.empty(204)
   })

@@ -3,6 +3,7 @@ import error
 import server/saved_state { Tx }
 import server/store
 import ./hours { Hours }
+import ./replica { Replica }
 
 pub data Office { description: Text }
 
@@ -21,7 +22,7 @@ LinkIndexes is store.Indexes<Text, Link> {
 }
 
 // A file server. It can't check in until it has been given a key.
-pub data Server { office: Text, key_hash: Text? = none }
+pub data Server { office: Text, key_hash: Text? = none, checked_in_at: Moment? = none }
 
 pub data ServerIndexes { office: store.Index<Text>, key_hash: store.Index<Text> }
 
@@ -32,11 +33,25 @@ ServerIndexes is store.Indexes<Text, Server> {
   }
 }
 
-// Each table's key is the name of the thing.
+pub type Days = Int where 1 <= it <= 3_650
+pub data Folder { deletions_remembered_days: Days }
+
+// `holder` finds the replicas that a server holds now.
+pub data ReplicaIndexes { holder: store.Index<Text> }
+
+ReplicaIndexes is store.Indexes<(Text, Text), Replica> {
+  fn add_keys(edit self, key: (Text, Text), replica: Replica) {
+    if replica.is_held { @holder.add(key.1) }
+  }
+}
+
+// A replica's key is its folder and its server. Every other key is the name of the thing.
 pub type State {
   pub offices: store.Table<Text, Office> = store.Table(),
   pub links: store.Table<Text, Link, store.InMemory, LinkIndexes> = store.Table(),
   pub servers: store.Table<Text, Server, store.InMemory, ServerIndexes> = store.Table(),
+  pub folders: store.Table<Text, Folder> = store.Table(),
+  pub replicas: store.Table<(Text, Text), Replica, store.InMemory, ReplicaIndexes> = store.Table(),
 }
 
 pub State is store.Tables
@@ -51,7 +66,8 @@ pub State is saved_state.Stored {
   }
 
   fn rules(before: State, after: State, edit tx: Tx) {
-    State { offices, links, servers } = after  // A new table won't compile until it's listed here.
+    // A new table won't compile until it's listed here.
+    State { offices, links, servers, folders, replicas } = after
 
     tx.guard_rule(
       "few enough offices",
@@ -64,6 +80,22 @@ pub State is saved_state.Stored {
       servers.size() <= 2_000,
       message: "The limit is 2,000 servers.",
     )
+
+    tx.guard_rule(
+      "few enough folders",
+      folders.size() <= 1_000,
+      message: "The limit is 1,000 folders.",
+    )
+
+    holders_exist = replicas.all_changes(before.replicas, ((folder, server), _, replica) => {
+      replica?.is_held != true or (folders.has(folder) and servers.has(server))
+    })
+
+    holders_stay = servers.all_changes(before.servers, (name, _, server) => {
+      server is not none or replicas.count_by(it => it.holder, name) == 0
+    })
+
+    tx.guard_rule("only a registered server holds a folder", holders_exist and holders_stay)
 
     ends_exist = links.all_new_values(
       before.links,

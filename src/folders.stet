@@ -1,0 +1,54 @@
+// The administrators' routes for shared folders.
+import error
+import json { Json }
+import server/http { Request, Response }
+import server/verbs { Verbs }
+import ./access { Admin }
+import ./names { Name }
+import ./replies { Listing, WantedPage }
+import ./state { database, Days, Folder }
+
+pub fn add_routes(edit router: http.Router<Text>) {
+  router.read("GET /folders", list)
+  router.write("PUT /folders/:name", put)
+  router.write("DELETE /folders/:name", remove)
+}
+
+// There's no default, since a guess that's too long would let deleted files come back.
+data FolderSettings is Json { deletions_remembered_days: Days }
+data FolderView is Json { name: Text, deletions_remembered_days: Int }
+
+fn view(name: Str, folder: Folder) -> FolderView {
+  FolderView { name, deletions_remembered_days: folder.deletions_remembered_days }
+}
+
+fn list(_: Admin, request: Request, wanted: WantedPage) -> Listing<FolderView> {
+  database.read(request, state => {
+    rows = state.folders.all()
+    replies.listing(
+      rows.page(wanted.from, wanted.limit, (name, folder) => some(view(name, folder)))
+    )
+  })
+}
+
+fn put(admin: Admin, request: Request, name: Name, settings: FolderSettings) -> Response {
+  database.write(request, admin, (state, _) => {
+    is_new = not state.folders.has(name)
+    folder = Folder { deletions_remembered_days: settings.deletions_remembered_days }
+    state.folders.put(name, folder)
+    replies.saved(view(name, folder), is_new)
+  })
+}
+
+fn remove(admin: Admin, request: Request, name: Name) -> Response {
+  database.write(request, admin, (state, _) => {
+    if not state.folders.has(name) { fail error.not_found() }
+    if state.replicas.all().under(name).values().any(replica => replica.is_held) {
+      fail error.conflict("A server still holds the folder.", code: "folder_held")
+    }
+
+    state.folders.remove(name)
+    _ = state.replicas.remove_range(:under(name))
+    http.empty(204)
+  })
+}
