@@ -35,6 +35,8 @@ pub fn Network.new(office_count: Size, take edges: List<Edge>) -> Network {
   Network { edges, exits }
 }
 
+pub fn Network.office_count(self) -> Size { @exits.size }
+
 // Joins the `members` as far as the links allow. `guests` are no part of the tree, but get a spur.
 // No office may be listed twice.
 pub fn Network.span(self, members: [Size], guests: [Size]) -> Tree {

@@ -1,6 +1,7 @@
 // Helpers for the tests that run the real server on a simulated network, disk and clock.
 import json
 import server/scenarios { Reply, TestClient, as_user }
+import ./instructions { PartnerView }
 import ./main
 
 const admin_token = "a-long-token-for-the-tests"
@@ -47,4 +48,15 @@ pub fn check_in(server: TestClient, folders: [Str]) -> Reply {
   reply = server.post("/check-in", `{"folders":[` + reports.join(",") + `]}`)
   expect reply.status() == 200
   reply
+}
+
+// The partners for a reply's first folder, in order, as in "p2" or "r1 by oslo-paris paris-rome".
+pub fn partners(reply: Reply) -> List<Text> {
+  listed = json.decode<List<PartnerView>>(reply.json_at("folders.0.partners"))
+  listed
+    .map(partner => {
+      route = if partner.links.is_empty() { "" } else { " by {partner.links.join(" ")}" }
+      "{partner.server}{route}"
+    })
+    .sorted()
 }

@@ -1,0 +1,95 @@
+// Whole stories, told to the real server: who is partnered with whom, as things fail and recover.
+import tasks
+import server/scenarios { TestClient, kill, start, wait }
+import ./scenes {
+  add_folder, add_offices, add_server, admin, check_in, partners, put_link, with_server,
+}
+
+with scenarios
+
+data Company { o1: TestClient, p1: TestClient, p2: TestClient, r1: TestClient }
+
+// Oslo, Paris and Rome are in a triangle, whose dearest side is from Oslo to Rome. Paris has two
+// servers. Nobody has checked in yet.
+fn company() -> Company {
+  add_offices(["oslo", "paris", "rome"])
+  put_link("oslo", "paris", 10)
+  put_link("paris", "rome", 20)
+  put_link("oslo", "rome", 100)
+  add_folder("docs")
+  Company {
+    o1: add_server("o1", "oslo"),
+    p1: add_server("p1", "paris"),
+    p2: add_server("p2", "paris"),
+    r1: add_server("r1", "rome"),
+  }
+}
+
+// Checks in with the folder "docs", and returns the partners for it.
+fn ask(server: TestClient) -> List<Text> { partners(check_in(server, ["docs"])) }
+
+fn all_check_in(servers: [TestClient]) {
+  for server in servers { _ = ask(server) }
+}
+
+test "holders are joined through their gateways by the cheapest links, even after a crash" {
+  with_server(() => {
+    Company { o1, p1, p2, r1 } = company()
+    all_check_in([o1, p1, p2, r1])
+    kill()
+    start([])
+    expect ask(o1) == ["p1 by oslo-paris"]
+    expect ask(p1) == ["o1 by oslo-paris", "p2", "r1 by paris-rome"]
+    expect ask(p2) == ["p1"]
+    expect ask(r1) == ["p1 by paris-rome"]
+    expect check_in(p1, ["docs"]).json_at("folders.0.is_gateway") == "true"
+    expect check_in(p2, ["docs"]).json_at("folders.0.is_gateway") == "false"
+  })
+}
+
+test "a route crosses an office that doesn't hold the folder, without using its servers" {
+  with_server(() => {
+    Company { o1, p1, r1, .. } = company()
+    all_check_in([o1, p1, r1])
+    _ = check_in(p1, [])
+    expect ask(o1) == ["r1 by oslo-paris paris-rome"]
+    expect ask(r1) == ["o1 by paris-rome oslo-paris"]
+    expect check_in(o1, ["docs"]).int_at("folders.0.partners.0.cost") == 30
+  })
+}
+
+test "a silent gateway is replaced, and a removed one at once" {
+  with_server(() => {
+    Company { o1, p1, p2, .. } = company()
+    all_check_in([o1, p1, p2])
+    wait(14m)
+    all_check_in([p2])
+    expect ask(o1) == ["p1 by oslo-paris"]
+    wait(2m)
+    expect ask(o1) == ["p2 by oslo-paris"]
+    expect admin().delete("/servers/p2").status() == 204
+    expect ask(o1).is_empty()
+  })
+}
+
+test "a link that's down is routed around until it's up again" {
+  with_server(() => {
+    Company { o1, p1, r1, .. } = company()
+    all_check_in([o1, p1, r1])
+    put_link("paris", "rome", 20, is_up: false)
+    expect ask(r1) == ["o1 by oslo-rome"]
+    put_link("oslo", "rome", 100, is_up: false)
+    expect ask(r1).is_empty()
+    put_link("paris", "rome", 20)
+    expect ask(r1) == ["p1 by paris-rome"]
+  })
+}
+
+test "servers that check in at the same time are all recorded" {
+  with_server(() => {
+    Company { o1, p1, p2, r1 } = company()
+    servers = [o1, p1, p2, r1]
+    _ = simulate(only: [], () => tasks.map_index(4, i => ask(servers[i])))
+    expect ask(p1) == ["o1 by oslo-paris", "p2", "r1 by paris-rome"]
+  })
+}

@@ -1,0 +1,55 @@
+// The stored offices, links and servers, numbered for planning.
+import ./plan { Holder, Plan }
+import ./routing { Edge, Network }
+import ./state { State }
+
+pub type Topology {
+  pub readonly offices: List<Text>,
+  pub readonly network: Network,  // It has only the links that are up.
+  link_names: List<Text>,
+  link_costs: List<Int>,
+  server_offices: Map<Text, Size>,
+}
+
+pub fn Topology.new(state: State) -> Topology {
+  offices = state.offices.all().keys()
+  var numbers = Map<Text, Size>()
+  for number, name in offices { numbers[name] = number }
+
+  var link_names = List<Text>(), link_costs = List<Int>(), edges = List<Edge>()
+  for (name, link) in state.links.all().to_list() {
+    if not link.is_up { continue }
+    ends = (number_of(numbers, link.offices.0), number_of(numbers, link.offices.1))
+    edges.push(Edge { ends, cost: link.cost, hours: link.hours })
+    link_names.push(name)
+    link_costs.push(link.cost)
+  }
+
+  var server_offices = Map<Text, Size>()
+  for row in state.servers.all() {
+    server_offices[row.key()] = number_of(numbers, row.value().office)
+  }
+
+  network = Network.new(offices.size, edges)
+  Topology { offices, network, link_names, link_costs, server_offices }
+}
+
+fn number_of(numbers: Map<Text, Size>, name: Str) -> Size {
+  numbers.get(name) else panic("State.rules keeps every office and server that a row refers to")
+}
+
+pub fn Topology.names_of(self, links: [Size]) -> List<Text> { links.map(link => @link_names[link]) }
+
+pub fn Topology.cost_of(self, links: [Size]) -> Int { links.sum(link => @link_costs[link]) }
+
+// The plan for a folder. Its holders are in the order of their names.
+pub fn Topology.plan_for(self, state: State, folder: Str, now: Moment) -> Plan {
+  var holders = List<Holder>()
+  for ((_, server), replica) in state.replicas.all().under(folder).to_list() {
+    if not replica.is_held { continue }
+    office = number_of(@server_offices, server)
+    holders.push(Holder { server, office, is_online: replica.is_online(now) })
+  }
+
+  plan.make(@network, holders)
+}
