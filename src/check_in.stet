@@ -15,11 +15,11 @@ data CheckIn is Json { folders: FolderReports }
 // `database.write` and its idempotency keys. Planning comes after the change, so that it holds up
 // no other writer.
 fn answer(server: FileServer, request: Request, body: CheckIn) -> Instructions {
-  database.change(server.caller, (state, tx) => {
+  now = database.change(server.caller, (state, tx) => {
     reports.record(edit state, server.name, body.folders, tx.now)
+    tx.now
   })
 
   folders = body.folders.map(report => "{report.name}")
-  now = Clock.now()
   database.read(request, state => instructions.for_server(state, server.name, folders, now))
 }

@@ -4,6 +4,7 @@ import json { Json }
 import server/http { Request, Response }
 import server/verbs { Verbs }
 import ./access { Admin }
+import ./isolation
 import ./names { Name }
 import ./replies { Listing, WantedPage }
 import ./state { database, Days, Folder }
@@ -32,8 +33,14 @@ fn list(_: Admin, request: Request, wanted: WantedPage) -> Listing<FolderView> {
 }
 
 fn put(admin: Admin, request: Request, name: Name, settings: FolderSettings) -> Response {
-  database.write(request, admin, (state, _) => {
+  database.write(request, admin, (state, tx) => {
     is_new = not state.folders.has(name)
+
+    // A longer memory doesn't bring back the deletions that have been forgotten already.
+    if state.folders.get(name) is some(was) {
+      isolation.isolate_overdue(edit state, name, was, tx.now)
+    }
+
     folder = Folder { deletions_remembered_days: settings.deletions_remembered_days }
     state.folders.put(name, folder)
     replies.saved(view(name, folder), is_new)

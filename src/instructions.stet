@@ -1,7 +1,7 @@
 // What a server is told when it checks in.
 import json { Json }
 import ./hours { Window }
-import ./plan { Partner }
+import ./plan { Direction, Partner, Status }
 import ./replica
 import ./state { State }
 import ./topology { Topology }
@@ -15,6 +15,7 @@ pub data Instructions is Json {
 // The server has to stop using these partners at `valid_until`, unless it's told them again.
 pub data Assignment is Json {
   name: Text,
+  status: Status,
   is_gateway: Bool,
   valid_until: Moment,
   partners: List<PartnerView>,
@@ -23,6 +24,7 @@ pub data Assignment is Json {
 pub data PartnerView is Json {
   server: Text,
   office: Text,
+  direction: Direction,
   links: List<Text>,
   cost: Int,
   hours: List<Window>,
@@ -46,13 +48,22 @@ fn assignment(
   server: Str,
   now: Moment,
 ) -> Assignment? {
-  plan = topology.plan_for(state, folder, now)
+  plan = topology.plan_for(state, folder, try state.folders.get(folder), now)
   position = try plan.holders.find_where(holder => holder.server == server)
+  partners = plan.partners_of(position)
+
+  // The list runs out before any source in it could pass its deadline.
+  var valid_until = now + replica.offline_after
+  for holder in partners.map(partner => partner.holder) + [plan.holders[position]] {
+    if not holder.is_isolated { valid_until = min(valid_until, holder.deadline) }
+  }
+
   Assignment {
     name: folder,
+    status: plan.holders[position].status(),
     is_gateway: plan.is_gateway(position),
-    valid_until: now + replica.offline_after,
-    partners: plan.partners_of(position).map(partner => view(topology, partner)),
+    valid_until,
+    partners: partners.map(partner => view(topology, partner)),
   }
 }
 
@@ -60,6 +71,7 @@ fn view(topology: Topology, partner: Partner) -> PartnerView {
   PartnerView {
     server: partner.holder.server,
     office: topology.offices[partner.holder.office],
+    direction: partner.direction,
     links: topology.names_of(partner.links),
     cost: topology.cost_of(partner.links),
     hours: partner.hours.windows(),

@@ -1,6 +1,6 @@
 // Whole stories, told to the real server: who is partnered with whom, as things fail and recover.
 import tasks
-import server/scenarios { TestClient, kill, start, wait }
+import server/scenarios { TestClient, day, kill, move_clock, start, wait }
 import ./scenes {
   add_folder, add_offices, add_server, admin, check_in, partners, put_link, with_server,
 }
@@ -91,5 +91,68 @@ test "servers that check in at the same time are all recorded" {
     servers = [o1, p1, p2, r1]
     _ = simulate(only: [], () => tasks.map_index(4, i => ask(servers[i])))
     expect ask(p1) == ["o1 by oslo-paris", "p2", "r1 by paris-rome"]
+  })
+}
+
+fn status_of(server: TestClient) -> Text { check_in(server, ["docs"]).text_at("folders.0.status") }
+
+// Everyone checks in, and then all but p1 go on doing so for this long.
+fn company_without_p1_for(time: Duration) -> Company {
+  all = company()
+  all_check_in([all.o1, all.p1, all.p2, all.r1])
+  for _ in 0..2 {
+    wait(time / 2)
+    all_check_in([all.o1, all.p2, all.r1])
+  }
+
+  all
+}
+
+test "a server that's back just in time is a source again" {
+  with_server(() => {
+    Company { o1, p1, .. } = company_without_p1_for(day * 30 - 1m)
+    expect status_of(p1) == "healthy"
+    expect ask(o1) == ["p1 by oslo-paris"]
+  })
+}
+
+test "a server that was away too long only receives" {
+  with_server(() => {
+    Company { o1, p1, p2, .. } = company_without_p1_for(day * 30 + 1m)
+    expect status_of(p1) == "isolated"
+    expect ask(p1) == ["p2 (receive)"]
+    expect ask(p2) == ["o1 by oslo-paris", "p1 (send)", "r1 by paris-rome"]
+
+    _ = check_in(p2, [])
+    expect ask(p1) == ["o1 by oslo-paris (receive)"]
+    expect ask(o1) == ["p1 by oslo-paris (send)", "r1 by oslo-paris paris-rome"]
+  })
+}
+
+test "nothing but a rebuild ends an isolation" {
+  with_server(() => {
+    Company { p1, .. } = company_without_p1_for(day * 31)
+    expect status_of(p1) == "isolated"
+
+    _ = check_in(p1, [])
+    expect status_of(p1) == "isolated"
+
+    expect admin().put("/folders/docs", `{"deletions_remembered_days":90}`).status() == 200
+    kill()
+    start([])
+    move_clock(day * -20)
+    expect status_of(p1) == "isolated"
+
+    expect admin().delete("/servers/p1").status() == 204
+    expect status_of(add_server("p1", "rome")) == "isolated"
+  })
+}
+
+test "a longer memory doesn't excuse an absence that nobody had noticed" {
+  with_server(() => {
+    Company { p1, .. } = company_without_p1_for(day * 29)
+    wait(day * 2)
+    expect admin().put("/folders/docs", `{"deletions_remembered_days":90}`).status() == 200
+    expect status_of(p1) == "isolated"
   })
 }

@@ -1,16 +1,24 @@
 // Decides who exchanges one folder with whom.
 //
 // Each office's healthy holders exchange with its gateway, and the gateways are joined by the
-// cheapest tree. A plan depends only on what it's made from, so two servers are told the same one.
+// cheapest tree. An isolated holder only receives, from the nearest gateway, so that it can be
+// rebuilt. A plan depends only on what it's made from, so two servers are told the same one.
 import ./hours { Hours }
 import ./routing { Network }
 
-// A server that holds the folder.
-pub data Holder { server: Text, office: Size, is_online: Bool }
+// A server that holds the folder. It will be isolated after `deadline`, unless it's heard of again.
+pub data Holder { server: Text, office: Size, is_online: Bool, is_isolated: Bool, deadline: Moment }
 
-pub fn Holder.is_healthy(self) -> Bool { @is_online }
+pub type Status = healthy | offline | isolated
 
-// `from` and `to` are positions in the plan's holders. Within an office, `links` is empty.
+pub fn Holder.status(self) -> Status {
+  if @is_isolated { :isolated } else if @is_online { :healthy } else { :offline }
+}
+
+pub fn Holder.is_healthy(self) -> Bool { @status() is :healthy }
+
+// `from` and `to` are positions in the plan's holders. `from` is always healthy, and `to` sends
+// changes back unless it's isolated. Within an office, `links` is empty.
 pub data Connection { from: Size, to: Size, links: List<Size>, hours: Hours }
 
 pub type Plan {
@@ -21,18 +29,26 @@ pub type Plan {
 
 pub fn make(network: Network, take holders: List<Holder>) -> Plan {
   gateways = choose_gateways(network.office_count(), holders)
-  var connections = List<Connection>()
-  for position, holder in holders {
-    if holder.is_healthy() and gateways[holder.office] is some(gateway) and gateway != position {
-      connections.push(Connection { from: gateway, to: position, links: [], hours: hours.all_week })
-    }
-  }
-
   members = gateways.filter_map(gateway => holders[try gateway].office)
-  tree = network.span(members, [])
+  guests = holders.filter(holder => holder.is_online and gateways[holder.office] is none)
+  tree = network.span(members, Set.of(guests.map(holder => holder.office)).keys())
+
+  var connections = List<Connection>()
   for route in tree.routes {
     (from, to) = (gateway_of(gateways, route.from), gateway_of(gateways, route.to))
     connections.push(Connection { from, to, links: route.links, hours: route.hours })
+  }
+
+  for to, holder in holders {
+    if not holder.is_online { continue }
+    if gateways[holder.office] is some(from) {
+      if from != to {
+        connections.push(Connection { from, to, links: [], hours: hours.all_week })
+      }
+    } else if tree.spurs.first_where(spur => spur.to == holder.office) is some(spur) {
+      from = gateway_of(gateways, spur.from)
+      connections.push(Connection { from, to, links: spur.links, hours: spur.hours })
+    }
   }
 
   Plan { holders, gateways, connections }
@@ -58,16 +74,22 @@ pub fn Plan.is_gateway(self, position: Size) -> Bool {
   @gateways[@holders[position].office] == position
 }
 
+// Which way changes go, as the server that's being told sees it.
+pub type Direction = both | send | receive
+
 // `links` are in order, from the server that's being told to its partner.
-pub data Partner { holder: Holder, links: List<Size>, hours: Hours }
+pub data Partner { holder: Holder, direction: Direction, links: List<Size>, hours: Hours }
 
 pub fn Plan.partners_of(self, position: Size) -> List<Partner> {
   var partners = List<Partner>()
   for Connection { from, to, links, hours } in @connections {
+    is_one_way = @holders[to].is_isolated
     if from == position {
-      partners.push(Partner { holder: @holders[to], links, hours })
+      direction: Direction = if is_one_way { :send } else { :both }
+      partners.push(Partner { holder: @holders[to], direction, links, hours })
     } else if to == position {
-      partners.push(Partner { holder: @holders[from], links: links.reversed(), hours })
+      direction: Direction = if is_one_way { :receive } else { :both }
+      partners.push(Partner { holder: @holders[from], direction, links: links.reversed(), hours })
     }
   }
 

@@ -1,5 +1,6 @@
 // What a server says when it checks in, and how that's recorded.
 import json { Json }
+import ./isolation
 import ./names { Name }
 import ./replica { Replica }
 import ./state { State }
@@ -18,8 +19,13 @@ pub fn record(edit state: State, server: Str, reports: [FolderReport], now: Mome
   _ = state.servers.update(server, row => { row.checked_in_at = now })
   release_others(edit state, server, kept: reports.map(report => "{report.name}"))
   for report in reports {
-    if not state.folders.has(report.name) { continue }
-    state.replicas.put((report.name, server), Replica { is_held: true, seen_at: now })
+    folder = state.folders.get(report.name) else continue
+    isolation.isolate_overdue(edit state, report.name, folder, now)
+    var replica = state.replicas.get((report.name, server))
+      else Replica { is_held: true, seen_at: now }
+    replica.is_held = true
+    replica.seen_at = now
+    state.replicas.put((report.name, server), replica)
   }
 }
 

@@ -50,13 +50,14 @@ pub fn check_in(server: TestClient, folders: [Str]) -> Reply {
   reply
 }
 
-// The partners for a reply's first folder, in order, as in "p2" or "r1 by oslo-paris paris-rome".
+// The partners for a reply's first folder, in order, as in "p2 (send)" or "r1 by paris-rome".
 pub fn partners(reply: Reply) -> List<Text> {
   listed = json.decode<List<PartnerView>>(reply.json_at("folders.0.partners"))
   listed
     .map(partner => {
       route = if partner.links.is_empty() { "" } else { " by {partner.links.join(" ")}" }
-      "{partner.server}{route}"
+      direction = if partner.direction is :both { "" } else { " ({partner.direction})" }
+      "{partner.server}{route}{direction}"
     })
     .sorted()
 }

@@ -36,6 +36,8 @@ ServerIndexes is store.Indexes<Text, Server> {
 pub type Days = Int where 1 <= it <= 3_650
 pub data Folder { deletions_remembered_days: Days }
 
+pub fn Folder.memory(self) -> Duration { 24h * @deletions_remembered_days }
+
 // `holder` finds the replicas that a server holds now.
 pub data ReplicaIndexes { holder: store.Index<Text> }
 

@@ -1,7 +1,9 @@
 // The stored offices, links and servers, numbered for planning.
+import ./absence
+import ./isolation
 import ./plan { Holder, Plan }
 import ./routing { Edge, Network }
-import ./state { State }
+import ./state { Folder, State }
 
 pub type Topology {
   pub readonly offices: List<Text>,
@@ -43,12 +45,19 @@ pub fn Topology.names_of(self, links: [Size]) -> List<Text> { links.map(link => 
 pub fn Topology.cost_of(self, links: [Size]) -> Int { links.sum(link => @link_costs[link]) }
 
 // The plan for a folder. Its holders are in the order of their names.
-pub fn Topology.plan_for(self, state: State, folder: Str, now: Moment) -> Plan {
+pub fn Topology.plan_for(self, state: State, name: Str, folder: Folder, now: Moment) -> Plan {
+  replicas = isolation.replicas_of(state, name)
+  deadlines = absence.deadlines(replicas, folder.memory())
   var holders = List<Holder>()
-  for ((_, server), replica) in state.replicas.all().under(folder).to_list() {
+  for position, (server, replica) in replicas {
     if not replica.is_held { continue }
-    office = number_of(@server_offices, server)
-    holders.push(Holder { server, office, is_online: replica.is_online(now) })
+    holders.push(Holder {
+      server,
+      office: number_of(@server_offices, server),
+      is_online: replica.is_online(now),
+      is_isolated: replica.is_isolated() or now > deadlines[position],
+      deadline: deadlines[position],
+    })
   }
 
   plan.make(@network, holders)
