@@ -13,6 +13,7 @@ pub fn add_routes(edit router: http.Router<Text>) {
   router.read("GET /folders", list)
   router.write("PUT /folders/:name", put)
   router.write("DELETE /folders/:name", remove)
+  router.write("POST /folders/:name/restart", restart)
 }
 
 // There's no default, since a guess that's too long would let deleted files come back.
@@ -56,6 +57,15 @@ fn remove(admin: Admin, request: Request, name: Name) -> Response {
 
     state.folders.remove(name)
     _ = state.replicas.remove_range(:under(name))
+    http.empty(204)
+  })
+}
+
+data Restart is Json { server: Name }
+
+fn restart(admin: Admin, request: Request, name: Name, from: Restart) -> Response {
+  database.write(request, admin, (state, tx) => {
+    isolation.restart(edit state, name, from.server, tx.now)
     http.empty(204)
   })
 }

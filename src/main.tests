@@ -1,6 +1,9 @@
 // Whole stories, told to the real server: who is partnered with whom, as things fail and recover.
+import json
 import tasks
-import server/scenarios { TestClient, day, kill, move_clock, start, wait }
+import server/scenarios { Reply, TestClient, day, kill, move_clock, start, wait }
+import ./names { Name }
+import ./reports { FolderReport, Rebuild }
 import ./scenes {
   add_folder, add_offices, add_server, admin, check_in, partners, put_link, with_server,
 }
@@ -96,15 +99,18 @@ test "servers that check in at the same time are all recorded" {
 
 fn status_of(server: TestClient) -> Text { check_in(server, ["docs"]).text_at("folders.0.status") }
 
+fn stay_in_touch(servers: [TestClient], time: Duration) {
+  for _ in 0..2 {
+    wait(time / 2)
+    all_check_in(servers)
+  }
+}
+
 // Everyone checks in, and then all but p1 go on doing so for this long.
 fn company_without_p1_for(time: Duration) -> Company {
   all = company()
   all_check_in([all.o1, all.p1, all.p2, all.r1])
-  for _ in 0..2 {
-    wait(time / 2)
-    all_check_in([all.o1, all.p2, all.r1])
-  }
-
+  stay_in_touch([all.o1, all.p2, all.r1], time)
   all
 }
 
@@ -154,5 +160,51 @@ test "a longer memory doesn't excuse an absence that nobody had noticed" {
     wait(day * 2)
     expect admin().put("/folders/docs", `{"deletions_remembered_days":90}`).status() == 200
     expect status_of(p1) == "isolated"
+  })
+}
+
+fn report_rebuild(server: TestClient, from: Str, at: Moment) -> Reply {
+  report = FolderReport { name: "docs", rebuilt: Rebuild { from: Name(from), at } }
+  server.post("/check-in", json.object().put("folders", [report][..]).finish())
+}
+
+fn status_after_rebuild(server: TestClient, from: Str, at: Moment) -> Text {
+  report_rebuild(server, from, at).text_at("folders.0.status")
+}
+
+test "a rebuild counts if it's from a source and came after the isolation, and counts only once" {
+  with_server(() => {
+    Company { o1, p1, p2, r1 } = company_without_p1_for(day * 31)
+    wait(1m)
+    at = Clock.now()
+    expect status_after_rebuild(p1, "p2", at - day * 2) == "isolated"
+    expect status_after_rebuild(p1, each("p1", "nobody"), at) == "isolated"
+    expect report_rebuild(p1, "p2", at + 6m).status() == 400
+    expect status_after_rebuild(p1, "p2", at) == "healthy"
+    expect ask(o1) == ["p1 by oslo-paris"]
+
+    stay_in_touch([o1, p2, r1], day * 31)
+    expect status_after_rebuild(p1, "p2", at) == "isolated"
+  })
+}
+
+test "when every holder is isolated, an administrator chooses the copy to go on from" {
+  with_server(() => {
+    Company { o1, p1, r1, .. } = company()
+    all_check_in([o1, p1])
+    expect admin().post("/folders/docs/restart", `{"server":"p1"}`).status() == 409
+
+    wait(day * 31)
+    for server in [o1, p1, r1] {
+      expect status_of(server) == "isolated" and ask(server).is_empty()
+    }
+
+    wait(1m)
+    expect status_after_rebuild(o1, "p1", Clock.now()) == "isolated"
+
+    expect admin().post("/folders/docs/restart", `{"server":"p2"}`).status() == 409
+    expect admin().post("/folders/docs/restart", `{"server":"p1"}`).status() == 204
+    expect ask(p1) == ["o1 by oslo-paris (send)", "r1 by paris-rome (send)"]
+    expect admin().post("/folders/docs/restart", `{"server":"o1"}`).status() == 409
   })
 }

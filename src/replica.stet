@@ -4,14 +4,28 @@
 pub const check_in_every = 5m
 pub const offline_after = check_in_every * 3
 
-// `seen_at` is the last check-in that listed the folder. A replica is remembered after its server
-// stops listing it, or is removed, in case it comes back.
-pub data Replica { is_held: Bool, seen_at: Moment, isolated_at: Moment? = none }
+// A replica is remembered after its server stops listing it, or is removed, in case it comes back.
+pub data Replica {
+  is_held: Bool,
+  seen_at: Moment,     // The last check-in that listed the folder.
+  started_at: Moment,  // When it was first known to be current, or was last rebuilt.
+  isolated_at: Moment? = none,
+  rebuilt_from: Text? = none,
+}
+
+// A check-in can seem to be in the future if the clock was set back.
+pub fn Replica.is_online(self, now: Moment) -> Bool {
+  @is_held and now - offline_after <= @seen_at <= now + offline_after
+}
 
 pub fn Replica.is_isolated(self) -> Bool { @isolated_at is not none }
 
-pub fn Replica.isolate(edit self, now: Moment) {
-  if @isolated_at is none { @isolated_at = now }
-}
+// Keeps the earlier time, so that a clock that was once fast doesn't hold up every rebuild.
+pub fn Replica.isolate(edit self, now: Moment) { @isolated_at = min(@isolated_at else now, now) }
 
-pub fn Replica.is_online(self, now: Moment) -> Bool { @is_held and now - @seen_at <= offline_after }
+// Makes an isolated replica a source again.
+pub fn Replica.start_again(edit self, at: Moment, take from: Text?) {
+  @isolated_at = none
+  @started_at = at
+  @rebuilt_from = from
+}

@@ -89,6 +89,15 @@ pub State is saved_state.Stored {
       message: "The limit is 1,000 folders.",
     )
 
+    isolation_lasts = replicas.all_changes(before.replicas, ((folder, _), old_row, new_row) => {
+      was = old_row else return true
+      replica = new_row else return not folders.has(folder)
+      isolated_at = was.isolated_at else return true
+      replica.is_isolated() or replica.started_at >= min(isolated_at, tx.now)
+    })
+
+    tx.guard_rule("an isolation lasts until a rebuild", isolation_lasts)
+
     holders_exist = replicas.all_changes(before.replicas, ((folder, server), _, replica) => {
       replica?.is_held != true or (folders.has(folder) and servers.has(server))
     })
