@@ -11,6 +11,8 @@ pub data Replica {
   started_at: Moment,  // When it was first known to be current, or was last rebuilt.
   isolated_at: Moment? = none,
   rebuilt_from: Text? = none,
+  exchanges: Map<Text, Moment> = Map(),  // The last success with each partner, while not isolated.
+  last_reported: Moment? = none,         // The newest success in the last report that had any.
 }
 
 // A check-in can seem to be in the future if the clock was set back.

@@ -6,7 +6,15 @@ import ./names { Name }
 import ./replica { Replica }
 import ./state { State }
 
-pub data FolderReport is Json { name: Name, rebuilt: Rebuild? = none }
+pub data FolderReport is Json { name: Name, exchanges: Exchanges = [], rebuilt: Rebuild? = none }
+
+// The last time that changes went both ways between the server and a partner, past or present.
+pub data Exchange { partner: Name, succeeded_at: Moment }
+pub type Exchanges = List<Exchange> where it.size <= 2_000
+
+fn FolderReport.newest_success(self) -> Moment? {
+  @exchanges.map(exchange => exchange.succeeded_at).max()
+}
 
 // The server threw its copy away, and had received a new one by this time.
 pub data Rebuild { from: Name, at: Moment }
@@ -16,7 +24,7 @@ const clock_tolerance = 5m
 
 // A time in the future would put a replica's deadline off.
 fn FolderReport.is_from_the_future(self, now: Moment) -> Bool {
-  @rebuilt is some(rebuild) and rebuild.at > now + clock_tolerance
+  [@newest_success(), @rebuilt?.at].any(time => time is some(at) and at > now + clock_tolerance)
 }
 
 pub type FolderReports = List<FolderReport>
@@ -37,25 +45,61 @@ pub fn record(edit state: State, server: Str, reports: [FolderReport], now: Mome
   for report in reports {
     folder = state.folders.get(report.name) else continue
     isolation.isolate_overdue(edit state, report.name, folder, now)
-    key = (report.name, server)
-    var replica = state.replicas.get(key) else newcomer(state, report.name, now)
-    replica.is_held = true
-    replica.seen_at = now
-    if replica.is_isolated() { replica.isolate(now) }
-    if report.rebuilt is some(rebuild)
-        and state.replicas.get((report.name, rebuild.from)) is some(source)
-        and ends_isolation(rebuild, replica, source, folder.memory(), now) {
-      replica.start_again(rebuild.at, rebuild.from)
-    }
-
-    state.replicas.put(key, replica)
+    replica = updated_replica(state, server, report, folder.memory(), now)
+    state.replicas.put((report.name, server), replica)
   }
 }
 
+fn updated_replica(
+  state: State,
+  server: Str,
+  report: FolderReport,
+  memory: Duration,
+  now: Moment,
+) -> Replica {
+  var replica = state.replicas.get((report.name, server)) else newcomer(state, report, now)
+  replica.is_held = true
+  replica.seen_at = now
+  if replica.is_isolated() { replica.isolate(now) }
+  if report.rebuilt is some(rebuild)
+      and state.replicas.get((report.name, rebuild.from)) is some(source)
+      and ends_isolation(rebuild, replica, source, memory, now) {
+    replica.start_again(rebuild.at, rebuild.from)
+  }
+
+  if report.newest_success() is some(newest) {
+    // An old time that's news means an old copy, such as one restored from a backup. One that was
+    // known already may only mean that there has been nobody to exchange with.
+    if now > newest + memory and replica.last_reported != newest { replica.isolate(now) }
+    replica.last_reported = newest
+  }
+
+  if not replica.is_isolated() {
+    // An unknown partner is only kept while it's reported, so that made-up ones can't pile up.
+    replica.exchanges.retain((partner, _) => state.replicas.has((report.name, partner)))
+    for Exchange { partner, succeeded_at } in report.exchanges {
+      if partner != server { keep_latest(edit replica.exchanges, partner, succeeded_at) }
+    }
+
+    replica.exchanges.retain((_, at) => now <= at + memory)
+  }
+
+  replica
+}
+
+fn keep_latest(edit times: Map<Text, Moment>, name: Str, at: Moment) {
+  times[name] = max(times.get(name) else at, at)
+}
+
 // If every holder is isolated, a newcomer is too. It may be empty, and they'd be rebuilt from it.
-fn newcomer(state: State, folder: Str, now: Moment) -> Replica {
-  var replica = Replica { is_held: true, seen_at: now, started_at: now }
-  if isolation.has_only_isolated_holders(state, folder) { replica.isolate(now) }
+fn newcomer(state: State, report: FolderReport, now: Moment) -> Replica {
+  var replica = Replica {
+    is_held: true,
+    seen_at: now,
+    started_at: report.newest_success() else now,
+  }
+
+  if isolation.has_only_isolated_holders(state, report.name) { replica.isolate(now) }
   replica
 }
 

@@ -1,0 +1,56 @@
+import ./state { Folder, Office, Server }
+
+const today = Moment.epoch() + 24h * 1_000
+
+fn days_ago(days: Int) -> Moment { today - 24h * days }
+
+fn company() -> State {
+  var state = State {}
+  state.offices.put("paris", Office { description: "" })
+  for name in ["p1", "p2"] { state.servers.put(name, Server { office: "paris" }) }
+  state.folders.put("docs", Folder { deletions_remembered_days: 30 })
+  state
+}
+
+// p1 checks in, and reports one exchange. Returns what's then known of its replica.
+fn report(edit state: State, partner: Name, succeeded_at: Moment, now: Moment) -> Replica {
+  exchanges = Exchanges([Exchange { partner, succeeded_at }])
+  record(edit state, "p1", [FolderReport { name: "docs", exchanges }], now)
+  state.replicas.get(("docs", "p1")) else panic("the replica wasn't saved")
+}
+
+test "a newcomer is isolated if its last exchange is too old" {
+  var state = company()
+  age = each(24h * 30, 24h * 30 + 1ms)
+  expect report(edit state, "p2", today - age, today).is_isolated() == (age > 24h * 30)
+}
+
+test "a server that was restored from an old backup is isolated" {
+  var state = company()
+  expect not report(edit state, "p2", days_ago(1), days_ago(1)).is_isolated()
+  expect report(edit state, "p2", days_ago(40), today).is_isolated()
+}
+
+test "the only holder may go on reporting the same old exchange" {
+  var state = company()
+  for day in [60, 40, 20, 0] {
+    expect not report(edit state, "p2", days_ago(60), days_ago(day)).is_isolated()
+  }
+}
+
+test "an exchange in the future is refused" {
+  var state = company()
+  expect report(edit state, "p2", today + 6m, today) fails error.Error { status: 400, .. }
+  expect state.replicas.size() == 0
+}
+
+test "a later report doesn't lose a known partner's time, but forgets a made-up partner" {
+  var state = company()
+  record(edit state, "p2", [FolderReport { name: "docs" }], today)
+  _ = report(edit state, "p2", days_ago(1), today)
+  _ = report(edit state, "nobody", days_ago(1), today)
+  expect report(edit state, "p2", days_ago(2), today).exchanges
+      .entry_list()
+      .map(it => (it.key, it.value))
+    == [("p2", days_ago(1))]
+}
