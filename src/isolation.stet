@@ -13,7 +13,7 @@ pub fn replicas_of(state: State, folder: Str) -> List<(Text, Replica)> {
 // Call this before anything that could put a replica's deadline off.
 pub fn isolate_overdue(edit state: State, name: Str, folder: Folder, now: Moment) {
   replicas = replicas_of(state, name)
-  for position, deadline in absence.deadlines(replicas, folder.memory()) {
+  for position, deadline in absence.deadlines(replicas, folder.memory(), now) {
     (server, replica) = replicas[position]
     if now > deadline and not replica.is_isolated() {
       _ = state.replicas.update((name, server), row => row.isolate(now))

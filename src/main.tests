@@ -3,7 +3,7 @@ import json
 import tasks
 import server/scenarios { Reply, TestClient, day, kill, move_clock, start, wait }
 import ./names { Name }
-import ./reports { FolderReport, Rebuild }
+import ./reports { Exchange, Exchanges, FolderReport, Rebuild }
 import ./scenes {
   add_folder, add_offices, add_server, admin, check_in, partners, put_link, with_server,
 }
@@ -99,17 +99,32 @@ test "servers that check in at the same time are all recorded" {
 
 fn status_of(server: TestClient) -> Text { check_in(server, ["docs"]).text_at("folders.0.status") }
 
-fn stay_in_touch(servers: [TestClient], time: Duration) {
-  for _ in 0..2 {
-    wait(time / 2)
-    all_check_in(servers)
+fn send_report(server: TestClient, report: FolderReport) -> Reply {
+  server.post("/check-in", json.object().put("folders", [report][..]).finish())
+}
+
+// Each of these servers reports that it has just exchanged with all the others.
+fn all_exchange(servers: [TestClient]) {
+  now = Clock.now()
+  for server in servers {
+    others = servers.filter(other => other.name != server.name)
+    exchanges =
+      Exchanges(others.map(other => Exchange { partner: Name(other.name), succeeded_at: now }))
+    expect send_report(server, FolderReport { name: "docs", exchanges }).status() == 200
   }
 }
 
-// Everyone checks in, and then all but p1 go on doing so for this long.
+fn stay_in_touch(servers: [TestClient], time: Duration) {
+  for _ in 0..2 {
+    wait(time / 2)
+    all_exchange(servers)
+  }
+}
+
+// Everyone exchanges, and then all but p1 go on doing so for this long.
 fn company_without_p1_for(time: Duration) -> Company {
   all = company()
-  all_check_in([all.o1, all.p1, all.p2, all.r1])
+  all_exchange([all.o1, all.p1, all.p2, all.r1])
   stay_in_touch([all.o1, all.p2, all.r1], time)
   all
 }
@@ -164,8 +179,7 @@ test "a longer memory doesn't excuse an absence that nobody had noticed" {
 }
 
 fn report_rebuild(server: TestClient, from: Str, at: Moment) -> Reply {
-  report = FolderReport { name: "docs", rebuilt: Rebuild { from: Name(from), at } }
-  server.post("/check-in", json.object().put("folders", [report][..]).finish())
+  send_report(server, FolderReport { name: "docs", rebuilt: Rebuild { from: Name(from), at } })
 }
 
 fn status_after_rebuild(server: TestClient, from: Str, at: Moment) -> Text {
@@ -206,5 +220,35 @@ test "when every holder is isolated, an administrator chooses the copy to go on 
     expect admin().post("/folders/docs/restart", `{"server":"p1"}`).status() == 204
     expect ask(p1) == ["o1 by oslo-paris (send)", "r1 by paris-rome (send)"]
     expect admin().post("/folders/docs/restart", `{"server":"o1"}`).status() == 409
+  })
+}
+
+test "a list of partners runs out when one of them would have been away too long" {
+  with_server(() => {
+    Company { o1, p1, .. } = company_without_p1_for(day * 30 - 2m)
+    expect check_in(o1, ["docs"]).is_time_near("folders.0.valid_until", 15m)
+    all_check_in([p1])
+    expect check_in(o1, ["docs"]).is_time_near("folders.0.valid_until", 2m)
+    all_exchange([o1, p1])
+    expect check_in(o1, ["docs"]).is_time_near("folders.0.valid_until", 15m)
+  })
+}
+
+test "an office that was cut off for too long isn't a source when its link comes back" {
+  with_server(() => {
+    Company { o1, p1, p2, r1 } = company()
+    r2 = add_server("r2", "rome")
+    all_exchange([o1, p1, p2, r1, r2])
+    for other in ["oslo", "paris"] { put_link(other, "rome", 20, is_up: false) }
+    for _ in 0..4 {
+      wait(day * 8)
+      all_exchange([o1, p1, p2])
+      all_exchange([r1, r2])
+    }
+
+    put_link("paris", "rome", 20)
+    expect ask(p1)
+      == ["o1 by oslo-paris", "p2", "r1 by paris-rome (send)", "r2 by paris-rome (send)"]
+    expect ask(r2) == ["p1 by paris-rome (receive)"]
   })
 }

@@ -20,6 +20,8 @@ pub fn Replica.is_online(self, now: Moment) -> Bool {
   @is_held and now - offline_after <= @seen_at <= now + offline_after
 }
 
+pub fn Replica.last_exchange(self) -> Moment? { @exchanges.values().max() }
+
 pub fn Replica.is_isolated(self) -> Bool { @isolated_at is not none }
 
 // Keeps the earlier time, so that a clock that was once fast doesn't hold up every rebuild.

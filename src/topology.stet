@@ -47,7 +47,7 @@ pub fn Topology.cost_of(self, links: [Size]) -> Int { links.sum(link => @link_co
 // The plan for a folder. Its holders are in the order of their names.
 pub fn Topology.plan_for(self, state: State, name: Str, folder: Folder, now: Moment) -> Plan {
   replicas = isolation.replicas_of(state, name)
-  deadlines = absence.deadlines(replicas, folder.memory())
+  deadlines = absence.deadlines(replicas, folder.memory(), now)
   var holders = List<Holder>()
   for position, (server, replica) in replicas {
     if not replica.is_held { continue }
