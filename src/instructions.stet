@@ -32,7 +32,7 @@ pub data PartnerView is Json {
 
 // `folders` are those that the server listed.
 pub fn for_server(state: State, server: Str, folders: [Text], now: Moment) -> Instructions {
-  topology = Topology.new(state)
+  topology = Topology.new(state, now)
   Instructions {
     check_in_every_seconds: replica.check_in_every.seconds(),
     folders: folders.filter_map(folder => assignment(state, topology, folder, server, now)),

@@ -26,22 +26,27 @@ data LinkView is Json {
   cost: Int,
   hours: List<Window>,
   is_up: Bool,
+  is_failing: Bool,
 }
 
-fn view(name: Str, link: Link) -> LinkView {
+fn view(name: Str, link: Link, now: Moment) -> LinkView {
   LinkView {
     name,
     offices: link.offices,
     cost: link.cost,
     hours: link.hours.windows(),
     is_up: link.is_up,
+    is_failing: link.outcomes.is_failing_link(now),
   }
 }
 
 fn list(_: Admin, request: Request, wanted: WantedPage) -> Listing<LinkView> {
+  now = Clock.now()
   database.read(request, state => {
     rows = state.links.all()
-    replies.listing(rows.page(wanted.from, wanted.limit, (name, link) => some(view(name, link))))
+    replies.listing(
+      rows.page(wanted.from, wanted.limit, (name, link) => some(view(name, link, now)))
+    )
   })
 }
 
@@ -53,10 +58,10 @@ fn put(admin: Admin, request: Request, name: Name, settings: LinkSettings) -> Re
     is_up: settings.is_up,
   }
 
-  database.write(request, admin, (state, _) => {
+  database.write(request, admin, (state, tx) => {
     is_new = not state.links.has(name)
     state.links.put(name, link)
-    replies.saved(view(name, link), is_new)
+    replies.saved(view(name, link, tx.now), is_new)
   })
 }
 

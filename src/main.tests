@@ -252,3 +252,53 @@ test "an office that was cut off for too long isn't a source when its link comes
     expect ask(r2) == ["p1 by paris-rome (receive)"]
   })
 }
+
+fn report_one(server: TestClient, exchange: Exchange) -> List<Text> {
+  partners(send_report(server, FolderReport { name: "docs", exchanges: Exchanges([exchange]) }))
+}
+
+fn failed(partner: Name, links: List<Name>) -> Exchange {
+  Exchange { partner, links, failed_at: Clock.now() }
+}
+
+fn succeeded(partner: Name, links: List<Name>) -> Exchange {
+  Exchange { partner, links, succeeded_at: Clock.now() }
+}
+
+test "a link that fails is avoided for an hour, unless it's the only way" {
+  with_server(() => {
+    Company { o1, p1, r1, .. } = company()
+    all_check_in([o1, p1, r1])
+    expect report_one(r1, failed("p1", ["paris-rome"])) == ["o1 by oslo-rome"]
+    expect admin().get("/links").json_at("items.2.is_failing") == "true"
+    expect report_one(r1, failed("o1", ["oslo-rome"])) == ["p1 by paris-rome"]
+
+    wait(50m)
+    all_check_in([o1, p1])
+    _ = report_one(r1, succeeded("o1", ["oslo-rome"]))
+    expect ask(r1) == ["o1 by oslo-rome"]
+    wait(11m)
+    expect ask(r1) == ["p1 by paris-rome"]
+  })
+}
+
+test "a link that works for others isn't blamed for one server's failure" {
+  with_server(() => {
+    Company { o1, p1, r1, .. } = company()
+    all_check_in([o1, p1, r1])
+    _ = report_one(p1, succeeded("r2", ["paris-rome"]))
+    wait(5m)
+    expect report_one(r1, failed("p1", ["paris-rome"])) == ["p1 by paris-rome"]
+  })
+}
+
+test "a gateway that can't exchange gives way to one that can, which then keeps the job" {
+  with_server(() => {
+    Company { o1, p1, p2, .. } = company()
+    all_check_in([o1, p1, p2])
+    expect report_one(p1, failed("o1", [])) == ["p2"]
+    _ = report_one(p2, succeeded("o1", ["oslo-paris"]))
+    expect ask(p1) == ["p2"]
+    expect ask(o1) == ["p2 by oslo-paris"]
+  })
+}

@@ -7,7 +7,14 @@ import ./hours { Hours }
 import ./routing { Network }
 
 // A server that holds the folder. It will be isolated after `deadline`, unless it's heard of again.
-pub data Holder { server: Text, office: Size, is_online: Bool, is_isolated: Bool, deadline: Moment }
+pub data Holder {
+  server: Text,
+  office: Size,
+  is_online: Bool,
+  is_isolated: Bool,
+  deadline: Moment,
+  gateway_rank: Int,
+}
 
 pub type Status = healthy | offline | isolated
 
@@ -54,13 +61,16 @@ pub fn make(network: Network, take holders: List<Holder>) -> Plan {
   Plan { holders, gateways, connections }
 }
 
-// An office's gateway is its first healthy holder.
+// An office's gateway is the first of its healthy holders with the lowest rank.
 fn choose_gateways(office_count: Size, holders: [Holder]) -> List<Size?> {
   var gateways = List.filled_by<Size?>(office_count, _ => none)
   for position, holder in holders {
-    if holder.is_healthy() and gateways[holder.office] is none {
-      gateways[holder.office] = position
+    if not holder.is_healthy() { continue }
+    if gateways[holder.office] is some(best) and holders[best].gateway_rank <= holder.gateway_rank {
+      continue
     }
+
+    gateways[holder.office] = position
   }
 
   gateways

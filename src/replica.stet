@@ -13,6 +13,8 @@ pub data Replica {
   rebuilt_from: Text? = none,
   exchanges: Map<Text, Moment> = Map(),  // The last success with each partner, while not isolated.
   last_reported: Moment? = none,         // The newest success in the last report that had any.
+  reached_outside_at: Moment? = none,    // The last success with another office.
+  failing_partners: Int = 0,
 }
 
 // A check-in can seem to be in the future if the clock was set back.

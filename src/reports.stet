@@ -1,6 +1,7 @@
 // What a server says when it checks in, and how that's recorded.
 import error
 import json { Json }
+import ./failures { Outcomes }
 import ./isolation
 import ./names { Name }
 import ./replica { Replica }
@@ -8,12 +9,22 @@ import ./state { State }
 
 pub data FolderReport is Json { name: Name, exchanges: Exchanges = [], rebuilt: Rebuild? = none }
 
-// The last time that changes went both ways between the server and a partner, past or present.
-pub data Exchange { partner: Name, succeeded_at: Moment }
+// How it has gone with a partner, past or present. `links` is the route that the server was given.
+pub data Exchange {
+  partner: Name,
+  links: List<Name> = [],
+  succeeded_at: Moment? = none,
+  failed_at: Moment? = none,
+}
+
 pub type Exchanges = List<Exchange> where it.size <= 2_000
 
+fn Exchange.outcomes(self) -> Outcomes {
+  Outcomes { succeeded_at: @succeeded_at, failed_at: @failed_at }
+}
+
 fn FolderReport.newest_success(self) -> Moment? {
-  @exchanges.map(exchange => exchange.succeeded_at).max()
+  @exchanges.filter_map(exchange => exchange.succeeded_at).max()
 }
 
 // The server threw its copy away, and had received a new one by this time.
@@ -24,7 +35,10 @@ const clock_tolerance = 5m
 
 // A time in the future would put a replica's deadline off.
 fn FolderReport.is_from_the_future(self, now: Moment) -> Bool {
-  [@newest_success(), @rebuilt?.at].any(time => time is some(at) and at > now + clock_tolerance)
+  newest_failure = @exchanges.filter_map(exchange => exchange.failed_at).max()
+  [@newest_success(), newest_failure, @rebuilt?.at].any(
+    time => time is some(at) and at > now + clock_tolerance
+  )
 }
 
 pub type FolderReports = List<FolderReport>
@@ -47,6 +61,25 @@ pub fn record(edit state: State, server: Str, reports: [FolderReport], now: Mome
     isolation.isolate_overdue(edit state, report.name, folder, now)
     replica = updated_replica(state, server, report, folder.memory(), now)
     state.replicas.put((report.name, server), replica)
+  }
+
+  record_link_outcomes(edit state, reports)
+}
+
+// A link that has been removed since the server was given it is passed over.
+fn record_link_outcomes(edit state: State, reports: [FolderReport]) {
+  var by_link = Map<Text, Outcomes>()
+  for report in reports {
+    for exchange in report.exchanges {
+      for link in exchange.links {
+        edit outcomes = by_link.get_or_insert(link, Outcomes {})
+        outcomes = outcomes.with_later(exchange.outcomes())
+      }
+    }
+  }
+
+  for name, outcomes in by_link {
+    _ = state.links.update(name, link => { link.outcomes = link.outcomes.with_later(outcomes) })
   }
 }
 
@@ -77,13 +110,20 @@ fn updated_replica(
   if not replica.is_isolated() {
     // An unknown partner is only kept while it's reported, so that made-up ones can't pile up.
     replica.exchanges.retain((partner, _) => state.replicas.has((report.name, partner)))
-    for Exchange { partner, succeeded_at } in report.exchanges {
-      if partner != server { keep_latest(edit replica.exchanges, partner, succeeded_at) }
+    for Exchange { partner, succeeded_at, .. } in report.exchanges {
+      if partner != server and succeeded_at is some(at) {
+        keep_latest(edit replica.exchanges, partner, at)
+      }
     }
 
     replica.exchanges.retain((_, at) => now <= at + memory)
   }
 
+  replica.failing_partners = report.exchanges.count(it => it.outcomes().is_failing_partner(now))
+  reached_outside_at = report.exchanges
+    .filter_map(it => if it.links.is_empty() { none } else { it.succeeded_at })
+    .max()
+  replica.reached_outside_at = failures.later(replica.reached_outside_at, reached_outside_at)
   replica
 }
 

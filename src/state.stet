@@ -2,15 +2,25 @@
 import error
 import server/saved_state { Tx }
 import server/store
+import ./failures { Outcomes }
 import ./hours { Hours }
 import ./replica { Replica }
 
+pub const max_offices = 1_000
+
 pub data Office { description: Text }
 
-pub type Cost = Int where 1 <= it <= 1_000_000
+pub const max_cost = 1_000_000
+pub type Cost = Int where 1 <= it <= max_cost
 
 // A link carries traffic both ways between two offices.
-pub data Link { offices: (Text, Text), cost: Cost, hours: Hours, is_up: Bool }
+pub data Link {
+  offices: (Text, Text),
+  cost: Cost,
+  hours: Hours,
+  is_up: Bool,
+  outcomes: Outcomes = Outcomes {},
+}
 
 pub data LinkIndexes { office: store.Index<Text> }
 
@@ -73,7 +83,7 @@ pub State is saved_state.Stored {
 
     tx.guard_rule(
       "few enough offices",
-      offices.size() <= 1_000,
+      offices.size() <= max_offices,
       message: "The limit is 1,000 offices.",
     )
     tx.guard_rule("few enough links", links.size() <= 5_000, message: "The limit is 5,000 links.")

@@ -1,30 +1,36 @@
 // The stored offices, links and servers, numbered for planning.
 import ./absence
+import ./failures
 import ./isolation
 import ./plan { Holder, Plan }
 import ./routing { Edge, Network }
-import ./state { Folder, State }
+import ./state { max_cost, max_offices, Folder, State }
+
+// This is more than any route can cost, so a failing link is only used where there's no other way.
+const failing_link_penalty = max_offices * max_cost
+
+data LinkFacts { name: Text, cost: Int, is_failing: Bool }
 
 pub type Topology {
   pub readonly offices: List<Text>,
   pub readonly network: Network,  // It has only the links that are up.
-  link_names: List<Text>,
-  link_costs: List<Int>,
+  links: List<LinkFacts>,
   server_offices: Map<Text, Size>,
 }
 
-pub fn Topology.new(state: State) -> Topology {
+pub fn Topology.new(state: State, now: Moment) -> Topology {
   offices = state.offices.all().keys()
   var numbers = Map<Text, Size>()
   for number, name in offices { numbers[name] = number }
 
-  var link_names = List<Text>(), link_costs = List<Int>(), edges = List<Edge>()
+  var links = List<LinkFacts>(), edges = List<Edge>()
   for (name, link) in state.links.all().to_list() {
     if not link.is_up { continue }
     ends = (number_of(numbers, link.offices.0), number_of(numbers, link.offices.1))
-    edges.push(Edge { ends, cost: link.cost, hours: link.hours })
-    link_names.push(name)
-    link_costs.push(link.cost)
+    is_failing = link.outcomes.is_failing_link(now)
+    penalty = if is_failing { failing_link_penalty } else { 0 }
+    edges.push(Edge { ends, cost: link.cost + penalty, hours: link.hours })
+    links.push(LinkFacts { name, cost: link.cost, is_failing })
   }
 
   var server_offices = Map<Text, Size>()
@@ -33,16 +39,16 @@ pub fn Topology.new(state: State) -> Topology {
   }
 
   network = Network.new(offices.size, edges)
-  Topology { offices, network, link_names, link_costs, server_offices }
+  Topology { offices, network, links, server_offices }
 }
 
 fn number_of(numbers: Map<Text, Size>, name: Str) -> Size {
   numbers.get(name) else panic("State.rules keeps every office and server that a row refers to")
 }
 
-pub fn Topology.names_of(self, links: [Size]) -> List<Text> { links.map(link => @link_names[link]) }
+pub fn Topology.names_of(self, links: [Size]) -> List<Text> { links.map(link => @links[link].name) }
 
-pub fn Topology.cost_of(self, links: [Size]) -> Int { links.sum(link => @link_costs[link]) }
+pub fn Topology.cost_of(self, links: [Size]) -> Int { links.sum(link => @links[link].cost) }
 
 // The plan for a folder. Its holders are in the order of their names.
 pub fn Topology.plan_for(self, state: State, name: Str, folder: Folder, now: Moment) -> Plan {
@@ -57,6 +63,9 @@ pub fn Topology.plan_for(self, state: State, name: Str, folder: Folder, now: Mom
       is_online: replica.is_online(now),
       is_isolated: replica.is_isolated() or now > deadlines[position],
       deadline: deadlines[position],
+      gateway_rank: failures.gateway_rank(
+        replica.reached_outside_at, replica.failing_partners, now,
+      ),
     })
   }
 

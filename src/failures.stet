@@ -1,0 +1,39 @@
+// When reported failures count against a link or a gateway. Neither is ever ruled out for them,
+// only used as a last resort, so a wrong guess can't disconnect a folder.
+
+// How long a failure counts. After that, what failed is tried again.
+const retry_after = 1h
+
+// Partners exchange every quarter of an hour, so what works has worked within this time.
+const patience = 30m
+
+// The last success and the last failure that were reported over a link, or with a partner.
+pub data Outcomes { succeeded_at: Moment? = none, failed_at: Moment? = none }
+
+pub fn Outcomes.with_later(self, other: Outcomes) -> Outcomes {
+  Outcomes {
+    succeeded_at: later(@succeeded_at, other.succeeded_at),
+    failed_at: later(@failed_at, other.failed_at),
+  }
+}
+
+pub fn later(a: Moment?, b: Moment?) -> Moment? {
+  if a is some(first) and b is some(second) { max(first, second) } else { a else b }
+}
+
+pub fn Outcomes.is_failing_partner(self, now: Moment) -> Bool { @is_failing(now, margin: 0s) }
+
+// A link that carried something at about the same time isn't to blame for a failure.
+pub fn Outcomes.is_failing_link(self, now: Moment) -> Bool { @is_failing(now, margin: patience) }
+
+fn Outcomes.is_failing(self, now: Moment, margin: Duration) -> Bool {
+  failed_at = @failed_at else return false
+  has_worked = @succeeded_at is some(at) and at >= failed_at - margin
+  now <= failed_at + retry_after and not has_worked
+}
+
+// The holder with the lowest rank is its office's gateway. One that's reaching other offices keeps
+// the job even if some partner fails, or one broken branch would unseat each gateway of a hub.
+pub fn gateway_rank(reached_outside_at: Moment?, failing_partners: Int, now: Moment) -> Int {
+  if reached_outside_at is some(at) and now <= at + patience { 0 } else { 1 + failing_partners }
+}
