@@ -13,6 +13,7 @@ import ./folders
 import ./links
 import ./offices
 import ./servers
+import ./status
 import ./state { database }
 
 fn add_routes(edit router: http.Router<Text>) {
@@ -21,6 +22,7 @@ fn add_routes(edit router: http.Router<Text>) {
   servers.add_routes(edit router)
   folders.add_routes(edit router)
   check_in.add_routes(edit router)
+  status.add_routes(edit router)
   router.health("/healthz", () => true)
 }
 

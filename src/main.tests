@@ -302,3 +302,44 @@ test "a gateway that can't exchange gives way to one that can, which then keeps 
     expect ask(o1) == ["p2 by oslo-paris"]
   })
 }
+
+fn summary(field: Str) -> Text { admin().get("/status").json_at("folders.0.{field}") }
+
+test "an administrator sees the plan, and how long a change can take" {
+  with_server(() => {
+    Company { o1, p1, p2, r1 } = company()
+    all_check_in([o1, p1, p2, r1])
+    expect summary("worst_delay_minutes") == "45"
+
+    // A change made in Rome at 03:45 on Sunday is in Paris by 02:15 a week later, and then in Oslo.
+    sundays = `{"offices":["paris","rome"],"cost":20,"hours":[{"days":["sun"],"from":2,"to":4}]}`
+    expect admin().put("/links/paris-rome", sundays).status() == 200
+    plan = admin().get("/folders/docs/plan")
+    expect plan.int_at("summary.worst_delay_minutes") == (7 * 24 - 2) * 60 + 45
+    expect plan.json_at("connections.1")
+      == `{"from":"r1","to":"p1","is_one_way":false,"links":["paris-rome"],"cost":20,"hours":[{"days":["sun"],"from":2,"to":4}]}`
+    expect plan.is_time_near("holders.0.isolated_after", day * 30)
+    expect admin().get("/folders/maps/plan").status() == 404
+  })
+}
+
+test "an administrator sees which offices are cut off, and why" {
+  with_server(() => {
+    Company { o1, p1, p2, r1 } = company()
+    all_check_in([o1, p1, p2, r1])
+    put_link("oslo", "rome", 100, is_up: false)
+    expect summary("cut_off") == "[]" and admin().get("/status").json_at("cut_off") == "[]"
+
+    _ = report_one(o1, failed("p1", ["oslo-paris"]))
+    put_link("paris", "rome", 20, is_up: false)
+    both = `[{"office":"oslo","reason":"failing_links"},{"office":"rome","reason":"no_route"}]`
+    expect summary("cut_off") == both and summary("worst_delay_minutes") == "null"
+
+    put_link("oslo", "paris", 10)
+    wait(20m)
+    all_check_in([o1, p1])
+    expect admin().get("/status").json_at("cut_off") == `[{"office":"rome","reason":"no_route"}]`
+    expect admin().get("/status").json_at("folders.0")
+      == `{"name":"docs","worst_delay_minutes":30,"cut_off":[{"office":"rome","reason":"no_healthy_holder"}],"healthy":2,"offline":2,"isolated":0}`
+  })
+}

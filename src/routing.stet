@@ -17,7 +17,7 @@ pub data Route { from: Size, to: Size, links: List<Size>, hours: Hours }
 
 pub data Tree {
   routes: List<Route>,
-  groups: List<Size>,  // By office. Two members have the same group if the routes join them.
+
   spurs: List<Route>,  // To each guest that can be reached, from its nearest member.
 }
 
@@ -67,7 +67,7 @@ pub fn Network.span(self, members: [Size], guests: [Size]) -> Tree {
     @route(search.paths[nearest].origin, guest, search.links_of(nearest))
   })
 
-  Tree { routes, groups: List.filled_by(@exits.size, office => search.groups.find(office)), spurs }
+  Tree { routes, spurs }
 }
 
 fn Network.route(self, from: Size, to: Size, take links: List<Size>) -> Route {

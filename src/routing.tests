@@ -81,7 +81,6 @@ fn compare_with_model(size: Size, edges: [Edge], members: [Size], guests: [Size]
   expect tree.routes.sum(route => walk(route, edges)) == least_total
   for (a, b) in pairs {
     expect (joined[a] == joined[b]) == (joinable[a] == joinable[b])
-    expect (tree.groups[a] == tree.groups[b]) == (joinable[a] == joinable[b])
   }
 
   for guest in guests {

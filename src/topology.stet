@@ -50,6 +50,10 @@ pub fn Topology.names_of(self, links: [Size]) -> List<Text> { links.map(link => 
 
 pub fn Topology.cost_of(self, links: [Size]) -> Int { links.sum(link => @links[link].cost) }
 
+pub fn Topology.has_failing(self, links: [Size]) -> Bool {
+  links.any(link => @links[link].is_failing)
+}
+
 // The plan for a folder. Its holders are in the order of their names.
 pub fn Topology.plan_for(self, state: State, name: Str, folder: Folder, now: Moment) -> Plan {
   replicas = isolation.replicas_of(state, name)

@@ -1,0 +1,151 @@
+// What administrators see: each folder's plan, how slow it can be, and which offices are cut off.
+import error
+import json { Json }
+import server/http { Request }
+import server/verbs { Verbs }
+import ./access { Admin }
+import ./cut_off { Join, Member, Reason }
+import ./delay { Hop }
+import ./hours { Window }
+import ./names { Name }
+import ./plan { Plan, Status }
+import ./replies { WantedPage }
+import ./state { database }
+import ./topology { Topology }
+
+pub fn add_routes(edit router: http.Router<Text>) {
+  router.read("GET /status", show_status)
+  router.read("GET /folders/:name/plan", show_plan)
+}
+
+data CutOffView is Json { office: Text, reason: Reason }
+
+// `worst_delay_minutes` is null if a change may never reach some healthy holder.
+data Summary {
+  name: Text,
+  worst_delay_minutes: Int?,
+  cut_off: List<CutOffView>,
+  healthy: Int,
+  offline: Int,
+  isolated: Int,
+}
+
+Summary is Json { writes_null = true }
+
+// This `cut_off` goes by the links alone, whichever folders the offices hold.
+data StatusView { cut_off: List<CutOffView>, folders: List<Summary>, next: Text? }
+StatusView is Json { writes_null = true }
+
+fn show_status(_: Admin, request: Request, wanted: WantedPage) -> StatusView {
+  now = Clock.now()
+  database.read(request, state => {
+    topology = Topology.new(state, now)
+    page = state.folders.all().page(wanted.from, wanted.limit, (name, folder) => {
+      some(summarize(topology, name, topology.plan_for(state, name, folder, now)))
+    })
+
+    StatusView { cut_off: cut_off_by_links(topology), folders: page.items, next: page.next }
+  })
+}
+
+fn cut_off_by_links(topology: Topology) -> List<CutOffView> {
+  offices: List<Size> = List.filled_by(topology.offices.size, office => office)
+  joins = topology.network.span(offices, []).routes.map(route => {
+    Join { a: route.from, b: route.to, is_failing: topology.has_failing(route.links) }
+  })
+
+  cut_off_views(topology, offices.map(office => Member { office, weight: 1 }), joins)
+}
+
+fn cut_off_views(topology: Topology, members: [Member], joins: [Join]) -> List<CutOffView> {
+  found = cut_off.find(members, joins)
+  found.map(it => CutOffView { office: topology.offices[it.office], reason: it.reason })
+}
+
+fn summarize(topology: Topology, name: Str, plan: Plan) -> Summary {
+  var healthy_by_office = Map<Size, Size>()
+  for holder in plan.holders {
+    healthy_by_office.get_or_insert(holder.office, 0) += if holder.is_healthy() { 1 } else { 0 }
+  }
+
+  members = healthy_by_office.map((office, weight) => Member { office, weight })
+  tree = plan.connections.filter(connection => plan.holders[connection.to].is_healthy())
+  joins = tree.map(connection => Join {
+    a: plan.holders[connection.from].office,
+    b: plan.holders[connection.to].office,
+    is_failing: topology.has_failing(connection.links),
+  })
+
+  cut_off = cut_off_views(topology, members.sorted_by(member => member.office), joins)
+  is_whole = cut_off.all(office => office.reason is :no_healthy_holder)
+  hops = tree.map(it => Hop { a: it.from, b: it.to, hours: it.hours })
+  Summary {
+    name,
+    worst_delay_minutes: if is_whole {
+      delay.worst_case(plan.holders.size, hops).seconds() / 60
+    } else {
+      none
+    },
+    cut_off,
+    healthy: plan.holders.count(holder => holder.status() is :healthy),
+    offline: plan.holders.count(holder => holder.status() is :offline),
+    isolated: plan.holders.count(holder => holder.status() is :isolated),
+  }
+}
+
+// `isolated_after` is left out once the holder is isolated.
+data HolderView is Json {
+  server: Text,
+  office: Text,
+  status: Status,
+  is_gateway: Bool,
+  isolated_after: Moment?,
+}
+
+data ConnectionView is Json {
+  from: Text,
+  to: Text,
+  is_one_way: Bool,
+  links: List<Text>,
+  cost: Int,
+  hours: List<Window>,
+}
+
+data PlanView is Json {
+  summary: Summary,
+  holders: List<HolderView>,
+  connections: List<ConnectionView>,
+}
+
+fn show_plan(_: Admin, request: Request, name: Name) -> PlanView {
+  now = Clock.now()
+  database.read(request, state => {
+    folder = error.found(state.folders.get(name))
+    topology = Topology.new(state, now)
+    plan_view(topology, name, topology.plan_for(state, name, folder, now))
+  })
+}
+
+fn plan_view(topology: Topology, name: Str, plan: Plan) -> PlanView {
+  holders = List.filled_by(plan.holders.size, position => {
+    holder = plan.holders[position]
+    HolderView {
+      server: holder.server,
+      office: topology.offices[holder.office],
+      status: holder.status(),
+      is_gateway: plan.is_gateway(position),
+      isolated_after: if holder.is_isolated { none } else { holder.deadline },
+    }
+  })
+
+  connections = plan.connections.map(connection => ConnectionView {
+    from: plan.holders[connection.from].server,
+    to: plan.holders[connection.to].server,
+    is_one_way: plan.holders[connection.to].is_isolated,
+    links: topology.names_of(connection.links),
+    cost: topology.cost_of(connection.links),
+    hours: connection.hours.windows(),
+  })
+
+  PlanView { summary: summarize(topology, name, plan), holders, connections }
+}
