@@ -23,16 +23,18 @@ pub data Tree {
 
 data Exit { link: Size, to: Size }
 
-pub type Network { edges: List<Edge>, exits: List<List<Exit>> }
+// `islands` gives two offices the same number if links join them, whatever their hours.
+pub type Network { edges: List<Edge>, exits: List<List<Exit>>, islands: List<Size> }
 
 pub fn Network.new(office_count: Size, take edges: List<Edge>) -> Network {
-  var exits = List.filled(office_count, List<Exit>())
+  var exits = List.filled(office_count, List<Exit>()), joined = graph.UnionFind.new()
   for link, edge in edges {
     exits[edge.ends.0].push(Exit { link, to: edge.ends.1 })
     exits[edge.ends.1].push(Exit { link, to: edge.ends.0 })
+    if not edge.hours.is_empty() { _ = joined.union(edge.ends.0, edge.ends.1) }
   }
 
-  Network { edges, exits }
+  Network { edges, exits, islands: List.filled_by(office_count, office => joined.find(office)) }
 }
 
 pub fn Network.office_count(self) -> Size { @exits.size }
@@ -45,7 +47,10 @@ pub fn Network.span(self, members: [Size], guests: [Size]) -> Tree {
     search.add(Path { origin: office, office, cost: 0, hours: hours.all_week, last_step: none })
   }
 
-  while routes.size < members.size - 1 or guests_reached < guests.size {
+  // Looking for an office that's on another island would search the whole network in vain.
+  islands = Set.of(members.map(office => @islands[office]))
+  nearby_guests = guests.filter(office => islands.has(@islands[office]))
+  while routes.size < members.size - islands.size or guests_reached < nearby_guests.size {
     if search.next_meeting() is some(meeting) {
       (near, far) = (search.paths[meeting.near].origin, search.paths[meeting.far].origin)
       if search.groups.union(near, far) {
@@ -56,7 +61,8 @@ pub fn Network.span(self, members: [Size], guests: [Size]) -> Tree {
     } else {
       (_, path) = search.pending.pop((a, b) => a < b) else break
       search.settle(self, path)
-      while guests.get(guests_reached) is some(guest) and not search.settled[guest].is_empty() {
+      while nearby_guests.get(guests_reached) is some(guest)
+          and not search.settled[guest].is_empty() {
         guests_reached += 1
       }
     }
@@ -88,6 +94,7 @@ type Search {
   pending: Heap<(Int, Size)> = Heap(),  // The cost and number of each path that isn't settled.
   settled: List<List<Size>>,            // By office: the paths that are its cheapest in some hour.
   reached: List<Hours>,                 // By office: the hours of those paths.
+  origins: List<List<Size>>,            // By office: the members that those paths come from.
   meetings: Heap<Meeting> = Heap(),
   groups: graph.UnionFind = graph.UnionFind.new(),
 }
@@ -96,6 +103,7 @@ fn Search.new(office_count: Size) -> Search {
   Search {
     settled: List.filled(office_count, List<Size>()),
     reached: List.filled(office_count, hours.closed),
+    origins: List.filled(office_count, List<Size>()),
   }
 }
 
@@ -120,6 +128,7 @@ fn Search.settle(edit self, network: Network, number: Size) {
   @paths[number].hours = new_hours
   @reached[office] = @reached[office].joined_with(new_hours)
   @settled[office].push(number)
+  _ = @origins[office].push_unique(origin)
 
   for Exit { link, to } in network.exits[office] {
     open = new_hours.shared_with(network.edges[link].hours)
@@ -130,7 +139,7 @@ fn Search.settle(edit self, network: Network, number: Size) {
       @add(Path { origin, office: to, cost: cost_there, hours: unreached, last_step })
     }
 
-    if unreached == open { continue }
+    if unreached == open or not @has_strangers(to, origin) { continue }
     for far in @settled[to] {
       other = @paths[far]
       if other.origin != origin and not other.hours.shared_with(open).is_empty() {
@@ -139,6 +148,16 @@ fn Search.settle(edit self, network: Network, number: Size) {
       }
     }
   }
+}
+
+// Whether the office has been reached from a member that isn't yet joined to this one.
+fn Search.has_strangers(edit self, office: Size, member: Size) -> Bool {
+  group = @groups.find(member)
+  for origin in @origins[office] {
+    if @groups.find(origin) != group { return true }
+  }
+
+  false
 }
 
 // The links of a path, from its origin onward.
