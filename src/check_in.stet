@@ -7,7 +7,11 @@ import ./instructions { Instructions }
 import ./reports { FolderReports }
 import ./state { database }
 
-pub fn add_routes(edit router: http.Router<Text>) { router.write("POST /check-in", answer) }
+pub fn add_routes(edit router: http.Router<Text>) {
+  // The largest report is from a hub that exchanges 100 folders with every other server.
+  limits = http.Options { max_body: 48 << 20, memory: 512 << 20, cpu: 5s, time_limit: 120s }
+  router.with(limits, group => group.write("POST /check-in", answer))
+}
 
 data CheckIn is Json { folders: FolderReports }
 

@@ -14,8 +14,10 @@ import ./state { database }
 import ./topology { Topology }
 
 pub fn add_routes(edit router: http.Router<Text>) {
-  router.read("GET /status", show_status)
-  router.read("GET /folders/:name/plan", show_plan)
+  router.with(http.Options { time_limit: 120s }, group => {
+    group.read("GET /status", show_status)
+    group.read("GET /folders/:name/plan", show_plan)
+  })
 }
 
 data CutOffView is Json { office: Text, reason: Reason }

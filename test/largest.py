@@ -1,0 +1,144 @@
+#!/usr/bin/env python3
+"""Runs the built server with as many offices, links, servers and folders as it allows.
+
+Every server holds SHARED_FOLDERS folders, and one sends the largest report. PROGRAM is the
+server, which saves its data in the current folder and listens on PORT.
+"""
+import http.client
+import json
+import os
+import random
+import subprocess
+import threading
+import time
+from concurrent.futures import ThreadPoolExecutor
+from datetime import datetime, timezone
+
+OFFICES, LINKS, SERVERS, FOLDERS, FOLDERS_PER_SERVER = 1_000, 5_000, 2_000, 1_000, 100
+SHARED_FOLDERS = int(os.environ.get("SHARED_FOLDERS", 2))
+ADMIN = "a-long-token-for-the-tests"
+DAYS = ["mon", "tue", "wed", "thu", "fri", "sat", "sun"]
+
+local = threading.local()
+
+
+def start():
+    settings = {**os.environ, "ADMIN_TOKENS": f"ann:{ADMIN}", "DATA": "data"}
+    server = subprocess.Popen(
+        [os.environ["PROGRAM"]], env=settings, stdout=subprocess.PIPE, stderr=open("server.log", "a")
+    )
+    assert server.stdout.readline(), "the server didn't start"
+    return server
+
+
+def call(method, path, body=None, status=200, token=ADMIN):
+    if not hasattr(local, "connection"):
+        local.connection = http.client.HTTPConnection("127.0.0.1", int(os.environ["PORT"]), timeout=150)
+    headers = {"authorization": f"Bearer {token}", "content-type": "application/json"}
+    local.connection.request(method, path, None if body is None else json.dumps(body), headers)
+    reply = local.connection.getresponse()
+    text = reply.read()
+    assert reply.status == status, (method, path, reply.status, text[:300])
+    return json.loads(text) if text else None
+
+
+def timed(title, work):
+    began = time.monotonic()
+    result = work()
+    print(f"{title}: {time.monotonic() - began:.2f} s", flush=True)
+    return result
+
+
+def for_each(count, work):
+    with ThreadPoolExecutor(4) as pool:
+        return list(pool.map(work, range(count)))
+
+
+def server_name(number):
+    return f"s{number}".ljust(64, "-")
+
+
+def add_link(number):
+    """Links every office to one before it. Each link is open for 12 hours a day."""
+    rng = random.Random(number)
+    office, opens = 1 + number % (OFFICES - 1), rng.randrange(24)
+    link = {
+        "offices": [f"o{office}", f"o{rng.randrange(office)}"],
+        "cost": rng.randint(1, 1_000_000),
+        "hours": [{"days": DAYS, "from": opens, "to": (opens + 12) % 24}],
+    }
+    call("PUT", f"/links/l{number}", link, 201)
+
+
+def add_server(number):
+    call("PUT", f"/servers/{server_name(number)}", {"office": f"o{number % OFFICES}"}, 201)
+    return call("POST", f"/servers/{server_name(number)}/key", status=201)["key"]
+
+
+def check_in(key, folder_count, partners, status=200):
+    now = datetime.now(timezone.utc).isoformat()
+    exchanges = [
+        {"partner": server_name(partner), "links": [f"l{partner}"], "succeeded_at": now, "failed_at": now}
+        for partner in partners
+    ]
+    folders = [{"name": f"f{number}", "exchanges": exchanges} for number in range(folder_count)]
+    return call("POST", "/check-in", {"folders": folders}, status, key)
+
+
+def fill():
+    for_each(OFFICES, lambda number: call("PUT", f"/offices/o{number}", {}, 201))
+    for_each(LINKS, add_link)
+    for_each(FOLDERS, lambda number: call("PUT", f"/folders/f{number}", {"deletions_remembered_days": 60}, 201))
+    keys = for_each(SERVERS, add_server)
+
+    call("PUT", "/offices/extra", {}, 409)
+    call("PUT", "/links/extra", {"offices": ["o0", "o1"], "cost": 1}, 409)
+    call("PUT", "/folders/extra", {"deletions_remembered_days": 60}, 409)
+    call("PUT", "/servers/extra", {"office": "o0"}, 409)
+    check_in(keys[0], FOLDERS_PER_SERVER + 1, [], 400)
+    return keys
+
+
+def partners_in_plan():
+    """Checks that the first folder's plan is a tree of all the servers, and returns its partners."""
+    plan = timed("a folder's plan", lambda: call("GET", "/folders/f0/plan"))
+    partners = {server_name(number): set() for number in range(SERVERS)}
+    for connection in plan["connections"]:
+        partners[connection["from"]].add(connection["to"])
+        partners[connection["to"]].add(connection["from"])
+
+    reached, waiting = set(), [server_name(0)]
+    while waiting:
+        reached.add(waiting[-1])
+        waiting += partners[waiting.pop()] - reached
+    assert len(reached) == SERVERS and len(plan["connections"]) == SERVERS - 1
+    return partners
+
+
+def main():
+    server = start()
+    try:
+        keys = timed("registering everything", fill)
+        timed("every server's check-in", lambda: for_each(SERVERS, lambda n: check_in(keys[n], SHARED_FOLDERS, [0])))
+        reply = timed("the largest check-in", lambda: check_in(keys[0], FOLDERS_PER_SERVER, range(SERVERS)))
+        partners = partners_in_plan()
+        assert {partner["server"] for partner in reply["folders"][0]["partners"]} == partners[server_name(0)]
+
+        status = timed("the status of every folder", lambda: call("GET", "/status?limit=1000"))
+        assert status["cut_off"] == [] and len(status["folders"]) == FOLDERS
+        assert status["folders"][0]["healthy"] == SERVERS and status["folders"][0]["worst_delay_minutes"] > 0
+        for table in ["offices", "links", "servers", "folders"]:
+            assert len(call("GET", f"/{table}?limit=1000")["items"]) == 1_000
+
+        server.kill()
+        server.wait()
+        del local.connection
+        server = timed("a restart", start)
+        assert partners_in_plan() == partners
+    finally:
+        server.terminate()
+        exit_code = server.wait()
+    assert exit_code == 0
+
+
+main()
