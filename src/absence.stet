@@ -12,6 +12,9 @@ import ./replica { Replica }
 
 // Returns, for each of a folder's replicas, the last moment at which it may still be a source.
 pub fn deadlines(replicas: [(Text, Replica)], memory: Duration, now: Moment) -> List<Moment> {
+  claim result.size == replicas.size
+  claim every position, deadline in result { deadline <= replicas[position].1.seen_at + memory }
+
   apart = apart_since(replicas, memory, now)
   List.filled_by(replicas.size, position => {
     (_, replica) = replicas[position]

@@ -1,7 +1,7 @@
 // What a server is told when it checks in.
 import json { Json }
 import ./hours { Window }
-import ./plan { Direction, Partner, Status }
+import ./plan { Direction, Holder, Partner, Status }
 import ./replica
 import ./state { State }
 import ./topology { Topology }
@@ -40,6 +40,19 @@ pub fn for_server(state: State, server: Str, folders: [Text], now: Moment) -> In
   }
 }
 
+spec fn holds(state: State, folder: Str, server: Str) -> Bool {
+  state.replicas.row((folder, server)) is some(replica) and replica.is_held
+}
+
+// It isn't isolated, and has checked in with the folder since the oldest deletion that's
+// remembered.
+spec fn may_be_source(state: State, folder: Str, server: Str, at: Moment) -> Bool {
+  state.folders.row(folder) is some(settings)
+    and state.replicas.row((folder, server)) is some(replica)
+    and replica.isolated_at is none
+    and at <= replica.seen_at + 24h * settings.deletions_remembered_days
+}
+
 // Returns none if the server doesn't hold the folder.
 fn assignment(
   state: State,
@@ -48,26 +61,54 @@ fn assignment(
   server: Str,
   now: Moment,
 ) -> Assignment? {
+  // Partners always both hold the folder.
+  claim if result is some(given) {
+    given.name == folder
+      and holds(state, folder, server)
+      and every partner in given.partners { holds(state, folder, partner.server) }
+  }
+
+  // Whichever of the two sends changes may be a source for as long as the list is valid.
+  claim if result is some(given) {
+    now <= given.valid_until and every partner in given.partners {
+      (partner.direction is :send
+          or may_be_source(state, folder, partner.server, given.valid_until))
+        and (partner.direction is :receive
+          or may_be_source(state, folder, server, given.valid_until))
+    }
+  }
+
   plan = topology.plan_for(state, folder, try state.folders.get(folder), now)
   position = try plan.holders.find_where(holder => holder.server == server)
   partners = plan.partners_of(position)
-
-  // The list runs out before any source in it could pass its deadline.
-  var valid_until = now + replica.offline_after
-  for holder in partners.map(partner => partner.holder) + [plan.holders[position]] {
-    if not holder.is_isolated { valid_until = min(valid_until, holder.deadline) }
-  }
-
   Assignment {
     name: folder,
     status: plan.holders[position].status(),
     is_gateway: plan.is_gateway(position),
-    valid_until,
+    valid_until: valid_until(plan.holders[position], partners, now),
     partners: partners.map(partner => view(topology, partner)),
   }
 }
 
+// A list runs out before the server, or any source in it, could pass its deadline.
+fn valid_until(server: Holder, partners: [Partner], now: Moment) -> Moment {
+  claim server.is_isolated or result <= server.deadline
+  claim every partner in partners {
+    partner.holder.is_isolated or result <= partner.holder.deadline
+  }
+
+  var until = now + replica.offline_after
+  if not server.is_isolated { until = min(until, server.deadline) }
+  for Partner { holder, .. } in partners {
+    if not holder.is_isolated { until = min(until, holder.deadline) }
+  }
+
+  until
+}
+
 fn view(topology: Topology, partner: Partner) -> PartnerView {
+  claim result.server == partner.holder.server and result.direction == partner.direction
+
   PartnerView {
     server: partner.holder.server,
     office: topology.offices[partner.holder.office],

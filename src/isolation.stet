@@ -7,18 +7,57 @@ import ./state { Folder, State }
 
 // Each server that has ever held the folder and its replica, in the order of their names.
 pub fn replicas_of(state: State, folder: Str) -> List<(Text, Replica)> {
-  state.replicas.all().under(folder).map(row => (row.key().1, row.value()))
+  claim every (server, replica) in result {
+    state.replicas.row((folder, server)) is some(row) and identical(row, replica)
+  }
+
+  claim every server: Text {
+    if state.replicas.row((folder, server)) is not none {
+      any (listed, _) in result { listed == server }
+    }
+  }
+
+  rows = state.replicas.all().under(folder).to_list()
+  prove every server: Text {
+    if state.replicas.row((folder, server)) is not none {
+      any (key, _) in rows { key == (folder, server) }
+    }
+  }
+
+  var replicas = List<(Text, Replica)>()
+  for ((_, server), replica) in take rows { replicas.push((server, replica)) }
+  replicas
 }
 
 // Call this before anything that could put a replica's deadline off.
 pub fn isolate_overdue(edit state: State, name: Str, folder: Folder, now: Moment) {
+  claim every server: Text {
+    if (old state).replicas.row((name, server)) is some(was)
+        and (was.is_isolated() or now > was.seen_at + folder.memory()) {
+      is_isolated(state, name, server)
+    }
+  }
+
   replicas = replicas_of(state, name)
   for position, deadline in absence.deadlines(replicas, folder.memory(), now) {
+    invariant every (server, was) in replicas {
+      state.replicas.row((name, server)) is some(row)
+        and (row.is_isolated() or not was.is_isolated())
+    }
+
+    invariant every (server, was) in replicas[..position] {
+      if now > was.seen_at + folder.memory() { is_isolated(state, name, server) }
+    }
+
     (server, replica) = replicas[position]
     if now > deadline and not replica.is_isolated() {
       _ = state.replicas.update((name, server), row => row.isolate(now))
     }
   }
+}
+
+pub spec fn is_isolated(state: State, folder: Str, server: Str) -> Bool {
+  state.replicas.row((folder, server)) is some(replica) and replica.isolated_at is not none
 }
 
 pub fn has_only_isolated_holders(state: State, folder: Str) -> Bool {

@@ -33,8 +33,21 @@ pub type Plan {
   pub readonly gateways: List<Size?>,  // By office. It's none if there's no healthy holder.
   pub readonly connections: List<Connection>,
 }
+  claim every connection in @connections { is_safe(@holders, connection) }
+
+spec fn is_safe(holders: [Holder], connection: Connection) -> Bool {
+  is_source(holders, connection.from)
+    and connection.to < holders.size
+    and holders[connection.to].is_online
+}
+
+spec fn is_source(holders: [Holder], position: Int) -> Bool {
+  0 <= position < holders.size and holders[position].is_online and not holders[position].is_isolated
+}
 
 pub fn make(network: Network, take holders: List<Holder>) -> Plan {
+  claim result.holders == old holders
+
   gateways = choose_gateways(network.office_count(), holders)
   members = gateways.filter_map(gateway => holders[try gateway].office)
   guests = holders.filter(holder => holder.is_online and gateways[holder.office] is none)
@@ -63,8 +76,27 @@ pub fn make(network: Network, take holders: List<Holder>) -> Plan {
 
 // An office's gateway is the first of its healthy holders with the lowest rank.
 fn choose_gateways(office_count: Size, holders: [Holder]) -> List<Size?> {
+  claim result.size == office_count
+  claim every office, gateway in result {
+    if gateway is some(position) {
+      is_source(holders, position) and holders[position].office == office
+    }
+  }
+
+  claim every holder in holders {
+    if holder.is_healthy() {
+      holder.office < office_count and result[holder.office] is not none
+    }
+  }
+
   var gateways = List.filled_by<Size?>(office_count, _ => none)
   for position, holder in holders {
+    invariant every earlier in holders[..position] {
+      if earlier.is_healthy() {
+        earlier.office < office_count and gateways[earlier.office] is not none
+      }
+    }
+
     if not holder.is_healthy() { continue }
     if gateways[holder.office] is some(best) and holders[best].gateway_rank <= holder.gateway_rank {
       continue
@@ -91,6 +123,12 @@ pub type Direction = both | send | receive
 pub data Partner { holder: Holder, direction: Direction, links: List<Size>, hours: Hours }
 
 pub fn Plan.partners_of(self, position: Size) -> List<Partner> {
+  claim every partner in result { @holders.has(partner.holder) and partner.holder.is_online }
+  claim every partner in result { partner.direction is :send or not partner.holder.is_isolated }
+  claim every partner in result {
+    partner.direction is :receive or not @holders[position].is_isolated
+  }
+
   var partners = List<Partner>()
   for Connection { from, to, links, hours } in @connections {
     is_one_way = @holders[to].is_isolated

@@ -56,14 +56,23 @@ pub fn record(edit state: State, server: Str, reports: [FolderReport], now: Mome
 
   _ = state.servers.update(server, row => { row.checked_in_at = now })
   release_others(edit state, server, kept: reports.map(report => "{report.name}"))
-  for report in reports {
-    folder = state.folders.get(report.name) else continue
-    isolation.isolate_overdue(edit state, report.name, folder, now)
-    replica = updated_replica(state, server, report, folder.memory(), now)
-    state.replicas.put((report.name, server), replica)
+  for report in reports { record_folder(edit state, server, report, now) }
+  record_link_outcomes(edit state, reports)
+}
+
+fn record_folder(edit state: State, server: Str, report: FolderReport, now: Moment) {
+  // Checking in doesn't make up for an absence, however recent the exchanges that it reports.
+  claim if (old state).folders.row(report.name) is some(folder)
+      and (old state).replicas.row((report.name, server)) is some(was)
+      and (was.is_isolated() or now > was.seen_at + 24h * folder.deletions_remembered_days)
+      and report.rebuilt is none {
+    isolation.is_isolated(state, report.name, server)
   }
 
-  record_link_outcomes(edit state, reports)
+  folder = state.folders.get(report.name) else return
+  isolation.isolate_overdue(edit state, report.name, folder, now)
+  replica = updated_replica(state, server, report, folder.memory(), now)
+  state.replicas.put((report.name, server), replica)
 }
 
 // A link that has been removed since the server was given it is passed over.
@@ -90,6 +99,16 @@ fn updated_replica(
   memory: Duration,
   now: Moment,
 ) -> Replica {
+  // Only a rebuild from a source, made after the isolation, ends it.
+  claim if state.replicas.row((report.name, server))?.isolated_at is some(isolated_at) {
+    result.is_isolated()
+      or (report.rebuilt is some(rebuild)
+        and rebuild.at > min(isolated_at, now)
+        and result.started_at == rebuild.at
+        and state.replicas.row((report.name, rebuild.from)) is some(source)
+        and source.isolated_at is none)
+  }
+
   var replica = state.replicas.get((report.name, server)) else newcomer(state, report, now)
   replica.is_held = true
   replica.seen_at = now

@@ -56,6 +56,13 @@ pub fn Topology.has_failing(self, links: [Size]) -> Bool {
 
 // The plan for a folder. Its holders are in the order of their names.
 pub fn Topology.plan_for(self, state: State, name: Str, folder: Folder, now: Moment) -> Plan {
+  claim every holder in result.holders {
+    state.replicas.row((name, holder.server)) is some(replica)
+      and replica.is_held
+      and holder.deadline <= replica.seen_at + folder.memory()
+      and (holder.is_isolated or (replica.isolated_at is none and now <= holder.deadline))
+  }
+
   replicas = isolation.replicas_of(state, name)
   deadlines = absence.deadlines(replicas, folder.memory(), now)
   var holders = List<Holder>()
