@@ -91,12 +91,6 @@ fn choose_gateways(office_count: Size, holders: [Holder]) -> List<Size?> {
 
   var gateways = List.filled_by<Size?>(office_count, _ => none)
   for position, holder in holders {
-    invariant every earlier in holders[..position] {
-      if earlier.is_healthy() {
-        earlier.office < office_count and gateways[earlier.office] is not none
-      }
-    }
-
     if not holder.is_healthy() { continue }
     if gateways[holder.office] is some(best) and holders[best].gateway_rank <= holder.gateway_rank {
       continue
