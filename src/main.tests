@@ -343,3 +343,28 @@ test "an administrator sees which offices are cut off, and why" {
       == `{"name":"docs","worst_delay_minutes":30,"cut_off":[{"office":"rome","reason":"no_healthy_holder"}],"healthy":2,"offline":2,"isolated":0}`
   })
 }
+
+// This runs many times, with a crash, a power loss or a disk fault at each write in turn.
+test "whatever fails, a server that comes back too late is isolated" {
+  with_server(() => {
+    Company { p1, p2, .. } = company_without_p1_for(day * 29)
+    wait(day * 2)
+    _ = simulate(() => p1.post("/check-in", `{"folders":[{"name":"docs"}]}`))
+    all_check_in([p2])
+    expect ask(p1) == ["p2 (receive)"]
+  })
+}
+
+test "when a late server checks in as the memory is lengthened, it's isolated either way" {
+  with_server(() => {
+    Company { p1, .. } = company_without_p1_for(day * 29)
+    wait(day * 2)
+    calls = [
+      p1.new_request("POST", "/check-in", `{"folders":[{"name":"docs"}]}`),
+      admin().new_request("PUT", "/folders/docs", `{"deletions_remembered_days":90}`),
+    ]
+
+    expect simulate(only: [], () => tasks.map_index(2, i => calls[i].send().status())) == [200, 200]
+    expect status_of(p1) == "isolated"
+  })
+}
