@@ -22,9 +22,9 @@ pub fn deadlines(replicas: [(Text, Replica)], memory: Duration, now: Moment) -> 
     if apart[position] is some(since) {
       last_present = min(last_present, since)
 
-      // Its own word counts against it even if its partner is unknown, or doesn't confirm it.
-      if replica.last_exchange() is some(at) {
-        last_present = min(last_present, max(at, replica.started_at))
+      // It arrived with this exchange and has had none since, even if its partner is unknown here.
+      if replica.last_exchange() == replica.started_at {
+        last_present = min(last_present, replica.started_at)
       }
     }
 
@@ -35,27 +35,35 @@ pub fn deadlines(replicas: [(Text, Replica)], memory: Duration, now: Moment) -> 
 // Two replicas had the same changes at this time. They're positions in the folder's list.
 data Contact { a: Size, b: Size, at: Moment }
 
-// Counts of holders that aren't isolated. Those that are still checking in matter most, so that a
+// Counts of replicas that aren't isolated. Those that are still checking in matter most, so that a
 // lone survivor outweighs servers that have died.
 data Weight is Ordered { active: Int, online: Int, all: Int, last_exchange: Moment }
 
-// `leader` is the one member that has been on the heavier side of every merge.
-data Group { leader: Size, weight: Weight }
+// `leader` is the one member that has been on the heavier side of every merge, and `started_at` is
+// that of the oldest member that isn't isolated.
+data Group { leader: Size, weight: Weight, started_at: Moment? }
 
 // When each replica was last joined to the heaviest group's leader. It's none for that leader.
 fn apart_since(replicas: [(Text, Replica)], memory: Duration, now: Moment) -> List<Moment?> {
   var sets = graph.UnionFind.new(), losses = List<Contact>()
-  var groups = List.filled_by(replicas.size, position => {
-    Group { leader: position, weight: weight_of(replicas[position].1, memory, now) }
-  })
+  var groups = List.filled_by(replicas.size, at => group_of(at, replicas[at].1, memory, now))
 
-  for Contact { a, b, at } in exchanges_newest_first(replicas) + arrivals(replicas) {
-    (first, second) =
-      (groups[min(sets.find(a), sets.find(b))], groups[max(sets.find(a), sets.find(b))])
+  // These come last, and merge the groups that have never exchanged.
+  strangers = List.filled_by(replicas.size, b => Contact { a: 0, b, at: Moment.epoch() })
+  for Contact { a, b, at } in exchanges_newest_first(replicas) + strangers {
+    (low, high) = (min(sets.find(a), sets.find(b)), max(sets.find(a), sets.find(b)))
     if not sets.union(a, b) { continue }
-    (winner, loser) = if first.weight < second.weight { (second, first) } else { (first, second) }
-    losses.push(Contact { a: loser.leader, b: winner.leader, at })
-    groups[sets.find(a)] = Group { leader: winner.leader, weight: first.weight.plus(second.weight) }
+    (winner, loser) = if groups[low].weight < groups[high].weight {
+      (groups[high], groups[low])
+    } else {
+      (groups[low], groups[high])
+    }
+
+    // Two groups can't have been apart since before one of them began. An older contact was with a
+    // copy that has been thrown away since.
+    parted_at = max(at, max(winner.started_at else at, loser.started_at else at))
+    losses.push(Contact { a: loser.leader, b: winner.leader, at: parted_at })
+    groups[sets.find(a)] = winner.joined_by(loser)
   }
 
   var since = List.filled_by<Moment?>(replicas.size, _ => none)
@@ -66,17 +74,30 @@ fn apart_since(replicas: [(Text, Replica)], memory: Duration, now: Moment) -> Li
   since
 }
 
-fn weight_of(replica: Replica, memory: Duration, now: Moment) -> Weight {
-  if replica.is_isolated() or not replica.is_held {
-    return Weight { active: 0, online: 0, all: 0, last_exchange: Moment.epoch() }
+fn group_of(position: Size, replica: Replica, memory: Duration, now: Moment) -> Group {
+  if replica.is_isolated() {
+    weight = Weight { active: 0, online: 0, all: 0, last_exchange: Moment.epoch() }
+    return Group { leader: position, weight, started_at: none }
   }
 
-  Weight {
-    active: if now <= replica.seen_at + memory / 2 { 1 } else { 0 },
+  weight = Weight {
+    active: if replica.is_held and now <= replica.seen_at + memory / 2 { 1 } else { 0 },
     online: if replica.is_online(now) { 1 } else { 0 },
     all: 1,
     last_exchange: replica.last_exchange() else Moment.epoch(),
   }
+
+  Group { leader: position, weight, started_at: replica.started_at }
+}
+
+fn Group.joined_by(self, other: Group) -> Group {
+  started_at = if @started_at is some(at) {
+    min(at, other.started_at else at)
+  } else {
+    other.started_at
+  }
+
+  Group { leader: @leader, weight: @weight.plus(other.weight), started_at }
 }
 
 fn Weight.plus(self, other: Weight) -> Weight {
@@ -108,16 +129,5 @@ fn exchanges_newest_first(replicas: [(Text, Replica)]) -> List<Contact> {
   }
 
   contacts.sort_by_int(contact => -contact.at.ms())
-  contacts
-}
-
-// Groups that have never exchanged have been apart only since the younger one arrived.
-fn arrivals(replicas: [(Text, Replica)]) -> List<Contact> {
-  oldest = replicas.find_min_by(((_, replica)) => replica.started_at) else return []
-  var contacts = List.filled_by(replicas.size, position => {
-    Contact { a: oldest, b: position, at: replicas[position].1.started_at }
-  })
-
-  contacts.sort_by_int(contact => contact.at.ms())
   contacts
 }

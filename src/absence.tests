@@ -75,9 +75,32 @@ test "a rebuild takes the place of the exchanges before it" {
   expect overdue(replicas).is_empty()
 }
 
+test "a contact with a copy that was thrown away doesn't count against the only old holder" {
+  var replicas = with_exchanges(3, [(0, 1, 0)])
+  replicas[1].1.started_at = days_ago(3)
+  replicas[0].1.start_again(today, from: "1")
+  replicas[2].1.start_again(days_ago(40), from: "0")
+  expect overdue(replicas).is_empty()
+}
+
+test "newcomers don't make a lone survivor answer for its dead partner" {
+  var replicas = with_exchanges(4, [(0, 1, 0), (2, 3, 31)])
+  for new in 0..2 { replicas[new].1.started_at = days_ago(1) }
+  replicas[2].1.isolate(days_ago(1))
+  expect not overdue(replicas).has(3)
+}
+
+test "a lone survivor that leaves the folder out of a check-in still outweighs the isolated" {
+  var replicas = with_exchanges(2, [(0, 1, 100)])
+  replicas[0].1.isolate(days_ago(70))
+  replicas[1].1.is_held = false
+  expect not overdue(replicas).has(1)
+}
+
 test "an absence that began before the service knew of the folder still counts" {
   var replicas = with_exchanges(3, [(1, 2, 0)])
   replicas[0].1.exchanges["retired"] = days_ago(31)
+  replicas[0].1.started_at = days_ago(31)
   for known in 1..3 { replicas[known].1.started_at = days_ago(2) }
   expect overdue(replicas) == [0]
 }

@@ -142,7 +142,7 @@ fn World.obey(edit self, assignments: [Assignment?], edit rng: random.Rng) {
   }
 }
 
-test "through months of outages, servers that do as they're told keep the three rules" (seed: u32) {
+fn live_through_outages(seed: u32) {
   var rng = random.new(seed), world = World.new(edit rng)
   for _ in 0..30 {
     world.now += 24h * (1 + rng.below(4))
@@ -169,4 +169,12 @@ test "through months of outages, servers that do as they're told keep the three 
       if was_fed { expect after?.status == :healthy }
     }
   }
+}
+
+test "through months of outages, servers that do as they're told keep the three rules" (seed: u32) {
+  live_through_outages(seed)
+}
+
+test "a rebuild from a newcomer doesn't isolate the only old holder" {
+  live_through_outages(3388945120)
 }
