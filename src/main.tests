@@ -368,3 +368,16 @@ test "when a late server checks in as the memory is lengthened, it's isolated ei
     expect status_of(p1) == "isolated"
   })
 }
+
+test "an administrator sees who is isolated, and where it's being rebuilt from" {
+  with_server(() => {
+    Company { p1, .. } = company_without_p1_for(day * 31)
+    all_check_in([p1])
+    plan = admin().get("/folders/docs/plan")
+    expect plan.json_at("holders.1")
+      == `{"server":"p1","office":"paris","status":"isolated","is_gateway":false}`
+    expect plan.text_at("connections.2.from") == "p2"
+      and plan.json_at("connections.2.is_one_way") == "true"
+    expect summary("isolated") == "1" and summary("worst_delay_minutes") == "45"
+  })
+}
