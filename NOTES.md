@@ -2,18 +2,50 @@
 
 ## Open questions
 - **What is "absent"?** The spec doesn't say. A server that checks in but can't exchange misses
-  deletions just as a silent one does, so both count, and each folder is judged by itself.
+  deletions just as a silent one does, so both count, and each folder is judged by itself. So when a
+  folder's holders are split for longer than deletions are remembered, the smaller side is isolated,
+  even though its servers kept exchanging with each other.
+- **What if every holder is isolated?** Nobody is left to rebuild from, so an administrator may
+  restart the folder from one copy. That makes it a source without a rebuild, so it's refused while
+  any holder isn't isolated.
 - **When is a link "available"?** When it's up and open at some hour of the week. A link that's
   closed just now stays in the plan, and each partner comes with the hours in which to reach it.
 - **Can changes cross an office that doesn't hold the folder?** Yes, but nothing is stored there, so
   the links on both sides have to be open in the same hour.
+- **May any server hold any folder?** Yes: any registered server that lists one gets partners for it.
 
 ## Rules that must always hold
 1. All healthy holders of a folder are connected whenever the available links allow it.
 2. A server that was absent for longer than deletions are remembered is never a source until it's
    rebuilt.
 3. Partners always both hold the folder that they exchange.
-4. A folder travels by the cheapest tree, and only over links that are up and open.
+4. A folder travels by the cheapest tree that avoids failing links, and only over links that are up
+   and open.
 5. An administrator is never shown a shorter delay than the plan can take, and every office that's
    cut off is shown.
 6. Only administrators change the network, and a server checks in only as itself.
+
+## Other rules
+- A holder is healthy if it has listed the folder in the last 15 minutes and isn't isolated.
+- Plans are worked out at each request, so the two ends of a change may learn of it a check-in apart.
+  A list lasts 15 minutes at most, so replication pauses if the service is down for longer.
+- Cost alone chooses a route, however seldom it's open.
+- Each folder has its own gateway in an office, and the office's other holders exchange with that.
+  One that has reached another office in the last 30 minutes keeps the job. Otherwise it goes to the
+  holder with the fewest failing partners, and then by name.
+- A link is failing for an hour after a failure over it, unless something crossed it in the 30
+  minutes before or since. A failing link is used only where there's no other way. Saving the link
+  again forgets what was reported.
+- An exchange keeps two servers in touch only as far as both have reported it.
+- Of two sides, the larger has more holders that checked in during the last half of the deletion
+  memory. Ties go by holders online, then by all that aren't isolated, the latest exchange, and name.
+- A new holder that reports no exchanges is taken to be current, unless every other holder is
+  isolated, and then it's isolated too.
+- Dropping a folder, registering the same name again and lengthening the memory don't end an
+  isolation. Removing the folder forgets it.
+- A rebuild that doesn't count is passed over, and the reply still says `isolated`.
+- A check-in with a time more than 5 minutes ahead gets 400, and nothing in it is recorded.
+- An office is cut off if it's outside the group with the most healthy holders, or in the list that
+  goes by links alone, with the most offices. A tie goes by name.
+- The worst delay is between healthy holders, allows a quarter of an hour for each exchange whatever
+  its size, and is null if some of them are cut off.

@@ -1,3 +1,98 @@
 # File Server Replication Partners
 
-An HTTP service that tells file servers whom to synchronize with. SPEC.md describes it.
+An HTTP service that tells file servers whom to synchronize with. For each shared folder it picks a
+gateway in each office, joins the gateways by the cheapest tree that the links allow, routes around
+failures, and isolates servers that have been away for longer than deletions are remembered.
+SPEC.md is the brief, and NOTES.md has the decisions that it left open.
+
+## Running it
+
+    stet build
+    export TOKEN=choose-a-long-random-token
+    ADMIN_TOKENS=ann:$TOKEN tmp/main
+
+`ADMIN_TOKENS` is a comma-separated list of `name:token`. `HOST` and `PORT` default to 127.0.0.1 and
+8080, `DATA` is the folder for its data (data/), and `HOSTS` lists the names that it answers to. It
+speaks plain HTTP, so put TLS in front of it.
+
+In another shell with the same `TOKEN`, this joins two offices by a night-time link:
+
+    admin() { curl -s -H "Authorization: Bearer $TOKEN" -X "$1" "127.0.0.1:8080$2" ${3:+--json "$3"}; echo; }
+    admin PUT /offices/paris '{}'
+    admin PUT /offices/rome '{}'
+    admin PUT /links/night '{"offices":["paris","rome"],"cost":10,"hours":[{"days":["mon","tue","wed","thu","fri"],"from":20,"to":6}]}'
+    admin PUT /folders/docs '{"deletions_remembered_days":60}'
+    for office in paris rome; do
+      admin PUT /servers/$office-1 '{"office":"'$office'"}'
+      key=$(admin POST /servers/$office-1/key | sed 's/.*"key":"\([^"]*\)".*/\1/')
+      curl -s -H "Authorization: Bearer $key" 127.0.0.1:8080/check-in --json '{"folders":[{"name":"docs"}]}'; echo
+    done
+    admin GET /status
+
+## For administrators
+
+| Route | What it does |
+|-|-|
+| `PUT /offices/:name` | Saves an office, with an optional `description` |
+| `PUT /links/:name` | Saves a link: its two `offices`, a `cost` of 1 to 1,000,000, and optionally `hours` and `is_up` |
+| `PUT /folders/:name` | Saves a folder, with `deletions_remembered_days` of 1 to 3,650 |
+| `PUT /servers/:name` | Registers a server in an `office`, or moves it |
+| `POST /servers/:name/key` | Issues its key, which is shown once and replaces the old one |
+| `GET /offices`, `/links`, `/folders`, `/servers` | Lists them. Pages take `limit`, and `from` as the last page's `next` |
+| `DELETE /offices/:name`, and so on | Removes one. An office in use, or a folder that's held, gets 409 |
+| `GET /status` | The offices that the links leave `cut_off`, and a page of folders, each with its `worst_delay_minutes` and `cut_off` offices |
+| `GET /folders/:name/plan` | A folder's holders and connections, and when each holder would be isolated |
+| `POST /folders/:name/restart` | When every holder is isolated, makes the copy on `server` the true one |
+
+`hours` are whole hours in UTC. A window whose `to` is less than its `from` runs past midnight, and a
+link with no `hours` is always open. An office is cut off for one of three reasons: `no_route`,
+`failing_links` or `no_healthy_holder`. `GET /healthz` needs no token.
+
+It takes up to 1,000 offices, 5,000 links, 2,000 servers and 1,000 folders, and 100 folders on one
+server. A name is 1 to 64 of `a-z`, `0-9`, `-`, `_` and `.`, and doesn't begin with `.`.
+
+## For file servers
+
+Send `POST /check-in` every 5 minutes, with the server's key and every folder that it holds:
+
+    {"folders": [{"name": "docs", "exchanges": [
+      {"partner": "paris-1", "links": ["night"], "succeeded_at": "2027-01-07T05:50:00Z"}
+    ]}]}
+
+- List the last success with **every** partner, former ones too. A report whose newest success is too
+  old is taken for a copy that was restored from an old backup.
+- Add `failed_at` if an attempt failed, and repeat the `links` that the partner came with. That's how
+  failing links and gateways are found.
+- The reply has each folder's `status` and `partners`, and the `unknown_folders` that were passed
+  over. Exchange with each partner in every quarter of an hour that its `hours` are open, and with
+  nobody else. Stop at `valid_until`, unless a later reply extends it.
+- A partner's `direction` is `both`, `send` (take nothing from it) or `receive` (give it nothing).
+- If the `status` is `isolated`, set the copy aside, receive a new one from the partner, and then add
+  `"rebuilt": {"from": PARTNER, "at": TIME}` to the folder's report.
+
+## What's proved, and what isn't
+
+**Proved,** of the partners that are worked out for a folder at a check-in:
+- The server and each of its partners are on record as holding that folder.
+- Whichever of them is to send changes isn't isolated, and the list runs out by the time that
+  server's last check-in with the folder is as old as deletions are remembered.
+
+It's also proved that a folder's report leaves the server isolated if it already was, or had been
+silent for too long, unless it names a rebuild. A rebuild only ends an isolation if it's dated after
+it and names a source that isn't isolated. The proofs take the store's word for its tables, and
+don't cover reading the request or writing the JSON.
+
+**Checked at every change to the data:** an isolation lasts until a rebuild or a restart, only
+registered servers hold folders, and no link or server is left without its office.
+
+**Only tested:**
+- That all healthy holders are connected whenever the links allow it, by the cheapest tree. The
+  search is compared with a slow model, and a generated company lives through months of outages.
+- Isolating servers that check in but don't exchange, are cut off together, or were restored from an
+  old backup, and that a server which keeps exchanging isn't isolated.
+- The worst delay, which is compared with spreading a change step by step, and who is cut off.
+- Routing around reported failures, who may call each route, and crashes and races.
+- The largest sizes, on the built server, by test/largest.py and slow/every_server_full.sh.
+
+The service believes what servers report. It can't see whether one really rebuilt its copy, or obeys
+its list.
