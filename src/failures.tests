@@ -1,0 +1,140 @@
+// Stories of dead links and broken servers, told to the real server. Every link's hours are daily.
+import json
+import server/scenarios { TestClient, day, kill, start, wait }
+import ./hours { Weekday, Window }
+import ./names { Name }
+import ./reports { Exchange, Exchanges, FolderReport }
+import ./scenes { add_folder, add_offices, add_server, admin, partners, put_link, with_server }
+
+with scenarios
+
+// A scene begins on this day, just after 09:00.
+const first_monday = Moment.from_seconds(1_803_859_200)
+
+fn on(weekday: Weekday, hour: Int, minute: Int = 0) -> Moment {
+  first_monday + day * Int(weekday) + 1h * hour + 1m * minute
+}
+
+fn wait_until(time: Moment) { wait(time - Clock.now()) }
+
+fn put_daily_link(
+  name: Str,
+  offices: List<Text>,
+  cost: Int,
+  from: hours.OpeningHour,
+  to: hours.ClosingHour,
+) {
+  windows: List<Window> = [Window { days: copy Weekday.all[..], from, to }]
+  body = json.object().put("offices", offices).put("cost", cost).put("hours", windows).finish()
+  expect admin().put("/links/{name}", body).status() is 200 | 201
+}
+
+// Checks in with one folder, and returns the partners for it.
+fn report(server: TestClient, exchanges: List<Exchange>, folder: Name = "docs") -> List<Text> {
+  folders = [FolderReport { name: folder, exchanges: Exchanges(exchanges) }]
+  reply = server.post("/check-in", json.object().put("folders", folders[..]).finish())
+  expect reply.status() == 200
+  partners(reply)
+}
+
+data ListedLink is json.Json { name: Text, is_failing: Bool }
+
+fn failing_links() -> List<Text> {
+  links = json.decode<List<ListedLink>>(admin().get("/links").json_at("items"))
+  links.filter(link => link.is_failing).map(link => link.name)
+}
+
+fn status(path: Str) -> Text { admin().get("/status").json_at(path) }
+
+data Pair { h1: TestClient, r1: TestClient }
+
+// The two servers hold "docs", and there are no links yet.
+fn pair() -> Pair {
+  add_offices(["hq", "rome"])
+  add_folder("docs")
+  Pair { h1: add_server("h1", "hq"), r1: add_server("r1", "rome") }
+}
+
+// Each server reports the other. Returns r1's partners.
+fn Pair.report(self, links: List<Name>, succeeded_at: Moment, failed_at: Moment) -> List<Text> {
+  _ = report(@h1, [Exchange { partner: "r1", links, succeeded_at, failed_at }])
+  report(@r1, [Exchange { partner: "h1", links: links.reversed(), succeeded_at, failed_at }])
+}
+
+// The route worked until Monday morning, and last failed on Tuesday at 05:50.
+fn Pair.report_dead(self, links: List<Name>) -> List<Text> {
+  @report(links, succeeded_at: on(:mon, 5, 50), failed_at: on(:tue, 5, 50))
+}
+
+fn put_night_link() { put_daily_link("night", ["hq", "rome"], 10, from: 20, to: 6) }
+fn put_day_link() { put_daily_link("day", ["hq", "rome"], 50, from: 9, to: 17) }
+
+test "a dead night link gives way to a day link, and comes back by itself once it's mended" {
+  with_server(() => {
+    servers = pair()
+    put_night_link()
+    put_day_link()
+    wait_until(on(:tue, 10))
+    expect servers.report_dead(["night"]) == ["h1 by day"]
+    expect admin().get("/folders/docs/plan").int_at("connections.0.cost") == 50
+    expect failing_links() == ["night"]
+    expect status("cut_off") == "[]" and status("folders.0.cut_off") == "[]"
+    expect status("folders.0.worst_delay_minutes") == "990"
+
+    failed_at = on(:tue, 5, 50)
+    wait_until(on(:tue, 19, 59))
+    expect servers.report(["day"], on(:tue, 16, 50), failed_at) == ["h1 by day"]
+    wait_until(on(:tue, 20))
+    expect servers.report(["day"], on(:tue, 16, 50), failed_at) == ["h1 by night"]
+    wait_until(on(:wed, 10))
+    expect servers.report(["night"], on(:tue, 20, 5), failed_at) == ["h1 by night"]
+    expect failing_links().is_empty()
+  })
+}
+
+test "an office whose only link died in the night is cut off by day too, even after a crash" {
+  with_server(() => {
+    servers = pair()
+    put_night_link()
+    wait_until(on(:tue, 10))
+    expect servers.report_dead(["night"]) == ["h1 by night"]
+    for _ in 0..2 {
+      rome = `[{"office":"rome","reason":"failing_links"}]`
+      expect status("cut_off") == rome and status("folders.0.cut_off") == rome
+      expect status("folders.0.worst_delay_minutes") == "null"
+      kill()
+      start([])
+    }
+  })
+}
+
+// The cheap route crosses Oslo and is open at night. Its first link is dead, and always open.
+fn pair_with_dead_link_to_oslo() -> Pair {
+  servers = pair()
+  add_offices(["oslo"])
+  put_link("hq", "oslo", 5)
+  put_daily_link("oslo-rome", ["oslo", "rome"], 5, from: 20, to: 6)
+  put_day_link()
+  add_folder("maps")
+  wait_until(on(:tue, 10))
+  _ = servers.report_dead(["hq-oslo", "oslo-rome"])
+  for (server, office, partner) in [("o2", "oslo", "r2"), ("r2", "rome", "o2")] {
+    worked = Exchange {
+      partner: Name(partner),
+      links: ["oslo-rome"],
+      succeeded_at: on(:tue, 5, 50),
+    }
+
+    _ = report(add_server(server, office), [worked], folder: "maps")
+  }
+
+  servers
+}
+
+test "a link that's always open stays failing while the route on which it failed is closed" {
+  with_server(() => {
+    servers = pair_with_dead_link_to_oslo()
+    expect servers.report_dead(["hq-oslo", "oslo-rome"]) == ["h1 by day"]
+    expect failing_links() == ["hq-oslo"]
+  })
+}
