@@ -1,0 +1,146 @@
+// Something breaks in a generated company, and nobody mends it. The servers follow README.md, a
+// quarter of an hour at a time, and changes have to go on arriving wherever they still can. That's
+// judged by the links that really work, and not by what the service thinks of them.
+import random
+import ./hours { Hours, Weekday, Window }
+import ./instructions
+import ./names { Name }
+import ./reports { Exchange, Exchanges, FolderReport }
+import ./state { Folder, Link, Office, Server, State }
+
+const office_count = 4
+const quarters_per_day = 24 * 4
+
+// It's open in the same hours every day.
+data Wire { ends: (Size, Size), cost: state.Cost, hours: Hours, is_dead: Bool = false }
+
+// `changes` has the servers whose latest change this one has.
+data Machine { office: Size, exchanges: Map<Text, Exchange> = Map(), changes: Set<Int> = Set() }
+
+// Offices, links and servers are named by their numbers. Quarter 0 begins a Monday.
+type Company { state: State, wires: List<Wire>, machines: List<Machine>, quarter: Size = 0 }
+
+fn daily(from: hours.OpeningHour, to: hours.ClosingHour) -> Hours {
+  hours.from_windows([Window { days: copy Weekday.all[..], from, to }])
+}
+
+fn random_wire(edit rng: random.Rng) -> Wire {
+  a = rng.below(office_count)
+  b = (a + 1 + rng.below(office_count - 1)) % office_count
+  from = rng.below(24)
+  open = if rng.below(4) == 0 {
+    hours.all_week
+  } else {
+    daily(from, (from + 1 + rng.below(23)) % 24)
+  }
+
+  Wire { ends: (a, b), cost: 1 + rng.below(50), hours: open }
+}
+
+fn Company.new(take wires: List<Wire>, homes: [Size]) -> Company {
+  var state = State {}
+  for office in 0..office_count { state.offices.put("{office}", Office { description: "" }) }
+  for number, Wire { ends: (a, b), cost, hours, .. } in wires {
+    state.links.put("{number}", Link { offices: ("{a}", "{b}"), cost, hours, is_up: true })
+  }
+
+  for number, office in homes { state.servers.put("{number}", Server { office: "{office}" }) }
+  state.folders.put("docs", Folder { deletions_remembered_days: 365 })
+  Company { state, wires, machines: homes.map(office => Machine { office }) }
+}
+
+fn random_company(edit rng: random.Rng) -> Company {
+  wires = List.filled_by(4 + rng.below(4), _ => random_wire(edit rng))
+  homes: List<Size> = List.filled_by(rng.below(3), _ => rng.below(office_count))
+  Company.new(wires, homes + [0, 1])
+}
+
+fn number_of(name: Str) -> Int { name.to_int() else panic("not a number") }
+
+// Every server checks in, and then tries each partner whose route is open.
+fn Company.live_a_quarter(edit self) {
+  now = Moment.epoch() + 24h * 4 + 15m * @quarter
+  hour = @quarter / 4 % hours.per_week
+  for number, machine in @machines {
+    report = FolderReport { name: "docs", exchanges: Exchanges(machine.exchanges.values()) }
+    reports.record(edit @state, "{number}", [report], now)
+  }
+
+  for number in 0..@machines.size {
+    for partner in instructions.for_server(@state, "{number}", ["docs"], now).folders[0].partners {
+      route = partner.links.map(link => @wires[number_of(link)])
+      if not route.all(wire => wire.hours.has(hour)) { continue }
+      theirs = copy @machines[number_of(partner.server)].changes
+      edit machine = @machines[number]
+      edit exchange =
+        machine.exchanges.get_or_insert(partner.server, Exchange { partner: Name(partner.server) })
+      exchange.links = partner.links.map(link => Name(link))
+      if route.any(wire => wire.is_dead) {
+        exchange.failed_at = now + 5m
+      } else {
+        exchange.succeeded_at = now + 5m
+        machine.changes.add_all(theirs)
+      }
+    }
+  }
+
+  @quarter += 1
+}
+
+fn merge(edit labels: List<Int>, a: Int, b: Int) {
+  (kept, dropped) = (labels[a], labels[b])
+  labels = labels.map(label => if label == dropped { kept } else { label })
+}
+
+// The pairs of servers that a change could still pass between.
+fn Company.joinable(self) -> List<(Int, Int)> {
+  servers = List.filled_by(@machines.size, number => Int(number))
+  pairs = servers.flat_map(a => servers.map(b => (a, b)))
+  var labels = copy servers
+  for hour in 0..24 {
+    var offices = List.filled_by(office_count, office => Int(office))
+    for Wire { ends: (a, b), hours, is_dead, .. } in @wires {
+      if hours.has(hour) and not is_dead { merge(edit offices, a, b) }
+    }
+
+    for (a, b) in pairs {
+      if offices[@machines[a].office] == offices[@machines[b].office] { merge(edit labels, a, b) }
+    }
+  }
+
+  pairs.filter(((a, b)) => labels[a] == labels[b])
+}
+
+// Each server makes a change. A hop may take a day, and so may finding each failing route.
+fn Company.expect_changes_to_arrive(edit self) {
+  for number, edit machine in @machines { machine.changes = Set.of([Int(number)]) }
+  var missing = @joinable()
+  for _ in 0..7 * quarters_per_day {
+    if missing.is_empty() { break }
+    @live_a_quarter()
+    missing.retain(((from, to)) => not @machines[to].changes.has(from))
+  }
+
+  expect missing == []
+}
+
+// Changes arrive just after the fault, and also once the service has made up its mind about it.
+fn Company.expect_to_carry_on(edit self) {
+  @expect_changes_to_arrive()
+  for _ in 0..quarters_per_day { @live_a_quarter() }
+  @expect_changes_to_arrive()
+}
+
+fn lose_a_link(seed: u32) {
+  var rng = random.new(seed), company = random_company(edit rng)
+  company.quarter = rng.below(7 * quarters_per_day)
+  company.expect_changes_to_arrive()
+
+  used = company.machines.flat_map(it => it.exchanges.values()).flat_map(it => it.links)
+  company.wires[number_of(rng.choice(used) else return)].is_dead = true
+  company.expect_to_carry_on()
+}
+
+test "when a link dies, changes go on arriving by any route that works" (seed: u32) {
+  lose_a_link(seed)
+}
