@@ -24,6 +24,8 @@
 5. An administrator is never shown a shorter delay than the plan can take, and every office that's
    cut off is shown.
 6. Only administrators change the network, and a server checks in only as itself.
+7. When a link dies and another route works, changes go on arriving by that route, whatever the
+   hours of the two.
 
 ## Other rules
 - A holder is healthy if it has listed the folder in the last 15 minutes and isn't isolated.
@@ -33,9 +35,14 @@
 - Each folder has its own gateway in an office, and the office's other holders exchange with that.
   One that has reached another office in the last 30 minutes keeps the job. Otherwise it goes to the
   holder with the fewest failing partners, and then by name.
-- A link is failing for an hour after a failure over it, unless something crossed it in the 30
-  minutes before or since. A failing link is used only where there's no other way. Saving the link
-  again forgets what was reported.
+- A link is blamed for a failure over it, unless something crossed it in the 30 minutes before or
+  since. It's then failing for an hour, and after that whenever the route on which it last failed is
+  closed. A route that's never open gets only the hour. A failing link is used only where there's no
+  other way.
+- That route's hours are those that its links have now, leaving out any that's down or removed. Of
+  two routes that failed at the same moment, the one that was reported first counts.
+- Saving a link again forgets what was reported. If a server then repeats the same failure, that
+  counts only for what's left of its hour.
 - An exchange keeps two servers in touch only as far as both have reported it.
 - Of two sides, the larger has more holders that checked in during the last half of the deletion
   memory. Ties go by holders online, then by all that aren't isolated, the latest exchange, and name.

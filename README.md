@@ -83,7 +83,8 @@ it and names a source that isn't isolated. The proofs take the store's word for 
 don't cover reading the request or writing the JSON.
 
 **Checked at every change to the data:** an isolation lasts until a rebuild or a restart, only
-registered servers hold folders, and no link or server is left without its office.
+registered servers hold folders, no link or server is left without its office, and the route on which
+a link failed is kept while the link refers to it.
 
 **Only tested:**
 - That all healthy holders are connected whenever the links allow it, by the cheapest tree. The
@@ -91,7 +92,8 @@ registered servers hold folders, and no link or server is left without its offic
 - Isolating servers that check in but don't exchange, are cut off together, or were restored from an
   old backup, and that a server which keeps exchanging isn't isolated.
 - The worst delay, which is compared with spreading a change step by step, and who is cut off.
-- Routing around reported failures, who may call each route, and crashes and races.
+- That changes go on arriving when a link dies, in generated companies with random opening hours.
+- The other rules about reported failures, who may call each route, and crashes and races.
 - The largest sizes, on the built server, by test/largest.py and slow/every_server_full.sh.
 
 The service believes what servers report. It can't see whether one really rebuilt its copy, or obeys

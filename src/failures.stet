@@ -1,7 +1,7 @@
 // When reported failures count against a link or a gateway. Neither is ever ruled out for them,
 // only used as a last resort, so a wrong guess can't disconnect a folder.
 
-// How long a failure counts. After that, what failed is tried again.
+// How long a failure counts. After that, what failed is tried again as soon as it can be.
 const retry_after = 1h
 
 // Partners exchange every quarter of an hour, so what works has worked within this time.
@@ -21,15 +21,18 @@ pub fn later(a: Moment?, b: Moment?) -> Moment? {
   if a is some(first) and b is some(second) { max(first, second) } else { a else b }
 }
 
-pub fn Outcomes.is_failing_partner(self, now: Moment) -> Bool { @is_failing(now, margin: 0s) }
+pub fn is_recent(failed_at: Moment, now: Moment) -> Bool { now <= failed_at + retry_after }
+
+pub fn Outcomes.is_failing_partner(self, now: Moment) -> Bool {
+  @failure_after_success(margin: 0s) is some(at) and is_recent(at, now)
+}
 
 // A link that carried something at about the same time isn't to blame for a failure.
-pub fn Outcomes.is_failing_link(self, now: Moment) -> Bool { @is_failing(now, margin: patience) }
+pub fn Outcomes.blamed_failure(self) -> Moment? { @failure_after_success(margin: patience) }
 
-fn Outcomes.is_failing(self, now: Moment, margin: Duration) -> Bool {
-  failed_at = @failed_at else return false
-  has_worked = @succeeded_at is some(at) and at >= failed_at - margin
-  now <= failed_at + retry_after and not has_worked
+fn Outcomes.failure_after_success(self, margin: Duration) -> Moment? {
+  failed_at = try @failed_at
+  if @succeeded_at is some(at) and at >= failed_at - margin { none } else { failed_at }
 }
 
 // The holder with the lowest rank is its office's gateway. One that's reaching other offices keeps

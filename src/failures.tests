@@ -1,5 +1,6 @@
 // Stories of dead links and broken servers, told to the real server. Every link's hours are daily.
 import json
+import tasks
 import server/scenarios { TestClient, day, kill, start, wait }
 import ./hours { Weekday, Window }
 import ./names { Name }
@@ -15,7 +16,8 @@ fn on(weekday: Weekday, hour: Int, minute: Int = 0) -> Moment {
   first_monday + day * Int(weekday) + 1h * hour + 1m * minute
 }
 
-fn wait_until(time: Moment) { wait(time - Clock.now()) }
+// `wait` drops any fraction of a millisecond.
+fn wait_until(time: Moment) { wait(time - Clock.now() + 1ms) }
 
 fn put_daily_link(
   name: Str,
@@ -136,5 +138,88 @@ test "a link that's always open stays failing while the route on which it failed
     servers = pair_with_dead_link_to_oslo()
     expect servers.report_dead(["hq-oslo", "oslo-rome"]) == ["h1 by day"]
     expect failing_links() == ["hq-oslo"]
+  })
+}
+
+test "only the route of a link's last failure counts" {
+  with_server(() => {
+    servers = pair_with_dead_link_to_oslo()
+    failed_at = each(on(:tue, 5), on(:tue, 5, 50), on(:tue, 8))
+    failed = Exchange { partner: "h2", links: ["hq-oslo"], failed_at }
+    _ = report(add_server("o1", "oslo"), [failed], folder: "maps")
+    _ = servers.report_dead(["hq-oslo", "oslo-rome"])
+    expect failing_links().has("hq-oslo") == (failed_at <= on(:tue, 5, 50))
+  })
+}
+
+test "a failed route's hours are those that its links have now" {
+  with_server(() => {
+    _ = pair_with_dead_link_to_oslo()
+    put_daily_link("oslo-rome", ["oslo", "rome"], 5, from: 9, to: 11)
+    expect failing_links().is_empty()
+    wait_until(on(:tue, 11))
+    expect failing_links() == ["hq-oslo"]
+    if each(true, false) {
+      expect admin().delete("/links/oslo-rome").status() == 204
+    } else {
+      down = `{"offices":["oslo","rome"],"cost":5,"hours":[{"days":["mon"],"from":2,"to":4}],"is_up":false}`
+      expect admin().put("/links/oslo-rome", down).status() == 200
+    }
+
+    expect failing_links().is_empty()
+  })
+}
+
+test "a reported route that's never open gets only the hour" {
+  with_server(() => {
+    servers = pair()
+    put_night_link()
+    put_day_link()
+    wait_until(on(:tue, 6, 49))
+    _ = servers.report_dead(["night", "day"])
+    expect failing_links() == ["day", "night"]
+    wait(2m)
+    expect failing_links().is_empty()
+  })
+}
+
+test "a success over a link clears it while its route is closed" {
+  with_server(() => {
+    servers = pair_with_dead_link_to_oslo()
+    worked = Exchange { partner: "h2", links: ["hq-oslo"], succeeded_at: on(:tue, 10) }
+    _ = report(add_server("o1", "oslo"), [worked], folder: "maps")
+    expect servers.report_dead(["hq-oslo", "oslo-rome"]) == ["h1 by oslo-rome hq-oslo"]
+    expect failing_links().is_empty()
+  })
+}
+
+test "saving a link clears it until it fails again, though the old failure is still reported" {
+  with_server(() => {
+    servers = pair()
+    put_night_link()
+    put_day_link()
+    wait_until(on(:tue, 10))
+    expect servers.report_dead(["night"]) == ["h1 by day"]
+    for _ in 0..each(1, 2) { put_night_link() }
+    expect failing_links().is_empty()
+    expect servers.report_dead(["night"]) == ["h1 by night"]
+
+    wait_until(on(:wed, 10))
+    expect servers.report(["night"], on(:mon, 5, 50), failed_at: on(:wed, 5, 50)) == ["h1 by day"]
+  })
+}
+
+test "when both ends report a dead route at the same time, it's failing either way" {
+  with_server(() => {
+    Pair { h1, r1 } = pair()
+    put_night_link()
+    put_day_link()
+    wait_until(on(:tue, 10))
+    _ = simulate(only: [], () => tasks.map_index(2, i => {
+      failed = Exchange { partner: "h1", links: ["night"], failed_at: on(:tue, 5, 50 + i) }
+      if i == 0 { report(r1, [failed]) } else { report(h1, [Exchange { ..failed, partner: "r1" }]) }
+    }))
+
+    expect report(r1, []) == ["h1 by day"]
   })
 }

@@ -6,6 +6,11 @@ pub const per_week = 7 * 24
 // Hour 0 begins on Monday at 00:00.
 pub type HourOfWeek = Int where 0 <= it < per_week
 
+// The epoch was on a Thursday.
+pub fn hour_of(time: Moment) -> HourOfWeek {
+  (time.seconds().floor_div(3_600) + Int(Weekday.thu) * 24).floor_mod(per_week)
+}
+
 // Each day has a bit for each of its hours.
 pub data Hours { days: [u32; 7] }
 

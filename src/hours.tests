@@ -26,3 +26,9 @@ test "hours combine as sets do" (first: List<Window>, second: List<Window>) {
   expect a.joined_with(b) == from_windows(first + second)
   expect a.is_empty() == open_hours(a).is_empty()
 }
+
+test "a moment is in the hour of the week that began before it" {
+  monday = Moment.epoch() + 24h * (4 + 7 * each(-2, 0, 3_000))
+  expect hour_of(monday) == 0 and hour_of(monday - 1us) == 167
+  expect hour_of(monday + 34h - 1us) == 33 and hour_of(monday + 34h) == 34
+}

@@ -4,6 +4,8 @@ import json { Json }
 import server/http { Request, Response }
 import server/verbs { Verbs }
 import ./access { Admin }
+import ./failed_routes { Judge }
+import ./failures
 import ./hours { Window }
 import ./names { Name }
 import ./replies { Listing, WantedPage }
@@ -29,23 +31,28 @@ data LinkView is Json {
   is_failing: Bool,
 }
 
-fn view(name: Str, link: Link, now: Moment) -> LinkView {
+fn view(name: Str, link: Link, is_failing: Bool) -> LinkView {
   LinkView {
     name,
     offices: link.offices,
     cost: link.cost,
     hours: link.hours.windows(),
     is_up: link.is_up,
-    is_failing: link.outcomes.is_failing_link(now),
+    is_failing,
   }
 }
 
 fn list(_: Admin, request: Request, wanted: WantedPage) -> Listing<LinkView> {
   now = Clock.now()
   database.read(request, state => {
+    var judge = Judge.new(state, now)
     rows = state.links.all()
     replies.listing(
-      rows.page(wanted.from, wanted.limit, (name, link) => some(view(name, link, now)))
+      rows.page(
+        wanted.from,
+        wanted.limit,
+        (name, link) => some(view(name, link, judge.is_failing(link))),
+      )
     )
   })
 }
@@ -58,10 +65,11 @@ fn put(admin: Admin, request: Request, name: Name, settings: LinkSettings) -> Re
     is_up: settings.is_up,
   }
 
-  database.write(request, admin, (state, tx) => {
-    is_new = not state.links.has(name)
-    state.links.put(name, link)
-    replies.saved(view(name, link, tx.now), is_new)
+  database.write(request, admin, (state, _) => {
+    was = state.links.get(name)
+    cleared_failure = failures.later(was?.cleared_failure, was?.outcomes.failed_at)
+    state.links.put(name, Link { ..link, cleared_failure })
+    replies.saved(view(name, link, is_failing: false), is_new: was is none)
   })
 }
 

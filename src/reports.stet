@@ -1,6 +1,7 @@
 // What a server says when it checks in, and how that's recorded.
 import error
 import json { Json }
+import ./failed_routes
 import ./failures { Outcomes }
 import ./isolation
 import ./names { Name }
@@ -87,9 +88,41 @@ fn record_link_outcomes(edit state: State, reports: [FolderReport]) {
     }
   }
 
+  var newly_blamed = Map<Text, Moment>()
   for name, outcomes in by_link {
-    _ = state.links.update(name, link => { link.outcomes = link.outcomes.with_later(outcomes) })
+    _ = state.links.update(name, link => {
+      was_blamed_for = link.outcomes.blamed_failure()
+      link.outcomes = link.outcomes.with_later(outcomes)
+      blamed_for = link.outcomes.blamed_failure()
+      if blamed_for != was_blamed_for { link.failed_route = none }
+      if link.failed_route is none and blamed_for is some(at) and outcomes.failed_at == at {
+        newly_blamed[name] = at
+      }
+    })
   }
+
+  if not newly_blamed.is_empty() { record_failed_routes(edit state, reports, newly_blamed) }
+}
+
+// Gives each link in `blamed` the first route that's reported to have failed over it at that time.
+fn record_failed_routes(
+  edit state: State,
+  reports: [FolderReport],
+  take blamed: Map<Text, Moment>,
+) {
+  for report in reports {
+    for Exchange { links, failed_at, .. } in report.exchanges {
+      failed = links.filter(name => blamed.get(name) is some(at) and failed_at == at)
+      if failed.is_empty() { continue }
+      route = failed_routes.add(edit state, links)
+      for name in failed {
+        _ = blamed.swap_remove(name)
+        _ = state.links.update(name, link => { link.failed_route = route })
+      }
+    }
+  }
+
+  failed_routes.remove_unused(edit state)
 }
 
 fn updated_replica(

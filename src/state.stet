@@ -20,14 +20,17 @@ pub data Link {
   hours: Hours,
   is_up: Bool,
   outcomes: Outcomes = Outcomes {},
+  failed_route: Int? = none,  // The route of the failure in `outcomes`, if it's blamed for it.
+  cleared_failure: Moment? = none,  // The last failure that was forgotten by saving it again.
 }
 
-pub data LinkIndexes { office: store.Index<Text> }
+pub data LinkIndexes { office: store.Index<Text>, failed_route: store.Index<Int> }
 
 LinkIndexes is store.Indexes<Text, Link> {
   fn add_keys(edit self, _name: Text, link: Link) {
     @office.add(link.offices.0)
     @office.add(link.offices.1)
+    if link.failed_route is some(number) { @failed_route.add(number) }
   }
 }
 
@@ -57,13 +60,15 @@ ReplicaIndexes is store.Indexes<(Text, Text), Replica> {
   }
 }
 
-// A replica's key is its folder and its server. Every other key is the name of the thing.
+// A replica's key is its folder and its server, and a failed route's is a number. Every other key
+// is the name of the thing.
 pub type State {
   pub offices: store.Table<Text, Office> = store.Table(),
   pub links: store.Table<Text, Link, store.InMemory, LinkIndexes> = store.Table(),
   pub servers: store.Table<Text, Server, store.InMemory, ServerIndexes> = store.Table(),
   pub folders: store.Table<Text, Folder> = store.Table(),
   pub replicas: store.Table<(Text, Text), Replica, store.InMemory, ReplicaIndexes> = store.Table(),
+  pub failed_routes: store.Table<Int, List<Text>> = store.Table(),  // Each lists its links.
 }
 
 pub State is store.Tables
@@ -79,7 +84,7 @@ pub State is saved_state.Stored {
 
   fn rules(before: State, after: State, edit tx: Tx) {
     // A new table won't compile until it's listed here.
-    State { offices, links, servers, folders, replicas } = after
+    State { offices, links, servers, folders, replicas, failed_routes } = after
 
     tx.guard_rule(
       "few enough offices",
@@ -125,6 +130,18 @@ pub State is saved_state.Stored {
     )
 
     tx.guard_rule("a link's offices exist", ends_exist, message: "There's no such office.")
+
+    routes_exist = links.all_new_values(
+      before.links,
+      link => link.failed_route,
+      route => route is none or (route is some(number) and failed_routes.has(number)),
+    )
+
+    routes_stay = failed_routes.all_changes(before.failed_routes, (number, _, route) => {
+      route is not none or links.count_by(it => it.failed_route, number) == 0
+    })
+
+    tx.guard_rule("a link's failed route is stored", routes_exist and routes_stay)
 
     home_exists = servers.all_new_values(before.servers, it => it.office, name => offices.has(name))
     tx.guard_rule("a server's office exists", home_exists, message: "There's no such office.")

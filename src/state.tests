@@ -32,3 +32,9 @@ test "only a registered server holds a folder" {
   expect not is_allowed(state => state.replicas.put(("docs", "p2"), replica_since(isolated_at)))
   expect not is_allowed(state => state.replicas.put(("maps", "p1"), replica_since(isolated_at)))
 }
+
+test "a link's failed route is stored" {
+  link = Link { offices: ("paris", "paris"), cost: 1, hours: hours.all_week, is_up: true }
+  expect is_allowed(state => state.links.put("a", link))
+  expect not is_allowed(state => state.links.put("a", Link { ..link, failed_route: 1 }))
+}

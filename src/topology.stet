@@ -1,5 +1,6 @@
 // The stored offices, links and servers, numbered for planning.
 import ./absence
+import ./failed_routes { Judge }
 import ./failures
 import ./isolation
 import ./plan { Holder, Plan }
@@ -23,11 +24,11 @@ pub fn Topology.new(state: State, now: Moment) -> Topology {
   var numbers = Map<Text, Size>()
   for number, name in offices { numbers[name] = number }
 
-  var links = List<LinkFacts>(), edges = List<Edge>()
+  var links = List<LinkFacts>(), edges = List<Edge>(), judge = Judge.new(state, now)
   for (name, link) in state.links.all().to_list() {
     if not link.is_up { continue }
     ends = (number_of(numbers, link.offices.0), number_of(numbers, link.offices.1))
-    is_failing = link.outcomes.is_failing_link(now)
+    is_failing = judge.is_failing(link)
     penalty = if is_failing { failing_link_penalty } else { 0 }
     edges.push(Edge { ends, cost: link.cost + penalty, hours: link.hours })
     links.push(LinkFacts { name, cost: link.cost, is_failing })
