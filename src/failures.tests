@@ -2,6 +2,7 @@
 import json
 import tasks
 import server/scenarios { TestClient, day, kill, start, wait }
+import ./failures { Outcomes }
 import ./hours { Weekday, Window }
 import ./names { Name }
 import ./reports { Exchange, Exchanges, FolderReport }
@@ -221,5 +222,101 @@ test "when both ends report a dead route at the same time, it's failing either w
     }))
 
     expect report(r1, []) == ["h1 by day"]
+  })
+}
+
+data Star { h1: TestClient, o1: TestClient, r1: TestClient }
+
+// Oslo and Rome are only linked to headquarters.
+fn star() -> Star {
+  Pair { h1, r1 } = pair()
+  add_offices(["oslo"])
+  put_link("hq", "oslo", 10)
+  put_link("hq", "rome", 20)
+  Star { h1, o1: add_server("o1", "oslo"), r1 }
+}
+
+// h1 and each branch report each other alike, and the branches may have exchanged past it too.
+// Returns the partners of h1, o1 and r1, once all of them have checked in.
+fn Star.report(self, oslo: Outcomes, rome: Outcomes, past_at: Moment? = none) -> List<List<Text>> {
+  past = Outcomes { succeeded_at: past_at }
+  both: List<Name> = ["hq-oslo", "hq-rome"]
+  reports: List<(TestClient, List<Exchange>)> = [
+    (@h1, [exchange("o1", ["hq-oslo"], oslo), exchange("r1", ["hq-rome"], rome)]),
+    (@o1, [exchange("h1", ["hq-oslo"], oslo), exchange("r1", both, past)]),
+    (@r1, [exchange("h1", ["hq-rome"], rome), exchange("o1", both.reversed(), past)]),
+  ]
+
+  for (server, exchanges) in reports { _ = report(server, exchanges) }
+  reports.map(((server, exchanges)) => report(server, exchanges))
+}
+
+fn exchange(partner: Name, links: List<Name>, outcomes: Outcomes) -> Exchange {
+  Exchange { partner, links, succeeded_at: outcomes.succeeded_at, failed_at: outcomes.failed_at }
+}
+
+data ListedHolder is json.Json { server: Text, status: Text, is_stuck: Bool }
+
+fn stuck_holders() -> List<Text> {
+  holders = json.decode<List<ListedHolder>>(admin().get("/folders/docs/plan").json_at("holders"))
+  expect holders.all(holder => holder.status == "healthy")
+  holders.filter(holder => holder.is_stuck).map(holder => holder.server)
+}
+
+const through_h1: List<List<Text>> = [
+  ["o1 by hq-oslo", "r1 by hq-rome"],
+  ["h1 by hq-oslo"],
+  ["h1 by hq-rome"],
+]
+
+const past_h1: List<List<Text>> = [
+  ["o1 by hq-oslo"],
+  ["h1 by hq-oslo", "r1 by hq-oslo hq-rome"],
+  ["o1 by hq-rome hq-oslo"],
+]
+
+const broken = Outcomes { succeeded_at: on(:tue, 9, 5), failed_at: on(:tue, 9, 50) }
+
+test "branches exchange past a server with which every exchange fails, until it recovers" {
+  with_server(() => {
+    servers = star()
+    wait_until(on(:tue, 9, 55))
+    expect servers.report(broken, broken) == past_h1
+    expect stuck_holders() == ["h1"]
+    expect admin().get("/folders/docs/plan").int_at("connections.0.cost") == 30
+
+    wait_until(on(:tue, 10, 10))
+    expect servers.report(broken, broken, past_at: on(:tue, 10, 5)) == past_h1
+    expect status("folders.0.cut_off") == `[{"office":"hq","reason":"failing_servers"}]`
+    expect status("folders.0.worst_delay_minutes") == "null" and status("cut_off") == "[]"
+
+    wait_until(on(:tue, 10, 25))
+    mended = Outcomes { ..broken, succeeded_at: on(:tue, 10, 20) }
+    expect servers.report(mended, broken, past_at: on(:tue, 10, 5)) == through_h1
+    expect stuck_holders().is_empty() and status("folders.0.cut_off") == "[]"
+    expect status("folders.0.worst_delay_minutes") == "45"
+  })
+}
+
+test "failures within 30 minutes of a success don't make a server stuck" {
+  with_server(() => {
+    servers = star()
+    wait_until(on(:tue, 9, 55))
+    recent = Outcomes { ..broken, failed_at: on(:tue, 9, 35) }
+    expect servers.report(recent, recent) == through_h1
+    expect stuck_holders().is_empty()
+  })
+}
+
+test "a stuck server still passes changes on where no route past it is ever open" {
+  with_server(() => {
+    servers = star()
+    put_daily_link("hq-oslo", ["hq", "oslo"], 10, from: 9, to: 12)
+    put_daily_link("hq-rome", ["hq", "rome"], 20, from: 13, to: 18)
+    wait_until(on(:tue, 9, 55))
+    oslo = Outcomes { ..broken, succeeded_at: on(:mon, 9, 5) }
+    rome = Outcomes { succeeded_at: on(:mon, 13, 5), failed_at: on(:mon, 13, 50) }
+    expect servers.report(oslo, rome) == through_h1
+    expect stuck_holders() == ["h1"]
   })
 }
