@@ -1,6 +1,6 @@
 // Something breaks in a generated company, and nobody mends it. The servers follow README.md, a
 // quarter of an hour at a time, and changes have to go on arriving wherever they still can. That's
-// judged by the links that really work, and not by what the service thinks of them.
+// judged by the links and servers that really work, and not by what the service thinks of them.
 import random
 import ./hours { Hours, Weekday, Window }
 import ./instructions
@@ -14,8 +14,13 @@ const quarters_per_day = 24 * 4
 // It's open in the same hours every day.
 data Wire { ends: (Size, Size), cost: state.Cost, hours: Hours, is_dead: Bool = false }
 
-// `changes` has the servers whose latest change this one has.
-data Machine { office: Size, exchanges: Map<Text, Exchange> = Map(), changes: Set<Int> = Set() }
+// A broken machine checks in, but every exchange with it fails.
+data Machine {
+  office: Size,
+  is_broken: Bool = false,
+  exchanges: Map<Text, Exchange> = Map(),
+  changes: Set<Int> = Set(),  // The servers whose latest change this one has.
+}
 
 // Offices, links and servers are named by their numbers. Quarter 0 begins a Monday.
 type Company { state: State, wires: List<Wire>, machines: List<Machine>, quarter: Size = 0 }
@@ -49,10 +54,14 @@ fn Company.new(take wires: List<Wire>, homes: [Size]) -> Company {
   Company { state, wires, machines: homes.map(office => Machine { office }) }
 }
 
+// It has been running since some time in the week, with two servers and up to three more.
 fn random_company(edit rng: random.Rng) -> Company {
   wires = List.filled_by(4 + rng.below(4), _ => random_wire(edit rng))
-  homes: List<Size> = List.filled_by(rng.below(3), _ => rng.below(office_count))
-  Company.new(wires, homes + [0, 1])
+  homes: List<Size> = List.filled_by(rng.below(4), _ => rng.below(office_count))
+  var company = Company.new(wires, homes + [0, 1])
+  company.quarter = rng.below(7 * quarters_per_day)
+  company.expect_changes_to_arrive()
+  company
 }
 
 fn number_of(name: Str) -> Int { name.to_int() else panic("not a number") }
@@ -70,16 +79,16 @@ fn Company.live_a_quarter(edit self) {
     for partner in instructions.for_server(@state, "{number}", ["docs"], now).folders[0].partners {
       route = partner.links.map(link => @wires[number_of(link)])
       if not route.all(wire => wire.hours.has(hour)) { continue }
-      theirs = copy @machines[number_of(partner.server)].changes
+      other = copy @machines[number_of(partner.server)]
       edit machine = @machines[number]
       edit exchange =
         machine.exchanges.get_or_insert(partner.server, Exchange { partner: Name(partner.server) })
       exchange.links = partner.links.map(link => Name(link))
-      if route.any(wire => wire.is_dead) {
+      if machine.is_broken or other.is_broken or route.any(wire => wire.is_dead) {
         exchange.failed_at = now + 5m
       } else {
         exchange.succeeded_at = now + 5m
-        machine.changes.add_all(theirs)
+        machine.changes.add_all(other.changes)
       }
     }
   }
@@ -95,7 +104,8 @@ fn merge(edit labels: List<Int>, a: Int, b: Int) {
 // The pairs of servers that a change could still pass between.
 fn Company.joinable(self) -> List<(Int, Int)> {
   servers = List.filled_by(@machines.size, number => Int(number))
-  pairs = servers.flat_map(a => servers.map(b => (a, b)))
+  working = servers.filter(number => not @machines[number].is_broken)
+  pairs = working.flat_map(a => working.map(b => (a, b)))
   var labels = copy servers
   for hour in 0..24 {
     var offices = List.filled_by(office_count, office => Int(office))
@@ -131,16 +141,16 @@ fn Company.expect_to_carry_on(edit self) {
   @expect_changes_to_arrive()
 }
 
-fn lose_a_link(seed: u32) {
+test "when a link dies, changes go on arriving by any route that works" (seed: u32) {
   var rng = random.new(seed), company = random_company(edit rng)
-  company.quarter = rng.below(7 * quarters_per_day)
-  company.expect_changes_to_arrive()
-
   used = company.machines.flat_map(it => it.exchanges.values()).flat_map(it => it.links)
   company.wires[number_of(rng.choice(used) else return)].is_dead = true
   company.expect_to_carry_on()
 }
 
-test "when a link dies, changes go on arriving by any route that works" (seed: u32) {
-  lose_a_link(seed)
+test "when a server breaks, changes go on arriving wherever they can without it" (seed: u32) {
+  var rng = random.new(seed), company = random_company(edit rng)
+  partners = company.machines.flat_map(it => it.exchanges.keys())
+  company.machines[number_of(rng.choice(partners) else return)].is_broken = true
+  company.expect_to_carry_on()
 }
