@@ -18,7 +18,8 @@ pub data Route { from: Size, to: Size, links: List<Size>, hours: Hours }
 pub data Tree {
   routes: List<Route>,
 
-  spurs: List<Route>,  // To each guest that can be reached, from its nearest member.
+  // To each guest that can be reached, from its nearest member, or else its nearest last resort.
+  spurs: List<Route>,
 }
 
 data Exit { link: Size, to: Size }
@@ -39,18 +40,48 @@ pub fn Network.new(office_count: Size, take edges: List<Edge>) -> Network {
 
 pub fn Network.office_count(self) -> Size { @exits.size }
 
-// Joins the `members` as far as the links allow. `guests` are no part of the tree, but get a spur.
-// No office may be listed twice.
-pub fn Network.span(self, members: [Size], guests: [Size]) -> Tree {
-  var search = Search.new(@exits.size), routes = List<Route>(), guests_reached = 0
+// Joins the `members` and the `last_resorts` as far as the links allow. Whatever they cost, routes
+// between members come first, then those from a member to a last resort, and then those between
+// last resorts. `guests` are no part of the tree, but get a spur. No office may be listed twice.
+pub fn Network.span(self, members: [Size], guests: [Size], last_resorts: [Size] = []) -> Tree {
+  var (search, routes) = @search(members, last_resorts + guests)
+
+  // The members that reach an office in the same hour are joined already, so the nearest will do.
+  approaches = last_resorts.flat_map(office => search.settled[office])
+  for path in approaches.sorted_by(path => search.paths[path].cost) {
+    route = @route_along(search, path)
+    if search.groups.union(route.from, route.to) { routes.push(route) }
+  }
+
+  var spurs = @spurs_to(search, guests)
+  if last_resorts.is_empty() { return Tree { routes, spurs } }
+
+  unreached = guests.filter(guest => search.settled[guest].is_empty())
+  offices = members + last_resorts
+  if routes.size < offices.size - @islands_of(offices).size or not unreached.is_empty() {
+    (second_search, more_routes) = @search(last_resorts, unreached)
+    for route in more_routes {
+      if search.groups.union(route.from, route.to) { routes.push(route) }
+    }
+
+    spurs.extend(@spurs_to(second_search, unreached))
+  }
+
+  Tree { routes, spurs }
+}
+
+// Searches until the members are joined and the `others` are reached, or as far as the links allow.
+// Returns the routes between the members, cheapest first.
+fn Network.search(self, members: [Size], others: [Size]) -> (Search, List<Route>) {
+  var search = Search.new(@exits.size), routes = List<Route>(), others_reached = 0
   for office in members {
     search.add(Path { origin: office, office, cost: 0, hours: hours.all_week, last_step: none })
   }
 
   // Looking for an office that's on another island would search the whole network in vain.
-  islands = Set.of(members.map(office => @islands[office]))
-  nearby_guests = guests.filter(office => islands.has(@islands[office]))
-  while routes.size < members.size - islands.size or guests_reached < nearby_guests.size {
+  islands = @islands_of(members)
+  nearby_others = others.filter(office => islands.has(@islands[office]))
+  while routes.size < members.size - islands.size or others_reached < nearby_others.size {
     if search.next_meeting() is some(meeting) {
       (near, far) = (search.paths[meeting.near].origin, search.paths[meeting.far].origin)
       if search.groups.union(near, far) {
@@ -61,19 +92,26 @@ pub fn Network.span(self, members: [Size], guests: [Size]) -> Tree {
     } else {
       (_, path) = search.pending.pop((a, b) => a < b) else break
       search.settle(self, path)
-      while nearby_guests.get(guests_reached) is some(guest)
-          and not search.settled[guest].is_empty() {
-        guests_reached += 1
+      while nearby_others.get(others_reached) is some(other)
+          and not search.settled[other].is_empty() {
+        others_reached += 1
       }
     }
   }
 
-  spurs = guests.filter_map(guest => {
-    nearest = try search.settled[guest].first()
-    @route(search.paths[nearest].origin, guest, search.links_of(nearest))
-  })
+  (search, routes)
+}
 
-  Tree { routes, spurs }
+fn Network.islands_of(self, offices: [Size]) -> Set<Size> {
+  Set.of(offices.map(office => @islands[office]))
+}
+
+fn Network.spurs_to(self, search: Search, guests: [Size]) -> List<Route> {
+  guests.filter_map(guest => @route_along(search, try search.settled[guest].first()))
+}
+
+fn Network.route_along(self, search: Search, path: Size) -> Route {
+  @route(search.paths[path].origin, search.paths[path].office, search.links_of(path))
 }
 
 fn Network.route(self, from: Size, to: Size, take links: List<Size>) -> Route {

@@ -58,9 +58,25 @@ fn walk(route: Route, edges: [Edge]) -> Int {
   route.links.sum(link => edges[link].cost)
 }
 
-fn compare_with_model(size: Size, edges: [Edge], members: [Size], guests: [Size]) {
-  tree = Network.new(size, edges).span(members, guests)
-  costs = model_costs(size, edges)
+// This is more than any tree of the tests costs.
+const last_resort_charge = 1_000_000
+
+fn compare_with_model(
+  size: Size,
+  edges: [Edge],
+  preferred: [Size],
+  last_resorts: [Size],
+  guests: [Size],
+) {
+  tree = Network.new(size, edges).span(preferred, guests, last_resorts)
+  members = preferred + last_resorts
+  charges = List.filled_by(size, it => if last_resorts.has(it) { last_resort_charge } else { 0 })
+  var costs = model_costs(size, edges)
+  for a in 0..size {
+    for b in 0..size {
+      costs[a][b] = min(costs[a][b] + charges[a] + charges[b], no_way)
+    }
+  }
 
   var joinable = List.filled_by(size, office => Int(office)), least_total = 0, route_count = 0
   pairs = members.flat_map(a => members.map(b => (a, b)))
@@ -78,7 +94,7 @@ fn compare_with_model(size: Size, edges: [Edge], members: [Size], guests: [Size]
   }
 
   expect tree.routes.size == route_count
-  expect tree.routes.sum(route => walk(route, edges)) == least_total
+  expect tree.routes.sum(it => walk(it, edges) + charges[it.from] + charges[it.to]) == least_total
   for (a, b) in pairs {
     expect (joined[a] == joined[b]) == (joinable[a] == joinable[b])
   }
@@ -86,7 +102,7 @@ fn compare_with_model(size: Size, edges: [Edge], members: [Size], guests: [Size]
   for guest in guests {
     nearest = members.map(member => costs[member][guest]).min() else no_way
     spur = tree.spurs.first_where(spur => spur.to == guest)
-    expect (spur.map(route => walk(route, edges)) else no_way) == nearest
+    expect (spur.map(route => walk(route, edges) + charges[route.from]) else no_way) == nearest
     expect spur is none or members.any(member => spur?.from == member)
   }
 }
@@ -110,7 +126,9 @@ test "the tree joins all that can be joined, at the least cost" (seed: u32) {
       }
     }
 
-    compare_with_model(size, edges, members, guests)
+    compare_with_model(size, edges, members, [], guests)
+    count = rng.below(members.size + 1)
+    compare_with_model(size, edges, members[count..], members[..count], guests)
   }
 }
 
@@ -124,4 +142,10 @@ test "a dearer path is taken if the cheapest is never open from end to end" {
   edges = [link(0, 1, 1, 0b01), link(1, 2, 1, 0b10), link(0, 1, 50, 0b11)]
   [route] = Network.new(3, edges).span([0, 2], []).routes else panic("expected one route")
   expect route.links.sorted() == [1, 2] and route.hours == open_at(0b10)
+}
+
+test "only one of two last resorts is put between members, if that's enough" {
+  network = Network.new(4, [link(0, 1, 1, 0b01), link(1, 2, 1, 0b10), link(2, 3, 1, 0b10)])
+  routes = network.span([0, 3], [], last_resorts: [1, 2]).routes
+  expect routes.map(route => (route.from, route.to)) == [(0, 1), (3, 2), (3, 1)]
 }
