@@ -15,17 +15,19 @@
 - **May any server hold any folder?** Yes: any registered server that lists one gets partners for it.
 
 ## Rules that must always hold
-1. All healthy holders of a folder are connected whenever the available links allow it.
+1. All healthy holders of a folder, stuck ones too, are connected whenever the available links allow
+   it.
 2. A server that was absent for longer than deletions are remembered is never a source until it's
    rebuilt.
 3. Partners always both hold the folder that they exchange.
-4. A folder travels by the cheapest tree that avoids failing links, and only over links that are up
-   and open.
+4. A folder travels by the cheapest tree that goes past stuck offices and then avoids failing links,
+   and only over links that are up and open.
 5. An administrator is never shown a shorter delay than the plan can take, and every office that's
    cut off is shown.
 6. Only administrators change the network, and a server checks in only as itself.
 7. When a link dies and another route works, changes go on arriving by that route, whatever the
    hours of the two.
+8. A stuck server never keeps apart other offices that the links can join without it.
 
 ## Other rules
 - A holder is healthy if it has listed the folder in the last 15 minutes and isn't isolated.
@@ -33,8 +35,12 @@
   A list lasts 15 minutes at most, so replication pauses if the service is down for longer.
 - Cost alone chooses a route, however seldom it's open.
 - Each folder has its own gateway in an office, and the office's other holders exchange with that.
-  One that has reached another office in the last 30 minutes keeps the job. Otherwise it goes to the
-  holder with the fewest failing partners, and then by name.
+  Holders that aren't stuck come first. Then one that has reached another office in the last 30
+  minutes keeps the job. Otherwise it goes to the holder with the fewest failing partners, and then
+  by name.
+- A stuck office is joined to the nearest office that isn't stuck, and to another stuck one only if
+  it has to be. An isolated holder receives from a stuck gateway only if that's its own office's, or
+  no other can be reached.
 - A link is blamed for a failure over it, unless something crossed it in the 30 minutes before or
   since. It's then failing for an hour, and after that whenever the route on which it last failed is
   closed. A route that's never open gets only the hour. A failing link is used only where there's no

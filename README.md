@@ -45,8 +45,20 @@ In another shell with the same `TOKEN`, this joins two offices by a night-time l
 | `POST /folders/:name/restart` | When every holder is isolated, makes the copy on `server` the true one |
 
 `hours` are whole hours in UTC. A window whose `to` is less than its `from` runs past midnight, and a
-link with no `hours` is always open. An office is cut off for one of three reasons: `no_route`,
-`failing_links` or `no_healthy_holder`. `GET /healthz` needs no token.
+link with no `hours` is always open. An office is cut off for the first of these reasons that applies:
+`no_healthy_holder`, `no_route`, `failing_links` or `failing_servers`. `GET /healthz` needs no token.
+
+A holder `is_stuck` if its last report of the folder has failures with two or more partners, each
+more than 30 minutes after the report's newest success, if it has any. Time alone doesn't end that.
+It stays `healthy`, but isn't the gateway while a healthy holder in its office isn't stuck. If they
+all are, the office is cut off for `failing_servers`, and the folder has no worst delay. The office
+keeps its best route, so that it can recover, but passes changes between others only where nothing
+else would join them. A way past it is taken even if that's dearer, or has failing links.
+
+**The limit of that rule** is that reports can't always tell a broken server from dead links. A
+sound server is stuck if dead links keep it from two partners while it has no other success. A
+broken one isn't stuck if it has failed with only one partner, or still succeeds with any, even in
+its own office.
 
 It takes up to 1,000 offices, 5,000 links, 2,000 servers and 1,000 folders, and 100 folders on one
 server. A name is 1 to 64 of `a-z`, `0-9`, `-`, `_` and `.`, and doesn't begin with `.`.
@@ -92,7 +104,8 @@ a link failed is kept while the link refers to it.
 - Isolating servers that check in but don't exchange, are cut off together, or were restored from an
   old backup, and that a server which keeps exchanging isn't isolated.
 - The worst delay, which is compared with spreading a change step by step, and who is cut off.
-- That changes go on arriving when a link dies, in generated companies with random opening hours.
+- That changes go on arriving when a link dies or a server breaks, in generated companies with random
+  opening hours.
 - The other rules about reported failures, who may call each route, and crashes and races.
 - The largest sizes, on the built server, by test/largest.py and slow/every_server_full.sh.
 

@@ -1,12 +1,13 @@
-// Finds the offices that aren't joined to the largest group.
+// Finds the offices that aren't joined to the largest group, or whose servers can't exchange.
 import graph
 
-pub type Reason = no_route | failing_links | no_healthy_holder
+pub type Reason = no_route | failing_links | no_healthy_holder | failing_servers
 
 // An office that should be joined. A group's size is the total of its members' weights.
-pub data Member { office: Size, weight: Size }
+pub data Member { office: Size, weight: Size, is_stuck: Bool = false }
 
-// A route of the cheapest tree. That only uses a failing link if there's no other way.
+// A route of the cheapest tree. That only uses a failing link if there's no other way, or to pass a
+// stuck office.
 pub data Join { a: Size, b: Size, is_failing: Bool }
 
 pub data CutOff { office: Size, reason: Reason }
@@ -27,13 +28,15 @@ pub fn find(members: [Member], joins: [Join]) -> List<CutOff> {
   largest = sizes.entry_list().min_by(group => -group.value)?.key else return []
 
   var found = List<CutOff>()
-  for Member { office, weight } in members {
+  for Member { office, weight, is_stuck } in members {
     if weight == 0 {
       found.push(CutOff { office, reason: :no_healthy_holder })
     } else if planned.find(office) != planned.find(largest) {
       found.push(CutOff { office, reason: :no_route })
     } else if working.find(office) != largest {
       found.push(CutOff { office, reason: :failing_links })
+    } else if is_stuck {
+      found.push(CutOff { office, reason: :failing_servers })
     }
   }
 

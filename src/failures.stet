@@ -1,4 +1,4 @@
-// When reported failures count against a link or a gateway. Neither is ever ruled out for them,
+// When reported failures count against a link or a server. Neither is ever ruled out for them,
 // only used as a last resort, so a wrong guess can't disconnect a folder.
 
 // How long a failure counts. After that, what failed is tried again as soon as it can be.
@@ -27,7 +27,7 @@ pub fn Outcomes.is_failing_partner(self, now: Moment) -> Bool {
   @failure_after_success(margin: 0s) is some(at) and is_recent(at, now)
 }
 
-// A link that carried something at about the same time isn't to blame for a failure.
+// A link or a server that worked at about the same time isn't to blame for a failure.
 pub fn Outcomes.blamed_failure(self) -> Moment? { @failure_after_success(margin: patience) }
 
 fn Outcomes.failure_after_success(self, margin: Duration) -> Moment? {

@@ -320,3 +320,65 @@ test "a stuck server still passes changes on where no route past it is ever open
     expect stuck_holders() == ["h1"]
   })
 }
+
+test "neither time nor a crash ends being stuck, but a report without the failures does" {
+  with_server(() => {
+    servers = star()
+    wait_until(on(:tue, 9, 55))
+    _ = servers.report(broken, broken)
+    kill()
+    start([])
+    expect stuck_holders() == ["h1"]
+    wait(day * 3)
+    expect servers.report(broken, broken) == past_h1
+    expect report(servers.h1, []) == through_h1[0]
+  })
+}
+
+test "a stuck server gives way to another in its office, even one with more failing partners" {
+  with_server(() => {
+    servers = star()
+    wait_until(on(:tue, 12))
+    _ = servers.report(broken, broken)
+    failed = Exchange { partner: "h1", failed_at: Clock.now() }
+    expect report(add_server("h2", "hq"), [failed]) == ["h1", "o1 by hq-oslo", "r1 by hq-rome"]
+    expect stuck_holders() == ["h1"] and status("folders.0.cut_off") == "[]"
+  })
+}
+
+test "a way past a stuck office is taken even if it's dearer and failing, and that's shown" {
+  with_server(() => {
+    servers = star()
+    put_daily_link("hq-oslo", ["hq", "oslo"], 10, from: 9, to: 12)
+    put_daily_link("hq-rome", ["hq", "rome"], 20, from: 12, to: 18)
+    put_link("oslo", "rome", 1_000_000)
+    wait_until(on(:tue, 12))
+    failed_at = Clock.now()
+    _ = report(servers.h1, [
+      Exchange { partner: "a", failed_at },
+      Exchange { partner: "b", failed_at },
+    ])
+    _ = report(servers.o1, [])
+    expect report(servers.r1, [Exchange { partner: "o1", links: ["oslo-rome"], failed_at }])
+      == ["o1 by oslo-rome"]
+    expect status("folders.0.cut_off")
+      == `[{"office":"hq","reason":"failing_servers"},{"office":"rome","reason":"failing_links"}]`
+
+    put_link("hq", "oslo", 10, is_up: false)
+    put_link("hq", "rome", 20, is_up: false)
+    put_link("oslo", "rome", 1)
+    expect status("folders.0.cut_off") == `[{"office":"hq","reason":"no_route"}]`
+  })
+}
+
+test "an isolated holder is rebuilt from past a stuck office, unless there's nobody else" {
+  with_server(() => {
+    servers = star()
+    wait_until(on(:tue, 12))
+    restored = Exchange { partner: "h1", succeeded_at: Clock.now() - day * 40 }
+    _ = report(servers.h1, [exchange("o1", [], broken), exchange("r1", [], broken)])
+    expect report(servers.r1, [restored]) == ["h1 by hq-rome (receive)"]
+    _ = report(servers.o1, [])
+    expect report(servers.r1, [restored]) == ["o1 by hq-rome hq-oslo (receive)"]
+  })
+}

@@ -375,7 +375,7 @@ test "an administrator sees who is isolated, and where it's being rebuilt from" 
     all_check_in([p1])
     plan = admin().get("/folders/docs/plan")
     expect plan.json_at("holders.1")
-      == `{"server":"p1","office":"paris","status":"isolated","is_gateway":false}`
+      == `{"server":"p1","office":"paris","status":"isolated","is_gateway":false,"is_stuck":false}`
     expect plan.text_at("connections.2.from") == "p2"
       and plan.json_at("connections.2.is_one_way") == "true"
     expect summary("isolated") == "1" and summary("worst_delay_minutes") == "45"

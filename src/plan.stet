@@ -1,8 +1,9 @@
 // Decides who exchanges one folder with whom.
 //
 // Each office's healthy holders exchange with its gateway, and the gateways are joined by the
-// cheapest tree. An isolated holder only receives, from the nearest gateway, so that it can be
-// rebuilt. A plan depends only on what it's made from, so two servers are told the same one.
+// cheapest tree. A stuck gateway passes changes between offices only as a last resort. An isolated
+// holder only receives, from the nearest gateway, so that it can be rebuilt. A plan depends only on
+// what it's made from, so two servers are told the same one.
 import ./hours { Hours }
 import ./routing { Network }
 
@@ -12,6 +13,7 @@ pub data Holder {
   office: Size,
   is_online: Bool,
   is_isolated: Bool,
+  is_stuck: Bool,
   deadline: Moment,
   gateway_rank: Int,
 }
@@ -49,9 +51,13 @@ pub fn make(network: Network, take holders: List<Holder>) -> Plan {
   claim result.holders == old holders
 
   gateways = choose_gateways(network.office_count(), holders)
-  members = gateways.filter_map(gateway => holders[try gateway].office)
+  chosen = gateways.filter_map(gateway => holders[try gateway])
   guests = holders.filter(holder => holder.is_online and gateways[holder.office] is none)
-  tree = network.span(members, Set.of(guests.map(holder => holder.office)).keys())
+  tree = network.span(
+    offices_of(chosen.filter(gateway => not gateway.is_stuck)),
+    offices_of(guests),
+    last_resorts: offices_of(chosen.filter(gateway => gateway.is_stuck)),
+  )
 
   var connections = List<Connection>()
   for route in tree.routes {
@@ -74,7 +80,10 @@ pub fn make(network: Network, take holders: List<Holder>) -> Plan {
   Plan { holders, gateways, connections }
 }
 
-// An office's gateway is the first of its healthy holders with the lowest rank.
+fn offices_of(holders: [Holder]) -> List<Size> { Set.of(holders.map(it => it.office)).keys() }
+
+// An office's gateway is the first of its healthy holders with the lowest rank, and is only a stuck
+// one if they all are.
 fn choose_gateways(office_count: Size, holders: [Holder]) -> List<Size?> {
   claim result.size == office_count
   claim every office, gateway in result {
@@ -89,17 +98,25 @@ fn choose_gateways(office_count: Size, holders: [Holder]) -> List<Size?> {
     }
   }
 
+  claim every holder in holders {
+    if holder.is_healthy() and not holder.is_stuck {
+      result[holder.office] is some(position) and not holders[position].is_stuck
+    }
+  }
+
   var gateways = List.filled_by<Size?>(office_count, _ => none)
   for position, holder in holders {
     if not holder.is_healthy() { continue }
-    if gateways[holder.office] is some(best) and holders[best].gateway_rank <= holder.gateway_rank {
-      continue
-    }
+    if gateways[holder.office] is some(best) and not holder.outranks(holders[best]) { continue }
 
     gateways[holder.office] = position
   }
 
   gateways
+}
+
+fn Holder.outranks(self, other: Holder) -> Bool {
+  if @is_stuck == other.is_stuck { @gateway_rank < other.gateway_rank } else { other.is_stuck }
 }
 
 fn gateway_of(gateways: [Size?], office: Size) -> Size {
@@ -108,6 +125,11 @@ fn gateway_of(gateways: [Size?], office: Size) -> Size {
 
 pub fn Plan.is_gateway(self, position: Size) -> Bool {
   @gateways[@holders[position].office] == position
+}
+
+// Whether the office has healthy holders, and they're all stuck.
+pub fn Plan.is_stuck_office(self, office: Size) -> Bool {
+  @gateways[office] is some(gateway) and @holders[gateway].is_stuck
 }
 
 // Which way changes go, as the server that's being told sees it.

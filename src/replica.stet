@@ -15,6 +15,7 @@ pub data Replica {
   last_reported: Moment? = none,         // The newest success in the last report that had any.
   reached_outside_at: Moment? = none,    // The last success with another office.
   failing_partners: Int = 0,
+  is_stuck: Bool = false,  // Its last report looks as if the server itself is broken.
 }
 
 // A check-in can seem to be in the future if the clock was set back.

@@ -28,6 +28,18 @@ fn FolderReport.newest_success(self) -> Moment? {
   @exchanges.filter_map(exchange => exchange.succeeded_at).max()
 }
 
+// Failures with two partners, and no success with anyone, suggest that the server itself is broken.
+fn FolderReport.is_stuck(self) -> Bool {
+  succeeded_at = @newest_success()
+  var failing = Set<Str>()
+  for exchange in @exchanges {
+    outcomes = Outcomes { succeeded_at, failed_at: exchange.failed_at }
+    if outcomes.blamed_failure() is not none { failing.add(exchange.partner) }
+  }
+
+  failing.size >= 2
+}
+
 // The server threw its copy away, and had received a new one by this time.
 pub data Rebuild { from: Name, at: Moment }
 
@@ -171,6 +183,7 @@ fn updated_replica(
     replica.exchanges.retain((_, at) => now <= at + memory)
   }
 
+  replica.is_stuck = report.is_stuck()
   replica.failing_partners = report.exchanges.count(it => it.outcomes().is_failing_partner(now))
   reached_outside_at = report.exchanges
     .filter_map(it => if it.links.is_empty() { none } else { it.succeeded_at })

@@ -54,3 +54,22 @@ test "a later report doesn't lose a known partner's time, but forgets a made-up 
       .map(it => (it.key, it.value))
     == [("p2", days_ago(1))]
 }
+
+// Each failure is a partner, and how long before today it was.
+fn is_stuck_after(success: Duration?, failed: [(Name, Duration)]) -> Bool {
+  var state = company()
+  worked = Exchange { partner: "p2", succeeded_at: success.map(ago => today - ago) }
+  exchanges = failed.map(((partner, ago)) => Exchange { partner, failed_at: today - ago })
+  report = FolderReport { name: "docs", exchanges: Exchanges(exchanges + [worked]) }
+  record(edit state, "p1", [report], today)
+  state.replicas.get(("docs", "p1"))?.is_stuck == true
+}
+
+test "a holder is stuck after failures with two partners, over 30 minutes after any success" {
+  expect is_stuck_after(30m + 1ms, [("a", 0s), ("b", 0s)])
+  expect not is_stuck_after(30m + 1ms, [("a", 0s), ("b", 1ms)])
+  expect not is_stuck_after(0s, [("a", 1h), ("b", 1h)])
+  expect is_stuck_after(none, [("a", 24h * 900), ("b", 0s)])
+  expect not is_stuck_after(none, [("a", 1h), ("a", 0s)])
+  expect not is_stuck_after(none, [])
+}

@@ -70,7 +70,10 @@ fn summarize(topology: Topology, name: Str, plan: Plan) -> Summary {
     healthy_by_office.get_or_insert(holder.office, 0) += if holder.is_healthy() { 1 } else { 0 }
   }
 
-  members = healthy_by_office.map((office, weight) => Member { office, weight })
+  members = healthy_by_office.map((office, weight) => {
+    Member { office, weight, is_stuck: plan.is_stuck_office(office) }
+  })
+
   tree = plan.connections.filter(connection => plan.holders[connection.to].is_healthy())
   joins = tree.map(connection => Join {
     a: plan.holders[connection.from].office,
@@ -101,6 +104,7 @@ data HolderView is Json {
   office: Text,
   status: Status,
   is_gateway: Bool,
+  is_stuck: Bool,
   isolated_after: Moment?,
 }
 
@@ -136,6 +140,7 @@ fn plan_view(topology: Topology, name: Str, plan: Plan) -> PlanView {
       office: topology.offices[holder.office],
       status: holder.status(),
       is_gateway: plan.is_gateway(position),
+      is_stuck: holder.is_stuck,
       isolated_after: if holder.is_isolated { none } else { holder.deadline },
     }
   })

@@ -74,6 +74,7 @@ pub fn Topology.plan_for(self, state: State, name: Str, folder: Folder, now: Mom
       office: number_of(@server_offices, server),
       is_online: replica.is_online(now),
       is_isolated: replica.is_isolated() or now > deadlines[position],
+      is_stuck: replica.is_stuck,
       deadline: deadlines[position],
       gateway_rank: failures.gateway_rank(
         replica.reached_outside_at, replica.failing_partners, now,
