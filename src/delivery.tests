@@ -141,12 +141,18 @@ fn Company.expect_to_carry_on(edit self) {
   @expect_changes_to_arrive()
 }
 
-test "when a link dies, changes go on arriving by any route that works" (seed: u32) {
+fn lose_a_link(seed: u32) {
   var rng = random.new(seed), company = random_company(edit rng)
   used = company.machines.flat_map(it => it.exchanges.values()).flat_map(it => it.links)
   company.wires[number_of(rng.choice(used) else return)].is_dead = true
   company.expect_to_carry_on()
 }
+
+test "when a link dies, changes go on arriving by any route that works" (seed: u32) {
+  lose_a_link(seed)
+}
+
+test "two offices that are stuck behind a dead link go on exchanging" { lose_a_link(489173443) }
 
 test "when a server breaks, changes go on arriving wherever they can without it" (seed: u32) {
   var rng = random.new(seed), company = random_company(edit rng)

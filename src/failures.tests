@@ -382,3 +382,28 @@ test "an isolated holder is rebuilt from past a stuck office, unless there's nob
     expect report(servers.r1, [restored]) == ["o1 by hq-rome hq-oslo (receive)"]
   })
 }
+
+test "two branches that a dead link has made stuck are still partners over a link that works" {
+  with_server(() => {
+    Pair { h1, r1 } = pair()
+    add_offices(["oslo"])
+    put_link("hq", "oslo", 10)
+    put_daily_link("oslo-rome", ["oslo", "rome"], 5, from: 20, to: 6)
+    (h2, o1) = (add_server("h2", "hq"), add_server("o1", "oslo"))
+    wait_until(on(:tue, 20))
+    dead = Outcomes { failed_at: on(:tue, 19, 50) }
+    _ = report(h1, [])
+    _ = report(h2, [])
+    _ = report(o1, [exchange("h1", ["hq-oslo"], dead), exchange("h2", ["hq-oslo"], dead)])
+
+    last_night = Outcomes { failed_at: on(:tue, 5, 50) }
+    both: List<Name> = ["oslo-rome", "hq-oslo"]
+    expect report(r1, [exchange("h1", both, last_night), exchange("h2", both, last_night)])
+      == ["h1 by oslo-rome hq-oslo", "o1 by oslo-rome"]
+    expect stuck_holders() == ["o1", "r1"] and status("folders.0.worst_delay_minutes") == "null"
+
+    // With a route that isn't failing, each can recover without the other.
+    put_link("hq", "oslo", 10)
+    expect admin().get("/folders/docs/plan").int_at("connections.size") == 3
+  })
+}
