@@ -1,6 +1,10 @@
 # Notes
 
 ## Open questions
+- **May two stuck offices be partners outside the tree?** One dead link can make two sound servers
+  stuck. If each were given only its failing way past the other, they'd never use the link that works
+  between them, or recover, which breaks rule 7. So stuck offices that have only failing routes to
+  the rest also get a spare route to each other, if there's one that isn't failing.
 - **What is "absent"?** The spec doesn't say. A server that checks in but can't exchange misses
   deletions just as a silent one does, so both count, and each folder is judged by itself. So when a
   folder's holders are split for longer than deletions are remembered, the smaller side is isolated,
@@ -39,7 +43,7 @@
   minutes keeps the job. Otherwise it goes to the holder with the fewest failing partners, and then
   by name.
 - A stuck office is joined to the nearest office that isn't stuck, and to another stuck one only if
-  it has to be. An isolated holder receives from a stuck gateway only if that's its own office's, or
+  it has to be, or as a spare. An isolated holder receives from a stuck gateway only if that's its own office's, or
   no other can be reached.
 - A link is blamed for a failure over it, unless something crossed it in the 30 minutes before or
   since. It's then failing for an hour, and after that whenever the route on which it last failed is

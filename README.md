@@ -53,7 +53,9 @@ more than 30 minutes after the report's newest success, if it has any. Time alon
 It stays `healthy`, but isn't the gateway while a healthy holder in its office isn't stuck. If they
 all are, the office is cut off for `failing_servers`, and the folder has no worst delay. The office
 keeps its best route, so that it can recover, but passes changes between others only where nothing
-else would join them. A way past it is taken even if that's dearer, or has failing links.
+else would join them. A way past it is taken even if that's dearer, or has failing links. Stuck
+offices that have only failing routes to the rest are also made partners of each other, over routes
+that aren't failing.
 
 **The limit of that rule** is that reports can't always tell a broken server from dead links. A
 sound server is stuck if dead links keep it from two partners while it has no other success. A

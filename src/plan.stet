@@ -4,8 +4,9 @@
 // cheapest tree. A stuck gateway passes changes between offices only as a last resort. An isolated
 // holder only receives, from the nearest gateway, so that it can be rebuilt. A plan depends only on
 // what it's made from, so two servers are told the same one.
+import graph
 import ./hours { Hours }
-import ./routing { Network }
+import ./routing { Network, Route }
 
 // A server that holds the folder. It will be isolated after `deadline`, unless it's heard of again.
 pub data Holder {
@@ -47,20 +48,19 @@ spec fn is_source(holders: [Holder], position: Int) -> Bool {
   0 <= position < holders.size and holders[position].is_online and not holders[position].is_isolated
 }
 
-pub fn make(network: Network, take holders: List<Holder>) -> Plan {
+// `has_failing` says whether any of a route's links is failing.
+pub fn make(network: Network, take holders: List<Holder>, has_failing: fn([Size]) -> Bool) -> Plan {
   claim result.holders == old holders
 
   gateways = choose_gateways(network.office_count(), holders)
   chosen = gateways.filter_map(gateway => holders[try gateway])
   guests = holders.filter(holder => holder.is_online and gateways[holder.office] is none)
-  tree = network.span(
-    offices_of(chosen.filter(gateway => not gateway.is_stuck)),
-    offices_of(guests),
-    last_resorts: offices_of(chosen.filter(gateway => gateway.is_stuck)),
-  )
+  members = offices_of(chosen.filter(gateway => not gateway.is_stuck))
+  stuck = offices_of(chosen.filter(gateway => gateway.is_stuck))
+  tree = network.span(members, offices_of(guests), last_resorts: stuck)
 
   var connections = List<Connection>()
-  for route in tree.routes {
+  for route in tree.routes + spare_routes(network, tree.routes, stuck, has_failing) {
     (from, to) = (gateway_of(gateways, route.from), gateway_of(gateways, route.to))
     connections.push(Connection { from, to, links: route.links, hours: route.hours })
   }
@@ -78,6 +78,27 @@ pub fn make(network: Network, take holders: List<Holder>) -> Plan {
   }
 
   Plan { holders, gateways, connections }
+}
+
+// A dead link can make sound servers stuck, and the tree then gives each of them only a failing
+// route to the offices that aren't. These routes join them to each other too, so that they recover.
+fn spare_routes(
+  network: Network,
+  tree: [Route],
+  stuck: [Size],
+  has_failing: fn([Size]) -> Bool,
+) -> List<Route> {
+  if stuck.size < 2 { return [] }
+  is_stuck = Set.of(stuck)
+  var working = graph.UnionFind.new(), served = Set<Size>()
+  for Route { from, to, links, .. } in tree {
+    if has_failing(links) { continue }
+    _ = working.union(from, to)
+    if not is_stuck.has(from) { served.add(to) }
+  }
+
+  routes = network.span(stuck.filter(office => not served.has(office)), []).routes
+  routes.filter(route => not has_failing(route.links) and working.union(route.from, route.to))
 }
 
 fn offices_of(holders: [Holder]) -> List<Size> { Set.of(holders.map(it => it.office)).keys() }

@@ -82,6 +82,8 @@ fn summarize(topology: Topology, name: Str, plan: Plan) -> Summary {
   })
 
   cut_off = cut_off_views(topology, members.sorted_by(member => member.office), joins)
+
+  // The connections are a tree if this holds, since only stuck offices have spare routes.
   is_whole = cut_off.all(office => office.reason is :no_healthy_holder)
   hops = tree.map(it => Hop { a: it.from, b: it.to, hours: it.hours })
   Summary {

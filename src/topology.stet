@@ -82,5 +82,5 @@ pub fn Topology.plan_for(self, state: State, name: Str, folder: Folder, now: Mom
     })
   }
 
-  plan.make(@network, holders)
+  plan.make(@network, holders, links => @has_failing(links))
 }
