@@ -1,6 +1,15 @@
 # Notes
 
 ## Open questions
+- **Should rule 7 outrank the rules about blame and stuck offices?** They can clash. A failure blames
+  every link of its route, and a dead link can make a sound server stuck. If the only route that
+  works has such a link, or needs that server, a route over the dead link may be chosen for good. In
+  generated companies that's about one dead link in 2,500. For now those rules win, and saving the
+  dead link with `is_up` false ends it. Preferring the failing route that failed longest ago may help.
+- **Should a link be cleared by a success on another route?** A report has one route for a partner's
+  last success and last failure. So when a dead link is tried again, it's credited with the backup's
+  success, and isn't blamed for up to 30 minutes. If it closes in that time, the backup goes unused
+  until it opens again. Blame was to stay as it is, so this does.
 - **May two stuck offices be partners outside the tree?** One dead link can make two sound servers
   stuck. If each were given only its failing way past the other, they'd never use the link that works
   between them, or recover, which breaks rule 7. So stuck offices that have only failing routes to
