@@ -75,8 +75,10 @@ Send `POST /check-in` every 5 minutes, with the server's key and every folder th
 
 - List the last success with **every** partner, former ones too. A report whose newest success is too
   old is taken for a copy that was restored from an old backup.
-- Add `failed_at` if an attempt failed, and repeat the `links` that the partner came with. That's how
-  failing links and gateways are found.
+- Add `failed_at`, the time of the last attempt that failed, for former partners too. That's how
+  failing links and servers are found.
+- `links` is the route of the **last attempt** with that partner, and changes only with a new attempt.
+  Don't copy it from the latest list, or an old failure is put on a route that you haven't tried.
 - The reply has each folder's `status` and `partners`, and the `unknown_folders` that were passed
   over. Exchange with each partner in every quarter of an hour that its `hours` are open, and with
   nobody else. Stop at `valid_until`, unless a later reply extends it.

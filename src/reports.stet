@@ -10,7 +10,7 @@ import ./state { State }
 
 pub data FolderReport is Json { name: Name, exchanges: Exchanges = [], rebuilt: Rebuild? = none }
 
-// How it has gone with a partner, past or present. `links` is the route that the server was given.
+// How it has gone with a partner, past or present. `links` is the route of the last attempt.
 pub data Exchange {
   partner: Name,
   links: List<Name> = [],
