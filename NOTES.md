@@ -14,24 +14,13 @@
   stuck. If each were given only its failing way past the other, they'd never use the link that works
   between them, or recover, which breaks rule 7. So stuck offices that have only failing routes to
   the rest also get a spare route to each other, if there's one that isn't failing.
-- **What is "absent"?** The spec doesn't say. A server that checks in but can't exchange misses
-  deletions just as a silent one does, so both count, and each folder is judged by itself. So when a
-  folder's holders are split for longer than deletions are remembered, the smaller side is isolated,
-  even though its servers kept exchanging with each other.
-- **What if every holder is isolated?** Nobody is left to rebuild from, so an administrator may
-  restart the folder from one copy. That makes it a source without a rebuild, so it's refused while
-  any holder isn't isolated.
-- **When is a link "available"?** When it's up and open at some hour of the week. A link that's
-  closed just now stays in the plan, and each partner comes with the hours in which to reach it.
-- **Can changes cross an office that doesn't hold the folder?** Yes, but nothing is stored there, so
-  the links on both sides have to be open in the same hour.
-- **May any server hold any folder?** Yes: any registered server that lists one gets partners for it.
 
 ## Rules that must always hold
 1. All healthy holders of a folder, stuck ones too, are connected whenever the available links allow
    it.
 2. A server that was absent for longer than deletions are remembered is never a source until it's
-   rebuilt.
+   rebuilt. The one exception is that an administrator may restart a folder from one copy, when every
+   holder is isolated.
 3. Partners always both hold the folder that they exchange.
 4. A folder travels by the cheapest tree that goes past stuck offices and then avoids failing links,
    and only over links that are up and open.
@@ -43,6 +32,14 @@
 8. A stuck server never keeps apart other offices that the links can join without it.
 
 ## Other rules
+- A server is absent if it's silent, or checks in but can't exchange, and each folder is judged by
+  itself. So when a folder's holders are split for longer than deletions are remembered, the smaller
+  side is isolated, even though its servers kept exchanging with each other.
+- A link is available if it's up and open at some hour of the week. One that's closed just now stays
+  in the plan, and each partner comes with the hours in which to reach it.
+- Changes can cross an office that doesn't hold the folder, but nothing is stored there, so the links
+  on both sides have to be open in the same hour.
+- Any registered server that lists a folder gets partners for it.
 - A holder is healthy if it has listed the folder in the last 15 minutes and isn't isolated.
 - Plans are worked out at each request, so the two ends of a change may learn of it a check-in apart.
   A list lasts 15 minutes at most, so replication pauses if the service is down for longer.
