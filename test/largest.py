@@ -1,8 +1,8 @@
 #!/usr/bin/env python3
 """Runs the built server with as many offices, links, servers and folders as it allows.
 
-Every server holds SHARED_FOLDERS folders, and one sends the largest report. PROGRAM is the
-server, which saves its data in the current folder and listens on PORT.
+Every server holds SHARED_FOLDERS folders, and one sends the largest report. Then links and
+servers fail. PROGRAM is the server, which saves its data in the current folder and listens on PORT.
 """
 import http.client
 import json
@@ -85,6 +85,32 @@ def check_in(key, folder_count, partners, status=200):
     return call("POST", "/check-in", {"folders": folders}, status, key)
 
 
+def report_failures(key, folder_count, routes):
+    """Reports no success, and a failure over each route with a different partner."""
+    failed_at = datetime.now(timezone.utc).isoformat()
+    exchanges = [
+        {"partner": server_name(partner), "links": [f"l{link}" for link in route], "failed_at": failed_at}
+        for partner, route in enumerate(routes)
+    ]
+    folders = [{"name": f"f{number}", "exchanges": exchanges} for number in range(folder_count)]
+    return call("POST", "/check-in", {"folders": folders}, token=key)
+
+
+def break_things(keys):
+    """The links that had no success fail, and both servers of every tenth office get stuck."""
+    unproven = range(SERVERS, LINKS)
+    timed("the longest failed route", lambda: report_failures(keys[1], SHARED_FOLDERS, [range(LINKS)]))
+    routes = [[unproven[number], unproven[-1 - number]] for number in range(SERVERS)]
+    timed("the largest check-in of failures", lambda: report_failures(keys[0], FOLDERS_PER_SERVER, routes))
+    timed("stuck servers' check-ins", lambda: for_each(SERVERS // 10, lambda n: report_failures(keys[n * 10], SHARED_FOLDERS, [[], []])))
+
+    status = timed("the status with failures", lambda: call("GET", "/status?limit=1000"))
+    assert {office["office"] for office in status["folders"][0]["cut_off"]} == {f"o{n}" for n in range(0, OFFICES, 10)}
+    assert sum(holder["is_stuck"] for holder in call("GET", "/folders/f0/plan")["holders"]) == SERVERS // 10
+    links = timed("a page of links", lambda: call("GET", "/links?limit=1000"))["items"]
+    assert all(link["is_failing"] == (int(link["name"][1:]) in unproven) for link in links)
+
+
 def fill():
     for_each(OFFICES, lambda number: call("PUT", f"/offices/o{number}", {}, 201))
     for_each(LINKS, add_link)
@@ -129,6 +155,9 @@ def main():
         assert status["folders"][0]["healthy"] == SERVERS and status["folders"][0]["worst_delay_minutes"] > 0
         for table in ["offices", "links", "servers", "folders"]:
             assert len(call("GET", f"/{table}?limit=1000")["items"]) == 1_000
+
+        break_things(keys)
+        partners = partners_in_plan()
 
         server.kill()
         server.wait()
