@@ -35,19 +35,18 @@ pub fn Judge.new(state: State, now: Moment) -> Judge { Judge { state, now, route
 
 pub fn Judge.is_failing(edit self, link: Link) -> Bool {
   failed_at = link.outcomes.blamed_failure() else return false
+  if failures.is_recent(failed_at, @now) { return true }
 
   // Servers go on repeating a failure, which mustn't undo saving the link for more than its hour.
-  if link.cleared_failure is some(cleared) and failed_at <= cleared {
-    return failures.is_recent(failed_at, @now)
-  }
+  if link.cleared_failure is some(cleared) and failed_at <= cleared { return false }
 
+  // A link that was blamed before routes were stored has none, and goes by its own hours.
   var open = link.hours
   if link.failed_route is some(number) {
     open = open.shared_with(@route_hours.get_or_insert_by(number, () => hours_of(@state, number)))
   }
 
-  is_closed = not open.is_empty() and not open.has(hours.hour_of(@now))
-  is_closed or failures.is_recent(failed_at, @now)
+  not open.is_empty() and not open.has(hours.hour_of(@now))
 }
 
 // A link that's now down or removed is passed over, since the others won't be tried with it again.
