@@ -1,15 +1,16 @@
 # Notes
 
 ## Open questions
-- **Should rule 7 outrank the rules about blame and stuck offices?** They can clash. A failure blames
-  every link of its route, and a dead link can make a sound server stuck. If the only route that
-  works has such a link, or needs that server, a route over the dead link may be chosen for good. In
-  generated companies that's about one dead link in 2,500. For now those rules win, and saving the
-  dead link with `is_up` false ends it. Preferring the failing route that failed longest ago may help.
+- **Should rule 7 outrank the rules about blame and stuck offices?** They can clash. A failure
+  blames every link of its route, and a dead link can make a sound server stuck. If the only route
+  that works has such a link, or needs that server, a route over the dead link may be chosen for
+  good. In generated companies that's about one dead link in 2,500. For now those rules win, and
+  saving the dead link with `is_up` false ends it. Preferring the failing route that failed longest
+  ago may help.
 - **Should a link be cleared by a success on another route?** A report has one route for a partner's
   last success and last failure. So when a dead link is tried again, it's credited with the backup's
   success, and isn't blamed for up to 30 minutes. If it closes in that time, the backup goes unused
-  until it opens again. Blame was to stay as it is, so this does.
+  until it opens again. For now it's credited, since the owner asked that blame not change.
 - **May two stuck offices be partners outside the tree?** One dead link can make two sound servers
   stuck. If each were given only its failing way past the other, they'd never use the link that works
   between them, or recover, which breaks rule 7. So stuck offices that have only failing routes to
@@ -49,14 +50,12 @@
   minutes keeps the job. Otherwise it goes to the holder with the fewest failing partners, and then
   by name.
 - A stuck office is joined to the nearest office that isn't stuck, and to another stuck one only if
-  it has to be, or as a spare. An isolated holder receives from a stuck gateway only if that's its own office's, or
-  no other can be reached.
+  it has to be, or as a spare. An isolated holder receives from a stuck gateway only if that's its
+  own office's, or no other can be reached.
 - A link is blamed for a failure over it, unless something crossed it in the 30 minutes before or
-  since. It's then failing for an hour, and after that whenever the route on which it last failed is
-  closed. A route that's never open gets only the hour. A failing link is used only where there's no
-  other way.
-- That route's hours are those that its links have now, leaving out any that's down or removed. Of
-  two routes that failed at the same moment, the one that was reported first counts.
+  since. A reported route that's never open keeps it failing only for the hour.
+- A failed route's hours are those that its links have now, leaving out any that's down or removed.
+  Of two routes that failed at the same moment, the one that was reported first counts.
 - Saving a link again forgets what was reported. If a server then repeats the same failure, that
   counts only for what's left of its hour.
 - An exchange keeps two servers in touch only as far as both have reported it.

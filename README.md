@@ -44,9 +44,15 @@ In another shell with the same `TOKEN`, this joins two offices by a night-time l
 | `GET /folders/:name/plan` | A folder's holders and connections, and when each holder would be isolated |
 | `POST /folders/:name/restart` | When every holder is isolated, makes the copy on `server` the true one |
 
-`hours` are whole hours in UTC. A window whose `to` is less than its `from` runs past midnight, and a
-link with no `hours` is always open. An office is cut off for the first of these reasons that applies:
-`no_healthy_holder`, `no_route`, `failing_links` or `failing_servers`. `GET /healthz` needs no token.
+`hours` are whole hours in UTC. A window whose `to` is less than its `from` runs past midnight, and
+a link with no `hours` is always open. An office is cut off for the first of these reasons that
+applies: `no_healthy_holder`, `no_route`, `failing_links` or `failing_servers`. `GET /healthz` needs
+no token.
+
+A link `is_failing` for an hour after a failure that it's blamed for, and after that whenever the
+route on which it last failed is closed. It's then used only where there's no other way. When that
+route opens it's tried again, so a mended link comes back by itself. A success over the link, or
+saving it again, clears it.
 
 A holder `is_stuck` if its last report of the folder has failures with two or more partners, each
 more than 30 minutes after the report's newest success, if it has any. Time alone doesn't end that.
@@ -77,8 +83,9 @@ Send `POST /check-in` every 5 minutes, with the server's key and every folder th
   old is taken for a copy that was restored from an old backup.
 - Add `failed_at`, the time of the last attempt that failed, for former partners too. That's how
   failing links and servers are found.
-- `links` is the route of the **last attempt** with that partner, and changes only with a new attempt.
-  Don't copy it from the latest list, or an old failure is put on a route that you haven't tried.
+- `links` is the route of the **last attempt** with that partner, and changes only with a new
+  attempt. Don't copy it from the latest list, or an old failure is put on a route that you haven't
+  tried.
 - The reply has each folder's `status` and `partners`, and the `unknown_folders` that were passed
   over. Exchange with each partner in every quarter of an hour that its `hours` are open, and with
   nobody else. Stop at `valid_until`, unless a later reply extends it.
@@ -95,21 +102,24 @@ Send `POST /check-in` every 5 minutes, with the server's key and every folder th
 
 It's also proved that a folder's report leaves the server isolated if it already was, or had been
 silent for too long, unless it names a rebuild. A rebuild only ends an isolation if it's dated after
-it and names a source that isn't isolated. The proofs take the store's word for its tables, and
-don't cover reading the request or writing the JSON.
+it and names a source that isn't isolated. The gateway that's chosen for an office isn't stuck if
+any healthy holder there isn't, though finding who is stuck is only tested. The proofs take the
+store's word for its tables, and don't cover reading the request or writing the JSON.
 
 **Checked at every change to the data:** an isolation lasts until a rebuild or a restart, only
 registered servers hold folders, no link or server is left without its office, and the route on which
 a link failed is kept while the link refers to it.
 
 **Only tested:**
-- That all healthy holders are connected whenever the links allow it, by the cheapest tree. The
-  search is compared with a slow model, and a generated company lives through months of outages.
+- That all healthy holders are connected whenever the links allow it, by the cheapest tree past
+  stuck offices. The search is compared with a slow model, and a generated company lives through
+  months of outages.
 - Isolating servers that check in but don't exchange, are cut off together, or were restored from an
   old backup, and that a server which keeps exchanging isn't isolated.
 - The worst delay, which is compared with spreading a change step by step, and who is cut off.
 - That changes go on arriving when a link dies or a server breaks, in generated companies with random
-  opening hours.
+  opening hours. They may not if the only way left needs a sound link that was blamed along with the
+  dead one, or a sound server that's stuck. Saving the dead link with `is_up` false ends that.
 - The other rules about reported failures, who may call each route, and crashes and races.
 - The largest sizes, on the built server, by test/largest.py and slow/every_server_full.sh.
 
