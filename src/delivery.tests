@@ -3,13 +3,14 @@
 // judged by the links and servers that really work, and not by what the service thinks of them.
 import random
 import ./hours { Hours, Weekday, Window }
-import ./instructions
+import ./instructions { PartnerView }
 import ./names { Name }
 import ./reports { Exchange, Exchanges, FolderReport }
 import ./state { Folder, Link, Office, Server, State }
 
 const office_count = 4
 const quarters_per_day = 24 * 4
+const first_monday = Moment.epoch() + 24h * 4
 
 // It's open in the same hours every day.
 data Wire {
@@ -72,34 +73,40 @@ fn random_company(edit rng: random.Rng) -> Company {
 
 fn number_of(name: Str) -> Int { name.to_int() else panic("not a number") }
 
-// Every server checks in, and then tries each partner whose route is open.
-fn Company.live_a_quarter(edit self) {
-  now = Moment.epoch() + 24h * 4 + 15m * @quarter
-  hour = @quarter / 4 % hours.per_week
-  for number, machine in @machines {
-    report = FolderReport { name: "docs", exchanges: Exchanges(machine.exchanges.values()) }
-    reports.record(edit @state, "{number}", [report], now)
-  }
+fn Company.send_report(edit self, number: Size, now: Moment) {
+  exchanges = Exchanges(@machines[number].exchanges.values())
+  reports.record(edit @state, "{number}", [FolderReport { name: "docs", exchanges }], now)
+}
 
-  for number in 0..@machines.size {
-    for partner in instructions.for_server(@state, "{number}", ["docs"], now).folders[0].partners {
-      route = partner.links.map(link => @wires[number_of(link)])
-      if not route.all(wire => wire.hours.has(hour)) { continue }
-      other = copy @machines[number_of(partner.server)]
-      edit machine = @machines[number]
-      edit exchange =
-        machine.exchanges.get_or_insert(partner.server, Exchange { partner: Name(partner.server) })
-      exchange.links = partner.links.map(link => Name(link))
-      if machine.is_broken or other.is_broken or route.any(wire => wire.is_dead) {
-        exchange.failed_at = now + 5m
-        for link in partner.links { @wires[number_of(link)].was_on_failed_route = true }
-      } else {
-        exchange.succeeded_at = now + 5m
-        machine.changes.add_all(other.changes)
-      }
+fn Company.partners_of(self, number: Size, now: Moment) -> List<PartnerView> {
+  instructions.for_server(@state, "{number}", ["docs"], now).folders[0].partners
+}
+
+// The server tries each partner whose route is open.
+fn Company.try_partners(edit self, number: Size, partners: [PartnerView], now: Moment) {
+  for partner in partners {
+    route = partner.links.map(link => @wires[number_of(link)])
+    if not route.all(wire => wire.hours.has(hours.hour_of(now))) { continue }
+    other = copy @machines[number_of(partner.server)]
+    edit machine = @machines[number]
+    edit exchange =
+      machine.exchanges.get_or_insert(partner.server, Exchange { partner: Name(partner.server) })
+    exchange.links = partner.links.map(link => Name(link))
+    if machine.is_broken or other.is_broken or route.any(wire => wire.is_dead) {
+      exchange.failed_at = now
+      for link in partner.links { @wires[number_of(link)].was_on_failed_route = true }
+    } else {
+      exchange.succeeded_at = now
+      machine.changes.add_all(other.changes)
     }
   }
+}
 
+// Every server checks in, and then tries its partners.
+fn Company.live_a_quarter(edit self) {
+  now = first_monday + 15m * @quarter
+  for number in 0..@machines.size { @send_report(number, now) }
+  for number in 0..@machines.size { @try_partners(number, @partners_of(number, now), now + 5m) }
   @quarter += 1
 }
 
@@ -194,4 +201,61 @@ test "when a server breaks, changes go on arriving wherever they can without it"
   partners = company.machines.flat_map(it => it.exchanges.keys())
   company.machines[number_of(rng.choice(partners) else return)].is_broken = true
   expect company.lost_changes() == []
+}
+
+// The minutes at which a server checks in, of every 5, and tries its partners, of every 15.
+data Rhythm { checks_in: Int, tries: Int }
+
+// Offices 0 and 1 are joined only by a cheap link, and by a backup that's always open.
+fn company_with_backup(open: Hours, homes: [Size]) -> Company {
+  cheap = Wire { ends: (0, 1), cost: 10, hours: open }
+  Company.new([cheap, Wire { ends: (0, 1), cost: 50, hours: hours.all_week }], homes)
+}
+
+// Lives a minute at a time, from an hour before the cheap link dies. Returns the longest time in
+// which nothing crossed, once that link had been blamed, or none if it never was.
+fn Company.longest_silence(
+  edit self,
+  rhythms: [Rhythm],
+  dies_at: Moment,
+  until: Moment,
+) -> Duration? {
+  var lists = List.filled(@machines.size, List<PartnerView>())
+  var now = dies_at - 1h, silent_since: Moment? = none, longest: Duration? = none
+  while now <= until {
+    @wires[0].is_dead = now >= dies_at
+    minute = now.seconds() / 60
+    for number, rhythm in rhythms {
+      if minute % 5 == rhythm.checks_in {
+        @send_report(number, now)
+        lists[number] = @partners_of(number, now)
+      }
+
+      if minute % 15 == rhythm.tries { @try_partners(number, lists[number], now) }
+    }
+
+    if silent_since is some(since) {
+      longest = max(longest else 0s, now - since)
+      has_crossed = @machines.any(machine => {
+        machine.exchanges.any((_, it) => not it.links.is_empty() and it.succeeded_at == now)
+      })
+
+      if has_crossed { silent_since = now }
+    } else if @state.links.get("0")?.outcomes.blamed_failure() is not none {
+      silent_since = now
+    }
+
+    now += 1m
+  }
+
+  longest
+}
+
+test "a weekday link that has died leaves no hour without a success, for two weeks" {
+  weekdays = Window { days: [:mon, :tue, :wed, :thu, :fri], from: 8, to: 17 }
+  var company = company_with_backup(hours.from_windows([weekdays]), [0, 1])
+  rhythm = Rhythm { checks_in: 0, tries: each(0, 5, 10) }
+  (tuesday, wednesday) = (first_monday + 33h, first_monday + 57h)
+  silence = company.longest_silence([rhythm, rhythm], dies_at: tuesday, until: wednesday + 24h * 14)
+  expect silence is some(longest) and longest <= 1h
 }

@@ -59,7 +59,7 @@ fn pair() -> Pair {
 }
 
 // Each server reports the other. Returns r1's partners.
-fn Pair.report(self, links: List<Name>, succeeded_at: Moment, failed_at: Moment) -> List<Text> {
+fn Pair.report(self, links: List<Name>, succeeded_at: Moment, failed_at: Moment?) -> List<Text> {
   _ = report(@h1, [Exchange { partner: "r1", links, succeeded_at, failed_at }])
   report(@r1, [Exchange { partner: "h1", links: links.reversed(), succeeded_at, failed_at }])
 }
@@ -222,6 +222,107 @@ test "when both ends report a dead route at the same time, it's failing either w
     }))
 
     expect report(r1, []) == ["h1 by day"]
+  })
+}
+
+// The link "day" is cheap, and "backup" is always open. Both join this office to Rome.
+fn pair_with_backup(office: Str = "hq") -> Pair {
+  servers = pair()
+  if office != "hq" {
+    add_offices([office])
+    put_link("hq", office, 5)
+  }
+
+  put_daily_link("day", [office, "rome"], 10, from: 8, to: 17)
+  put_daily_link("backup", [office, "rome"], 50, from: 0, to: 24)
+  servers
+}
+
+// "day" has died, and the backup is used for an hour. Both routes begin with `first`.
+fn Pair.use_backup(self, first: List<Name> = []) {
+  wait_until(on(:mon, 15, 25))
+  expect @report(first + ["day"], on(:mon, 9, 5), on(:mon, 15, 20))[0].starts_with("h1 by backup")
+  wait_until(on(:mon, 16, 25))
+  expect @report(first + ["backup"], on(:mon, 16, 20), on(:mon, 15, 20))[0].starts_with("h1 by day")
+}
+
+// The last success is still the backup's.
+fn Pair.report_retry(self, first: List<Name> = []) -> List<Text> {
+  @report(first + ["day"], succeeded_at: on(:mon, 16, 20), failed_at: on(:mon, 16, 35))
+}
+
+test "a dead link that's tried again is blamed at once, and the backup is used until it reopens" {
+  with_server(() => {
+    servers = pair_with_backup()
+    servers.use_backup()
+    if each(false, true) {
+      kill()
+      start([])
+    }
+
+    wait_until(on(:mon, 16, 40))
+    expect servers.report_retry() == ["h1 by backup"]
+    expect failing_links() == ["day"]
+
+    wait_until(on(:mon, 22))
+    expect servers.report_retry() == ["h1 by backup"]
+    expect status("cut_off") == "[]" and status("folders.0.cut_off") == "[]"
+    expect status("folders.0.worst_delay_minutes") == "30"
+
+    wait_until(on(:tue, 8))
+    expect servers.report_retry() == ["h1 by day"]
+    for time in [on(:tue, 8, 10), on(:tue, 22)] {
+      wait_until(time)
+      expect servers.report(["day"], on(:tue, 8, 5), on(:mon, 16, 35)) == ["h1 by day"]
+      expect failing_links().is_empty()
+    }
+  })
+}
+
+test "a repeated success still counts for a link that both routes share" {
+  with_server(() => {
+    servers = pair_with_backup("oslo")
+    servers.use_backup(first: ["hq-oslo"])
+    wait_until(on(:mon, 16, 40))
+    expect servers.report_retry(first: ["hq-oslo"]) == ["h1 by backup hq-oslo"]
+    expect failing_links() == ["day"]
+    expect status("cut_off") == "[]" and status("folders.0.cut_off") == "[]"
+  })
+}
+
+test "a success excuses its own route for 30 minutes, even if it's first reported with a failure" {
+  with_server(() => {
+    servers = pair_with_backup()
+    succeeded_at = on(:mon, 10, 5)
+    (time, failed_at) =
+      each<(Moment, Moment?)>((on(:mon, 10, 10), none), (on(:mon, 10, 25), on(:mon, 10, 20)))
+
+    wait_until(time)
+    _ = servers.report(["day"], succeeded_at, failed_at)
+    expect failing_links().is_empty()
+    wait_until(on(:mon, 10, 40))
+    _ = servers.report(["day"], succeeded_at, on(:mon, 10, 35))
+    expect failing_links().is_empty()
+    wait_until(on(:mon, 10, 55))
+    _ = servers.report(["day"], succeeded_at, on(:mon, 10, 50))
+    expect failing_links() == ["day"]
+  })
+}
+
+test "a repeated success counts for a link that was saved again, unless a later failure comes too" {
+  with_server(() => {
+    servers = pair_with_backup()
+    servers.use_backup()
+    put_daily_link("backup", ["hq", "rome"], 50, from: 0, to: 24)
+    wait_until(on(:mon, 16, 40))
+    if each(true, false) {
+      _ = servers.report(["backup"], on(:mon, 16, 20), on(:mon, 15, 20))
+      _ = servers.report(["backup"], on(:mon, 16, 20), on(:mon, 16, 35))
+      expect failing_links().is_empty()
+    } else {
+      _ = servers.report(["backup"], on(:mon, 16, 20), on(:mon, 16, 35))
+      expect failing_links() == ["backup"]
+    }
   })
 }
 
