@@ -259,3 +259,22 @@ test "a weekday link that has died leaves no hour without a success, for two wee
   silence = company.longest_silence([rhythm, rhythm], dies_at: tuesday, until: wednesday + 24h * 14)
   expect silence is some(longest) and longest <= 1h
 }
+
+fn random_window(edit rng: random.Rng) -> Window {
+  from = rng.below(24)
+  days = Weekday.all.filter(_ => rng.below(3) > 0)
+  Window { days, from, to: (from + 1 + rng.below(23)) % 24 }
+}
+
+test "once a dead link is blamed, changes cross by its backup every hour, whatever its hours" (
+  seed: u32,
+) {
+  var rng = random.new(seed)
+  open = hours.from_windows(List.filled_by(1 + rng.below(3), _ => random_window(edit rng)))
+  homes: List<Size> = List.filled_by(rng.below(3), _ => rng.below(2))
+  var company = company_with_backup(open, homes + [0, 1])
+  rhythms = company.machines.map(_ => Rhythm { checks_in: rng.below(5), tries: rng.below(15) })
+  dies_at = first_monday + 1m * rng.below(hours.per_week * 60)
+  silence = company.longest_silence(rhythms, dies_at, until: dies_at + 24h * 8)
+  if not open.is_empty() { expect silence is some(longest) and longest <= 1h }
+}
