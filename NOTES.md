@@ -7,10 +7,6 @@
   good. In generated companies that's about one dead link in 2,500. For now those rules win, and
   saving the dead link with `is_up` false ends it. Preferring the failing route that failed longest
   ago may help.
-- **Should a link be cleared by a success on another route?** A report has one route for a partner's
-  last success and last failure. So when a dead link is tried again, it's credited with the backup's
-  success, and isn't blamed for up to 30 minutes. If it closes in that time, the backup goes unused
-  until it opens again. For now it's credited, since the owner asked that blame not change.
 - **May two stuck offices be partners outside the tree?** One dead link can make two sound servers
   stuck. If each were given only its failing way past the other, they'd never use the link that works
   between them, or recover, which breaks rule 7. So stuck offices that have only failing routes to
@@ -31,6 +27,11 @@
 7. When a link dies and another route works, changes go on arriving by that route, whatever the
    hours of the two.
 8. A stuck server never keeps apart other offices that the links can join without it.
+9. A success that a server has reported over one route never clears or excuses a link outside that
+   route.
+10. If two offices' only way to each other is a pair of direct links, and one dies while the other is
+    always open and works, changes cross at least once an hour from when the dead one is first
+    blamed, whatever its hours.
 
 ## Other rules
 - A server is absent if it's silent, or checks in but can't exchange, and each folder is judged by
@@ -57,7 +58,12 @@
 - A failed route's hours are those that its links have now, leaving out any that's down or removed.
   Of two routes that failed at the same moment, the one that was reported first counts.
 - Saving a link again forgets what was reported. If a server then repeats the same failure, that
-  counts only for what's left of its hour.
+  counts only for what's left of its hour. A repeated success counts for it again, if it comes with
+  the same route and no later failure.
+- Only a server's newest success with each partner and folder is remembered. An older one counts for
+  a report's links unless a later failure comes with it, since it may be a repeat.
+- A success with a partner or a folder that isn't registered is remembered only while it's reported.
+  Removing a folder forgets its successes.
 - An exchange keeps two servers in touch only as far as both have reported it.
 - Of two sides, the larger has more holders that checked in during the last half of the deletion
   memory. Ties go by holders online, then by all that aren't isolated, the latest exchange, and name.

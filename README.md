@@ -54,6 +54,10 @@ route on which it last failed is closed. It's then used only where there's no ot
 route opens it's tried again, so a mended link comes back by itself. A success over the link, or
 saving it again, clears it.
 
+A success counts for the `links` of the first report that has it, even if a later failure comes with
+it. When a server repeats it with that partner and folder, along with a later failure, it isn't
+counted again for any link. So a dead link that's tried again is blamed at its first failure.
+
 A holder `is_stuck` if its last report of the folder has failures with two or more partners, each
 more than 30 minutes after the report's newest success, if it has any. Time alone doesn't end that.
 It stays `healthy`, but isn't the gateway while a healthy holder in its office isn't stuck. If they
@@ -120,6 +124,9 @@ a link failed is kept while the link refers to it.
 - That changes go on arriving when a link dies or a server breaks, in generated companies with random
   opening hours. They may not if the only way left needs a sound link that was blamed along with the
   dead one, or a sound server that's stuck. Saving the dead link with `is_up` false ends that.
+- That a success counts only for the route that it was first reported with, in generated histories.
+- That once a dead link is blamed, changes cross every hour by a direct backup that's always open,
+  for two offices with random hours and up to four servers.
 - The other rules about reported failures, who may call each route, and crashes and races.
 - The largest sizes, on the built server, by test/largest.py and slow/every_server_full.sh.
 

@@ -57,6 +57,7 @@ fn remove(admin: Admin, request: Request, name: Name) -> Response {
 
     state.folders.remove(name)
     _ = state.replicas.remove_range(:under(name))
+    _ = state.successes.remove_range(:under(name))
     http.empty(204)
   })
 }

@@ -7,6 +7,7 @@ import ./isolation
 import ./names { Name }
 import ./replica { Replica }
 import ./state { State }
+import ./successes
 
 pub data FolderReport is Json { name: Name, exchanges: Exchanges = [], rebuilt: Rebuild? = none }
 
@@ -69,8 +70,8 @@ pub fn record(edit state: State, server: Str, reports: [FolderReport], now: Mome
 
   _ = state.servers.update(server, row => { row.checked_in_at = now })
   release_others(edit state, server, kept: reports.map(report => "{report.name}"))
+  record_link_outcomes(edit state, server, reports)
   for report in reports { record_folder(edit state, server, report, now) }
-  record_link_outcomes(edit state, reports)
 }
 
 fn record_folder(edit state: State, server: Str, report: FolderReport, now: Moment) {
@@ -89,13 +90,14 @@ fn record_folder(edit state: State, server: Str, report: FolderReport, now: Mome
 }
 
 // A link that has been removed since the server was given it is passed over.
-fn record_link_outcomes(edit state: State, reports: [FolderReport]) {
+fn record_link_outcomes(edit state: State, server: Str, reports: [FolderReport]) {
   var by_link = Map<Text, Outcomes>()
   for report in reports {
-    for exchange in report.exchanges {
-      for link in exchange.links {
+    counted = successes.record(edit state, server, report)
+    for position, Exchange { links, failed_at, .. } in report.exchanges {
+      for link in links {
         edit outcomes = by_link.get_or_insert(link, Outcomes {})
-        outcomes = outcomes.with_later(exchange.outcomes())
+        outcomes = outcomes.with_later(Outcomes { succeeded_at: counted[position], failed_at })
       }
     }
   }
@@ -228,4 +230,6 @@ pub fn release_others(edit state: State, server: Str, kept: [Text]) {
       _ = state.replicas.update(key, replica => { replica.is_held = false })
     }
   }
+
+  successes.forget_unknown_folders(edit state, server, kept)
 }

@@ -60,8 +60,20 @@ ReplicaIndexes is store.Indexes<(Text, Text), Replica> {
   }
 }
 
-// A replica's key is its folder and its server, and a failed route's is a number. Every other key
-// is the name of the thing.
+// `route` is a fingerprint of the links that it was first reported with, if they're known.
+pub data Success { at: Moment, route: u64? }
+
+// The newest success that one server has reported with each partner, for one folder.
+pub type Successes = Map<Text, Success>
+
+pub data SuccessIndexes { server: store.Index<Text> }
+
+SuccessIndexes is store.Indexes<(Text, Text), Successes> {
+  fn add_keys(edit self, key: (Text, Text), _successes: Successes) { @server.add(key.1) }
+}
+
+// The key of a replica and of its successes is the folder and the server, and a failed route's is a
+// number. Every other key is the name of the thing.
 pub type State {
   pub offices: store.Table<Text, Office> = store.Table(),
   pub links: store.Table<Text, Link, store.InMemory, LinkIndexes> = store.Table(),
@@ -69,6 +81,8 @@ pub type State {
   pub folders: store.Table<Text, Folder> = store.Table(),
   pub replicas: store.Table<(Text, Text), Replica, store.InMemory, ReplicaIndexes> = store.Table(),
   pub failed_routes: store.Table<Int, List<Text>> = store.Table(),  // Each lists its links.
+  pub successes: store.Table<(Text, Text), Successes, store.InMemory, SuccessIndexes> =
+    store.Table(),
 }
 
 pub State is store.Tables
@@ -84,7 +98,7 @@ pub State is saved_state.Stored {
 
   fn rules(before: State, after: State, edit tx: Tx) {
     // A new table won't compile until it's listed here.
-    State { offices, links, servers, folders, replicas, failed_routes } = after
+    State { offices, links, servers, folders, replicas, failed_routes, successes: _ } = after
 
     tx.guard_rule(
       "few enough offices",

@@ -109,3 +109,50 @@ test "a link is credited with each success that was first reported over it, and 
     }
   }
 }
+
+fn report_one(edit state: State, exchange: Exchange, now: Moment, folder: Name = "docs") {
+  reports.record(
+    edit state,
+    "h1",
+    [FolderReport { name: folder, exchanges: Exchanges([exchange]) }],
+    now,
+  )
+}
+
+fn credited(state: State, link: Str) -> Moment? { state.links.get(link)?.outcomes.succeeded_at }
+
+const worked = Exchange { partner: "r1", links: ["a"], succeeded_at: start }
+
+test "a success that was saved before this table existed is a repeat too, even if it's isolated" {
+  var state = company()
+  if each(false, true) {
+    reports.record(edit state, "h1", [FolderReport { name: "docs" }], start - 25h)
+  }
+
+  report_one(edit state, worked, start)
+  state.successes.clear()
+  retry = Exchange { ..worked, links: ["b"], failed_at: start + 15m }
+  for _ in 0..2 { report_one(edit state, retry, start + 20m) }
+  expect credited(state, "b") is none
+
+  report_one(edit state, Exchange { ..retry, succeeded_at: start + 1ms }, start + 20m)
+  expect credited(state, "b") == start + 1ms
+}
+
+test "an older success counts if it was the last attempt, as after a clock is set back" {
+  var state = company()
+  report_one(edit state, worked, start)
+  report_one(edit state, Exchange { ..worked, links: ["b"], succeeded_at: start - 1h }, start - 1h)
+  expect credited(state, "b") == start - 1h
+}
+
+test "made-up folders and partners don't pile up" {
+  var state = company()
+  for name in ["x", "y"] {
+    report_one(edit state, Exchange { ..worked, partner: Name(name) }, start, folder: Name(name))
+  }
+
+  report_one(edit state, Exchange { ..worked, partner: "z" }, start, folder: "y")
+  expect state.successes.all().keys() == [("y", "h1")]
+  expect state.successes.get(("y", "h1"))?.keys() == ["z"]
+}
