@@ -1,16 +1,12 @@
 # Notes
 
 ## Open questions
-- **Should rule 7 outrank the rules about blame and stuck offices?** They can clash. A failure
-  blames every link of its route, and a dead link can make a sound server stuck. If the only route
-  that works has such a link, or needs that server, a route over the dead link may be chosen for
-  good. In generated companies that's about one dead link in 2,500. For now those rules win, and
-  saving the dead link with `is_up` false ends it. Preferring the failing route that failed longest
-  ago may help.
-- **May two stuck offices be partners outside the tree?** One dead link can make two sound servers
-  stuck. If each were given only its failing way past the other, they'd never use the link that works
-  between them, or recover, which breaks rule 7. So stuck offices that have only failing routes to
-  the rest also get a spare route to each other, if there's one that isn't failing.
+- **Should rule 10 outrank "a new success counts for its report's links"?** They clash if a server
+  succeeds by the backup and then fails by the dead link, with no check-in between. That takes an
+  exchange that's still running at the check-in which changes its route. The report then looks like
+  a mended link's, so the dead link is excused for 30 minutes, and if it closes in that time, nothing
+  crosses until it reopens. For now the new success counts, as the owner asked. Servers would have
+  to report a success's own route to end that.
 
 ## Rules that must always hold
 1. All healthy holders of a folder, stuck ones too, are connected whenever the available links allow
@@ -25,7 +21,8 @@
    cut off is shown.
 6. Only administrators change the network, and a server checks in only as itself.
 7. When a link dies and another route works, changes go on arriving by that route, whatever the
-   hours of the two.
+   hours of the two. The one exception is where the rules about blame and stuck offices choose the
+   dead link, since they win. README.md gives that limit.
 8. A stuck server never keeps apart other offices that the links can join without it.
 9. A success that a server has reported over one route never clears or excuses a link outside that
    route.
@@ -51,8 +48,8 @@
   minutes keeps the job. Otherwise it goes to the holder with the fewest failing partners, and then
   by name.
 - A stuck office is joined to the nearest office that isn't stuck, and to another stuck one only if
-  it has to be, or as a spare. An isolated holder receives from a stuck gateway only if that's its
-  own office's, or no other can be reached.
+  it has to be, or as a spare, which is outside the tree. An isolated holder receives from a stuck
+  gateway only if that's its own office's, or no other can be reached.
 - A link is blamed for a failure over it, unless something crossed it in the 30 minutes before or
   since. A reported route that's never open keeps it failing only for the hour.
 - A failed route's hours are those that its links have now, leaving out any that's down or removed.

@@ -72,6 +72,16 @@ sound server is stuck if dead links keep it from two partners while it has no ot
 broken one isn't stuck if it has failed with only one partner, or still succeeds with any, even in
 its own office.
 
+**The rules about blame and stuck offices win,** even where a dead link then stops changes that
+another route could carry:
+- The only way left may need a sound link that was blamed along with the dead one, or a sound server
+  that's stuck. A route over the dead link may then be chosen for good.
+- A link whose failures all come within 30 minutes of a success that counts for it isn't blamed. If
+  it closes then, it stays in the plan until it reopens. That can be a link that dies just before
+  closing, or one whose failure is in the same report as the backup's new success.
+
+Saving the dead link with `is_up` false ends either.
+
 It takes up to 1,000 offices, 5,000 links, 2,000 servers and 1,000 folders, and 100 folders on one
 server. A name is 1 to 64 of `a-z`, `0-9`, `-`, `_` and `.`, and doesn't begin with `.`.
 
@@ -122,11 +132,10 @@ a link failed is kept while the link refers to it.
   old backup, and that a server which keeps exchanging isn't isolated.
 - The worst delay, which is compared with spreading a change step by step, and who is cut off.
 - That changes go on arriving when a link dies or a server breaks, in generated companies with random
-  opening hours. They may not if the only way left needs a sound link that was blamed along with the
-  dead one, or a sound server that's stuck. Saving the dead link with `is_up` false ends that.
+  opening hours, except where the rules about blame and stuck offices win.
 - That a success counts only for the route that it was first reported with, in generated histories.
 - That once a dead link is blamed, changes cross every hour by a direct backup that's always open,
-  for two offices with random hours and up to four servers.
+  for two offices with random hours and up to four servers, whose exchanges take no time.
 - The other rules about reported failures, who may call each route, and crashes and races.
 - The largest sizes, on the built server, by test/largest.py and slow/every_server_full.sh.
 
