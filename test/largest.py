@@ -50,6 +50,7 @@ def timed(title, work):
 
 
 def for_each(count, work):
+    vars(local).pop("connection", None)  # The server closes one that's idle for 5 minutes.
     with ThreadPoolExecutor(4) as pool:
         return list(pool.map(work, range(count)))
 
@@ -58,7 +59,7 @@ def server_name(number):
     return f"s{number}".ljust(64, "-")
 
 
-def add_link(number):
+def add_link(number, status=201):
     """Links every office to one before it. Each link is open for 12 hours a day."""
     rng = random.Random(number)
     office, opens = 1 + number % (OFFICES - 1), rng.randrange(24)
@@ -67,7 +68,7 @@ def add_link(number):
         "cost": rng.randint(1, 1_000_000),
         "hours": [{"days": DAYS, "from": opens, "to": (opens + 12) % 24}],
     }
-    call("PUT", f"/links/l{number}", link, 201)
+    call("PUT", f"/links/l{number}", link, status)
 
 
 def add_server(number):
@@ -94,6 +95,24 @@ def report_failures(key, folder_count, routes):
     ]
     folders = [{"name": f"f{number}", "exchanges": exchanges} for number in range(folder_count)]
     return call("POST", "/check-in", {"folders": folders}, token=key)
+
+
+def retry_elsewhere(key):
+    """Repeats the most successes with failures over l1, and then has as many with unknown partners."""
+    succeeded_at = datetime.now(timezone.utc).isoformat()
+
+    def report(partners, link, failed_at=None):
+        outcome = {"links": [link], "succeeded_at": succeeded_at, "failed_at": failed_at}
+        exchanges = [{"partner": server_name(partner), **outcome} for partner in partners]
+        folders = [{"name": f"f{number}", "exchanges": exchanges} for number in range(FOLDERS_PER_SERVER)]
+        call("POST", "/check-in", {"folders": folders}, token=key)
+        return [link["name"] for link in call("GET", "/links?limit=1000")["items"] if link["is_failing"]]
+
+    add_link(1, status=200)  # Saving it forgets its successes.
+    assert report(range(SERVERS), "l0") == []
+    failed_at = datetime.now(timezone.utc).isoformat()
+    assert timed("the most repeated successes", lambda: report(range(SERVERS), "l1", failed_at)) == ["l1"]
+    assert timed("the most successes to remember", lambda: report(range(SERVERS, 2 * SERVERS), "l1")) == []
 
 
 def break_things(keys):
@@ -156,6 +175,7 @@ def main():
         for table in ["offices", "links", "servers", "folders"]:
             assert len(call("GET", f"/{table}?limit=1000")["items"]) == 1_000
 
+        retry_elsewhere(keys[0])
         break_things(keys)
         partners = partners_in_plan()
 
