@@ -326,6 +326,23 @@ test "a repeated success counts for a link that was saved again, unless a later 
   })
 }
 
+test "dropping a folder doesn't make its successes new again, but removing it does" {
+  with_server(() => {
+    servers = pair_with_backup()
+    servers.use_backup()
+    for server in [servers.h1, servers.r1] { _ = scenes.check_in(server, []) }
+    is_removed = each(false, true)
+    if is_removed {
+      expect admin().delete("/folders/docs").status() == 204
+      add_folder("docs")
+    }
+
+    wait_until(on(:mon, 16, 40))
+    _ = servers.report_retry()
+    expect failing_links().has("day") == not is_removed
+  })
+}
+
 data Star { h1: TestClient, o1: TestClient, r1: TestClient }
 
 // Oslo and Rome are only linked to headquarters.
