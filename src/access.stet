@@ -13,6 +13,8 @@ pub const admin_role = 1
 // This keeps a server's id apart from that of an administrator with the same name.
 const server_prefix = "server:"
 
+pub fn id_of(server: Str) -> Text { "{server_prefix}{server}" }
+
 pub type Admin = http.Staff<Text>
 
 // A file server that has signed in with its own key.
@@ -36,6 +38,6 @@ pub fn sign_in(admins: config.Tokens, request: http.SignInRequest) -> auth.SignI
   auth.by_hash(request.bearer(), hash => {
     (name, _) =
       database.state().servers.find(it => it.key_hash, codec.hex(hash)) else return :unknown
-    :found("{server_prefix}{name}", server_role)
+    :found(id_of(name), server_role)
   })
 }

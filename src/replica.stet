@@ -4,6 +4,9 @@
 pub const check_in_every = 5m
 pub const offline_after = check_in_every * 3
 
+// How far a server's clock may be ahead of this one.
+pub const clock_tolerance = 5m
+
 // A replica is remembered after its server stops listing it, or is removed, in case it comes back.
 pub data Replica {
   is_held: Bool,

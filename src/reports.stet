@@ -5,7 +5,7 @@ import ./failed_routes
 import ./failures { Outcomes }
 import ./isolation
 import ./names { Name }
-import ./replica { Replica }
+import ./replica { clock_tolerance, Replica }
 import ./state { State }
 import ./successes
 
@@ -43,9 +43,6 @@ fn FolderReport.is_stuck(self) -> Bool {
 
 // The server threw its copy away, and had received a new one by this time.
 pub data Rebuild { from: Name, at: Moment }
-
-// How far a server's clock may be ahead of this one.
-const clock_tolerance = 5m
 
 // A time in the future would put a replica's deadline off.
 fn FolderReport.is_from_the_future(self, now: Moment) -> Bool {

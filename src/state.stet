@@ -2,9 +2,12 @@
 import error
 import server/saved_state { Tx }
 import server/store
+import ./absence
+import ./access
 import ./failures { Outcomes }
 import ./hours { Hours }
-import ./replica { Replica }
+import ./isolation
+import ./replica { clock_tolerance, Replica }
 
 pub const max_offices = 1_000
 
@@ -118,14 +121,27 @@ pub State is saved_state.Stored {
       message: "The limit is 1,000 folders.",
     )
 
-    isolation_lasts = replicas.all_changes(before.replicas, ((folder, _), old_row, new_row) => {
+    isolation_lasts = replicas.all_changes(before.replicas, (key, old_row, new_row) => {
       was = old_row else return true
-      replica = new_row else return not folders.has(folder)
-      isolated_at = was.isolated_at else return true
-      replica.is_isolated() or replica.started_at >= min(isolated_at, tx.now)
+      replica = new_row else return not folders.has(key.0)
+      if replica.isolated_at is some(at) { return at >= min(was.isolated_at else tx.now, tx.now) }
+
+      not starts_again(before, key.0, was, replica, tx.now)
+        or is_rebuild(before, after, key, was, replica, tx)
+        or is_restart(before, after, key, replica, tx)
     })
 
-    tx.guard_rule("an isolation lasts until a rebuild", isolation_lasts)
+    tx.guard_rule("an isolation lasts until a rebuild or a restart", isolation_lasts)
+
+    silence_counts = folders.all_changes(before.folders, (name, was, _) => {
+      memory = was?.memory() else return true
+      replicas.all()
+        .under(name)
+        .values()
+        .all(it => it.is_isolated() or tx.now <= it.seen_at + memory)
+    })
+
+    tx.guard_rule("a longer memory doesn't excuse a silence", silence_counts)
 
     holders_exist = replicas.all_changes(before.replicas, ((folder, server), _, replica) => {
       replica?.is_held != true or (folders.has(folder) and servers.has(server))
@@ -171,4 +187,56 @@ pub State is saved_state.Stored {
       message: "The office still has links or servers.",
     )
   }
+}
+
+// Whether a replica that isn't isolated now has been let off an isolation or an absence.
+fn starts_again(before: State, folder: Str, was: Replica, replica: Replica, now: Moment) -> Bool {
+  was_silent =
+    before.folders.get(folder) is some(settings) and now > was.seen_at + settings.memory()
+  was.is_isolated()
+    or replica.started_at != was.started_at
+    or (was_silent and replica.seen_at != was.seen_at)
+}
+
+// The server itself reports a recent copy, made after its isolation from another that's a source.
+fn is_rebuild(
+  before: State,
+  after: State,
+  key: (Text, Text),
+  was: Replica,
+  replica: Replica,
+  tx: Tx,
+) -> Bool {
+  (folder, server) = key
+  memory = after.folders.get(folder)?.memory() else return false
+  from = replica.rebuilt_from else return false
+  at = replica.started_at
+  tx.user_id == access.id_of(server)
+    and from != server
+    and was_source_at(before, folder, from, at)
+    and was_source_at(after, folder, from, at)
+    and min(was.isolated_at else tx.now, tx.now) < at
+    and tx.now - memory <= at <= tx.now + clock_tolerance
+}
+
+fn was_source_at(state: State, folder: Str, server: Str, at: Moment) -> Bool {
+  source = state.replicas.get((folder, server)) else return false
+  not source.is_isolated() and source.started_at <= at
+}
+
+// An administrator makes one holder the only source of a folder that had none.
+fn is_restart(before: State, after: State, key: (Text, Text), replica: Replica, tx: Tx) -> Bool {
+  (folder, server) = key
+  memory = before.folders.get(folder)?.memory() else return false
+  if tx.role != access.admin_role or not replica.is_held or replica.started_at != tx.now {
+    return false
+  }
+
+  earlier = isolation.replicas_of(before, folder)
+  for position, deadline in absence.deadlines(earlier, memory, tx.now) {
+    (_, was) = earlier[position]
+    if was.is_held and not was.is_isolated() and tx.now <= deadline { return false }
+  }
+
+  isolation.replicas_of(after, folder).all(((other, it)) => other == server or it.is_isolated())
 }
