@@ -2,152 +2,9 @@
 // quarter of an hour at a time, and changes have to go on arriving wherever they still can. That's
 // judged by the links and servers that really work, and not by what the service thinks of them.
 import random
+import ./company { first_monday, number_of, quarters_per_day, random_company, Company, Wire }
 import ./hours { Hours, Weekday, Window }
 import ./instructions { PartnerView }
-import ./names { Name }
-import ./reports { Exchange, Exchanges, FolderReport }
-import ./state { Folder, Link, Office, Server, State }
-
-const office_count = 4
-const quarters_per_day = 24 * 4
-const first_monday = Moment.epoch() + 24h * 4
-
-// It's open in the same hours every day.
-data Wire {
-  ends: (Size, Size),
-  cost: state.Cost,
-  hours: Hours,
-  is_dead: Bool = false,
-  was_on_failed_route: Bool = false,
-}
-
-// A broken machine checks in, but every exchange with it fails.
-data Machine {
-  office: Size,
-  is_broken: Bool = false,
-  exchanges: Map<Text, Exchange> = Map(),
-  changes: Set<Int> = Set(),  // The servers whose latest change this one has.
-}
-
-// Offices, links and servers are named by their numbers. Quarter 0 begins a Monday.
-type Company { state: State, wires: List<Wire>, machines: List<Machine>, quarter: Size = 0 }
-
-fn daily(from: hours.OpeningHour, to: hours.ClosingHour) -> Hours {
-  hours.from_windows([Window { days: copy Weekday.all[..], from, to }])
-}
-
-fn random_wire(edit rng: random.Rng) -> Wire {
-  a = rng.below(office_count)
-  b = (a + 1 + rng.below(office_count - 1)) % office_count
-  from = rng.below(24)
-  open = if rng.below(4) == 0 {
-    hours.all_week
-  } else {
-    daily(from, (from + 1 + rng.below(23)) % 24)
-  }
-
-  Wire { ends: (a, b), cost: 1 + rng.below(50), hours: open }
-}
-
-fn Company.new(take wires: List<Wire>, homes: [Size]) -> Company {
-  var state = State {}
-  for office in 0..office_count { state.offices.put("{office}", Office { description: "" }) }
-  for number, Wire { ends: (a, b), cost, hours, .. } in wires {
-    state.links.put("{number}", Link { offices: ("{a}", "{b}"), cost, hours, is_up: true })
-  }
-
-  for number, office in homes { state.servers.put("{number}", Server { office: "{office}" }) }
-  state.folders.put("docs", Folder { deletions_remembered_days: 365 })
-  Company { state, wires, machines: homes.map(office => Machine { office }) }
-}
-
-// It has been running since some time in the week, with two servers and up to three more.
-fn random_company(edit rng: random.Rng) -> Company {
-  wires = List.filled_by(4 + rng.below(4), _ => random_wire(edit rng))
-  homes: List<Size> = List.filled_by(rng.below(4), _ => rng.below(office_count))
-  var company = Company.new(wires, homes + [0, 1])
-  company.quarter = rng.below(7 * quarters_per_day)
-  expect company.spread_changes() == []
-  company
-}
-
-fn number_of(name: Str) -> Int { name.to_int() else panic("not a number") }
-
-fn Company.send_report(edit self, number: Size, now: Moment) {
-  exchanges = Exchanges(@machines[number].exchanges.values())
-  reports.record(edit @state, "{number}", [FolderReport { name: "docs", exchanges }], now)
-}
-
-fn Company.partners_of(self, number: Size, now: Moment) -> List<PartnerView> {
-  instructions.for_server(@state, "{number}", ["docs"], now).folders[0].partners
-}
-
-// The server tries each partner whose route is open.
-fn Company.try_partners(edit self, number: Size, partners: [PartnerView], now: Moment) {
-  for partner in partners {
-    route = partner.links.map(link => @wires[number_of(link)])
-    if not route.all(wire => wire.hours.has(hours.hour_of(now))) { continue }
-    other = copy @machines[number_of(partner.server)]
-    edit machine = @machines[number]
-    edit exchange =
-      machine.exchanges.get_or_insert(partner.server, Exchange { partner: Name(partner.server) })
-    exchange.links = partner.links.map(link => Name(link))
-    if machine.is_broken or other.is_broken or route.any(wire => wire.is_dead) {
-      exchange.failed_at = now
-      for link in partner.links { @wires[number_of(link)].was_on_failed_route = true }
-    } else {
-      exchange.succeeded_at = now
-      machine.changes.add_all(other.changes)
-    }
-  }
-}
-
-// Every server checks in, and then tries its partners.
-fn Company.live_a_quarter(edit self) {
-  now = first_monday + 15m * @quarter
-  for number in 0..@machines.size { @send_report(number, now) }
-  for number in 0..@machines.size { @try_partners(number, @partners_of(number, now), now + 5m) }
-  @quarter += 1
-}
-
-fn merge(edit labels: List<Int>, a: Int, b: Int) {
-  (kept, dropped) = (labels[a], labels[b])
-  labels = labels.map(label => if label == dropped { kept } else { label })
-}
-
-// The pairs of servers that a change could still pass between.
-fn Company.joinable(self) -> List<(Int, Int)> {
-  servers = List.filled_by(@machines.size, number => Int(number))
-  working = servers.filter(number => not @machines[number].is_broken)
-  pairs = working.flat_map(a => working.map(b => (a, b)))
-  var labels = copy servers
-  for hour in 0..24 {
-    var offices = List.filled_by(office_count, office => Int(office))
-    for Wire { ends: (a, b), hours, is_dead, .. } in @wires {
-      if hours.has(hour) and not is_dead { merge(edit offices, a, b) }
-    }
-
-    for (a, b) in pairs {
-      if offices[@machines[a].office] == offices[@machines[b].office] { merge(edit labels, a, b) }
-    }
-  }
-
-  pairs.filter(((a, b)) => labels[a] == labels[b])
-}
-
-// Each server makes a change. Returns the joinable pairs between which it hasn't passed in a week.
-// A hop may take a day, and so may finding each failing route.
-fn Company.spread_changes(edit self) -> List<(Int, Int)> {
-  for number, edit machine in @machines { machine.changes = Set.of([Int(number)]) }
-  var missing = @joinable()
-  for _ in 0..7 * quarters_per_day {
-    if missing.is_empty() { break }
-    @live_a_quarter()
-    missing.retain(((from, to)) => not @machines[to].changes.has(from))
-  }
-
-  missing
-}
 
 // Tries changes just after the fault, and also once the service has made up its mind about it.
 fn Company.lost_changes(edit self) -> List<(Int, Int)> {
