@@ -81,23 +81,33 @@ pub fn Company.partners_of(self, number: Size, now: Moment) -> List<PartnerView>
   instructions.for_server(@state, "{number}", ["docs"], now).folders[0].partners
 }
 
+pub fn Company.is_open(self, partner: PartnerView, now: Moment) -> Bool {
+  partner.links.all(link => @wires[number_of(link)].hours.has(hours.hour_of(now)))
+}
+
+// An attempt to exchange ends. Returns whether it succeeded.
+pub fn Company.end_attempt(edit self, number: Size, partner: PartnerView, now: Moment) -> Bool {
+  other = copy @machines[number_of(partner.server)]
+  edit machine = @machines[number]
+  edit exchange =
+    machine.exchanges.get_or_insert(partner.server, Exchange { partner: Name(partner.server) })
+  exchange.links = partner.links.map(link => Name(link))
+  has_dead_link = partner.links.any(link => @wires[number_of(link)].is_dead)
+  if machine.is_broken or other.is_broken or has_dead_link {
+    exchange.failed_at = now
+    for link in partner.links { @wires[number_of(link)].was_on_failed_route = true }
+    return false
+  }
+
+  exchange.succeeded_at = now
+  machine.changes.add_all(other.changes)
+  true
+}
+
 // The server tries each partner whose route is open.
-pub fn Company.try_partners(edit self, number: Size, partners: [PartnerView], now: Moment) {
+fn Company.try_partners(edit self, number: Size, partners: [PartnerView], now: Moment) {
   for partner in partners {
-    route = partner.links.map(link => @wires[number_of(link)])
-    if not route.all(wire => wire.hours.has(hours.hour_of(now))) { continue }
-    other = copy @machines[number_of(partner.server)]
-    edit machine = @machines[number]
-    edit exchange =
-      machine.exchanges.get_or_insert(partner.server, Exchange { partner: Name(partner.server) })
-    exchange.links = partner.links.map(link => Name(link))
-    if machine.is_broken or other.is_broken or route.any(wire => wire.is_dead) {
-      exchange.failed_at = now
-      for link in partner.links { @wires[number_of(link)].was_on_failed_route = true }
-    } else {
-      exchange.succeeded_at = now
-      machine.changes.add_all(other.changes)
-    }
+    if @is_open(partner, now) { _ = @end_attempt(number, partner, now) }
   }
 }
 

@@ -1,0 +1,131 @@
+// Two offices have a cheap link that dies, and a backup. Their servers check in and exchange at
+// their own minutes, and an exchange may still be running at a check-in. These test rules 9 and 10.
+import random
+import ./company { first_monday, Company, Wire }
+import ./hours { Hours, Weekday, Window }
+import ./instructions { PartnerView }
+
+// The minutes at which a server checks in, of every 5, and tries its partners, of every 15.
+data Rhythm {
+  checks_in: Int,
+  tries: Int,
+  longest_attempt: Int = 0,  // In minutes. An attempt ends within its quarter of an hour.
+}
+
+data Attempt { partner: PartnerView, ends_at: Moment }
+
+data Routine { rhythm: Rhythm, partners: List<PartnerView> = [], running: List<Attempt> = [] }
+
+type Pair { company: Company, routines: List<Routine>, rng: random.Rng }
+
+// Offices 0 and 1 are joined only by a cheap link, and by a backup that's always open.
+fn Pair.new(open: Hours, homes: [Size], rhythms: [Rhythm], seed: u32 = 0) -> Pair {
+  cheap = Wire { ends: (0, 1), cost: 10, hours: open }
+  Pair {
+    company: Company.new([cheap, Wire { ends: (0, 1), cost: 50, hours: hours.all_week }], homes),
+    routines: rhythms.map(rhythm => Routine { rhythm }),
+    rng: random.new(seed),
+  }
+}
+
+// Returns whether one of the server's exchanges crossed between the offices in this minute.
+fn Pair.live_a_minute(edit self, number: Size, now: Moment) -> Bool {
+  edit routine = @routines[number]
+  (rhythm, minute) = (copy routine.rhythm, now.seconds() / 60)
+  if minute % 5 == rhythm.checks_in {
+    @company.send_report(number, now)
+    routine.partners = @company.partners_of(number, now)
+  }
+
+  for partner in routine.partners {
+    if minute % 15 == rhythm.tries and @company.is_open(partner, now) {
+      minutes = @rng.choice([0, rhythm.longest_attempt, @rng.below(rhythm.longest_attempt + 1)])
+      routine.running.push(Attempt { partner, ends_at: now + 1m * (minutes else 0) })
+    }
+  }
+
+  var has_crossed = false
+  for Attempt { partner, ends_at } in routine.running {
+    if ends_at == now and @company.end_attempt(number, partner, now) {
+      has_crossed = has_crossed or not partner.links.is_empty()
+    }
+  }
+
+  routine.running.retain(attempt => attempt.ends_at > now)
+  has_crossed
+}
+
+// `longest_silence` is the longest time in which nothing crossed once the dead link had been
+// blamed, and is none if it never was. `was_excused` says that a success after its death counted
+// for it.
+data Outcome { longest_silence: Duration? = none, was_excused: Bool = false }
+
+// Lives from an hour before the cheap link dies.
+fn Pair.live(edit self, dies_at: Moment, until: Moment) -> Outcome {
+  var now = dies_at - 1h, silent_since: Moment? = none, outcome = Outcome {}
+  while now <= until {
+    @company.wires[0].is_dead = now >= dies_at
+    var has_crossed = false
+    for number in 0..@routines.size {
+      if @live_a_minute(number, now) { has_crossed = true }
+    }
+
+    cheap = @company.state.links.get("0") else panic("the cheap link is never removed")
+    if cheap.outcomes.succeeded_at is some(at) and at >= dies_at { outcome.was_excused = true }
+    if silent_since is some(since) {
+      outcome.longest_silence = max(outcome.longest_silence else 0s, now - since)
+      if has_crossed { silent_since = now }
+    } else if cheap.outcomes.blamed_failure() is not none {
+      silent_since = now
+    }
+
+    now += 1m
+  }
+
+  outcome
+}
+
+fn Outcome.keeps_the_rules(self) -> Bool {
+  not @was_excused and @longest_silence is some(longest) and longest <= 1h
+}
+
+const weekdays =
+  hours.from_windows([Window { days: [:mon, :tue, :wed, :thu, :fri], from: 8, to: 17 }])
+
+test "a weekday link that has died leaves no hour without a success, for two weeks" {
+  rhythm = Rhythm { checks_in: 0, tries: each(0, 5, 10) }
+  var pair = Pair(weekdays, [0, 1], [rhythm, rhythm])
+  (tuesday, wednesday) = (first_monday + 33h, first_monday + 57h)
+  expect pair.live(dies_at: tuesday, until: wednesday + 24h * 14).keeps_the_rules()
+}
+
+fn random_window(edit rng: random.Rng) -> Window {
+  from = rng.below(24)
+  days = Weekday.all.filter(_ => rng.below(3) > 0)
+  Window { days, from, to: (from + 1 + rng.below(23)) % 24 }
+}
+
+fn expect_backup_is_used(seed: u32, longest_attempt: Int) {
+  var rng = random.new(seed)
+  open = hours.from_windows(List.filled_by(1 + rng.below(3), _ => random_window(edit rng)))
+  others: List<Size> = List.filled_by(rng.below(3), _ => rng.below(2))
+  homes = others + [0, 1]
+  rhythms = homes.map(_ => {
+    Rhythm { checks_in: rng.below(5), tries: rng.below(15), longest_attempt }
+  })
+
+  var pair = Pair(open, homes, rhythms, seed)
+  dies_at = first_monday + 1m * rng.below(hours.per_week * 60)
+  outcome = pair.live(dies_at, until: dies_at + 24h * 8)
+  if not open.is_empty() { expect outcome.keeps_the_rules() }
+}
+
+test "once a dead link is blamed, changes cross by its backup every hour, whatever its hours" (
+  seed: u32,
+) {
+  expect_backup_is_used(seed, longest_attempt: 0)
+}
+
+test "they still do when an exchange takes up to 10 minutes" (seed: u32) {
+  expect_backup_is_used(seed, longest_attempt: 10)
+}
