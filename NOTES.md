@@ -1,12 +1,13 @@
 # Notes
 
 ## Open questions
-- **Should rule 10 outrank "a new success counts for its report's links"?** They clash if a server
-  succeeds by the backup and then fails by the dead link, with no check-in between. That takes an
-  exchange that's still running at the check-in which changes its route. The report then looks like
-  a mended link's, so the dead link is excused for 30 minutes, and if it closes in that time, nothing
-  crosses until it reopens. For now the new success counts, as the owner asked. Servers would have
-  to report a success's own route to end that.
+- **Is it right that rule 10 outranks "a new success counts for its report's links"?** The owner asked
+  for both, and they clash if a server succeeds by the backup and then fails by the dead link, with no
+  check-in between. That looks like a mended link's report, and counting it can stop changes for
+  days. So a new success doesn't clear a link that's already blamed if a failure follows it in less
+  than 5 minutes. At worst, a link that worked and then failed again is avoided for another hour.
+  `outcomes_for` in src/reports.stet is the whole exception. A server that's late to check in can still
+  get past it, and would have to report a success's own route to end that.
 
 ## Rules that must always hold
 1. All healthy holders of a folder, stuck ones too, are connected whenever the available links allow

@@ -56,7 +56,9 @@ saving it again, clears it.
 
 A success counts for the `links` of the first report that has it, even if a later failure comes with
 it. When a server repeats it with that partner and folder, along with a later failure, it isn't
-counted again for any link. So a dead link that's tried again is blamed at its first failure.
+counted again for any link. So a dead link that's tried again is blamed at its first failure. Nor
+does a new success clear a link that's already blamed, if a failure follows it in less than 5
+minutes, since it may have crossed the route that was in use before.
 
 A holder `is_stuck` if its last report of the folder has failures with two or more partners, each
 more than 30 minutes after the report's newest success, if it has any. Time alone doesn't end that.
@@ -78,7 +80,7 @@ another route could carry:
   that's stuck. A route over the dead link may then be chosen for good.
 - A link whose failures all come within 30 minutes of a success that counts for it isn't blamed. If
   it closes then, it stays in the plan until it reopens. That can be a link that dies just before
-  closing, or one whose failure is in the same report as the backup's new success.
+  closing.
 
 Saving the dead link with `is_up` false ends either.
 

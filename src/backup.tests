@@ -129,3 +129,8 @@ test "once a dead link is blamed, changes cross by its backup every hour, whatev
 test "they still do when an exchange takes up to 10 minutes" (seed: u32) {
   expect_backup_is_used(seed, longest_attempt: 10)
 }
+
+// The backup's success and the dead link's failure may then be first reported together.
+test "and when it takes nearly its whole quarter of an hour" (seed: u32) {
+  expect_backup_is_used(seed, longest_attempt: 14)
+}

@@ -309,6 +309,28 @@ test "a success excuses its own route for 30 minutes, even if it's first reporte
   })
 }
 
+test "a new success clears a blamed link, unless it may have crossed the route before that one" {
+  with_server(() => {
+    servers = pair_with_backup()
+    servers.use_backup()
+
+    // An exchange by the backup was still running at the last check-in, or else "day" was mended.
+    (succeeded_at, gap) = (on(:mon, 16, 29), each(0s, 1ms, 5m - 1ms, 5m))
+    wait_until(on(:mon, 16, 35))
+    _ = servers.report(["day"], succeeded_at, failed_at: succeeded_at + gap)
+    expect failing_links().has("day") == (0s < gap < 5m)
+  })
+}
+
+test "a link that isn't blamed is excused by a new success, however soon a failure follows" {
+  with_server(() => {
+    servers = pair_with_backup()
+    wait_until(on(:mon, 10, 10))
+    _ = servers.report(["day"], on(:mon, 10, 5), failed_at: on(:mon, 10, 6))
+    expect failing_links().is_empty()
+  })
+}
+
 test "a repeated success counts for a link that was saved again, unless a later failure comes too" {
   with_server(() => {
     servers = pair_with_backup()

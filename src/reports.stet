@@ -5,7 +5,7 @@ import ./failed_routes
 import ./failures { Outcomes }
 import ./isolation
 import ./names { Name }
-import ./replica { clock_tolerance, Replica }
+import ./replica { check_in_every, clock_tolerance, Replica }
 import ./state { State }
 import ./successes
 
@@ -92,9 +92,10 @@ fn record_link_outcomes(edit state: State, server: Str, reports: [FolderReport])
   for report in reports {
     counted = successes.record(edit state, server, report)
     for position, Exchange { links, failed_at, .. } in report.exchanges {
+      reported = Outcomes { succeeded_at: counted[position], failed_at }
       for link in links {
         edit outcomes = by_link.get_or_insert(link, Outcomes {})
-        outcomes = outcomes.with_later(Outcomes { succeeded_at: counted[position], failed_at })
+        outcomes = outcomes.with_later(outcomes_for(state, link, reported))
       }
     }
   }
@@ -113,6 +114,19 @@ fn record_link_outcomes(edit state: State, server: Str, reports: [FolderReport])
   }
 
   if not newly_blamed.is_empty() { record_failed_routes(edit state, reports, newly_blamed) }
+}
+
+// An exchange by a backup may end just before a blamed link is tried again, with no check-in
+// between. Its success then comes with that link's route and failure, and mustn't clear it.
+fn outcomes_for(state: State, link: Str, reported: Outcomes) -> Outcomes {
+  is_doubtful = reported.succeeded_at is some(succeeded_at)
+    and reported.failed_at is some(failed_at)
+    and succeeded_at < failed_at < succeeded_at + check_in_every
+  if is_doubtful and state.links.get(link)?.outcomes.blamed_failure() is not none {
+    Outcomes { failed_at: reported.failed_at }
+  } else {
+    reported
+  }
 }
 
 // Gives each link in `blamed` the first route that's reported to have failed over it at that time.
