@@ -8,14 +8,74 @@
 // replicas are merged into groups along their exchanges, newest first. At each merge the lighter
 // group has been away since that exchange, and the heavier one goes on as "the rest".
 import graph
+import ./chains
 import ./replica { Replica }
+
+part proofs/absence
+
+// Since that time, both have reported an exchange with the other, or the first was rebuilt from the
+// second.
+pub spec fn have_met(a: Str, first: Replica, b: Str, second: Replica, since: Moment) -> Bool {
+  (first.exchanges.get(b) is some(at)
+      and second.exchanges.get(a) is some(confirmed_at)
+      and since <= min(at, confirmed_at))
+    or (first.rebuilt_from is some(source) and source == b and since <= first.started_at)
+}
+
+// None of the servers in `side` has met any of the others since that time.
+pub spec fn is_split(replicas: [(Text, Replica)], side: Set<Text>, since: Moment) -> Bool {
+  since > Moment.epoch() and every (a, first) in replicas {
+    every (b, second) in replicas {
+      if have_met(a, first, b, second, since) { side.has(a) == side.has(b) }
+    }
+  }
+}
+
+// It began before that time, and hasn't been isolated since.
+pub spec fn is_source_from_before(replica: Replica, time: Moment) -> Bool {
+  replica.isolated_at is none and replica.started_at < time
+}
+
+// The two were both sources before the split, and are on different sides of it.
+pub spec fn are_rivals(
+  replicas: [(Text, Replica)],
+  side: Set<Text>,
+  since: Moment,
+  a: Int,
+  b: Int,
+) -> Bool {
+  0 <= a < replicas.size
+    and 0 <= b < replicas.size
+    and side.has(replicas[a].0) != side.has(replicas[b].0)
+    and is_source_from_before(replicas[a].1, since)
+    and is_source_from_before(replicas[b].1, since)
+}
 
 // Returns, for each of a folder's replicas, the last moment at which it may still be a source.
 pub fn deadlines(replicas: [(Text, Replica)], memory: Duration, now: Moment) -> List<Moment> {
+  require memory > 0s
   claim result.size == replicas.size
   claim every position, deadline in result { deadline <= replicas[position].1.seen_at + memory }
 
-  apart = apart_since(replicas, memory, now)
+  // If the folder has been split for too long, the sources of one side or the other are overdue.
+  claim every side: Set<Text> {
+    if is_split(replicas, side, now - memory) {
+      every a in 0..replicas.size {
+        every b in 0..replicas.size {
+          if are_rivals(replicas, side, now - memory, a, b) { result[a] < now or result[b] < now }
+        }
+      }
+    }
+  }
+
+  // A split never ends every source. One is only ever overdue for its own silence.
+  claim if replicas.any(it => not it.1.is_isolated()) {
+    any position, (_, replica) in replicas {
+      not replica.is_isolated() and result[position] == replica.seen_at + memory
+    }
+  }
+
+  apart = apart_since(replicas.size, merge_groups(replicas, memory, now))
   List.filled_by(replicas.size, position => {
     (_, replica) = replicas[position]
     var last_present = replica.seen_at
@@ -44,15 +104,70 @@ data Weight is Ordered { active: Int, online: Int, all: Int, last_exchange: Mome
 data Group { leader: Size, weight: Weight, started_at: Moment? }
 
 // When each replica was last joined to the heaviest group's leader. It's none for that leader.
-fn apart_since(replicas: [(Text, Replica)], memory: Duration, now: Moment) -> List<Moment?> {
+fn apart_since(count: Size, losses: [Contact]) -> List<Moment?> {
+  claim result.size == count
+  claim every position, since in result { since == parted_at(losses, position) }
+
+  var since = List.filled_by<Moment?>(count, _ => none)
+  for done, Contact { a: loser, b: winner, at } in reverse losses {
+    invariant since.size == count
+    invariant every position in 0..count { since[position] == parted_at(losses[done..], position) }
+
+    since[loser] = min(since[winner] else at, at)
+  }
+
+  since
+}
+
+// Merges the replicas into one group. For each merge, it returns the leaders of the lighter group
+// and the heavier one, and when they parted.
+fn merge_groups(replicas: [(Text, Replica)], memory: Duration, now: Moment) -> List<Contact> {
+  claim every side: Set<Text> {
+    if is_split(replicas, side, now - memory) {
+      every a in 0..replicas.size {
+        every b in 0..replicas.size {
+          if are_rivals(replicas, side, now - memory, a, b) {
+            parted_before(result, a, now - memory) or parted_before(result, b, now - memory)
+          }
+        }
+      }
+    }
+  }
+
+  claim if replicas.any(it => not it.1.is_isolated()) {
+    any position, (_, replica) in replicas {
+      not replica.is_isolated() and parted_at(result, position) is none
+    }
+  }
+
   var sets = graph.UnionFind.new(), losses = List<Contact>()
   var groups = List.filled_by(replicas.size, at => group_of(at, replicas[at].1, memory, now))
+  contacts = contacts_newest_first(replicas)
+  spec since = now - memory
+  for done, Contact { a, b, at } in contacts {
+    invariant groups.size == replicas.size
+    invariant has_leaders(sets, groups, losses)
+    invariant sums_up(replicas, sets, groups)
+    invariant every contact in contacts[..done] {
+      sets.smallest_in_set(contact.a) == sets.smallest_in_set(contact.b)
+    }
 
-  // These come last, and merge the groups that have never exchanged.
-  strangers = List.filled_by(replicas.size, b => Contact { a: 0, b, at: Moment.epoch() })
-  for Contact { a, b, at } in exchanges_newest_first(replicas) + strangers {
-    (low, high) = (min(sets.find(a), sets.find(b)), max(sets.find(a), sets.find(b)))
-    if not sets.union(a, b) { continue }
+    invariant every side: Set<Text> {
+      if is_split(replicas, side, since) {
+        has_judged(replicas, side, since, sets, losses)
+          and (is_divided(replicas, side, sets) or (done > 0 and contacts[done - 1].at < since))
+      }
+    }
+
+    prove done == 0 or at <= max(contacts[done - 1].at, Moment.epoch())
+    spec (sets_before, groups_before, losses_before) = (sets, groups, losses)
+    (first, second) = (chains.root(edit sets, a), chains.root(edit sets, b))
+    (low, high) = (min(first, second), max(first, second))
+    if not sets.union(a, b) {
+      prove is_merge(sets_before, sets, a, a)
+      continue
+    }
+
     (winner, loser) = if groups[low].weight < groups[high].weight {
       (groups[high], groups[low])
     } else {
@@ -61,17 +176,43 @@ fn apart_since(replicas: [(Text, Replica)], memory: Duration, now: Moment) -> Li
 
     // Two groups can't have been apart since before one of them began. An older contact was with a
     // copy that has been thrown away since.
-    parted_at = max(at, max(winner.started_at else at, loser.started_at else at))
-    losses.push(Contact { a: loser.leader, b: winner.leader, at: parted_at })
-    groups[sets.find(a)] = winner.joined_by(loser)
+    parted = max(at, max(winner.started_at else at, loser.started_at else at))
+    loss = Contact { a: loser.leader, b: winner.leader, at: parted }
+    losses.push(loss)
+    groups[low] = winner.joined_by(loser)
+    proof merge_keeps_groups(
+      replicas,
+      sets_before,
+      sets,
+      groups_before,
+      groups,
+      losses_before,
+      contacts[done],
+      winner,
+      loser,
+      loss,
+    )
+    prove every side: Set<Text> {
+      if is_split(replicas, side, since) {
+        has_judged(replicas, side, since, sets, losses)
+          and (is_divided(replicas, side, sets) or at < since)
+      }
+    } by {
+      merge_judges(
+        replicas,
+        side,
+        since,
+        sets_before,
+        sets,
+        groups_before,
+        losses_before,
+        contacts[done],
+        loss,
+      )
+    }
   }
 
-  var since = List.filled_by<Moment?>(replicas.size, _ => none)
-  for _, Contact { a: loser, b: winner, at } in reverse losses {
-    since[loser] = min(since[winner] else at, at)
-  }
-
-  since
+  losses
 }
 
 fn group_of(position: Size, replica: Replica, memory: Duration, now: Moment) -> Group {
@@ -111,11 +252,26 @@ fn Weight.plus(self, other: Weight) -> Weight {
 
 // An exchange counts only as far as both sides have reported it, so that a server whose incoming
 // changes fail isn't vouched for by a partner whose don't. A rebuild is a contact too.
-fn exchanges_newest_first(replicas: [(Text, Replica)]) -> List<Contact> {
+fn contacts_newest_first(replicas: [(Text, Replica)]) -> List<Contact> {
+  claim every contact in result { is_real(replicas, contact) }
+  claim every i in 1..result.size { result[i].at <= max(result[i - 1].at, Moment.epoch()) }
+  claim every b in 0..replicas.size {
+    any contact in result { contact.a == 0 and contact.b == b }
+  }
+
   var positions = Map<Str, Size>(), contacts = List<Contact>()
-  for position, (server, _) in replicas { positions[server] = position }
+  for position, (server, _) in replicas {
+    invariant every name, b in positions { b < replicas.size and replicas[b].0 == name }
+
+    positions[server] = position
+  }
+
   for a, (server, replica) in replicas {
+    invariant every contact in contacts { is_real(replicas, contact) }
+
     for partner, at in replica.exchanges {
+      invariant every contact in contacts { is_real(replicas, contact) }
+
       if partner < server
           and positions.get(partner) is some(b)
           and replicas[b].1.exchanges.get(server) is some(confirmed_at) {
@@ -128,6 +284,8 @@ fn exchanges_newest_first(replicas: [(Text, Replica)]) -> List<Contact> {
     }
   }
 
-  contacts.sort_by_int(contact => -contact.at.ms())
-  contacts
+  contacts.sort_by_int(contact => -contact.at.micros())
+
+  // These come last, and merge the groups that have never exchanged.
+  contacts + List.filled_by(replicas.size, b => Contact { a: 0, b, at: Moment.epoch() })
 }
