@@ -1,6 +1,7 @@
 // What a server is told when it checks in.
 import json { Json }
 import ./hours { Window }
+import ./isolation
 import ./plan { Direction, Holder, Partner, Status }
 import ./replica
 import ./state { State }
@@ -78,6 +79,21 @@ fn assignment(
     }
   }
 
+  // Two that have been apart for longer than deletions are remembered never exchange both ways.
+  claim if result is some(given) and state.folders.row(folder) is some(settings) {
+    every partner in given.partners {
+      if isolation.are_apart(
+        state,
+        folder,
+        server,
+        partner.server,
+        now - 24h * settings.deletions_remembered_days,
+      ) {
+        partner.direction is not :both
+      }
+    }
+  }
+
   plan = topology.plan_for(state, folder, try state.folders.get(folder), now)
   position = try plan.holders.find_where(holder => holder.server == server)
   partners = plan.partners_of(position)
@@ -92,6 +108,9 @@ fn assignment(
 
 // A list runs out before the server, or any source in it, could pass its deadline.
 fn valid_until(server: Holder, partners: [Partner], now: Moment) -> Moment {
+  proved require server.is_isolated or now <= server.deadline
+  proved require every it in partners { it.holder.is_isolated or now <= it.holder.deadline }
+  claim now <= result
   claim server.is_isolated or result <= server.deadline
   claim every partner in partners {
     partner.holder.is_isolated or result <= partner.holder.deadline

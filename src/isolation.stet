@@ -29,6 +29,78 @@ pub fn replicas_of(state: State, folder: Str) -> List<(Text, Replica)> {
   replicas
 }
 
+// None of the servers in `side` has met any of the others since that time.
+pub spec fn is_split(state: State, folder: Str, side: Set<Text>, since: Moment) -> Bool {
+  since > Moment.epoch() and every a: Text {
+    every b: Text {
+      if state.replicas.row((folder, a)) is some(first)
+          and state.replicas.row((folder, b)) is some(second)
+          and absence.have_met(a, first, b, second, since) {
+        side.has(a) == side.has(b)
+      }
+    }
+  }
+}
+
+// Both were sources before that time, and no chain of exchanges or rebuilds has joined them since.
+pub spec fn are_apart(state: State, folder: Str, a: Str, b: Str, since: Moment) -> Bool {
+  state.replicas.row((folder, a)) is some(first)
+    and state.replicas.row((folder, b)) is some(second)
+    and absence.is_source_from_before(first, since)
+    and absence.is_source_from_before(second, since)
+    and any side: Set<Text> {
+      is_split(state, folder, side, since) and side.has(a) != side.has(b)
+    }
+}
+
+// A folder's replicas, and the last moment at which each may still be a source.
+pub fn deadlines_of(
+  state: State,
+  name: Str,
+  folder: Folder,
+  now: Moment,
+) -> (List<(Text, Replica)>, List<Moment>) {
+  claim result.1.size == result.0.size
+  claim every position, (server, replica) in result.0 {
+    state.replicas.row((name, server)) is some(row)
+      and identical(row, replica)
+      and result.1[position] <= replica.seen_at + folder.memory()
+  }
+
+  claim every server: Text {
+    if state.replicas.row((name, server)) is not none {
+      any (listed, _) in result.0 { listed == server }
+    }
+  }
+
+  claim every i, (a, _) in result.0 {
+    every j, (b, _) in result.0 {
+      if are_apart(state, name, a, b, now - folder.memory()) {
+        result.1[i] < now or result.1[j] < now
+      }
+    }
+  }
+
+  replicas = replicas_of(state, name)
+  deadlines = absence.deadlines(replicas, folder.memory(), now)
+  spec since = now - folder.memory()
+  prove every side: Set<Text> {
+    if is_split(state, name, side, since) { absence.is_split(replicas, side, since) }
+  }
+
+  prove every i, (a, _) in replicas {
+    every j, (b, _) in replicas {
+      every side: Set<Text> {
+        if are_apart(state, name, a, b, since) and side.has(a) != side.has(b) {
+          absence.are_rivals(replicas, side, since, i, j)
+        }
+      }
+    }
+  }
+
+  (replicas, deadlines)
+}
+
 // Call this before anything that could put a replica's deadline off.
 pub fn isolate_overdue(edit state: State, name: Str, folder: Folder, now: Moment) {
   claim every server: Text {
@@ -38,15 +110,23 @@ pub fn isolate_overdue(edit state: State, name: Str, folder: Folder, now: Moment
     }
   }
 
-  replicas = replicas_of(state, name)
-  for position, deadline in absence.deadlines(replicas, folder.memory(), now) {
+  claim every a: Text {
+    every b: Text {
+      if are_apart(old state, name, a, b, now - folder.memory()) {
+        is_isolated(state, name, a) or is_isolated(state, name, b)
+      }
+    }
+  }
+
+  (replicas, deadlines) = deadlines_of(state, name, folder, now)
+  for position, deadline in deadlines {
     invariant every (server, was) in replicas {
       state.replicas.row((name, server)) is some(row)
         and (row.is_isolated() or not was.is_isolated())
     }
 
-    invariant every (server, was) in replicas[..position] {
-      if now > was.seen_at + folder.memory() { is_isolated(state, name, server) }
+    invariant every i in 0..position {
+      if now > deadlines[i] { is_isolated(state, name, replicas[i].0) }
     }
 
     (server, replica) = replicas[position]

@@ -80,6 +80,22 @@ fn record_folder(edit state: State, server: Str, report: FolderReport, now: Mome
     isolation.is_isolated(state, report.name, server)
   }
 
+  // Nor does it make up for a split that has lasted too long.
+  claim if (old state).folders.row(report.name) is some(folder) and report.rebuilt is none {
+    every other: Text {
+      if isolation.are_apart(
+        old state,
+        report.name,
+        server,
+        other,
+        now - 24h * folder.deletions_remembered_days,
+      ) {
+        isolation.is_isolated(state, report.name, server)
+          or isolation.is_isolated(state, report.name, other)
+      }
+    }
+  }
+
   folder = state.folders.get(report.name) else return
   isolation.isolate_overdue(edit state, report.name, folder, now)
   replica = updated_replica(state, server, report, folder.memory(), now)

@@ -2,7 +2,6 @@
 import error
 import server/saved_state { Tx }
 import server/store
-import ./absence
 import ./access
 import ./failures { Outcomes }
 import ./hours { Hours }
@@ -227,13 +226,13 @@ fn was_source_at(state: State, folder: Str, server: Str, at: Moment) -> Bool {
 // An administrator makes one holder the only source of a folder that had none.
 fn is_restart(before: State, after: State, key: (Text, Text), replica: Replica, tx: Tx) -> Bool {
   (folder, server) = key
-  memory = before.folders.get(folder)?.memory() else return false
+  settings = before.folders.get(folder) else return false
   if tx.role != access.admin_role or not replica.is_held or replica.started_at != tx.now {
     return false
   }
 
-  earlier = isolation.replicas_of(before, folder)
-  for position, deadline in absence.deadlines(earlier, memory, tx.now) {
+  (earlier, deadlines) = isolation.deadlines_of(before, folder, settings, tx.now)
+  for position, deadline in deadlines {
     (_, was) = earlier[position]
     if was.is_held and not was.is_isolated() and tx.now <= deadline { return false }
   }

@@ -1,5 +1,4 @@
 // The stored offices, links and servers, numbered for planning.
-import ./absence
 import ./failed_routes { Judge }
 import ./failures
 import ./isolation
@@ -64,10 +63,23 @@ pub fn Topology.plan_for(self, state: State, name: Str, folder: Folder, now: Mom
       and (holder.is_isolated or (replica.isolated_at is none and now <= holder.deadline))
   }
 
-  replicas = isolation.replicas_of(state, name)
-  deadlines = absence.deadlines(replicas, folder.memory(), now)
+  claim every a in result.holders {
+    every b in result.holders {
+      if isolation.are_apart(state, name, a.server, b.server, now - folder.memory()) {
+        a.is_isolated or b.is_isolated
+      }
+    }
+  }
+
+  (replicas, deadlines) = isolation.deadlines_of(state, name, folder, now)
   var holders = List<Holder>()
   for position, (server, replica) in replicas {
+    invariant every holder in holders {
+      any i in 0..position {
+        replicas[i].0 == holder.server and (holder.is_isolated or now <= deadlines[i])
+      }
+    }
+
     if not replica.is_held { continue }
     holders.push(Holder {
       server,
