@@ -1,7 +1,7 @@
 // What a server is told when it checks in.
 import json { Json }
 import ./hours { Window }
-import ./isolation
+import ./isolation { holds }
 import ./plan { Direction, Holder, Partner, Status }
 import ./replica
 import ./state { State }
@@ -39,10 +39,6 @@ pub fn for_server(state: State, server: Str, folders: [Text], now: Moment) -> In
     folders: folders.filter_map(folder => assignment(state, topology, folder, server, now)),
     unknown_folders: folders.filter(folder => not state.folders.has(folder)),
   }
-}
-
-spec fn holds(state: State, folder: Str, server: Str) -> Bool {
-  state.replicas.row((folder, server)) is some(replica) and replica.is_held
 }
 
 // It isn't isolated, and has checked in with the folder since the oldest deletion that's

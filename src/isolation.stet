@@ -101,6 +101,18 @@ pub fn deadlines_of(
   (replicas, deadlines)
 }
 
+// `judged` is what `deadlines_of` returns.
+spec fn is_overdue(
+  judged: (List<(Text, Replica)>, List<Moment>),
+  server: Str,
+  now: Moment,
+) -> Bool {
+  (replicas, deadlines) = judged
+  any i, (listed, _) in replicas {
+    listed == server and deadlines.get(i) is some(deadline) and now > deadline
+  }
+}
+
 // Call this before anything that could put a replica's deadline off.
 pub fn isolate_overdue(edit state: State, name: Str, folder: Folder, now: Moment) {
   claim every server: Text {
@@ -118,8 +130,25 @@ pub fn isolate_overdue(edit state: State, name: Str, folder: Folder, now: Moment
     }
   }
 
+  // It isolates nobody else.
+  claim if deadlines_of(old state, name, folder, now) returns judged {
+    every server: Text {
+      holds(state, name, server) == holds(old state, name, server)
+        and is_isolated(state, name, server)
+          == (is_isolated(old state, name, server) or is_overdue(judged, server, now))
+    }
+  }
+
   (replicas, deadlines) = deadlines_of(state, name, folder, now)
   for position, deadline in deadlines {
+    invariant every server: Text { holds(state, name, server) == holds(old state, name, server) }
+    invariant every server: Text {
+      if is_isolated(state, name, server) {
+        is_isolated(old state, name, server)
+          or any i in 0..position { replicas[i].0 == server and now > deadlines[i] }
+      }
+    }
+
     invariant every (server, was) in replicas {
       state.replicas.row((name, server)) is some(row)
         and (row.is_isolated() or not was.is_isolated())
@@ -140,10 +169,35 @@ pub spec fn is_isolated(state: State, folder: Str, server: Str) -> Bool {
   state.replicas.row((folder, server)) is some(replica) and replica.isolated_at is not none
 }
 
+pub spec fn holds(state: State, folder: Str, server: Str) -> Bool {
+  state.replicas.row((folder, server)) is some(replica) and replica.is_held
+}
+
 pub fn has_only_isolated_holders(state: State, folder: Str) -> Bool {
+  claim result
+    == ((any server: Text { holds(state, folder, server) }) and every server: Text {
+      if holds(state, folder, server) { is_isolated(state, folder, server) }
+    })
+
   var has_holder = false
   for row in state.replicas.all().under(folder) {
+    invariant if has_holder {
+      any server: Text { holds(state, folder, server) }
+    }
+
+    invariant every key, left in _rest.rows_left() {
+      key.0 == folder and state.replicas.row(key) is some(it) and identical(it, left)
+    }
+
+    invariant every server: Text {
+      if holds(state, folder, server) {
+        (has_holder and is_isolated(state, folder, server))
+          or _rest.rows_left().has((folder, server))
+      }
+    }
+
     replica = row.value()
+    prove holds(state, folder, row.key().1) == replica.is_held
     if not replica.is_held { continue }
     if not replica.is_isolated() { return false }
     has_holder = true
@@ -154,6 +208,26 @@ pub fn has_only_isolated_holders(state: State, folder: Str) -> Bool {
 
 // When there's nobody left to rebuild from, an administrator says which copy is the true one.
 pub fn restart(edit state: State, name: Str, server: Str, now: Moment) {
+  // It leaves that holder as the only source, even among servers that no longer hold the folder.
+  claim if succeeds {
+    holds(state, name, server) and every other: Text {
+      if state.replicas.row((name, other)) is not none {
+        is_isolated(state, name, other) == (other != server)
+      }
+    }
+  }
+
+  // It's refused while any holder is still a source, and not otherwise.
+  claim if (old state).folders.row(name) is some(folder)
+      and deadlines_of(old state, name, folder, now) returns judged {
+    succeeds
+      == (holds(old state, name, server) and every other: Text {
+        if holds(old state, name, other) {
+          is_isolated(old state, name, other) or is_overdue(judged, other, now)
+        }
+      })
+  }
+
   isolate_overdue(edit state, name, error.found(state.folders.get(name)), now)
   if state.replicas.get((name, server))?.is_held != true {
     fail error.conflict("That server doesn't hold the folder.", code: "not_a_holder")
@@ -164,9 +238,21 @@ pub fn restart(edit state: State, name: Str, server: Str, now: Moment) {
   }
 
   // This also isolates former holders, which could otherwise come back with another history.
-  for key in state.replicas.all().under(name).keys() {
-    _ = state.replicas.update(key, replica => {
-      if key.1 == server { replica.start_again(now, from: none) } else { replica.isolate(now) }
-    })
+  keys = state.replicas.all().under(name).keys()
+  spec before = state
+  for done, key in keys {
+    invariant every other: Text {
+      state.replicas.row((name, other))?.is_held == before.replicas.row((name, other))?.is_held
+    }
+
+    invariant every i in 0..done { is_isolated(state, name, keys[i].1) }
+
+    _ = state.replicas.update(key, replica => replica.isolate(now))
   }
+
+  prove every other: Text {
+    if before.replicas.row((name, other)) is not none { keys.has((name, other)) }
+  }
+
+  _ = state.replicas.update((name, server), replica => replica.start_again(now, from: none))
 }

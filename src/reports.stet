@@ -183,6 +183,13 @@ fn updated_replica(
         and source.isolated_at is none)
   }
 
+  // A copy that turns out to be too old, as after a restore, is isolated whatever else it reports.
+  claim if report.newest_success() is some(newest)
+      and now > newest + memory
+      and state.replicas.row((report.name, server))?.last_reported != newest {
+    result.is_isolated()
+  }
+
   var replica = state.replicas.get((report.name, server)) else newcomer(state, report, now)
   replica.is_held = true
   replica.seen_at = now
