@@ -25,7 +25,8 @@ pub data Machine {
   office: Size,
   is_broken: Bool = false,
   exchanges: Map<Text, Exchange> = Map(),
-  changes: Set<Int> = Set(),  // The servers whose latest change this one has.
+  met_at: Map<Int, Moment> = Map(),  // Its last exchange both ways with each server, or rebuild.
+  changes: Set<Int> = Set(),         // The servers whose latest change this one has.
 }
 
 // Offices, links and servers are named by their numbers. Quarter 0 begins a Monday.
@@ -100,6 +101,7 @@ pub fn Company.end_attempt(edit self, number: Size, partner: PartnerView, now: M
   }
 
   exchange.succeeded_at = now
+  machine.met_at[number_of(partner.server)] = now
   machine.changes.add_all(other.changes)
   true
 }
@@ -111,9 +113,11 @@ fn Company.try_partners(edit self, number: Size, partners: [PartnerView], now: M
   }
 }
 
+pub fn Company.now(self) -> Moment { first_monday + 15m * @quarter }
+
 // Every server checks in, and then tries its partners.
 pub fn Company.live_a_quarter(edit self) {
-  now = first_monday + 15m * @quarter
+  now = @now()
   for number in 0..@machines.size { @send_report(number, now) }
   for number in 0..@machines.size { @try_partners(number, @partners_of(number, now), now + 5m) }
   @quarter += 1
@@ -144,16 +148,51 @@ pub fn Company.joinable(self) -> List<(Int, Int)> {
   pairs.filter(((a, b)) => labels[a] == labels[b])
 }
 
-// Each server makes a change. Returns the joinable pairs between which it hasn't passed in a week.
-// A hop may take a day, and so may finding each failing route.
-pub fn Company.spread_changes(edit self) -> List<(Int, Int)> {
+// Gives two servers the same label if a chain of exchanges has joined them since that time.
+pub fn Company.sides_since(self, since: Moment) -> List<Int> {
+  var labels = List.filled_by(@machines.size, number => Int(number))
+  for a, machine in @machines {
+    for b, at in machine.met_at {
+      if at >= since { merge(edit labels, a, b) }
+    }
+  }
+
+  labels
+}
+
+// Each server makes a change. Returns the joinable pairs between which it's late. It may take a day
+// for each hop between offices, and `spare_days` more.
+pub fn Company.spread_changes(edit self, spare_days: Int = 0) -> List<(Int, Int)> {
   for number, edit machine in @machines { machine.changes = Set.of([Int(number)]) }
   var missing = @joinable()
-  for _ in 0..7 * quarters_per_day {
+  hops = Set.of(@machines.map(it => it.office)).size - 1
+  for _ in 0..(hops + spare_days) * quarters_per_day + 4 {
     if missing.is_empty() { break }
     @live_a_quarter()
     missing.retain(((from, to)) => not @machines[to].changes.has(from))
   }
 
   missing
+}
+
+// Lives for a day, and returns the joinable pairs that its exchanges didn't join.
+pub fn Company.missed_in_a_day(edit self) -> List<(Int, Int)> {
+  since = @now()
+  for _ in 0..quarters_per_day { @live_a_quarter() }
+  sides = @sides_since(since)
+  @joinable().filter(((a, b)) => sides[a] != sides[b])
+}
+
+// Reports can't tell a dead link from the others on its route, or from a broken server. These are
+// the pairs that are joinable without any such suspect, and so are outside rule 7's exception.
+pub fn Company.joinable_above_suspicion(self) -> List<(Int, Int)> {
+  var wary = copy self
+  for edit wire in wary.wires { wire.is_dead = wire.is_dead or wire.was_on_failed_route }
+  for edit machine in wary.machines {
+    if machine.exchanges.count((_, it) => it.failed_at is not none) >= 2 {
+      machine.is_broken = true
+    }
+  }
+
+  wary.joinable()
 }

@@ -4,11 +4,13 @@
 import random
 import ./company { first_monday, number_of, quarters_per_day, random_company, Company, Wire }
 
-// Tries changes just after the fault, and also once the service has made up its mind about it.
+// A change that's made as the fault begins has a day to spare, in which to find it. From the second
+// day after that, each day's exchanges have to join all that can be joined.
 fn Company.lost_changes(edit self) -> List<(Int, Int)> {
-  at_first = @spread_changes()
-  for _ in 0..quarters_per_day { @live_a_quarter() }
-  at_first + @spread_changes()
+  settled_by = @quarter + 2 * quarters_per_day
+  at_first = @spread_changes(spare_days: 1)
+  while @quarter < settled_by { @live_a_quarter() }
+  at_first + @missed_in_a_day() + @spread_changes()
 }
 
 fn company_with_dead_link(seed: u32) -> Company {
@@ -33,12 +35,7 @@ test "two offices that are stuck behind a dead link go on exchanging" {
 fn expect_losses_only_through_suspects(seed: u32) {
   var company = company_with_dead_link(seed)
   lost = company.lost_changes()
-  for edit wire in company.wires { wire.is_dead = wire.is_dead or wire.was_on_failed_route }
-  for edit machine in company.machines {
-    machine.is_broken = machine.exchanges.count((_, it) => it.failed_at is not none) >= 2
-  }
-
-  expect company.joinable().filter(pair => lost.has(pair)) == []
+  expect company.joinable_above_suspicion().filter(pair => lost.has(pair)) == []
 }
 
 test "a dead link never stops changes between links and servers that are above suspicion" (
