@@ -62,7 +62,7 @@
   a report's links unless a later failure comes with it, since it may be a repeat.
 - A success with a partner or a folder that isn't registered is remembered only while it's reported.
   Removing a folder forgets its successes.
-- An exchange keeps two servers in touch only as far as both have reported it.
+- An exchange keeps two servers in touch only as far as both have reported it, by the deadline.
 - Of two sides, the larger has more holders that checked in during the last half of the deletion
   memory. Ties go by holders online, then by all that aren't isolated, the latest exchange, and name.
 - A new holder that reports no exchanges is taken to be current, unless every other holder is

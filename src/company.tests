@@ -1,10 +1,12 @@
 // A generated company, for the tests in which things break. Its servers follow README.md, and it
 // knows which links and servers really work, whatever the service thinks of them.
 import random
+import server/saved_state
+import ./access
 import ./hours { Hours, Weekday, Window }
-import ./instructions { PartnerView }
+import ./instructions { Assignment, PartnerView }
 import ./names { Name }
-import ./reports { Exchange, Exchanges, FolderReport }
+import ./reports { Exchange, Exchanges, FolderReport, Rebuild }
 import ./state { Folder, Link, Office, Server, State }
 
 const office_count = 4
@@ -24,6 +26,9 @@ pub data Wire {
 pub data Machine {
   office: Size,
   is_broken: Bool = false,
+  is_on: Bool = true,
+  puts_off_rebuilding: Bool = false,
+  rebuilt: Rebuild? = none,
   exchanges: Map<Text, Exchange> = Map(),
   met_at: Map<Int, Moment> = Map(),  // Its last exchange both ways with each server, or rebuild.
   changes: Set<Int> = Set(),         // The servers whose latest change this one has.
@@ -73,13 +78,27 @@ pub fn random_company(edit rng: random.Rng) -> Company {
 
 pub fn number_of(name: Str) -> Int { name.to_int() else panic("not a number") }
 
+// Makes a change as the store would, which has to keep its rules.
+pub fn Company.change(edit self, take tx: saved_state.Tx, make_edit: fn(edit State)) {
+  before = copy @state
+  make_edit(edit @state)
+  saved_state.run_rules(before, @state, edit tx)
+  expect tx.broken_rule is none
+}
+
 pub fn Company.send_report(edit self, number: Size, now: Moment) {
   exchanges = Exchanges(@machines[number].exchanges.values())
-  reports.record(edit @state, "{number}", [FolderReport { name: "docs", exchanges }], now)
+  report = FolderReport { name: "docs", exchanges, rebuilt: @machines[number].rebuilt }
+  tx = saved_state.fake_tx(access.id_of("{number}"), now)
+  @change(tx, state => reports.record(edit state, "{number}", [report], now))
+}
+
+pub fn Company.assignment_of(self, number: Size, now: Moment) -> Assignment {
+  instructions.for_server(@state, "{number}", ["docs"], now).folders[0]
 }
 
 pub fn Company.partners_of(self, number: Size, now: Moment) -> List<PartnerView> {
-  instructions.for_server(@state, "{number}", ["docs"], now).folders[0].partners
+  @assignment_of(number, now).partners
 }
 
 pub fn Company.is_open(self, partner: PartnerView, now: Moment) -> Bool {
@@ -94,13 +113,19 @@ pub fn Company.end_attempt(edit self, number: Size, partner: PartnerView, now: M
     machine.exchanges.get_or_insert(partner.server, Exchange { partner: Name(partner.server) })
   exchange.links = partner.links.map(link => Name(link))
   has_dead_link = partner.links.any(link => @wires[number_of(link)].is_dead)
-  if machine.is_broken or other.is_broken or has_dead_link {
+  if machine.is_broken or other.is_broken or not other.is_on or has_dead_link {
     exchange.failed_at = now
     for link in partner.links { @wires[number_of(link)].was_on_failed_route = true }
     return false
   }
 
   exchange.succeeded_at = now
+  match partner.direction {
+    :send => return true
+    :receive => machine.rebuilt = Rebuild { from: Name(partner.server), at: now }
+    :both => {}
+  }
+
   machine.met_at[number_of(partner.server)] = now
   machine.changes.add_all(other.changes)
   true
@@ -109,19 +134,30 @@ pub fn Company.end_attempt(edit self, number: Size, partner: PartnerView, now: M
 // The server tries each partner whose route is open.
 fn Company.try_partners(edit self, number: Size, partners: [PartnerView], now: Moment) {
   for partner in partners {
+    if partner.direction is :receive and @machines[number].puts_off_rebuilding { continue }
     if @is_open(partner, now) { _ = @end_attempt(number, partner, now) }
   }
 }
 
 pub fn Company.now(self) -> Moment { first_monday + 15m * @quarter }
 
-// Every server checks in, and then tries its partners.
-pub fn Company.live_a_quarter(edit self) {
-  now = @now()
-  for number in 0..@machines.size { @send_report(number, now) }
-  for number in 0..@machines.size { @try_partners(number, @partners_of(number, now), now + 5m) }
+pub fn Company.running(self) -> List<Size> {
+  numbers: List<Size> = List.filled_by(@machines.size, number => number)
+  numbers.filter(number => @machines[number].is_on)
+}
+
+// Returns what each running server is told, once they've all checked in.
+pub fn Company.all_check_in(edit self) -> List<(Size, Assignment)> {
+  for number in @running() { @send_report(number, @now()) }
+  @running().map(number => (number, @assignment_of(number, @now())))
+}
+
+pub fn Company.all_exchange(edit self, told: [(Size, Assignment)]) {
+  for (number, given) in told { @try_partners(number, given.partners, @now() + 5m) }
   @quarter += 1
 }
+
+pub fn Company.live_a_quarter(edit self) { @all_exchange(@all_check_in()) }
 
 fn merge(edit labels: List<Int>, a: Int, b: Int) {
   (kept, dropped) = (labels[a], labels[b])
@@ -131,7 +167,7 @@ fn merge(edit labels: List<Int>, a: Int, b: Int) {
 // The pairs of servers that a change could still pass between.
 pub fn Company.joinable(self) -> List<(Int, Int)> {
   servers = List.filled_by(@machines.size, number => Int(number))
-  working = servers.filter(number => not @machines[number].is_broken)
+  working = servers.filter(number => @machines[number].is_on and not @machines[number].is_broken)
   pairs = working.flat_map(a => working.map(b => (a, b)))
   var labels = copy servers
   for hour in 0..24 {
