@@ -56,11 +56,15 @@ pub type FolderReports = List<FolderReport>
   where it.size <= 100 and has_no_repeats(it), "must be at most 100 different folders"
 
 fn has_no_repeats(reports: [FolderReport]) -> Bool {
-  Set.of(reports.map(report => "{report.name}")).size == reports.size
+  claim result == reports.all_distinct(report => report.name)
+
+  Set.of(reports.map(report => report.name)).size == reports.size
 }
 
 // `reports` has every folder that the server holds. Any that isn't registered is passed over.
 pub fn record(edit state: State, server: Str, reports: [FolderReport], now: Moment) {
+  proved require reports.all_distinct(report => report.name)
+
   if reports.any(report => report.is_from_the_future(now)) {
     fail error.bad_request("A time is more than 5 minutes ahead.", code: "clock_ahead")
   }
@@ -102,22 +106,88 @@ fn record_folder(edit state: State, server: Str, report: FolderReport, now: Mome
   state.replicas.put((report.name, server), replica)
 }
 
-// A link that has been removed since the server was given it is passed over.
-fn record_link_outcomes(edit state: State, server: Str, reports: [FolderReport]) {
+// Some exchange reports a success at that time over the link, and can't be repeating another
+// route's.
+spec fn is_earned(
+  state: State,
+  server: Str,
+  reports: [FolderReport],
+  link: Str,
+  at: Moment,
+) -> Bool {
+  any report in reports {
+    any exchange in report.exchanges {
+      exchange.succeeded_at == at
+        and exchange.links.any(name => name == link)
+        and not successes.may_be_another_route(
+          exchange,
+          successes.remembered(state, report.name, server, exchange.partner),
+        )
+    }
+  }
+}
+
+spec fn last_success(state: State, link: Str) -> Moment? {
+  state.links.row(link)?.outcomes.succeeded_at
+}
+
+// Remembers the reports' successes, and returns what they say of each link.
+fn outcomes_by_link(
+  edit state: State,
+  server: Str,
+  reports: [FolderReport],
+) -> Map<Text, Outcomes> {
+  proved require reports.all_distinct(report => report.name)
+  claim every link, outcomes in result {
+    if outcomes.succeeded_at is some(at) { is_earned(old state, server, reports, link, at) }
+  }
+
   var by_link = Map<Text, Outcomes>()
-  for report in reports {
+  for done, report in reports {
+    invariant every later in reports[done..] {
+      identical(
+        state.successes.row((later.name, server)),
+        (old state).successes.row((later.name, server)),
+      )
+    }
+
+    invariant every link, outcomes in by_link {
+      if outcomes.succeeded_at is some(at) { is_earned(old state, server, reports, link, at) }
+    }
+
     counted = successes.record(edit state, server, report)
     for position, Exchange { links, failed_at, .. } in report.exchanges {
       reported = Outcomes { succeeded_at: counted[position], failed_at }
       for link in links {
+        prove if counted[position] is some(at) { is_earned(old state, server, reports, link, at) }
         edit outcomes = by_link.get_or_insert(link, Outcomes {})
         outcomes = outcomes.with_later(outcomes_for(state, link, reported))
       }
     }
   }
 
+  by_link
+}
+
+// A link that has been removed since the server was given it is passed over.
+fn record_link_outcomes(edit state: State, server: Str, reports: [FolderReport]) {
+  proved require reports.all_distinct(report => report.name)
+
+  // A success is the only thing that clears or excuses a link.
+  claim every link: Text {
+    last_success(state, link) == last_success(old state, link)
+      or (last_success(state, link) is some(at) and is_earned(old state, server, reports, link, at))
+  }
+
+  by_link = outcomes_by_link(edit state, server, reports)
   var newly_blamed = Map<Text, Moment>()
   for name, outcomes in by_link {
+    invariant every link: Text {
+      last_success(state, link) == last_success(old state, link)
+        or last_success(state, link) == by_link.get(link)?.succeeded_at
+          and last_success(state, link) is not none
+    }
+
     _ = state.links.update(name, link => {
       was_blamed_for = link.outcomes.blamed_failure()
       link.outcomes = link.outcomes.with_later(outcomes)
@@ -151,6 +221,8 @@ fn record_failed_routes(
   reports: [FolderReport],
   take blamed: Map<Text, Moment>,
 ) {
+  claim every link: Text { last_success(state, link) == last_success(old state, link) }
+
   for report in reports {
     for Exchange { links, failed_at, .. } in report.exchanges {
       failed = links.filter(name => blamed.get(name) is some(at) and failed_at == at)
