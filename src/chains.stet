@@ -1,4 +1,49 @@
+// What it means for a chain of pairs to join two things, such as offices by links. Claims use this.
 import graph
+
+// Each pair merges the groups of its two ends. Returns the thing that stands for x's group.
+pub spec fn group_of<K: Exact>(pairs: [(K, K)], x: K) -> K {
+  (a, b) = pairs.last() else return x
+  earlier = pairs[..pairs.size - 1]
+  if identical(group_of(earlier, x), group_of(earlier, b)) {
+    group_of(earlier, a)
+  } else {
+    group_of(earlier, x)
+  }
+}
+
+pub spec fn joins<K: Exact>(pairs: [(K, K)], a: K, b: K) -> Bool {
+  identical(group_of(pairs, a), group_of(pairs, b))
+}
+
+// This and the next show that `joins` means what it says: it joins each pair, and nothing
+// needlessly.
+pub proof fn joins_each_pair<K: Exact>(pairs: [(K, K)]) {
+  claim every (a, b) in pairs { joins(pairs, a, b) }
+
+  if pairs.size > 0 { joins_each_pair(pairs[..pairs.size - 1]) }
+}
+
+// What's the same at both ends of each pair is the same all along a chain.
+pub proof fn carries<K: Exact, V: Exact>(pairs: [(K, K)], value: fn(K) -> V, a: K, b: K) {
+  require every (x, y) in pairs { identical(value(x), value(y)) }
+  claim if joins(pairs, a, b) { identical(value(a), value(b)) }
+
+  carries_to_group(pairs, value, a)
+  carries_to_group(pairs, value, b)
+}
+
+proof fn carries_to_group<K: Exact, V: Exact>(pairs: [(K, K)], value: fn(K) -> V, x: K) {
+  require every (a, b) in pairs { identical(value(a), value(b)) }
+  claim identical(value(group_of(pairs, x)), value(x))
+
+  if pairs.last() is some((a, b)) {
+    earlier = pairs[..pairs.size - 1]
+    carries_to_group(earlier, value, x)
+    carries_to_group(earlier, value, a)
+    carries_to_group(earlier, value, b)
+  }
+}
 
 // This is `find`, with a claim that's easier to use.
 pub inline fn root(edit sets: graph.UnionFind, n: Size) -> Size {

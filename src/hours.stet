@@ -19,21 +19,39 @@ pub const all_week = Hours { days: [(1 << 24) - 1; 7] }
 
 pub fn Hours.has(self, hour: HourOfWeek) -> Bool { (@days[hour / 24] >> (hour % 24)) & 1 == 1 }
 
-pub fn Hours.is_empty(self) -> Bool { @days.all(day => day == 0) }
+pub proof fn always_and_never() {
+  claim every hour: HourOfWeek { all_week.has(hour) and not closed.has(hour) }
+}
+
+pub fn Hours.is_empty(self) -> Bool {
+  claim if result {
+    every hour: HourOfWeek { not @has(hour) }
+  }
+
+  @days.all(day => day == 0)
+}
 
 pub fn Hours.shared_with(self, other: Hours) -> Hours {
+  claim every hour: HourOfWeek { result.has(hour) == (@has(hour) and other.has(hour)) }
+  claim result.is_empty() or not (@is_empty() or other.is_empty())
+
   var days = @days
   for day in 0..7 { days[day] &= other.days[day] }
   Hours { days }
 }
 
 pub fn Hours.joined_with(self, other: Hours) -> Hours {
+  claim every hour: HourOfWeek { result.has(hour) == (@has(hour) or other.has(hour)) }
+
   var days = @days
   for day in 0..7 { days[day] |= other.days[day] }
   Hours { days }
 }
 
 pub fn Hours.without(self, other: Hours) -> Hours {
+  claim every hour: HourOfWeek { result.has(hour) == (@has(hour) and not other.has(hour)) }
+  claim result.is_empty() or not @is_empty()
+
   var days = @days
   for day in 0..7 { days[day] &= ~other.days[day] }
   Hours { days }

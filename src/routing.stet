@@ -8,6 +8,7 @@
 // offices' searches meet there's a route, and Kruskal's algorithm takes the cheapest of those. For
 // one hour that's Mehlhorn's construction, and the week's cheapest tree is among the hours' trees.
 import graph
+import ./forest { Forest }
 import ./hours { Hours }
 
 pub data Edge { ends: (Size, Size), cost: Int, hours: Hours } where cost > 0
@@ -44,36 +45,33 @@ pub fn Network.office_count(self) -> Size { @exits.size }
 // between members come first, then those from a member to a last resort, and then those between
 // last resorts. `guests` are no part of the tree, but get a spur. No office may be listed twice.
 pub fn Network.span(self, members: [Size], guests: [Size], last_resorts: [Size] = []) -> Tree {
-  var (search, routes) = @search(members, last_resorts + guests)
+  var search = @search(members, last_resorts + guests)
 
   // The members that reach an office in the same hour are joined already, so the nearest will do.
   approaches = last_resorts.flat_map(office => search.settled[office])
   for path in approaches.sorted_by(path => search.paths[path].cost) {
-    route = @route_along(search, path)
-    if search.groups.union(route.from, route.to) { routes.push(route) }
+    search.forest.add(@route_along(search, path))
   }
 
   var spurs = @spurs_to(search, guests)
-  if last_resorts.is_empty() { return Tree { routes, spurs } }
+  if last_resorts.is_empty() { return Tree { routes: search.forest.routes, spurs } }
 
   unreached = guests.filter(guest => search.settled[guest].is_empty())
   offices = members + last_resorts
-  if routes.size < offices.size - @islands_of(offices).size or not unreached.is_empty() {
-    (second_search, more_routes) = @search(last_resorts, unreached)
-    for route in more_routes {
-      if search.groups.union(route.from, route.to) { routes.push(route) }
-    }
-
+  if search.forest.routes.size < offices.size - @islands_of(offices).size
+      or not unreached.is_empty() {
+    second_search = @search(last_resorts, unreached)
+    for route in second_search.forest.routes { search.forest.add(route) }
     spurs.extend(@spurs_to(second_search, unreached))
   }
 
-  Tree { routes, spurs }
+  Tree { routes: search.forest.routes, spurs }
 }
 
 // Searches until the members are joined and the `others` are reached, or as far as the links allow.
-// Returns the routes between the members, cheapest first.
-fn Network.search(self, members: [Size], others: [Size]) -> (Search, List<Route>) {
-  var search = Search.new(@exits.size), routes = List<Route>(), others_reached = 0
+// Its forest has the routes between the members, cheapest first.
+fn Network.search(self, members: [Size], others: [Size]) -> Search {
+  var search = Search.new(@exits.size), others_reached = 0
   for office in members {
     search.add(Path { origin: office, office, cost: 0, hours: hours.all_week, last_step: none })
   }
@@ -81,13 +79,14 @@ fn Network.search(self, members: [Size], others: [Size]) -> (Search, List<Route>
   // Looking for an office that's on another island would search the whole network in vain.
   islands = @islands_of(members)
   nearby_others = others.filter(office => islands.has(@islands[office]))
-  while routes.size < members.size - islands.size or others_reached < nearby_others.size {
+  while search.forest.routes.size < members.size - islands.size
+      or others_reached < nearby_others.size {
     if search.next_meeting() is some(meeting) {
       (near, far) = (search.paths[meeting.near].origin, search.paths[meeting.far].origin)
-      if search.groups.union(near, far) {
+      if not search.forest.has_joined(near, far) {
         links =
           search.links_of(meeting.near) + [meeting.link] + search.links_of(meeting.far).reversed()
-        routes.push(@route(near, far, links))
+        search.forest.add(@route(near, far, links))
       }
     } else {
       (_, path) = search.pending.pop((a, b) => a < b) else break
@@ -99,7 +98,7 @@ fn Network.search(self, members: [Size], others: [Size]) -> (Search, List<Route>
     }
   }
 
-  (search, routes)
+  search
 }
 
 fn Network.islands_of(self, offices: [Size]) -> Set<Size> {
@@ -134,7 +133,7 @@ type Search {
   reached: List<Hours>,                 // By office: the hours of those paths.
   origins: List<List<Size>>,            // By office: the members that those paths come from.
   meetings: Heap<Meeting> = Heap(),
-  groups: graph.UnionFind = graph.UnionFind.new(),
+  forest: Forest = Forest(),
 }
 
 fn Search.new(office_count: Size) -> Search {
@@ -190,9 +189,8 @@ fn Search.settle(edit self, network: Network, number: Size) {
 
 // Whether the office has been reached from a member that isn't yet joined to this one.
 fn Search.has_strangers(edit self, office: Size, member: Size) -> Bool {
-  group = @groups.find(member)
   for origin in @origins[office] {
-    if @groups.find(origin) != group { return true }
+    if not @forest.has_joined(origin, member) { return true }
   }
 
   false
