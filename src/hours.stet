@@ -14,8 +14,10 @@ pub fn hour_of(time: Moment) -> HourOfWeek {
 // Each day has a bit for each of its hours.
 pub data Hours { days: [u32; 7] }
 
+const whole_day: u32 = (1 << 24) - 1
+
 pub const closed = Hours { days: [0; 7] }
-pub const all_week = Hours { days: [(1 << 24) - 1; 7] }
+pub const all_week = Hours { days: [whole_day; 7] }
 
 pub fn Hours.has(self, hour: HourOfWeek) -> Bool { (@days[hour / 24] >> (hour % 24)) & 1 == 1 }
 
@@ -24,16 +26,22 @@ pub proof fn always_and_never() {
 }
 
 pub fn Hours.is_empty(self) -> Bool {
-  claim if result {
-    every hour: HourOfWeek { not @has(hour) }
+  claim result == every hour: HourOfWeek { not @has(hour) }
+
+  prove every day in 0..7 {
+    if @days[day] & whole_day != 0 {
+      any hour: HourOfWeek { @has(hour) }
+    }
+  } by {
+    prove any hour in 0..24 { (@days[day] >> hour) & 1 == 1 } by bits
+    prove every hour in 0..24 { @has(day * 24 + hour) == ((@days[day] >> hour) & 1 == 1) }
   }
 
-  @days.all(day => day == 0)
+  @days.all(day => day & whole_day == 0)
 }
 
 pub fn Hours.shared_with(self, other: Hours) -> Hours {
   claim every hour: HourOfWeek { result.has(hour) == (@has(hour) and other.has(hour)) }
-  claim result.is_empty() or not (@is_empty() or other.is_empty())
 
   var days = @days
   for day in 0..7 { days[day] &= other.days[day] }
@@ -50,7 +58,6 @@ pub fn Hours.joined_with(self, other: Hours) -> Hours {
 
 pub fn Hours.without(self, other: Hours) -> Hours {
   claim every hour: HourOfWeek { result.has(hour) == (@has(hour) and not other.has(hour)) }
-  claim result.is_empty() or not @is_empty()
 
   var days = @days
   for day in 0..7 { days[day] &= ~other.days[day] }

@@ -8,8 +8,11 @@
 // offices' searches meet there's a route, and Kruskal's algorithm takes the cheapest of those. For
 // one hour that's Mehlhorn's construction, and the week's cheapest tree is among the hours' trees.
 import graph
+import ./chains
 import ./forest { Forest }
-import ./hours { Hours }
+import ./hours { HourOfWeek, Hours }
+
+part proofs/routing
 
 pub data Edge { ends: (Size, Size), cost: Int, hours: Hours } where cost > 0
 
@@ -26,17 +29,40 @@ pub data Tree {
 data Exit { link: Size, to: Size }
 
 // `islands` gives two offices the same number if links join them, whatever their hours.
-pub type Network { edges: List<Edge>, exits: List<List<Exit>>, islands: List<Size> }
+pub type Network { pub readonly edges: List<Edge>, exits: List<List<Exit>>, islands: List<Size> }
+  claim @islands.size == @exits.size
+  claim has_exits(@exits, @edges)
+  claim every edge in @edges {
+    edge.hours.is_empty() or @islands.get(edge.ends.0) == @islands.get(edge.ends.1)
+  }
 
 pub fn Network.new(office_count: Size, take edges: List<Edge>) -> Network {
+  claim result.edges == old edges and result.office_count() == office_count
+
   var exits = List.filled(office_count, List<Exit>()), joined = graph.UnionFind.new()
   for link, edge in edges {
+    invariant exits.size == office_count and has_exits(exits, edges[..link])
+    invariant every earlier in edges[..link] {
+      earlier.hours.is_empty()
+        or joined.smallest_in_set(earlier.ends.0) == joined.smallest_in_set(earlier.ends.1)
+    }
+
     exits[edge.ends.0].push(Exit { link, to: edge.ends.1 })
     exits[edge.ends.1].push(Exit { link, to: edge.ends.0 })
     if not edge.hours.is_empty() { _ = joined.union(edge.ends.0, edge.ends.1) }
   }
 
-  Network { edges, exits, islands: List.filled_by(office_count, office => joined.find(office)) }
+  Network { edges, exits, islands: joined.labels(office_count) }
+}
+
+// The offices at the ends of each link that's open in that hour.
+pub spec fn Network.open_links(self, hour: HourOfWeek) -> [(Int, Int)] {
+  @edges.filter(edge => edge.hours.has(hour)).map(edge => (Int(edge.ends.0), Int(edge.ends.1)))
+}
+
+// In some hour, a chain of open links joins the two offices.
+pub spec fn Network.allows(self, a: Int, b: Int) -> Bool {
+  any hour: HourOfWeek { chains.joins(@open_links(hour), a, b) }
 }
 
 pub fn Network.office_count(self) -> Size { @exits.size }
@@ -71,37 +97,49 @@ pub fn Network.span(self, members: [Size], guests: [Size], last_resorts: [Size] 
 // Searches until the members are joined and the `others` are reached, or as far as the links allow.
 // Its forest has the routes between the members, cheapest first.
 fn Network.search(self, members: [Size], others: [Size]) -> Search {
-  var search = Search.new(@exits.size), others_reached = 0
-  for office in members {
-    search.add(Path { origin: office, office, cost: 0, hours: hours.all_week, last_step: none })
+  claim result.is_sound(self, members)
+  claim every a in members {
+    every b in members {
+      if @allows(a, b) { result.forest.joins(a, b) }
+    }
   }
+
+  claim every member in members {
+    every other in others {
+      if @allows(member, other) { result.has_way_from(member, other) }
+    }
+  }
+
+  var search = Search.new(self, members), others_reached = 0
 
   // Looking for an office that's on another island would search the whole network in vain.
   islands = @islands_of(members)
   nearby_others = others.filter(office => islands.has(@islands[office]))
   while search.forest.routes.size < members.size - islands.size
       or others_reached < nearby_others.size {
-    if search.next_meeting() is some(meeting) {
-      (near, far) = (search.paths[meeting.near].origin, search.paths[meeting.far].origin)
-      if not search.forest.has_joined(near, far) {
-        links =
-          search.links_of(meeting.near) + [meeting.link] + search.links_of(meeting.far).reversed()
-        search.forest.add(@route(near, far, links))
-      }
-    } else {
-      (_, path) = search.pending.pop((a, b) => a < b) else break
-      search.settle(self, path)
-      while nearby_others.get(others_reached) is some(other)
-          and not search.settled[other].is_empty() {
-        others_reached += 1
-      }
+    invariant search.is_sound(self, members) and search.owns(members) and search.covers(self, none)
+    invariant 0 <= others_reached <= nearby_others.size
+    invariant every other in nearby_others[..others_reached] { search.has_settled(other) }
+
+    if search.join_next(self, proof_only(members)) { continue }
+    if not search.settle_next(self, proof_only(members)) {
+      proof search.has_joined_all(self, members, others)
+      return search
+    }
+
+    while nearby_others.get(others_reached) is some(other)
+        and not search.settled[other].is_empty() {
+      others_reached += 1
     }
   }
 
+  proof search.has_filled_islands(self, members, others, islands)
   search
 }
 
 fn Network.islands_of(self, offices: [Size]) -> Set<Size> {
+  claim is_islands_of(self, offices, result)
+
   Set.of(offices.map(office => @islands[office]))
 }
 
@@ -136,59 +174,167 @@ type Search {
   forest: Forest = Forest(),
 }
 
-fn Search.new(office_count: Size) -> Search {
-  Search {
+// Each member starts with an empty path, which is its cheapest in every hour.
+fn Search.new(network: Network, members: [Size]) -> Search {
+  claim result.is_sound(network, members) and result.owns(members) and result.covers(network, none)
+
+  office_count = network.office_count()
+  var search = Search {
+    paths: members.map(office => Path {
+      origin: office,
+      office,
+      cost: 0,
+      hours: hours.all_week,
+      last_step: none,
+    }),
     settled: List.filled(office_count, List<Size>()),
     reached: List.filled(office_count, hours.closed),
     origins: List.filled(office_count, List<Size>()),
   }
+
+  proof hours.always_and_never()
+  for number in 0..members.size {
+    invariant search.is_sound(network, members) and search.covers(network, none)
+    invariant search.has_started(members, number)
+
+    spec before = search
+    search.settle(network, number, proof_only(members))
+    proof search.goes_on_starting(before, network, members, number)
+  }
+
+  search
 }
 
-fn Search.add(edit self, path: Path) {
-  @pending.push((path.cost, @paths.size), (a, b) => a < b)
-  @paths.push(path)
+// Takes the cheapest meeting, once no cheaper one can turn up, and returns whether there was one.
+fn Search.join_next(edit self, network: Network, members: ProofOnly<[Size]>) -> Bool {
+  proved require @is_sound(network, members) and @owns(members) and @covers(network, none)
+  claim @is_sound(network, members) and @owns(members) and @covers(network, none)
+  claim @settled == old @settled
+  claim result or @pending.size > 0 or @meetings.size == 0
+
+  spec before = self
+  meeting = @next_meeting() else return false
+  (near, far) = (@paths[meeting.near].origin, @paths[meeting.far].origin)
+  if not @forest.has_joined(near, far) {
+    links = @links_of(meeting.near) + [meeting.link] + @links_of(meeting.far).reversed()
+    @forest.add(network.route(near, far, links))
+  }
+
+  proof @has_met(before, network, members, meeting)
+  true
 }
 
-// Returns the cheapest meeting, once no cheaper one can turn up. Each costs at least twice as much
-// as its dearer path, so one that's still to be found costs at least twice the next pending path.
+// Each meeting costs at least twice as much as its dearer path, so one that's still to be found
+// costs at least twice the next pending path.
 fn Search.next_meeting(edit self) -> Meeting? {
   cost = try @meetings.peek()?.cost
   if @pending.peek() is some((next_cost, _)) and cost > 2 * next_cost { return none }
   @meetings.pop((a, b) => a < b)
 }
 
+// Settles the cheapest pending path, and returns whether there was one.
+fn Search.settle_next(edit self, network: Network, members: ProofOnly<[Size]>) -> Bool {
+  proved require @is_sound(network, members) and @owns(members) and @covers(network, none)
+  claim @is_sound(network, members) and @owns(members) and @covers(network, none)
+  claim every office: Size {
+    if (old self).has_settled(office) { @has_settled(office) }
+  }
+
+  claim result or (identical(self, old self) and @pending.size == 0)
+
+  spec before = self
+  (_, number) = @pending.pop((a, b) => a < b) else return false
+  proof @has_taken(before, network, members, number)
+  spec taken = self
+  @settle(network, number, members)
+  proof @still_owns(taken, network, members, number)
+  true
+}
+
 // Makes this path its office's cheapest, for the hours in which there's none yet, and extends it.
-fn Search.settle(edit self, network: Network, number: Size) {
-  Path { origin, office, cost, .. } = @paths[number]
+fn Search.settle(edit self, network: Network, number: Size, members: ProofOnly<[Size]>) {
+  proved require @is_sound(network, members) and @covers(network, number)
+  claim @is_sound(network, members) and @covers(network, none)
+  claim @has_gained(old self, number)
+
+  Path { origin, office, .. } = @paths[number]
   new_hours = @paths[number].hours.without(@reached[office])
-  if new_hours.is_empty() { return }
+  if new_hours.is_empty() {
+    proof @gains_nothing(network, members, number)
+    return
+  }
+
   @paths[number].hours = new_hours
   @reached[office] = @reached[office].joined_with(new_hours)
   @settled[office].push(number)
   _ = @origins[office].push_unique(origin)
+  proof @has_marked(old self, network, members, number)
 
-  for Exit { link, to } in network.exits[office] {
-    open = new_hours.shared_with(network.edges[link].hours)
-    cost_there = cost + network.edges[link].cost
-    unreached = open.without(@reached[to])
-    if not unreached.is_empty() {
-      last_step = Step { after: number, link }
-      @add(Path { origin, office: to, cost: cost_there, hours: unreached, last_step })
+  spec marked = self
+  for done, exit in network.exits[office] {
+    invariant @is_sound(network, members) and @extends(marked)
+    invariant every earlier in network.exits[office][..done] {
+      @has_followed(network, number, earlier)
     }
 
-    if unreached == open or not @has_strangers(to, origin) { continue }
-    for far in @settled[to] {
-      other = @paths[far]
-      if other.origin != origin and not other.hours.shared_with(open).is_empty() {
-        meeting = Meeting { cost: cost_there + other.cost, near: number, far, link }
-        @meetings.push(meeting, (a, b) => a < b)
-      }
+    spec before = self
+    @follow(network, number, exit, members)
+    proof @keeps_following(before, marked, network, number)
+  }
+
+  proof @covers_again(old self, marked, network, members, number)
+}
+
+// Extends a settled path along a link, and meets the paths that are settled at its far end.
+fn Search.follow(
+  edit self,
+  network: Network,
+  number: Size,
+  exit: Exit,
+  members: ProofOnly<[Size]>,
+) {
+  proved require @is_sound(network, members) and number < @paths.size
+  proved require is_exit(network.edges, @paths[number].office, exit)
+  claim @is_sound(network, members) and @extends(old self) and @has_followed(network, number, exit)
+
+  Exit { link, to } = exit
+  origin = @paths[number].origin
+  open = @paths[number].hours.shared_with(network.edges[link].hours)
+  cost = @paths[number].cost + network.edges[link].cost
+  unreached = open.without(@reached[to])
+  if not unreached.is_empty() {
+    @pending.push((cost, @paths.size), (a, b) => a < b)
+    @paths.push(Path {
+      origin,
+      office: to,
+      cost,
+      hours: unreached,
+      last_step: Step { after: number, link },
+    })
+  }
+
+  if unreached == open or not @has_strangers(to, origin) { return }
+  spec before = self
+  for done, far in @settled[to] {
+    invariant @is_sound(network, members) and @extends(before)
+    invariant every earlier in @settled[to][..done] {
+      @paths[earlier].hours.shared_with(open).is_empty()
+        or @will_join(origin, @paths[earlier].origin)
+    }
+
+    other = @paths[far]
+    if other.origin != origin and not other.hours.shared_with(open).is_empty() {
+      @meetings.push(Meeting { cost: cost + other.cost, near: number, far, link }, (a, b) => a < b)
     }
   }
 }
 
 // Whether the office has been reached from a member that isn't yet joined to this one.
 fn Search.has_strangers(edit self, office: Size, member: Size) -> Bool {
+  claim result or every origin in @origins[office] { @forest.joins(origin, member) }
+  claim identical(self, Search { ..old self, forest: @forest })
+    and @forest.routes == old @forest.routes
+
   for origin in @origins[office] {
     if not @forest.has_joined(origin, member) { return true }
   }
