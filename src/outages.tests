@@ -143,7 +143,7 @@ test "a fault that can be routed around isolates no server from those that it ca
 
 fn Story.upset(edit self, edit rng: random.Rng) {
   // A server reports its last exchanges before it's switched off.
-  _ = @company.all_check_in()
+  @check_sources(@company.all_check_in())
   edit wire = @company.wires[rng.below(@company.wires.size)]
   edit machine = @company.machines[rng.below(@company.machines.size)]
   match rng.below(8) {
@@ -181,6 +181,10 @@ test "through overlapping outages nothing stale is a source, and all recover onc
 
 test "an exchange that's only reported after the deadline doesn't prevent an isolation" {
   _ = live_through_outages(2803131653)
+}
+
+test "a server that's switched on only long enough to check in isn't silent" {
+  _ = live_through_outages(240)
 }
 
 test "the stories do meet isolation, and need a restart" {
