@@ -49,3 +49,34 @@ pub fn Forest.add(edit self, take route: Route) {
     prove (before + [ends])[..before.size] == before
   }
 }
+
+// Adds each of these routes in turn.
+pub fn Forest.add_all(edit self, routes: [Route]) {
+  claim every route in @routes { (old @routes).has(route) or routes.has(route) }
+  claim every a: Int {
+    every b: Int {
+      if (old self).joins(a, b) or joins(ends_of(routes), a, b) { @joins(a, b) }
+    }
+  }
+
+  for done, route in routes {
+    invariant every kept in @routes { (old @routes).has(kept) or routes.has(kept) }
+    invariant every a: Int {
+      every b: Int {
+        if (old self).joins(a, b) { @joins(a, b) }
+      }
+    }
+
+    invariant every added in routes[..done] { @joins(added.from, added.to) }
+
+    @add(route)
+  }
+
+  prove every a: Int {
+    every b: Int {
+      if joins(ends_of(routes), a, b) { @joins(a, b) }
+    }
+  } by {
+    chains.carries(ends_of(routes), office => group_of(ends_of(@routes), office), a, b)
+  }
+}

@@ -71,27 +71,95 @@ pub fn Network.office_count(self) -> Size { @exits.size }
 // between members come first, then those from a member to a last resort, and then those between
 // last resorts. `guests` are no part of the tree, but get a spur. No office may be listed twice.
 pub fn Network.span(self, members: [Size], guests: [Size], last_resorts: [Size] = []) -> Tree {
-  var search = @search(members, last_resorts + guests)
-
-  // The members that reach an office in the same hour are joined already, so the nearest will do.
-  approaches = last_resorts.flat_map(office => search.settled[office])
-  for path in approaches.sorted_by(path => search.paths[path].cost) {
-    search.forest.add(@route_along(search, path))
+  claim every a in members + last_resorts {
+    every b in members + last_resorts {
+      if @allows(a, b) { chains.joins(forest.ends_of(result.routes), Int(a), Int(b)) }
+    }
   }
 
+  search = @search(members, last_resorts + guests)
+  offices = members + last_resorts
+  var tree = @joined_to_members(search, proof_only(members), last_resorts)
   var spurs = @spurs_to(search, guests)
-  if last_resorts.is_empty() { return Tree { routes: search.forest.routes, spurs } }
+  if last_resorts.is_empty() { return Tree { routes: tree.routes, spurs } }
 
   unreached = guests.filter(guest => search.settled[guest].is_empty())
-  offices = members + last_resorts
-  if search.forest.routes.size < offices.size - @islands_of(offices).size
-      or not unreached.is_empty() {
+  islands = @islands_of(offices)
+  if tree.routes.size < offices.size - islands.size or not unreached.is_empty() {
     second_search = @search(last_resorts, unreached)
-    for route in second_search.forest.routes { search.forest.add(route) }
+    tree.add_all(second_search.forest.routes)
     spurs.extend(@spurs_to(second_search, unreached))
+  } else {
+    prove every a in offices {
+      every b in offices {
+        if @allows(a, b) { tree.joins(a, b) }
+      }
+    } by {
+      @stays_on_island(a, b)
+      tree.fills_islands(offices, @islands, islands, a, b)
+    }
   }
 
-  Tree { routes: search.forest.routes, spurs }
+  prove every a in last_resorts {
+    every b in members {
+      if @allows(a, b) { @allows(b, a) }
+    }
+  }
+
+  Tree { routes: tree.routes, spurs }
+}
+
+// The search's routes, and the cheapest that then join each last resort to the members that reach
+// it.
+fn Network.joined_to_members(
+  self,
+  search: Search,
+  members: ProofOnly<[Size]>,
+  last_resorts: [Size],
+) -> Forest {
+  proved require search.is_sound(self, members)
+  claim @is_among(result.routes, members + last_resorts)
+  claim every a: Int {
+    every b: Int {
+      if search.forest.joins(a, b) { result.joins(a, b) }
+    }
+  }
+
+  claim every member in members {
+    every office in last_resorts {
+      if search.has_way_from(member, office) { result.joins(member, office) }
+    }
+  }
+
+  // The members that reach an office in the same hour are joined already, so the nearest will do.
+  var approaches = List<Size>()
+  for done, office in last_resorts {
+    invariant every path in approaches {
+      path < search.paths.size and last_resorts.has(search.paths[path].office)
+    }
+
+    invariant every earlier in last_resorts[..done] {
+      earlier < search.settled.size
+        and every path in search.settled[earlier] { approaches.has(path) }
+    }
+
+    approaches.extend(search.settled[office])
+  }
+
+  approaches.sort_by(path => search.paths[path].cost)
+  routes = approaches.map(path => @route_along(search, path))
+  var tree = copy search.forest
+  tree.add_all(routes)
+  proof chains.joins_each_pair(forest.ends_of(routes))
+  prove every i, path in approaches {
+    forest.ends_of(routes)[i] == (Int(search.paths[path].origin), Int(search.paths[path].office))
+  }
+
+  prove every path in approaches {
+    tree.joins(search.paths[path].origin, search.paths[path].office)
+  }
+
+  tree
 }
 
 // Searches until the members are joined and the `others` are reached, or as far as the links allow.
@@ -148,6 +216,8 @@ fn Network.spurs_to(self, search: Search, guests: [Size]) -> List<Route> {
 }
 
 fn Network.route_along(self, search: Search, path: Size) -> Route {
+  claim result.from == search.paths[path].origin and result.to == search.paths[path].office
+
   @route(search.paths[path].origin, search.paths[path].office, search.links_of(path))
 }
 
