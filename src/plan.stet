@@ -5,8 +5,12 @@
 // holder only receives, from the nearest gateway, so that it can be rebuilt. A plan depends only on
 // what it's made from, so two servers are told the same one.
 import graph
+import ./chains
+import ./forest
 import ./hours { Hours }
 import ./routing { Network, Route }
+
+part proofs/plan
 
 // A server that holds the folder. It will be isolated after `deadline`, unless it's heard of again.
 pub data Holder {
@@ -48,9 +52,33 @@ spec fn is_source(holders: [Holder], position: Int) -> Bool {
   0 <= position < holders.size and holders[position].is_online and not holders[position].is_isolated
 }
 
+// The pairs of servers that exchange both ways.
+pub spec fn partnerships(holders: [Holder], connections: [Connection]) -> [(Text, Text)] {
+  connections.filter_map(connection => {
+    if holders.get(connection.from) is some(from)
+        and holders.get(connection.to) is some(to)
+        and not to.is_isolated {
+      some((from.server, to.server))
+    } else {
+      none
+    }
+  })
+}
+
+pub spec fn Plan.connects(self, a: Text, b: Text) -> Bool {
+  chains.joins(partnerships(@holders, @connections), a, b)
+}
+
 // `has_failing` says whether any of a route's links is failing.
 pub fn make(network: Network, take holders: List<Holder>, has_failing: fn([Size]) -> Bool) -> Plan {
   claim result.holders == old holders
+  claim every a in result.holders {
+    every b in result.holders {
+      if a.is_healthy() and b.is_healthy() and network.allows(a.office, b.office) {
+        result.connects(a.server, b.server)
+      }
+    }
+  }
 
   gateways = choose_gateways(network.office_count(), holders)
   chosen = gateways.filter_map(gateway => holders[try gateway])
@@ -58,26 +86,66 @@ pub fn make(network: Network, take holders: List<Holder>, has_failing: fn([Size]
   members = offices_of(chosen.filter(gateway => not gateway.is_stuck))
   stuck = offices_of(chosen.filter(gateway => gateway.is_stuck))
   tree = network.span(members, offices_of(guests), last_resorts: stuck)
-
-  var connections = List<Connection>()
-  for route in tree.routes + spare_routes(network, tree.routes, stuck, has_failing) {
-    (from, to) = (gateway_of(gateways, route.from), gateway_of(gateways, route.to))
-    connections.push(Connection { from, to, links: route.links, hours: route.hours })
+  prove every holder in holders {
+    if holder.is_healthy() { (members + stuck).has(holder.office) }
+  } by {
+    if gateways[holder.office] is some(gateway) { prove chosen.has(holders[gateway]) }
   }
 
+  spec routes = tree.routes
+  between =
+    between_gateways(gateways, tree.routes + spare_routes(network, tree.routes, stuck, has_failing))
+  connections = between + to_gateways(holders, gateways, tree.spurs)
+  prove every position, a in holders {
+    every other, b in holders {
+      if a.is_healthy() and b.is_healthy() and network.allows(a.office, b.office) {
+        chains.joins(partnerships(holders, connections), a.server, b.server)
+      }
+    }
+  } by {
+    joins_through_gateways(holders, gateways, routes, connections, position, other)
+  }
+
+  Plan { holders, gateways, connections }
+}
+
+fn between_gateways(gateways: [Size?], routes: [Route]) -> List<Connection> {
+  claim result.size == routes.size
+  claim every i, connection in result { follows(gateways, routes[i], connection) }
+
+  routes.map(route => {
+    (from, to) = (gateway_of(gateways, route.from), gateway_of(gateways, route.to))
+    Connection { from, to, links: route.links, hours: route.hours }
+  })
+}
+
+// Connects each other holder that's online to its office's gateway, or else along its office's
+// spur.
+fn to_gateways(holders: [Holder], gateways: [Size?], spurs: [Route]) -> List<Connection> {
+  claim every connection in result {
+    gateways.has(connection.from)
+      and connection.to < holders.size
+      and holders[connection.to].is_online
+  }
+
+  claim every position in 0..holders.size { is_attached(holders, gateways, result, position) }
+
+  var connections = List<Connection>()
   for to, holder in holders {
+    invariant every position in 0..to { is_attached(holders, gateways, connections, position) }
+
     if not holder.is_online { continue }
     if gateways[holder.office] is some(from) {
       if from != to {
         connections.push(Connection { from, to, links: [], hours: hours.all_week })
       }
-    } else if tree.spurs.first_where(spur => spur.to == holder.office) is some(spur) {
+    } else if spurs.first_where(spur => spur.to == holder.office) is some(spur) {
       from = gateway_of(gateways, spur.from)
       connections.push(Connection { from, to, links: spur.links, hours: spur.hours })
     }
   }
 
-  Plan { holders, gateways, connections }
+  connections
 }
 
 // A dead link can make sound servers stuck, and the tree then gives each of them only a failing
@@ -101,7 +169,11 @@ fn spare_routes(
   routes.filter(route => not has_failing(route.links) and working.union(route.from, route.to))
 }
 
-fn offices_of(holders: [Holder]) -> List<Size> { Set.of(holders.map(it => it.office)).keys() }
+fn offices_of(holders: [Holder]) -> List<Size> {
+  claim every holder in holders { result.has(holder.office) }
+
+  Set.of(holders.map(it => it.office)).keys()
+}
 
 // An office's gateway is the first of its healthy holders with the lowest rank, and is only a stuck
 // one if they all are.
