@@ -2,7 +2,7 @@
 import json { Json }
 import ./hours { Window }
 import ./isolation { holds }
-import ./plan { Direction, Holder, Partner, Status }
+import ./plan { is_listed, Direction, Holder, Partner, Plan, Status }
 import ./replica
 import ./state { State }
 import ./topology { Topology }
@@ -33,12 +33,36 @@ pub data PartnerView is Json {
 
 // `folders` are those that the server listed.
 pub fn for_server(state: State, server: Str, folders: [Text], now: Moment) -> Instructions {
+  // For each folder that it holds, it's told its part of the plan.
+  claim if Topology.new(state, now) returns topology {
+    every folder in folders {
+      if state.folders.row(folder) is some(settings)
+          and holds(state, folder, server)
+          and topology.plan_for(state, folder, settings, now) returns plan {
+        any given in result.folders { given.name == folder and is_part_of(plan, server, given) }
+      }
+    }
+  }
+
   topology = Topology.new(state, now)
   Instructions {
     check_in_every_seconds: replica.check_in_every.seconds(),
     folders: folders.filter_map(folder => assignment(state, topology, folder, server, now)),
     unknown_folders: folders.filter(folder => not state.folders.has(folder)),
   }
+}
+
+// The list has the server's status, and everyone with whom the plan has it exchange both ways.
+spec fn is_part_of(plan: Plan, server: Str, given: Assignment) -> Bool {
+  (any holder in plan.holders { holder.server == server and holder.status() == given.status })
+    and every (a, b) in plan.partnerships() {
+      (a != server or has_partner(given.partners, b))
+        and (b != server or has_partner(given.partners, a))
+    }
+}
+
+spec fn has_partner(partners: [PartnerView], server: Str) -> Bool {
+  any partner in partners { partner.server == server and partner.direction is :both }
 }
 
 // It isn't isolated, and has checked in with the folder since the oldest deletion that's
@@ -58,6 +82,12 @@ fn assignment(
   server: Str,
   now: Moment,
 ) -> Assignment? {
+  claim if state.folders.row(folder) is some(settings)
+      and holds(state, folder, server)
+      and topology.plan_for(state, folder, settings, now) returns plan {
+    result is some(given) and is_part_of(plan, server, given)
+  }
+
   // Partners always both hold the folder.
   claim if result is some(given) {
     given.name == folder
@@ -93,12 +123,14 @@ fn assignment(
   plan = topology.plan_for(state, folder, try state.folders.get(folder), now)
   position = try plan.holders.find_where(holder => holder.server == server)
   partners = plan.partners_of(position)
+  views = partners.map(partner => view(topology, partner))
+  proof lists_its_partnerships(plan, position, partners, views)
   Assignment {
     name: folder,
     status: plan.holders[position].status(),
     is_gateway: plan.is_gateway(position),
     valid_until: valid_until(plan.holders[position], partners, now),
-    partners: partners.map(partner => view(topology, partner)),
+    partners: views,
   }
 }
 
@@ -131,5 +163,27 @@ fn view(topology: Topology, partner: Partner) -> PartnerView {
     links: topology.names_of(partner.links),
     cost: topology.cost_of(partner.links),
     hours: partner.hours.windows(),
+  }
+}
+
+proof fn lists_its_partnerships(
+  plan: Plan,
+  position: Size,
+  partners: [Partner],
+  views: [PartnerView],
+) {
+  require position < plan.holders.size, plan.holders.all_distinct(holder => holder.server)
+  require every connection in plan.connections {
+    is_listed(plan.holders, connection, position, partners)
+  }
+
+  require views.size == partners.size
+  require every i, it in partners {
+    views[i].server == it.holder.server and views[i].direction == it.direction
+  }
+
+  spec server = plan.holders[position].server
+  claim every (a, b) in plan.partnerships() {
+    (a != server or has_partner(views, b)) and (b != server or has_partner(views, a))
   }
 }

@@ -17,6 +17,8 @@ pub fn replicas_of(state: State, folder: Str) -> List<(Text, Replica)> {
     }
   }
 
+  claim result.all_distinct(it => it.0)
+
   rows = state.replicas.all().under(folder).to_list()
   prove every server: Text {
     if state.replicas.row((folder, server)) is not none {
@@ -60,7 +62,7 @@ pub fn deadlines_of(
   folder: Folder,
   now: Moment,
 ) -> (List<(Text, Replica)>, List<Moment>) {
-  claim result.1.size == result.0.size
+  claim result.1.size == result.0.size and result.0.all_distinct(it => it.0)
   claim every position, (server, replica) in result.0 {
     state.replicas.row((name, server)) is some(row)
       and identical(row, replica)

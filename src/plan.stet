@@ -53,7 +53,7 @@ spec fn is_source(holders: [Holder], position: Int) -> Bool {
 }
 
 // The pairs of servers that exchange both ways.
-pub spec fn partnerships(holders: [Holder], connections: [Connection]) -> [(Text, Text)] {
+spec fn two_way(holders: [Holder], connections: [Connection]) -> [(Text, Text)] {
   connections.filter_map(connection => {
     if holders.get(connection.from) is some(from)
         and holders.get(connection.to) is some(to)
@@ -65,9 +65,9 @@ pub spec fn partnerships(holders: [Holder], connections: [Connection]) -> [(Text
   })
 }
 
-pub spec fn Plan.connects(self, a: Text, b: Text) -> Bool {
-  chains.joins(partnerships(@holders, @connections), a, b)
-}
+pub spec fn Plan.partnerships(self) -> [(Text, Text)] { two_way(@holders, @connections) }
+
+pub spec fn Plan.connects(self, a: Text, b: Text) -> Bool { chains.joins(@partnerships(), a, b) }
 
 // `has_failing` says whether any of a route's links is failing.
 pub fn make(network: Network, take holders: List<Holder>, has_failing: fn([Size]) -> Bool) -> Plan {
@@ -99,7 +99,7 @@ pub fn make(network: Network, take holders: List<Holder>, has_failing: fn([Size]
   prove every position, a in holders {
     every other, b in holders {
       if a.is_healthy() and b.is_healthy() and network.allows(a.office, b.office) {
-        chains.joins(partnerships(holders, connections), a.server, b.server)
+        chains.joins(two_way(holders, connections), a.server, b.server)
       }
     }
   } by {
@@ -231,6 +231,23 @@ pub type Direction = both | send | receive
 // `links` are in order, from the server that's being told to its partner.
 pub data Partner { holder: Holder, direction: Direction, links: List<Size>, hours: Hours }
 
+// If the connection goes both ways and has this holder at one end, the other end is in its list.
+pub spec fn is_listed(
+  holders: [Holder],
+  connection: Connection,
+  position: Size,
+  partners: [Partner],
+) -> Bool {
+  from = holders.get(connection.from) else return true
+  to = holders.get(connection.to) else return true
+  other = if connection.from == position { to } else { from }
+  to.is_isolated
+    or (connection.from != position and connection.to != position)
+    or any partner in partners {
+      partner.holder.server == other.server and partner.direction is :both
+    }
+}
+
 pub fn Plan.partners_of(self, position: Size) -> List<Partner> {
   claim every partner in result { @holders.has(partner.holder) and partner.holder.is_online }
   claim every partner in result { partner.direction is :send or not partner.holder.is_isolated }
@@ -238,8 +255,14 @@ pub fn Plan.partners_of(self, position: Size) -> List<Partner> {
     partner.direction is :receive or not @holders[position].is_isolated
   }
 
+  claim every connection in @connections { is_listed(@holders, connection, position, result) }
+
   var partners = List<Partner>()
-  for Connection { from, to, links, hours } in @connections {
+  for done, Connection { from, to, links, hours } in @connections {
+    invariant every earlier in @connections[..done] {
+      is_listed(@holders, earlier, position, partners)
+    }
+
     is_one_way = @holders[to].is_isolated
     if from == position {
       direction: Direction = if is_one_way { :send } else { :both }

@@ -1,10 +1,14 @@
 // The stored offices, links and servers, numbered for planning.
+import ./chains
 import ./failed_routes { Judge }
 import ./failures
+import ./hours { HourOfWeek }
 import ./isolation
 import ./plan { Holder, Plan }
 import ./routing { Edge, Network }
-import ./state { max_cost, max_offices, Folder, State }
+import ./state { max_cost, max_offices, Folder, Link, State }
+
+part proofs/topology
 
 // This is more than any route can cost, so a failing link is only used where there's no other way.
 const failing_link_penalty = max_offices * max_cost
@@ -16,15 +20,47 @@ pub type Topology {
   pub readonly network: Network,  // It has only the links that are up.
   links: List<LinkFacts>,
   server_offices: Map<Text, Size>,
+  numbers: ProofOnly<Map<Text, Size>>,  // Of the offices.
+}
+
+// The offices at the ends of each link that's up, and open in that hour.
+pub spec fn open_links(state: State, hour: HourOfWeek) -> [(Text, Text)] {
+  state.links.entries().filter_map(((_, link)) => if link.is_up and link.hours.has(hour) {
+    some(link.offices)
+  } else {
+    none
+  })
+}
+
+// The two servers are in one office, or in some hour a chain of open links joins their offices.
+pub spec fn links_allow(state: State, a: Str, b: Str) -> Bool {
+  state.servers.row(a) is some(first)
+    and state.servers.row(b) is some(second)
+    and any hour: HourOfWeek {
+      chains.joins(open_links(state, hour), first.office, second.office)
+    }
+}
+
+// It has every link that's up, and every server.
+pub spec fn Topology.is_of(self, state: State) -> Bool {
+  (every (_, link) in state.links.entries() { has_edge(@network.edges, @numbers, link) })
+    and every name, office in @server_offices {
+      state.servers.row(name) is some(server) and @numbers.get(server.office) == office
+    }
 }
 
 pub fn Topology.new(state: State, now: Moment) -> Topology {
+  claim result.is_of(state)
+
   offices = state.offices.all().keys()
   var numbers = Map<Text, Size>()
   for number, name in offices { numbers[name] = number }
 
   var links = List<LinkFacts>(), edges = List<Edge>(), judge = Judge.new(state, now)
-  for (name, link) in state.links.all().to_list() {
+  rows = state.links.all().to_list()
+  for done, (name, link) in rows {
+    invariant every (_, earlier) in rows[..done] { has_edge(edges, numbers, earlier) }
+
     if not link.is_up { continue }
     ends = (number_of(numbers, link.offices.0), number_of(numbers, link.offices.1))
     is_failing = judge.is_failing(link)
@@ -35,11 +71,15 @@ pub fn Topology.new(state: State, now: Moment) -> Topology {
 
   var server_offices = Map<Text, Size>()
   for row in state.servers.all() {
+    invariant every name, office in server_offices {
+      state.servers.row(name) is some(server) and numbers.get(server.office) == office
+    }
+
     server_offices[row.key()] = number_of(numbers, row.value().office)
   }
 
   network = Network.new(offices.size, edges)
-  Topology { offices, network, links, server_offices }
+  Topology { offices, network, links, server_offices, numbers: proof_only(numbers) }
 }
 
 fn number_of(numbers: Map<Text, Size>, name: Str) -> Size {
@@ -56,6 +96,28 @@ pub fn Topology.has_failing(self, links: [Size]) -> Bool {
 
 // The plan for a folder. Its holders are in the order of their names.
 pub fn Topology.plan_for(self, state: State, name: Str, folder: Folder, now: Moment) -> Plan {
+  // All healthy holders are connected whenever the available links allow it.
+  claim every a in result.holders {
+    every b in result.holders {
+      if @is_of(state)
+          and a.is_healthy()
+          and b.is_healthy()
+          and links_allow(state, a.server, b.server) {
+        result.connects(a.server, b.server)
+      }
+    }
+  }
+
+  // Each server that holds the folder is in it, once.
+  claim result.holders.all_distinct(holder => holder.server)
+  claim every server: Text {
+    if state.replicas.row((name, server)) is some(replica) and replica.is_held {
+      any holder in result.holders {
+        holder.server == server and holder.is_online == replica.is_online(now)
+      }
+    }
+  }
+
   claim every holder in result.holders {
     state.replicas.row((name, holder.server)) is some(replica)
       and replica.is_held
@@ -80,6 +142,16 @@ pub fn Topology.plan_for(self, state: State, name: Str, folder: Folder, now: Mom
       }
     }
 
+    invariant holders.all_distinct(holder => holder.server)
+    invariant every holder in holders { @server_offices.get(holder.server) == holder.office }
+    invariant every (earlier, it) in replicas[..position] {
+      if it.is_held {
+        any holder in holders {
+          holder.server == earlier and holder.is_online == it.is_online(now)
+        }
+      }
+    }
+
     if not replica.is_held { continue }
     holders.push(Holder {
       server,
@@ -92,6 +164,16 @@ pub fn Topology.plan_for(self, state: State, name: Str, folder: Folder, now: Mom
         replica.reached_outside_at, replica.failing_partners, now,
       ),
     })
+  }
+
+  prove every a in holders {
+    every b in holders {
+      if @is_of(state) and links_allow(state, a.server, b.server) {
+        @network.allows(a.office, b.office)
+      }
+    }
+  } by {
+    @has_the_same_ways(state, a, b)
   }
 
   plan.make(@network, holders, links => @has_failing(links))

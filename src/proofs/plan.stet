@@ -30,7 +30,7 @@ spec fn group_of_office(
   office: Int,
 ) -> Text? {
   gateway = try try gateways.get(office)
-  chains.group_of(partnerships(holders, connections), (try holders.get(gateway)).server)
+  chains.group_of(two_way(holders, connections), (try holders.get(gateway)).server)
 }
 
 proof fn joins_through_gateways(
@@ -54,9 +54,9 @@ proof fn joins_through_gateways(
     is_attached(holders, gateways, connections, b)
   require gateways.get(holders[a].office) is some(some(_))
   require chains.joins(forest.ends_of(routes), Int(holders[a].office), Int(holders[b].office))
-  claim chains.joins(partnerships(holders, connections), holders[a].server, holders[b].server)
+  claim chains.joins(two_way(holders, connections), holders[a].server, holders[b].server)
 
-  pairs = partnerships(holders, connections)
+  pairs = two_way(holders, connections)
   chains.joins_each_pair(pairs)
   prove every connection in connections {
     if is_source(holders, connection.from) and is_source(holders, connection.to) {

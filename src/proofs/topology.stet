@@ -1,0 +1,42 @@
+// Why numbering the offices loses no way between them.
+part of topology
+
+spec fn has_edge(edges: [Edge], numbers: Map<Text, Size>, link: Link) -> Bool {
+  not link.is_up or any edge in edges {
+    edge.hours == link.hours
+      and numbers.get(link.offices.0) == edge.ends.0
+      and numbers.get(link.offices.1) == edge.ends.1
+  }
+}
+
+spec fn Topology.group_of(self, office: Text, hour: HourOfWeek) -> Int? {
+  chains.group_of(@network.open_links(hour), Int(try @numbers.get(office)))
+}
+
+proof fn Topology.has_the_same_ways(self, state: State, a: Holder, b: Holder) {
+  require @is_of(state)
+  require @server_offices.get(a.server) == a.office, @server_offices.get(b.server) == b.office
+  claim if links_allow(state, a.server, b.server) { @network.allows(a.office, b.office) }
+
+  first = state.servers.row(a.server) else return
+  second = state.servers.row(b.server) else return
+  prove every hour: HourOfWeek {
+    if chains.joins(open_links(state, hour), first.office, second.office) {
+      chains.joins(@network.open_links(hour), Int(a.office), Int(b.office))
+    }
+  } by {
+    chains.joins_each_pair(@network.open_links(hour))
+    prove every edge in @network.edges {
+      if edge.hours.has(hour) {
+        chains.joins(@network.open_links(hour), Int(edge.ends.0), Int(edge.ends.1))
+      }
+    }
+
+    chains.carries(
+      open_links(state, hour),
+      office => @group_of(office, hour),
+      first.office,
+      second.office,
+    )
+  }
+}
