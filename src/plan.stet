@@ -52,6 +52,13 @@ spec fn is_source(holders: [Holder], position: Int) -> Bool {
   0 <= position < holders.size and holders[position].is_online and not holders[position].is_isolated
 }
 
+// Its links lead from the one holder's office to the other's, and are open in its hours.
+pub spec fn is_usable(network: Network, holders: [Holder], connection: Connection) -> Bool {
+  from = holders.get(connection.from) else return false
+  to = holders.get(connection.to) else return false
+  network.is_usable(from.office, connection.links, to.office, connection.hours)
+}
+
 // The pairs of servers that exchange both ways.
 spec fn two_way(holders: [Holder], connections: [Connection]) -> [(Text, Text)] {
   connections.filter_map(connection => {
@@ -80,6 +87,8 @@ pub fn make(network: Network, take holders: List<Holder>, has_failing: fn([Size]
     }
   }
 
+  claim every connection in result.connections { is_usable(network, result.holders, connection) }
+
   gateways = choose_gateways(network.office_count(), holders)
   chosen = gateways.filter_map(gateway => holders[try gateway])
   guests = holders.filter(holder => holder.is_online and gateways[holder.office] is none)
@@ -106,6 +115,11 @@ pub fn make(network: Network, take holders: List<Holder>, has_failing: fn([Size]
     joins_through_gateways(holders, gateways, routes, connections, position, other)
   }
 
+  prove every connection in connections { is_usable(network, holders, connection) } by {
+    hours.always_and_never()
+    prove hours.all_week.has(0)
+  }
+
   Plan { holders, gateways, connections }
 }
 
@@ -129,9 +143,14 @@ fn to_gateways(holders: [Holder], gateways: [Size?], spurs: [Route]) -> List<Con
   }
 
   claim every position in 0..holders.size { is_attached(holders, gateways, result, position) }
+  claim every connection in result { is_local_or_spur(holders, gateways, spurs, connection) }
 
   var connections = List<Connection>()
   for to, holder in holders {
+    invariant every connection in connections {
+      is_local_or_spur(holders, gateways, spurs, connection)
+    }
+
     invariant every position in 0..to { is_attached(holders, gateways, connections, position) }
 
     if not holder.is_online { continue }
@@ -156,6 +175,8 @@ fn spare_routes(
   stuck: [Size],
   has_failing: fn([Size]) -> Bool,
 ) -> List<Route> {
+  claim network.has_usable(result)
+
   if stuck.size < 2 { return [] }
   is_stuck = Set.of(stuck)
   var working = graph.UnionFind.new(), served = Set<Size>()

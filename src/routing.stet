@@ -12,7 +12,7 @@ import ./chains
 import ./forest { Forest }
 import ./hours { HourOfWeek, Hours }
 
-part proofs/routing
+part proofs/routing, proofs/ways
 
 pub data Edge { ends: (Size, Size), cost: Int, hours: Hours } where cost > 0
 
@@ -65,12 +65,38 @@ pub spec fn Network.allows(self, a: Int, b: Int) -> Bool {
   any hour: HourOfWeek { chains.joins(@open_links(hour), a, b) }
 }
 
+// The links lead from the one office to the other, each beginning where the last ended.
+pub spec fn Network.leads(self, from: Size, links: [Size], to: Size) -> Bool {
+  last = links.last() else return from == to
+  edge = @edges.get(last) else return false
+  (a, b) = edge.ends
+  earlier = links[..links.size - 1]
+  (b == to and @leads(from, earlier, a)) or (a == to and @leads(from, earlier, b))
+}
+
+pub spec fn Network.are_open(self, links: [Size], hour: HourOfWeek) -> Bool {
+  every link in links { link < @edges.size and @edges[link].hours.has(hour) }
+}
+
+// The links lead from the one office to the other. There are some hours in `open`, and in each of
+// them all the links are open.
+pub spec fn Network.is_usable(self, from: Size, links: [Size], to: Size, open: Hours) -> Bool {
+  @leads(from, links, to) and (any hour: HourOfWeek { open.has(hour) }) and every hour: HourOfWeek {
+    if open.has(hour) { @are_open(links, hour) }
+  }
+}
+
+pub spec fn Network.has_usable(self, routes: [Route]) -> Bool {
+  every route in routes { @is_usable(route.from, route.links, route.to, route.hours) }
+}
+
 pub fn Network.office_count(self) -> Size { @exits.size }
 
 // Joins the `members` and the `last_resorts` as far as the links allow. Whatever they cost, routes
 // between members come first, then those from a member to a last resort, and then those between
 // last resorts. `guests` are no part of the tree, but get a spur. No office may be listed twice.
 pub fn Network.span(self, members: [Size], guests: [Size], last_resorts: [Size] = []) -> Tree {
+  claim @has_usable(result.routes) and @has_usable(result.spurs)
   claim every a in members + last_resorts {
     every b in members + last_resorts {
       if @allows(a, b) { chains.joins(forest.ends_of(result.routes), Int(a), Int(b)) }
@@ -118,7 +144,8 @@ fn Network.joined_to_members(
   last_resorts: [Size],
 ) -> Forest {
   proved require search.is_sound(self, members)
-  claim @is_among(result.routes, members + last_resorts)
+  proved require search.is_traced(self)
+  claim @is_among(result.routes, members + last_resorts) and @has_usable(result.routes)
   claim every a: Int {
     every b: Int {
       if search.forest.joins(a, b) { result.joins(a, b) }
@@ -165,7 +192,7 @@ fn Network.joined_to_members(
 // Searches until the members are joined and the `others` are reached, or as far as the links allow.
 // Its forest has the routes between the members, cheapest first.
 fn Network.search(self, members: [Size], others: [Size]) -> Search {
-  claim result.is_sound(self, members)
+  claim result.is_sound(self, members) and result.is_traced(self)
   claim every a in members {
     every b in members {
       if @allows(a, b) { result.forest.joins(a, b) }
@@ -186,6 +213,7 @@ fn Network.search(self, members: [Size], others: [Size]) -> Search {
   while search.forest.routes.size < members.size - islands.size
       or others_reached < nearby_others.size {
     invariant search.is_sound(self, members) and search.owns(members) and search.covers(self, none)
+    invariant search.is_traced(self)
     invariant 0 <= others_reached <= nearby_others.size
     invariant every other in nearby_others[..others_reached] { search.has_settled(other) }
 
@@ -212,23 +240,45 @@ fn Network.islands_of(self, offices: [Size]) -> Set<Size> {
 }
 
 fn Network.spurs_to(self, search: Search, guests: [Size]) -> List<Route> {
+  claim if search.is_traced(self) { @has_usable(result) }
+
   guests.filter_map(guest => @route_along(search, try search.settled[guest].first()))
 }
 
 fn Network.route_along(self, search: Search, path: Size) -> Route {
   claim result.from == search.paths[path].origin and result.to == search.paths[path].office
+  claim if search.is_traced(self) {
+    @is_usable(result.from, result.links, result.to, result.hours)
+  }
 
   @route(search.paths[path].origin, search.paths[path].office, search.links_of(path))
 }
 
 fn Network.route(self, from: Size, to: Size, take links: List<Size>) -> Route {
+  claim result.from == from and result.to == to and result.links == old links
+  claim every hour: HourOfWeek { result.hours.has(hour) == @are_open(old links, hour) }
+
   var open = hours.all_week
-  for link in links { open = open.shared_with(@edges[link].hours) }
+  proof hours.always_and_never()
+  for done, link in links {
+    invariant every hour: HourOfWeek { open.has(hour) == @are_open(links[..done], hour) }
+
+    open = open.shared_with(@edges[link].hours)
+  }
+
   Route { from, to, links, hours: open }
 }
 
 // A way from the member `origin` to `office`. It's another path and one more link, or else empty.
-data Path { origin: Size, office: Size, cost: Int, hours: Hours, last_step: Step? }
+data Path {
+  origin: Size,
+  office: Size,
+  cost: Int,
+  hours: Hours,
+  last_step: Step?,
+  links: ProofOnly<List<Size>> = proof_only([]),
+}
+
 data Step { after: Size, link: Size }
 
 // Two paths from different members, and a link between their ends that's open when they both are.
@@ -248,6 +298,8 @@ type Search {
 fn Search.new(network: Network, members: [Size]) -> Search {
   claim result.is_sound(network, members) and result.owns(members) and result.covers(network, none)
 
+  claim result.is_traced(network)
+
   office_count = network.office_count()
   var search = Search {
     paths: members.map(office => Path {
@@ -265,6 +317,7 @@ fn Search.new(network: Network, members: [Size]) -> Search {
   proof hours.always_and_never()
   for number in 0..members.size {
     invariant search.is_sound(network, members) and search.covers(network, none)
+    invariant search.is_traced(network)
     invariant search.has_started(members, number)
 
     spec before = search
@@ -279,6 +332,7 @@ fn Search.new(network: Network, members: [Size]) -> Search {
 fn Search.join_next(edit self, network: Network, members: ProofOnly<[Size]>) -> Bool {
   proved require @is_sound(network, members) and @owns(members) and @covers(network, none)
   claim @is_sound(network, members) and @owns(members) and @covers(network, none)
+  claim if (old self).is_traced(network) { @is_traced(network) }
   claim @settled == old @settled
   claim result or @pending.size > 0 or @meetings.size == 0
 
@@ -310,6 +364,7 @@ fn Search.settle_next(edit self, network: Network, members: ProofOnly<[Size]>) -
     if (old self).has_settled(office) { @has_settled(office) }
   }
 
+  claim if (old self).is_traced(network) { @is_traced(network) }
   claim result or (identical(self, old self) and @pending.size == 0)
 
   spec before = self
@@ -325,6 +380,7 @@ fn Search.settle_next(edit self, network: Network, members: ProofOnly<[Size]>) -
 fn Search.settle(edit self, network: Network, number: Size, members: ProofOnly<[Size]>) {
   proved require @is_sound(network, members) and @covers(network, number)
   claim @is_sound(network, members) and @covers(network, none)
+  claim if (old self).is_traced(network) { @is_traced(network) }
   claim @has_gained(old self, number)
 
   Path { origin, office, .. } = @paths[number]
@@ -339,10 +395,12 @@ fn Search.settle(edit self, network: Network, number: Size, members: ProofOnly<[
   @settled[office].push(number)
   _ = @origins[office].push_unique(origin)
   proof @has_marked(old self, network, members, number)
+  proof @traces_fewer_hours(old self, network, number)
 
   spec marked = self
   for done, exit in network.exits[office] {
     invariant @is_sound(network, members) and @extends(marked)
+    invariant if (old self).is_traced(network) { @is_traced(network) }
     invariant every earlier in network.exits[office][..done] {
       @has_followed(network, number, earlier)
     }
@@ -365,6 +423,7 @@ fn Search.follow(
 ) {
   proved require @is_sound(network, members) and number < @paths.size
   proved require is_exit(network.edges, @paths[number].office, exit)
+  claim if (old self).is_traced(network) { @is_traced(network) }
   claim @is_sound(network, members) and @extends(old self) and @has_followed(network, number, exit)
 
   Exit { link, to } = exit
@@ -380,13 +439,17 @@ fn Search.follow(
       cost,
       hours: unreached,
       last_step: Step { after: number, link },
+      links: proof_only(@paths[number].links + [link]),
     })
+
+    proof @traces_new_path(old self, network, number, exit)
   }
 
   if unreached == open or not @has_strangers(to, origin) { return }
   spec before = self
   for done, far in @settled[to] {
     invariant @is_sound(network, members) and @extends(before)
+    invariant if (old self).is_traced(network) { @is_traced(network) }
     invariant every earlier in @settled[to][..done] {
       @paths[earlier].hours.shared_with(open).is_empty()
         or @will_join(origin, @paths[earlier].origin)
@@ -394,6 +457,7 @@ fn Search.follow(
 
     other = @paths[far]
     if other.origin != origin and not other.hours.shared_with(open).is_empty() {
+      proof @traces_meeting(network, Meeting { cost: 0, near: number, far, link })
       @meetings.push(Meeting { cost: cost + other.cost, near: number, far, link }, (a, b) => a < b)
     }
   }
@@ -414,8 +478,14 @@ fn Search.has_strangers(edit self, office: Size, member: Size) -> Bool {
 
 // The links of a path, from its origin onward.
 fn Search.links_of(self, number: Size) -> List<Size> {
+  claim if are_linked(@paths) and number < @paths.size { result == @paths[number].links }
+
   var links = List<Size>(), path = number
   while @paths[path].last_step is some(step) {
+    invariant if are_linked(@paths) and number < @paths.size {
+      path < @paths.size and @paths[number].links == @paths[path].links + links.reversed()
+    }
+
     links.push(step.link)
     path = step.after
   }

@@ -41,9 +41,12 @@ pub spec fn links_allow(state: State, a: Str, b: Str) -> Bool {
     }
 }
 
-// It has every link that's up, and every server.
+// It has every link that's up and no other, and each server's office.
 pub spec fn Topology.is_of(self, state: State) -> Bool {
   (every (_, link) in state.links.entries() { has_edge(@network.edges, @numbers, link) })
+    and (every edge in @network.edges {
+      any (_, link) in state.links.entries() { is_edge_of(edge, @numbers, link) }
+    })
     and every name, office in @server_offices {
       state.servers.row(name) is some(server) and @numbers.get(server.office) == office
     }
@@ -59,6 +62,10 @@ pub fn Topology.new(state: State, now: Moment) -> Topology {
   var links = List<LinkFacts>(), edges = List<Edge>(), judge = Judge.new(state, now)
   rows = state.links.all().to_list()
   for done, (name, link) in rows {
+    invariant every edge in edges {
+      any (_, it) in rows { is_edge_of(edge, numbers, it) }
+    }
+
     invariant every (_, earlier) in rows[..done] { has_edge(edges, numbers, earlier) }
 
     if not link.is_up { continue }
@@ -106,6 +113,10 @@ pub fn Topology.plan_for(self, state: State, name: Str, folder: Folder, now: Mom
         result.connects(a.server, b.server)
       }
     }
+  }
+
+  claim every connection in result.connections {
+    plan.is_usable(@network, result.holders, connection)
   }
 
   // Each server that holds the folder is in it, once.

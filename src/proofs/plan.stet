@@ -6,6 +6,29 @@ spec fn follows(gateways: [Size?], route: Route, connection: Connection) -> Bool
     and route.to < gateways.size
     and gateways[route.from] == connection.from
     and gateways[route.to] == connection.to
+    and connection.links == route.links
+    and connection.hours == route.hours
+}
+
+spec fn is_local_or_spur(
+  holders: [Holder],
+  gateways: [Size?],
+  spurs: [Route],
+  connection: Connection,
+) -> Bool {
+  Connection { from, to, links, hours: open } = connection
+  holder = holders.get(to) else return false
+  (holder.office < gateways.size
+      and gateways[holder.office] == from
+      and links == []
+      and open == hours.all_week)
+    or any spur in spurs {
+      spur.from < gateways.size
+        and gateways[spur.from] == from
+        and spur.to == holder.office
+        and spur.links == links
+        and spur.hours == open
+    }
 }
 
 // If the holder is online and its office has a gateway, it's that gateway or is connected to it.

@@ -1,12 +1,15 @@
 // Why numbering the offices loses no way between them.
 part of topology
 
+spec fn is_edge_of(edge: Edge, numbers: Map<Text, Size>, link: Link) -> Bool {
+  link.is_up
+    and edge.hours == link.hours
+    and numbers.get(link.offices.0) == edge.ends.0
+    and numbers.get(link.offices.1) == edge.ends.1
+}
+
 spec fn has_edge(edges: [Edge], numbers: Map<Text, Size>, link: Link) -> Bool {
-  not link.is_up or any edge in edges {
-    edge.hours == link.hours
-      and numbers.get(link.offices.0) == edge.ends.0
-      and numbers.get(link.offices.1) == edge.ends.1
-  }
+  not link.is_up or any edge in edges { is_edge_of(edge, numbers, link) }
 }
 
 spec fn Topology.group_of(self, office: Text, hour: HourOfWeek) -> Int? {
