@@ -55,14 +55,18 @@ fn Pair.live_a_minute(edit self, number: Size, now: Moment) -> Bool {
   has_crossed
 }
 
-// `longest_silence` is the longest time in which nothing crossed once the dead link had been
-// blamed, and is none if it never was. `was_excused` says that a success after its death counted
-// for it.
-data Outcome { longest_silence: Duration? = none, was_excused: Bool = false }
+// These are the longest times, once the dead link had been blamed, in which no exchange finished
+// crossing, and in which none was under way by the backup. The first is none if it never was
+// blamed.
+data Outcome {
+  longest_silence: Duration? = none,
+  longest_idle: Duration = 0s,
+  was_excused: Bool = false,  // A success after the link's death counted for it.
+}
 
 // Lives from an hour before the cheap link dies.
 fn Pair.live(edit self, dies_at: Moment, until: Moment) -> Outcome {
-  var now = dies_at - 1h, silent_since: Moment? = none, outcome = Outcome {}
+  var now = dies_at - 1h, silent_since: Moment? = none, idle = 0s, outcome = Outcome {}
   while now <= until {
     @company.wires[0].is_dead = now >= dies_at
     var has_crossed = false
@@ -75,6 +79,10 @@ fn Pair.live(edit self, dies_at: Moment, until: Moment) -> Outcome {
     if silent_since is some(since) {
       outcome.longest_silence = max(outcome.longest_silence else 0s, now - since)
       if has_crossed { silent_since = now }
+      idle += 1m
+      outcome.longest_idle = max(outcome.longest_idle, idle)
+      is_crossing = @routines.any(it => it.running.any(attempt => attempt.partner.links == ["1"]))
+      if has_crossed or is_crossing { idle = 0s }
     } else if cheap.outcomes.blamed_failure() is not none {
       silent_since = now
     }
@@ -105,7 +113,8 @@ fn random_window(edit rng: random.Rng) -> Window {
   Window { days, from, to: (from + 1 + rng.below(23)) % 24 }
 }
 
-fn expect_backup_is_used(seed: u32, longest_attempt: Int) {
+// Returns none if the link is never open, and so is never tried.
+fn live_with_dead_link(seed: u32, longest_attempt: Int) -> Outcome? {
   var rng = random.new(seed)
   open = hours.from_windows(List.filled_by(1 + rng.below(3), _ => random_window(edit rng)))
   others: List<Size> = List.filled_by(rng.below(3), _ => rng.below(2))
@@ -116,21 +125,27 @@ fn expect_backup_is_used(seed: u32, longest_attempt: Int) {
 
   var pair = Pair(open, homes, rhythms, seed)
   dies_at = first_monday + 1m * rng.below(hours.per_week * 60)
-  outcome = pair.live(dies_at, until: dies_at + 24h * 8)
-  if not open.is_empty() { expect outcome.keeps_the_rules() }
+  if open.is_empty() { none } else { pair.live(dies_at, until: dies_at + 24h * 8) }
 }
 
 test "once a dead link is blamed, changes cross by its backup every hour, whatever its hours" (
   seed: u32,
 ) {
-  expect_backup_is_used(seed, longest_attempt: 0)
+  expect (live_with_dead_link(seed, longest_attempt: 0) else return).keeps_the_rules()
 }
 
 test "they still do when an exchange takes up to 10 minutes" (seed: u32) {
-  expect_backup_is_used(seed, longest_attempt: 10)
+  expect (live_with_dead_link(seed, longest_attempt: 10) else return).keeps_the_rules()
 }
 
 // The backup's success and the dead link's failure may then be first reported together.
 test "and when it takes nearly its whole quarter of an hour" (seed: u32) {
-  expect_backup_is_used(seed, longest_attempt: 14)
+  outcome = live_with_dead_link(seed, longest_attempt: 14) else return
+  expect not outcome.was_excused and outcome.longest_silence is not none
+  expect outcome.longest_idle <= 1h
+}
+
+test "a slow exchange that begins within the hour may end just after it" {
+  outcome = live_with_dead_link(1227, longest_attempt: 14) else panic("the link is never open")
+  expect outcome.longest_idle <= 1h and outcome.longest_silence == 62m
 }
