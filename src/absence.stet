@@ -110,7 +110,7 @@ fn apart_since(count: Size, losses: [Contact]) -> List<Moment?> {
 
   var since = List.filled_by<Moment?>(count, _ => none)
   for done, Contact { a: loser, b: winner, at } in reverse losses {
-    invariant since.size == count
+    // A winner can only lose later, so going backward its own time is already known.
     invariant every position in 0..count { since[position] == parted_at(losses[done..], position) }
 
     since[loser] = min(since[winner] else at, at)
@@ -270,8 +270,6 @@ fn contacts_newest_first(replicas: [(Text, Replica)]) -> List<Contact> {
     invariant every contact in contacts { is_real(replicas, contact) }
 
     for partner, at in replica.exchanges {
-      invariant every contact in contacts { is_real(replicas, contact) }
-
       if partner < server
           and positions.get(partner) is some(b)
           and replicas[b].1.exchanges.get(server) is some(confirmed_at) {

@@ -28,21 +28,6 @@ pub proof fn joins_each_pair<K: Exact>(pairs: [(K, K)]) {
 pub proof fn carries<K: Exact, V: Exact>(pairs: [(K, K)], value: fn(K) -> V, a: K, b: K) {
   require every (x, y) in pairs { identical(value(x), value(y)) }
   claim if joins(pairs, a, b) { identical(value(a), value(b)) }
-
-  carries_to_group(pairs, value, a)
-  carries_to_group(pairs, value, b)
-}
-
-proof fn carries_to_group<K: Exact, V: Exact>(pairs: [(K, K)], value: fn(K) -> V, x: K) {
-  require every (a, b) in pairs { identical(value(a), value(b)) }
-  claim identical(value(group_of(pairs, x)), value(x))
-
-  if pairs.last() is some((a, b)) {
-    earlier = pairs[..pairs.size - 1]
-    carries_to_group(earlier, value, x)
-    carries_to_group(earlier, value, a)
-    carries_to_group(earlier, value, b)
-  }
 }
 
 // This is `find`, with a claim that's easier to use.

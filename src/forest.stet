@@ -60,7 +60,6 @@ pub fn Forest.add_all(edit self, routes: [Route]) {
   }
 
   for done, route in routes {
-    invariant every kept in @routes { (old @routes).has(kept) or routes.has(kept) }
     invariant every a: Int {
       every b: Int {
         if (old self).joins(a, b) { @joins(a, b) }

@@ -33,7 +33,6 @@ pub fn Hours.is_empty(self) -> Bool {
       any hour: HourOfWeek { @has(hour) }
     }
   } by {
-    prove any hour in 0..24 { (@days[day] >> hour) & 1 == 1 } by bits
     prove every hour in 0..24 { @has(day * 24 + hour) == ((@days[day] >> hour) & 1 == 1) }
   }
 

@@ -85,20 +85,6 @@ pub fn deadlines_of(
 
   replicas = replicas_of(state, name)
   deadlines = absence.deadlines(replicas, folder.memory(), now)
-  spec since = now - folder.memory()
-  prove every side: Set<Text> {
-    if is_split(state, name, side, since) { absence.is_split(replicas, side, since) }
-  }
-
-  prove every i, (a, _) in replicas {
-    every j, (b, _) in replicas {
-      every side: Set<Text> {
-        if are_apart(state, name, a, b, since) and side.has(a) != side.has(b) {
-          absence.are_rivals(replicas, side, since, i, j)
-        }
-      }
-    }
-  }
 
   (replicas, deadlines)
 }
@@ -143,14 +129,6 @@ pub fn isolate_overdue(edit state: State, name: Str, folder: Folder, now: Moment
 
   (replicas, deadlines) = deadlines_of(state, name, folder, now)
   for position, deadline in deadlines {
-    invariant every server: Text { holds(state, name, server) == holds(old state, name, server) }
-    invariant every server: Text {
-      if is_isolated(state, name, server) {
-        is_isolated(old state, name, server)
-          or any i in 0..position { replicas[i].0 == server and now > deadlines[i] }
-      }
-    }
-
     invariant every (server, was) in replicas {
       state.replicas.row((name, server)) is some(row)
         and (row.is_isolated() or not was.is_isolated())

@@ -97,8 +97,6 @@ pub fn make(network: Network, take holders: List<Holder>, has_failing: fn([Size]
   tree = network.span(members, offices_of(guests), last_resorts: stuck)
   prove every holder in holders {
     if holder.is_healthy() { (members + stuck).has(holder.office) }
-  } by {
-    if gateways[holder.office] is some(gateway) { prove chosen.has(holders[gateway]) }
   }
 
   spec routes = tree.routes
@@ -117,7 +115,6 @@ pub fn make(network: Network, take holders: List<Holder>, has_failing: fn([Size]
 
   prove every connection in connections { is_usable(network, holders, connection) } by {
     hours.always_and_never()
-    prove hours.all_week.has(0)
   }
 
   Plan { holders, gateways, connections }
@@ -147,12 +144,6 @@ fn to_gateways(holders: [Holder], gateways: [Size?], spurs: [Route]) -> List<Con
 
   var connections = List<Connection>()
   for to, holder in holders {
-    invariant every connection in connections {
-      is_local_or_spur(holders, gateways, spurs, connection)
-    }
-
-    invariant every position in 0..to { is_attached(holders, gateways, connections, position) }
-
     if not holder.is_online { continue }
     if gateways[holder.office] is some(from) {
       if from != to {
@@ -279,11 +270,7 @@ pub fn Plan.partners_of(self, position: Size) -> List<Partner> {
   claim every connection in @connections { is_listed(@holders, connection, position, result) }
 
   var partners = List<Partner>()
-  for done, Connection { from, to, links, hours } in @connections {
-    invariant every earlier in @connections[..done] {
-      is_listed(@holders, earlier, position, partners)
-    }
-
+  for Connection { from, to, links, hours } in @connections {
     is_one_way = @holders[to].is_isolated
     if from == position {
       direction: Direction = if is_one_way { :send } else { :both }

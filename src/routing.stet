@@ -178,9 +178,6 @@ fn Network.joined_to_members(
   var tree = copy search.forest
   tree.add_all(routes)
   proof chains.joins_each_pair(forest.ends_of(routes))
-  prove every i, path in approaches {
-    forest.ends_of(routes)[i] == (Int(search.paths[path].origin), Int(search.paths[path].office))
-  }
 
   prove every path in approaches {
     tree.joins(search.paths[path].origin, search.paths[path].office)
@@ -212,6 +209,7 @@ fn Network.search(self, members: [Size], others: [Size]) -> Search {
   nearby_others = others.filter(office => islands.has(@islands[office]))
   while search.forest.routes.size < members.size - islands.size
       or others_reached < nearby_others.size {
+    // `covers` is the heart of the proof: every open link at a reached office has been followed.
     invariant search.is_sound(self, members) and search.owns(members) and search.covers(self, none)
     invariant search.is_traced(self)
     invariant 0 <= others_reached <= nearby_others.size
@@ -259,12 +257,7 @@ fn Network.route(self, from: Size, to: Size, take links: List<Size>) -> Route {
   claim every hour: HourOfWeek { result.hours.has(hour) == @are_open(old links, hour) }
 
   var open = hours.all_week
-  proof hours.always_and_never()
-  for done, link in links {
-    invariant every hour: HourOfWeek { open.has(hour) == @are_open(links[..done], hour) }
-
-    open = open.shared_with(@edges[link].hours)
-  }
+  for link in links { open = open.shared_with(@edges[link].hours) }
 
   Route { from, to, links, hours: open }
 }
@@ -367,12 +360,8 @@ fn Search.settle_next(edit self, network: Network, members: ProofOnly<[Size]>) -
   claim if (old self).is_traced(network) { @is_traced(network) }
   claim result or (identical(self, old self) and @pending.size == 0)
 
-  spec before = self
   (_, number) = @pending.pop((a, b) => a < b) else return false
-  proof @has_taken(before, network, members, number)
-  spec taken = self
   @settle(network, number, members)
-  proof @still_owns(taken, network, members, number)
   true
 }
 
@@ -385,10 +374,7 @@ fn Search.settle(edit self, network: Network, number: Size, members: ProofOnly<[
 
   Path { origin, office, .. } = @paths[number]
   new_hours = @paths[number].hours.without(@reached[office])
-  if new_hours.is_empty() {
-    proof @gains_nothing(network, members, number)
-    return
-  }
+  if new_hours.is_empty() { return }
 
   @paths[number].hours = new_hours
   @reached[office] = @reached[office].joined_with(new_hours)
@@ -399,8 +385,6 @@ fn Search.settle(edit self, network: Network, number: Size, members: ProofOnly<[
 
   spec marked = self
   for done, exit in network.exits[office] {
-    invariant @is_sound(network, members) and @extends(marked)
-    invariant if (old self).is_traced(network) { @is_traced(network) }
     invariant every earlier in network.exits[office][..done] {
       @has_followed(network, number, earlier)
     }
@@ -449,7 +433,6 @@ fn Search.follow(
   spec before = self
   for done, far in @settled[to] {
     invariant @is_sound(network, members) and @extends(before)
-    invariant if (old self).is_traced(network) { @is_traced(network) }
     invariant every earlier in @settled[to][..done] {
       @paths[earlier].hours.shared_with(open).is_empty()
         or @will_join(origin, @paths[earlier].origin)

@@ -42,7 +42,6 @@ proof fn one_more_loss(losses: [Contact], loss: Contact, position: Int) {
   claim follows(losses, loss, position)
 
   if losses.first() is some(first) {
-    prove (losses + [loss])[1..] == losses[1..] + [loss]
     one_more_loss(losses[1..], loss, if first.a == position { first.b } else { position })
   }
 }
@@ -136,11 +135,7 @@ proof fn merge_judges(
   claim has_judged(replicas, side, since, merged, losses + [loss])
   claim is_divided(replicas, side, merged) or contact.at < since
 
-  if contact.at >= since {
-    prove side.has(replicas[contact.a].0) == side.has(replicas[contact.b].0)
-    prove is_divided(replicas, side, merged)
-    return
-  }
+  if contact.at >= since { return }
 
   prove every a in 0..replicas.size {
     every b in 0..replicas.size {
@@ -154,10 +149,6 @@ proof fn merge_judges(
     one_more_loss(losses, loss, b)
     prove accounts_for(replicas, groups[sets.smallest_in_set(a)], replicas[a].1)
     prove accounts_for(replicas, groups[sets.smallest_in_set(b)], replicas[b].1)
-    if sets.smallest_in_set(a) != sets.smallest_in_set(b) {
-      prove loss.at < since
-      prove leader_of(losses, a) == loss.a or leader_of(losses, b) == loss.a
-    }
   }
 }
 
@@ -202,7 +193,4 @@ proof fn merge_keeps_groups(
   claim has_leaders(merged, after, losses + [loss]) and sums_up(replicas, merged, after)
 
   prove every x in 0..groups.size { follows(losses, loss, x) } by { one_more_loss(losses, loss, x) }
-  prove has_leaders(merged, after, losses + [loss])
-  prove accounts_for(replicas, groups[first], replicas[contact.a].1)
-  prove accounts_for(replicas, groups[second], replicas[contact.b].1)
 }

@@ -43,7 +43,6 @@ proof fn counts_heads(pairs: [(Int, Int)], offices: [Size]) {
     earlier = pairs[..pairs.size - 1]
     counts_heads(earlier, offices)
     has_head(earlier, offices, a)
-    has_head(earlier, offices, b)
     count_is_less(
       offices,
       it => is_head(pairs, it),
@@ -105,7 +104,6 @@ pub proof fn Forest.fills_islands(
     islands.get(group_of(pairs, Int(office))) == islands[office]
   } by {
     chains.carries(pairs, it => islands.get(it), group_of(pairs, Int(office)), office)
-    has_head(pairs, offices, office)
   }
 
   (first, second) = (group_of(pairs, Int(a)), group_of(pairs, Int(b)))
@@ -120,9 +118,6 @@ pub proof fn Forest.fills_islands(
     )
     prove every office in offices {
       any other in others { islands[other] == islands[office] }
-    } by {
-      head = group_of(pairs, Int(office))
-      prove is_in(others, if head == second { first } else { head })
     }
 
     pigeonhole(counted.items(), it => it.key, others.map(it => islands[it]))

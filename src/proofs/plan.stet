@@ -81,11 +81,6 @@ proof fn joins_through_gateways(
 
   pairs = two_way(holders, connections)
   chains.joins_each_pair(pairs)
-  prove every connection in connections {
-    if is_source(holders, connection.from) and is_source(holders, connection.to) {
-      chains.joins(pairs, holders[connection.from].server, holders[connection.to].server)
-    }
-  }
 
   chains.carries(
     forest.ends_of(routes),

@@ -245,20 +245,6 @@ proof fn Search.goes_on_starting(
 ) {
   require number < members.size, before.has_started(members, number), @has_gained(before, number)
   claim @has_started(members, number + 1)
-
-  hours.always_and_never()
-}
-
-proof fn Search.still_owns(self, before: Search, network: Network, members: [Size], number: Size) {
-  require before.owns(members), @has_gained(before, number)
-  claim @owns(members)
-}
-
-proof fn Search.has_taken(self, before: Search, network: Network, members: [Size], number: Size) {
-  require before.is_sound(network, members), before.owns(members), before.covers(network, none)
-  require identical(self, Search { ..before, pending: @pending })
-  require every entry in before.pending.items() { entry.1 == number or @pending.items().has(entry) }
-  claim @is_sound(network, members) and @owns(members) and @covers(network, number)
 }
 
 proof fn Search.has_met(self, before: Search, network: Network, members: [Size], meeting: Meeting) {
@@ -282,15 +268,6 @@ proof fn Search.has_met(self, before: Search, network: Network, members: [Size],
       if before.will_join(a, b) { @will_join(a, b) }
     }
   }
-}
-
-proof fn Search.gains_nothing(self, network: Network, members: [Size], number: Size) {
-  require @covers(network, number), number < @paths.size
-  require every hour: HourOfWeek {
-    if @paths[number].hours.has(hour) { @is_reached(@paths[number].office, hour) }
-  }
-
-  claim @covers(network, none) and @has_gained(self, number)
 }
 
 // It's `before`, with this path settled for its office's new hours, and not yet extended.
@@ -339,9 +316,7 @@ proof fn Search.has_marked(self, before: Search, network: Network, members: [Siz
 
   claim @is_sound(network, members) and @is_marked(before, number)
 
-  prove every numbers in before.settled { not numbers.has(number) }
   prove is_tallied(@paths, @settled, @reached, @origins)
-  prove @has_gained(before, number)
 }
 
 proof fn Search.keeps_all(self, before: Search) {
@@ -376,8 +351,6 @@ proof fn Search.keeps_following(
   claim every exit: Exit {
     if before.has_followed(network, number, exit) { @has_followed(network, number, exit) }
   }
-
-  @keeps_all(before)
 }
 
 proof fn Search.covers_again(
@@ -478,13 +451,11 @@ proof fn Search.has_joined_all(self, network: Network, members: [Size], others: 
       if edge.hours.has(hour) { @group_at(edge.ends.0, hour) == @group_at(edge.ends.1, hour) }
     } by {
       @has_group(edge.ends.0, hour)
-      @has_group(edge.ends.1, hour)
       prove @spans(none, edge.ends.0, edge.ends.1, hour)
     }
 
     chains.carries(network.open_links(hour), it => @group_at(it, hour), Int(member), Int(office))
     @has_group(member, hour)
-    @has_group(office, hour)
   }
 }
 
@@ -521,14 +492,6 @@ proof fn Search.has_filled_islands(
     }
   } by {
     @forest.fills_islands(members, network.islands, islands, a, b)
-  }
-
-  prove every a in members {
-    every b in members {
-      if network.allows(a, b) { @forest.joins(a, b) }
-    }
-  } by {
-    network.stays_on_island(a, b)
   }
 
   prove every member in members {

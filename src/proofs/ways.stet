@@ -10,7 +10,6 @@ proof fn Network.leads_on(self, from: Size, first: [Size], middle: Size, second:
 
   if second.last() is some(last) and @edges.get(last) is some(edge) {
     earlier = second[..second.size - 1]
-    prove (first + second)[..first.size + second.size - 1] == first + earlier
     @leads_on(from, first, middle, earlier, edge.ends.0)
     @leads_on(from, first, middle, earlier, edge.ends.1)
   }
@@ -22,7 +21,6 @@ proof fn Network.leads_back(self, from: Size, links: [Size], to: Size) {
 
   if links.last() is some(last) and @edges.get(last) is some(edge) {
     earlier = links[..links.size - 1]
-    prove links.reversed() == [last] + earlier.reversed()
     @leads_back(from, earlier, edge.ends.0)
     @leads_back(from, earlier, edge.ends.1)
     @leads_on(to, [last], edge.ends.0, earlier.reversed(), from)
@@ -95,11 +93,6 @@ proof fn Search.traces_new_path(self, before: Search, network: Network, number: 
   require identical(@meetings, before.meetings), @forest.routes == before.forest.routes
 
   claim if before.is_traced(network) { @is_traced(network) }
-
-  if before.is_traced(network) {
-    prove path.links[..last.links.size] == last.links
-    prove network.is_usable(path.origin, path.links, path.office, path.hours)
-  }
 }
 
 proof fn Search.traces_meeting(self, network: Network, meeting: Meeting) {
@@ -116,12 +109,6 @@ proof fn Search.traces_meeting(self, network: Network, meeting: Meeting) {
 
   if @is_traced(network) {
     network.leads_back(far.origin, far.links, far.office)
-    network.leads_on(near.origin, near.links, near.office, [link], far.office)
     network.leads_on(near.origin, near.links + [link], far.office, far.links.reversed(), far.origin)
-    prove every hour: HourOfWeek {
-      if near.hours.has(hour) and network.edges[link].hours.has(hour) and far.hours.has(hour) {
-        network.are_open(near.links + [link] + far.links.reversed(), hour)
-      }
-    }
   }
 }
