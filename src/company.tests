@@ -196,10 +196,14 @@ pub fn Company.sides_since(self, since: Moment) -> List<Int> {
   labels
 }
 
+pub fn Company.make_changes(edit self) {
+  for number, edit machine in @machines { machine.changes = Set.of([Int(number)]) }
+}
+
 // Each server makes a change. Returns the joinable pairs between which it's late. It may take a day
 // for each hop between offices, and `spare_days` more.
 pub fn Company.spread_changes(edit self, spare_days: Int = 0) -> List<(Int, Int)> {
-  for number, edit machine in @machines { machine.changes = Set.of([Int(number)]) }
+  @make_changes()
   var missing = @joinable()
   hops = Set.of(@machines.map(it => it.office)).size - 1
   for _ in 0..(hops + spare_days) * quarters_per_day + 4 {
