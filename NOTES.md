@@ -53,6 +53,8 @@
   gateway only if that's its own office's, or no other can be reached.
 - A link is blamed for a failure over it, unless something crossed it in the 30 minutes before or
   since. A reported route that's never open keeps it failing only for the hour.
+- For rule 10, changes are crossing while an exchange is under way. Two that take most of a quarter
+  of an hour can end a few minutes more than an hour apart.
 - A failed route's hours are those that its links have now, leaving out any that's down or removed.
   Of two routes that failed at the same moment, the one that was reported first counts.
 - Saving a link again forgets what was reported. If a server then repeats the same failure, that

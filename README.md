@@ -99,8 +99,8 @@ Send `POST /check-in` every 5 minutes, with the server's key and every folder th
   old is taken for a copy that was restored from an old backup.
 - Add `failed_at`, the time of the last attempt that failed, for former partners too. That's how
   failing links and servers are found.
-- `links` is the route of the **last attempt** with that partner, and changes only with a new
-  attempt. Don't copy it from the latest list, or an old failure is put on a route that you haven't
+- `links` is the route of the **last attempt** with that partner, and changes only when a new attempt
+  ends. Don't copy it from the latest list, or an old failure is put on a route that you haven't
   tried.
 - The reply has each folder's `status` and `partners`, and the `unknown_folders` that were passed
   over. Exchange with each partner in every quarter of an hour that its `hours` are open, and with
@@ -111,34 +111,61 @@ Send `POST /check-in` every 5 minutes, with the server's key and every folder th
 
 ## What's proved, and what isn't
 
-**Proved,** of the partners that are worked out for a folder at a check-in:
-- The server and each of its partners are on record as holding that folder.
+The rules' numbers are those in NOTES.md. Each proof is about a call that returns, and takes the
+store's word for its tables. None covers reading the request or writing the JSON.
+
+**Proved, of the plan and the partners that are worked out at a check-in:**
+- Two healthy holders, stuck or not, are connected by a chain of partners if they're in one office,
+  or if links that are up join their offices in some hour (rule 1). Each holder is told every partner
+  with which the plan has it exchange both ways. That's for one moment's data, and servers that check
+  in at different times may have lists from different plans.
+- Each connection's links are up, lead from the one office to the other, and are all open in its
+  hours, of which there's at least one. Turning those into names and windows is only tested.
+- The server and each of its partners are on record as holding that folder (rule 3).
 - Whichever of them is to send changes isn't isolated, and the list runs out by the time that
-  server's last check-in with the folder is as old as deletions are remembered.
+  server's last check-in with the folder is as old as deletions are remembered (rule 2).
+- Two servers are *apart* if both began or were rebuilt longer ago than deletions are remembered, and
+  in that time no chain of rebuilds, and exchanges that both ends reported, has joined them. That
+  includes one that checks in but can't exchange. They're never both healthy, and never partners both
+  ways. Such a split leaves at least one copy that's only isolated for its own silence. Which side
+  that is, and what becomes of a newer copy on the other, are only tested.
+- The gateway that's chosen for an office isn't stuck if any healthy holder there isn't, though
+  finding who is stuck is only tested.
 
-It's also proved that a folder's report leaves the server isolated if it already was, or had been
-silent for too long, unless it names a rebuild. A rebuild only ends an isolation if it's dated after
-it and names a source that isn't isolated. The gateway that's chosen for an office isn't stuck if
-any healthy holder there isn't, though finding who is stuck is only tested. The proofs take the
-store's word for its tables, and don't cover reading the request or writing the JSON.
+**Proved, of the steps that record a check-in or a restart.** That the routes take those steps is
+tested, and so is storing a report's exchanges on its replica.
+- Unless a folder's report names a rebuild, it leaves the server isolated if it already was, or had
+  been silent for too long. Of it and any server that it's apart from, one is then isolated.
+- A report isolates its copy if its newest success is too old and isn't the one last reported.
+- A rebuild only ends an isolation if it's dated after it and names a source that isn't isolated.
+- A restart succeeds just when that server holds the folder and every holder is isolated or overdue.
+  It leaves that server as the only source, even among former holders.
+- A link's last success only changes to one that the check-in reports over that link. It's never a
+  remembered success, or an older one, that comes with a later failure, nor the remembered one with
+  another route (rule 9). A report's newest successes are remembered with their routes, and it only
+  replaces a registered partner's with a newer one. Routes are compared by a 64-bit hash.
 
-**Checked at every change to the data:** an isolation lasts until a rebuild or a restart, only
-registered servers hold folders, no link or server is left without its office, and the route on which
-a link failed is kept while the link refers to it.
+**Checked at every change to the data:**
+- An isolation ends only by the server's own recent rebuild from a source, or by an administrator's
+  restart of a folder that has none. It can't be dated back, and no check-in or longer memory can pass
+  over a silence.
+- Only registered servers hold folders, no link or server is left without its office, and the route
+  on which a link failed is kept while the link refers to it.
 
 **Only tested:**
-- That all healthy holders are connected whenever the links allow it, by the cheapest tree past
-  stuck offices. The search is compared with a slow model, and a generated company lives through
-  months of outages.
-- Isolating servers that check in but don't exchange, are cut off together, or were restored from an
-  old backup, and that a server which keeps exchanging isn't isolated.
-- The worst delay, which is compared with spreading a change step by step, and who is cut off.
-- That changes go on arriving when a link dies or a server breaks, in generated companies with random
-  opening hours, except where the rules about blame and stuck offices win.
-- That a success counts only for the route that it was first reported with, in generated histories.
-- That once a dead link is blamed, changes cross every hour by a direct backup that's always open,
-  for two offices with random hours and up to four servers, whose exchanges take no time.
-- The other rules about reported failures, who may call each route, and crashes and races.
+- That the tree is the cheapest that goes past stuck offices and avoids failing links (rule 4), which
+  is compared with a slow model, and that an isolated holder is given a source to rebuild from.
+- The worst delay and who is cut off (rule 5), against a model and against generated companies.
+- That changes go on arriving when a link dies or a server breaks (rules 7 and 8), in generated
+  companies with random daily hours, except where the rules about blame and stuck offices win. A
+  change is allowed a day for each hop, and one more while the fault is being found.
+- Routing around failures and isolation together, in such companies with a memory of four days. Who
+  is a source, and that nobody is isolated needlessly, are checked against what really happened.
+- That a success does count for the route that it was first reported with, in generated histories.
+- That once a dead link is blamed, changes cross every hour by a direct backup that's always open
+  (rule 10), for two offices with random hours and up to four servers. If exchanges take up to 10
+  minutes, one ends in every hour. If they take up to 14, one is under way in every hour.
+- The other rules about reported failures, who may call each route (rule 6), and crashes and races.
 - The largest sizes, on the built server, by test/largest.py and slow/every_server_full.sh.
 
 The service believes what servers report. It can't see whether one really rebuilt its copy, or obeys
