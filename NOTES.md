@@ -8,6 +8,9 @@
   than 5 minutes. At worst, a link that worked and then failed again is avoided for another hour.
   `outcomes_for` in src/reports.stet is the whole exception. A server that's late to check in can still
   get past it, and would have to report a success's own route to end that.
+- **Do servers change `links` when an attempt ends, or when it begins?** README.md now says when it
+  ends, and rules 9 and 10 are tested that way. A server that reports a running attempt's route can put
+  its last success or failure on a route that it didn't cross, and the service can't tell.
 
 ## Rules that must always hold
 1. All healthy holders of a folder, stuck ones too, are connected whenever the available links allow
