@@ -223,6 +223,27 @@ test "when every holder is isolated, an administrator chooses the copy to go on 
   })
 }
 
+test "a restart counts even if it's made before that server is back" {
+  with_server(() => {
+    Company { o1, p1, .. } = company()
+    all_check_in([o1, p1])
+    wait(1m)
+    unreported = Exchange { partner: "o1", succeeded_at: Clock.now() }
+
+    wait(day * 31)
+    expect admin().post("/folders/docs/restart", `{"server":"p1"}`).status() == 204
+    expect status_of(o1) == "isolated" and ask(o1).is_empty()
+    expect summary("offline") == "1"
+
+    wait(day)
+    for _ in 0..2 {
+      expect report_one(p1, unreported).is_empty() and status_of(p1) == "healthy"
+    }
+
+    expect ask(o1) == ["p1 by oslo-paris (receive)"]
+  })
+}
+
 test "a list of partners runs out when one of them would have been away too long" {
   with_server(() => {
     Company { o1, p1, .. } = company_without_p1_for(day * 30 - 2m)
