@@ -197,6 +197,13 @@ pub fn restart(edit state: State, name: Str, server: Str, now: Moment) {
     }
   }
 
+  // And nothing that happened before the restart leaves it overdue.
+  claim if succeeds
+      and state.folders.row(name) is some(folder)
+      and deadlines_of(state, name, folder, now) returns judged {
+    not is_overdue(judged, server, now)
+  }
+
   // It's refused while any holder is still a source, and not otherwise.
   claim if (old state).folders.row(name) is some(folder)
       and deadlines_of(old state, name, folder, now) returns judged {
