@@ -74,6 +74,8 @@
   isolated, and then it's isolated too.
 - Dropping a folder, registering the same name again and lengthening the memory don't end an
   isolation. Removing the folder forgets it.
+- A restart may name a server that's switched off. Its absence is then counted from the restart, and
+  its next report isn't taken for an old backup.
 - A rebuild that doesn't count is passed over, and the reply still says `isolated`.
 - A check-in with a time more than 5 minutes ahead gets 400, and nothing in it is recorded.
 - An office is cut off if it's outside the group with the most healthy holders, or in the list that

@@ -55,7 +55,9 @@ pub spec fn are_rivals(
 pub fn deadlines(replicas: [(Text, Replica)], memory: Duration, now: Moment) -> List<Moment> {
   require memory > 0s
   claim result.size == replicas.size
-  claim every position, deadline in result { deadline <= replicas[position].1.seen_at + memory }
+  claim every position, deadline in result {
+    deadline <= replicas[position].1.present_at() + memory
+  }
 
   // If the folder has been split for too long, the sources of one side or the other are overdue.
   claim every side: Set<Text> {
@@ -71,14 +73,14 @@ pub fn deadlines(replicas: [(Text, Replica)], memory: Duration, now: Moment) -> 
   // A split never ends every source. One is only ever overdue for its own silence.
   claim if replicas.any(it => not it.1.is_isolated()) {
     any position, (_, replica) in replicas {
-      not replica.is_isolated() and result[position] == replica.seen_at + memory
+      not replica.is_isolated() and result[position] == replica.present_at() + memory
     }
   }
 
   apart = apart_since(replicas.size, merge_groups(replicas, memory, now))
   List.filled_by(replicas.size, position => {
     (_, replica) = replicas[position]
-    var last_present = replica.seen_at
+    var last_present = replica.present_at()
     if apart[position] is some(since) {
       last_present = min(last_present, since)
 

@@ -65,13 +65,12 @@ spec fn has_partner(partners: [PartnerView], server: Str) -> Bool {
   any partner in partners { partner.server == server and partner.direction is :both }
 }
 
-// It isn't isolated, and has checked in with the folder since the oldest deletion that's
-// remembered.
+// It isn't isolated, and has been present since the oldest deletion that's remembered.
 spec fn may_be_source(state: State, folder: Str, server: Str, at: Moment) -> Bool {
   state.folders.row(folder) is some(settings)
     and state.replicas.row((folder, server)) is some(replica)
     and replica.isolated_at is none
-    and at <= replica.seen_at + 24h * settings.deletions_remembered_days
+    and at <= replica.present_at() + 24h * settings.deletions_remembered_days
 }
 
 // Returns none if the server doesn't hold the folder.

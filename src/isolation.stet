@@ -66,12 +66,18 @@ pub fn deadlines_of(
   claim every position, (server, replica) in result.0 {
     state.replicas.row((name, server)) is some(row)
       and identical(row, replica)
-      and result.1[position] <= replica.seen_at + folder.memory()
+      and result.1[position] <= replica.present_at() + folder.memory()
   }
 
   claim every server: Text {
     if state.replicas.row((name, server)) is not none {
       any (listed, _) in result.0 { listed == server }
+    }
+  }
+
+  claim if result.0.any(it => not it.1.is_isolated()) {
+    any position, (_, replica) in result.0 {
+      not replica.is_isolated() and result.1[position] == replica.present_at() + folder.memory()
     }
   }
 
@@ -105,7 +111,7 @@ spec fn is_overdue(
 pub fn isolate_overdue(edit state: State, name: Str, folder: Folder, now: Moment) {
   claim every server: Text {
     if (old state).replicas.row((name, server)) is some(was)
-        and (was.is_isolated() or now > was.seen_at + folder.memory()) {
+        and (was.is_isolated() or now > was.present_at() + folder.memory()) {
       is_isolated(state, name, server)
     }
   }

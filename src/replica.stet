@@ -18,7 +18,13 @@ pub data Replica {
   last_reported: Moment? = none,         // The newest success in the last report that had any.
   reached_outside_at: Moment? = none,    // The last success with another office.
   failing_partners: Int = 0,
-  is_stuck: Bool = false,  // Its last report looks as if the server itself is broken.
+  is_stuck: Bool = false,           // Its last report looks as if the server itself is broken.
+  is_just_restarted: Bool = false,  // The folder was restarted from it, and it hasn't checked in.
+}
+
+// Its absence is counted from this time, or from an earlier one if it's apart from the rest.
+pub fn Replica.present_at(self) -> Moment {
+  if @is_just_restarted { @started_at } else { @seen_at }
 }
 
 // A check-in can seem to be in the future if the clock was set back.
@@ -33,9 +39,10 @@ pub fn Replica.is_isolated(self) -> Bool { @isolated_at is not none }
 // Keeps the earlier time, so that a clock that was once fast doesn't hold up every rebuild.
 pub fn Replica.isolate(edit self, now: Moment) { @isolated_at = min(@isolated_at else now, now) }
 
-// Makes an isolated replica a source again.
+// Makes an isolated replica a source again, by a rebuild `from` another, or else by a restart.
 pub fn Replica.start_again(edit self, at: Moment, take from: Text?) {
   @isolated_at = none
   @started_at = at
   @rebuilt_from = from
+  @is_just_restarted = from is none
 }

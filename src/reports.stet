@@ -79,7 +79,7 @@ fn record_folder(edit state: State, server: Str, report: FolderReport, now: Mome
   // Checking in doesn't make up for an absence, however recent the exchanges that it reports.
   claim if (old state).folders.row(report.name) is some(folder)
       and (old state).replicas.row((report.name, server)) is some(was)
-      and (was.is_isolated() or now > was.seen_at + 24h * folder.deletions_remembered_days)
+      and (was.is_isolated() or now > was.present_at() + 24h * folder.deletions_remembered_days)
       and report.rebuilt is none {
     isolation.is_isolated(state, report.name, server)
   }
@@ -255,12 +255,23 @@ fn updated_replica(
         and source.isolated_at is none)
   }
 
-  // A copy that turns out to be too old, as after a restore, is isolated whatever else it reports.
+  // A copy that turns out to be too old, as after a restore, is isolated whatever else it reports,
+  // unless an administrator has just chosen it.
   claim if report.newest_success() is some(newest)
       and now > newest + memory
-      and state.replicas.row((report.name, server))?.last_reported != newest {
+      and state.replicas.row((report.name, server))?.last_reported != newest
+      and state.replicas.row((report.name, server))?.is_just_restarted != true {
     result.is_isolated()
   }
+
+  // Nothing in the first report after a restart undoes it, and only that report is let off.
+  claim if state.replicas.row((report.name, server)) is some(was)
+      and was.is_just_restarted
+      and not was.is_isolated() {
+    not result.is_isolated()
+  }
+
+  claim result.present_at() <= now and not result.is_just_restarted
 
   var replica = state.replicas.get((report.name, server)) else newcomer(state, report, now)
   replica.is_held = true
@@ -275,9 +286,12 @@ fn updated_replica(
   if report.newest_success() is some(newest) {
     // An old time that's news means an old copy, such as one restored from a backup. One that was
     // known already may only mean that there has been nobody to exchange with.
-    if now > newest + memory and replica.last_reported != newest { replica.isolate(now) }
+    is_news = replica.last_reported != newest and not replica.is_just_restarted
+    if is_news and now > newest + memory { replica.isolate(now) }
     replica.last_reported = newest
   }
+
+  replica.is_just_restarted = false
 
   if not replica.is_isolated() {
     // An unknown partner is only kept while it's reported, so that made-up ones can't pile up.

@@ -137,7 +137,7 @@ pub State is saved_state.Stored {
       replicas.all()
         .under(name)
         .values()
-        .all(it => it.is_isolated() or tx.now <= it.seen_at + memory)
+        .all(it => it.is_isolated() or tx.now <= it.present_at() + memory)
     })
 
     tx.guard_rule("a longer memory doesn't excuse a silence", silence_counts)
@@ -191,10 +191,11 @@ pub State is saved_state.Stored {
 // Whether a replica that isn't isolated now has been let off an isolation or an absence.
 fn starts_again(before: State, folder: Str, was: Replica, replica: Replica, now: Moment) -> Bool {
   was_silent =
-    before.folders.get(folder) is some(settings) and now > was.seen_at + settings.memory()
+    before.folders.get(folder) is some(settings) and now > was.present_at() + settings.memory()
   was.is_isolated()
     or replica.started_at != was.started_at
-    or (was_silent and replica.seen_at != was.seen_at)
+    or (replica.is_just_restarted and not was.is_just_restarted)
+    or (was_silent and replica.present_at() != was.present_at())
 }
 
 // The server itself reports a recent copy, made after its isolation from another that's a source.

@@ -98,6 +98,12 @@ test "a restart is an administrator's, of a folder with no source, and leaves on
   expect not state.allows_start(:admin, now, from: none)
 }
 
+test "a source can't be marked as restarted, which would excuse an old copy" {
+  expect not company().allows(each(Caller.all), state => {
+    state.edit_replica("p2", it => it.is_just_restarted = true)
+  })
+}
+
 test "a silence isn't excused by a check-in, a later start or a longer memory" {
   var state = company()
   state.edit_replica("p2", it => it.seen_at = long_ago)

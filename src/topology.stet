@@ -132,7 +132,7 @@ pub fn Topology.plan_for(self, state: State, name: Str, folder: Folder, now: Mom
   claim every holder in result.holders {
     state.replicas.row((name, holder.server)) is some(replica)
       and replica.is_held
-      and holder.deadline <= replica.seen_at + folder.memory()
+      and holder.deadline <= replica.present_at() + folder.memory()
       and (holder.is_isolated or (replica.isolated_at is none and now <= holder.deadline))
   }
 
