@@ -286,6 +286,18 @@ fn succeeded(partner: Name, links: List<Name>) -> Exchange {
   Exchange { partner, links, succeeded_at: Clock.now() }
 }
 
+test "a restored server is isolated once its backup is too old, if it hasn't exchanged by then" {
+  with_server(() => {
+    Company { o1, p1, r1, .. } = company()
+    all_exchange([o1, p1, r1])
+    backup = Exchange { partner: "p1", succeeded_at: Clock.now() - day * 29 }
+    expect report_one(r1, backup) == ["p1 by paris-rome"]
+
+    stay_in_touch([o1, p1], day * 2)
+    expect report_one(r1, backup) == ["p1 by paris-rome (receive)"]
+  })
+}
+
 test "a link that fails is avoided for an hour, unless it's the only way" {
   with_server(() => {
     Company { o1, p1, r1, .. } = company()
