@@ -1,0 +1,88 @@
+// A branch's server is cut off, and restored from backups of any age. Whether it's a source is
+// compared with whether its copy really lacks a deletion that the others have forgotten.
+import random
+import ./company { quarters_per_day, Company, Machine, Wire }
+import ./isolation
+import ./state { Folder }
+import ./hours
+
+const branch = 2
+
+data History {
+  company: Company,
+  memory_days: state.Days = 6,
+  forgotten_before: Moment = Moment.epoch(),
+  backups: List<Machine> = [],
+  must_rebuild: Bool = false,
+  isolations: Int = 0,
+}
+
+fn History.new() -> History {
+  wire = Wire { ends: (0, 1), cost: 1, hours: hours.all_week }
+  var history = History { company: Company.new([wire], [0, 0, 1]) }
+  history.company.state.folders.put("docs", history.folder())
+  history.exchange()
+  history
+}
+
+fn History.folder(self) -> Folder { Folder { deletions_remembered_days: @memory_days } }
+
+// The branch's copy has every deletion up to this time.
+fn History.copied_at(self) -> Moment {
+  @company.machines[branch].met_at.values().max() else panic("the branch began with an exchange")
+}
+
+// Everyone checks in. The branch is a source just while it has never lacked a forgotten deletion.
+fn History.check(edit self) {
+  (now, memory) = (@company.now(), 24h * @memory_days)
+  @forgotten_before = max(@forgotten_before, now - memory)
+  if @copied_at() < @forgotten_before and not @must_rebuild {
+    @must_rebuild = true
+    @isolations += 1
+  }
+
+  for (number, given) in @company.all_check_in() {
+    expect (given.status is :isolated) == (number == branch and @must_rebuild)
+  }
+
+  (_, deadlines) = isolation.deadlines_of(@company.state, "docs", @folder(), now)
+  expect @must_rebuild or deadlines[branch] == @copied_at() + memory
+}
+
+// The branch exchanges or is rebuilt, unless its link is dead. That's reported at once, since an
+// exchange doesn't put a deadline off until then.
+fn History.exchange(edit self) {
+  ended_at = @company.now() + 5m
+  @company.live_a_quarter()
+  for number in @company.running() { @company.send_report(number, ended_at) }
+  if not @company.wires[0].is_dead {
+    @must_rebuild = false
+    @backups.push(@company.machines[branch])
+  }
+
+  @check()
+}
+
+fn live_with_backups(seed: u32) -> History {
+  var rng = random.new(seed), history = History()
+  for _ in 0..40 {
+    match rng.below(6) {
+      0 => history.company.wires[0].is_dead = not history.company.wires[0].is_dead
+      1 => history.company.machines[branch] = history.backups[rng.below(history.backups.size)]
+      else => history.company.quarter += rng.below(2 * quarters_per_day)
+    }
+
+    history.check()
+    history.exchange()
+  }
+
+  history
+}
+
+test "a copy is a source just until it lacks a forgotten deletion, however it's restored" (
+  seed: u32,
+) {
+  _ = live_with_backups(seed)
+}
+
+expect live_with_backups(1).isolations > 0
