@@ -96,7 +96,8 @@ Send `POST /check-in` every 5 minutes, with the server's key and every folder th
     ]}]}
 
 - List the last success with **every** partner, former ones too. A report whose newest success is too
-  old is taken for a copy that was restored from an old backup.
+  old, or is older than one that it reported before, is taken for a copy that was restored from a
+  backup.
 - Add `failed_at`, the time of the last attempt that failed, for former partners too. That's how
   failing links and servers are found.
 - `links` is the route of the **last attempt** with that partner, and changes only when a new attempt

@@ -20,11 +20,12 @@ pub data Replica {
   failing_partners: Int = 0,
   is_stuck: Bool = false,           // Its last report looks as if the server itself is broken.
   is_just_restarted: Bool = false,  // The folder was restarted from it, and it hasn't checked in.
+  restored_to: Moment? = none,      // Its newest success went back to this, and is still there.
 }
 
 // Its absence is counted from this time, or from an earlier one if it's apart from the rest.
 pub fn Replica.present_at(self) -> Moment {
-  if @is_just_restarted { @started_at } else { @seen_at }
+  if @is_just_restarted { @started_at } else { min(@restored_to else @seen_at, @seen_at) }
 }
 
 // A check-in can seem to be in the future if the clock was set back.
@@ -39,10 +40,26 @@ pub fn Replica.is_isolated(self) -> Bool { @isolated_at is not none }
 // Keeps the earlier time, so that a clock that was once fast doesn't hold up every rebuild.
 pub fn Replica.isolate(edit self, now: Moment) { @isolated_at = min(@isolated_at else now, now) }
 
+// Whether a report's newest success tells of a copy that wasn't known. One that was reported last
+// time may only mean that there has been nobody to exchange with.
+pub fn Replica.is_news(self, newest: Moment) -> Bool {
+  @last_reported != newest and not @is_just_restarted
+}
+
+pub fn Replica.note_newest_success(edit self, newest: Moment) {
+  if @is_news(newest) {
+    known_at = max(@last_exchange() else @started_at, @started_at)
+    @restored_to = if newest < known_at { newest } else { none }
+  }
+
+  @last_reported = newest
+}
+
 // Makes an isolated replica a source again, by a rebuild `from` another, or else by a restart.
 pub fn Replica.start_again(edit self, at: Moment, take from: Text?) {
   @isolated_at = none
   @started_at = at
   @rebuilt_from = from
   @is_just_restarted = from is none
+  @restored_to = none
 }

@@ -277,21 +277,21 @@ fn updated_replica(
   replica.is_held = true
   replica.seen_at = now
   if replica.is_isolated() { replica.isolate(now) }
+
+  var is_too_old = false
+  if report.newest_success() is some(newest) {
+    is_too_old = replica.is_news(newest) and now > newest + memory
+    replica.note_newest_success(newest)
+  }
+
+  replica.is_just_restarted = false
   if report.rebuilt is some(rebuild)
       and state.replicas.get((report.name, rebuild.from)) is some(source)
       and ends_isolation(rebuild, replica, source, memory, now) {
     replica.start_again(rebuild.at, rebuild.from)
   }
 
-  if report.newest_success() is some(newest) {
-    // An old time that's news means an old copy, such as one restored from a backup. One that was
-    // known already may only mean that there has been nobody to exchange with.
-    is_news = replica.last_reported != newest and not replica.is_just_restarted
-    if is_news and now > newest + memory { replica.isolate(now) }
-    replica.last_reported = newest
-  }
-
-  replica.is_just_restarted = false
+  if is_too_old { replica.isolate(now) }
 
   if not replica.is_isolated() {
     // An unknown partner is only kept while it's reported, so that made-up ones can't pile up.
