@@ -298,6 +298,16 @@ test "a restored server is isolated once its backup is too old, if it hasn't exc
   })
 }
 
+test "a longer memory doesn't excuse an old copy that only turns up afterward" {
+  with_server(() => {
+    Company { o1, p1, r1, .. } = company()
+    all_exchange(each<List<TestClient>>([o1, p1], [o1, p1, r1]))
+    expect admin().put("/folders/docs", `{"deletions_remembered_days":90}`).status() == 200
+    old_copy = Exchange { partner: "p1", succeeded_at: Clock.now() - day * 60 }
+    expect report_one(r1, old_copy) == ["p1 by paris-rome (receive)"]
+  })
+}
+
 test "a link that fails is avoided for an hour, unless it's the only way" {
   with_server(() => {
     Company { o1, p1, r1, .. } = company()
