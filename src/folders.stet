@@ -7,7 +7,7 @@ import ./access { Admin }
 import ./isolation
 import ./names { Name }
 import ./replies { Listing, WantedPage }
-import ./state { database, Days, Folder }
+import ./state { database, Days, Folder, State }
 
 pub fn add_routes(edit router: http.Router<Text>) {
   router.read("GET /folders", list)
@@ -36,16 +36,18 @@ fn list(_: Admin, request: Request, wanted: WantedPage) -> Listing<FolderView> {
 fn put(admin: Admin, request: Request, name: Name, settings: FolderSettings) -> Response {
   database.write(request, admin, (state, tx) => {
     is_new = not state.folders.has(name)
-
-    // A longer memory doesn't bring back the deletions that have been forgotten already.
-    if state.folders.get(name) is some(was) {
-      isolation.isolate_overdue(edit state, name, was, tx.now)
-    }
-
-    folder = Folder { deletions_remembered_days: settings.deletions_remembered_days }
-    state.folders.put(name, folder)
+    folder = save(edit state, name, settings.deletions_remembered_days, tx.now)
     replies.saved(view(name, folder), is_new)
   })
+}
+
+pub fn save(edit state: State, name: Str, days: Days, now: Moment) -> Folder {
+  // A longer memory doesn't bring back the deletions that have been forgotten already.
+  if state.folders.get(name) is some(was) { isolation.isolate_overdue(edit state, name, was, now) }
+
+  folder = Folder { deletions_remembered_days: days }
+  state.folders.put(name, folder)
+  folder
 }
 
 fn remove(admin: Admin, request: Request, name: Name) -> Response {

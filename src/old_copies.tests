@@ -1,16 +1,20 @@
-// A branch's server is cut off, and restored from backups of any age. Whether it's a source is
-// compared with whether its copy really lacks a deletion that the others have forgotten.
+// A branch's server is cut off and restored from backups of any age, while the memory for deletions
+// is changed. Whether it's a source is compared with whether its copy really lacks a deletion that
+// the others have forgotten.
 import random
+import server/saved_state
+import ./access
 import ./company { quarters_per_day, Company, Machine, Wire }
 import ./isolation
-import ./state { Folder }
+import ./state { Days }
+import ./folders
 import ./hours
 
 const branch = 2
 
 data History {
   company: Company,
-  memory_days: state.Days = 6,
+  memory_days: Int = 0,
   forgotten_before: Moment = Moment.epoch(),
   backups: List<Machine> = [],
   must_rebuild: Bool = false,
@@ -20,12 +24,17 @@ data History {
 fn History.new() -> History {
   wire = Wire { ends: (0, 1), cost: 1, hours: hours.all_week }
   var history = History { company: Company.new([wire], [0, 0, 1]) }
-  history.company.state.folders.put("docs", history.folder())
+  history.set_memory(6)
   history.exchange()
   history
 }
 
-fn History.folder(self) -> Folder { Folder { deletions_remembered_days: @memory_days } }
+fn History.set_memory(edit self, days: Days) {
+  now = @company.now()
+  tx = saved_state.fake_tx("ann", now, role: access.admin_role)
+  @company.change(tx, state => _ = folders.save(edit state, "docs", days, now))
+  @memory_days = days
+}
 
 // The branch's copy has every deletion up to this time.
 fn History.copied_at(self) -> Moment {
@@ -45,7 +54,8 @@ fn History.check(edit self) {
     expect (given.status is :isolated) == (number == branch and @must_rebuild)
   }
 
-  (_, deadlines) = isolation.deadlines_of(@company.state, "docs", @folder(), now)
+  folder = @company.state.folders.get("docs") else panic("the company has this folder")
+  (_, deadlines) = isolation.deadlines_of(@company.state, "docs", folder, now)
   expect @must_rebuild or deadlines[branch] == @copied_at() + memory
 }
 
@@ -66,9 +76,10 @@ fn History.exchange(edit self) {
 fn live_with_backups(seed: u32) -> History {
   var rng = random.new(seed), history = History()
   for _ in 0..40 {
-    match rng.below(6) {
+    match rng.below(7) {
       0 => history.company.wires[0].is_dead = not history.company.wires[0].is_dead
       1 => history.company.machines[branch] = history.backups[rng.below(history.backups.size)]
+      2 => history.set_memory(3 + rng.below(12))
       else => history.company.quarter += rng.below(2 * quarters_per_day)
     }
 
