@@ -74,6 +74,7 @@
   isolated, and then it's isolated too.
 - Dropping a folder, registering the same name again and lengthening the memory don't end an
   isolation. Removing the folder forgets it.
+- A copy that was too old when the memory was lengthened stays too old, even if it turns up later.
 - A copy whose newest success goes back in time has been restored. It's absent from that success
   until it reports a later one, even if it's the only holder.
 - A restart may name a server that's switched off. Its absence is then counted from the restart, and

@@ -42,10 +42,15 @@ fn put(admin: Admin, request: Request, name: Name, settings: FolderSettings) -> 
 }
 
 pub fn save(edit state: State, name: Str, days: Days, now: Moment) -> Folder {
-  // A longer memory doesn't bring back the deletions that have been forgotten already.
-  if state.folders.get(name) is some(was) { isolation.isolate_overdue(edit state, name, was, now) }
+  var folder = Folder { deletions_remembered_days: days }
 
-  folder = Folder { deletions_remembered_days: days }
+  // A longer memory doesn't bring back the deletions that have been forgotten already.
+  if state.folders.get(name) is some(was) {
+    isolation.isolate_overdue(edit state, name, was, now)
+    is_longer = folder.memory() > was.memory()
+    folder.forgotten_before = if is_longer { was.remembers_from(now) } else { was.forgotten_before }
+  }
+
   state.folders.put(name, folder)
   folder
 }

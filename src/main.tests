@@ -202,6 +202,18 @@ test "a rebuild counts if it's from a source and came after the isolation, and c
   })
 }
 
+test "a longer memory doesn't revive a rebuild that was already too old to count" {
+  with_server(() => {
+    Company { o1, p1, p2, r1 } = company_without_p1_for(day * 31)
+    wait(1m)
+    at = Clock.now()
+    days = each(29, 31)
+    stay_in_touch([o1, p2, r1], day * days)
+    expect admin().put("/folders/docs", `{"deletions_remembered_days":90}`).status() == 200
+    expect (status_after_rebuild(p1, "p2", at) == "isolated") == (days == 31)
+  })
+}
+
 test "when every holder is isolated, an administrator chooses the copy to go on from" {
   with_server(() => {
     Company { o1, p1, r1, .. } = company()

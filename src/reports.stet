@@ -6,7 +6,7 @@ import ./failures { Outcomes }
 import ./isolation
 import ./names { Name }
 import ./replica { check_in_every, clock_tolerance, Replica }
-import ./state { State }
+import ./state { Folder, State }
 import ./successes
 
 pub data FolderReport is Json { name: Name, exchanges: Exchanges = [], rebuilt: Rebuild? = none }
@@ -102,7 +102,7 @@ fn record_folder(edit state: State, server: Str, report: FolderReport, now: Mome
 
   folder = state.folders.get(report.name) else return
   isolation.isolate_overdue(edit state, report.name, folder, now)
-  replica = updated_replica(state, server, report, folder.memory(), now)
+  replica = updated_replica(state, server, report, folder, now)
   state.replicas.put((report.name, server), replica)
 }
 
@@ -242,7 +242,7 @@ fn updated_replica(
   state: State,
   server: Str,
   report: FolderReport,
-  memory: Duration,
+  folder: Folder,
   now: Moment,
 ) -> Replica {
   // Only a rebuild from a source, made after the isolation, ends it.
@@ -258,7 +258,7 @@ fn updated_replica(
   // A copy that turns out to be too old, as after a restore, is isolated whatever else it reports,
   // unless an administrator has just chosen it.
   claim if report.newest_success() is some(newest)
-      and now > newest + memory
+      and (now > newest + folder.memory() or folder.forgotten_before is some(at) and newest < at)
       and state.replicas.row((report.name, server))?.last_reported != newest
       and state.replicas.row((report.name, server))?.is_just_restarted != true {
     result.is_isolated()
@@ -280,14 +280,14 @@ fn updated_replica(
 
   var is_too_old = false
   if report.newest_success() is some(newest) {
-    is_too_old = replica.is_news(newest) and now > newest + memory
+    is_too_old = replica.is_news(newest) and newest < folder.remembers_from(now)
     replica.note_newest_success(newest)
   }
 
   replica.is_just_restarted = false
   if report.rebuilt is some(rebuild)
       and state.replicas.get((report.name, rebuild.from)) is some(source)
-      and ends_isolation(rebuild, replica, source, memory, now) {
+      and ends_isolation(rebuild, replica, source, folder.remembers_from(now)) {
     replica.start_again(rebuild.at, rebuild.from)
   }
 
@@ -302,7 +302,7 @@ fn updated_replica(
       }
     }
 
-    replica.exchanges.retain((_, at) => now <= at + memory)
+    replica.exchanges.retain((_, at) => now <= at + folder.memory())
   }
 
   replica.is_stuck = report.is_stuck()
@@ -331,16 +331,10 @@ fn newcomer(state: State, report: FolderReport, now: Moment) -> Replica {
 }
 
 // A server may go on reporting an old rebuild, which mustn't excuse a later absence.
-fn ends_isolation(
-  rebuild: Rebuild,
-  replica: Replica,
-  source: Replica,
-  memory: Duration,
-  now: Moment,
-) -> Bool {
+fn ends_isolation(rebuild: Rebuild, replica: Replica, source: Replica, earliest: Moment) -> Bool {
   isolated_at = replica.isolated_at else return false
   was_a_source = not source.is_isolated() and source.started_at <= rebuild.at
-  was_a_source and rebuild.at > isolated_at and now <= rebuild.at + memory
+  was_a_source and rebuild.at > isolated_at and rebuild.at >= earliest
 }
 
 // Records that the server holds no folders but those in `kept`.

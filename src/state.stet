@@ -49,9 +49,17 @@ ServerIndexes is store.Indexes<Text, Server> {
 }
 
 pub type Days = Int where 1 <= it <= 3_650
-pub data Folder { deletions_remembered_days: Days }
+
+// Deletions from before `forgotten_before` were already gone when its memory was last lengthened.
+pub data Folder { deletions_remembered_days: Days, forgotten_before: Moment? = none }
 
 pub fn Folder.memory(self) -> Duration { 24h * @deletions_remembered_days }
+
+// A copy from before this time may have files whose deletions have been forgotten.
+pub fn Folder.remembers_from(self, now: Moment) -> Moment {
+  since = now - @memory()
+  max(@forgotten_before else since, since)
+}
 
 // `holder` finds the replicas that a server holds now.
 pub data ReplicaIndexes { holder: store.Index<Text> }
@@ -142,6 +150,14 @@ pub State is saved_state.Stored {
 
     tx.guard_rule("a longer memory doesn't excuse a silence", silence_counts)
 
+    stays_forgotten = folders.all_changes(before.folders, (_, old_row, new_row) => {
+      was = old_row else return true
+      folder = new_row else return true
+      folder.remembers_from(tx.now) >= was.remembers_from(tx.now)
+    })
+
+    tx.guard_rule("a forgotten deletion stays forgotten", stays_forgotten)
+
     holders_exist = replicas.all_changes(before.replicas, ((folder, server), _, replica) => {
       replica?.is_held != true or (folders.has(folder) and servers.has(server))
     })
@@ -208,7 +224,7 @@ fn is_rebuild(
   tx: Tx,
 ) -> Bool {
   (folder, server) = key
-  memory = after.folders.get(folder)?.memory() else return false
+  settings = after.folders.get(folder) else return false
   from = replica.rebuilt_from else return false
   at = replica.started_at
   tx.user_id == access.id_of(server)
@@ -216,7 +232,7 @@ fn is_rebuild(
     and was_source_at(before, folder, from, at)
     and was_source_at(after, folder, from, at)
     and min(was.isolated_at else tx.now, tx.now) < at
-    and tx.now - memory <= at <= tx.now + clock_tolerance
+    and settings.remembers_from(tx.now) <= at <= tx.now + clock_tolerance
 }
 
 fn was_source_at(state: State, folder: Str, server: Str, at: Moment) -> Bool {

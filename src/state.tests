@@ -104,6 +104,16 @@ test "a source can't be marked as restarted, which would excuse an old copy" {
   })
 }
 
+fn remembered_for_90_days(forgotten_before: Moment?) -> Folder {
+  Folder { deletions_remembered_days: 90, forgotten_before }
+}
+
+test "a longer memory can't bring back a forgotten deletion" {
+  from = each<Moment?>(none, long_ago, long_ago + 1ms)
+  expect is_allowed(state => state.folders.put("docs", remembered_for_90_days(from)))
+    == (from == long_ago + 1ms)
+}
+
 test "a silence isn't excused by a check-in, a later start or a longer memory" {
   var state = company()
   state.edit_replica("p2", it => it.seen_at = long_ago)
@@ -114,7 +124,8 @@ test "a silence isn't excused by a check-in, a later start or a longer memory" {
         match excuse {
           0 => after.edit_replica("p2", it => it.seen_at = now)
           1 => after.edit_replica("p2", it => it.started_at = now)
-          else => after.folders.put("docs", Folder { deletions_remembered_days: 90 })
+          else =>
+            after.folders.put("docs", remembered_for_90_days(forgotten_before: now - 24h * 30))
         }
       })
     }
