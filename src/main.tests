@@ -320,6 +320,32 @@ test "a longer memory doesn't excuse an old copy that only turns up afterward" {
   })
 }
 
+test "a stale copy that's the first to check in doesn't isolate the current ones" {
+  with_server(() => {
+    Company { o1, p1, r1, .. } = company()
+    _ = report_one(r1, Exchange { partner: "p1", succeeded_at: Clock.now() - day * 40 })
+    all_exchange([o1, p1])
+    expect ask(p1) == ["o1 by oslo-paris", "r1 by paris-rome (send)"]
+  })
+}
+
+test "a server from an office that was cut off too long isn't a source under a new name" {
+  with_server(() => {
+    Company { o1, p1, p2, r1 } = company()
+    r2 = add_server("r2", "rome")
+    all_exchange([o1, p1, p2, r1, r2])
+    for _ in 0..4 {
+      wait(day * 8)
+      all_exchange([o1, p1, p2])
+      all_exchange([r1, r2])
+    }
+
+    expect admin().delete("/servers/r2").status() == 204
+    last = Exchange { partner: "r1", succeeded_at: Clock.now() - day * 8 }
+    expect report_one(add_server("r3", "rome"), last) == ["p1 by paris-rome (receive)"]
+  })
+}
+
 test "a link that fails is avoided for an hour, unless it's the only way" {
   with_server(() => {
     Company { o1, p1, r1, .. } = company()
