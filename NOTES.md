@@ -71,7 +71,8 @@
 - Of two sides, the larger has more holders that checked in during the last half of the deletion
   memory. Ties go by holders online, then by all that aren't isolated, the latest exchange, and name.
 - A new holder that reports no exchanges is taken to be current, unless every other holder is
-  isolated, and then it's isolated too.
+  isolated, and then it's isolated too. One that reports some is isolated if all those within the
+  memory are with holders that are now isolated, or have been rebuilt since.
 - Dropping a folder, registering the same name again and lengthening the memory don't end an
   isolation. Removing the folder forgets it.
 - A copy that was too old when the memory was lengthened stays too old, even if it turns up later.

@@ -37,6 +37,11 @@ pub fn Replica.last_exchange(self) -> Moment? { @exchanges.values().max() }
 
 pub fn Replica.is_isolated(self) -> Bool { @isolated_at is not none }
 
+// Whether the copy that it had at that time has been set aside since.
+pub fn Replica.was_rebuilt_after(self, at: Moment) -> Bool {
+  @rebuilt_from is not none and at < @started_at
+}
+
 // Keeps the earlier time, so that a clock that was once fast doesn't hold up every rebuild.
 pub fn Replica.isolate(edit self, now: Moment) { @isolated_at = min(@isolated_at else now, now) }
 

@@ -273,7 +273,7 @@ fn updated_replica(
 
   claim result.present_at() <= now and not result.is_just_restarted
 
-  var replica = state.replicas.get((report.name, server)) else newcomer(state, report, now)
+  var replica = state.replicas.get((report.name, server)) else newcomer(state, report, folder, now)
   replica.is_held = true
   replica.seen_at = now
   if replica.is_isolated() { replica.isolate(now) }
@@ -318,15 +318,30 @@ fn keep_latest(edit times: Map<Text, Moment>, name: Str, at: Moment) {
   times[name] = max(times.get(name) else at, at)
 }
 
-// If every holder is isolated, a newcomer is too. It may be empty, and they'd be rebuilt from it.
-fn newcomer(state: State, report: FolderReport, now: Moment) -> Replica {
+// A newcomer is isolated if it has lately only met stale copies. One that has met none is isolated
+// if every holder is, since it may be empty, and they'd be rebuilt from it.
+fn newcomer(state: State, report: FolderReport, folder: Folder, now: Moment) -> Replica {
   var replica = Replica {
     is_held: true,
     seen_at: now,
     started_at: report.newest_success() else now,
   }
 
-  if isolation.has_only_isolated_holders(state, report.name) { replica.isolate(now) }
+  recent = report.exchanges.filter_map(exchange => {
+    at = try exchange.succeeded_at
+    if at < folder.remembers_from(now) { none } else { some((exchange.partner, at)) }
+  })
+
+  is_stale = if recent.is_empty() {
+    isolation.has_only_isolated_holders(state, report.name)
+  } else {
+    recent.all(((partner, at)) => {
+      state.replicas.get((report.name, partner)) is some(it)
+        and (it.is_isolated() or it.was_rebuilt_after(at))
+    })
+  }
+
+  if is_stale { replica.isolate(now) }
   replica
 }
 
