@@ -286,6 +286,22 @@ test "an office that was cut off for too long isn't a source when its link comes
   })
 }
 
+test "servers that have never exchanged don't add up to a side against those that have" {
+  with_server(() => {
+    Company { p1, p2, .. } = company()
+    add_offices(["a", "b", "c"])
+    unlinked = [add_server("a1", "a"), add_server("b1", "b"), add_server("c1", "c")]
+    for _ in 0..4 {
+      all_exchange([p1, p2])
+      all_check_in(unlinked)
+      wait(day * 8)
+    }
+
+    expect status_of(p1) == "healthy" and status_of(p2) == "healthy"
+    expect unlinked.all(server => status_of(server) == "isolated")
+  })
+}
+
 fn report_one(server: TestClient, exchange: Exchange) -> List<Text> {
   partners(send_report(server, FolderReport { name: "docs", exchanges: Exchanges([exchange]) }))
 }
