@@ -133,3 +133,31 @@ test "of the sides that have been apart too long, exactly one goes on" (seed: u3
     }
   }
 }
+
+// Each side's servers began together and exchange today, and have never met another side's.
+test "a side that has met no other is away just if a larger one has been there as long" (
+  seed: u32,
+) {
+  var rng = random.new(seed)
+  for _ in 0..20 {
+    sides = List.filled_by(2 + rng.below(9), _ => rng.below(5))
+    is_old = List.filled_by(5, _ => rng.below(3) > 0)
+    firsts = sides.map(side => sides.find(side) else panic("it's in the list"))
+    exchanges = List.filled_by(sides.size, number => (Int(firsts[number]), Int(number), 0))
+    var replicas = with_exchanges(sides.size, exchanges.filter(((a, b, _)) => a != b))
+    for number, side in sides {
+      if not is_old[side] { replicas[number].1.started_at = days_ago(1) }
+    }
+
+    // Of sides that are equally large, the one with the first name goes on.
+    ranks = List.filled_by(sides.size, it => (-sides.count(side => side == sides[it]), firsts[it]))
+    away = overdue(replicas)
+    for number, side in sides {
+      is_outranked = any other in 0..sides.size {
+        is_old[sides[other]] and ranks[other] < ranks[number]
+      }
+
+      expect away.has(number) == (is_old[side] and is_outranked)
+    }
+  }
+}
