@@ -101,6 +101,8 @@ data Contact { a: Size, b: Size, at: Moment }
 // lone survivor outweighs servers that have died.
 data Weight is Ordered { active: Int, online: Int, all: Int, last_exchange: Moment }
 
+const no_weight = Weight { active: 0, online: 0, all: 0, last_exchange: Moment.epoch() }
+
 // `leader` is the one member that has been on the heavier side of every merge, and `started_at` is
 // that of the oldest member that isn't isolated.
 data Group { leader: Size, weight: Weight, started_at: Moment? }
@@ -144,7 +146,7 @@ fn merge_groups(replicas: [(Text, Replica)], memory: Duration, now: Moment) -> L
 
   var sets = graph.UnionFind.new(), losses = List<Contact>()
   var groups = List.filled_by(replicas.size, at => group_of(at, replicas[at].1, memory, now))
-  contacts = contacts_newest_first(replicas)
+  contacts = contacts_newest_first(replicas, groups)
   spec since = now - memory
   for done, Contact { a, b, at } in contacts {
     invariant groups.size == replicas.size
@@ -219,8 +221,7 @@ fn merge_groups(replicas: [(Text, Replica)], memory: Duration, now: Moment) -> L
 
 fn group_of(position: Size, replica: Replica, memory: Duration, now: Moment) -> Group {
   if replica.is_isolated() {
-    weight = Weight { active: 0, online: 0, all: 0, last_exchange: Moment.epoch() }
-    return Group { leader: position, weight, started_at: none }
+    return Group { leader: position, weight: no_weight, started_at: none }
   }
 
   weight = Weight {
@@ -254,11 +255,12 @@ fn Weight.plus(self, other: Weight) -> Weight {
 
 // An exchange counts only as far as both sides have reported it, so that a server whose incoming
 // changes fail isn't vouched for by a partner whose don't. A rebuild is a contact too.
-fn contacts_newest_first(replicas: [(Text, Replica)]) -> List<Contact> {
+fn contacts_newest_first(replicas: [(Text, Replica)], groups: [Group]) -> List<Contact> {
+  require groups.size == replicas.size
   claim every contact in result { is_real(replicas, contact) }
   claim every i in 1..result.size { result[i].at <= max(result[i - 1].at, Moment.epoch()) }
   claim every b in 0..replicas.size {
-    any contact in result { contact.a == 0 and contact.b == b }
+    any contact in result { contact.a == result.last()?.a and contact.b == b }
   }
 
   var positions = Map<Str, Size>(), contacts = List<Contact>()
@@ -286,6 +288,25 @@ fn contacts_newest_first(replicas: [(Text, Replica)]) -> List<Contact> {
 
   contacts.sort_by_int(contact => -contact.at.micros())
 
-  // These come last, and merge the groups that have never exchanged.
-  contacts + List.filled_by(replicas.size, b => Contact { a: 0, b, at: Moment.epoch() })
+  // These come last, and merge the sides that have never exchanged. Each is merged into the
+  // heaviest, so that lighter ones can't add up against it.
+  order = heaviest_side_first(groups, contacts)
+  contacts + order.map(b => Contact { a: order[0], b, at: Moment.epoch() })
+}
+
+// Each replica's position, by the weight of all that the contacts join to it.
+fn heaviest_side_first(groups: [Group], contacts: [Contact]) -> List<Size> {
+  claim every position in result { position < groups.size }
+  claim every position in 0..groups.size { result.has(position) }
+
+  var sets = graph.UnionFind.new()
+  for Contact { a, b, .. } in contacts { _ = sets.union(a, b) }
+
+  sides = sets.labels(groups.size)
+  var weights = List.filled(groups.size, no_weight)
+  for position, side in sides { weights[side] = weights[side].plus(groups[position].weight) }
+
+  var order: List<Size> = List.filled_by(groups.size, position => position)
+  order.sort_with((a, b) => weights[sides[a]] > weights[sides[b]])
+  order
 }
