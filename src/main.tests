@@ -362,6 +362,25 @@ test "a server from an office that was cut off too long isn't a source under a n
   })
 }
 
+test "a rebuild that was given up doesn't keep its source in touch with the rest" {
+  with_server(() => {
+    Company { o1, p1, p2, r1 } = company()
+    all_exchange([o1, p1, r1])
+    _ = report_one(p2, Exchange { partner: "p1", succeeded_at: Clock.now() - day * 40 })
+
+    // Rome is cut off from here on, apart from sending p2 part of a copy.
+    stay_in_touch([o1, p1], day * 20)
+    all_exchange([p2, r1])
+    given_up = Exchange { partner: "r1", succeeded_at: Clock.now() }
+    wait(day)
+    rebuilt = Rebuild { from: "p1", at: Clock.now() }
+    _ = send_report(p2, FolderReport { name: "docs", exchanges: Exchanges([given_up]), rebuilt })
+
+    stay_in_touch([o1, p1, p2], day * 10)
+    expect status_of(p2) == "healthy" and status_of(r1) == "isolated"
+  })
+}
+
 test "a link that fails is avoided for an hour, unless it's the only way" {
   with_server(() => {
     Company { o1, p1, r1, .. } = company()
