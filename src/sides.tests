@@ -1,4 +1,5 @@
-// A copy is as current as it is, whenever and under whatever name the service first hears of it.
+// Generated groups of servers report their exchanges. Just the stale ones have to be isolated,
+// whatever their names and order, and whoever has been rebuilt.
 import random
 import ./names { Name }
 import ./reports { Exchange, Exchanges, FolderReport, Rebuild }
@@ -80,5 +81,28 @@ test "after a long split, a new name makes no difference to who is isolated" (se
 
   for number in 0..count {
     expect servers.check_in(number, "new-{number}", now) == (number < smaller)
+  }
+}
+
+// The last server is isolated. It receives from anyone, and then is rebuilt from the larger side.
+test "nothing that's sent to an isolated server joins the sides of a split" (seed: u32) {
+  var rng = random.new(seed)
+  smaller = 1 + rng.below(3)
+  count = 2 * smaller + 1
+  var servers = Servers(count + 1)
+  servers.meet(count, 0, today - 24h * 40)
+  servers.join(0, count, today, edit rng)
+  rebuilt_on = 1 + rng.below(30)
+  for day in 0..=31 {
+    now = today + 24h * day
+    servers.join(0, smaller, now, edit rng)
+    servers.join(smaller, count, now, edit rng)
+    if 0 < day < rebuilt_on { servers.meet(count, rng.below(count), now) }
+    for number in 0..count {
+      expect servers.check_in(number, "{number}", now) == (day == 31 and number < smaller)
+    }
+
+    rebuilt = if day == rebuilt_on { Rebuild { from: Name("{smaller}"), at: now } } else { none }
+    expect servers.check_in(count, "{count}", now, rebuilt) == (day < rebuilt_on)
   }
 }
