@@ -68,6 +68,7 @@
 - A success with a partner or a folder that isn't registered is remembered only while it's reported.
   Removing a folder forgets its successes.
 - An exchange keeps two servers in touch only as far as both have reported it, by the deadline.
+  What's sent to an isolated server doesn't count, apart from the rebuild that ends its isolation.
 - Of two sides, the larger has more holders that checked in during the last half of the deletion
   memory. Ties go by holders online, then by all that aren't isolated, the latest exchange, and name.
 - A new holder that reports no exchanges is taken to be current, unless every other holder is

@@ -297,7 +297,8 @@ fn updated_replica(
     // An unknown partner is only kept while it's reported, so that made-up ones can't pile up.
     replica.exchanges.retain((partner, _) => state.replicas.has((report.name, partner)))
     for Exchange { partner, succeeded_at, .. } in report.exchanges {
-      if partner != server and succeeded_at is some(at) {
+      // What it received while it was isolated joined nobody, since it passed none of that on.
+      if partner != server and succeeded_at is some(at) and not replica.was_rebuilt_after(at) {
         keep_latest(edit replica.exchanges, partner, at)
       }
     }
