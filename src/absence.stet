@@ -70,7 +70,7 @@ pub fn deadlines(replicas: [(Text, Replica)], memory: Duration, now: Moment) -> 
     }
   }
 
-  // A split never ends every source. One is only ever overdue for its own silence.
+  // A split never ends every source. One is only ever overdue for its own silence or backup.
   claim if replicas.any(it => not it.1.is_isolated()) {
     any position, (_, replica) in replicas {
       not replica.is_isolated() and result[position] == replica.present_at() + memory

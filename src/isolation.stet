@@ -96,7 +96,7 @@ pub fn deadlines_of(
 }
 
 // `judged` is what `deadlines_of` returns.
-spec fn is_overdue(
+pub spec fn is_overdue(
   judged: (List<(Text, Replica)>, List<Moment>),
   server: Str,
   now: Moment,

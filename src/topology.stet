@@ -136,6 +136,16 @@ pub fn Topology.plan_for(self, state: State, name: Str, folder: Folder, now: Mom
       and (holder.is_isolated or (replica.isolated_at is none and now <= holder.deadline))
   }
 
+  // The claims above would hold if it isolated everybody, so this says that it adds nobody.
+  claim if isolation.deadlines_of(state, name, folder, now) returns judged {
+    every holder in result.holders {
+      if holder.is_isolated {
+        isolation.is_isolated(state, name, holder.server)
+          or isolation.is_overdue(judged, holder.server, now)
+      }
+    }
+  }
+
   claim every a in result.holders {
     every b in result.holders {
       if isolation.are_apart(state, name, a.server, b.server, now - folder.memory()) {
@@ -150,6 +160,13 @@ pub fn Topology.plan_for(self, state: State, name: Str, folder: Folder, now: Mom
     invariant every holder in holders {
       any i in 0..position {
         replicas[i].0 == holder.server and (holder.is_isolated or now <= deadlines[i])
+      }
+    }
+
+    invariant every holder in holders {
+      if holder.is_isolated {
+        isolation.is_isolated(state, name, holder.server)
+          or isolation.is_overdue((replicas, deadlines), holder.server, now)
       }
     }
 
