@@ -149,7 +149,6 @@ fn merge_groups(replicas: [(Text, Replica)], memory: Duration, now: Moment) -> L
   contacts = contacts_newest_first(replicas, groups)
   spec since = now - memory
   for done, Contact { a, b, at } in contacts {
-    invariant groups.size == replicas.size
     invariant has_leaders(sets, groups, losses)
     invariant sums_up(replicas, sets, groups)
     invariant every contact in contacts[..done] {

@@ -385,6 +385,7 @@ fn Search.settle(edit self, network: Network, number: Size, members: ProofOnly<[
 
   spec marked = self
   for done, exit in network.exits[office] {
+    // Following every exit is what makes `covers` true again.
     invariant every earlier in network.exits[office][..done] {
       @has_followed(network, number, earlier)
     }

@@ -163,13 +163,6 @@ pub fn Topology.plan_for(self, state: State, name: Str, folder: Folder, now: Mom
       }
     }
 
-    invariant every holder in holders {
-      if holder.is_isolated {
-        isolation.is_isolated(state, name, holder.server)
-          or isolation.is_overdue((replicas, deadlines), holder.server, now)
-      }
-    }
-
     invariant holders.all_distinct(holder => holder.server)
     invariant every holder in holders { @server_offices.get(holder.server) == holder.office }
     invariant every (earlier, it) in replicas[..position] {

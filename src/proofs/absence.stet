@@ -147,8 +147,6 @@ proof fn merge_judges(
   } by {
     one_more_loss(losses, loss, a)
     one_more_loss(losses, loss, b)
-    prove accounts_for(replicas, groups[sets.smallest_in_set(a)], replicas[a].1)
-    prove accounts_for(replicas, groups[sets.smallest_in_set(b)], replicas[b].1)
   }
 }
 

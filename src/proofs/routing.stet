@@ -450,7 +450,6 @@ proof fn Search.has_joined_all(self, network: Network, members: [Size], others: 
     prove every edge in network.edges {
       if edge.hours.has(hour) { @group_at(edge.ends.0, hour) == @group_at(edge.ends.1, hour) }
     } by {
-      @has_group(edge.ends.0, hour)
       prove @spans(none, edge.ends.0, edge.ends.1, hour)
     }
 
