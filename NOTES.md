@@ -1,6 +1,32 @@
 # Notes
 
 ## Open questions
+- **Should a server's absence be measured by the changes that it really has?** Today it's measured by
+  when it was last joined to the rest by a chain of exchanges, in any order. With a memory of 30
+  days, each of these leaves a source that can bring deleted files back, against rule 2:
+  - A and B are apart until day 29, and C last met B on day 28. C is a source until day 58, without
+    anything that A did after day 0. Nor does anything warn of a `worst_delay_minutes` that's longer
+    than the memory.
+  - Two servers in a cut-off office are both restored from backups of 29 days ago. Once they exchange
+    with each other, they count as current again.
+  - An office is cut off on day 0, and gets a new server on day 20. If the old one is then isolated,
+    the new one is a source until day 50.
+  - A server that's being rebuilt takes a new name, and reports its success with the source.
+
+  To end these, servers would have to report how far their copy has each other server's changes.
+  Until then, register a shorter memory than the servers really have.
+- **What about a split that began before the service knew of the folder?** A server's history begins
+  at the newest success in its first report. So two offices that each kept exchanging inside, but last
+  met 40 days ago, are made partners both ways. Waiting for everyone's first report before judging
+  that would hold up replication, and judging sooner would isolate sound servers.
+- **Should an exchange that's reported just after a deadline count?** It doesn't, so a server that
+  catches up in its last few minutes is rebuilt needlessly. A grace of one check-in would end that,
+  but the server could not be a source during it.
+- **How large does the service have to be, and may it distrust a server?** Each check-in plans each of
+  its folders afresh. On four cores, that keeps up with 2,000 servers that all share 10 folders. If
+  they share 100, a round of check-ins takes about 15 minutes, so they'd begin to seem offline. And
+  one server that makes up thousands of long failed routes adds a second to everyone's check-in.
+  Keeping plans between check-ins would help with both, but they could then be out of date.
 - **Is it right that rule 10 outranks "a new success counts for its report's links"?** The owner asked
   for both, and they clash if a server succeeds by the backup and then fails by the dead link, with no
   check-in between. That looks like a mended link's report, and counting it can stop changes for
@@ -69,6 +95,8 @@
   Removing a folder forgets its successes.
 - An exchange keeps two servers in touch only as far as both have reported it, by the deadline.
   What's sent to an isolated server doesn't count, apart from the rebuild that ends its isolation.
+- If a folder splits in three or more at different times, each side is weighed against all that were
+  still joined when it parted, so the one that goes on may not be the largest.
 - Of two sides, the larger has more holders that checked in during the last half of the deletion
   memory. Ties go by holders online, then by all that aren't isolated, the latest exchange, and name.
 - A new holder that reports no exchanges is taken to be current, unless every other holder is

@@ -85,7 +85,9 @@ another route could carry:
 Saving the dead link with `is_up` false ends either.
 
 It takes up to 1,000 offices, 5,000 links, 2,000 servers and 1,000 folders, and 100 folders on one
-server. A name is 1 to 64 of `a-z`, `0-9`, `-`, `_` and `.`, and doesn't begin with `.`.
+server. A check-in may list 2,000 partners for a folder, former ones included, and be up to 48 MiB.
+NOTES.md says how many check-ins it keeps up with. A name is 1 to 64 of `a-z`, `0-9`, `-`, `_` and
+`.`, and doesn't begin with `.`.
 
 ## For file servers
 
@@ -124,12 +126,16 @@ store's word for its tables. None covers reading the request or writing the JSON
   hours, of which there's at least one. Turning those into names and windows is only tested.
 - The server and each of its partners are on record as holding that folder (rule 3).
 - Whichever of them is to send changes isn't isolated, and the list runs out by the time that
-  server's last check-in with the folder is as old as deletions are remembered (rule 2).
-- Two servers are *apart* if both began or were rebuilt longer ago than deletions are remembered, and
-  in that time no chain of rebuilds, and exchanges that both ends reported, has joined them. That
+  server's last check-in with the folder, or a restart from it since, is as old as deletions are
+  remembered (rule 2).
+- Two servers are *apart* if, for longer than deletions are remembered, the service has known both
+  copies and no chain of rebuilds, and exchanges that both ends reported, has joined them. That
   includes one that checks in but can't exchange. They're never both healthy, and never partners both
-  ways. Such a split leaves at least one copy that's only isolated for its own silence. Which side
-  that is, and what becomes of a newer copy on the other, are only tested.
+  ways. Such a split leaves at least one copy that's only isolated for its own silence or old backup.
+  Which side that is, and what becomes of a newer copy on the other, are only tested.
+
+  **That's less than rule 2.** A chain counts whatever the order of its exchanges, so a source can
+  still lack a forgotten deletion. The first two questions in NOTES.md have the known cases.
 - The gateway that's chosen for an office isn't stuck if any healthy holder there isn't, though
   finding who is stuck is only tested.
 
@@ -137,10 +143,11 @@ store's word for its tables. None covers reading the request or writing the JSON
 tested, and so is storing a report's exchanges on its replica.
 - Unless a folder's report names a rebuild, it leaves the server isolated if it already was, or had
   been silent for too long. Of it and any server that it's apart from, one is then isolated.
-- A report isolates its copy if its newest success is too old and isn't the one last reported.
+- A report isolates its copy if its newest success is too old, or was when the memory was lengthened,
+  and isn't the one last reported. The first report after a restart from that server is let off.
 - A rebuild only ends an isolation if it's dated after it and names a source that isn't isolated.
 - A restart succeeds just when that server holds the folder and every holder is isolated or overdue.
-  It leaves that server as the only source, even among former holders.
+  It leaves that server as the only source, even among former holders, and even if it's switched off.
 - A link's last success only changes to one that the check-in reports over that link. It's never a
   remembered success, or an older one, that comes with a later failure, nor the remembered one with
   another route (rule 9). A report's newest successes are remembered with their routes, and it only
@@ -149,7 +156,7 @@ tested, and so is storing a report's exchanges on its replica.
 **Checked at every change to the data:**
 - An isolation ends only by the server's own recent rebuild from a source, or by an administrator's
   restart of a folder that has none. It can't be dated back, and no check-in or longer memory can pass
-  over a silence.
+  over a silence. A longer memory can't bring back a deletion that was forgotten.
 - Only registered servers hold folders, no link or server is left without its office, and the route
   on which a link failed is kept while the link refers to it.
 
@@ -162,6 +169,10 @@ tested, and so is storing a report's exchanges on its replica.
   change is allowed a day for each hop, and one more while the fault is being found.
 - Routing around failures and isolation together, in such companies with a memory of four days. Who
   is a source, and that nobody is isolated needlessly, are checked against what really happened.
+- That a server which is restored from a backup is isolated just when its copy lacks a forgotten
+  deletion, in generated histories of one branch with a changing memory.
+- That a newcomer is isolated if it has only met stale copies, that the order of first check-ins
+  doesn't matter, and that an unfinished rebuild joins nobody, in generated groups of servers.
 - That a success does count for the route that it was first reported with, in generated histories.
 - That once a dead link is blamed, changes cross every hour by a direct backup that's always open
   (rule 10), for two offices with random hours and up to four servers. If exchanges take up to 10
