@@ -1,4 +1,5 @@
 // Splits that began before the service knew of the folder.
+import random
 import ./isolation
 import ./two_offices { day, paris, rome, Offices }
 
@@ -88,4 +89,106 @@ test "nor does one from before a restart" {
   offices.as_admin((state, now) => isolation.restart(edit state, "docs", "r1", now))
   offices.all_check_in(["r1"] + paris + ["r1"])
   expect offices.isolated().is_empty()
+}
+
+// These servers exchanged along a random tree, at different times in the last few hours.
+fn Offices.join(edit self, servers: [Text], edit rng: random.Rng) {
+  for i in 1..servers.size {
+    @meet(servers[i], servers[rng.below(i)], day(0) - 1ms * rng.below(10_000_000))
+  }
+}
+
+fn random_member(servers: [Text], edit rng: random.Rng) -> Text { servers[rng.below(servers.size)] }
+
+fn named(prefix: Str, count: Size) -> List<Text> { List.filled_by(count, it => "{prefix}{it}") }
+
+// A slow model of README.md's rule, for servers that have all just checked in.
+data Model { offices: Offices, reported: List<Text> = [], isolated: List<Text> = [] }
+
+fn Model.successes(self, group: [Text]) -> List<(Text, Moment)> {
+  group.flat_map(server => @offices.disk_of(server).met.map((partner, at) => (partner, at)))
+}
+
+fn Model.group_of(self, server: Text) -> List<Text> {
+  var group: List<Text> = [server]
+  for _ in @reported {
+    for (partner, at) in @successes(group) {
+      if at >= day(-30) and @reported.has(partner) { group.push_unique(partner) }
+    }
+  }
+
+  group.sorted()
+}
+
+fn Model.is_larger(self, first: [Text], second: [Text]) -> Bool {
+  weights = [first, second].map(group => {
+    sources = group.filter(server => not @isolated.has(server))
+    (sources.size, @successes(sources).map(it => it.1).max() else Moment.epoch())
+  })
+
+  if weights[0] == weights[1] { first[0] < second[0] } else { weights[0] > weights[1] }
+}
+
+fn Model.is_stale(self, server: Text) -> Bool {
+  group = @group_of(server)
+  outside = @successes(group).filter(it => not group.has(it.0))
+  outside.all(it => it.1 < day(-30))
+    and outside.any(it => @reported.has(it.0) and @is_larger(@group_of(it.0), group))
+}
+
+test "after each first report, just the groups that are known to be stale are isolated" (
+  seed: u32,
+) {
+  var rng = random.new(seed), offices = Offices(), servers = List<Text>()
+  for prefix in ["p", "r", "s"][..2 + rng.below(2)] {
+    side = named(prefix, 2 + rng.below(3))
+    offices.join(side, edit rng)
+    for _ in 0..if servers.is_empty() { 0 } else { rng.below(4) } {
+      age = 24h * (25 + rng.below(25)) + 1m * rng.below(1_000)
+      offices.meet(random_member(side, edit rng), random_member(servers, edit rng), day(0) - age)
+    }
+
+    servers.extend(side)
+  }
+
+  var model = Model { offices: copy offices }
+  rng.shuffle(edit servers)
+  for server in servers {
+    offices.check_in(server)
+    model.reported.push(server)
+    model.isolated =
+      model.reported.filter(it => model.isolated.has(it) or model.is_stale(it)).sorted()
+    expect offices.isolated() == model.isolated
+  }
+}
+
+// This goes by what really happened, and not by the rule.
+test "however old a split is, the smaller side goes on just until it lacks a forgotten deletion" (
+  seed: u32,
+) {
+  var rng = random.new(seed), offices = Offices(), parted = -99
+  smaller = named(if rng.below(2) == 0 { "a" } else { "r" }, 1 + rng.below(3))
+  larger = named("p", smaller.size + 1 + rng.below(2))
+  for side in [smaller, larger] { offices.join(side, edit rng) }
+  for _ in 0..=rng.below(3) {
+    parted = max(parted, -1 - rng.below(60))
+    offices.meet(random_member(smaller, edit rng), random_member(larger, edit rng), day(parted))
+  }
+
+  var order = smaller + larger
+  rng.shuffle(edit order)
+  for server in order {
+    offices.check_in(server)
+    expect offices.isolated().all(it => smaller.has(it))
+  }
+
+  var today = 0
+  while today < parted + 30 {
+    expect smaller.all(server => offices.deadline_of(server) == day(parted + 30))
+    today = min(today + 1 + rng.below(10), parted + 30)
+    offices.live(from: today, to: today, [smaller, larger])
+  }
+
+  if parted >= -30 { offices.expect_last_moment_of(smaller) }
+  expect offices.isolated() == smaller
 }
