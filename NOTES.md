@@ -15,10 +15,6 @@
 
   To end these, servers would have to report how far their copy has each other server's changes.
   Until then, register a shorter memory than the servers really have.
-- **What about a split that began before the service knew of the folder?** A server's history begins
-  at the newest success in its first report. So two offices that each kept exchanging inside, but last
-  met 40 days ago, are made partners both ways. Waiting for everyone's first report before judging
-  that would hold up replication, and judging sooner would isolate sound servers.
 - **Should an exchange that's reported just after a deadline count?** It doesn't, so a server that
   catches up in its last few minutes is rebuilt needlessly. A grace of one check-in would end that,
   but the server could not be a source during it.
@@ -99,12 +95,15 @@
   still joined when it parted, so the one that goes on may not be the largest.
 - Of two sides, the larger has more holders that checked in during the last half of the deletion
   memory. Ties go by holders online, then by all that aren't isolated, the latest exchange, and name.
+- Former and isolated holders still join a group, and a success with one can date a split, but the
+  isolated weigh nothing. A rebuild only cancels earlier successes if it ended an isolation.
 - A new holder that reports no exchanges is taken to be current, unless every other holder is
   isolated, and then it's isolated too. One that reports some is isolated if all those within the
   memory are with holders that are now isolated, or have been rebuilt since.
 - Dropping a folder, registering the same name again and lengthening the memory don't end an
   isolation. Removing the folder forgets it.
-- A copy that was too old when the memory was lengthened stays too old, even if it turns up later.
+- A copy or a split that was too old when the memory was lengthened stays too old, even if it turns
+  up later.
 - A copy whose newest success goes back in time has been restored. It's absent from that success
   until it reports a later one, even if it's the only holder.
 - A restart may name a server that's switched off. Its absence is then counted from the restart, and

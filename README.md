@@ -84,6 +84,16 @@ another route could carry:
 
 Saving the dead link with `is_up` false ends either.
 
+**A split that's older than the service** is found from the servers' reports. Call holders a group
+when exchanges within the memory join them. A group is isolated as soon as both of these are true:
+- No member reports a success within the memory with any server outside it, whether or not that
+  server has checked in.
+- A member reports an older success with a holder in a larger group. A success from before either
+  one's rebuild or restart doesn't count.
+
+Until then nobody waits. So a split is missed while one of the smaller side's servers hasn't
+reported. **Register a folder once all its servers are checking in.**
+
 It takes up to 1,000 offices, 5,000 links, 2,000 servers and 1,000 folders, and 100 folders on one
 server. A check-in may list 2,000 partners for a folder, former ones included, and be up to 48 MiB.
 NOTES.md says how many check-ins it keeps up with. A name is 1 to 64 of `a-z`, `0-9`, `-`, `_` and
@@ -173,6 +183,8 @@ tested, and so is storing a report's exchanges on its replica.
   deletion, in generated histories of one branch with a changing memory.
 - That a newcomer is isolated if it has only met stale copies, that the order of first check-ins
   doesn't matter, and that an unfinished rebuild joins nobody, in generated groups of servers.
+- That a split which is older than the service isolates the smaller side on time and never the larger,
+  in any order of first check-ins, against a slow model and against what really happened.
 - That a success does count for the route that it was first reported with, in generated histories.
 - That once a dead link is blamed, changes cross every hour by a direct backup that's always open
   (rule 10), for two offices with random hours and up to four servers. If exchanges take up to 10

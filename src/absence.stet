@@ -11,7 +11,7 @@ import graph
 import ./chains
 import ./replica { Replica }
 
-part proofs/absence
+part old_splits, proofs/absence
 
 // Since that time, both have reported an exchange with the other, or the first was rebuilt from the
 // second.
@@ -52,7 +52,13 @@ pub spec fn are_rivals(
 }
 
 // Returns, for each of a folder's replicas, the last moment at which it may still be a source.
-pub fn deadlines(replicas: [(Text, Replica)], memory: Duration, now: Moment) -> List<Moment> {
+// `remembers_from` is the time of the oldest deletion that's still remembered.
+pub fn deadlines(
+  replicas: [(Text, Replica)],
+  memory: Duration,
+  remembers_from: Moment,
+  now: Moment,
+) -> List<Moment> {
   require memory > 0s
   claim result.size == replicas.size
   claim every position, deadline in result {
@@ -77,7 +83,10 @@ pub fn deadlines(replicas: [(Text, Replica)], memory: Duration, now: Moment) -> 
     }
   }
 
-  apart = apart_since(replicas.size, merge_groups(replicas, memory, now))
+  groups = List.filled_by(replicas.size, at => group_of(at, replicas[at].1, memory, now))
+  contacts = contacts_newest_first(replicas, groups)
+  apart = apart_since(replicas.size, merge_groups(replicas, groups, contacts, memory, now))
+  left = left_larger_side_at(replicas, groups, contacts, apart, remembers_from)
   List.filled_by(replicas.size, position => {
     (_, replica) = replicas[position]
     var last_present = replica.present_at()
@@ -87,6 +96,13 @@ pub fn deadlines(replicas: [(Text, Replica)], memory: Duration, now: Moment) -> 
       // It arrived with this exchange and has had none since, even if its partner is unknown here.
       if replica.last_exchange() == replica.started_at {
         last_present = min(last_present, replica.started_at)
+      }
+
+      if left[position] is some(at) {
+        last_present = min(last_present, at)
+
+        // A longer memory doesn't bring back what had been forgotten by then.
+        if at < remembers_from { return min(last_present + memory, now - 1ms) }
       }
     }
 
@@ -125,7 +141,15 @@ fn apart_since(count: Size, losses: [Contact]) -> List<Moment?> {
 
 // Merges the replicas into one group. For each merge, it returns the leaders of the lighter group
 // and the heavier one, and when they parted.
-fn merge_groups(replicas: [(Text, Replica)], memory: Duration, now: Moment) -> List<Contact> {
+fn merge_groups(
+  replicas: [(Text, Replica)],
+  take groups: List<Group>,
+  contacts: [Contact],
+  memory: Duration,
+  now: Moment,
+) -> List<Contact> {
+  proved require groups.size == replicas.size and are_in_merging_order(replicas, contacts)
+  proved require every at, group in groups { group == group_of(at, replicas[at].1, memory, now) }
   claim every side: Set<Text> {
     if is_split(replicas, side, now - memory) {
       every a in 0..replicas.size {
@@ -145,8 +169,6 @@ fn merge_groups(replicas: [(Text, Replica)], memory: Duration, now: Moment) -> L
   }
 
   var sets = graph.UnionFind.new(), losses = List<Contact>()
-  var groups = List.filled_by(replicas.size, at => group_of(at, replicas[at].1, memory, now))
-  contacts = contacts_newest_first(replicas, groups)
   spec since = now - memory
   for done, Contact { a, b, at } in contacts {
     invariant has_leaders(sets, groups, losses)
@@ -256,19 +278,10 @@ fn Weight.plus(self, other: Weight) -> Weight {
 // changes fail isn't vouched for by a partner whose don't. A rebuild is a contact too.
 fn contacts_newest_first(replicas: [(Text, Replica)], groups: [Group]) -> List<Contact> {
   require groups.size == replicas.size
-  claim every contact in result { is_real(replicas, contact) }
-  claim every i in 1..result.size { result[i].at <= max(result[i - 1].at, Moment.epoch()) }
-  claim every b in 0..replicas.size {
-    any contact in result { contact.a == result.last()?.a and contact.b == b }
-  }
+  claim are_in_merging_order(replicas, result)
 
-  var positions = Map<Str, Size>(), contacts = List<Contact>()
-  for position, (server, _) in replicas {
-    invariant every name, b in positions { b < replicas.size and replicas[b].0 == name }
-
-    positions[server] = position
-  }
-
+  positions = positions_of(replicas)
+  var contacts = List<Contact>()
   for a, (server, replica) in replicas {
     invariant every contact in contacts { is_real(replicas, contact) }
 
@@ -291,6 +304,19 @@ fn contacts_newest_first(replicas: [(Text, Replica)], groups: [Group]) -> List<C
   // heaviest, so that lighter ones can't add up against it.
   order = heaviest_side_first(groups, contacts)
   contacts + order.map(b => Contact { a: order[0], b, at: Moment.epoch() })
+}
+
+fn positions_of(replicas: [(Text, Replica)]) -> Map<Str, Size> {
+  claim every name, b in result { b < replicas.size and replicas[b].0 == name }
+
+  var positions = Map<Str, Size>()
+  for position, (server, _) in replicas {
+    invariant every name, b in positions { b < replicas.size and replicas[b].0 == name }
+
+    positions[server] = position
+  }
+
+  positions
 }
 
 // Each replica's position, by the weight of all that the contacts join to it.

@@ -24,7 +24,7 @@ fn with_exchanges(count: Size, exchanges: [(Int, Int, Int)]) -> List<(Text, Repl
 }
 
 fn overdue(replicas: [(Text, Replica)]) -> List<Int> {
-  limits = deadlines(replicas, memory, today)
+  limits = deadlines(replicas, memory, today - memory, today)
   List.filled_by(replicas.size, number => Int(number)).filter(number => today > limits[number])
 }
 

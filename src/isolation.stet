@@ -90,7 +90,7 @@ pub fn deadlines_of(
   }
 
   replicas = replicas_of(state, name)
-  deadlines = absence.deadlines(replicas, folder.memory(), now)
+  deadlines = absence.deadlines(replicas, folder.memory(), folder.remembers_from(now), now)
 
   (replicas, deadlines)
 }

@@ -18,9 +18,11 @@ pub data Replica {
   last_reported: Moment? = none,         // The newest success in the last report that had any.
   reached_outside_at: Moment? = none,    // The last success with another office.
   failing_partners: Int = 0,
-  is_stuck: Bool = false,           // Its last report looks as if the server itself is broken.
+  is_stuck: Bool = false,  // Its last report looks as if the server itself is broken.
   is_just_restarted: Bool = false,  // The folder was restarted from it, and it hasn't checked in.
-  restored_to: Moment? = none,      // Its newest success went back to this, and is still there.
+  restored_to: Moment? = none,  // Its newest success went back to this, and is still there.
+  was_restarted: Bool = false,  // `started_at` is the time of a restart from it.
+  older_exchanges: Map<Text, Moment> = Map(),  // Those that have grown too old for `exchanges`.
 }
 
 // Its absence is counted from this time, or from an earlier one if it's apart from the rest.
@@ -35,11 +37,36 @@ pub fn Replica.is_online(self, now: Moment) -> Bool {
 
 pub fn Replica.last_exchange(self) -> Moment? { @exchanges.values().max() }
 
+// Each partner that it has had a success with, however long ago, and when.
+pub fn Replica.successes(self) -> List<(Str, Moment)> {
+  @exchanges.map((partner, at) => (partner[..], at))
+    + @older_exchanges.map((partner, at) => (partner[..], at))
+}
+
+pub fn Replica.partner_count(self) -> Int { @exchanges.size + @older_exchanges.size }
+
+// They no longer join anybody, but may be all that tells of a split.
+pub fn Replica.set_aside_exchanges(edit self, before: Moment) {
+  for partner, at in @exchanges {
+    if at < before {
+      @older_exchanges[partner] = max(@older_exchanges.get(partner) else at, at)
+    }
+  }
+
+  @exchanges.retain((_, at) => at >= before)
+  @older_exchanges.retain((partner, _) => not @exchanges.has(partner))
+}
+
 pub fn Replica.is_isolated(self) -> Bool { @isolated_at is not none }
 
 // Whether the copy that it had at that time has been set aside since.
 pub fn Replica.was_rebuilt_after(self, at: Moment) -> Bool {
   @rebuilt_from is not none and at < @started_at
+}
+
+// Whether it has been rebuilt since that time, or the folder has been restarted from it.
+pub fn Replica.started_again_after(self, at: Moment) -> Bool {
+  @was_rebuilt_after(at) or (@was_restarted and at < @started_at)
 }
 
 // Keeps the earlier time, so that a clock that was once fast doesn't hold up every rebuild.
@@ -66,5 +93,6 @@ pub fn Replica.start_again(edit self, at: Moment, take from: Text?) {
   @started_at = at
   @rebuilt_from = from
   @is_just_restarted = from is none
+  @was_restarted = from is none
   @restored_to = none
 }

@@ -103,7 +103,19 @@ fn record_folder(edit state: State, server: Str, report: FolderReport, now: Mome
   folder = state.folders.get(report.name) else return
   isolation.isolate_overdue(edit state, report.name, folder, now)
   replica = updated_replica(state, server, report, folder, now)
+  may_show_a_split = has_new_partners(state.replicas.get((report.name, server)), replica)
   state.replicas.put((report.name, server), replica)
+
+  // The reply will say who is isolated for that, and a rebuild only counts once that's saved.
+  if may_show_a_split {
+    isolation.isolate_overdue(edit state, report.name, folder, now)
+  }
+}
+
+// A report that ends an isolation is left out, since its source has to be one after the change too.
+fn has_new_partners(before: Replica?, replica: Replica) -> Bool {
+  was = before else return true
+  not was.is_isolated() and was.partner_count() < replica.partner_count()
 }
 
 // Some exchange reports a success at that time over the link, and can't be repeating another
@@ -296,6 +308,7 @@ fn updated_replica(
   if not replica.is_isolated() {
     // An unknown partner is only kept while it's reported, so that made-up ones can't pile up.
     replica.exchanges.retain((partner, _) => state.replicas.has((report.name, partner)))
+    replica.older_exchanges.retain((partner, _) => state.replicas.has((report.name, partner)))
     for Exchange { partner, succeeded_at, .. } in report.exchanges {
       // What it received while it was isolated joined nobody, since it passed none of that on.
       if partner != server and succeeded_at is some(at) and not replica.was_rebuilt_after(at) {
@@ -303,7 +316,7 @@ fn updated_replica(
       }
     }
 
-    replica.exchanges.retain((_, at) => now <= at + folder.memory())
+    replica.set_aside_exchanges(before: now - folder.memory())
   }
 
   replica.is_stuck = report.is_stuck()

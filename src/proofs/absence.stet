@@ -10,6 +10,15 @@ spec fn is_real(replicas: [(Text, Replica)], contact: Contact) -> Bool {
       or have_met(replicas[a].0, replicas[a].1, replicas[b].0, replicas[b].1, at))
 }
 
+// They're real and newest first, and end by joining every replica to one.
+spec fn are_in_merging_order(replicas: [(Text, Replica)], contacts: [Contact]) -> Bool {
+  (every contact in contacts { is_real(replicas, contact) })
+    and (every i in 1..contacts.size { contacts[i].at <= max(contacts[i - 1].at, Moment.epoch()) })
+    and every b in 0..replicas.size {
+      any contact in contacts { contact.a == contacts.last()?.a and contact.b == b }
+    }
+}
+
 // Follows a replica from each leader that loses to the one that it loses to.
 spec fn leader_of(losses: [Contact], position: Int) -> Int {
   first = losses.first() else return position
