@@ -326,6 +326,29 @@ test "a restored server is isolated once its backup is too old, if it hasn't exc
   })
 }
 
+test "restored servers don't vouch for each other, even if the service is restarted in between" {
+  with_server(() => {
+    Company { o1, p1, p2, r1 } = company()
+    r2 = add_server("r2", "rome")
+    all_exchange([o1, p1, p2, r1, r2])
+    backup = Exchange { partner: "p1", succeeded_at: Clock.now() }
+    stay_in_touch([o1, p1, p2, r1, r2], day * 28)
+
+    stay_in_touch([o1, p1, p2], day)
+    _ = tasks.map_index(2, i => report_one([r1, r2][i], backup))
+    for _ in 0..2 {
+      kill()
+      start([])
+      all_exchange([r1, r2])
+    }
+
+    stay_in_touch([o1, p1, p2], day - 1m)
+    expect status_of(r1) == "healthy" and status_of(r2) == "healthy"
+    wait(2m)
+    expect ask(r1) == ["p1 by paris-rome (receive)"] and ask(r2) == ask(r1)
+  })
+}
+
 test "a longer memory doesn't excuse an old copy that only turns up afterward" {
   with_server(() => {
     Company { o1, p1, r1, .. } = company()
