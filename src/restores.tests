@@ -1,4 +1,5 @@
 // Copies that are restored or new while their office is cut off, and exchange with each other.
+import random
 import ./two_offices { day, paris, rome, Disk, Offices }
 import ./reports
 
@@ -132,11 +133,20 @@ test "a new server keeps what it took from its partner before that was restored"
   story.offices.check_in("r2")
   story.live(until: 27, [paris, ["r1"]])
   story.offices.meet("r1", "r2", day(27))
-  story.offices.all_check_in(each(rome, ["r1"]))
+  story.offices.all_check_in(each(rome, ["r1"], ["r2"]))
   story.live(until: 28, [paris])
   story.restore("r1", to: 0)
   story.offices.check_in("r2")
   story.expect_isolated_after(50, rome)
+}
+
+test "new servers that have only met each other vouch for nobody" {
+  var story = cut_off_on(20, ["r1"])
+  story.live(until: 21, [paris + ["p4"], ["r2"], ["r3"]])
+  story.live(until: 28, [paris + ["p4"], ["r2", "r3"]])
+  story.restore("r1", to: 0)
+  story.live(until: 30, [paris + ["p4"], three])
+  story.offices.expect_last_moment_of(three)
 }
 
 type Fate = switched_off | removed | rebuilt_in_rome | rebuilt_in_paris
@@ -164,4 +174,184 @@ test "a new server shares its office's absence, whatever becomes of its partner"
   }
 
   story.expect_isolated_after(30, left)
+}
+
+// The day up to which a copy has Paris's changes, or none if it's empty. `really` is what happened.
+// `at_best` is all that reports can show, since a backup's date doesn't say what's in it.
+data Holding { really: Int? = none, at_best: Int? = none }
+
+fn newest_of(holdings: [Holding]) -> Holding {
+  Holding {
+    really: holdings.filter_map(it => it.really).max(),
+    at_best: holdings.filter_map(it => it.at_best).max(),
+  }
+}
+
+data Backup { server: Text, disk: Disk, holding: Holding }
+
+// Rome is cut off on day `split`. `holdings` has each of its servers.
+data Outage {
+  offices: Offices,
+  split: Int,
+  originals: List<Text>,
+  holdings: Map<Text, Holding> = Map(),
+  backups: List<Backup> = [],
+  restored: Set<Text> = Set(),
+  rebuilt: Set<Text> = Set(),
+}
+
+const larger_paris: List<Text> = ["p1", "p2", "p3", "p4", "p5"]
+
+fn Outage.new(edit rng: random.Rng) -> Outage {
+  originals = copy three[..1 + rng.below(3)]
+  var outage = Outage { offices: Offices(), split: 10 + rng.below(19), originals: copy originals }
+  for number in 0..=outage.split {
+    if 0 < number < outage.split and rng.below(4) > 0 { continue }
+    outage.offices.live(from: number, to: number, [larger_paris, link, originals])
+    outage.share(originals, Holding { really: number, at_best: number })
+  }
+
+  outage
+}
+
+fn Outage.today(self) -> Int { (@offices.now - day(0)).seconds() / (24 * 3_600) }
+
+fn Outage.was_all_restored(self) -> Bool { @originals.all(server => @restored.has(server)) }
+
+fn Outage.share(edit self, servers: [Text], holding: Holding) {
+  for server in servers {
+    // A new server shares the absence of a side that was all restored before it took its copy.
+    is_new = @holdings.get(server) is some(was) and was.really is none
+    if is_new and @was_all_restored() { @restored.add(server) }
+    @holdings[server] = holding
+    @backups.push(Backup { server, disk: @offices.disk_of(server), holding })
+  }
+}
+
+fn Outage.holding_of(self, server: Str) -> Holding {
+  @holdings.get(server) else panic("it's in Rome")
+}
+
+fn Outage.sources(self) -> List<Text> {
+  isolated = @offices.isolated()
+  @holdings.keys().filter(server => not isolated.has(server))
+}
+
+fn Outage.restore(edit self, backup: Backup) {
+  Backup { server, disk, holding } = backup
+  made_at = disk.met.values().max() else panic("backups are made after exchanges")
+  @offices.disks[server] = disk
+  @holdings[server] = holding
+  if made_at > day(@split) and holding.at_best is not none {
+    // After a rebuild, nothing may be left to show what the old copy lacked. NOTES.md has this.
+    at_best = if @rebuilt.has(server) { @today() } else { @split }
+    @holdings[server] = newest_of([holding, Holding { at_best }])
+  }
+
+  @restored.add(server)
+  @offices.check_in(server)
+}
+
+fn Outage.upset(edit self, edit rng: random.Rng) {
+  sources = @sources()
+  source = rng.choice(sources) else return
+  match rng.below(6) {
+    0..=3 => {
+      backups = @backups.filter(it => it.server == source and not it.disk.met.is_empty())
+      @restore(rng.choice(backups) else return)
+    }
+    4 => if @holdings.size < 4 {
+      name = "r{@holdings.size + 1}"
+      @holdings[name] = Holding {}
+      @offices.check_in(name)
+    }
+    else => {
+      server = rng.choice(@offices.isolated()) else return
+      if @offices.deadline_of(source) == @offices.now { return }  // Its list has run out.
+      @offices.rebuild(server, from: source)
+      @rebuilt.add(server)
+      @holdings[server] = Holding {}
+
+      // A new server is taken to be current, so a rebuild from it is too, even if it's empty.
+      holding = @holding_of(source)
+      @share([server, source], Holding { ..holding, at_best: holding.at_best else @today() })
+    }
+  }
+}
+
+fn Outage.exchange(edit self, servers: [Text]) {
+  if servers.size < 2 { return }
+  @offices.exchange(servers)
+  @share(servers, newest_of(servers.map(server => @holding_of(server))))
+}
+
+// A source's deadline isn't early, unless it and all the old copies were restored. Nor is it late,
+// unless Rome has had outages of its own, which may add up.
+fn Outage.check(self, has_own_outages: Bool) {
+  expect @offices.isolated().all(server => @holdings.has(server))
+  for server in @sources() {
+    deadline = @offices.deadline_of(server) else panic("it's a source")
+    Holding { really, at_best } = @holding_of(server)
+    if at_best is some(number) and not has_own_outages { expect deadline <= day(number + 30) }
+    if really is some(number) and not (@was_all_restored() and @restored.has(server)) {
+      expect deadline >= day(number + 30)
+    }
+  }
+}
+
+fn live_through_outage(seed: u32, has_own_outages: Bool) {
+  var rng = random.new(seed), outage = Outage(edit rng)
+  var today = outage.split + 1
+  while today <= outage.split + 30 {
+    outage.offices.live(from: today, to: today, [larger_paris])
+    outage.offices.all_check_in(outage.holdings.keys())
+    for _ in 0..rng.below(4) {
+      outage.upset(edit rng)
+      outage.check(has_own_outages)
+    }
+
+    outage.offices.now += 1m
+    var servers = outage.sources()
+    rng.shuffle(edit servers)
+    if has_own_outages { servers.truncate(rng.below(4)) }
+    outage.exchange(servers)
+    outage.check(has_own_outages)
+    today += 1 + rng.below(5)
+  }
+}
+
+test "exchanges in a cut-off office make a copy just as current as the best that took part" (
+  seed: u32,
+) {
+  live_through_outage(seed, has_own_outages: false)
+}
+
+test "a new server that's restored twice doesn't hide the split once its partner is rebuilt" {
+  live_through_outage(133656, has_own_outages: false)
+}
+
+test "a restore that's taken back makes no partner more current" {
+  live_through_outage(288, has_own_outages: false)
+}
+
+test "whoever exchanges there, no copy loses what it has by another's restore" (seed: u32) {
+  live_through_outage(seed, has_own_outages: true)
+}
+
+test "while all stay joined, no restore shortens another's time, or its own once it exchanges" (
+  seed: u32,
+) {
+  var rng = random.new(seed), story = together_until(0), servers = paris + rome
+  for today in 1..45 {
+    restored = servers.filter(_ => rng.below(6) == 0)
+    for server in restored { story.restore(server, to: max(0, today - 1 - rng.below(29))) }
+    for server in servers.filter(it => not restored.has(it)) {
+      expect story.offices.deadline_of(server) is some(at) and at >= day(today + 29)
+    }
+
+    rng.shuffle(edit servers)
+    pairs: List<List<Text>> = List.filled_by(4, i => [servers[i + 1], servers[rng.below(i + 1)]])
+    story.live(until: today, pairs)
+    expect servers.all(server => story.offices.deadline_of(server) == day(today + 30))
+  }
 }
