@@ -7,10 +7,6 @@
   - A and B are apart until day 29, and C last met B on day 28. C is a source until day 58, without
     anything that A did after day 0. Nor does anything warn of a `worst_delay_minutes` that's longer
     than the memory.
-  - Two servers in a cut-off office are both restored from backups of 29 days ago. Once they exchange
-    with each other, they count as current again.
-  - An office is cut off on day 0, and gets a new server on day 20. If the old one is then isolated,
-    the new one is a source until day 50.
   - A server that's being rebuilt takes a new name, and reports its success with the source.
 
   To end these, servers would have to report how far their copy has each other server's changes.
@@ -106,6 +102,12 @@
   up later.
 - A copy whose newest success goes back in time has been restored. It's absent from that success
   until it reports a later one, even if it's the only holder.
+- An exchange within the smaller side of a split makes a copy no more current than the most current
+  copy that took part. A new or rebuilt server that has exchanged only there shares that absence,
+  even if its partner is then isolated, removed or rebuilt.
+- If every copy on the smaller side was restored since the split, the side is absent from the newest
+  of their latest backups, where that's before the split. The larger side is never isolated for a
+  restore, and a copy that wasn't restored loses nothing by another's.
 - A restart may name a server that's switched off. Its absence is then counted from the restart, and
   its next report isn't taken for an old backup.
 - A rebuild that doesn't count is passed over, and the reply still says `isolated`.

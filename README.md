@@ -183,6 +183,8 @@ tested, and so is storing a report's exchanges on its replica.
   deletion, in generated histories of one branch with a changing memory.
 - That a newcomer is isolated if it has only met stale copies, that the order of first check-ins
   doesn't matter, and that an unfinished rebuild joins nobody, in generated groups of servers.
+- That restored, new and rebuilt servers in a cut-off office don't vouch for each other, and that no
+  restore costs another copy what it has, in generated outages that track what each copy holds.
 - That a split which is older than the service isolates the smaller side on time and never the larger,
   in any order of first check-ins, against a slow model and against what really happened.
 - That a success does count for the route that it was first reported with, in generated histories.

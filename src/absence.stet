@@ -9,9 +9,10 @@
 // group has been away since that exchange, and the heavier one goes on as "the rest".
 import graph
 import ./chains
-import ./replica { Replica }
+import ./failures
+import ./replica { Gap, Replica }
 
-part old_splits, proofs/absence
+part old_splits, restores, proofs/absence
 
 // Since that time, both have reported an exchange with the other, or the first was rebuilt from the
 // second.
@@ -87,6 +88,7 @@ pub fn deadlines(
   contacts = contacts_newest_first(replicas, groups)
   apart = apart_since(replicas.size, merge_groups(replicas, groups, contacts, memory, now))
   left = left_larger_side_at(replicas, groups, contacts, apart, remembers_from)
+  copied = copied_at(replicas, contacts, apart)
   List.filled_by(replicas.size, position => {
     (_, replica) = replicas[position]
     var last_present = replica.present_at()
@@ -97,6 +99,8 @@ pub fn deadlines(
       if replica.last_exchange() == replica.started_at {
         last_present = min(last_present, replica.started_at)
       }
+
+      if copied[position] is some(at) { last_present = min(last_present, at) }
 
       if left[position] is some(at) {
         last_present = min(last_present, at)

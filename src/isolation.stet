@@ -151,6 +151,22 @@ pub fn isolate_overdue(edit state: State, name: Str, folder: Folder, now: Moment
   }
 }
 
+// Call this before recording that the server was restored, while it's known what it passed on.
+pub fn save_gaps(edit state: State, name: Str, folder: Folder, server: Str, now: Moment) {
+  claim every other: Text {
+    is_isolated(state, name, other) == is_isolated(old state, name, other)
+  }
+
+  replicas = replicas_of(state, name)
+  restored = replicas.find_where(it => it.0 == server) else panic("it has a replica")
+  for position, gap in absence.gaps_before_restore(replicas, restored, folder.memory(), now) {
+    (other, replica) = replicas[position]
+    if not replica.is_isolated() {
+      _ = state.replicas.update((name, other), row => row.set_gap(gap))
+    }
+  }
+}
+
 pub spec fn is_isolated(state: State, folder: Str, server: Str) -> Bool {
   state.replicas.row((folder, server)) is some(replica) and replica.isolated_at is not none
 }

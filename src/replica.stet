@@ -1,4 +1,5 @@
 // What the service knows of one server's copy of one folder.
+import ./failures
 
 // A server that misses three check-ins is routed around.
 pub const check_in_every = 5m
@@ -23,7 +24,17 @@ pub data Replica {
   restored_to: Moment? = none,  // Its newest success went back to this, and is still there.
   was_restarted: Bool = false,  // `started_at` is the time of a restart from it.
   older_exchanges: Map<Text, Moment> = Map(),  // Those that have grown too old for `exchanges`.
+  restore: Restore? = none,  // The last one that it has exchanged since.
+  gap: Gap? = none,  // What it was last known to lack. src/restores.stet says why.
+  most_held: Moment? = none,  // The latest `from` that its gap has had.
 }
+
+// A copy went back to its `backup`, which undid its exchanges up to `lost_until`. It was still
+// there at its check-in at `seen_at`.
+pub data Restore { backup: Moment, lost_until: Moment, seen_at: Moment }
+
+// By `until`, a copy only had the rest's changes up to `from`. That's none if it had none of them.
+pub data Gap { from: Moment?, until: Moment }
 
 // Its absence is counted from this time, or from an earlier one if it's apart from the rest.
 pub fn Replica.present_at(self) -> Moment {
@@ -78,8 +89,58 @@ pub fn Replica.is_news(self, newest: Moment) -> Bool {
   @last_reported != newest and not @is_just_restarted
 }
 
+// Its last exchange, rebuild or restart, if a copy from that time would be without it.
+fn Replica.undone_by(self, backup: Moment) -> Moment? {
+  started_at = if @started_again_after(backup) { @started_at } else { none }
+  at = try failures.later(@last_exchange(), started_at)
+  if backup < at { at } else { none }
+}
+
+// Whether a report with that newest success tells of a restore that loses something.
+pub fn Replica.goes_back(self, newest: Moment) -> Bool {
+  @is_news(newest) and @undone_by(newest) is not none
+}
+
+// The restore that it has reported no success since.
+fn Replica.current_restore(self) -> Restore? {
+  backup = try @restored_to
+  Restore { backup, lost_until: try @undone_by(backup), seen_at: @seen_at }
+}
+
+pub fn Replica.last_restore(self) -> Restore? { @current_restore() else @restore }
+
+// How far a backup from that time can have the rest's changes. It lacks what the copy lacked when
+// it was restored, unless it's from before an earlier restore or rebuild.
+fn Replica.changes_in(self, backup: Moment) -> Moment? {
+  gap = @gap else return backup
+  is_from_before =
+    @started_again_after(backup) or (@restore is some(earlier) and backup <= earlier.lost_until)
+  held = if is_from_before { @most_held } else { gap.from }
+  min(try held, backup)
+}
+
+// How far it has the rest's changes without a partner's help, if its side parted at that time.
+pub fn Replica.own_changes(self, split_at: Moment) -> Moment? {
+  if @current_restore() is some(restore) { return min(try @changes_in(restore.backup), split_at) }
+  if @gap is some(gap) and split_at <= gap.until { return min(try gap.from, split_at) }
+  if @started_at <= split_at { split_at } else { none }
+}
+
+// One that's still at its backup keeps the gap that it had before, which says what's in a backup.
+pub fn Replica.set_gap(edit self, gap: Gap) {
+  if @current_restore() is not none { return }
+  @gap = gap
+  @most_held = failures.later(@most_held, gap.from)
+}
+
+// Call this before `seen_at` is brought up to date.
 pub fn Replica.note_newest_success(edit self, newest: Moment) {
   if @is_news(newest) {
+    if @current_restore() is some(restore) and newest > restore.lost_until {
+      @gap = Gap { from: @changes_in(restore.backup), until: newest }
+      @restore = restore
+    }
+
     known_at = max(@last_exchange() else @started_at, @started_at)
     @restored_to = if newest < known_at { newest } else { none }
   }
@@ -95,4 +156,6 @@ pub fn Replica.start_again(edit self, at: Moment, take from: Text?) {
   @is_just_restarted = from is none
   @was_restarted = from is none
   @restored_to = none
+  @restore = none
+  @gap = none
 }

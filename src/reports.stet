@@ -5,7 +5,7 @@ import ./failed_routes
 import ./failures { Outcomes }
 import ./isolation
 import ./names { Name }
-import ./replica { check_in_every, clock_tolerance, Replica }
+import ./replica { check_in_every, clock_tolerance, Gap, Replica }
 import ./state { Folder, State }
 import ./successes
 
@@ -102,8 +102,17 @@ fn record_folder(edit state: State, server: Str, report: FolderReport, now: Mome
 
   folder = state.folders.get(report.name) else return
   isolation.isolate_overdue(edit state, report.name, folder, now)
+  before = state.replicas.get((report.name, server))
+  is_restored = before is some(was)
+    and not was.is_isolated()
+    and report.newest_success() is some(newest)
+    and was.goes_back(newest)
+  if is_restored {
+    isolation.save_gaps(edit state, report.name, folder, server, now)
+  }
+
   replica = updated_replica(state, server, report, folder, now)
-  may_show_a_split = has_new_partners(state.replicas.get((report.name, server)), replica)
+  may_show_a_split = is_restored or has_new_partners(before, replica)
   state.replicas.put((report.name, server), replica)
 
   // The reply will say who is isolated for that, and a rebuild only counts once that's saved.
@@ -287,7 +296,6 @@ fn updated_replica(
 
   var replica = state.replicas.get((report.name, server)) else newcomer(state, report, folder, now)
   replica.is_held = true
-  replica.seen_at = now
   if replica.is_isolated() { replica.isolate(now) }
 
   var is_too_old = false
@@ -296,6 +304,7 @@ fn updated_replica(
     replica.note_newest_success(newest)
   }
 
+  replica.seen_at = now
   replica.is_just_restarted = false
   if report.rebuilt is some(rebuild)
       and state.replicas.get((report.name, rebuild.from)) is some(source)
@@ -340,6 +349,9 @@ fn newcomer(state: State, report: FolderReport, folder: Folder, now: Moment) -> 
     seen_at: now,
     started_at: report.newest_success() else now,
   }
+
+  // With no success it's taken to be current, but has nothing with which to vouch for another copy.
+  if report.newest_success() is none { replica.gap = Gap { from: none, until: now } }
 
   recent = report.exchanges.filter_map(exchange => {
     at = try exchange.succeeded_at

@@ -2,7 +2,8 @@
 """Runs the built server with as many offices, links, servers and folders as it allows.
 
 Every server holds SHARED_FOLDERS folders, and one sends the largest report. Then links and
-servers fail. PROGRAM is the server, which saves its data in the current folder and listens on PORT.
+servers fail, and one is restored from a backup. PROGRAM is the server, which saves its data in the
+current folder and listens on PORT.
 """
 import http.client
 import json
@@ -12,7 +13,7 @@ import subprocess
 import threading
 import time
 from concurrent.futures import ThreadPoolExecutor
-from datetime import datetime, timezone
+from datetime import datetime, timedelta, timezone
 
 OFFICES, LINKS, SERVERS, FOLDERS, FOLDERS_PER_SERVER = 1_000, 5_000, 2_000, 1_000, 100
 SHARED_FOLDERS = int(os.environ.get("SHARED_FOLDERS", 2))
@@ -76,8 +77,8 @@ def add_server(number):
     return call("POST", f"/servers/{server_name(number)}/key", status=201)["key"]
 
 
-def check_in(key, folder_count, partners, status=200):
-    now = datetime.now(timezone.utc).isoformat()
+def check_in(key, folder_count, partners, status=200, days_ago=0):
+    now = (datetime.now(timezone.utc) - timedelta(days=days_ago)).isoformat()
     exchanges = [
         {"partner": server_name(partner), "links": [f"l{partner}"], "succeeded_at": now, "failed_at": now}
         for partner in partners
@@ -130,6 +131,13 @@ def break_things(keys):
     assert all(link["is_failing"] == (int(link["name"][1:]) in unproven) for link in links)
 
 
+def restore_the_hub(keys):
+    """The server that joins all the others is restored, which changes every holder's row."""
+    for days_ago, isolated in [(59, 0), (61, 1)]:
+        timed("a restore of the hub", lambda: check_in(keys[0], FOLDERS_PER_SERVER, range(SERVERS), days_ago=days_ago))
+        assert call("GET", "/folders/f0/plan")["summary"]["isolated"] == isolated
+
+
 def fill():
     for_each(OFFICES, lambda number: call("PUT", f"/offices/o{number}", {}, 201))
     for_each(LINKS, add_link)
@@ -177,6 +185,7 @@ def main():
 
         retry_elsewhere(keys[0])
         break_things(keys)
+        restore_the_hub(keys)
         partners = partners_in_plan()
 
         server.kill()

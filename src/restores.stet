@@ -1,0 +1,95 @@
+// Finds the copies that are older than their side of a split, because of a restore.
+//
+// A chain of exchanges may pass through a replica that has since been restored, and has lost what
+// it was given. So before a restore is recorded, each replica is given a `Gap`, which says how far
+// it had the rest's changes by then. After that it only gains by exchanges that both ends still
+// have. Nothing here applies to the replica that goes on as the rest.
+part of absence
+
+// What each replica is known to lack, just before the one at `restored` goes back in time.
+pub fn gaps_before_restore(
+  take replicas: List<(Text, Replica)>,
+  restored: Size,
+  memory: Duration,
+  now: Moment,
+) -> List<Gap> {
+  claim result.size == (old replicas).size
+
+  // Either end's word will do for its last exchanges, since one may have had no time to report.
+  server = copy replicas[restored].0
+  for position in 0..replicas.size {
+    partner = copy replicas[position].0
+    reported = replicas[restored].1.exchanges.get(partner)
+    at = failures.later(reported, replicas[position].1.exchanges.get(server)) else continue
+    if replicas[position].1.is_isolated() { continue }
+    replicas[position].1.exchanges[server] = at
+    replicas[restored].1.exchanges[partner] = at
+  }
+
+  groups = List.filled_by(replicas.size, at => group_of(at, replicas[at].1, memory, now))
+  contacts = contacts_newest_first(replicas, groups)
+  apart = apart_since(replicas.size, merge_groups(replicas, groups, contacts, memory, now))
+  copies = Copies(replicas, contacts, apart)
+  held = newest_in_each(copies.circles, copies.own)
+  List.filled_by(replicas.size, at => {
+    Gap { from: if apart[at] is none { now } else { held[at] }, until: now }
+  })
+}
+
+// How far each replica has the rest's changes, if that's known. It's no more current than the best
+// copy in its circle, or than the newest backup if all of its side have been restored.
+fn copied_at(replicas: [(Text, Replica)], contacts: [Contact], apart: [Moment?]) -> List<Moment?> {
+  Copies { own, backups, circles, sides } = Copies(replicas, contacts, apart)
+  (by_circle, by_side) = (newest_in_each(circles, own), newest_in_each(sides, backups))
+  List.filled_by(replicas.size, at => [by_circle[at], by_side[at]].filter_map(it => it).min())
+}
+
+// A side is joined by exchanges since its split, and a circle by those that neither end has lost.
+data Copies {
+  own: List<Moment?>,      // What each has without its circle. It's none if it's new.
+  backups: List<Moment?>,  // Its backup if restored since the split. Else the split, unless new.
+  circles: graph.UnionFind,
+  sides: graph.UnionFind,
+}
+
+fn Copies.new(replicas: [(Text, Replica)], contacts: [Contact], apart: [Moment?]) -> Copies {
+  restores = replicas.map(it => it.1.last_restore())
+  var own = List.filled_by(replicas.size, at => replicas[at].1.own_changes(try apart[at]))
+  var backups = List.filled_by<Moment?>(replicas.size, at => {
+    since = try apart[at]
+    if restores[at] is some(it) and since < it.seen_at { return min(it.backup, since) }
+    own[at].map(_ => since)
+  })
+
+  var circles = graph.UnionFind.new(), sides = graph.UnionFind.new()
+  for Contact { a, b, at } in contacts {
+    is_lost = [a, b].any(end => {
+      replicas[end].1.started_again_after(at) or restores[end] is some(it) and at <= it.lost_until
+    })
+
+    for (end, other) in [(a, b), (b, a)] {
+      since = apart[end] else continue
+      if at < since { continue }
+      if apart[other] == since {
+        _ = sides.union(a, b)
+        if not is_lost { _ = circles.union(a, b) }
+      } else if not is_lost {
+        // It was last joined to the rest by this very exchange.
+        (own[end], backups[end]) = (since, since)
+      }
+    }
+  }
+
+  Copies { own, backups, circles, sides }
+}
+
+// For each replica, the newest of the times in its set.
+fn newest_in_each(sets: graph.UnionFind, times: [Moment?]) -> List<Moment?> {
+  labels = sets.labels(times.size)
+  var newest = List.filled_by<Moment?>(times.size, _ => none)
+  for position, label in labels {
+    newest[label] = failures.later(newest[label], times[position])
+  }
+
+  labels.map(label => newest[label])
+}
