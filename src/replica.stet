@@ -23,7 +23,7 @@ pub data Replica {
   is_just_restarted: Bool = false,  // The folder was restarted from it, and it hasn't checked in.
   restored_to: Moment? = none,  // Its newest success went back to this, and is still there.
   was_restarted: Bool = false,  // `started_at` is the time of a restart from it.
-  older_exchanges: Map<Text, Moment> = Map(),  // Those that have grown too old for `exchanges`.
+  older_exchanges: Map<Text, Moment> = Map(),  // Too old for `exchanges`, but may show a split.
   restore: Restore? = none,  // The last one that it has exchanged since.
   gap: Gap? = none,  // What it was last known to lack. src/restores.stet says why.
   most_held: Moment? = none,  // The latest `from` that its gap has had.
@@ -48,7 +48,7 @@ pub fn Replica.is_online(self, now: Moment) -> Bool {
 
 pub fn Replica.last_exchange(self) -> Moment? { @exchanges.values().max() }
 
-// Each partner that it has had a success with, however long ago, and when.
+// Its partners, and its last success with each, including the older ones.
 pub fn Replica.successes(self) -> List<(Str, Moment)> {
   @exchanges.map((partner, at) => (partner[..], at))
     + @older_exchanges.map((partner, at) => (partner[..], at))
@@ -56,16 +56,11 @@ pub fn Replica.successes(self) -> List<(Str, Moment)> {
 
 pub fn Replica.partner_count(self) -> Int { @exchanges.size + @older_exchanges.size }
 
-// They no longer join anybody, but may be all that tells of a split.
-pub fn Replica.set_aside_exchanges(edit self, before: Moment) {
-  for partner, at in @exchanges {
-    if at < before {
-      @older_exchanges[partner] = max(@older_exchanges.get(partner) else at, at)
-    }
-  }
-
-  @exchanges.retain((_, at) => at >= before)
-  @older_exchanges.retain((partner, _) => not @exchanges.has(partner))
+// Whether a success with that partner, from before `since`, could show a split that's not known
+// otherwise. It can't if both were sources by then, or the partner had been isolated.
+pub fn Replica.may_have_parted_from(self, partner: Replica, since: Moment) -> Bool {
+  if partner.isolated_at is some(at) { return at >= since }
+  max(@started_at, partner.started_at) >= since
 }
 
 pub fn Replica.is_isolated(self) -> Bool { @isolated_at is not none }

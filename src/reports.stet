@@ -315,17 +315,7 @@ fn updated_replica(
   if is_too_old { replica.isolate(now) }
 
   if not replica.is_isolated() {
-    // An unknown partner is only kept while it's reported, so that made-up ones can't pile up.
-    replica.exchanges.retain((partner, _) => state.replicas.has((report.name, partner)))
-    replica.older_exchanges.retain((partner, _) => state.replicas.has((report.name, partner)))
-    for Exchange { partner, succeeded_at, .. } in report.exchanges {
-      // What it received while it was isolated joined nobody, since it passed none of that on.
-      if partner != server and succeeded_at is some(at) and not replica.was_rebuilt_after(at) {
-        keep_latest(edit replica.exchanges, partner, at)
-      }
-    }
-
-    replica.set_aside_exchanges(before: now - folder.memory())
+    record_exchanges(edit replica, state, server, report, since: now - folder.memory())
   }
 
   replica.is_stuck = report.is_stuck()
@@ -335,6 +325,40 @@ fn updated_replica(
     .max()
   replica.reached_outside_at = failures.later(replica.reached_outside_at, reached_outside_at)
   replica
+}
+
+// `since` is when the memory begins.
+fn record_exchanges(
+  edit replica: Replica,
+  state: State,
+  server: Str,
+  report: FolderReport,
+  since: Moment,
+) {
+  claim identical(replica, Replica {
+    ..old replica,
+    exchanges: replica.exchanges,
+    older_exchanges: replica.older_exchanges,
+  })
+
+  // An unknown partner is only kept while it's reported, so that made-up ones can't pile up.
+  replica.exchanges.retain((partner, _) => state.replicas.has((report.name, partner)))
+  for Exchange { partner, succeeded_at, .. } in report.exchanges {
+    // What it received while it was isolated joined nobody, since it passed none of that on.
+    if partner != server and succeeded_at is some(at) and not replica.was_rebuilt_after(at) {
+      keep_latest(edit replica.exchanges, partner, at)
+    }
+  }
+
+  // Every check-in reads every replica, so former partners are only kept while they may matter.
+  replica.older_exchanges = Map.of_pairs(replica.exchanges.filter_map((partner, at) => {
+    if at >= since { return none }
+    known = state.replicas.get((report.name, partner))
+    if known is some(it) and not replica.may_have_parted_from(it, since) { return none }
+    some((copy partner, at))
+  }))
+
+  replica.exchanges.retain((_, at) => at >= since)
 }
 
 fn keep_latest(edit times: Map<Text, Moment>, name: Str, at: Moment) {

@@ -55,6 +55,23 @@ test "a later report doesn't lose a known partner's time, but forgets a made-up 
     == [("p2", days_ago(1))]
 }
 
+test "an old success is only kept until both copies have been known for the whole memory" {
+  var state = company()
+  former = Exchange { partner: "p2", succeeded_at: days_ago(40) }
+  for day in [0, 15, 30, 31] {
+    now = today + 24h * day
+    for server in ["p1", "p2"] {
+      exchanges = Exchanges([former, Exchange { partner: "p3", succeeded_at: now }])
+      record(edit state, server, [FolderReport { name: "docs", exchanges }], now)
+    }
+
+    met = Exchanges(["p1", "p2"].map(it => Exchange { partner: Name(it), succeeded_at: now }))
+    record(edit state, "p3", [FolderReport { name: "docs", exchanges: met }], now)
+    replica = state.replicas.get(("docs", "p1")) else panic("the replica wasn't saved")
+    expect not replica.is_isolated() and replica.older_exchanges.has("p2") == (day <= 30)
+  }
+}
+
 // Each failure is a partner, and how long before today it was.
 fn is_stuck_after(success: Duration?, failed: [(Name, Duration)]) -> Bool {
   var state = company()
