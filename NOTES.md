@@ -1,41 +1,25 @@
 # Notes
 
 ## Open questions
-- **Should a server's absence be measured by the changes that it really has?** Today it's measured by
-  when it was last joined to the rest by a chain of exchanges, in any order. With a memory of 30
-  days, each of these leaves a source that can bring deleted files back, against rule 2:
-  - A and B are apart until day 29, and C last met B on day 28. C is a source until day 58, without
-    anything that A did after day 0. Nor does anything warn of a `worst_delay_minutes` that's longer
-    than the memory.
-  - A server that's being rebuilt takes a new name, and reports its success with the source.
-
-  To end these, servers would have to report how far their copy has each other server's changes.
-  Until then, register a shorter memory than the servers really have.
-- **Should an exchange that's reported just after a deadline count?** It doesn't, so a server that
-  catches up in its last few minutes is rebuilt needlessly. A grace of one check-in would end that,
-  but the server could not be a source during it.
-- **How large does the service have to be, and may it distrust a server?** Each check-in plans each of
-  its folders afresh. On four cores, that keeps up with 2,000 servers that all share 10 folders. If
-  they share 100, a round of check-ins takes about 15 minutes, so they'd begin to seem offline. And
-  one server that makes up thousands of long failed routes adds a second to everyone's check-in.
-  Keeping plans between check-ins would help with both, but they could then be out of date.
-- **Is it right that rule 10 outranks "a new success counts for its report's links"?** The owner asked
-  for both, and they clash if a server succeeds by the backup and then fails by the dead link, with no
-  check-in between. That looks like a mended link's report, and counting it can stop changes for
-  days. So a new success doesn't clear a link that's already blamed if a failure follows it in less
-  than 5 minutes. At worst, a link that worked and then failed again is avoided for another hour.
-  `outcomes_for` in src/reports.stet is the whole exception. A server that's late to check in can still
-  get past it, and would have to report a success's own route to end that.
-- **Do servers change `links` when an attempt ends, or when it begins?** README.md now says when it
-  ends, and rules 9 and 10 are tested that way. A server that reports a running attempt's route can put
-  its last success or failure on a route that it didn't cross, and the service can't tell.
+- **Should a side fall back to its backups when it has really caught up?** Rome is cut off on day 28.
+  r1 is restored to day 10 and catches up from r2, and then r2 is restored to day 5. Both have day
+  28's changes once they exchange, but every copy has been restored, so the rule has them absent from
+  day 10. That costs a needless rebuild, and at once if r1's backup is too old by then.
+- **Should an old split be followed through a third group?** Three offices parted 40 days before
+  their first reports, and Oslo had only ever exchanged with Rome. If Rome is no larger than Oslo, or
+  has been isolated already, Oslo has no success with a larger group. It's then made Paris's partner,
+  against rule 2. Isolating it would go beyond the two conditions in README.md.
+- **Should a backup be judged by what its server lacked when it was made?** Rome is cut off on day 0,
+  and rebuilt on day 40. If r1 is then restored from a backup of day 29, that passes for day 29's
+  changes, since r1 and r2 were still exchanging. It can bring deleted files back, against rule 2.
+  Ending that needs a history of each server's absences.
 
 ## Rules that must always hold
 1. All healthy holders of a folder, stuck ones too, are connected whenever the available links allow
    it.
 2. A server that was absent for longer than deletions are remembered is never a source until it's
-   rebuilt. The one exception is that an administrator may restart a folder from one copy, when every
-   holder is isolated.
+   rebuilt, within the limits in README.md. The one exception is that an administrator may restart a
+   folder from one copy, when every holder is isolated.
 3. Partners always both hold the folder that they exchange.
 4. A folder travels by the cheapest tree that goes past stuck offices and then avoids failing links,
    and only over links that are up and open.
@@ -50,12 +34,16 @@
    route.
 10. If two offices' only way to each other is a pair of direct links, and one dies while the other is
     always open and works, changes cross at least once an hour from when the dead one is first
-    blamed, whatever its hours.
+    blamed, whatever its hours. That's promised only for servers that check in every 5 minutes.
+11. While all servers report truly, the order of their first check-ins never gets the larger side of
+    a split isolated.
 
 ## Other rules
 - A server is absent if it's silent, or checks in but can't exchange, and each folder is judged by
   itself. So when a folder's holders are split for longer than deletions are remembered, the smaller
   side is isolated, even though its servers kept exchanging with each other.
+- Absence is measured by chains of exchanges in any order, and servers report nothing more for it.
+- Servers are trusted, and it's enough to keep up with 2,000 of them that share 10 folders.
 - A link is available if it's up and open at some hour of the week. One that's closed just now stays
   in the plan, and each partner comes with the hours in which to reach it.
 - Changes can cross an office that doesn't hold the folder, but nothing is stored there, so the links
@@ -74,6 +62,9 @@
   gateway only if that's its own office's, or no other can be reached.
 - A link is blamed for a failure over it, unless something crossed it in the 30 minutes before or
   since. A reported route that's never open keeps it failing only for the hour.
+- Rule 10 outranks the rule that a new success counts for its report's `links`. The whole exception
+  is that it doesn't clear a blamed link if a failure follows it in less than 5 minutes.
+- A report's `links` changes when an attempt ends, and not when it begins.
 - For rule 10, changes are crossing while an exchange is under way. Two that take most of a quarter
   of an hour can end a few minutes more than an hour apart.
 - A failed route's hours are those that its links have now, leaving out any that's down or removed.
@@ -85,8 +76,9 @@
   a report's links unless a later failure comes with it, since it may be a repeat.
 - A success with a partner or a folder that isn't registered is remembered only while it's reported.
   Removing a folder forgets its successes.
-- An exchange keeps two servers in touch only as far as both have reported it, by the deadline.
-  What's sent to an isolated server doesn't count, apart from the rebuild that ends its isolation.
+- An exchange keeps two servers in touch only as far as both have reported it. One that's
+  reported after the deadline doesn't count. Nor does what's sent to an isolated server, apart from
+  the rebuild that ends its isolation.
 - If a folder splits in three or more at different times, each side is weighed against all that were
   still joined when it parted, so the one that goes on may not be the largest.
 - Of two sides, the larger has more holders that checked in during the last half of the deletion

@@ -58,7 +58,12 @@ A success counts for the `links` of the first report that has it, even if a late
 it. When a server repeats it with that partner and folder, along with a later failure, it isn't
 counted again for any link. So a dead link that's tried again is blamed at its first failure. Nor
 does a new success clear a link that's already blamed, if a failure follows it in less than 5
-minutes, since it may have crossed the route that was in use before.
+minutes, since it may have crossed the route that was in use before. At worst, a link that worked and
+then failed again is avoided for another hour.
+
+So once a dead link is blamed, changes cross every hour by a direct backup that's always open, where
+an exchange that's under way counts as crossing. That's promised only for servers that check in every
+5 minutes. One that's late can report the backup's success with the dead link's route, and clear it.
 
 A holder `is_stuck` if its last report of the folder has failures with two or more partners, each
 more than 30 minutes after the report's newest success, if it has any. Time alone doesn't end that.
@@ -92,12 +97,28 @@ when exchanges within the memory join them. A group is isolated as soon as both 
   one's rebuild or restart doesn't count.
 
 Until then nobody waits. So a split is missed while one of the smaller side's servers hasn't
-reported. **Register a folder once all its servers are checking in.**
+reported. **Register a folder once all its servers are checking in.** It's also missed for a group
+that has only ever exchanged with smaller or isolated ones.
+
+**Absence has other limits,** since it's measured by chains of exchanges in any order, and servers
+report nothing more. **Register a shorter memory than the servers have,** to leave room for them:
+- Outages that follow one another can add up. If A and B are apart until day 29, and C last met B on
+  day 28, then with a memory of 30 days C is a source until day 58, with nothing that A did after
+  day 0. Nor does anything warn of a `worst_delay_minutes` that's longer than the memory.
+- A rename during a rebuild isn't noticed. The server's success with its source makes it a source.
+- A backup that was made while its office was cut off may be taken to be as current as its date, if
+  it's restored after the server has caught up or been rebuilt.
+
+An exchange that's reported after the deadline doesn't count, so a server that catches up in its last
+few minutes still has to be rebuilt.
 
 It takes up to 1,000 offices, 5,000 links, 2,000 servers and 1,000 folders, and 100 folders on one
 server. A check-in may list 2,000 partners for a folder, former ones included, and be up to 48 MiB.
-NOTES.md says how many check-ins it keeps up with. A name is 1 to 64 of `a-z`, `0-9`, `-`, `_` and
-`.`, and doesn't begin with `.`.
+A name is 1 to 64 of `a-z`, `0-9`, `-`, `_` and `.`, and doesn't begin with `.`.
+
+On four cores it keeps up with 2,000 servers that share 10 folders. If they share 100, it falls
+behind, and they begin to seem offline. Servers are trusted: one that makes up thousands of long
+failed routes adds a second to everyone's check-in.
 
 ## For file servers
 
@@ -145,7 +166,8 @@ store's word for its tables. None covers reading the request or writing the JSON
   Which side that is, and what becomes of a newer copy on the other, are only tested.
 
   **That's less than rule 2.** A chain counts whatever the order of its exchanges, so a source can
-  still lack a forgotten deletion. The first two questions in NOTES.md have the known cases.
+  still lack a forgotten deletion, as the limits above say. Splits that are older than the service,
+  and chains through a copy that was restored, are only tested.
 - The gateway that's chosen for an office isn't stuck if any healthy holder there isn't, though
   finding who is stuck is only tested.
 
@@ -185,8 +207,9 @@ tested, and so is storing a report's exchanges on its replica.
   doesn't matter, and that an unfinished rebuild joins nobody, in generated groups of servers.
 - That restored, new and rebuilt servers in a cut-off office don't vouch for each other, and that no
   restore costs another copy what it has, in generated outages that track what each copy holds.
-- That a split which is older than the service isolates the smaller side on time and never the larger,
-  in any order of first check-ins, against a slow model and against what really happened.
+- That a split which is older than the service isolates the smaller side on time and never the
+  larger, in any order of first check-ins (rule 11), against a slow model and against what really
+  happened.
 - That a success does count for the route that it was first reported with, in generated histories.
 - That once a dead link is blamed, changes cross every hour by a direct backup that's always open
   (rule 10), for two offices with random hours and up to four servers. If exchanges take up to 10
