@@ -149,6 +149,25 @@ test "new servers that have only met each other vouch for nobody" {
   story.offices.expect_last_moment_of(three)
 }
 
+test "a new server shares the absence of a partner that dies before it reports their exchange" {
+  var story = cut_off_on(0, ["r1"])
+  story.live(until: 19, [paris + ["p4"], ["r1"]])
+  story.live(until: 20, [paris + ["p4"], ["r1"], ["r2"]])
+  story.offices.meet("r1", "r2", day(20))
+  left = each<List<Text>>(["r2"], ["r2", "r3"])
+  story.live(until: 30, [paris + ["p4"], left])
+  expect story.offices.deadline_of("r1") == day(30)
+  expect left.all(server => story.offices.deadline_of(server) == day(30))
+}
+
+test "but not that of an isolated server that it only sends to" {
+  var story = cut_off_on(0, ["r1"])
+  story.live(until: 31, [paris, ["r1"]])
+  story.live(until: 33, [paris, ["r2"]])
+  story.offices.exchange(rome)
+  expect story.offices.isolated() == ["r1"]
+}
+
 type Fate = switched_off | removed | rebuilt_in_rome | rebuilt_in_paris
 
 test "a new server shares its office's absence, whatever becomes of its partner" {
