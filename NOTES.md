@@ -96,7 +96,7 @@
   until it reports a later one, even if it's the only holder.
 - An exchange within the smaller side of a split makes a copy no more current than the most current
   copy that took part. A new or rebuilt server that has exchanged only there shares that absence,
-  even if its partner is then isolated, removed or rebuilt.
+  even if its partner never reports the exchange, or is then isolated, removed or rebuilt.
 - If every copy on the smaller side was restored since the split, the side is absent from the newest
   of their latest backups, where that's before the split. The larger side is never isolated for a
   restore, and a copy that wasn't restored loses nothing by another's.

@@ -39,8 +39,9 @@ pub fn gaps_before_restore(
 // How far each replica has the rest's changes, if that's known. It's no more current than the best
 // copy in its circle, or than the newest backup if all of its side have been restored.
 fn copied_at(replicas: [(Text, Replica)], contacts: [Contact], apart: [Moment?]) -> List<Moment?> {
-  Copies { own, backups, circles, sides } = Copies(replicas, contacts, apart)
-  (by_circle, by_side) = (newest_in_each(circles, own), newest_in_each(sides, backups))
+  copies = Copies(replicas, contacts, apart)
+  by_circle = copies.by_circle(replicas, apart)
+  by_side = newest_in_each(copies.sides, copies.backups)
   List.filled_by(replicas.size, at => [by_circle[at], by_side[at]].filter_map(it => it).min())
 }
 
@@ -81,6 +82,29 @@ fn Copies.new(replicas: [(Text, Replica)], contacts: [Contact], apart: [Moment?]
   }
 
   Copies { own, backups, circles, sides }
+}
+
+// What the best copy in each replica's circle has, or else what its new servers can have been
+// given.
+fn Copies.by_circle(self, replicas: [(Text, Replica)], apart: [Moment?]) -> List<Moment?> {
+  var held = newest_in_each(@circles, @own)
+  unvouched = List.filled_by(replicas.size, at => held[at] is none and apart[at] is not none)
+  if not unvouched.has(true) { return held }
+
+  // New servers share the absence of those that they say they've met, which may never confirm it.
+  positions = positions_of(replicas)
+  labels = @circles.labels(replicas.size)
+  for position, (_, replica) in replicas {
+    if not unvouched[position] { continue }
+    for partner, at in replica.exchanges {
+      other = positions.get(partner) else continue
+      was_isolated = replicas[other].1.isolated_at is some(isolated_at) and isolated_at <= at
+      if labels[other] == labels[position] or was_isolated { continue }
+      held[position] = failures.later(held[position], apart[other] else at)
+    }
+  }
+
+  newest_in_each(@circles, held)
 }
 
 // For each replica, the newest of the times in its set.

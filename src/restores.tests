@@ -353,6 +353,10 @@ test "a restore that's taken back makes no partner more current" {
   live_through_outage(288, has_own_outages: false)
 }
 
+test "empty copies don't vouch for a restored one because they met it before" {
+  live_through_outage(4097, has_own_outages: false)
+}
+
 test "whoever exchanges there, no copy loses what it has by another's restore" (seed: u32) {
   live_through_outage(seed, has_own_outages: true)
 }
