@@ -314,11 +314,7 @@ fn positions_of(replicas: [(Text, Replica)]) -> Map<Str, Size> {
   claim every name, b in result { b < replicas.size and replicas[b].0 == name }
 
   var positions = Map<Str, Size>()
-  for position, (server, _) in replicas {
-    invariant every name, b in positions { b < replicas.size and replicas[b].0 == name }
-
-    positions[server] = position
-  }
+  for position, (server, _) in replicas { positions[server] = position }
 
   positions
 }
