@@ -19,15 +19,31 @@ pub fn replicas_of(state: State, folder: Str) -> List<(Text, Replica)> {
 
   claim result.all_distinct(it => it.0)
 
-  rows = state.replicas.all().under(folder).to_list()
-  prove every server: Text {
-    if state.replicas.row((folder, server)) is not none {
-      any (key, _) in rows { key == (folder, server) }
+  // Replicas are large, and every check-in reads them all, so each is copied just once.
+  var replicas = List<(Text, Replica)>()
+  replicas.reserve(state.replicas.all().under(folder).count())
+  for row in state.replicas.all().under(folder) {
+    invariant every key, left in _rest.rows_left() {
+      key.0 == folder and state.replicas.row(key) is some(it) and identical(it, left)
     }
+
+    invariant every (server, replica) in replicas {
+      state.replicas.row((folder, server)) is some(it)
+        and identical(it, replica)
+        and not _rest.rows_left().has((folder, server))
+    }
+
+    invariant every server: Text {
+      if state.replicas.row((folder, server)) is not none {
+        _rest.rows_left().has((folder, server)) or any (listed, _) in replicas { listed == server }
+      }
+    }
+
+    invariant replicas.all_distinct(it => it.0)
+
+    replicas.push((row.key().1, row.value()))
   }
 
-  var replicas = List<(Text, Replica)>()
-  for ((_, server), replica) in take rows { replicas.push((server, replica)) }
   replicas
 }
 
