@@ -1,18 +1,7 @@
 # Notes
 
 ## Open questions
-- **Should a side fall back to its backups when it has really caught up?** Rome is cut off on day 28.
-  r1 is restored to day 10 and catches up from r2, and then r2 is restored to day 5. Both have day
-  28's changes once they exchange, but every copy has been restored, so the rule has them absent from
-  day 10. That costs a needless rebuild, and at once if r1's backup is too old by then.
-- **Should an old split be followed through a third group?** Three offices parted 40 days before
-  their first reports, and Oslo had only ever exchanged with Rome. If Rome is no larger than Oslo, or
-  has been isolated already, Oslo has no success with a larger group. It's then made Paris's partner,
-  against rule 2. Isolating it would go beyond the two conditions in README.md.
-- **Should a backup be judged by what its server lacked when it was made?** Rome is cut off on day 0,
-  and rebuilt on day 40. If r1 is then restored from a backup of day 29, that passes for day 29's
-  changes, since r1 and r2 were still exchanging. It can bring deleted files back, against rule 2.
-  Ending that needs a history of each server's absences.
+None.
 
 ## Rules that must always hold
 1. All healthy holders of a folder, stuck ones too, are connected whenever the available links allow
@@ -21,8 +10,8 @@
    rebuilt, within the limits in README.md. The one exception is that an administrator may restart a
    folder from one copy, when every holder is isolated.
 3. Partners always both hold the folder that they exchange.
-4. A folder travels by the cheapest tree that goes past stuck offices and then avoids failing links,
-   and only over links that are up and open.
+4. A folder travels by the cheapest, the balanced or the quickest tree, as its target decides. Each
+   goes past stuck offices and then avoids failing links, and uses only links that are up and open.
 5. An administrator is never shown a shorter delay than the plan can take, and every office that's
    cut off is shown.
 6. Only administrators change the network, and a server checks in only as itself.
@@ -37,13 +26,19 @@
     blamed, whatever its hours. That's promised only for servers that check in every 5 minutes.
 11. While all servers report truly, the order of their first check-ins never gets the larger side of
     a split isolated.
+12. A folder is never shown as meeting its target when a change could take longer, and its delay is
+    within the target whenever one of the three plans' is.
+13. A target never makes the delay longer than the cheapest plan's, and costs nothing when that plan
+    meets it.
+14. Rules 1 and 7 hold whatever the target.
 
 ## Other rules
 - A server is absent if it's silent, or checks in but can't exchange, and each folder is judged by
   itself. So when a folder's holders are split for longer than deletions are remembered, the smaller
   side is isolated, even though its servers kept exchanging with each other.
 - Absence is measured by chains of exchanges in any order, and servers report nothing more for it.
-- Servers are trusted, and it's enough to keep up with 2,000 of them that share 10 folders.
+- Servers are trusted, and it's enough to keep up with 2,000 of them that share 10 folders, even if
+  all of those miss their targets.
 - A link is available if it's up and open at some hour of the week. One that's closed just now stays
   in the plan, and each partner comes with the hours in which to reach it.
 - Changes can cross an office that doesn't hold the folder, but nothing is stored there, so the links
@@ -52,7 +47,8 @@
 - A holder is healthy if it has listed the folder in the last 15 minutes and isn't isolated.
 - Plans are worked out at each request, so the two ends of a change may learn of it a check-in apart.
   A list lasts 15 minutes at most, so replication pauses if the service is down for longer.
-- Cost alone chooses a route, however seldom it's open.
+- Every folder has a target, which is at most half its deletion memory. It uses the first of the
+  three plans whose delay is within that, or else the one with the shortest, and of equals the later.
 - Each folder has its own gateway in an office, and the office's other holders exchange with that.
   Holders that aren't stuck come first. Then one that has reached another office in the last 30
   minutes keeps the job. Otherwise it goes to the holder with the fewest failing partners, and then

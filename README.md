@@ -97,8 +97,12 @@ when exchanges within the memory join them. A group is isolated as soon as both 
   one's rebuild or restart doesn't count.
 
 Until then nobody waits. So a split is missed while one of the smaller side's servers hasn't
-reported. **Register a folder once all its servers are checking in.** It's also missed for a group
-that has only ever exchanged with smaller or isolated ones.
+reported. **Register a folder once all its servers are checking in.**
+
+Nor is a split followed through a third group, so it's missed for one that has only ever exchanged
+with smaller or isolated ones. Say that three offices parted 40 days before their first reports, and
+Oslo had only exchanged with Rome. If Rome is no larger than Oslo, or is isolated already, Oslo is
+made Paris's partner, and can bring deleted files back.
 
 **Absence has other limits,** since it's measured by chains of exchanges in any order, and servers
 report nothing more. **Register a shorter memory than the servers have,** to leave room for them:
@@ -107,7 +111,15 @@ report nothing more. **Register a shorter memory than the servers have,** to lea
   day 0. Nor does anything warn of a `worst_delay_minutes` that's longer than the memory.
 - A rename during a rebuild isn't noticed. The server's success with its source makes it a source.
 - A backup that was made while its office was cut off may be taken to be as current as its date, if
-  it's restored after the server has caught up or been rebuilt.
+  it's restored after the server has caught up or been rebuilt. If Rome is cut off on day 0 and
+  rebuilt on day 40, a backup of day 29 then passes for day 29's changes, and can bring deleted files
+  back.
+
+**Restoring every server of a cut-off office in turn can cost a needless rebuild.** The office is
+then absent from the newest of their backups, even if they caught up from each other in between. Say
+that Rome is cut off on day 28, r1 is restored to day 10 and catches up from r2, and then r2 is
+restored to day 5. Both have day 28's changes, but they're absent from day 10, and are isolated at
+once if that's too old by then.
 
 An exchange that's reported after the deadline doesn't count, so a server that catches up in its last
 few minutes still has to be rebuilt.
