@@ -7,7 +7,7 @@ import ./access { Admin }
 import ./isolation
 import ./names { Name }
 import ./replies { Listing, WantedPage }
-import ./state { database, Days, Folder, State }
+import ./state { database, Days, Folder, State, TargetMinutes }
 
 pub fn add_routes(edit router: http.Router<Text>) {
   router.read("GET /folders", list)
@@ -16,12 +16,17 @@ pub fn add_routes(edit router: http.Router<Text>) {
   router.write("POST /folders/:name/restart", restart)
 }
 
-// There's no default, since a guess that's too long would let deleted files come back.
-data FolderSettings is Json { deletions_remembered_days: Days }
-data FolderView is Json { name: Text, deletions_remembered_days: Int }
+// The memory has no default, since a guess that's too long would let deleted files come back.
+data FolderSettings is Json {
+  deletions_remembered_days: Days,
+  target_delay_minutes: TargetMinutes?,
+}
+
+data FolderView is Json { name: Text, deletions_remembered_days: Int, target_delay_minutes: Int? }
 
 fn view(name: Str, folder: Folder) -> FolderView {
-  FolderView { name, deletions_remembered_days: folder.deletions_remembered_days }
+  Folder { deletions_remembered_days, target_delay_minutes, .. } = folder
+  FolderView { name, deletions_remembered_days, target_delay_minutes }
 }
 
 fn list(_: Admin, request: Request, wanted: WantedPage) -> Listing<FolderView> {
@@ -36,13 +41,20 @@ fn list(_: Admin, request: Request, wanted: WantedPage) -> Listing<FolderView> {
 fn put(admin: Admin, request: Request, name: Name, settings: FolderSettings) -> Response {
   database.write(request, admin, (state, tx) => {
     is_new = not state.folders.has(name)
-    folder = save(edit state, name, settings.deletions_remembered_days, tx.now)
+    FolderSettings { deletions_remembered_days: days, target_delay_minutes } = settings
+    folder = save(edit state, name, days, tx.now, target_delay_minutes)
     replies.saved(view(name, folder), is_new)
   })
 }
 
-pub fn save(edit state: State, name: Str, days: Days, now: Moment) -> Folder {
-  var folder = Folder { deletions_remembered_days: days }
+pub fn save(
+  edit state: State,
+  name: Str,
+  days: Days,
+  now: Moment,
+  target_delay_minutes: TargetMinutes? = none,
+) -> Folder {
+  var folder = Folder { deletions_remembered_days: days, target_delay_minutes }
 
   // A longer memory doesn't bring back the deletions that have been forgotten already.
   if state.folders.get(name) is some(was) {

@@ -49,9 +49,14 @@ ServerIndexes is store.Indexes<Text, Server> {
 }
 
 pub type Days = Int where 1 <= it <= 3_650
+pub type TargetMinutes = Int where 30 <= it <= 525_600
 
 // Deletions from before `forgotten_before` were already gone when its memory was last lengthened.
-pub data Folder { deletions_remembered_days: Days, forgotten_before: Moment? = none }
+pub data Folder {
+  deletions_remembered_days: Days,
+  forgotten_before: Moment? = none,
+  target_delay_minutes: TargetMinutes? = none,
+}
 
 pub fn Folder.memory(self) -> Duration { 24h * @deletions_remembered_days }
 
