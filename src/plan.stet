@@ -8,7 +8,7 @@ import graph
 import ./chains
 import ./forest
 import ./hours { Hours }
-import ./routing { Network, Route }
+import ./routing { Network, Route, Weight }
 
 part proofs/plan
 
@@ -77,7 +77,12 @@ pub spec fn Plan.partnerships(self) -> [(Text, Text)] { two_way(@holders, @conne
 pub spec fn Plan.connects(self, a: Text, b: Text) -> Bool { chains.joins(@partnerships(), a, b) }
 
 // `has_failing` says whether any of a route's links is failing.
-pub fn make(network: Network, take holders: List<Holder>, has_failing: fn([Size]) -> Bool) -> Plan {
+pub fn make(
+  network: Network,
+  weights: [Weight],
+  take holders: List<Holder>,
+  has_failing: fn([Size]) -> Bool,
+) -> Plan {
   claim result.holders == old holders
   claim every a in result.holders {
     every b in result.holders {
@@ -94,14 +99,16 @@ pub fn make(network: Network, take holders: List<Holder>, has_failing: fn([Size]
   guests = holders.filter(holder => holder.is_online and gateways[holder.office] is none)
   members = offices_of(chosen.filter(gateway => not gateway.is_stuck))
   stuck = offices_of(chosen.filter(gateway => gateway.is_stuck))
-  tree = network.span(members, offices_of(guests), last_resorts: stuck)
+  tree = network.span(weights, members, offices_of(guests), last_resorts: stuck)
   prove every holder in holders {
     if holder.is_healthy() { (members + stuck).has(holder.office) }
   }
 
   spec routes = tree.routes
-  between =
-    between_gateways(gateways, tree.routes + spare_routes(network, tree.routes, stuck, has_failing))
+  between = between_gateways(
+    gateways,
+    tree.routes + spare_routes(network, weights, tree.routes, stuck, has_failing),
+  )
   connections = between + to_gateways(holders, gateways, tree.spurs)
   prove every position, a in holders {
     every other, b in holders {
@@ -162,6 +169,7 @@ fn to_gateways(holders: [Holder], gateways: [Size?], spurs: [Route]) -> List<Con
 // route to the offices that aren't. These routes join them to each other too, so that they recover.
 fn spare_routes(
   network: Network,
+  weights: [Weight],
   tree: [Route],
   stuck: [Size],
   has_failing: fn([Size]) -> Bool,
@@ -177,7 +185,7 @@ fn spare_routes(
     if not is_stuck.has(from) { served.add(to) }
   }
 
-  routes = network.span(stuck.filter(office => not served.has(office)), []).routes
+  routes = network.span(weights, stuck.filter(office => not served.has(office)), []).routes
   routes.filter(route => not has_failing(route.links) and working.union(route.from, route.to))
 }
 

@@ -1,4 +1,5 @@
-// Finds the cheapest tree that joins some offices. Offices and links are numbered from 0.
+// Finds the cheapest tree that joins some offices. Offices and links are numbered from 0, and here
+// a link costs the weight that the caller gives it.
 //
 // A route may cross offices that aren't in the tree. Nothing is stored in those, so the route is
 // only open in the hours that all of its links share, and the cheapest path may be of no use.
@@ -14,7 +15,8 @@ import ./hours { HourOfWeek, Hours }
 
 part proofs/routing, proofs/ways
 
-pub data Edge { ends: (Size, Size), cost: Int, hours: Hours } where cost > 0
+pub data Edge { ends: (Size, Size), hours: Hours }
+pub type Weight = Int where it > 0
 
 // `links` are in order, from the office `from` to the office `to`.
 pub data Route { from: Size, to: Size, links: List<Size>, hours: Hours }
@@ -95,7 +97,14 @@ pub fn Network.office_count(self) -> Size { @exits.size }
 // Joins the `members` and the `last_resorts` as far as the links allow. Whatever they cost, routes
 // between members come first, then those from a member to a last resort, and then those between
 // last resorts. `guests` are no part of the tree, but get a spur. No office may be listed twice.
-pub fn Network.span(self, members: [Size], guests: [Size], last_resorts: [Size] = []) -> Tree {
+// `weights` has one for each link.
+pub fn Network.span(
+  self,
+  weights: [Weight],
+  members: [Size],
+  guests: [Size],
+  last_resorts: [Size] = [],
+) -> Tree {
   claim @has_usable(result.routes) and @has_usable(result.spurs)
   claim every a in members + last_resorts {
     every b in members + last_resorts {
@@ -103,7 +112,7 @@ pub fn Network.span(self, members: [Size], guests: [Size], last_resorts: [Size] 
     }
   }
 
-  search = @search(members, last_resorts + guests)
+  search = @search(weights, members, last_resorts + guests)
   offices = members + last_resorts
   var tree = @joined_to_members(search, proof_only(members), last_resorts)
   var spurs = @spurs_to(search, guests)
@@ -112,7 +121,7 @@ pub fn Network.span(self, members: [Size], guests: [Size], last_resorts: [Size] 
   unreached = guests.filter(guest => search.settled[guest].is_empty())
   islands = @islands_of(offices)
   if tree.routes.size < offices.size - islands.size or not unreached.is_empty() {
-    second_search = @search(last_resorts, unreached)
+    second_search = @search(weights, last_resorts, unreached)
     tree.add_all(second_search.forest.routes)
     spurs.extend(@spurs_to(second_search, unreached))
   } else {
@@ -188,7 +197,7 @@ fn Network.joined_to_members(
 
 // Searches until the members are joined and the `others` are reached, or as far as the links allow.
 // Its forest has the routes between the members, cheapest first.
-fn Network.search(self, members: [Size], others: [Size]) -> Search {
+fn Network.search(self, weights: [Weight], members: [Size], others: [Size]) -> Search {
   claim result.is_sound(self, members) and result.is_traced(self)
   claim every a in members {
     every b in members {
@@ -202,7 +211,7 @@ fn Network.search(self, members: [Size], others: [Size]) -> Search {
     }
   }
 
-  var search = Search.new(self, members), others_reached = 0
+  var search = Search.new(self, weights, members), others_reached = 0
 
   // Looking for an office that's on another island would search the whole network in vain.
   islands = @islands_of(members)
@@ -278,6 +287,7 @@ data Step { after: Size, link: Size }
 data Meeting is Ordered { cost: Int, near: Size, far: Size, link: Size }
 
 type Search {
+  weights: List<Weight>,
   paths: List<Path> = [],
   pending: Heap<(Int, Size)> = Heap(),  // The cost and number of each path that isn't settled.
   settled: List<List<Size>>,            // By office: the paths that are its cheapest in some hour.
@@ -288,13 +298,14 @@ type Search {
 }
 
 // Each member starts with an empty path, which is its cheapest in every hour.
-fn Search.new(network: Network, members: [Size]) -> Search {
+fn Search.new(network: Network, weights: [Weight], members: [Size]) -> Search {
   claim result.is_sound(network, members) and result.owns(members) and result.covers(network, none)
 
   claim result.is_traced(network)
 
   office_count = network.office_count()
   var search = Search {
+    weights: copy weights,
     paths: members.map(office => Path {
       origin: office,
       office,
@@ -414,7 +425,7 @@ fn Search.follow(
   Exit { link, to } = exit
   origin = @paths[number].origin
   open = @paths[number].hours.shared_with(network.edges[link].hours)
-  cost = @paths[number].cost + network.edges[link].cost
+  cost = @paths[number].cost + @weights[link]
   unreached = open.without(@reached[to])
   if not unreached.is_empty() {
     @pending.push((cost, @paths.size), (a, b) => a < b)

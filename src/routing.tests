@@ -6,18 +6,31 @@ const hours_used = 4
 
 fn open_at(bits: u32) -> Hours { Hours { days: [bits, 0, 0, 0, 0, 0, 0] } }
 
-fn link(a: Size, b: Size, cost: Int, bits: u32 = 0b1111) -> Edge {
-  Edge { ends: (a, b), cost, hours: open_at(bits) }
+data Link { ends: (Size, Size), cost: Weight, hours: Hours }
+
+fn link(a: Size, b: Size, cost: Weight, bits: u32 = 0b1111) -> Link {
+  Link { ends: (a, b), cost, hours: open_at(bits) }
+}
+
+fn span(
+  size: Size,
+  edges: [Link],
+  members: [Size],
+  guests: [Size],
+  last_resorts: [Size] = [],
+) -> Tree {
+  network = Network.new(size, edges.map(it => Edge { ends: it.ends, hours: it.hours }))
+  network.span(edges.map(it => it.cost), members, guests, last_resorts)
 }
 
 const no_way = 1 << 50
 
 // The least that it costs to get from each office to each other, in whichever hour is cheapest.
-fn model_costs(size: Size, edges: [Edge]) -> List<List<Int>> {
+fn model_costs(size: Size, edges: [Link]) -> List<List<Int>> {
   var best = List.filled(size, List.filled(size, no_way))
   for hour in 0..hours_used {
     var costs = List.filled(size, List.filled(size, no_way))
-    for Edge { ends: (a, b), cost, hours } in edges {
+    for Link { ends: (a, b), cost, hours } in edges {
       if not hours.has(hour) { continue }
       costs[a][b] = min(costs[a][b], cost)
       costs[b][a] = costs[a][b]
@@ -42,7 +55,7 @@ fn merge(edit labels: List<Int>, a: Size, b: Size) {
 }
 
 // Walks a route, and returns its cost.
-fn walk(route: Route, edges: [Edge]) -> Int {
+fn walk(route: Route, edges: [Link]) -> Int {
   var at = route.from
   for link in route.links {
     (a, b) = edges[link].ends
@@ -63,12 +76,12 @@ const last_resort_charge = 1_000_000
 
 fn compare_with_model(
   size: Size,
-  edges: [Edge],
+  edges: [Link],
   preferred: [Size],
   last_resorts: [Size],
   guests: [Size],
 ) {
-  tree = Network.new(size, edges).span(preferred, guests, last_resorts)
+  tree = span(size, edges, preferred, guests, last_resorts)
   members = preferred + last_resorts
   charges = List.filled_by(size, it => if last_resorts.has(it) { last_resort_charge } else { 0 })
   var costs = model_costs(size, edges)
@@ -111,7 +124,7 @@ test "the tree joins all that can be joined, at the least cost" (seed: u32) {
   var rng = random.new(seed)
   for _ in 0..20 {
     size = 2 + rng.below(11)
-    var edges = List<Edge>(), members = List<Size>(), guests = List<Size>()
+    var edges = List<Link>(), members = List<Size>(), guests = List<Size>()
     for _ in 0..rng.below(3 * size) {
       a = rng.below(size)
       b = (a + 1 + rng.below(size - 1)) % size
@@ -133,19 +146,19 @@ test "the tree joins all that can be joined, at the least cost" (seed: u32) {
 }
 
 test "links that are never open together make no route, unless a member is between them" {
-  network = Network.new(3, [link(0, 1, 1, 0b01), link(1, 2, 1, 0b10)])
-  expect network.span([0, 2], []).routes.is_empty()
-  expect network.span([0, 1, 2], []).routes.size == 2
+  edges = [link(0, 1, 1, 0b01), link(1, 2, 1, 0b10)]
+  expect span(3, edges, [0, 2], []).routes.is_empty()
+  expect span(3, edges, [0, 1, 2], []).routes.size == 2
 }
 
 test "a dearer path is taken if the cheapest is never open from end to end" {
   edges = [link(0, 1, 1, 0b01), link(1, 2, 1, 0b10), link(0, 1, 50, 0b11)]
-  [route] = Network.new(3, edges).span([0, 2], []).routes else panic("expected one route")
+  [route] = span(3, edges, [0, 2], []).routes else panic("expected one route")
   expect route.links.sorted() == [1, 2] and route.hours == open_at(0b10)
 }
 
 test "only one of two last resorts is put between members, if that's enough" {
-  network = Network.new(4, [link(0, 1, 1, 0b01), link(1, 2, 1, 0b10), link(2, 3, 1, 0b10)])
-  routes = network.span([0, 3], [], last_resorts: [1, 2]).routes
+  edges = [link(0, 1, 1, 0b01), link(1, 2, 1, 0b10), link(2, 3, 1, 0b10)]
+  routes = span(4, edges, [0, 3], [], last_resorts: [1, 2]).routes
   expect routes.map(route => (route.from, route.to)) == [(0, 1), (3, 2), (3, 1)]
 }

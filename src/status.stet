@@ -52,7 +52,7 @@ fn show_status(_: Admin, request: Request, wanted: WantedPage) -> StatusView {
 
 fn cut_off_by_links(topology: Topology) -> List<CutOffView> {
   offices: List<Size> = List.filled_by(topology.offices.size, office => office)
-  joins = topology.network.span(offices, []).routes.map(route => {
+  joins = topology.network.span(topology.weights(), offices, []).routes.map(route => {
     Join { a: route.from, b: route.to, is_failing: topology.has_failing(route.links) }
   })
 

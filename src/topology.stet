@@ -5,7 +5,7 @@ import ./failures
 import ./hours { HourOfWeek }
 import ./isolation
 import ./plan { Holder, Plan }
-import ./routing { Edge, Network }
+import ./routing { Edge, Network, Weight }
 import ./state { max_cost, max_offices, Folder, Link, State }
 
 part proofs/topology
@@ -70,10 +70,8 @@ pub fn Topology.new(state: State, now: Moment) -> Topology {
 
     if not link.is_up { continue }
     ends = (number_of(numbers, link.offices.0), number_of(numbers, link.offices.1))
-    is_failing = judge.is_failing(link)
-    penalty = if is_failing { failing_link_penalty } else { 0 }
-    edges.push(Edge { ends, cost: link.cost + penalty, hours: link.hours })
-    links.push(LinkFacts { name, cost: link.cost, is_failing })
+    edges.push(Edge { ends, hours: link.hours })
+    links.push(LinkFacts { name, cost: link.cost, is_failing: judge.is_failing(link) })
   }
 
   var server_offices = Map<Text, Size>()
@@ -91,6 +89,10 @@ pub fn Topology.new(state: State, now: Moment) -> Topology {
 
 fn number_of(numbers: Map<Text, Size>, name: Str) -> Size {
   numbers.get(name) else panic("State.rules keeps every office and server that a row refers to")
+}
+
+pub fn Topology.weights(self) -> List<Weight> {
+  @links.map(link => link.cost + if link.is_failing { failing_link_penalty } else { 0 })
 }
 
 pub fn Topology.names_of(self, links: [Size]) -> List<Text> { links.map(link => @links[link].name) }
@@ -197,5 +199,5 @@ pub fn Topology.plan_for(self, state: State, name: Str, folder: Folder, now: Mom
     @has_the_same_ways(state, a, b)
   }
 
-  plan.make(@network, holders, links => @has_failing(links))
+  plan.make(@network, @weights(), holders, links => @has_failing(links))
 }
