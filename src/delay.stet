@@ -17,12 +17,13 @@ data Branch {
   outward: List<Int>,  // The longest that a change that's here just then takes to get to all below.
 }
 
-// The longest wait, wherever and whenever in the week the change is made. `hops` have to be a tree.
+// The longest wait between two servers that the hops join, whenever in the week the change is made.
+// `hops` may be several trees, but can't have a cycle.
 pub fn worst_case(server_count: Size, hops: [Hop]) -> Duration {
   if hops.is_empty() { return 0s }
   zeros = List.filled(quarters_per_week, 0)
   var branches = List.filled(server_count, Branch { inward: zeros, outward: zeros }), worst = 0
-  for _, Hop { a: parent, b: child, hours } in reverse from_the_root(server_count, hops) {
+  for _, Hop { a: parent, b: child, hours } in reverse from_the_roots(server_count, hops) {
     across = branches[child].across(hours)
     edit branch = branches[parent]
     for at in 0..quarters_per_week {
@@ -37,18 +38,24 @@ pub fn worst_case(server_count: Size, hops: [Hop]) -> Duration {
   quarter * (worst + 1)
 }
 
-// Turns each hop to lead away from the root, and puts it after the one that leads to it.
-fn from_the_root(server_count: Size, hops: [Hop]) -> List<Hop> {
+// Turns each hop to lead away from its tree's root, and puts it after the one that leads to it.
+fn from_the_roots(server_count: Size, hops: [Hop]) -> List<Hop> {
   var exits = List.filled(server_count, List<Hop>())
   for hop in hops {
     exits[hop.a].push(hop)
     exits[hop.b].push(Hop { a: hop.b, b: hop.a, hours: hop.hours })
   }
 
-  var ordered = copy exits[hops[0].a]
-  for done in 0..hops.size {
-    Hop { a: parent, b: child, .. } = ordered[done]
-    ordered.extend(exits[child].filter(hop => hop.b != parent))
+  // A server's exits are taken when it's reached, so one that still has any is in a new tree.
+  var ordered = List<Hop>()
+  for root in 0..server_count {
+    var waiting = replace(edit exits[root], [])
+    while waiting.pop() is some(hop) {
+      ordered.push(hop)
+      for next in replace(edit exits[hop.b], []) {
+        if next.b != hop.a { waiting.push(next) }
+      }
+    }
   }
 
   ordered

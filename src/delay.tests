@@ -18,6 +18,15 @@ test "a change waits for each link in turn, and the slower direction counts" {
   expect worst_case(3, hops) == 45h + 30m
 }
 
+test "of several trees the slowest counts, and a server that's in none doesn't" {
+  (quick, slow) = each((0, 3), (3, 0))
+  hops = [
+    Hop { a: quick, b: quick + 1, hours: hours.all_week },
+    Hop { a: slow, b: slow + 1, hours: daily(22, 6) },
+  ]
+  expect worst_case(6, hops) == 16h + 30m
+}
+
 // Spreads a change a quarter at a time, until everyone has it.
 fn quarters_to_spread(count: Size, hops: [Hop], origin: Size, start: Int) -> Int {
   var has_it = u32(1) << origin, taken = 0

@@ -6,6 +6,7 @@
 // what it's made from, so two servers are told the same one.
 import graph
 import ./chains
+import ./delay { Hop }
 import ./forest
 import ./hours { Hours }
 import ./routing { Network, Route, Weight }
@@ -33,7 +34,13 @@ pub fn Holder.is_healthy(self) -> Bool { @status() is :healthy }
 
 // `from` and `to` are positions in the plan's holders. `from` is always healthy, and `to` sends
 // changes back unless it's isolated. Within an office, `links` is empty.
-pub data Connection { from: Size, to: Size, links: List<Size>, hours: Hours }
+pub data Connection {
+  from: Size,
+  to: Size,
+  links: List<Size>,
+  hours: Hours,
+  is_spare: Bool = false,
+}
 
 pub type Plan {
   pub readonly holders: List<Holder>,
@@ -105,11 +112,10 @@ pub fn make(
   }
 
   spec routes = tree.routes
-  between = between_gateways(
-    gateways,
-    tree.routes + spare_routes(network, weights, tree.routes, stuck, has_failing),
-  )
-  connections = between + to_gateways(holders, gateways, tree.spurs)
+  spares = spare_routes(network, weights, tree.routes, stuck, has_failing)
+  connections = between_gateways(gateways, tree.routes, is_spare: false)
+    + between_gateways(gateways, spares, is_spare: true)
+    + to_gateways(holders, gateways, tree.spurs)
   prove every position, a in holders {
     every other, b in holders {
       if a.is_healthy() and b.is_healthy() and network.allows(a.office, b.office) {
@@ -127,13 +133,13 @@ pub fn make(
   Plan { holders, gateways, connections }
 }
 
-fn between_gateways(gateways: [Size?], routes: [Route]) -> List<Connection> {
+fn between_gateways(gateways: [Size?], routes: [Route], is_spare: Bool) -> List<Connection> {
   claim result.size == routes.size
   claim every i, connection in result { follows(gateways, routes[i], connection) }
 
   routes.map(route => {
     (from, to) = (gateway_of(gateways, route.from), gateway_of(gateways, route.to))
-    Connection { from, to, links: route.links, hours: route.hours }
+    Connection { from, to, links: route.links, hours: route.hours, is_spare }
   })
 }
 
@@ -245,6 +251,17 @@ pub fn Plan.is_stuck_office(self, office: Size) -> Bool {
   @gateways[office] is some(gateway) and @holders[gateway].is_stuck
 }
 
+// The connections that join the healthy holders, without the spares. They have no cycle.
+pub fn Plan.tree(self) -> List<Connection> {
+  @connections.filter(it => not it.is_spare and @holders[it.to].is_healthy())
+}
+
+// The longest that a change can take between two holders that the tree joins, if every exchange
+// works.
+pub fn Plan.delay(self) -> Duration {
+  delay.worst_case(@holders.size, @tree().map(it => Hop { a: it.from, b: it.to, hours: it.hours }))
+}
+
 // Which way changes go, as the server that's being told sees it.
 pub type Direction = both | send | receive
 
@@ -278,7 +295,7 @@ pub fn Plan.partners_of(self, position: Size) -> List<Partner> {
   claim every connection in @connections { is_listed(@holders, connection, position, result) }
 
   var partners = List<Partner>()
-  for Connection { from, to, links, hours } in @connections {
+  for Connection { from, to, links, hours, .. } in @connections {
     is_one_way = @holders[to].is_isolated
     if from == position {
       direction: Direction = if is_one_way { :send } else { :both }

@@ -5,7 +5,6 @@ import server/http { Request }
 import server/verbs { Verbs }
 import ./access { Admin }
 import ./cut_off { Join, Member, Reason }
-import ./delay { Hop }
 import ./hours { Window }
 import ./names { Name }
 import ./plan { Plan, Status }
@@ -74,8 +73,8 @@ fn summarize(topology: Topology, name: Str, plan: Plan) -> Summary {
     Member { office, weight, is_stuck: plan.is_stuck_office(office) }
   })
 
-  tree = plan.connections.filter(connection => plan.holders[connection.to].is_healthy())
-  joins = tree.map(connection => Join {
+  two_way = plan.connections.filter(connection => plan.holders[connection.to].is_healthy())
+  joins = two_way.map(connection => Join {
     a: plan.holders[connection.from].office,
     b: plan.holders[connection.to].office,
     is_failing: topology.has_failing(connection.links),
@@ -83,16 +82,10 @@ fn summarize(topology: Topology, name: Str, plan: Plan) -> Summary {
 
   cut_off = cut_off_views(topology, members.sorted_by(member => member.office), joins)
 
-  // The connections are a tree if this holds, since only stuck offices have spare routes.
   is_whole = cut_off.all(office => office.reason is :no_healthy_holder)
-  hops = tree.map(it => Hop { a: it.from, b: it.to, hours: it.hours })
   Summary {
     name,
-    worst_delay_minutes: if is_whole {
-      delay.worst_case(plan.holders.size, hops).seconds() / 60
-    } else {
-      none
-    },
+    worst_delay_minutes: if is_whole { plan.delay().seconds() / 60 } else { none },
     cut_off,
     healthy: plan.holders.count(holder => holder.status() is :healthy),
     offline: plan.holders.count(holder => holder.status() is :offline),

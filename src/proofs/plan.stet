@@ -16,7 +16,7 @@ spec fn is_local_or_spur(
   spurs: [Route],
   connection: Connection,
 ) -> Bool {
-  Connection { from, to, links, hours: open } = connection
+  Connection { from, to, links, hours: open, .. } = connection
   holder = holders.get(to) else return false
   (holder.office < gateways.size
       and gateways[holder.office] == from
