@@ -13,25 +13,24 @@ pub data Hop { a: Size, b: Size, hours: Hours } where not hours.is_empty()
 // Of a server and those below it in the tree. Each list has a number of quarters, for each quarter
 // of the week.
 data Branch {
-  inward: List<Int>,   // The longest that a change from below has taken, if it gets here just then.
-  outward: List<Int>,  // The longest that a change that's here just then takes to get to all below.
+  inward: List<u32>,   // The longest that a change from below has taken, if it gets here just then.
+  outward: List<u32>,  // The longest that a change that's here just then takes to get to all below.
+} where inward.size == quarters_per_week and outward.size == quarters_per_week
+
+fn leaf() -> Branch {
+  Branch { inward: List.filled(quarters_per_week, 0), outward: List.filled(quarters_per_week, 0) }
 }
 
 // The longest wait between two servers that the hops join, whenever in the week the change is made.
 // `hops` may be several trees, but can't have a cycle.
 pub fn worst_case(server_count: Size, hops: [Hop]) -> Duration {
   if hops.is_empty() { return 0s }
-  zeros = List.filled(quarters_per_week, 0)
-  var branches = List.filled(server_count, Branch { inward: zeros, outward: zeros }), worst = 0
+
+  // Every check-in runs this, so a server only has a branch while those below it are being added.
+  var branches = Map<Size, Branch>(), worst: u32 = 0
   for _, Hop { a: parent, b: child, hours } in reverse from_the_roots(server_count, hops) {
-    across = branches[child].across(hours)
-    edit branch = branches[parent]
-    for at in 0..quarters_per_week {
-      worst = max(worst, branch.inward[at] + across.outward[at])
-      worst = max(worst, across.inward[at] + branch.outward[at])
-      branch.inward[at] = max(branch.inward[at], across.inward[at])
-      branch.outward[at] = max(branch.outward[at], across.outward[at])
-    }
+    across = (branches.swap_remove(child) else leaf()).across(hours)
+    worst = max(worst, branches.get_or_insert_by(parent, leaf).add(across))
   }
 
   // The change may be made just after an exchange, early in the quarter before.
@@ -61,29 +60,43 @@ fn from_the_roots(server_count: Size, hops: [Hop]) -> List<Hop> {
   ordered
 }
 
-// This branch, as it's seen from the other end of a hop.
-fn Branch.across(self, hours: Hours) -> Branch {
-  var inward = List.filled(quarters_per_week, 0), outward = List.filled(quarters_per_week, 0)
-  for at, wait in waits(hours) {
-    arrival = (at + wait) % quarters_per_week
-    inward[arrival] = max(inward[arrival], @inward[at] + wait)
-    outward[at] = wait + @outward[arrival]
+// Returns the longest that a change takes from either branch to all of the other.
+simd fn Branch.add(edit self, other: Branch) -> u32 {
+  var worst: u32 = 0
+  for at in 0..quarters_per_week {
+    worst = max(worst, max(@inward[at] + other.outward[at], other.inward[at] + @outward[at]))
+    @inward[at] = max(@inward[at], other.inward[at])
+    @outward[at] = max(@outward[at], other.outward[at])
   }
 
-  Branch { inward, outward }
+  worst
 }
 
-// The number of quarters from the start of each one to the end of the next that's open.
-fn waits(hours: Hours) -> List<Int> {
-  var waits = List.filled(quarters_per_week, 0), wait = 0
-
-  // The second pass corrects the end of the week, which waits for the start of the next.
-  for _ in 0..2 {
-    for at in reverse 0..quarters_per_week {
-      wait = if hours.has(at / 4) { 1 } else { wait + 1 }
-      waits[at] = wait
-    }
+// This branch, as it's seen from the other end of a hop.
+simd fn Branch.across(self, hours: Hours) -> Branch {
+  // While the hop is open, it takes a quarter.
+  var seen = leaf()
+  last = quarters_per_week - 1
+  (seen.inward[0], seen.outward[last]) = (@inward[last] + 1, @outward[0] + 1)
+  for at in 0..last {
+    seen.inward[at + 1] = @inward[at] + 1
+    seen.outward[at] = @outward[at + 1] + 1
   }
 
-  waits
+  // While it's closed, changes wait for its next exchange. They're left in `inward` at the earlier
+  // time too, which does no harm, since arriving early never makes a change later.
+  hours.each_closure((from, to) => {
+    arrival = (to * 4 + 1) % quarters_per_week
+    var longest = seen.inward[arrival]
+    onward = @outward[arrival]
+    for at in from * 4..min(to * 4, quarters_per_week) {
+      wait = u32(to * 4 + 1 - at)
+      longest = max(longest, @inward[at] + wait)
+      seen.outward[at] = wait + onward
+    }
+
+    seen.inward[arrival] = longest
+  })
+
+  seen
 }

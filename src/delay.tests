@@ -44,6 +44,17 @@ fn quarters_to_spread(count: Size, hops: [Hop], origin: Size, start: Int) -> Int
   taken
 }
 
+fn most_quarters_to_spread(count: Size, hops: [Hop]) -> Int {
+  var slowest = 0
+  for origin in 0..count {
+    for start in 0..7 * 24 * 4 {
+      slowest = max(slowest, quarters_to_spread(count, hops, origin, start))
+    }
+  }
+
+  slowest
+}
+
 test "the worst case is that of a change from each server, in each quarter of the week" {
   var rng = random.new(each(0..40))
   count = 2 + rng.below(5)
@@ -60,12 +71,17 @@ test "the worst case is that of a change from each server, in each quarter of th
   }
 
   rng.shuffle(edit hops)
-  var slowest = 0
-  for origin in 0..count {
-    for start in 0..7 * 24 * 4 {
-      slowest = max(slowest, quarters_to_spread(count, hops, origin, start))
-    }
+  expect worst_case(count, hops) == 15m * (most_quarters_to_spread(count, hops) + 1)
+}
+
+test "and so it is when hops are always open, or close for any scattered hours" (seed: u32) {
+  var rng = random.new(seed), hops = List<Hop>()
+  count = 2 + rng.below(6)
+  for child in 1..count {
+    var open = hours.all_week
+    for _ in 0..[0, 1, 5, 160][rng.below(4)] { open.days[rng.below(7)] &= ~(1 << rng.below(24)) }
+    hops.push(Hop { a: child, b: rng.below(child), hours: open })
   }
 
-  expect worst_case(count, hops) == 15m * (slowest + 1)
+  expect worst_case(count, hops) == 15m * (most_quarters_to_spread(count, hops) + 1)
 }

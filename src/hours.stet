@@ -63,6 +63,29 @@ pub fn Hours.without(self, other: Hours) -> Hours {
   Hours { days }
 }
 
+// The first hour from this one on that's open, or else `per_week`.
+fn Hours.next_open(self, from: Size) -> Size {
+  for day in from / 24..7 {
+    skipped = max(from - day * 24, 0)
+    open = (@days[day] & whole_day) >> skipped
+    if open != 0 { return day * 24 + skipped + open.trailing_zeros() }
+  }
+
+  per_week
+}
+
+// Visits each run of closed hours, with its first hour and the next that's open. One that ends the
+// week runs on past `per_week`, and the part of it that begins the week is also visited by itself.
+pub fn Hours.each_closure(self, visit: fn(Size, Size)) {
+  closed_hours = all_week.without(self)
+  var from = closed_hours.next_open(0)
+  while from < per_week {
+    to = @next_open(from)
+    visit(from, if to == per_week { per_week + @next_open(0) } else { to })
+    from = closed_hours.next_open(to)
+  }
+}
+
 pub type Weekday = mon | tue | wed | thu | fri | sat | sun
 pub type OpeningHour = Int where 0 <= it <= 23
 pub type ClosingHour = Int where 0 <= it <= 24
