@@ -86,6 +86,14 @@ pub fn Hours.each_closure(self, visit: fn(Size, Size)) {
   }
 }
 
+// The longest run of closed hours, across the end of the week too.
+pub fn Hours.longest_closure(self) -> Int {
+  if @is_empty() { return per_week }
+  var longest = 0
+  @each_closure((from, to) => { longest = max(longest, to - from) })
+  longest
+}
+
 pub type Weekday = mon | tue | wed | thu | fri | sat | sun
 pub type OpeningHour = Int where 0 <= it <= 23
 pub type ClosingHour = Int where 0 <= it <= 24

@@ -32,3 +32,17 @@ test "a moment is in the hour of the week that began before it" {
   expect hour_of(monday) == 0 and hour_of(monday - 1us) == 167
   expect hour_of(monday + 34h - 1us) == 33 and hour_of(monday + 34h) == 34
 }
+
+expect all_week.longest_closure() == 0 and closed.longest_closure() == 168
+expect from_windows([Window { days: [:wed], from: 0, to: 24 }]).longest_closure() == 144
+
+test "the longest closure is the longest that any hour is from the next open one" (
+  windows: List<Window>,
+) {
+  open = from_windows(windows)
+  waits = List.filled_by(per_week, hour => {
+    List.filled_by(per_week, later => open.has((hour + later) % per_week)).find(true) else per_week
+  })
+
+  expect waits.max() == open.longest_closure()
+}

@@ -38,8 +38,10 @@ pub fn for_server(state: State, server: Str, folders: [Text], now: Moment) -> In
     every folder in folders {
       if state.folders.row(folder) is some(settings)
           and holds(state, folder, server)
-          and topology.plan_for(state, folder, settings, now) returns plan {
-        any given in result.folders { given.name == folder and is_part_of(plan, server, given) }
+          and topology.plan_for(state, folder, settings, now) returns chosen {
+        any given in result.folders {
+          given.name == folder and is_part_of(chosen.plan, server, given)
+        }
       }
     }
   }
@@ -83,8 +85,8 @@ fn assignment(
 ) -> Assignment? {
   claim if state.folders.row(folder) is some(settings)
       and holds(state, folder, server)
-      and topology.plan_for(state, folder, settings, now) returns plan {
-    result is some(given) and is_part_of(plan, server, given)
+      and topology.plan_for(state, folder, settings, now) returns chosen {
+    result is some(given) and is_part_of(chosen.plan, server, given)
   }
 
   // Partners always both hold the folder.
@@ -119,7 +121,7 @@ fn assignment(
     }
   }
 
-  plan = topology.plan_for(state, folder, try state.folders.get(folder), now)
+  plan = topology.plan_for(state, folder, try state.folders.get(folder), now).plan
   position = try plan.holders.find_where(holder => holder.server == server)
   partners = plan.partners_of(position)
   views = partners.map(partner => view(topology, partner))

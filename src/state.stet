@@ -60,6 +60,12 @@ pub data Folder {
 
 pub fn Folder.memory(self) -> Duration { 24h * @deletions_remembered_days }
 
+// How soon its changes should arrive.
+pub fn Folder.target(self) -> Duration {
+  longest = @memory() / 2
+  if @target_delay_minutes is some(minutes) { min(1m * minutes, longest) } else { longest }
+}
+
 // A copy from before this time may have files whose deletions have been forgotten.
 pub fn Folder.remembers_from(self, now: Moment) -> Moment {
   since = now - @memory()

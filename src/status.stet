@@ -4,10 +4,11 @@ import json { Json }
 import server/http { Request }
 import server/verbs { Verbs }
 import ./access { Admin }
+import ./choice { Choice, Routing }
 import ./cut_off { Join, Member, Reason }
 import ./hours { Window }
 import ./names { Name }
-import ./plan { Plan, Status }
+import ./plan { Status }
 import ./replies { WantedPage }
 import ./state { database }
 import ./topology { Topology }
@@ -29,6 +30,11 @@ data Summary {
   healthy: Int,
   offline: Int,
   isolated: Int,
+  target_minutes: Int,
+  routing: Routing,
+  cost: Int,
+  cheapest_cost: Int,
+  meets_target: Bool,
 }
 
 Summary is Json { writes_null = true }
@@ -51,9 +57,10 @@ fn show_status(_: Admin, request: Request, wanted: WantedPage) -> StatusView {
 
 fn cut_off_by_links(topology: Topology) -> List<CutOffView> {
   offices: List<Size> = List.filled_by(topology.offices.size, office => office)
-  joins = topology.network.span(topology.weights(), offices, []).routes.map(route => {
-    Join { a: route.from, b: route.to, is_failing: topology.has_failing(route.links) }
-  })
+  joins = topology.network.span(topology.weights(tolerated_wait: forever), offices, []).routes
+    .map(route => {
+      Join { a: route.from, b: route.to, is_failing: topology.has_failing(route.links) }
+    })
 
   cut_off_views(topology, offices.map(office => Member { office, weight: 1 }), joins)
 }
@@ -63,7 +70,8 @@ fn cut_off_views(topology: Topology, members: [Member], joins: [Join]) -> List<C
   found.map(it => CutOffView { office: topology.offices[it.office], reason: it.reason })
 }
 
-fn summarize(topology: Topology, name: Str, plan: Plan) -> Summary {
+fn summarize(topology: Topology, name: Str, chosen: Choice) -> Summary {
+  plan = chosen.plan
   var healthy_by_office = Map<Size, Size>()
   for holder in plan.holders {
     healthy_by_office.get_or_insert(holder.office, 0) += if holder.is_healthy() { 1 } else { 0 }
@@ -83,13 +91,19 @@ fn summarize(topology: Topology, name: Str, plan: Plan) -> Summary {
   cut_off = cut_off_views(topology, members.sorted_by(member => member.office), joins)
 
   is_whole = cut_off.all(office => office.reason is :no_healthy_holder)
+  meets_target = cut_off.is_empty() and chosen.delay <= chosen.target
   Summary {
     name,
-    worst_delay_minutes: if is_whole { plan.delay().seconds() / 60 } else { none },
+    worst_delay_minutes: if is_whole { chosen.delay.seconds() / 60 } else { none },
     cut_off,
     healthy: plan.holders.count(holder => holder.status() is :healthy),
     offline: plan.holders.count(holder => holder.status() is :offline),
     isolated: plan.holders.count(holder => holder.status() is :isolated),
+    target_minutes: chosen.target.seconds() / 60,
+    routing: chosen.routing,
+    cost: topology.cost_of_tree(plan),
+    cheapest_cost: chosen.cheapest_cost,
+    meets_target,
   }
 }
 
@@ -127,7 +141,8 @@ fn show_plan(_: Admin, request: Request, name: Name) -> PlanView {
   })
 }
 
-fn plan_view(topology: Topology, name: Str, plan: Plan) -> PlanView {
+fn plan_view(topology: Topology, name: Str, chosen: Choice) -> PlanView {
+  plan = chosen.plan
   holders = List.filled_by(plan.holders.size, position => {
     holder = plan.holders[position]
     HolderView {
@@ -149,5 +164,5 @@ fn plan_view(topology: Topology, name: Str, plan: Plan) -> PlanView {
     hours: connection.hours.windows(),
   })
 
-  PlanView { summary: summarize(topology, name, plan), holders, connections }
+  PlanView { summary: summarize(topology, name, chosen), holders, connections }
 }

@@ -1,5 +1,6 @@
 // The stored offices, links and servers, numbered for planning.
 import ./chains
+import ./choice { Choice }
 import ./failed_routes { Judge }
 import ./failures
 import ./hours { HourOfWeek }
@@ -10,10 +11,12 @@ import ./state { max_cost, max_offices, Folder, Link, State }
 
 part proofs/topology
 
-// This is more than any route can cost, so a failing link is only used where there's no other way.
-const failing_link_penalty = max_offices * max_cost
+// An hour's wait weighs more than any route can cost. A failing link outweighs any route's waits
+// and cost together, so it's only used where there's no other way.
+const wait_penalty = max_offices * max_cost
+const failing_link_penalty = max_offices * hours.per_week * wait_penalty
 
-data LinkFacts { name: Text, cost: Int, is_failing: Bool }
+data LinkFacts { name: Text, cost: Int, wait_hours: Int, is_failing: Bool }
 
 pub type Topology {
   pub readonly offices: List<Text>,
@@ -71,7 +74,12 @@ pub fn Topology.new(state: State, now: Moment) -> Topology {
     if not link.is_up { continue }
     ends = (number_of(numbers, link.offices.0), number_of(numbers, link.offices.1))
     edges.push(Edge { ends, hours: link.hours })
-    links.push(LinkFacts { name, cost: link.cost, is_failing: judge.is_failing(link) })
+    links.push(LinkFacts {
+      name,
+      cost: link.cost,
+      wait_hours: link.hours.longest_closure(),
+      is_failing: judge.is_failing(link),
+    })
   }
 
   var server_offices = Map<Text, Size>()
@@ -91,47 +99,59 @@ fn number_of(numbers: Map<Text, Size>, name: Str) -> Size {
   numbers.get(name) else panic("State.rules keeps every office and server that a row refers to")
 }
 
-pub fn Topology.weights(self) -> List<Weight> {
-  @links.map(link => link.cost + if link.is_failing { failing_link_penalty } else { 0 })
+// Only the waits that are longer than `tolerated_wait` count.
+pub fn Topology.weights(self, tolerated_wait: Duration) -> List<Weight> {
+  @links.map(link => {
+    for_failing = if link.is_failing { failing_link_penalty } else { 0 }
+    for_wait = if 1h * link.wait_hours > tolerated_wait {
+      link.wait_hours * wait_penalty
+    } else {
+      0
+    }
+
+    for_failing + for_wait + link.cost
+  })
 }
 
 pub fn Topology.names_of(self, links: [Size]) -> List<Text> { links.map(link => @links[link].name) }
 
 pub fn Topology.cost_of(self, links: [Size]) -> Int { links.sum(link => @links[link].cost) }
 
+pub fn Topology.cost_of_tree(self, made: Plan) -> Int { made.tree().sum(it => @cost_of(it.links)) }
+
 pub fn Topology.has_failing(self, links: [Size]) -> Bool {
   links.any(link => @links[link].is_failing)
 }
 
 // The plan for a folder. Its holders are in the order of their names.
-pub fn Topology.plan_for(self, state: State, name: Str, folder: Folder, now: Moment) -> Plan {
+pub fn Topology.plan_for(self, state: State, name: Str, folder: Folder, now: Moment) -> Choice {
   // All healthy holders are connected whenever the available links allow it.
-  claim every a in result.holders {
-    every b in result.holders {
+  claim every a in result.plan.holders {
+    every b in result.plan.holders {
       if @is_of(state)
           and a.is_healthy()
           and b.is_healthy()
           and links_allow(state, a.server, b.server) {
-        result.connects(a.server, b.server)
+        result.plan.connects(a.server, b.server)
       }
     }
   }
 
-  claim every connection in result.connections {
-    plan.is_usable(@network, result.holders, connection)
+  claim every connection in result.plan.connections {
+    plan.is_usable(@network, result.plan.holders, connection)
   }
 
   // Each server that holds the folder is in it, once.
-  claim result.holders.all_distinct(holder => holder.server)
+  claim result.plan.holders.all_distinct(holder => holder.server)
   claim every server: Text {
     if state.replicas.row((name, server)) is some(replica) and replica.is_held {
-      any holder in result.holders {
+      any holder in result.plan.holders {
         holder.server == server and holder.is_online == replica.is_online(now)
       }
     }
   }
 
-  claim every holder in result.holders {
+  claim every holder in result.plan.holders {
     state.replicas.row((name, holder.server)) is some(replica)
       and replica.is_held
       and holder.deadline <= replica.present_at() + folder.memory()
@@ -140,7 +160,7 @@ pub fn Topology.plan_for(self, state: State, name: Str, folder: Folder, now: Mom
 
   // The claims above would hold if it isolated everybody, so this says that it adds nobody.
   claim if isolation.deadlines_of(state, name, folder, now) returns judged {
-    every holder in result.holders {
+    every holder in result.plan.holders {
       if holder.is_isolated {
         isolation.is_isolated(state, name, holder.server)
           or isolation.is_overdue(judged, holder.server, now)
@@ -148,8 +168,8 @@ pub fn Topology.plan_for(self, state: State, name: Str, folder: Folder, now: Mom
     }
   }
 
-  claim every a in result.holders {
-    every b in result.holders {
+  claim every a in result.plan.holders {
+    every b in result.plan.holders {
       if isolation.are_apart(state, name, a.server, b.server, now - folder.memory()) {
         a.is_isolated or b.is_isolated
       }
@@ -199,5 +219,5 @@ pub fn Topology.plan_for(self, state: State, name: Str, folder: Folder, now: Mom
     @has_the_same_ways(state, a, b)
   }
 
-  plan.make(@network, @weights(), holders, links => @has_failing(links))
+  choice.choose(self, holders, folder.target())
 }

@@ -111,7 +111,7 @@ pub fn Offices.isolated(self) -> List<Text> { @isolated_at(@now) }
 
 fn Offices.plan_at(self, now: Moment) -> plan.Plan {
   folder = @state.folders.get("docs") else panic("the folder is never removed")
-  topology.Topology.new(@state, now).plan_for(@state, "docs", folder, now)
+  topology.Topology.new(@state, now).plan_for(@state, "docs", folder, now).plan
 }
 
 // What an administrator is shown as `isolated_after`.
