@@ -10,7 +10,7 @@ import ./hours { Window }
 import ./names { Name }
 import ./plan { Status }
 import ./replies { WantedPage }
-import ./state { database }
+import ./state { database, Folder, TargetMinutes }
 import ./topology { Topology }
 
 pub fn add_routes(edit router: http.Router<Text>) {
@@ -43,12 +43,19 @@ Summary is Json { writes_null = true }
 data StatusView { cut_off: List<CutOffView>, folders: List<Summary>, next: Text? }
 StatusView is Json { writes_null = true }
 
-fn show_status(_: Admin, request: Request, wanted: WantedPage) -> StatusView {
+// A Bool would also take words such as "1" and "on".
+type TrueOrFalse = Text where it == "true" or it == "false", "has to be true or false"
+
+data StatusFilter { late: TrueOrFalse = "false" }
+StatusFilter is http.Query { null_is_none = false }
+
+fn show_status(_: Admin, request: Request, wanted: WantedPage, filter: StatusFilter) -> StatusView {
   now = Clock.now()
   database.read(request, state => {
     topology = Topology.new(state, now)
     page = state.folders.all().page(wanted.from, wanted.limit, (name, folder) => {
-      some(summarize(topology, name, topology.plan_for(state, name, folder, now)))
+      summary = summarize(topology, name, topology.plan_for(state, name, folder, now))
+      if filter.late == "true" and summary.meets_target { none } else { some(summary) }
     })
 
     StatusView { cut_off: cut_off_by_links(topology), folders: page.items, next: page.next }
@@ -132,10 +139,16 @@ data PlanView is Json {
   connections: List<ConnectionView>,
 }
 
-fn show_plan(_: Admin, request: Request, name: Name) -> PlanView {
+// A target to try in place of the one that's saved.
+data Preview { target_delay_minutes: TargetMinutes? }
+Preview is http.Query { null_is_none = false }
+
+fn show_plan(_: Admin, request: Request, name: Name, preview: Preview) -> PlanView {
   now = Clock.now()
   database.read(request, state => {
-    folder = error.found(state.folders.get(name))
+    saved = error.found(state.folders.get(name))
+    target_delay_minutes = preview.target_delay_minutes else saved.target_delay_minutes
+    folder = Folder { ..saved, target_delay_minutes }
     topology = Topology.new(state, now)
     plan_view(topology, name, topology.plan_for(state, name, folder, now))
   })

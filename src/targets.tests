@@ -193,3 +193,67 @@ test "a spare route is weighed as the plan's are, but counts for no cost or dela
     expect summary("routing") == `"balanced"` and summary("cost") == "350"
   })
 }
+
+data ListedFolder is json.Json { name: Text }
+
+fn listed(query: Str) -> List<Text> {
+  json.decode<List<ListedFolder>>(admin().get("/status?{query}").json_at("folders"))
+    .map(it => it.name)
+}
+
+test "each folder chooses for itself, and an office that's cut off doesn't cost the rest their target" {
+  with_server(() => {
+    servers = pair(60)
+    put_folder(none, name: "archive")
+    _ = check_in(servers.hq, ["docs", "archive"])
+    reply = check_in(servers.br, ["docs", "archive"])
+    expect reply.json_at("folders.0.partners.0.links") == `["always"]`
+    expect reply.json_at("folders.1.partners.0.links") == `["sunday"]`
+    expect listed("late=true").is_empty()
+
+    add_offices(["far"])
+    _ = add_holder("far")
+    expect in_use() == "balanced, always, 50, null"
+    expect listed("late=true") == ["docs"] and listed("late=true&limit=1") == ["docs"]
+    expect listed("late=false") == ["archive", "docs"]
+    expect servers.is_given("always")
+  })
+}
+
+test "late folders are listed in pages, and `late` has to be true or false" {
+  with_server(() => {
+    servers = pair(none)
+    put_link("always", ["hq", "br"], 50, always_open, is_up: false)
+    for name in ["a", "c", "e"] { put_folder(none, name: name) }
+    for name in ["b", "d"] { put_folder(60, name: name) }
+    for server in [servers.hq, servers.br] { _ = check_in(server, ["a", "b", "c", "d", "e"]) }
+
+    first = admin().get("/status?late=true&limit=1")
+    second = admin().get("/status?late=true&limit=1&from={first.text_at("next")}")
+    expect first.text_at("folders.0.name") == "b" and second.text_at("folders.0.name") == "d"
+    expect second.json_at("next") == "null"
+    for bad in ["", "1", "0", "on", "off", "yes", "True", "null", "true&late=false"] {
+      expect admin().get("/status?late={bad}").status() == 400
+    }
+  })
+}
+
+fn preview(minutes: Str) -> Reply {
+  admin().get("/folders/docs/plan?target_delay_minutes={minutes}")
+}
+
+test "a target can be tried without saving it" {
+  with_server(() => {
+    servers = pair(none)
+    tried = preview("60")
+    expect result_of(tried) == "balanced, always, 50, 30"
+    expect tried.int_at("summary.target_minutes") == 60
+    expect preview("525600").int_at("summary.target_minutes") == 43_200
+    expect in_use() == "cheapest, sunday, 9, 8670" and servers.is_given("sunday")
+    for bad in ["29", "525601", "60.5", "soon", "", "null"] { expect preview(bad).status() == 400 }
+
+    put_folder(60)
+    expect admin().get("/folders/docs/plan").json_at("summary") == tried.json_at("summary")
+    expect result_of(preview("8670")) == "cheapest, sunday, 9, 8670"
+  })
+}
