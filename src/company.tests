@@ -76,6 +76,12 @@ pub fn random_company(edit rng: random.Rng) -> Company {
   company
 }
 
+pub fn Company.folder(self) -> Folder { @state.folders.get("docs") else panic("it's never removed") }
+
+pub fn Company.set_target(edit self, minutes: state.TargetMinutes?) {
+  @state.folders.put("docs", Folder { ..@folder(), target_delay_minutes: minutes })
+}
+
 pub fn number_of(name: Str) -> Int { name.to_int() else panic("not a number") }
 
 // Makes a change as the store would, which has to keep its rules.
