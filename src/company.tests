@@ -37,7 +37,7 @@ pub data Machine {
 // Offices, links and servers are named by their numbers. Quarter 0 begins a Monday.
 pub data Company { state: State, wires: List<Wire>, machines: List<Machine>, quarter: Size = 0 }
 
-fn daily(from: hours.OpeningHour, to: hours.ClosingHour) -> Hours {
+pub fn daily(from: hours.OpeningHour, to: hours.ClosingHour) -> Hours {
   hours.from_windows([Window { days: copy Weekday.all[..], from, to }])
 }
 
@@ -66,17 +66,23 @@ pub fn Company.new(take wires: List<Wire>, homes: [Size]) -> Company {
   Company { state, wires, machines: homes.map(office => Machine { office }) }
 }
 
+// It's up to a day and a half, which is about as long as these companies' plans take.
+pub fn random_target(edit rng: random.Rng) -> state.TargetMinutes { 30 + 15 * rng.below(144) }
+
 // It has been running since some time in the week, with two servers and up to three more.
-pub fn random_company(edit rng: random.Rng) -> Company {
+pub fn random_company(edit rng: random.Rng, target: state.TargetMinutes? = none) -> Company {
   wires = List.filled_by(4 + rng.below(4), _ => random_wire(edit rng))
   homes: List<Size> = List.filled_by(rng.below(4), _ => rng.below(office_count))
   var company = Company.new(wires, homes + [0, 1])
+  company.set_target(target)
   company.quarter = rng.below(7 * quarters_per_day)
   expect company.spread_changes() == []
   company
 }
 
-pub fn Company.folder(self) -> Folder { @state.folders.get("docs") else panic("it's never removed") }
+pub fn Company.folder(self) -> Folder {
+  @state.folders.get("docs") else panic("it's never removed")
+}
 
 pub fn Company.set_target(edit self, minutes: state.TargetMinutes?) {
   @state.folders.put("docs", Folder { ..@folder(), target_delay_minutes: minutes })

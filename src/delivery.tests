@@ -2,7 +2,11 @@
 // quarter of an hour at a time, and changes have to go on arriving wherever they still can. That's
 // judged by the links and servers that really work, and not by what the service thinks of them.
 import random
-import ./company { first_monday, number_of, quarters_per_day, random_company, Company, Wire }
+import ./company {
+  daily, first_monday, number_of, quarters_per_day, random_company, random_target, Company, Wire,
+}
+import ./hours { Window }
+import ./state { Folder }
 
 // A change that's made as the fault begins has a day to spare, in which to find it. From the second
 // day after that, each day's exchanges have to join all that can be joined.
@@ -13,8 +17,8 @@ fn Company.lost_changes(edit self) -> List<(Int, Int)> {
   at_first + @missed_in_a_day() + @spread_changes()
 }
 
-fn company_with_dead_link(seed: u32) -> Company {
-  var rng = random.new(seed), company = random_company(edit rng)
+fn company_with_dead_link(seed: u32, target: state.TargetMinutes? = none) -> Company {
+  var rng = random.new(seed), company = random_company(edit rng, target)
   used = company.machines.flat_map(it => it.exchanges.values()).flat_map(it => it.links)
   if rng.choice(used) is some(link) { company.wires[number_of(link)].is_dead = true }
   company
@@ -46,6 +50,46 @@ test "a dead link never stops changes between links and servers that are above s
 
 test "nor does it when a sound link is blamed with it, or a sound server is stuck" {
   expect_losses_only_through_suspects(each(14680, 5635))
+}
+
+fn target_for(seed: u32) -> state.TargetMinutes {
+  var rng = random.new(~seed)
+  random_target(edit rng)
+}
+
+test "when a link dies, changes go on arriving whatever the target" {
+  seed = u32(each(0..60))
+  var company = company_with_dead_link(seed, target_for(seed))
+  expect company.lost_changes() == []
+}
+
+test "no target, even a new one, lets a dead link stop changes that are above suspicion" (
+  seed: u32,
+  had_target: Bool,
+) {
+  var company = company_with_dead_link(seed, if had_target { target_for(seed / 2) } else { none })
+  for _ in 0..seed % (2 * quarters_per_day) { company.live_a_quarter() }
+  company.set_target(target_for(seed))
+  lost = company.lost_changes()
+  expect company.joinable_above_suspicion().filter(pair => lost.has(pair)) == []
+}
+
+test "with a memory of 5 days, a cheap Sunday link gets nobody isolated" {
+  sundays = hours.from_windows([Window { days: [:sun], from: 0, to: 24 }])
+  wires = [
+    Wire { ends: (0, 1), cost: 9, hours: sundays },
+    Wire { ends: (0, 1), cost: 20, hours: daily(20, 6) },
+    Wire { ends: (0, 1), cost: 50, hours: hours.all_week },
+  ]
+
+  var company = Company.new(wires, [0, 1])
+  target_delay_minutes = each<state.TargetMinutes?>(none, 10_000)
+  company.state.folders.put("docs", Folder { deletions_remembered_days: 5, target_delay_minutes })
+  for _ in 0..14 * quarters_per_day {
+    told = company.all_check_in()
+    expect told.all(((_, given)) => given.status is :healthy)
+    company.all_exchange(told)
+  }
 }
 
 test "when a server breaks, changes go on arriving wherever they can without it" (seed: u32) {
