@@ -1,7 +1,12 @@
 # Notes
 
 ## Open questions
-None.
+- **Is it right that rule 7 outranks the order of the three plans?** A link that was blamed counts as
+  sound whenever its failed route is open, so it can change which plan comes first without being in
+  that plan. It's then never tried, and the folder swaps plans every day, for good. It can have a
+  night link by day and a day link by night, so that nothing arrives while it's shown as meeting its
+  target. src/retries.tests has that case. So such a folder keeps the plan that it has while the link
+  is failing, even if a cheaper or quicker one has the link on a route that's closed in those hours.
 
 ## Rules that must always hold
 1. All healthy holders of a folder, stuck ones too, are connected whenever the available links allow
@@ -49,6 +54,11 @@ None.
   A list lasts 15 minutes at most, so replication pauses if the service is down for longer.
 - Every folder has a target, which is at most half its deletion memory. It uses the first of the
   three plans whose delay is within that, or else the one with the shortest, and of equals the later.
+- A blamed link whose failed route is open, and will close again, is on trial. If one of the plans
+  that a folder compares has such a link, but the one that it would use tries none in that route's
+  hours, all three are worked out as if those links were failing. That choice is used if its routes
+  differ, and rules 4, 12 and 13 and `cheapest_cost` then go by those three.
+- An empty `late` or `target_delay_minutes` in a query gets 400.
 - Each folder has its own gateway in an office, and the office's other holders exchange with that.
   Holders that aren't stuck come first. Then one that has reached another office in the last 30
   minutes keeps the job. Otherwise it goes to the holder with the fewest failing partners, and then

@@ -24,31 +24,55 @@ pub data Choice {
   plan: Plan,
   delay: Duration,
   cheapest_cost: Int,
+  is_swayed: Bool,  // One of the plans that were compared has a link that's on trial.
 }
 
 data Candidate { routing: Routing, plan: Plan, delay: Duration }
 
-// The first plan whose delay is within the target, or else the last with the shortest delay.
+// A link that's on trial can sway the choice without being tried. The folder would then swap plans
+// for good as the link's failed route opens and closes, and each plan might be closed whenever it's
+// in use. So it keeps to the plan that it has while the link is failing (rule 7).
 pub fn choose(topology: Topology, holders: [Holder], target: Duration) -> Choice {
-  var best = candidate(topology, holders, target, :cheapest)
+  chosen = by_target(topology, holders, target, avoids_trials: false)
+  if not chosen.is_swayed or topology.holds_a_trial(chosen.plan) { return chosen }
+
+  steady = by_target(topology, holders, target, avoids_trials: true)
+  if routes_of(steady.plan) == routes_of(chosen.plan) { chosen } else { steady }
+}
+
+fn routes_of(made: Plan) -> Set<List<Size>> {
+  Set.of(made.connections.map(it => it.links.sorted()))
+}
+
+// The first plan whose delay is within the target, or else the last with the shortest delay.
+fn by_target(
+  topology: Topology,
+  holders: [Holder],
+  target: Duration,
+  avoids_trials: Bool,
+) -> Choice {
+  var best = candidate(topology, holders, target, avoids_trials, :cheapest)
+  var is_swayed = topology.has_link_on_trial(best.plan)
   cheapest_cost = topology.cost_of_tree(best.plan)
   for routing in [Routing.balanced, :quickest] {
     if best.delay <= target { break }
-    next = candidate(topology, holders, target, routing)
+    next = candidate(topology, holders, target, avoids_trials, routing)
+    is_swayed = is_swayed or topology.has_link_on_trial(next.plan)
     if next.delay <= best.delay { best = next }
   }
 
   Candidate { routing, plan, delay } = take best
-  Choice { target, routing, plan, delay, cheapest_cost }
+  Choice { target, routing, plan, delay, cheapest_cost, is_swayed }
 }
 
 fn candidate(
   topology: Topology,
   holders: [Holder],
   target: Duration,
+  avoids_trials: Bool,
   routing: Routing,
 ) -> Candidate {
-  weights = topology.weights(routing.tolerated_wait(target))
+  weights = topology.weights(routing.tolerated_wait(target), avoids_trials)
   made = plan.make(topology.network, weights, copy holders, links => topology.has_failing(links))
   delay = made.delay()
   Candidate { routing, plan: made, delay }

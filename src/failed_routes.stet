@@ -35,10 +35,15 @@ pub fn Judge.new(state: State, now: Moment) -> Judge { Judge { state, now, route
 
 pub fn Judge.is_failing(edit self, link: Link) -> Bool {
   failed_at = link.outcomes.blamed_failure() else return false
-  if failures.is_recent(failed_at, @now) { return true }
+  failures.is_recent(failed_at, @now) or not @retry_hours(link).has(hours.hour_of(@now))
+}
+
+// The hours in which a link isn't failing, once its last failure is no longer recent.
+pub fn Judge.retry_hours(edit self, link: Link) -> Hours {
+  failed_at = link.outcomes.blamed_failure() else return hours.all_week
 
   // Servers go on repeating a failure, which mustn't undo saving the link for more than its hour.
-  if link.cleared_failure is some(cleared) and failed_at <= cleared { return false }
+  if link.cleared_failure is some(cleared) and failed_at <= cleared { return hours.all_week }
 
   // A link that was blamed before routes were stored has none, and goes by its own hours.
   var open = link.hours
@@ -46,7 +51,7 @@ pub fn Judge.is_failing(edit self, link: Link) -> Bool {
     open = open.shared_with(@route_hours.get_or_insert_by(number, () => hours_of(@state, number)))
   }
 
-  not open.is_empty() and not open.has(hours.hour_of(@now))
+  if open.is_empty() { hours.all_week } else { open }
 }
 
 // A link that's now down or removed is passed over, since the others won't be tried with it again.

@@ -3,7 +3,7 @@ import ./chains
 import ./choice { Choice }
 import ./failed_routes { Judge }
 import ./failures
-import ./hours { HourOfWeek }
+import ./hours { HourOfWeek, Hours }
 import ./isolation
 import ./plan { Holder, Plan }
 import ./routing { Edge, Network, Weight }
@@ -16,7 +16,10 @@ part proofs/topology
 const wait_penalty = max_offices * max_cost
 const failing_link_penalty = max_offices * hours.per_week * wait_penalty
 
-data LinkFacts { name: Text, cost: Int, wait_hours: Int, is_failing: Bool }
+data LinkFacts { name: Text, cost: Int, wait_hours: Int, is_failing: Bool, retry_hours: Hours }
+
+// It isn't failing now, but will be again when its failed route closes, unless it's tried first.
+fn LinkFacts.is_on_trial(self) -> Bool { not @is_failing and @retry_hours != hours.all_week }
 
 pub type Topology {
   pub readonly offices: List<Text>,
@@ -79,6 +82,7 @@ pub fn Topology.new(state: State, now: Moment) -> Topology {
       cost: link.cost,
       wait_hours: link.hours.longest_closure(),
       is_failing: judge.is_failing(link),
+      retry_hours: judge.retry_hours(link),
     })
   }
 
@@ -99,10 +103,16 @@ fn number_of(numbers: Map<Text, Size>, name: Str) -> Size {
   numbers.get(name) else panic("State.rules keeps every office and server that a row refers to")
 }
 
-// Only the waits that are longer than `tolerated_wait` count.
-pub fn Topology.weights(self, tolerated_wait: Duration) -> List<Weight> {
+// Only the waits that are longer than `tolerated_wait` count. With `avoids_trials`, a link that's
+// on trial weighs as a failing one.
+pub fn Topology.weights(
+  self,
+  tolerated_wait: Duration,
+  avoids_trials: Bool = false,
+) -> List<Weight> {
   @links.map(link => {
-    for_failing = if link.is_failing { failing_link_penalty } else { 0 }
+    is_avoided = link.is_failing or (avoids_trials and link.is_on_trial())
+    for_failing = if is_avoided { failing_link_penalty } else { 0 }
     for_wait = if 1h * link.wait_hours > tolerated_wait {
       link.wait_hours * wait_penalty
     } else {
@@ -121,6 +131,17 @@ pub fn Topology.cost_of_tree(self, made: Plan) -> Int { made.tree().sum(it => @c
 
 pub fn Topology.has_failing(self, links: [Size]) -> Bool {
   links.any(link => @links[link].is_failing)
+}
+
+pub fn Topology.has_link_on_trial(self, made: Plan) -> Bool {
+  made.connections.any(it => it.links.any(link => @links[link].is_on_trial()))
+}
+
+// Whether the plan tries a link that's on trial, by a route that's open in some of its retry hours.
+pub fn Topology.holds_a_trial(self, made: Plan) -> Bool {
+  made.connections.any(it => it.links.any(link => {
+    @links[link].is_on_trial() and not it.hours.shared_with(@links[link].retry_hours).is_empty()
+  }))
 }
 
 // The plan for a folder. Its holders are in the order of their names.
