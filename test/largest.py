@@ -1,9 +1,9 @@
 #!/usr/bin/env python3
 """Runs the built server with as many offices, links, servers and folders as it allows.
 
-Every server holds SHARED_FOLDERS folders, and one sends the largest report. Then links and
-servers fail, and one is restored from a backup. PROGRAM is the server, which saves its data in the
-current folder and listens on PORT.
+Every server holds SHARED_FOLDERS folders, and one sends the largest report. The folders are given
+targets that they all miss. Then links and servers fail, and one is restored from a backup. PROGRAM
+is the server, which saves its data in the current folder and listens on PORT.
 """
 import http.client
 import json
@@ -61,13 +61,13 @@ def server_name(number):
 
 
 def add_link(number, status=201):
-    """Links every office to one before it. Each link is open for 12 hours a day."""
+    """Links every office to one before it. Each link is open for 10 to 14 hours a day."""
     rng = random.Random(number)
     office, opens = 1 + number % (OFFICES - 1), rng.randrange(24)
     link = {
         "offices": [f"o{office}", f"o{rng.randrange(office)}"],
         "cost": rng.randint(1, 1_000_000),
-        "hours": [{"days": DAYS, "from": opens, "to": (opens + 12) % 24}],
+        "hours": [{"days": DAYS, "from": opens, "to": (opens + rng.randint(10, 14)) % 24}],
     }
     call("PUT", f"/links/l{number}", link, status)
 
@@ -131,6 +131,23 @@ def break_things(keys):
     assert all(link["is_failing"] == (int(link["name"][1:]) in unproven) for link in links)
 
 
+def miss_every_target(keys):
+    """Each check-in then works out all three plans of each folder."""
+    cheapest = call("GET", "/folders/f0/plan")["summary"]
+    tried = timed("trying a target", lambda: call("GET", "/folders/f0/plan?target_delay_minutes=720"))["summary"]
+    assert tried["cheapest_cost"] == cheapest["cheapest_cost"] < tried["cost"]
+    assert 720 < tried["worst_delay_minutes"] <= cheapest["worst_delay_minutes"]
+
+    settings = {"deletions_remembered_days": 60, "target_delay_minutes": 720}
+    for_each(FOLDERS, lambda number: call("PUT", f"/folders/f{number}", settings))
+    assert call("GET", "/folders/f0/plan")["summary"] == tried
+    late = timed("the late folders", lambda: call("GET", "/status?late=true&limit=1000"))["folders"]
+    assert {folder["name"] for folder in late} == {f"f{number}" for number in range(SHARED_FOLDERS)}
+
+    count = SERVERS // 10
+    timed("a tenth of the check-ins, all late", lambda: for_each(count, lambda n: check_in(keys[1 + n], SHARED_FOLDERS, [0])))
+
+
 def restore_the_hub(keys):
     """The server that joins all the others is restored, which changes every holder's row."""
     for days_ago, isolated in [(59, 0), (61, 1)]:
@@ -183,6 +200,7 @@ def main():
         for table in ["offices", "links", "servers", "folders"]:
             assert len(call("GET", f"/{table}?limit=1000")["items"]) == 1_000
 
+        miss_every_target(keys)
         retry_elsewhere(keys[0])
         break_things(keys)
         restore_the_hub(keys)
