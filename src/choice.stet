@@ -33,6 +33,14 @@ data Candidate { routing: Routing, plan: Plan, delay: Duration }
 // for good as the link's failed route opens and closes, and each plan might be closed whenever it's
 // in use. So it keeps to the plan that it has while the link is failing (rule 7).
 pub fn choose(topology: Topology, holders: [Holder], target: Duration) -> Choice {
+  claim result.target == target and result.delay == result.plan.delay()
+
+  // It's `by_target`'s choice, and only weighs the links differently while one is on trial.
+  claim if by_target(topology, holders, target, false) returns plain {
+    identical(result, plain)
+      or (topology.has_trials() and identical(result, by_target(topology, holders, target, true)))
+  }
+
   chosen = by_target(topology, holders, target, avoids_trials: false)
   if not chosen.is_swayed or topology.holds_a_trial(chosen.plan) { return chosen }
 
@@ -51,6 +59,19 @@ fn by_target(
   target: Duration,
   avoids_trials: Bool,
 ) -> Choice {
+  // It's the plan that it's named for. That's within the target if any is, and else the shortest.
+  claim every routing: Routing {
+    if candidate(topology, holders, target, avoids_trials, routing) returns other {
+      result.delay <= max(target, other.delay)
+        and (routing != result.routing or identical(result.plan, other.plan))
+    }
+  }
+
+  // A target never lengthens the delay, and costs nothing if the cheapest plan meets it.
+  claim if candidate(topology, holders, target, avoids_trials, :cheapest) returns cheapest {
+    result.delay <= cheapest.delay and (cheapest.delay > target or result.routing is :cheapest)
+  }
+
   var best = candidate(topology, holders, target, avoids_trials, :cheapest)
   var is_swayed = topology.has_link_on_trial(best.plan)
   cheapest_cost = topology.cost_of_tree(best.plan)

@@ -62,6 +62,9 @@ pub fn Folder.memory(self) -> Duration { 24h * @deletions_remembered_days }
 
 // How soon its changes should arrive.
 pub fn Folder.target(self) -> Duration {
+  claim result <= 12h * @deletions_remembered_days
+  claim if @target_delay_minutes is some(minutes) { result <= 1m * minutes }
+
   longest = @memory() / 2
   if @target_delay_minutes is some(minutes) { min(1m * minutes, longest) } else { longest }
 }

@@ -78,6 +78,14 @@ fn cut_off_views(topology: Topology, members: [Member], joins: [Join]) -> List<C
 }
 
 fn summarize(topology: Topology, name: Str, chosen: Choice) -> Summary {
+  // A folder is only shown as meeting its target if nobody is cut off or waits longer.
+  claim if result.meets_target {
+    result.cut_off.is_empty()
+      and chosen.delay <= chosen.target
+      and result.worst_delay_minutes is some(minutes)
+      and minutes <= result.target_minutes
+  }
+
   plan = chosen.plan
   var healthy_by_office = Map<Size, Size>()
   for holder in plan.holders {

@@ -133,6 +133,10 @@ pub fn Topology.has_failing(self, links: [Size]) -> Bool {
   links.any(link => @links[link].is_failing)
 }
 
+pub spec fn Topology.has_trials(self) -> Bool {
+  any link in @links { link.is_on_trial() }
+}
+
 pub fn Topology.has_link_on_trial(self, made: Plan) -> Bool {
   made.connections.any(it => it.links.any(link => @links[link].is_on_trial()))
 }
@@ -161,6 +165,8 @@ pub fn Topology.plan_for(self, state: State, name: Str, folder: Folder, now: Mom
   claim every connection in result.plan.connections {
     plan.is_usable(@network, result.plan.holders, connection)
   }
+
+  claim result.target == folder.target() and result.delay == result.plan.delay()
 
   // Each server that holds the folder is in it, once.
   claim result.plan.holders.all_distinct(holder => holder.server)
