@@ -1,9 +1,9 @@
 # File Server Replication Partners
 
 An HTTP service that tells file servers whom to synchronize with. For each shared folder it picks a
-gateway in each office, joins the gateways by the cheapest tree that the links allow, routes around
-failures, and isolates servers that have been away for longer than deletions are remembered.
-SPEC.md is the brief, and NOTES.md has the decisions that it left open.
+gateway in each office, joins the gateways by a cheap tree that suits the folder's delay target,
+routes around failures, and isolates servers that have been away for longer than deletions are
+remembered. SPEC.md is the brief, and NOTES.md has the decisions that it left open.
 
 ## Running it
 
@@ -35,19 +35,46 @@ In another shell with the same `TOKEN`, this joins two offices by a night-time l
 |-|-|
 | `PUT /offices/:name` | Saves an office, with an optional `description` |
 | `PUT /links/:name` | Saves a link: its two `offices`, a `cost` of 1 to 1,000,000, and optionally `hours` and `is_up` |
-| `PUT /folders/:name` | Saves a folder, with `deletions_remembered_days` of 1 to 3,650 |
+| `PUT /folders/:name` | Saves a folder, with `deletions_remembered_days` of 1 to 3,650, and optionally `target_delay_minutes` of 30 to 525,600. Leaving that out, or null, removes it |
 | `PUT /servers/:name` | Registers a server in an `office`, or moves it |
 | `POST /servers/:name/key` | Issues its key, which is shown once and replaces the old one |
 | `GET /offices`, `/links`, `/folders`, `/servers` | Lists them. Pages take `limit`, and `from` as the last page's `next` |
 | `DELETE /offices/:name`, and so on | Removes one. An office in use, or a folder that's held, gets 409 |
-| `GET /status` | The offices that the links leave `cut_off`, and a page of folders, each with its `worst_delay_minutes` and `cut_off` offices |
-| `GET /folders/:name/plan` | A folder's holders and connections, and when each holder would be isolated |
+| `GET /status` | The offices that the links leave `cut_off`, and a page of folders, each with its `worst_delay_minutes`, `cut_off` offices, target and cost. `late=true` lists only those that don't meet their targets |
+| `GET /folders/:name/plan` | A folder's holders and connections, and when each holder would be isolated. `target_delay_minutes=N` answers as if N were saved |
 | `POST /folders/:name/restart` | When every holder is isolated, makes the copy on `server` the true one |
 
 `hours` are whole hours in UTC. A window whose `to` is less than its `from` runs past midnight, and
 a link with no `hours` is always open. An office is cut off for the first of these reasons that
 applies: `no_healthy_holder`, `no_route`, `failing_links` or `failing_servers`. `GET /healthz` needs
 no token.
+
+A folder's **target** is the lesser of its `target_delay_minutes` and half its deletion memory, so
+every folder has one. A link's *wait* is the longest that it's closed, and it's *too slow* if that
+plus 30 minutes is more than the target. There are three plans. Each goes past stuck offices and then
+avoids failing links, and after that has:
+1. `cheapest`: the least cost.
+2. `balanced`: the least total wait of links that are too slow, and then the least cost.
+3. `quickest`: the least total wait of all links, and then the least cost.
+
+The folder uses the first whose delay is within its target, or else the one with the shortest delay,
+and of equals the later. A plan's delay is the worst between two healthy holders that its tree joins,
+so an office that's cut off doesn't cost the rest their target. Spare routes, and those to isolated
+holders, count for neither delay nor cost.
+
+A folder's summary has its `target_minutes`, the `routing` in use, that plan's `cost` and the first
+one's `cheapest_cost`. A link is paid for once by each route that crosses it. `meets_target` is true
+just when no office is cut off, and `worst_delay_minutes` is within the target.
+
+**No other trees are tried,** so a target may be missed that another would meet. Every hop takes a
+quarter of an hour, but all three plans prefer a long chain of cheap links that are always open to a
+dearer short cut.
+
+**Keeping changes moving outranks the order of the plans.** A blamed link counts as sound while the
+route on which it failed is open, as below, and is then *on trial*. If it sways the choice but the
+chosen plan doesn't try it in those hours, the folder would swap plans every day, and each might be
+closed whenever it's in use. So all three plans, and `cheapest_cost`, are then worked out as if it
+were still failing. Save such a link again once it's mended.
 
 A link `is_failing` for an hour after a failure that it's blamed for, and after that whenever the
 route on which it last failed is closed. It's then used only where there's no other way. When that
@@ -108,7 +135,7 @@ made Paris's partner, and can bring deleted files back.
 report nothing more. **Register a shorter memory than the servers have,** to leave room for them:
 - Outages that follow one another can add up. If A and B are apart until day 29, and C last met B on
   day 28, then with a memory of 30 days C is a source until day 58, with nothing that A did after
-  day 0. Nor does anything warn of a `worst_delay_minutes` that's longer than the memory.
+  day 0.
 - A rename during a rebuild isn't noticed. The server's success with its source makes it a source.
 - A backup that was made while its office was cut off may be taken to be as current as its date, if
   it's restored after the server has caught up or been rebuilt. If Rome is cut off on day 0 and
@@ -128,9 +155,9 @@ It takes up to 1,000 offices, 5,000 links, 2,000 servers and 1,000 folders, and 
 server. A check-in may list 2,000 partners for a folder, former ones included, and be up to 48 MiB.
 A name is 1 to 64 of `a-z`, `0-9`, `-`, `_` and `.`, and doesn't begin with `.`.
 
-On four cores it keeps up with 2,000 servers that share 10 folders. If they share 100, it falls
-behind, and they begin to seem offline. Servers are trusted: one that makes up thousands of long
-failed routes adds a second to everyone's check-in.
+On four cores it keeps up with 2,000 servers that share 10 folders, even if all of those miss their
+targets. If they share 100, it falls behind, and they begin to seem offline. Servers are trusted: one
+that makes up thousands of long failed routes adds a second to everyone's check-in.
 
 ## For file servers
 
@@ -162,9 +189,15 @@ store's word for its tables. None covers reading the request or writing the JSON
 
 **Proved, of the plan and the partners that are worked out at a check-in:**
 - Two healthy holders, stuck or not, are connected by a chain of partners if they're in one office,
-  or if links that are up join their offices in some hour (rule 1). Each holder is told every partner
-  with which the plan has it exchange both ways. That's for one moment's data, and servers that check
-  in at different times may have lists from different plans.
+  or if links that are up join their offices in some hour, whatever the target (rule 1). Each holder
+  is told every partner with which the plan has it exchange both ways. That's for one moment's data,
+  and servers that check in at different times may have lists from different plans.
+- The plan's delay is within the target if any of the three plans' is, and is otherwise the shortest
+  of theirs (rule 12). It's never longer than the cheapest plan's, and that plan is the one in use if
+  it's within the target (rule 13). While a link is on trial, those may be the three that avoid it.
+  How each plan weighs the links, and working out its delay, are only tested.
+- The target is no more than what's saved, or half the memory. A summary only says that it's met if
+  it lists no office as cut off, and the plan's delay is within it (rule 12).
 - Each connection's links are up, lead from the one office to the other, and are all open in its
   hours, of which there's at least one. Turning those into names and windows is only tested.
 - The server and each of its partners are on record as holding that folder (rule 3).
@@ -205,12 +238,15 @@ tested, and so is storing a report's exchanges on its replica.
   on which a link failed is kept while the link refers to it.
 
 **Only tested:**
-- That the tree is the cheapest that goes past stuck offices and avoids failing links (rule 4), which
-  is compared with a slow model, and that an isolated holder is given a source to rebuild from.
-- The worst delay and who is cut off (rule 5), against a model and against generated companies.
-- That changes go on arriving when a link dies or a server breaks (rules 7 and 8), in generated
-  companies with random daily hours, except where the rules about blame and stuck offices win. A
-  change is allowed a day for each hop, and one more while the fault is being found.
+- That each plan has the best tree by its own weighing, and that the right one is chosen (rule 4),
+  against a slow model, and that an isolated holder is given a source to rebuild from.
+- The worst delay, who is cut off, and that a change arrives within a target that's shown as met
+  (rules 5 and 12), against a model and against generated companies.
+- That changes go on arriving when a link dies, whatever the target, or a server breaks (rules 7, 8
+  and 14), in generated companies with random daily hours, except where the rules about blame and
+  stuck offices win. A change is allowed a day for each hop, and one more while the fault is being
+  found.
+- That a folder settles on one plan after an old failure, in such companies.
 - Routing around failures and isolation together, in such companies with a memory of four days. Who
   is a source, and that nobody is isolated needlessly, are checked against what really happened.
 - That a server which is restored from a backup is isolated just when its copy lacks a forgotten
