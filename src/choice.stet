@@ -35,6 +35,18 @@ data Candidate { routing: Routing, plan: Plan, delay: Duration }
 pub fn choose(topology: Topology, holders: [Holder], target: Duration) -> Choice {
   claim result.target == target and result.delay == result.plan.delay()
 
+  // Whatever the target, healthy holders are connected.
+  claim result.plan.holders == holders
+  claim every a in holders {
+    every b in holders {
+      if a.is_healthy() and b.is_healthy() and topology.network.allows(a.office, b.office) {
+        result.plan.connects(a.server, b.server)
+      }
+    }
+  }
+
+  claim every it in result.plan.connections { plan.is_usable(topology.network, holders, it) }
+
   // It's `by_target`'s choice, and only weighs the links differently while one is on trial.
   claim if by_target(topology, holders, target, false) returns plain {
     identical(result, plain)
