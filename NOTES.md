@@ -1,12 +1,7 @@
 # Notes
 
 ## Open questions
-- **Is it right that rule 7 outranks the order of the three plans?** A link that was blamed counts as
-  sound whenever its failed route is open, so it can change which plan comes first without being in
-  that plan. It's then never tried, and the folder swaps plans every day, for good. It can have a
-  night link by day and a day link by night, so that nothing arrives while it's shown as meeting its
-  target. src/retries.tests has that case. So such a folder keeps the plan that it has while the link
-  is failing, even if a cheaper or quicker one has the link on a route that's closed in those hours.
+None.
 
 ## Rules that must always hold
 1. All healthy holders of a folder, stuck ones too, are connected whenever the available links allow
@@ -36,6 +31,9 @@
 13. A target never makes the delay longer than the cheapest plan's, and costs nothing when that plan
     meets it.
 14. Rules 1 and 7 hold whatever the target.
+15. A preference never changes the gateway of another office, or of a folder that the server doesn't
+    hold.
+16. While no server is preferred, every plan is as it would be without that setting.
 
 ## Other rules
 - A server is absent if it's silent, or checks in but can't exchange, and each folder is judged by
@@ -57,12 +55,13 @@
 - A blamed link whose failed route is open, and will close again, is on trial. If one of the plans
   that a folder compares has such a link, but the one that it would use tries none in that route's
   hours, all three are worked out as if those links were failing. That choice is used if its routes
-  differ, and rules 4, 12 and 13 and `cheapest_cost` then go by those three.
+  differ, even if a cheaper or quicker plan has such a link on a route that's closed in those hours.
+  Rules 4, 12 and 13 and `cheapest_cost` then go by those three.
 - An empty `late` or `target_delay_minutes` in a query gets 400.
 - Each folder has its own gateway in an office, and the office's other holders exchange with that.
-  Holders that aren't stuck come first. Then one that has reached another office in the last 30
-  minutes keeps the job. Otherwise it goes to the holder with the fewest failing partners, and then
-  by name.
+  Holders that aren't stuck come first, and of those the preferred. Then one that has reached another
+  office in the last 30 minutes keeps the job. Otherwise it goes to the holder with the fewest failing
+  partners, and then by name.
 - A stuck office is joined to the nearest office that isn't stuck, and to another stuck one only if
   it has to be, or as a spare, which is outside the tree. An isolated holder receives from a stuck
   gateway only if that's its own office's, or no other can be reached.
