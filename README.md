@@ -36,7 +36,7 @@ In another shell with the same `TOKEN`, this joins two offices by a night-time l
 | `PUT /offices/:name` | Saves an office, with an optional `description` |
 | `PUT /links/:name` | Saves a link: its two `offices`, a `cost` of 1 to 1,000,000, and optionally `hours` and `is_up` |
 | `PUT /folders/:name` | Saves a folder, with `deletions_remembered_days` of 1 to 3,650, and optionally `target_delay_minutes` of 30 to 525,600. Leaving that out, or null, removes it |
-| `PUT /servers/:name` | Registers a server in an `office`, or moves it |
+| `PUT /servers/:name` | Registers a server in an `office`, or moves it. `is_preferred_gateway` may be true or false. Leaving that out, or null, makes it false |
 | `POST /servers/:name/key` | Issues its key, which is shown once and replaces the old one |
 | `GET /offices`, `/links`, `/folders`, `/servers` | Lists them. Pages take `limit`, and `from` as the last page's `next` |
 | `DELETE /offices/:name`, and so on | Removes one. An office in use, or a folder that's held, gets 409 |

@@ -18,8 +18,16 @@ pub fn add_routes(edit router: http.Router<Text>) {
   router.write("DELETE /servers/:name", remove)
 }
 
-data ServerSettings is Json { office: Name }
-data ServerView { name: Text, office: Text, has_key: Bool, checked_in_at: Moment? }
+data ServerSettings is Json { office: Name, is_preferred_gateway: Bool? }
+
+data ServerView {
+  name: Text,
+  office: Text,
+  has_key: Bool,
+  checked_in_at: Moment?,
+  is_preferred_gateway: Bool,
+}
+
 ServerView is Json { writes_null = true }
 
 fn view(name: Str, server: Server) -> ServerView {
@@ -28,6 +36,7 @@ fn view(name: Str, server: Server) -> ServerView {
     office: server.office,
     has_key: server.key_hash is not none,
     checked_in_at: server.checked_in_at,
+    is_preferred_gateway: server.is_preferred_gateway,
   }
 }
 
@@ -40,12 +49,13 @@ fn list(_: Admin, request: Request, wanted: WantedPage) -> Listing<ServerView> {
   })
 }
 
-// Registers a server, or moves it to another office.
+// Registers a server, or replaces its settings, which may move it to another office.
 fn put(admin: Admin, request: Request, name: Name, settings: ServerSettings) -> Response {
   database.write(request, admin, (state, _) => {
     is_new = not state.servers.has(name)
     var server = state.servers.get(name) else Server { office: settings.office }
     server.office = settings.office
+    server.is_preferred_gateway = settings.is_preferred_gateway else false
     state.servers.put(name, server)
     replies.saved(view(name, server), is_new)
   })

@@ -37,7 +37,12 @@ LinkIndexes is store.Indexes<Text, Link> {
 }
 
 // A file server. It can't check in until it has been given a key.
-pub data Server { office: Text, key_hash: Text? = none, checked_in_at: Moment? = none }
+pub data Server {
+  office: Text,
+  key_hash: Text? = none,
+  checked_in_at: Moment? = none,
+  is_preferred_gateway: Bool = false,
+}
 
 pub data ServerIndexes { office: store.Index<Text>, key_hash: store.Index<Text> }
 
