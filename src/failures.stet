@@ -35,8 +35,9 @@ fn Outcomes.failure_after_success(self, margin: Duration) -> Moment? {
   if @succeeded_at is some(at) and at >= failed_at - margin { none } else { failed_at }
 }
 
-// The holder with the lowest rank is its office's gateway. One that's reaching other offices keeps
-// the job even if some partner fails, or one broken branch would unseat each gateway of a hub.
+// Other things being equal, the holder with the lowest rank is its office's gateway. One that's
+// reaching other offices keeps the job even if some partner fails, or one broken branch would
+// unseat each gateway of a hub.
 pub fn gateway_rank(reached_outside_at: Moment?, failing_partners: Int, now: Moment) -> Int {
   if reached_outside_at is some(at) and now <= at + patience { 0 } else { 1 + failing_partners }
 }

@@ -20,6 +20,7 @@ pub data Holder {
   is_online: Bool,
   is_isolated: Bool,
   is_stuck: Bool,
+  is_preferred: Bool,
   deadline: Moment,
   gateway_rank: Int,
 }
@@ -201,8 +202,8 @@ fn offices_of(holders: [Holder]) -> List<Size> {
   Set.of(holders.map(it => it.office)).keys()
 }
 
-// An office's gateway is the first of its healthy holders with the lowest rank, and is only a stuck
-// one if they all are.
+// An office's gateway is the first of its healthy holders that no other outranks, and is only a
+// stuck one if they all are.
 fn choose_gateways(office_count: Size, holders: [Holder]) -> List<Size?> {
   claim result.size == office_count
   claim every office, gateway in result {
@@ -235,7 +236,9 @@ fn choose_gateways(office_count: Size, holders: [Holder]) -> List<Size?> {
 }
 
 fn Holder.outranks(self, other: Holder) -> Bool {
-  if @is_stuck == other.is_stuck { @gateway_rank < other.gateway_rank } else { other.is_stuck }
+  if @is_stuck != other.is_stuck { return other.is_stuck }
+  if @is_preferred != other.is_preferred { return @is_preferred }
+  @gateway_rank < other.gateway_rank
 }
 
 fn gateway_of(gateways: [Size?], office: Size) -> Size {

@@ -26,6 +26,7 @@ pub type Topology {
   pub readonly network: Network,  // It has only the links that are up.
   links: List<LinkFacts>,
   server_offices: Map<Text, Size>,
+  preferred_servers: Set<Text>,
   numbers: ProofOnly<Map<Text, Size>>,  // Of the offices.
 }
 
@@ -86,17 +87,25 @@ pub fn Topology.new(state: State, now: Moment) -> Topology {
     })
   }
 
-  var server_offices = Map<Text, Size>()
+  var server_offices = Map<Text, Size>(), preferred_servers = Set<Text>()
   for row in state.servers.all() {
     invariant every name, office in server_offices {
       state.servers.row(name) is some(server) and numbers.get(server.office) == office
     }
 
     server_offices[row.key()] = number_of(numbers, row.value().office)
+    if row.value().is_preferred_gateway { preferred_servers.add(row.key()) }
   }
 
   network = Network.new(offices.size, edges)
-  Topology { offices, network, links, server_offices, numbers: proof_only(numbers) }
+  Topology {
+    offices,
+    network,
+    links,
+    server_offices,
+    preferred_servers,
+    numbers: proof_only(numbers),
+  }
 }
 
 fn number_of(numbers: Map<Text, Size>, name: Str) -> Size {
@@ -229,6 +238,7 @@ pub fn Topology.plan_for(self, state: State, name: Str, folder: Folder, now: Mom
       is_online: replica.is_online(now),
       is_isolated: replica.is_isolated() or now > deadlines[position],
       is_stuck: replica.is_stuck,
+      is_preferred: @preferred_servers.has(server),
       deadline: deadlines[position],
       gateway_rank: failures.gateway_rank(
         replica.reached_outside_at, replica.failing_partners, now,
