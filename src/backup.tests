@@ -114,7 +114,7 @@ fn random_window(edit rng: random.Rng) -> Window {
 }
 
 // Returns none if the link is never open, and so is never tried.
-fn live_with_dead_link(seed: u32, longest_attempt: Int) -> Outcome? {
+fn live_with_dead_link(seed: u32, longest_attempt: Int, has_preferences: Bool = false) -> Outcome? {
   var rng = random.new(seed)
   open = hours.from_windows(List.filled_by(1 + rng.below(3), _ => random_window(edit rng)))
   others: List<Size> = List.filled_by(rng.below(3), _ => rng.below(2))
@@ -125,6 +125,7 @@ fn live_with_dead_link(seed: u32, longest_attempt: Int) -> Outcome? {
 
   var pair = Pair(open, homes, rhythms, seed)
   dies_at = first_monday + 1m * rng.below(hours.per_week * 60)
+  if has_preferences { pair.company.prefer_some(edit rng) }
   if open.is_empty() { none } else { pair.live(dies_at, until: dies_at + 24h * 8) }
 }
 
@@ -136,6 +137,11 @@ test "once a dead link is blamed, changes cross by its backup every hour, whatev
 
 test "they still do when an exchange takes up to 10 minutes" (seed: u32) {
   expect (live_with_dead_link(seed, longest_attempt: 10) else return).keeps_the_rules()
+}
+
+test "and whichever servers are preferred" (seed: u32) {
+  outcome = live_with_dead_link(seed, longest_attempt: 10, has_preferences: true) else return
+  expect outcome.keeps_the_rules()
 }
 
 // The backup's success and the dead link's failure may then be first reported together.

@@ -88,6 +88,15 @@ pub fn Company.set_target(edit self, minutes: state.TargetMinutes?) {
   @state.folders.put("docs", Folder { ..@folder(), target_delay_minutes: minutes })
 }
 
+pub fn Company.set_preferred(edit self, number: Size, is_preferred: Bool) {
+  expect @state.servers.update("{number}", it => { it.is_preferred_gateway = is_preferred })
+}
+
+// Each server is preferred, or not, by the toss of a coin.
+pub fn Company.prefer_some(edit self, edit rng: random.Rng) {
+  for number in 0..@machines.size { @set_preferred(number, rng.below(2) == 0) }
+}
+
 pub fn number_of(name: Str) -> Int { name.to_int() else panic("not a number") }
 
 // Makes a change as the store would, which has to keep its rules.

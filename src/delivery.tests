@@ -98,3 +98,22 @@ test "when a server breaks, changes go on arriving wherever they can without it"
   company.machines[number_of(rng.choice(partners) else return)].is_broken = true
   expect company.lost_changes() == []
 }
+
+test "no preference lets a dead link stop changes that are above suspicion" (seed: u32) {
+  var company = company_with_dead_link(seed), rng = random.new(~seed)
+  company.prefer_some(edit rng)
+  lost = company.lost_changes()
+  expect company.joinable_above_suspicion().filter(pair => lost.has(pair)) == []
+}
+
+test "when a preferred server breaks, changes go on arriving wherever they can without it" (
+  seed: u32,
+) {
+  var rng = random.new(seed), company = random_company(edit rng)
+  company.prefer_some(edit rng)
+  broken = rng.below(company.machines.size)
+  company.set_preferred(broken, true)
+  expect company.spread_changes() == []
+  company.machines[broken].is_broken = true
+  expect company.lost_changes() == []
+}
