@@ -1,7 +1,12 @@
 # Notes
 
 ## Open questions
-None.
+- **Is it right that a preferred server gives way when it can't reach other offices?** One that
+  works inside its office, but is kept in by a firewall, is never stuck. If it kept the job, its
+  office would be cut off for good, and in the end isolated, though another holder could use the
+  link. So its preference is suspended, as below. Reports can't tell that from a long outage of the
+  links, so after one of those another holder may have the job for up to 90 minutes, and makes at
+  least the first exchange.
 
 ## Rules that must always hold
 1. All healthy holders of a folder, stuck ones too, are connected whenever the available links allow
@@ -62,6 +67,10 @@ None.
   Holders that aren't stuck come first, and of those the preferred. Then one that has reached another
   office in the last 30 minutes keeps the job. Otherwise it goes to the holder with the fewest failing
   partners, and then by name.
+- A preference is suspended for a folder once the server's failures with other offices span more than
+  30 minutes, with no success with one since the first. It counts again when the server has such a
+  success, or when the last failure is over 90 minutes old and another holder in its office has
+  reached another office since. One more failure then suspends it again.
 - A stuck office is joined to the nearest office that isn't stuck, and to another stuck one only if
   it has to be, or as a spare, which is outside the tree. An isolated holder receives from a stuck
   gateway only if that's its own office's, or no other can be reached.

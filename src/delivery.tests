@@ -3,10 +3,11 @@
 // judged by the links and servers that really work, and not by what the service thinks of them.
 import random
 import ./company {
-  daily, first_monday, number_of, quarters_per_day, random_company, random_target, Company, Wire,
+  daily, first_monday, number_of, quarters_per_day, random_company, random_target, Company, Machine,
+  Wire,
 }
 import ./hours { Window }
-import ./state { Folder }
+import ./state { Folder, Server }
 
 // A change that's made as the fault begins has a day to spare, in which to find it. From the second
 // day after that, each day's exchanges have to join all that can be joined.
@@ -116,4 +117,21 @@ test "when a preferred server breaks, changes go on arriving wherever they can w
   expect company.spread_changes() == []
   company.machines[broken].is_broken = true
   expect company.lost_changes() == []
+}
+
+// A new server is preferred, in an office that has a holder already.
+fn expect_no_loss_behind_a_wall(seed: u32) {
+  var rng = random.new(seed), company = random_company(edit rng)
+  (number, office) = (company.machines.size, company.machines[rng.below(2)].office)
+  company.machines.push(Machine { office, is_walled_in: true })
+  company.state.servers.put("{number}", Server { office: "{office}", is_preferred_gateway: true })
+  expect company.lost_changes() == []
+}
+
+test "a preferred server that can't reach other offices doesn't cut its own off" (seed: u32) {
+  expect_no_loss_behind_a_wall(seed)
+}
+
+test "not even if each of its failures sends the plan to a route that's closed for hours" {
+  expect_no_loss_behind_a_wall(5726)
 }

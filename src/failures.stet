@@ -41,3 +41,23 @@ fn Outcomes.failure_after_success(self, margin: Duration) -> Moment? {
 pub fn gateway_rank(reached_outside_at: Moment?, failing_partners: Int, now: Moment) -> Int {
   if reached_outside_at is some(at) and now <= at + patience { 0 } else { 1 + failing_partners }
 }
+
+// The first and the last of a server's failures with other offices, since it last reached one.
+pub data Streak { from: Moment, until: Moment }
+
+// These outcomes are a server's with other offices, and `before` is the streak that it had.
+pub fn Outcomes.streak(self, before: Streak?) -> Streak? {
+  until = try @failure_after_success(margin: 0s)
+  from = min(before?.from else until, until)
+  Streak { from: if @succeeded_at is some(at) and at >= from { until } else { from }, until }
+}
+
+// A server that works inside its office but can't get out is never stuck, so a preference would cut
+// the office off for good. Its first failures may be a link's fault, which a backup route mends.
+pub fn Streak.suspends_preference(self, office_reached_outside_at: Moment?, now: Moment) -> Bool {
+  // Another holder gets a turn, however long the routes are closed. The server is also tried later
+  // than a link that was blamed with it, or a dead one would make it fail every time.
+  has_office_recovered = office_reached_outside_at is some(at) and at > @until
+  is_due_a_retry = has_office_recovered and now > @until + retry_after + patience
+  @until > @from + patience and not is_due_a_retry
+}

@@ -1,6 +1,8 @@
 // Who is chosen as a gateway in generated companies, whose servers are in every kind of condition.
 import random
-import ./company { random_company, random_target, Company }
+import ./company { quarters_per_day, random_company, random_target, Company, Wire }
+import ./failures { Streak }
+import ./hours
 import ./plan { Plan }
 import ./replica { Replica }
 import ./state { Server }
@@ -25,6 +27,10 @@ fn company_in_any_condition(edit rng: random.Rng) -> Company {
       it.is_stuck = rng.below(3) == 0
       it.failing_partners = rng.below(3)
       it.reached_outside_at = now - 30m * rng.below(6)
+      until = now - 30m * rng.below(6)
+      if rng.below(2) == 0 {
+        it.failing_outside = Streak { from: until - 30m * rng.below(4), until }
+      }
     })
   }
 
@@ -32,11 +38,25 @@ fn company_in_any_condition(edit rng: random.Rng) -> Company {
   company
 }
 
+fn Company.is_suspended(self, office: Str, replica: Replica) -> Bool {
+  Streak { from, until } = replica.failing_outside else return false
+  has_got_through = @state.servers.all().to_list().any(((name, server)) => {
+    other = @state.replicas.get(("docs", name)) else return false
+    server.office == office
+      and other.is_held
+      and other.reached_outside_at is some(at)
+      and at > until
+  })
+
+  until - from > 30m and (@now() - until <= 90m or not has_got_through)
+}
+
 // The order in NOTES.md, apart from the names. The least comes first.
-fn place_of(server: Server, replica: Replica, now: Moment) -> (Bool, Bool, Bool, Int) {
-  is_reaching = replica.reached_outside_at is some(at) and now - at <= 30m
+fn Company.place_of(self, server: Server, replica: Replica) -> (Bool, Bool, Bool, Int) {
+  is_preferred = server.is_preferred_gateway and not @is_suspended(server.office, replica)
+  is_reaching = replica.reached_outside_at is some(at) and @now() - at <= 30m
   failing_partners = if is_reaching { 0 } else { replica.failing_partners }
-  (replica.is_stuck, not server.is_preferred_gateway, not is_reaching, failing_partners)
+  (replica.is_stuck, not is_preferred, not is_reaching, failing_partners)
 }
 
 fn Company.expected_gateway(self, office: Size) -> Text? {
@@ -44,7 +64,7 @@ fn Company.expected_gateway(self, office: Size) -> Text? {
     replica = try @state.replicas.get(("docs", name))
     is_healthy = replica.is_held and not replica.is_isolated() and @now() - replica.seen_at <= 15m
     if server.office != "{office}" or not is_healthy { return none }
-    some((place_of(server, replica, @now()), copy name))
+    some((@place_of(server, replica), copy name))
   })
 
   candidates.sorted().first()?.1
@@ -78,5 +98,31 @@ test "a preference changes no route, and no gateway but one that its server can 
     }
 
     company.set_preferred(number, rng.below(2) == 0)
+  }
+}
+
+// The backup may be out too for some quarters of an hour, which can suspend the preference.
+test "a preferred server has the job while a dead link is tried again and again" {
+  wires: List<Wire> = [
+    Wire { ends: (0, 1), cost: 10, hours: hours.all_week },
+    Wire { ends: (0, 1), cost: 50, hours: hours.all_week },
+  ]
+
+  var company = Company.new(wires, [0, 0, 1])
+  company.set_preferred(1, true)
+  for _ in 0..4 { company.live_a_quarter() }
+  company.wires[0].is_dead = true
+
+  outage = each(0..16)
+  if outage > 0 {
+    company.wires[1].is_dead = true
+    for _ in 0..outage { company.live_a_quarter() }
+    company.wires[1].is_dead = false
+    for _ in 0..16 { company.live_a_quarter() }
+  }
+
+  for _ in 0..quarters_per_day {
+    company.live_a_quarter()
+    expect gateway_in(company.plan(), 0) == "1"
   }
 }

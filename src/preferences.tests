@@ -225,3 +225,67 @@ test "a preference that's saved as its server checks in is kept" {
     expect preferred_servers() == ["h3 in hq"] and gateways() == ["b1", "h3"]
   })
 }
+
+// h3 is preferred, and fails with b1 for this long, though it goes on exchanging with h1.
+fn company_with_h3_failing_for(minutes: Int) -> Company {
+  var company = Company()
+  prefer("h3")
+  for passed in 0..=minutes by 5 {
+    if passed > 0 { wait(5m) }
+    company.attempt("h3", "h1", has_worked: true)
+    company.attempt("h3", "b1", has_worked: false)
+  }
+
+  company
+}
+
+test "a preferred server gives way after failing to reach other offices for 30 minutes" {
+  with_server(() => {
+    (minutes, gateway) = each<(Int, Text)>((25, "h3"), (35, "h1"))
+    company = company_with_h3_failing_for(minutes)
+    kill()
+    start([])
+    expect company.partners_of("b1") == ["{gateway} by main"]
+      and preferred_servers() == ["h3 in hq"]
+  })
+}
+
+test "it's tried again after 90 minutes, and keeps the job if it has been mended" {
+  with_server(() => {
+    var company = company_with_h3_failing_for(35)
+    company.live(minutes: 85)
+    company.attempt("h1", "b1", has_worked: true)
+    expect gateways() == ["b1", "h1"]
+    company.live(minutes: 10)
+    expect gateways() == ["b1", "h3"]
+
+    is_mended = each(true, false)
+    company.attempt("h3", "h1", has_worked: true)
+    company.attempt("h3", "b1", has_worked: is_mended)
+    company.live(minutes: 5)
+    company.attempt("h3", "b1", has_worked: false)
+    expect gateways().has("h3") == is_mended
+  })
+}
+
+test "but not until another holder has got through" {
+  with_server(() => {
+    var company = company_with_h3_failing_for(35)
+    company.live(minutes: 120)
+    expect gateways() == ["b1", "h1"]
+    company.attempt("h1", "b1", has_worked: true)
+    expect gateways() == ["b1", "h3"]
+  })
+}
+
+test "failures inside its office don't suspend a preference" {
+  with_server(() => {
+    var company = Company()
+    prefer("h3")
+    for _ in 0..4 {
+      company.attempt("h3", "h1", has_worked: false)
+      company.live(minutes: 15)
+      expect gateways() == ["b1", "h3"]
+    }
+  })
+}

@@ -1,5 +1,5 @@
 // What the service knows of one server's copy of one folder.
-import ./failures
+import ./failures { Streak }
 
 // A server that misses three check-ins is routed around.
 pub const check_in_every = 5m
@@ -27,6 +27,7 @@ pub data Replica {
   restore: Restore? = none,  // The last one that it has exchanged since.
   gap: Gap? = none,  // What it was last known to lack. src/restores.stet says why.
   most_held: Moment? = none,  // The latest `from` that its gap has had.
+  failing_outside: Streak? = none,
 }
 
 // A copy went back to its `backup`, which undid its exchanges up to `lost_until`. It was still

@@ -320,10 +320,13 @@ fn updated_replica(
 
   replica.is_stuck = report.is_stuck()
   replica.failing_partners = report.exchanges.count(it => it.outcomes().is_failing_partner(now))
-  reached_outside_at = report.exchanges
-    .filter_map(it => if it.links.is_empty() { none } else { it.succeeded_at })
-    .max()
-  replica.reached_outside_at = failures.later(replica.reached_outside_at, reached_outside_at)
+  var outside = Outcomes { succeeded_at: replica.reached_outside_at }
+  for exchange in report.exchanges {
+    if not exchange.links.is_empty() { outside = outside.with_later(exchange.outcomes()) }
+  }
+
+  replica.reached_outside_at = outside.succeeded_at
+  replica.failing_outside = outside.streak(replica.failing_outside)
   replica
 }
 

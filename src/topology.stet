@@ -6,6 +6,7 @@ import ./failures
 import ./hours { HourOfWeek, Hours }
 import ./isolation
 import ./plan { Holder, Plan }
+import ./replica { Replica }
 import ./routing { Edge, Network, Weight }
 import ./state { max_cost, max_offices, Folder, Link, State }
 
@@ -157,6 +158,25 @@ pub fn Topology.holds_a_trial(self, made: Plan) -> Bool {
   }))
 }
 
+// The holders of one folder that are preferred gateways, unless that's suspended.
+fn Topology.preferred_among(self, replicas: [(Text, Replica)], now: Moment) -> Set<Text> {
+  var reached_outside_at = List.filled_by<Moment?>(@offices.size, _ => none)
+  for (server, replica) in replicas {
+    if not replica.is_held { continue }
+    edit latest = reached_outside_at[number_of(@server_offices, server)]
+    latest = failures.later(latest, replica.reached_outside_at)
+  }
+
+  var preferred = Set<Text>()
+  for (server, replica) in replicas {
+    if not replica.is_held or not @preferred_servers.has(server) { continue }
+    latest = reached_outside_at[number_of(@server_offices, server)]
+    if replica.failing_outside?.suspends_preference(latest, now) != true { preferred.add(server) }
+  }
+
+  preferred
+}
+
 // The plan for a folder. Its holders are in the order of their names.
 pub fn Topology.plan_for(self, state: State, name: Str, folder: Folder, now: Moment) -> Choice {
   // All healthy holders are connected whenever the available links allow it.
@@ -213,6 +233,7 @@ pub fn Topology.plan_for(self, state: State, name: Str, folder: Folder, now: Mom
   }
 
   (replicas, deadlines) = isolation.deadlines_of(state, name, folder, now)
+  preferred = @preferred_among(replicas, now)
   var holders = List<Holder>()
   for position, (server, replica) in replicas {
     invariant every holder in holders {
@@ -238,7 +259,7 @@ pub fn Topology.plan_for(self, state: State, name: Str, folder: Folder, now: Mom
       is_online: replica.is_online(now),
       is_isolated: replica.is_isolated() or now > deadlines[position],
       is_stuck: replica.is_stuck,
-      is_preferred: @preferred_servers.has(server),
+      is_preferred: preferred.has(server),
       deadline: deadlines[position],
       gateway_rank: failures.gateway_rank(
         replica.reached_outside_at, replica.failing_partners, now,
