@@ -66,7 +66,7 @@
 - Each folder has its own gateway in an office, and the office's other holders exchange with that.
   Holders that aren't stuck come first, and of those the preferred. Then one that has reached another
   office in the last 30 minutes keeps the job. Otherwise it goes to the holder with the fewest failing
-  partners, and then by name.
+  partners, and then by name. If they're all stuck, a preference only comes before the name.
 - A preference is suspended for a folder once the server's failures with other offices span more than
   30 minutes, with no success with one since the first. It counts again when the server has such a
   success, or when the last failure is over 90 minutes old and another holder in its office has

@@ -52,11 +52,12 @@ fn Company.is_suspended(self, office: Str, replica: Replica) -> Bool {
 }
 
 // The order in NOTES.md, apart from the names. The least comes first.
-fn Company.place_of(self, server: Server, replica: Replica) -> (Bool, Bool, Bool, Int) {
+fn Company.place_of(self, server: Server, replica: Replica) -> (Bool, Bool, Bool, Int, Bool) {
   is_preferred = server.is_preferred_gateway and not @is_suspended(server.office, replica)
   is_reaching = replica.reached_outside_at is some(at) and @now() - at <= 30m
   failing_partners = if is_reaching { 0 } else { replica.failing_partners }
-  (replica.is_stuck, not is_preferred, not is_reaching, failing_partners)
+  comes_first = is_preferred and not replica.is_stuck
+  (replica.is_stuck, not comes_first, not is_reaching, failing_partners, not is_preferred)
 }
 
 fn Company.expected_gateway(self, office: Size) -> Text? {
@@ -125,4 +126,17 @@ test "a preferred server has the job while a dead link is tried again and again"
     company.live_a_quarter()
     expect gateway_in(company.plan(), 0) == "1"
   }
+}
+
+// Every exchange in the office fails for a while, and then all but the preferred server are mended.
+test "holders that are all stuck can recover, though a preferred one is still broken" {
+  var company = Company.new([], [0, 0, 0])
+  broken = each(0..3)
+  company.set_preferred(broken, true)
+  for edit machine in company.machines { machine.is_broken = true }
+  for _ in 0..quarters_per_day { company.live_a_quarter() }
+  expect company.plan().holders.all(holder => holder.is_stuck)
+
+  for number, edit machine in company.machines { machine.is_broken = number == broken }
+  expect company.spread_changes(spare_days: 1) == []
 }

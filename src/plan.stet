@@ -237,7 +237,11 @@ fn choose_gateways(office_count: Size, holders: [Holder]) -> List<Size?> {
 
 fn Holder.outranks(self, other: Holder) -> Bool {
   if @is_stuck != other.is_stuck { return other.is_stuck }
-  if @is_preferred != other.is_preferred { return @is_preferred }
+
+  // Stuck holders take turns by their failures, so that a broken one can't stop the rest
+  // recovering.
+  is_a_turn = @is_stuck and @gateway_rank != other.gateway_rank
+  if @is_preferred != other.is_preferred and not is_a_turn { return @is_preferred }
   @gateway_rank < other.gateway_rank
 }
 
