@@ -224,8 +224,31 @@ fn choose_gateways(office_count: Size, holders: [Holder]) -> List<Size?> {
     }
   }
 
+  claim every holder in holders {
+    if holder.is_healthy() and not holder.is_stuck and holder.is_preferred {
+      result[holder.office] is some(position) and holders[position].is_preferred
+    }
+  }
+
+  // Between two that are both preferred, or where neither is, the order is the usual one.
+  claim every position, holder in holders {
+    if holder.is_healthy()
+        and result[holder.office] is some(best)
+        and holders[best].is_preferred == holder.is_preferred {
+      is_usually_no_later(holders[best], best, holder, position)
+    }
+  }
+
+  claim every position in 0..holders.size { has_best_gateway(holders, result, position) }
+
   var gateways = List.filled_by<Size?>(office_count, _ => none)
   for position, holder in holders {
+    invariant every gateway in gateways {
+      if gateway is some(best) { best < position }
+    }
+
+    invariant every earlier in 0..position { has_best_gateway(holders, gateways, earlier) }
+
     if not holder.is_healthy() { continue }
     if gateways[holder.office] is some(best) and not holder.outranks(holders[best]) { continue }
 
@@ -233,6 +256,28 @@ fn choose_gateways(office_count: Size, holders: [Holder]) -> List<Size?> {
   }
 
   gateways
+}
+
+// The order without preferences: those that aren't stuck, then by rank, and then by position.
+spec fn is_usually_no_later(a: Holder, a_position: Int, b: Holder, b_position: Int) -> Bool {
+  (b.is_stuck and not a.is_stuck)
+    or (a.is_stuck == b.is_stuck
+      and (a.gateway_rank < b.gateway_rank
+        or (a.gateway_rank == b.gateway_rank and a_position <= b_position)))
+}
+
+// Preferences elsewhere never change an office's gateway.
+pub proof fn preferences_are_local(office_count: Size, a: [Holder], b: [Holder], office: Size) {
+  require office < office_count, a.size == b.size
+  require every i, holder in a {
+    b[i] == Holder { ..holder, is_preferred: b[i].is_preferred }
+      and (holder.office != office or b[i].is_preferred == holder.is_preferred)
+  }
+
+  claim if choose_gateways(office_count, a) returns first
+      and choose_gateways(office_count, b) returns second {
+    first[office] == second[office]
+  }
 }
 
 fn Holder.outranks(self, other: Holder) -> Bool {

@@ -49,14 +49,20 @@ pub spec fn links_allow(state: State, a: Str, b: Str) -> Bool {
     }
 }
 
-// It has every link that's up and no other, and each server's office.
+pub spec fn is_saved_as_preferred(state: State, server: Text) -> Bool {
+  state.servers.row(server) is some(row) and row.is_preferred_gateway
+}
+
+// It has every link that's up and no other, and each server's office and preference.
 pub spec fn Topology.is_of(self, state: State) -> Bool {
   (every (_, link) in state.links.entries() { has_edge(@network.edges, @numbers, link) })
     and (every edge in @network.edges {
       any (_, link) in state.links.entries() { is_edge_of(edge, @numbers, link) }
     })
     and every name, office in @server_offices {
-      state.servers.row(name) is some(server) and @numbers.get(server.office) == office
+      state.servers.row(name) is some(server)
+        and @numbers.get(server.office) == office
+        and @preferred_servers.has(name) == server.is_preferred_gateway
     }
 }
 
@@ -91,8 +97,12 @@ pub fn Topology.new(state: State, now: Moment) -> Topology {
   var server_offices = Map<Text, Size>(), preferred_servers = Set<Text>()
   for row in state.servers.all() {
     invariant every name, office in server_offices {
-      state.servers.row(name) is some(server) and numbers.get(server.office) == office
+      state.servers.row(name) is some(server)
+        and numbers.get(server.office) == office
+        and preferred_servers.has(name) == server.is_preferred_gateway
     }
+
+    invariant every name in preferred_servers { is_saved_as_preferred(state, name) }
 
     server_offices[row.key()] = number_of(numbers, row.value().office)
     if row.value().is_preferred_gateway { preferred_servers.add(row.key()) }
@@ -160,6 +170,13 @@ pub fn Topology.holds_a_trial(self, made: Plan) -> Bool {
 
 // The holders of one folder that are preferred gateways, unless that's suspended.
 fn Topology.preferred_among(self, replicas: [(Text, Replica)], now: Moment) -> Set<Text> {
+  claim every server in result { @preferred_servers.has(server) }
+  claim every (server, replica) in replicas {
+    if replica.is_held and @preferred_servers.has(server) and replica.failing_outside is none {
+      result.has(server)
+    }
+  }
+
   var reached_outside_at = List.filled_by<Moment?>(@offices.size, _ => none)
   for (server, replica) in replicas {
     if not replica.is_held { continue }
@@ -229,6 +246,14 @@ pub fn Topology.plan_for(self, state: State, name: Str, folder: Folder, now: Mom
       if isolation.are_apart(state, name, a.server, b.server, now - folder.memory()) {
         a.is_isolated or b.is_isolated
       }
+    }
+  }
+
+  // A holder is only preferred if it was saved so, and then it is unless it has failed to get out.
+  claim every holder in result.plan.holders {
+    if @is_of(state) and state.replicas.row((name, holder.server)) is some(replica) {
+      holder.is_preferred == is_saved_as_preferred(state, holder.server)
+        or (not holder.is_preferred and replica.failing_outside is not none)
     }
   }
 
