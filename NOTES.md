@@ -68,9 +68,9 @@
   office in the last 30 minutes keeps the job. Otherwise it goes to the holder with the fewest failing
   partners, and then by name. If they're all stuck, a preference only comes before the name.
 - A preference is suspended for a folder once the server's failures with other offices span more than
-  30 minutes, with no success with one since the first. It counts again when the server has such a
-  success, or when the last failure is over 90 minutes old and another holder in its office has
-  reached another office since. One more failure then suspends it again.
+  30 minutes, with no success with one since the first. Such a success ends that, and being stuck
+  starts the count again. The server is tried again while its last failure is over 90 minutes old and
+  another holder in its office has reached another office in the last 30.
 - A stuck office is joined to the nearest office that isn't stuck, and to another stuck one only if
   it has to be, or as a spare, which is outside the tree. An isolated holder receives from a stuck
   gateway only if that's its own office's, or no other can be reached.

@@ -132,6 +132,6 @@ test "a preferred server that can't reach other offices doesn't cut its own off"
   expect_no_loss_behind_a_wall(seed)
 }
 
-test "not even if each of its failures sends the plan to a route that's closed for hours" {
-  expect_no_loss_behind_a_wall(5726)
+test "not even if the routes that it would fail on are only open for an hour" {
+  expect_no_loss_behind_a_wall(each(5726, 1083, 1875))
 }

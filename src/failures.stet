@@ -39,7 +39,11 @@ fn Outcomes.failure_after_success(self, margin: Duration) -> Moment? {
 // reaching other offices keeps the job even if some partner fails, or one broken branch would
 // unseat each gateway of a hub.
 pub fn gateway_rank(reached_outside_at: Moment?, failing_partners: Int, now: Moment) -> Int {
-  if reached_outside_at is some(at) and now <= at + patience { 0 } else { 1 + failing_partners }
+  if is_reaching(reached_outside_at, now) { 0 } else { 1 + failing_partners }
+}
+
+fn is_reaching(reached_outside_at: Moment?, now: Moment) -> Bool {
+  reached_outside_at is some(at) and now <= at + patience
 }
 
 // The first and the last of a server's failures with other offices, since it last reached one.
@@ -55,9 +59,10 @@ pub fn Outcomes.streak(self, before: Streak?) -> Streak? {
 // A server that works inside its office but can't get out is never stuck, so a preference would cut
 // the office off for good. Its first failures may be a link's fault, which a backup route mends.
 pub fn Streak.suspends_preference(self, office_reached_outside_at: Moment?, now: Moment) -> Bool {
-  // Another holder gets a turn, however long the routes are closed. The server is also tried later
-  // than a link that was blamed with it, or a dead one would make it fail every time.
-  has_office_recovered = office_reached_outside_at is some(at) and at > @until
-  is_due_a_retry = has_office_recovered and now > @until + retry_after + patience
+  // It's only tried again just after another holder has got through, so that it doesn't take a
+  // route's few open hours. That's also later than a link that was blamed with it, or a dead one
+  // would make it fail every time.
+  is_due_a_retry =
+    is_reaching(office_reached_outside_at, now) and now > @until + retry_after + patience
   @until > @from + patience and not is_due_a_retry
 }

@@ -45,7 +45,7 @@ fn Company.is_suspended(self, office: Str, replica: Replica) -> Bool {
     server.office == office
       and other.is_held
       and other.reached_outside_at is some(at)
-      and at > until
+      and @now() - at <= 30m
   })
 
   until - from > 30m and (@now() - until <= 90m or not has_got_through)

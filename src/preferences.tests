@@ -268,12 +268,29 @@ test "it's tried again after 90 minutes, and keeps the job if it has been mended
   })
 }
 
-test "but not until another holder has got through" {
+test "but only while another holder is getting through" {
   with_server(() => {
     var company = company_with_h3_failing_for(35)
     company.live(minutes: 120)
     expect gateways() == ["b1", "h1"]
     company.attempt("h1", "b1", has_worked: true)
+    expect gateways() == ["b1", "h3"]
+    company.live(minutes: 35)
+    expect gateways() == ["b1", "h1"]
+  })
+}
+
+test "a preferred server that has long been stuck takes the job back as soon as it recovers" {
+  with_server(() => {
+    var company = Company()
+    prefer("h3")
+    for _ in 0..4 {
+      for partner in ["b1", "h2"] { company.attempt("h3", Name(partner), has_worked: false) }
+      company.live(minutes: 15)
+    }
+
+    expect gateways() == ["b1", "h1"]
+    company.attempt("h3", "h1", has_worked: true)
     expect gateways() == ["b1", "h3"]
   })
 }

@@ -326,7 +326,14 @@ fn updated_replica(
   }
 
   replica.reached_outside_at = outside.succeeded_at
-  replica.failing_outside = outside.streak(replica.failing_outside)
+
+  // A stuck server gives way as it is, and has its preference back as soon as it recovers.
+  replica.failing_outside = if replica.is_stuck {
+    none
+  } else {
+    outside.streak(replica.failing_outside)
+  }
+
   replica
 }
 
