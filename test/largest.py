@@ -1,9 +1,10 @@
 #!/usr/bin/env python3
 """Runs the built server with as many offices, links, servers and folders as it allows.
 
-Every server holds SHARED_FOLDERS folders, and one sends the largest report. The folders are given
-targets that they all miss. Then links and servers fail, and one is restored from a backup. PROGRAM
-is the server, which saves its data in the current folder and listens on PORT.
+Every server holds SHARED_FOLDERS folders, and one sends the largest report. Each office is given a
+preferred gateway, and the folders targets that they all miss. Then links and servers fail, and one
+is restored from a backup. PROGRAM is the server, which saves its data in the current folder and
+listens on PORT.
 """
 import http.client
 import json
@@ -131,6 +132,21 @@ def break_things(keys):
     assert all(link["is_failing"] == (int(link["name"][1:]) in unproven) for link in links)
 
 
+def prefer_gateways():
+    """Each office has two servers, and the job goes to the one that didn't have it."""
+    before = call("GET", "/folders/f0/plan")
+    others = [holder for holder in before["holders"] if not holder["is_gateway"]]
+
+    def prefer(number):
+        settings = {"office": others[number]["office"], "is_preferred_gateway": True}
+        call("PUT", f"/servers/{others[number]['server']}", settings)
+
+    timed("preferring a server in every office", lambda: for_each(OFFICES, prefer))
+    after = call("GET", "/folders/f0/plan")
+    assert all(old["is_gateway"] != new["is_gateway"] for old, new in zip(before["holders"], after["holders"]))
+    assert after["summary"] == before["summary"]
+
+
 def miss_every_target(keys):
     """Each check-in then works out all three plans of each folder."""
     cheapest = call("GET", "/folders/f0/plan")["summary"]
@@ -200,6 +216,7 @@ def main():
         for table in ["offices", "links", "servers", "folders"]:
             assert len(call("GET", f"/{table}?limit=1000")["items"]) == 1_000
 
+        prefer_gateways()
         miss_every_target(keys)
         retry_elsewhere(keys[0])
         break_things(keys)
