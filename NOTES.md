@@ -37,7 +37,7 @@
     meets it.
 14. Rules 1 and 7 hold whatever the target.
 15. A preference never changes the gateway of another office, or of a folder that the server doesn't
-    hold.
+    hold, while the servers report the same.
 16. While no server is preferred, every plan is as it would be without that setting.
 
 ## Other rules

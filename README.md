@@ -49,6 +49,23 @@ a link with no `hours` is always open. An office is cut off for the first of the
 applies: `no_healthy_holder`, `no_route`, `failing_links` or `failing_servers`. `GET /healthz` needs
 no token.
 
+A **preferred gateway** is a server that was last saved with `is_preferred_gateway` true. It's the
+first choice in its own office, for each folder that it holds, and takes the job at the next
+check-ins, even from a holder that has just reached another office. The plan's `is_gateway` shows who
+has the job, and the routes between offices are the same either way. Among several preferred servers,
+or none, the usual order decides: one that has reached another office in the last 30 minutes, then
+the fewest failing partners, and then the name. So a server whose preference is removed keeps the job
+for as long as it would by that order.
+
+**Keeping changes moving outranks a preference.** A preferred server gives way:
+- While it's offline or isolated, or is stuck and another healthy holder in its office isn't. If
+  they're all stuck, a preference only comes before the name.
+- Once its attempts to reach other offices have all failed for more than 30 minutes, as behind a
+  firewall or in a long outage of the links. The usual order then applies for that folder. It's tried
+  again 90 minutes after its last failure, while another holder there is reaching other offices, and
+  one success ends this. Each try that fails loses an exchange, so remove its preference until it's
+  mended.
+
 A folder's **target** is the lesser of its `target_delay_minutes` and half its deletion memory, so
 every folder has one. A link's *wait* is the longest that it's closed, and it's *too slow* if that
 plus 30 minutes is more than the target. There are three plans. Each goes past stuck offices and then
@@ -215,6 +232,12 @@ store's word for its tables. None covers reading the request or writing the JSON
   and chains through a copy that was restored, are only tested.
 - The gateway that's chosen for an office isn't stuck if any healthy holder there isn't, though
   finding who is stuck is only tested.
+- The gateway that's chosen is a preferred holder if the office has one that's healthy and isn't
+  stuck. It comes first in the usual order among the office's preferred holders, or among the others
+  if it isn't one (rule 16), and which holders are preferred in other offices makes no difference
+  (rule 15). Ranking holders by their successes and failures is only tested.
+- A holder only counts as preferred if it was saved so, and then does unless it's on record as failing
+  to reach other offices. Keeping that record, and when it makes the holder give way, are only tested.
 
 **Proved, of the steps that record a check-in or a restart.** That the routes take those steps is
 tested, and so is storing a report's exchanges on its replica.
@@ -246,6 +269,10 @@ tested, and so is storing a report's exchanges on its replica.
   and 14), in generated companies with random daily hours, except where the rules about blame and
   stuck offices win. A change is allowed a day for each hop, and one more while the fault is being
   found.
+- That changes also go on arriving, in such companies, when a link dies and some servers are
+  preferred, or a preferred one breaks or can't reach other offices.
+- That a preference changes no route or delay, and no gateway but one that its own server takes
+  (rule 15), and the whole order of gateways, against a slow model.
 - That a folder settles on one plan after an old failure, in such companies.
 - Routing around failures and isolation together, in such companies with a memory of four days. Who
   is a source, and that nobody is isolated needlessly, are checked against what really happened.
@@ -261,7 +288,8 @@ tested, and so is storing a report's exchanges on its replica.
 - That a success does count for the route that it was first reported with, in generated histories.
 - That once a dead link is blamed, changes cross every hour by a direct backup that's always open
   (rule 10), for two offices with random hours and up to four servers. If exchanges take up to 10
-  minutes, one ends in every hour. If they take up to 14, one is under way in every hour.
+  minutes, one ends in every hour, whichever servers are preferred. If they take up to 14, one is
+  under way in every hour.
 - The other rules about reported failures, who may call each route (rule 6), and crashes and races.
 - The largest sizes, on the built server, by test/largest.py and slow/every_server_full.sh.
 
