@@ -201,57 +201,73 @@ Send `POST /check-in` every 5 minutes, with the server's key and every folder th
 
 ## What's proved, and what isn't
 
-The rules' numbers are those in NOTES.md. Each proof is about a call that returns, and takes the
-store's word for its tables. None covers reading the request or writing the JSON.
+The rules' numbers are those in NOTES.md. Each proof is about one call that returns, and the data
+that's stored at that moment. Servers that check in at different times may have lists from different
+plans. No proof covers reading the request or writing the JSON.
 
-**Proved, of the plan and the partners that are worked out at a check-in:**
+**Proved, of partners:**
 - Two healthy holders, stuck or not, are connected by a chain of partners if they're in one office,
   or if links that are up join their offices in some hour, whatever the target (rule 1). Each holder
-  is told every partner with which the plan has it exchange both ways. That's for one moment's data,
-  and servers that check in at different times may have lists from different plans.
-- The plan's delay is within the target if any of the three plans' is, and is otherwise the shortest
-  of theirs (rule 12). It's never longer than the cheapest plan's, and that plan is the one in use if
-  it's within the target (rule 13). While a link is on trial, those may be the three that avoid it.
-  How each plan weighs the links, and working out its delay, are only tested.
-- The target is no more than what's saved, or half the memory. A summary only says that it's met if
-  it lists no office as cut off, and the plan's delay is within it (rule 12).
-- Each connection's links are up, lead from the one office to the other, and are all open in its
-  hours, of which there's at least one. Turning those into names and windows is only tested.
+  is told every partner with which the plan has it exchange both ways.
+- Each route in a plan leads from the one office to the other, by links that are up. It has at least
+  one hour, and all its links are open in its hours. That a server's list gives the same links and
+  hours is only tested.
 - The server and each of its partners are on record as holding that folder (rule 3).
-- Whichever of them is to send changes isn't isolated, and the list runs out by the time that
-  server's last check-in with the folder, or a restart from it since, is as old as deletions are
-  remembered (rule 2).
-- Two servers are *apart* if, for longer than deletions are remembered, the service has known both
-  copies and no chain of rebuilds, and exchanges that both ends reported, has joined them. That
-  includes one that checks in but can't exchange. They're never both healthy, and never partners both
-  ways. Such a split leaves at least one copy that's only isolated for its own silence or old backup.
-  Which side that is, and what becomes of a newer copy on the other, are only tested.
 
-  **That's less than rule 2.** A chain counts whatever the order of its exchanges, so a source can
-  still lack a forgotten deletion, as the limits above say. Splits that are older than the service,
-  and chains through a copy that was restored, are only tested.
-- The gateway that's chosen for an office isn't stuck if any healthy holder there isn't, though
-  finding who is stuck is only tested.
-- The gateway that's chosen is a preferred holder if the office has one that's healthy and isn't
-  stuck. It comes first in the usual order among the office's preferred holders, or among the others
-  if it isn't one (rule 16), and which holders are preferred in other offices makes no difference
-  (rule 15). Ranking holders by their successes and failures is only tested.
-- A holder only counts as preferred if it was saved so, and then does unless it's on record as failing
-  to reach other offices. Keeping that record, and when it makes the holder give way, are only tested.
+**Proved, of old copies (part of rule 2):**
+- A server that's to send changes isn't isolated. The list runs out by the time that it has been silent
+  for as long as deletions are remembered, counted from its last check-in with the folder, or from a
+  later restart from it.
+- Two servers that are *apart* are never both healthy, and never partners both ways. They're apart if
+  the service has known both copies for longer than deletions are remembered, and no chain of exchanges
+  or rebuilds has joined them within that memory. An exchange only counts if both ends reported it.
+- A split alone never isolates every copy, counting those of former holders. Which side goes on, and
+  what becomes of a newer copy on the other, are only tested.
 
-**Proved, of the steps that record a check-in or a restart.** That the routes take those steps is
-tested, and so is storing a report's exchanges on its replica.
-- Unless a folder's report names a rebuild, it leaves the server isolated if it already was, or had
-  been silent for too long. Of it and any server that it's apart from, one is then isolated.
+**A source can still lack a forgotten deletion,** since a chain counts whatever the order of its
+exchanges, as the limits above say. Splits that are older than the service, and chains through a copy
+that was restored, are only tested.
+
+**Proved, of targets (parts of rules 12 and 13):**
+- The plan's delay is within the target if any of the three plans' is, and is otherwise the shortest
+  of theirs. It's never longer than the cheapest plan's, and that plan is the one in use if it's within
+  the target. While a link is on trial, those may be the three that avoid it.
+- The target is no more than what's saved, and no more than half the memory. A summary only says that
+  it's met if it lists no office as cut off, and the plan's delay is within it.
+
+How each plan weighs the links, working out its delay, and finding who is cut off are only tested.
+**The delay assumes that every exchange works.** So a target can be shown as met while a healthy holder
+gets no changes at all, if its failures make no server stuck and no link failing.
+
+**Proved, of choosing among an office's healthy holders (parts of rules 15 and 16):**
+- The gateway is only a stuck holder if they all are.
+- A preferred holder that isn't stuck comes before any that isn't preferred. Among holders that are all
+  preferred, or all not, the usual order decides.
+- A holder only counts as preferred if it was saved so. One that was saved so does count, unless it's on
+  record as having failed to reach another office since it last reached one. When it then gives way,
+  and when it gets the job back, are only tested.
+- The choice doesn't look at other offices' preferences. **Those can still change it later,** through
+  the failures that they cause, as in bug 2 of REVIEWS.md.
+
+Finding who is stuck, ranking holders by their reports and names, and that the plan uses the gateway
+that was chosen are only tested.
+
+**Proved, of the steps that record a check-in or a restart.** That a request takes those steps, and
+that a report's exchanges are stored, are only tested.
+- Checking in leaves a server isolated if it already was, or had been silent for too long. If it's
+  apart from another, one of the two is then isolated. This isn't proved of a report that names a
+  rebuild, even an old one.
+- A rebuild only ends an isolation if it's dated after it and names a source that isn't isolated. That
+  a sound rebuild does end it is only tested.
 - A report isolates its copy if its newest success is too old, or was when the memory was lengthened,
-  and isn't the one last reported. The first report after a restart from that server is let off.
-- A rebuild only ends an isolation if it's dated after it and names a source that isn't isolated.
-- A restart succeeds just when that server holds the folder and every holder is isolated or overdue.
+  and isn't the one last reported. The first report after a restart from that server is let off. **A
+  backup with no success in it isn't noticed,** however old it is, as in bug 1 of REVIEWS.md.
+- A restart succeeds just when that server holds the folder, and every holder is isolated or due to be.
   It leaves that server as the only source, even among former holders, and even if it's switched off.
-- A link's last success only changes to one that the check-in reports over that link. It's never a
-  remembered success, or an older one, that comes with a later failure, nor the remembered one with
-  another route (rule 9). A report's newest successes are remembered with their routes, and it only
-  replaces a registered partner's with a newer one. Routes are compared by a 64-bit hash.
+- A success only counts for a link that it's reported with. Each server's newest success with a
+  registered partner is remembered for each folder. If it's repeated with another route, or with a
+  later failure, it doesn't count again (part of rule 9). Nor does an older one that comes with a later
+  failure, but without one its route is believed. Routes are compared by a 64-bit hash.
 
 **Checked at every change to the data:**
 - An isolation ends only by the server's own recent rebuild from a source, or by an administrator's
@@ -270,14 +286,16 @@ tested, and so is storing a report's exchanges on its replica.
   stuck offices win. A change is allowed a day for each hop, and one more while the fault is being
   found.
 - That changes also go on arriving, in such companies, when a link dies and some servers are
-  preferred, or a preferred one breaks or can't reach other offices.
-- That a preference changes no route or delay, and no gateway but one that its own server takes
-  (rule 15), and the whole order of gateways, against a slow model.
+  preferred, or a preferred one breaks or can't reach any other office. One that only partly works
+  can keep the job, and stop changes for good, as REVIEWS.md shows.
+- That while the reports are the same, a preference changes no route or delay, and no gateway but one
+  that its own server takes (rule 15). The whole order of gateways is compared with a slow model.
 - That a folder settles on one plan after an old failure, in such companies.
 - Routing around failures and isolation together, in such companies with a memory of four days. Who
   is a source, and that nobody is isolated needlessly, are checked against what really happened.
 - That a server which is restored from a backup is isolated just when its copy lacks a forgotten
-  deletion, in generated histories of one branch with a changing memory.
+  deletion, in generated histories of one branch with a changing memory. Each backup has a success
+  in it.
 - That a newcomer is isolated if it has only met stale copies, that the order of first check-ins
   doesn't matter, and that an unfinished rebuild joins nobody, in generated groups of servers.
 - That restored, new and rebuilt servers in a cut-off office don't vouch for each other, and that no
