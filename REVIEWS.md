@@ -6,8 +6,8 @@
 - On the built server: odd values, times and queries, strangers and the wrong role, a repeated key
   request, paging past removed items, and 10,000 calls from four callers at once, and then a crash.
 - 219 random companies with targets and preferences, where a link dies, a server breaks or is kept in
-  by a firewall, or a link and a server fail and are mended. Within two days, changes were moving
-  wherever they could, and after a repair every preferred office had a preferred gateway again. These,
+  by a firewall, or a link and a server fail and are mended. In the third and fourth days after that,
+  changes moved wherever they could. After a repair, preferred servers got their jobs back. These,
   and questions 2, 5 and 6 below, ran on a copy whose only change was a clock that I could set.
 
 The two bugs were seen in the committed server, on the simulated clock of src/scenes.tests. Below, h1
