@@ -1,5 +1,6 @@
 // Paris and Rome share a folder with a memory of 30 days, over one link. A server is in Paris if
-// its name begins with "p". Tests say who exchanges and when, whatever the servers are told.
+// its name begins with "p", or with "h" for the head office. Tests say who exchanges and when,
+// whatever the servers are told.
 import server/saved_state
 import ./access
 import ./folders
@@ -61,7 +62,7 @@ pub fn Offices.meet(edit self, a: Str, b: Str, at: Moment) {
 // A server is registered just before its first check-in.
 pub fn Offices.check_in(edit self, server: Str) {
   if not @state.servers.has(server) {
-    office = if server.starts_with("p") { "paris" } else { "rome" }
+    office = if server[0] is 'p' | 'h' { "paris" } else { "rome" }
     @state.servers.put(server, Server { office })
   }
 
@@ -70,6 +71,13 @@ pub fn Offices.check_in(edit self, server: Str) {
   report = FolderReport { name: "docs", exchanges: Exchanges(exchanges), rebuilt }
   reports.record(edit @state, server, [report], @now)
   @check_rules(before, saved_state.fake_tx(access.id_of(server), @now))
+}
+
+pub fn Offices.remove(edit self, server: Str) {
+  @as_admin((state, _) => {
+    reports.release_others(edit state, server, kept: [])
+    state.servers.remove(server)
+  })
 }
 
 pub fn Offices.all_check_in(edit self, servers: [Text]) {
