@@ -4,7 +4,7 @@
 import random
 import server/saved_state
 import ./access
-import ./company { quarters_per_day, Company, Machine, Wire }
+import ./company { first_monday, quarters_per_day, Company, Machine, Wire }
 import ./isolation
 import ./state { Days }
 import ./folders
@@ -18,6 +18,7 @@ data History {
   forgotten_before: Moment = Moment.epoch(),
   backups: List<Machine> = [],
   must_rebuild: Bool = false,
+  is_just_rebuilt: Bool = false,
   isolations: Int = 0,
 }
 
@@ -36,9 +37,18 @@ fn History.set_memory(edit self, days: Days) {
   @memory_days = days
 }
 
-// The branch's copy has every deletion up to this time.
+// The branch's copy has every deletion up to this time. It began as it first listed the folder.
 fn History.copied_at(self) -> Moment {
-  @company.machines[branch].met_at.values().max() else panic("the branch began with an exchange")
+  @company.machines[branch].met_at.values().max() else first_monday
+}
+
+// The backup from before the first exchange isn't noticed just after a rebuild, as README.md says.
+fn History.restore(edit self, edit rng: random.Rng) {
+  @company.machines[branch] = if rng.below(4) == 0 and not @is_just_rebuilt {
+    Machine { office: 1 }
+  } else {
+    @backups[rng.below(@backups.size)]
+  }
 }
 
 // Everyone checks in. The branch is a source just while it has never lacked a forgotten deletion.
@@ -66,6 +76,7 @@ fn History.exchange(edit self) {
   @company.live_a_quarter()
   for number in @company.running() { @company.send_report(number, ended_at) }
   if not @company.wires[0].is_dead {
+    @is_just_rebuilt = @must_rebuild
     @must_rebuild = false
     @backups.push(@company.machines[branch])
   }
@@ -78,7 +89,7 @@ fn live_with_backups(seed: u32) -> History {
   for _ in 0..40 {
     match rng.below(7) {
       0 => history.company.wires[0].is_dead = not history.company.wires[0].is_dead
-      1 => history.company.machines[branch] = history.backups[rng.below(history.backups.size)]
+      1 => history.restore(edit rng)
       2 => history.set_memory(3 + rng.below(12))
       else => history.company.quarter += rng.below(2 * quarters_per_day)
     }
