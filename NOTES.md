@@ -108,6 +108,9 @@
   up later.
 - A copy whose newest success goes back in time has been restored. It's absent from that success
   until it reports a later one, even if it's the only holder.
+- So has one that reports no success, after reporting one that's later than any rebuild or restart of
+  its own. It's absent from when it first listed the folder, or from an older backup that it's already
+  at. If that listing wasn't saved and the copy has since been rebuilt or restarted, it's too old.
 - An exchange within the smaller side of a split makes a copy no more current than the most current
   copy that took part. A new or rebuilt server that has exchanged only there shares that absence,
   even if its partner never reports the exchange, or is then isolated, removed or rebuilt.

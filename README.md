@@ -153,6 +153,9 @@ report nothing more. **Register a shorter memory than the servers have,** to lea
 - Outages that follow one another can add up. If A and B are apart until day 29, and C last met B on
   day 28, then with a memory of 30 days C is a source until day 58, with nothing that A did after
   day 0.
+- A backup with no success in it is dated from when its server first listed the folder, **but it may be
+  older.** It isn't noticed at all until the server has reported a success that's later than its last
+  rebuild or restart.
 - A rename during a rebuild isn't noticed. The server's success with its source makes it a source.
 - A backup that was made while its office was cut off may be taken to be as current as its date, if
   it's restored after the server has caught up or been rebuilt. If Rome is cut off on day 0 and
@@ -186,7 +189,7 @@ Send `POST /check-in` every 5 minutes, with the server's key and every folder th
 
 - List the last success with **every** partner, former ones too. A report whose newest success is too
   old, or is older than one that it reported before, is taken for a copy that was restored from a
-  backup.
+  backup. So is one with no success, from a server that has reported some.
 - Add `failed_at`, the time of the last attempt that failed, for former partners too. That's how
   failing links and servers are found.
 - `links` is the route of the **last attempt** with that partner, and changes only when a new attempt
@@ -260,8 +263,10 @@ that a report's exchanges are stored, are only tested.
 - A rebuild only ends an isolation if it's dated after it and names a source that isn't isolated. That
   a sound rebuild does end it is only tested.
 - A report isolates its copy if its newest success is too old, or was when the memory was lengthened,
-  and isn't the one last reported. The first report after a restart from that server is let off. **A
-  backup with no success in it isn't noticed,** however old it is, as in bug 1 of REVIEWS.md.
+  and isn't the one last reported. The first report after a restart from that server is let off.
+- A report with no success makes a source absent from its first listing, and isolates it if that's too
+  old, if the last success that it reported was later than any rebuild or restart. That's only tested
+  for a copy whose first listing wasn't saved.
 - A restart succeeds just when that server holds the folder, and every holder is isolated or due to be.
   It leaves that server as the only source, even among former holders, and even if it's switched off.
 - A success only counts for a link that it's reported with. Each server's newest success with a
@@ -294,8 +299,8 @@ that a report's exchanges are stored, are only tested.
 - Routing around failures and isolation together, in such companies with a memory of four days. Who
   is a source, and that nobody is isolated needlessly, are checked against what really happened.
 - That a server which is restored from a backup is isolated just when its copy lacks a forgotten
-  deletion, in generated histories of one branch with a changing memory. Each backup has a success
-  in it.
+  deletion, in generated histories of one branch with a changing memory. Some backups have no success
+  in them.
 - That a newcomer is isolated if it has only met stale copies, that the order of first check-ins
   doesn't matter, and that an unfinished rebuild joins nobody, in generated groups of servers.
 - That restored, new and rebuilt servers in a cut-off office don't vouch for each other, and that no

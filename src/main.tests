@@ -8,7 +8,20 @@ import ./scenes {
   add_folder, add_offices, add_server, admin, check_in, partners, put_link, with_server,
 }
 
-with scenarios
+// Each server's successes, which it repeats. One that didn't would seem to have been restored.
+port Disks {
+  save(server: Str, exchanges: Exchanges)
+  exchanges_of(server: Str) -> Exchanges
+}
+
+shared type FakeDisks { saved: Map<Text, Exchanges> = Map() }
+
+FakeDisks is Disks {
+  fn save(edit self, server: Str, exchanges: Exchanges) { @saved[server] = exchanges }
+  fn exchanges_of(self, server: Str) -> Exchanges { @saved.get(server) else [] }
+}
+
+with scenarios, Disks = FakeDisks {}
 
 data Company { o1: TestClient, p1: TestClient, p2: TestClient, r1: TestClient }
 
@@ -28,8 +41,15 @@ fn company() -> Company {
   }
 }
 
-// Checks in with the folder "docs", and returns the partners for it.
-fn ask(server: TestClient) -> List<Text> { partners(check_in(server, ["docs"])) }
+// Checks in with the folder "docs", and nothing new to report.
+fn repeat_report(server: TestClient) -> Reply {
+  reply =
+    send_report(server, FolderReport { name: "docs", exchanges: Disks.exchanges_of(server.name) })
+  expect reply.status() == 200
+  reply
+}
+
+fn ask(server: TestClient) -> List<Text> { partners(repeat_report(server)) }
 
 fn all_check_in(servers: [TestClient]) {
   for server in servers { _ = ask(server) }
@@ -97,7 +117,7 @@ test "servers that check in at the same time are all recorded" {
   })
 }
 
-fn status_of(server: TestClient) -> Text { check_in(server, ["docs"]).text_at("folders.0.status") }
+fn status_of(server: TestClient) -> Text { repeat_report(server).text_at("folders.0.status") }
 
 fn send_report(server: TestClient, report: FolderReport) -> Reply {
   server.post("/check-in", json.object().put("folders", [report][..]).finish())
@@ -110,7 +130,8 @@ fn all_exchange(servers: [TestClient]) {
     others = servers.filter(other => other.name != server.name)
     exchanges =
       Exchanges(others.map(other => Exchange { partner: Name(other.name), succeeded_at: now }))
-    expect send_report(server, FolderReport { name: "docs", exchanges }).status() == 200
+    Disks.save(server.name, exchanges)
+    _ = repeat_report(server)
   }
 }
 
@@ -259,11 +280,11 @@ test "a restart counts even if it's made before that server is back" {
 test "a list of partners runs out when one of them would have been away too long" {
   with_server(() => {
     Company { o1, p1, .. } = company_without_p1_for(day * 30 - 2m)
-    expect check_in(o1, ["docs"]).is_time_near("folders.0.valid_until", 15m)
+    expect repeat_report(o1).is_time_near("folders.0.valid_until", 15m)
     all_check_in([p1])
-    expect check_in(o1, ["docs"]).is_time_near("folders.0.valid_until", 2m)
+    expect repeat_report(o1).is_time_near("folders.0.valid_until", 2m)
     all_exchange([o1, p1])
-    expect check_in(o1, ["docs"]).is_time_near("folders.0.valid_until", 15m)
+    expect repeat_report(o1).is_time_near("folders.0.valid_until", 15m)
   })
 }
 
@@ -323,6 +344,18 @@ test "a restored server is isolated once its backup is too old, if it hasn't exc
 
     stay_in_touch([o1, p1], day * 2)
     expect report_one(r1, backup) == ["p1 by paris-rome (receive)"]
+  })
+}
+
+test "a server that leaves out all its exchanges is taken for a backup from its first listing" {
+  with_server(() => {
+    Company { o1, p1, .. } = company()
+    all_check_in([o1, p1])
+    stay_in_touch([o1, p1], day * 31)
+    kill()
+    start([])
+    body = each(`{"folders":[{"name":"docs"}]}`, `{"folders":[{"name":"docs","exchanges":[]}]}`)
+    expect partners(p1.post("/check-in", body)) == ["o1 by oslo-paris (receive)"]
   })
 }
 

@@ -16,7 +16,7 @@ pub data Replica {
   isolated_at: Moment? = none,
   rebuilt_from: Text? = none,
   exchanges: Map<Text, Moment> = Map(),  // The last success with each partner, while not isolated.
-  last_reported: Moment? = none,         // The newest success in the last report that had any.
+  last_reported: Moment? = none,         // Its last report's newest success, or `empty_backup`.
   reached_outside_at: Moment? = none,    // The last success with another office.
   failing_partners: Int = 0,
   is_stuck: Bool = false,  // Its last report looks as if the server itself is broken.
@@ -28,6 +28,7 @@ pub data Replica {
   gap: Gap? = none,  // What it was last known to lack. src/restores.stet says why.
   most_held: Moment? = none,  // The latest `from` that its gap has had.
   failing_outside: Streak? = none,
+  first_listed_at: Moment? = none,  // It's none in a row from before this was saved.
 }
 
 // A copy went back to its `backup`, which undid its exchanges up to `lost_until`. It was still
@@ -76,6 +77,13 @@ pub fn Replica.started_again_after(self, at: Moment) -> Bool {
   @was_rebuilt_after(at) or (@was_restarted and at < @started_at)
 }
 
+fn Replica.has_started_again(self) -> Bool { @rebuilt_from is not none or @was_restarted }
+
+// An older row's start will do, unless a rebuild or a restart has replaced it.
+pub fn Replica.first_listing(self) -> Moment {
+  @first_listed_at else if @has_started_again() { Moment.epoch() } else { @started_at }
+}
+
 // Keeps the earlier time, so that a clock that was once fast doesn't hold up every rebuild.
 pub fn Replica.isolate(edit self, now: Moment) { @isolated_at = min(@isolated_at else now, now) }
 
@@ -95,6 +103,14 @@ fn Replica.undone_by(self, backup: Moment) -> Moment? {
 // Whether a report with that newest success tells of a restore that loses something.
 pub fn Replica.goes_back(self, newest: Moment) -> Bool {
   @is_news(newest) and @undone_by(newest) is not none
+}
+
+// The date of the backup that a report with no success is taken for. It's none if the copy has had
+// no success to lose since it began, or was last rebuilt or restarted.
+pub fn Replica.empty_backup(self) -> Moment? {
+  newest = try failures.later(@last_reported, @last_exchange())
+  if @is_just_restarted or (@has_started_again() and newest <= @started_at) { return none }
+  min(@first_listing(), @restored_to else @first_listing())
 }
 
 // The restore that it has reported no success since.

@@ -105,7 +105,7 @@ fn record_folder(edit state: State, server: Str, report: FolderReport, now: Mome
   before = state.replicas.get((report.name, server))
   is_restored = before is some(was)
     and not was.is_isolated()
-    and report.newest_success() is some(newest)
+    and (report.newest_success() else was.empty_backup()) is some(newest)
     and was.goes_back(newest)
   if is_restored {
     isolation.save_gaps(edit state, report.name, folder, server, now)
@@ -285,6 +285,17 @@ fn updated_replica(
     result.is_isolated()
   }
 
+  // A copy that has lost all its successes is absent from when it first listed the folder.
+  claim if state.replicas.row((report.name, server)) is some(was)
+      and report.newest_success() is none
+      and was.last_reported is some(newest)
+      and (newest > was.started_at or (was.rebuilt_from is none and not was.was_restarted))
+      and not was.is_just_restarted
+      and (report.rebuilt is none or not was.is_isolated())
+      and was.first_listed_at is some(at) {
+    result.present_at() <= at and (now <= at + folder.memory() or result.is_isolated())
+  }
+
   // Nothing in the first report after a restart undoes it, and only that report is let off.
   claim if state.replicas.row((report.name, server)) is some(was)
       and was.is_just_restarted
@@ -304,14 +315,19 @@ fn updated_replica(
     replica.note_newest_success(newest)
   }
 
-  replica.seen_at = now
-  replica.is_just_restarted = false
   if report.rebuilt is some(rebuild)
       and state.replicas.get((report.name, rebuild.from)) is some(source)
       and ends_isolation(rebuild, replica, source, folder.remembers_from(now)) {
     replica.start_again(rebuild.at, rebuild.from)
   }
 
+  if report.newest_success() is none and replica.empty_backup() is some(backup) {
+    is_too_old = backup < folder.remembers_from(now)
+    (replica.restored_to, replica.last_reported) = (backup, backup)
+  }
+
+  replica.seen_at = now
+  replica.is_just_restarted = false
   if is_too_old { replica.isolate(now) }
 
   if not replica.is_isolated() {
@@ -382,6 +398,7 @@ fn newcomer(state: State, report: FolderReport, folder: Folder, now: Moment) -> 
     is_held: true,
     seen_at: now,
     started_at: report.newest_success() else now,
+    first_listed_at: now,
   }
 
   // With no success it's taken to be current, but has nothing with which to vouch for another copy.
