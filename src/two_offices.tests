@@ -32,6 +32,15 @@ pub fn Offices.new() -> Offices {
   Offices { state }
 }
 
+// Each office's first server exchanges daily with its others, and with the other office's first,
+// from day -40. After day 0 the link is down.
+pub fn split(first: List<Text>, second: List<Text>) -> Offices {
+  var offices = Offices()
+  offices.live(from: -40, to: 0, [first, second, [first[0], second[0]]])
+  offices.set_link(is_up: false)
+  offices
+}
+
 pub fn Offices.set_link(edit self, is_up: Bool) {
   expect @state.links.update("paris-rome", link => { link.is_up = is_up })
 }
