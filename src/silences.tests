@@ -1,4 +1,5 @@
 // Which side of a split goes on, when servers have been switched off for part of it.
+import random
 import ./isolation
 import ./two_offices { day, split, Offices }
 
@@ -34,4 +35,38 @@ test "a shorter silence still counts, and an administrator can go on from the ot
   offices.as_admin((state, now) => isolation.restart(edit state, "docs", "h1", now))
   offices.all_check_in(["h1", "b1", "b2"])
   expect offices.isolated() == ["b1", "b2"]
+}
+
+// Each of the branch's servers is off once, from the first of its days until the second. The head
+// office's are in use throughout. The memory may only be set to 30 days on the last day.
+test "the side that goes on has more servers that weren't off for over half the memory" (
+  seed: u32,
+) {
+  var rng = random.new(seed)
+  head: List<Text> = List.filled_by(1 + rng.below(2), it => "h{it}")
+  prefix = if rng.below(2) == 0 { "b" } else { "r" }
+  branch: List<Text> = List.filled_by(1 + rng.below(3), it => "{prefix}{it}")
+  var offices = Offices()
+  offices.now = day(-40)
+  offices.set_memory(if rng.below(2) == 0 { 30 } else { 90 })
+  for number in [-40, -30, -20, -10, 0] { offices.live(from: number, to: number, [head + branch]) }
+
+  outages = branch.map(_ => {
+    from = rng.below(15)
+    (from, from + 1 + rng.below(30 - from))
+  })
+
+  for today in 1..=30 {
+    offices.live(from: today, to: today, [head])
+    for number, (from, until) in outages {
+      if not (from < today < until) { offices.check_in(branch[number]) }
+    }
+  }
+
+  offices.set_memory(30)
+  offices.exchange(branch)
+  in_use = outages.count(((from, until)) => until - from <= 15)
+  if in_use != head.size {
+    offices.expect_last_moment_of(if in_use > head.size { head } else { branch })
+  }
 }
