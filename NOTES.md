@@ -96,7 +96,9 @@
 - If a folder splits in three or more at different times, each side is weighed against all that were
   still joined when it parted, so the one that goes on may not be the largest.
 - Of two sides, the larger has more holders that checked in during the last half of the deletion
-  memory. Ties go by holders online, then by all that aren't isolated, the latest exchange, and name.
+  memory, leaving out any that has come back, within the memory, from a silence of more than half of
+  it. Ties go by holders online, then by all that aren't isolated, the latest exchange, and name.
+- A silence is the time between two check-ins that list the folder, and is judged by today's memory.
 - Former and isolated holders still join a group, and a success with one can date a split, but the
   isolated weigh nothing. A rebuild only cancels earlier successes if it ended an isolation.
 - A new holder that reports no exchanges is taken to be current, unless every other holder is

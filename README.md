@@ -133,6 +133,15 @@ another route could carry:
 
 Saving the dead link with `is_up` false ends either.
 
+**When a split outlasts the memory,** the side with more holders in use goes on, and the other is
+isolated. A holder isn't in use if it has been silent for more than half the memory, or has come back
+from such a silence within the memory. **Shorter silences still count as use,** so two servers that
+were off for the first 15 days of 30 outweigh one that was on throughout.
+
+To go on from the other copy, act before its server sets it aside. Remove the servers that are still
+sources, restart the folder from the copy that you want, and register them again. They're then isolated,
+and are rebuilt from it, so first save anything that only they have.
+
 **A split that's older than the service** is found from the servers' reports. Call holders a group
 when exchanges within the memory join them. A group is isolated as soon as both of these are true:
 - No member reports a success within the memory with any server outside it, whether or not that
@@ -301,6 +310,8 @@ that a report's exchanges are stored, are only tested.
 - That a server which is restored from a backup is isolated just when its copy lacks a forgotten
   deletion, in generated histories of one branch with a changing memory. Some backups have no success
   in them.
+- That the side with more servers in use goes on, in generated splits where each of a branch's servers
+  is switched off for a while.
 - That a newcomer is isolated if it has only met stale copies, that the order of first check-ins
   doesn't matter, and that an unfinished rebuild joins nobody, in generated groups of servers.
 - That restored, new and rebuilt servers in a cut-off office don't vouch for each other, and that no

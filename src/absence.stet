@@ -250,7 +250,7 @@ fn group_of(position: Size, replica: Replica, memory: Duration, now: Moment) -> 
   }
 
   weight = Weight {
-    active: if replica.is_held and now <= replica.seen_at + memory / 2 { 1 } else { 0 },
+    active: if replica.is_in_use(memory, now) { 1 } else { 0 },
     online: if replica.is_online(now) { 1 } else { 0 },
     all: 1,
     last_exchange: replica.last_exchange() else Moment.epoch(),

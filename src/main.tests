@@ -307,6 +307,23 @@ test "an office that was cut off for too long isn't a source when its link comes
   })
 }
 
+test "a server that was off for most of a split loses it, even if the service is restarted" {
+  with_server(() => {
+    Company { o1, p1, .. } = company()
+    all_exchange([o1, p1])
+    for number in 1..=31 {
+      wait(day)
+      all_check_in(if number < 29 { [p1] } else { [o1, p1] })
+      if number == 29 {
+        kill()
+        start([])
+      }
+    }
+
+    expect status_of(o1) == "isolated" and status_of(p1) == "healthy"
+  })
+}
+
 test "servers that have never exchanged don't add up to a side against those that have" {
   with_server(() => {
     Company { p1, p2, .. } = company()

@@ -8,6 +8,9 @@ pub const offline_after = check_in_every * 3
 // How far a server's clock may be ahead of this one.
 pub const clock_tolerance = 5m
 
+// Half of the shortest memory that a folder can have.
+const harmless_silence = 12h
+
 // A replica is remembered after its server stops listing it, or is removed, in case it comes back.
 pub data Replica {
   is_held: Bool,
@@ -29,7 +32,11 @@ pub data Replica {
   most_held: Moment? = none,  // The latest `from` that its gap has had.
   failing_outside: Streak? = none,
   first_listed_at: Moment? = none,  // It's none in a row from before this was saved.
+  silences: List<Silence> = [],     // Each is longer than every one since.
 }
+
+// The time between two check-ins that listed the folder.
+pub data Silence { length: Duration, ended_at: Moment }
 
 // A copy went back to its `backup`, which undid its exchanges up to `lost_until`. It was still
 // there at its check-in at `seen_at`.
@@ -46,6 +53,20 @@ pub fn Replica.present_at(self) -> Moment {
 // A check-in can seem to be in the future if the clock was set back.
 pub fn Replica.is_online(self, now: Moment) -> Bool {
   @is_held and now - offline_after <= @seen_at <= now + offline_after
+}
+
+// Whether it counts among those that are checking in, when the sides of a split are weighed.
+pub fn Replica.is_in_use(self, memory: Duration, now: Moment) -> Bool {
+  has_come_back = @silences.any(it => it.length > memory / 2 and now <= it.ended_at + memory)
+  @is_held and now <= @seen_at + memory / 2 and not has_come_back
+}
+
+// The memory may be changed, so this keeps all that could count under any.
+pub fn Replica.note_silence(edit self, from: Moment, until: Moment) {
+  length = until - from
+  if length <= harmless_silence { return }
+  @silences.retain(it => it.length > length)
+  @silences.push(Silence { length, ended_at: until })
 }
 
 pub fn Replica.last_exchange(self) -> Moment? { @exchanges.values().max() }

@@ -326,6 +326,7 @@ fn updated_replica(
     (replica.restored_to, replica.last_reported) = (backup, backup)
   }
 
+  replica.note_silence(from: replica.seen_at, until: now)
   replica.seen_at = now
   replica.is_just_restarted = false
   if is_too_old { replica.isolate(now) }
