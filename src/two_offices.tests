@@ -68,13 +68,13 @@ pub fn Offices.meet(edit self, a: Str, b: Str, at: Moment) {
   @disks.get_or_insert(b, Disk {}).met[a] = at
 }
 
+pub fn Offices.register(edit self, server: Str, is_in_paris: Bool) {
+  @state.servers.put(server, Server { office: if is_in_paris { "paris" } else { "rome" } })
+}
+
 // A server is registered just before its first check-in.
 pub fn Offices.check_in(edit self, server: Str) {
-  if not @state.servers.has(server) {
-    office = if server[0] is 'p' | 'h' { "paris" } else { "rome" }
-    @state.servers.put(server, Server { office })
-  }
-
+  if not @state.servers.has(server) { @register(server, is_in_paris: server[0] is 'p' | 'h') }
   (before, Disk { met, rebuilt }) = (copy @state, @disk_of(server))
   exchanges = met.map((partner, at) => Exchange { partner: Name(partner), succeeded_at: at })
   report = FolderReport { name: "docs", exchanges: Exchanges(exchanges), rebuilt }
@@ -87,6 +87,12 @@ pub fn Offices.remove(edit self, server: Str) {
     reports.release_others(edit state, server, kept: [])
     state.servers.remove(server)
   })
+}
+
+// It will report the same exchanges under its new name.
+pub fn Offices.rename(edit self, server: Str, to: Str) {
+  @remove(server)
+  @disks[to] = @disks.swap_remove(server) else Disk {}
 }
 
 pub fn Offices.all_check_in(edit self, servers: [Text]) {
