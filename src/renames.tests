@@ -1,4 +1,5 @@
 // Servers are renamed, or given old names, while their offices are apart.
+import random
 import ./two_offices { day, split, Disk, Offices }
 
 const head: List<Text> = ["h1", "h2", "h3"]
@@ -132,4 +133,102 @@ test "a restored server that's registered again has its backup's time, and no le
   offices.disks["h3"] = backup
   offices.live(from: 1, to: 20, [["h1", "h2"], ["h3"]])
   offices.expect_last_moment_of(["h3"])
+}
+
+// The names that the machines on each side have now, and those that nobody has.
+data Split {
+  offices: Offices,
+  sides: List<List<Text>>,
+  unused: List<Text> = List.filled_by(3, it => "new-{it}"),
+  name_count: Int = 0,
+}
+
+fn Split.take_name(edit self, side: Size, edit rng: random.Rng) -> Text {
+  @name_count += 1
+  @unused.push("name-{@name_count}")
+  name = @unused.swap_remove(rng.below(@unused.size))
+  @offices.register(name, is_in_paris: side == 0)
+  name
+}
+
+// Some machines are all removed, and then each is given any free name, even one of the others'.
+fn Split.rename_some(edit self, edit rng: random.Rng) {
+  var moving = List<(Size, Size, Disk)>()
+  for side, names in copy @sides {
+    for place, name in names {
+      if rng.below(2) == 0 { continue }
+      moving.push((side, place, @offices.disk_of(name)))
+      @offices.remove(name)
+      @unused.push(name)
+    }
+  }
+
+  rng.shuffle(edit moving)
+  for (side, place, disk) in moving {
+    name = @take_name(side, edit rng)
+    @sides[side][place] = name
+    @offices.disks[name] = disk
+    @offices.check_in(name)
+  }
+}
+
+// A new, empty machine takes its copy from its own side, and one that it replaces is removed.
+fn Split.replace_one(edit self, edit rng: random.Rng) {
+  side = rng.below(2)
+  (source, name) = (copy @sides[side][0], @take_name(side, edit rng))
+  @offices.disks[name] = Disk {}
+  @offices.check_in(name)
+  if @offices.told(name).status is :isolated { @offices.rebuild(name, from: source) }
+  @offices.now += 1m
+  @offices.exchange([source, name])
+  old_name = replace(edit @sides[side][rng.below(@sides[side].size)], name)
+  @offices.remove(old_name)
+  @unused.push(old_name)
+}
+
+// Each side exchanges along a random tree. The last exchanges may go unreported until a rename.
+fn Split.exchange(edit self, edit rng: random.Rng, is_reported: Bool) {
+  for names in copy @sides {
+    for i in 1..names.size {
+      @offices.now += 1s * rng.below(2)
+      @offices.meet(names[i], names[rng.below(i)], @offices.now)
+    }
+
+    if is_reported { @offices.all_check_in(names) }
+  }
+}
+
+// This goes by the machines, and knows nothing of how a rename is found.
+fn live_through_renames(seed: u32) {
+  var rng = random.new(seed)
+  smaller: List<Text> = List.filled_by(1 + rng.below(3), it => "b{it}")
+  larger: List<Text> = List.filled_by(smaller.size + 1 + rng.below(2), it => "h{it}")
+  var story = Split { offices: split(larger, smaller), sides: [larger, smaller] }
+  var today = 1
+  while today < 30 {
+    story.offices.now = day(today)
+    story.exchange(edit rng, is_reported: true)
+    story.offices.now += 5m
+    match rng.below(4) {
+      0 => story.replace_one(edit rng)
+      1 => {}
+      else => {
+        if rng.below(2) == 0 { story.exchange(edit rng, is_reported: false) }
+        story.offices.now += 1m
+        story.rename_some(edit rng)
+      }
+    }
+
+    expect story.offices.isolated().is_empty()
+    today += 1 + rng.below(7)
+  }
+
+  story.offices.now = day(30) - 1m
+  story.exchange(edit rng, is_reported: true)
+  story.offices.now = day(30)
+  story.offices.expect_last_moment_of(story.sides[1])
+}
+
+test "whatever is renamed or replaced, just the smaller side is isolated, and on time" (seed: u32) {
+  live_through_renames(seed)
 }
