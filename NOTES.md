@@ -12,8 +12,8 @@
 1. All healthy holders of a folder, stuck ones too, are connected whenever the available links allow
    it.
 2. A server that was absent for longer than deletions are remembered is never a source until it's
-   rebuilt, within the limits in README.md. The one exception is that an administrator may restart a
-   folder from one copy, when every holder is isolated.
+   rebuilt, whatever is renamed, within the limits in README.md. The one exception is that an
+   administrator may restart a folder from one copy, when every holder is isolated.
 3. Partners always both hold the folder that they exchange.
 4. A folder travels by the cheapest, the balanced or the quickest tree, as its target decides. Each
    goes past stuck offices and then avoids failing links, and uses only links that are up and open.
@@ -106,6 +106,13 @@
   memory are with holders that are now isolated, or have been rebuilt since.
 - Dropping a folder, registering the same name again and lengthening the memory don't end an
   isolation. Removing the folder forgets it.
+- A server that starts to list a folder is taken for the newest copy whose last success it repeats. If
+  that copy's name is out of use, the success may be later, up to 30 minutes after it went out of use.
+  It takes on that name's side, first listing, silences and restore, and its isolation unless it has
+  had a success since. The old name then weighs only as a former holder.
+- A name that was out of use, and comes back without its last success or a backup's, stands for
+  another copy. Earlier successes and rebuilds with that name are the old copy's, which stays a former
+  holder. The new one keeps the name's isolation and first listing, so it may be told to rebuild.
 - A copy or a split that was too old when the memory was lengthened stays too old, even if it turns
   up later.
 - A copy whose newest success goes back in time has been restored. It's absent from that success

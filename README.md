@@ -142,6 +142,10 @@ To go on from the other copy, act before its server sets it aside. Remove the se
 sources, restart the folder from the copy that you want, and register them again. They're then isolated,
 and are rebuilt from it, so first save anything that only they have.
 
+**Renaming servers doesn't start a split again,** nor does giving an old name to another server, on
+either side. Remove a name before you give it to another server, or that's taken for a restore. A new,
+empty server under an old name can't be told from an old backup, so it may be told to rebuild.
+
 **A split that's older than the service** is found from the servers' reports. Call holders a group
 when exchanges within the memory join them. A group is isolated as soon as both of these are true:
 - No member reports a success within the memory with any server outside it, whether or not that
@@ -165,7 +169,12 @@ report nothing more. **Register a shorter memory than the servers have,** to lea
 - A backup with no success in it is dated from when its server first listed the folder, **but it may be
   older.** It isn't noticed at all until the server has reported a success that's later than its last
   rebuild or restart.
+- A renamed server is known by the last success that it repeats, in its first report under the new name.
+  One that has no success, or was restored since its last check-in, is taken for a new server. So is one
+  that was renamed under a version that didn't follow renames.
 - A rename during a rebuild isn't noticed. The server's success with its source makes it a source.
+- If every copy that one side had before a split is restored or rebuilt during it, and that side is or
+  becomes the larger, a source can lack a forgotten deletion, as in bug 4 of REVIEWS.md.
 - A backup that was made while its office was cut off may be taken to be as current as its date, if
   it's restored after the server has caught up or been rebuilt. If Rome is cut off on day 0 and
   rebuilt on day 40, a backup of day 29 then passes for day 29's changes, and can bring deleted files
@@ -231,8 +240,9 @@ plans. No proof covers reading the request or writing the JSON.
   for as long as deletions are remembered, counted from its last check-in with the folder, or from a
   later restart from it.
 - Two servers that are *apart* are never both healthy, and never partners both ways. They're apart if
-  the service has known both copies for longer than deletions are remembered, and no chain of exchanges
-  or rebuilds has joined them within that memory. An exchange only counts if both ends reported it.
+  the service has known both copies for longer than deletions are remembered, and no chain of exchanges,
+  rebuilds or renames has joined them within that memory. An exchange only counts if both ends reported
+  it. Finding a rename, and which copy had a name at the time, are only tested.
 - A split alone never isolates every copy, counting those of former holders. Which side goes on, and
   what becomes of a newer copy on the other, are only tested.
 
@@ -312,6 +322,8 @@ that a report's exchanges are stored, are only tested.
   in them.
 - That the side with more servers in use goes on, in generated splits where each of a branch's servers
   is switched off for a while.
+- That just the smaller side of a split is isolated, and on time, while its servers and the other side's
+  are renamed, swap names or are replaced, in generated splits.
 - That a newcomer is isolated if it has only met stale copies, that the order of first check-ins
   doesn't matter, and that an unfinished rebuild joins nobody, in generated groups of servers.
 - That restored, new and rebuilt servers in a cut-off office don't vouch for each other, and that no

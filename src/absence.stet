@@ -15,12 +15,13 @@ import ./replica { Gap, Replica }
 part old_splits, restores, proofs/absence
 
 // Since that time, both have reported an exchange with the other, or the first was rebuilt from the
-// second.
+// second, or had its name.
 pub spec fn have_met(a: Str, first: Replica, b: Str, second: Replica, since: Moment) -> Bool {
   (first.exchanges.get(b) is some(at)
       and second.exchanges.get(a) is some(confirmed_at)
       and since <= min(at, confirmed_at))
     or (first.rebuilt_from is some(source) and source == b and since <= first.started_at)
+    or (first.former_names.get(b) is some(met_at) and since <= met_at)
 }
 
 // None of the servers in `side` has met any of the others since that time.
@@ -279,7 +280,7 @@ fn Weight.plus(self, other: Weight) -> Weight {
 }
 
 // An exchange counts only as far as both sides have reported it, so that a server whose incoming
-// changes fail isn't vouched for by a partner whose don't. A rebuild is a contact too.
+// changes fail isn't vouched for by a partner whose don't. Rebuilds and renames are contacts too.
 fn contacts_newest_first(replicas: [(Text, Replica)], groups: [Group]) -> List<Contact> {
   require groups.size == replicas.size
   claim are_in_merging_order(replicas, result)
@@ -299,6 +300,10 @@ fn contacts_newest_first(replicas: [(Text, Replica)], groups: [Group]) -> List<C
 
     if replica.rebuilt_from is some(source) and positions.get(source) is some(b) {
       contacts.push(Contact { a, b, at: replica.started_at })
+    }
+
+    for name, at in replica.former_names {
+      if positions.get(name) is some(b) { contacts.push(Contact { a, b, at }) }
     }
   }
 

@@ -435,6 +435,30 @@ test "a server from an office that was cut off too long isn't a source under a n
   })
 }
 
+test "renamed servers share their old names' absence, even if they check in at the same time" {
+  with_server(() => {
+    Company { o1, p1, p2, r1 } = company()
+    r2 = add_server("r2", "rome")
+    all_exchange([o1, p1, p2, r1, r2])
+    for side in [[o1, p1, p2][..], [r1, r2][..]] { stay_in_touch(side, day * 10) }
+
+    renamed = [("r1", "r8"), ("r2", "r9")].map(((server, name)) => {
+      expect admin().delete("/servers/{server}").status() == 204
+      Disks.save(name, Disks.exchanges_of(server))
+      add_server(name, "rome")
+    })
+
+    _ = simulate(only: [], () => tasks.map_index(2, i => ask(renamed[i])))
+    kill()
+    start([])
+    all_exchange(renamed)
+    stay_in_touch([o1, p1, p2], day * 10 - 1m)
+    expect renamed.all(server => status_of(server) == "healthy")
+    wait(2m)
+    expect renamed.all(server => status_of(server) == "isolated")
+  })
+}
+
 test "a rebuild that was given up doesn't keep its source in touch with the rest" {
   with_server(() => {
     Company { o1, p1, p2, r1 } = company()

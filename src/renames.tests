@@ -232,3 +232,7 @@ fn live_through_renames(seed: u32) {
 test "whatever is renamed or replaced, just the smaller side is isolated, and on time" (seed: u32) {
   live_through_renames(seed)
 }
+
+test "so it is when names are swapped among servers whose last successes are alike" {
+  live_through_renames(each(19, 1000, 1000000000, 1775824558, 2116238982))
+}

@@ -32,7 +32,10 @@ pub data Replica {
   most_held: Moment? = none,  // The latest `from` that its gap has had.
   failing_outside: Streak? = none,
   first_listed_at: Moment? = none,  // It's none in a row from before this was saved.
-  silences: List<Silence> = [],     // Each is longer than every one since.
+  silences: List<Silence> = [],  // Each is longer than every one since.
+  released_at: Moment? = none,  // It was removed, renamed or left out, and not listed since.
+  handovers: List<Moment> = [],  // When its name was first listed for another copy, in order.
+  former_names: Map<Text, Moment> = Map(),  // With its last meeting under each.
 }
 
 // The time between two check-ins that listed the folder.
@@ -58,7 +61,7 @@ pub fn Replica.is_online(self, now: Moment) -> Bool {
 // Whether it counts among those that are checking in, when the sides of a split are weighed.
 pub fn Replica.is_in_use(self, memory: Duration, now: Moment) -> Bool {
   has_come_back = @silences.any(it => it.length > memory / 2 and now <= it.ended_at + memory)
-  @is_held and now <= @seen_at + memory / 2 and not has_come_back
+  @is_held and @released_at is none and now <= @seen_at + memory / 2 and not has_come_back
 }
 
 // The memory may be changed, so this keeps all that could count under any.
@@ -191,4 +194,29 @@ pub fn Replica.start_again(edit self, at: Moment, take from: Text?) {
   @restored_to = none
   @restore = none
   @gap = none
+}
+
+pub fn Replica.refers_to(self, name: Str) -> Bool {
+  @exchanges.has(name) or @former_names.has(name) or @rebuilt_from == name
+}
+
+// The copy that it knew by that name has been moved to another row.
+pub fn Replica.redirect(edit self, name: Str, to: Str) {
+  if @exchanges.swap_remove(name) is some(at) { @exchanges[to] = at }
+  if @former_names.swap_remove(name) is some(at) { @former_names[to] = at }
+  if @rebuilt_from == name { @rebuilt_from = to }
+}
+
+// Its name now stands for another copy, which has met nobody yet and has nothing to vouch with.
+pub fn Replica.hand_over(edit self, now: Moment) {
+  self = Replica {
+    is_held: @is_held,
+    seen_at: now,
+    started_at: @started_at,
+    isolated_at: @isolated_at,
+    last_reported: @last_reported,
+    gap: Gap { from: none, until: now },
+    first_listed_at: @first_listing(),
+    handovers: @handovers + [now],
+  }
 }

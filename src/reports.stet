@@ -5,6 +5,7 @@ import ./failed_routes
 import ./failures { Outcomes }
 import ./isolation
 import ./names { Name }
+import ./renames
 import ./replica { check_in_every, clock_tolerance, Gap, Replica }
 import ./state { Folder, State }
 import ./successes
@@ -70,7 +71,7 @@ pub fn record(edit state: State, server: Str, reports: [FolderReport], now: Mome
   }
 
   _ = state.servers.update(server, row => { row.checked_in_at = now })
-  release_others(edit state, server, kept: reports.map(report => "{report.name}"))
+  release_others(edit state, server, kept: reports.map(report => "{report.name}"), now)
   record_link_outcomes(edit state, server, reports)
   for report in reports { record_folder(edit state, server, report, now) }
 }
@@ -102,6 +103,8 @@ fn record_folder(edit state: State, server: Str, report: FolderReport, now: Mome
 
   folder = state.folders.get(report.name) else return
   isolation.isolate_overdue(edit state, report.name, folder, now)
+  is_arriving = state.replicas.get((report.name, server))?.is_held != true
+  rename = if is_arriving { renames.note_arrival(edit state, server, report, now) } else { none }
   before = state.replicas.get((report.name, server))
   is_restored = before is some(was)
     and not was.is_isolated()
@@ -114,6 +117,7 @@ fn record_folder(edit state: State, server: Str, report: FolderReport, now: Mome
   replica = updated_replica(state, server, report, folder, now)
   may_show_a_split = is_restored or has_new_partners(before, replica)
   state.replicas.put((report.name, server), replica)
+  if rename is some(it) { renames.carry_over(edit state, report.name, server, it, now) }
 
   // The reply will say who is isolated for that, and a rebuild only counts once that's saved.
   if may_show_a_split {
@@ -124,7 +128,7 @@ fn record_folder(edit state: State, server: Str, report: FolderReport, now: Mome
 // A report that ends an isolation is left out, since its source has to be one after the change too.
 fn has_new_partners(before: Replica?, replica: Replica) -> Bool {
   was = before else return true
-  not was.is_isolated() and was.partner_count() < replica.partner_count()
+  not was.is_isolated() and (not was.is_held or was.partner_count() < replica.partner_count())
 }
 
 // Some exchange reports a success at that time over the link, and can't be repeating another
@@ -306,7 +310,7 @@ fn updated_replica(
   claim result.present_at() <= now and not result.is_just_restarted
 
   var replica = state.replicas.get((report.name, server)) else newcomer(state, report, folder, now)
-  replica.is_held = true
+  (replica.is_held, replica.released_at) = (true, none)
   if replica.is_isolated() { replica.isolate(now) }
 
   var is_too_old = false
@@ -371,9 +375,12 @@ fn record_exchanges(
   // An unknown partner is only kept while it's reported, so that made-up ones can't pile up.
   replica.exchanges.retain((partner, _) => state.replicas.has((report.name, partner)))
   for Exchange { partner, succeeded_at, .. } in report.exchanges {
+    at = succeeded_at else continue
+    row = renames.row_at(state, report.name, partner, at)
+
     // What it received while it was isolated joined nobody, since it passed none of that on.
-    if partner != server and succeeded_at is some(at) and not replica.was_rebuilt_after(at) {
-      keep_latest(edit replica.exchanges, partner, at)
+    if row != server and not replica.was_rebuilt_after(at) {
+      keep_latest(edit replica.exchanges, row, at)
     }
   }
 
@@ -414,7 +421,7 @@ fn newcomer(state: State, report: FolderReport, folder: Folder, now: Moment) -> 
     isolation.has_only_isolated_holders(state, report.name)
   } else {
     recent.all(((partner, at)) => {
-      state.replicas.get((report.name, partner)) is some(it)
+      state.replicas.get((report.name, renames.row_at(state, report.name, partner, at))) is some(it)
         and (it.is_isolated() or it.was_rebuilt_after(at))
     })
   }
@@ -426,15 +433,18 @@ fn newcomer(state: State, report: FolderReport, folder: Folder, now: Moment) -> 
 // A server may go on reporting an old rebuild, which mustn't excuse a later absence.
 fn ends_isolation(rebuild: Rebuild, replica: Replica, source: Replica, earliest: Moment) -> Bool {
   isolated_at = replica.isolated_at else return false
-  was_a_source = not source.is_isolated() and source.started_at <= rebuild.at
+  is_same_copy = source.handovers.all(at => at < rebuild.at)
+  was_a_source = is_same_copy and not source.is_isolated() and source.started_at <= rebuild.at
   was_a_source and rebuild.at > isolated_at and rebuild.at >= earliest
 }
 
 // Records that the server holds no folders but those in `kept`.
-pub fn release_others(edit state: State, server: Str, kept: [Text]) {
+pub fn release_others(edit state: State, server: Str, kept: [Text], now: Moment) {
   for key in state.replicas.all_with_key(it => it.holder, server).keys() {
     if not kept.has(key.0) {
-      _ = state.replicas.update(key, replica => { replica.is_held = false })
+      _ = state.replicas.update(key, replica => {
+        (replica.is_held, replica.released_at) = (false, now)
+      })
     }
   }
 

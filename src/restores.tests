@@ -1,7 +1,6 @@
 // Copies that are restored or new while their office is cut off, and exchange with each other.
 import random
 import ./two_offices { day, paris, rome, Disk, Offices }
-import ./reports
 
 const link: List<Text> = ["p1", "r1"]
 
@@ -184,7 +183,7 @@ test "a new server shares its office's absence, whatever becomes of its partner"
   var left: List<Text> = ["r2"]
   match each(Fate.all) {
     :switched_off => {}
-    :removed => story.offices.as_admin((state, _) => reports.release_others(edit state, "r1", []))
+    :removed => story.offices.remove("r1")
     :rebuilt_in_paris => story.offices.rebuild("r1", from: "p1")
     :rebuilt_in_rome => {
       story.offices.rebuild("r1", from: "r2")

@@ -74,9 +74,9 @@ fn issue_key(admin: Admin, request: Request, name: Name) -> Response {
 }
 
 fn remove(admin: Admin, request: Request, name: Name) -> Response {
-  database.write(request, admin, (state, _) => {
+  database.write(request, admin, (state, tx) => {
     if not state.servers.has(name) { fail error.not_found() }
-    reports.release_others(edit state, name, kept: [])
+    reports.release_others(edit state, name, kept: [], tx.now)
     state.servers.remove(name)
     http.empty(204)
   })

@@ -83,8 +83,8 @@ pub fn Offices.check_in(edit self, server: Str) {
 }
 
 pub fn Offices.remove(edit self, server: Str) {
-  @as_admin((state, _) => {
-    reports.release_others(edit state, server, kept: [])
+  @as_admin((state, now) => {
+    reports.release_others(edit state, server, kept: [], now)
     state.servers.remove(server)
   })
 }
