@@ -1,0 +1,48 @@
+// What an administrator is shown while partners report that they keep failing.
+import server/scenarios { kill, start }
+import ./scenes { admin, with_server }
+import ./sites { plan, Sites }
+
+with scenarios
+
+fn summary(field: Str) -> Text {
+  shown = plan().json_at("summary.{field}")
+  expect admin().get("/status").json_at("folders.0.{field}") == shown
+  shown
+}
+
+fn expect_listed(pairs: Str) {
+  is_met = pairs == "[]"
+  expect summary("meets_target") == "{is_met}" and summary("failing_exchanges") == pairs
+  expect admin().get("/status?late=true").int_at("folders.size") == if is_met { 0 } else { 1 }
+  expect summary("worst_delay_minutes") == "45" and summary("cut_off") == "[]"
+}
+
+test "a folder doesn't meet its target while every exchange with one holder fails" {
+  with_server(() => {
+    var sites = Sites(["h1", "h2", "b1"])
+    _ = sites.live(minutes: 120)
+    sites.failing = [("h1", "h2"), ("h2", "h1")]
+    _ = sites.live(minutes: 30)
+    expect_listed("[]")
+
+    _ = sites.live(minutes: 15)
+    kill()
+    start([])
+    expect_listed(`[{"server":"h1","partner":"h2"},{"server":"h2","partner":"h1"}]`)
+
+    sites.failing = []
+    _ = sites.live(minutes: 15)
+    expect_listed("[]")
+  })
+}
+
+test "only the end whose attempts fail is listed" {
+  with_server(() => {
+    var sites = Sites(["h1", "h2", "b1"])
+    _ = sites.live(minutes: 120)
+    sites.failing = [("b1", "h1")]
+    _ = sites.live(minutes: 60)
+    expect_listed(`[{"server":"b1","partner":"h1"}]`)
+  })
+}
