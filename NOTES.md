@@ -31,8 +31,9 @@
     blamed, whatever its hours. That's promised only for servers that check in every 5 minutes.
 11. While all servers report truly, the order of their first check-ins never gets the larger side of
     a split isolated.
-12. A folder is never shown as meeting its target when a change could take longer, and its delay is
-    within the target whenever one of the three plans' is.
+12. A folder is never shown as meeting its target when a change could take longer, or while its
+    partners report that they keep failing. Its delay is within the target whenever one of the three
+    plans' is.
 13. A target never makes the delay longer than the cheapest plan's, and costs nothing when that plan
     meets it.
 14. Rules 1 and 7 hold whatever the target.
@@ -62,6 +63,8 @@
   hours, all three are worked out as if those links were failing. That choice is used if its routes
   differ, even if a cheaper or quicker plan has such a link on a route that's closed in those hours.
   Rules 4, 12 and 13 and `cheapest_cost` then go by those three.
+- `failing_exchanges` goes by the last report alone, however old its failure is, and includes spare
+  routes. So former partners that once failed are listed when they're paired again, until they succeed.
 - An empty `late` or `target_delay_minutes` in a query gets 400.
 - Each folder has its own gateway in an office, and the office's other holders exchange with that.
   Holders that aren't stuck come first, and of those the preferred. Then one that has reached another

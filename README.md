@@ -81,7 +81,13 @@ holders, count for neither delay nor cost.
 
 A folder's summary has its `target_minutes`, the `routing` in use, that plan's `cost` and the first
 one's `cheapest_cost`. A link is paid for once by each route that crosses it. `meets_target` is true
-just when no office is cut off, and `worst_delay_minutes` is within the target.
+just when no office is cut off, `failing_exchanges` is empty, and `worst_delay_minutes` is within the
+target.
+
+`failing_exchanges` is a list of `{"server","partner"}`, sorted by server and then partner. A pair is in
+it when the plan has the two exchange both ways, and the server's last report has a failure with that
+partner more than 30 minutes after its last success with it, or with no success. It changes no route,
+gateway or delay.
 
 **No other trees are tried,** so a target may be missed that another would meet. Every hop takes a
 quarter of an hour, but all three plans prefer a long chain of cheap links that are always open to a
@@ -255,11 +261,12 @@ that was restored, are only tested.
   of theirs. It's never longer than the cheapest plan's, and that plan is the one in use if it's within
   the target. While a link is on trial, those may be the three that avoid it.
 - The target is no more than what's saved, and no more than half the memory. A summary only says that
-  it's met if it lists no office as cut off, and the plan's delay is within it.
+  it's met if it lists no office as cut off, the plan's delay is within it, and neither of two partners
+  that exchange both ways is on record as failing with the other.
 
-How each plan weighs the links, working out its delay, and finding who is cut off are only tested.
-**The delay assumes that every exchange works.** So a target can be shown as met while a healthy holder
-gets no changes at all, if its failures make no server stuck and no link failing.
+How each plan weighs the links, working out its delay, finding who is cut off, and which failures are
+put on record are only tested. **The delay assumes that every exchange works,** and a server that makes
+no attempts, or reports none, isn't seen to fail.
 
 **Proved, of choosing among an office's healthy holders (parts of rules 15 and 16):**
 - The gateway is only a stuck holder if they all are.
@@ -305,6 +312,8 @@ that a report's exchanges are stored, are only tested.
   against a slow model, and that an isolated holder is given a source to rebuild from.
 - The worst delay, who is cut off, and that a change arrives within a target that's shown as met
   (rules 5 and 12), against a model and against generated companies.
+- That `failing_exchanges` lists just the partners that keep failing, in generated companies where
+  servers and links break and are mended.
 - That changes go on arriving when a link dies, whatever the target, or a server breaks (rules 7, 8
   and 14), in generated companies with random daily hours, except where the rules about blame and
   stuck offices win. A change is allowed a day for each hop, and one more while the fault is being

@@ -46,10 +46,11 @@ fn is_reaching(reached_outside_at: Moment?, now: Moment) -> Bool {
   reached_outside_at is some(at) and now <= at + patience
 }
 
-// The first and the last of a server's failures with other offices, since it last reached one.
+// The first and the last of a server's failures with other offices, or with one partner, since it
+// last succeeded there.
 pub data Streak { from: Moment, until: Moment }
 
-// These outcomes are a server's with other offices, and `before` is the streak that it had.
+// `before` is the streak that the server had there.
 pub fn Outcomes.streak(self, before: Streak?) -> Streak? {
   until = try @failure_after_success(margin: 0s)
   from = min(before?.from else until, until)

@@ -553,7 +553,7 @@ test "an administrator sees which offices are cut off, and why" {
     all_check_in([o1, p1])
     expect admin().get("/status").json_at("cut_off") == `[{"office":"rome","reason":"no_route"}]`
     expect admin().get("/status").json_at("folders.0")
-      == `{"name":"docs","worst_delay_minutes":30,"cut_off":[{"office":"rome","reason":"no_healthy_holder"}],"healthy":2,"offline":2,"isolated":0,"target_minutes":21600,"routing":"cheapest","cost":10,"cheapest_cost":10,"meets_target":false}`
+      == `{"name":"docs","worst_delay_minutes":30,"cut_off":[{"office":"rome","reason":"no_healthy_holder"}],"failing_exchanges":[],"healthy":2,"offline":2,"isolated":0,"target_minutes":21600,"routing":"cheapest","cost":10,"cheapest_cost":10,"meets_target":false}`
   })
 }
 

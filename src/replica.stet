@@ -36,6 +36,7 @@ pub data Replica {
   released_at: Moment? = none,  // It was removed, renamed or left out, and not listed since.
   handovers: List<Moment> = [],  // When its name was first listed for another copy, in order.
   former_names: Map<Text, Moment> = Map(),  // With its last meeting under each.
+  failing_with: Map<Text, Streak> = Map(),  // The partners that its last report keeps failing with.
 }
 
 // The time between two check-ins that listed the folder.

@@ -2,7 +2,7 @@
 import error
 import json { Json }
 import ./failed_routes
-import ./failures { Outcomes }
+import ./failures { Outcomes, Streak }
 import ./isolation
 import ./names { Name }
 import ./renames
@@ -40,6 +40,20 @@ fn FolderReport.is_stuck(self) -> Bool {
   }
 
   failing.size >= 2
+}
+
+// The partners with which it has a failure over 30 minutes after its last success, or no success.
+fn FolderReport.failing_with(self, before: Map<Text, Streak>) -> Map<Text, Streak> {
+  var by_partner = Map<Str, Outcomes>()
+  for exchange in @exchanges {
+    edit outcomes = by_partner.get_or_insert(exchange.partner, Outcomes {})
+    outcomes = outcomes.with_later(exchange.outcomes())
+  }
+
+  Map.of_pairs(by_partner.filter_map((partner, outcomes) => {
+    if outcomes.blamed_failure() is none { return none }
+    some((copy partner, try outcomes.streak(before.get(partner))))
+  }))
 }
 
 // The server threw its copy away, and had received a new one by this time.
@@ -340,6 +354,7 @@ fn updated_replica(
   }
 
   replica.is_stuck = report.is_stuck()
+  replica.failing_with = report.failing_with(before: replica.failing_with)
   replica.failing_partners = report.exchanges.count(it => it.outcomes().is_failing_partner(now))
   var outside = Outcomes { succeeded_at: replica.reached_outside_at }
   for exchange in report.exchanges {

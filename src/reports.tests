@@ -90,3 +90,12 @@ test "a holder is stuck after failures with two partners, over 30 minutes after 
   expect not is_stuck_after(none, [("a", 1h), ("a", 0s)])
   expect not is_stuck_after(none, [])
 }
+
+test "a partner that's listed twice is failing by its last success and its last failure" {
+  var state = company()
+  age = each(30m, 30m + 1ms)
+  failed = Exchange { partner: "p2", succeeded_at: days_ago(1), failed_at: today }
+  exchanges = Exchanges([failed, Exchange { partner: "p2", succeeded_at: today - age }])
+  record(edit state, "p1", [FolderReport { name: "docs", exchanges }], today)
+  expect state.replicas.get(("docs", "p1"))?.failing_with.has("p2") == (age > 30m)
+}

@@ -1,5 +1,6 @@
 // The offices hq and br on the real server, with one link that's always open. Servers whose names
-// begin with "h" are in hq. They check in every 5 minutes, and exchange with their partners every 15.
+// begin with "h" are in hq. They check in every 5 minutes, and exchange with their partners
+// every 15.
 import json
 import server/scenarios { Reply, TestClient, wait }
 import ./instructions { PartnerView }
@@ -68,7 +69,9 @@ fn Sites.live_a_quarter(edit self, at: Moment) -> Bool {
 pub fn Sites.live(edit self, minutes: Int) -> Bool {
   var has_crossed = false
   for _ in 0..minutes / 15 {
-    if @live_a_quarter(Moment.from_seconds(Clock.now().seconds() / 900 * 900)) { has_crossed = true }
+    if @live_a_quarter(Moment.from_seconds(Clock.now().seconds() / 900 * 900)) {
+      has_crossed = true
+    }
   }
 
   has_crossed

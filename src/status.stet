@@ -8,9 +8,9 @@ import ./choice { Choice, Routing }
 import ./cut_off { Join, Member, Reason }
 import ./hours { Window }
 import ./names { Name }
-import ./plan { Status }
+import ./plan { Plan, Status }
 import ./replies { WantedPage }
-import ./state { database, Folder, TargetMinutes }
+import ./state { database, Folder, State, TargetMinutes }
 import ./topology { Topology }
 
 pub fn add_routes(edit router: http.Router<Text>) {
@@ -22,11 +22,14 @@ pub fn add_routes(edit router: http.Router<Text>) {
 
 data CutOffView is Json { office: Text, reason: Reason }
 
+data FailingExchange is Json { server: Text, partner: Text }
+
 // `worst_delay_minutes` is null if a change may never reach some healthy holder.
 data Summary {
   name: Text,
   worst_delay_minutes: Int?,
   cut_off: List<CutOffView>,
+  failing_exchanges: List<FailingExchange>,
   healthy: Int,
   offline: Int,
   isolated: Int,
@@ -54,7 +57,7 @@ fn show_status(_: Admin, request: Request, wanted: WantedPage, filter: StatusFil
   database.read(request, state => {
     topology = Topology.new(state, now)
     page = state.folders.all().page(wanted.from, wanted.limit, (name, folder) => {
-      summary = summarize(topology, name, topology.plan_for(state, name, folder, now))
+      summary = summarize(state, topology, name, topology.plan_for(state, name, folder, now))
       if filter.late == "true" and summary.meets_target { none } else { some(summary) }
     })
 
@@ -77,13 +80,47 @@ fn cut_off_views(topology: Topology, members: [Member], joins: [Join]) -> List<C
   found.map(it => CutOffView { office: topology.offices[it.office], reason: it.reason })
 }
 
-fn summarize(topology: Topology, name: Str, chosen: Choice) -> Summary {
+fn is_failing_with(state: State, folder: Str, server: Str, partner: Str) -> Bool {
+  state.replicas.get((folder, server)) is some(replica) and replica.failing_with.has(partner)
+}
+
+fn failing_exchanges(state: State, folder: Str, plan: Plan) -> List<FailingExchange> {
+  claim if result.is_empty() {
+    every (a, b) in plan.partnerships() {
+      not is_failing_with(state, folder, a, b) and not is_failing_with(state, folder, b, a)
+    }
+  }
+
+  var failing = List<FailingExchange>()
+  for connection in plan.connections {
+    (from, to) = (plan.holders[connection.from], plan.holders[connection.to])
+    if to.is_isolated { continue }
+    if is_failing_with(state, folder, from.server, to.server) {
+      failing.push(FailingExchange { server: from.server, partner: to.server })
+    }
+
+    if is_failing_with(state, folder, to.server, from.server) {
+      failing.push(FailingExchange { server: to.server, partner: from.server })
+    }
+  }
+
+  failing.sorted_by(it => (it.server[..], it.partner[..]))
+}
+
+fn summarize(state: State, topology: Topology, name: Str, chosen: Choice) -> Summary {
   // A folder is only shown as meeting its target if nobody is cut off or waits longer.
   claim if result.meets_target {
     result.cut_off.is_empty()
       and chosen.delay <= chosen.target
       and result.worst_delay_minutes is some(minutes)
       and minutes <= result.target_minutes
+  }
+
+  // Nor while either of two partners is on record as failing with the other.
+  claim if result.meets_target {
+    every (a, b) in chosen.plan.partnerships() {
+      not is_failing_with(state, name, a, b) and not is_failing_with(state, name, b, a)
+    }
   }
 
   plan = chosen.plan
@@ -106,11 +143,13 @@ fn summarize(topology: Topology, name: Str, chosen: Choice) -> Summary {
   cut_off = cut_off_views(topology, members.sorted_by(member => member.office), joins)
 
   is_whole = cut_off.all(office => office.reason is :no_healthy_holder)
-  meets_target = cut_off.is_empty() and chosen.delay <= chosen.target
+  failing = failing_exchanges(state, name, plan)
+  meets_target = cut_off.is_empty() and failing.is_empty() and chosen.delay <= chosen.target
   Summary {
     name,
     worst_delay_minutes: if is_whole { chosen.delay.seconds() / 60 } else { none },
     cut_off,
+    failing_exchanges: failing,
     healthy: plan.holders.count(holder => holder.status() is :healthy),
     offline: plan.holders.count(holder => holder.status() is :offline),
     isolated: plan.holders.count(holder => holder.status() is :isolated),
@@ -158,11 +197,11 @@ fn show_plan(_: Admin, request: Request, name: Name, preview: Preview) -> PlanVi
     target_delay_minutes = preview.target_delay_minutes else saved.target_delay_minutes
     folder = Folder { ..saved, target_delay_minutes }
     topology = Topology.new(state, now)
-    plan_view(topology, name, topology.plan_for(state, name, folder, now))
+    plan_view(state, topology, name, topology.plan_for(state, name, folder, now))
   })
 }
 
-fn plan_view(topology: Topology, name: Str, chosen: Choice) -> PlanView {
+fn plan_view(state: State, topology: Topology, name: Str, chosen: Choice) -> PlanView {
   plan = chosen.plan
   holders = List.filled_by(plan.holders.size, position => {
     holder = plan.holders[position]
@@ -185,5 +224,5 @@ fn plan_view(topology: Topology, name: Str, chosen: Choice) -> PlanView {
     hours: connection.hours.windows(),
   })
 
-  PlanView { summary: summarize(topology, name, chosen), holders, connections }
+  PlanView { summary: summarize(state, topology, name, chosen), holders, connections }
 }

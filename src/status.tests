@@ -7,7 +7,7 @@ import ./company { random_company, random_target, Company }
 fn summary_of(company: Company) -> Summary {
   (state, now) = (company.state, company.now())
   topology = Topology.new(state, now)
-  summarize(topology, "docs", topology.plan_for(state, "docs", company.folder(), now))
+  summarize(state, topology, "docs", topology.plan_for(state, "docs", company.folder(), now))
 }
 
 test "a change arrives within the delay that's shown, or else some office is shown as cut off" (
@@ -65,6 +65,7 @@ test "whatever breaks, the target isn't met while partners keep failing" (seed: 
     told = company.all_check_in()
     (summary, failing) = (summary_of(company), failing_pairs(company, told))
     expect failing.is_empty() or not summary.meets_target
+    expect summary.failing_exchanges.map(it => (it.server, it.partner)) == failing
     company.all_exchange(told)
   }
 }
