@@ -65,11 +65,11 @@ fn Sites.live_a_quarter(edit self, at: Moment) -> Bool {
   has_crossed
 }
 
-// Returns whether changes crossed the link. Attempts are dated on the quarter of an hour.
+// Returns whether changes crossed the link. Attempts end 2 minutes into each quarter of an hour.
 pub fn Sites.live(edit self, minutes: Int) -> Bool {
   var has_crossed = false
   for _ in 0..minutes / 15 {
-    if @live_a_quarter(Moment.from_seconds(Clock.now().seconds() / 900 * 900)) {
+    if @live_a_quarter(Moment.from_seconds(Clock.now().seconds() / 900 * 900) + 2m) {
       has_crossed = true
     }
   }
