@@ -23,11 +23,12 @@ pub data Wire {
 }
 
 // A broken machine checks in, but every exchange with it fails. One that's walled in can only
-// exchange inside its office.
+// exchange inside its office, or with those that it `is_open_to`.
 pub data Machine {
   office: Size,
   is_broken: Bool = false,
   is_walled_in: Bool = false,
+  is_open_to: Set<Int> = Set(),
   is_on: Bool = true,
   puts_off_rebuilding: Bool = false,
   rebuilt: Rebuild? = none,
@@ -136,7 +137,9 @@ pub fn Company.end_attempt(edit self, number: Size, partner: PartnerView, now: M
     machine.exchanges.get_or_insert(partner.server, Exchange { partner: Name(partner.server) })
   exchange.links = partner.links.map(link => Name(link))
   has_dead_link = partner.links.any(link => @wires[number_of(link)].is_dead)
-  meets_a_wall = not partner.links.is_empty() and (machine.is_walled_in or other.is_walled_in)
+  meets_a_wall = not partner.links.is_empty()
+    and (machine.is_walled_in or other.is_walled_in)
+    and not machine.is_open_to.has(number_of(partner.server))
   if machine.is_broken or other.is_broken or not other.is_on or has_dead_link or meets_a_wall {
     exchange.failed_at = now
     for link in partner.links { @wires[number_of(link)].was_on_failed_route = true }
