@@ -1,12 +1,7 @@
 # Notes
 
 ## Open questions
-- **Is it right that a preferred server gives way when it can't reach other offices?** One that
-  works inside its office, but is kept in by a firewall, is never stuck. If it kept the job, its
-  office would be cut off for good, and in the end isolated, though another holder could use the
-  link. So its preference is suspended, as below. Reports can't tell that from a long outage of the
-  links, so after one of those another holder may have the job for up to 90 minutes, and makes at
-  least the first exchange.
+None.
 
 ## Rules that must always hold
 1. All healthy holders of a folder, stuck ones too, are connected whenever the available links allow
@@ -70,6 +65,12 @@
   Holders that aren't stuck come first, and of those the preferred. Then one that has reached another
   office in the last 30 minutes keeps the job. Otherwise it goes to the holder with the fewest failing
   partners, and then by name. If they're all stuck, a preference only comes before the name.
+- Turns in pairs replace the failing partners and the name, if just two offices have healthy holders,
+  their failures with each other span more than 30 minutes, and the usual pair has failed. The pair that
+  last worked comes first unless it has failed, then those that haven't in the usual order, and then the
+  one that failed longest ago. Preferences play no part in that, and then apply in their own offices.
+- A pair has failed once both ends report a failure, or one reports two, more than 30 minutes after
+  either's last success with the other.
 - A preference is suspended for a folder once the server's failures with other offices span more than
   30 minutes, with no success with one since the first. Such a success ends that, and being stuck
   starts the count again. The server is tried again while its last failure is over 90 minutes old and

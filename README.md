@@ -66,6 +66,14 @@ for as long as it would by that order.
   one success ends this. Each try that fails loses an exchange, so remove its preference until it's
   mended.
 
+**While nothing crosses between two offices,** their holders take turns as gateways in pairs, and a pair
+that works keeps the job. That takes the place of the failing partners and the name. A turn lasts until
+both have tried and reported it, which is up to 25 minutes of open link. So a pair that works is found
+within 6 hours of open link, or 8 if some servers are preferred, plus the time that failed attempts take.
+**That's promised only where just those two offices hold the folder, with up to three holders each,** and
+for servers that check in every 5 minutes. A stuck holder gets no turn while another in its office isn't
+stuck.
+
 A folder's **target** is the lesser of its `target_delay_minutes` and half its deletion memory, so
 every folder has one. A link's *wait* is the longest that it's closed, and it's *too slow* if that
 plus 30 minutes is more than the target. There are three plans. Each goes past stuck offices and then
@@ -278,8 +286,8 @@ no attempts, or reports none, isn't seen to fail.
 - The choice doesn't look at other offices' preferences. **Those can still change it later,** through
   the failures that they cause, as in bug 2 of REVIEWS.md.
 
-Finding who is stuck, ranking holders by their reports and names, and that the plan uses the gateway
-that was chosen are only tested.
+Finding who is stuck, ranking holders by their reports, turns and names, and that the plan uses the
+gateway that was chosen are only tested.
 
 **Proved, of the steps that record a check-in or a restart.** That a request takes those steps, and
 that a report's exchanges are stored, are only tested.
@@ -323,6 +331,8 @@ that a report's exchanges are stored, are only tested.
   can keep the job, and stop changes for good, as REVIEWS.md shows.
 - That while the reports are the same, a preference changes no route or delay, and no gateway but one
   that its own server takes (rule 15). The whole order of gateways is compared with a slow model.
+- That two offices find the one pair that works in that time, and changes then cross every hour, with up
+  to three servers in each that check in at their own minutes.
 - That a folder settles on one plan after an old failure, in such companies.
 - Routing around failures and isolation together, in such companies with a memory of four days. Who
   is a source, and that nobody is isolated needlessly, are checked against what really happened.

@@ -35,11 +35,16 @@ fn Outcomes.failure_after_success(self, margin: Duration) -> Moment? {
   if @succeeded_at is some(at) and at >= failed_at - margin { none } else { failed_at }
 }
 
+// The ranks of a holder whose turn it is (src/turns.stet), and of one that's reaching other
+// offices.
+pub const turn_rank = -1
+pub const reaching_rank = 0
+
 // Other things being equal, the holder with the lowest rank is its office's gateway. One that's
 // reaching other offices keeps the job even if some partner fails, or one broken branch would
 // unseat each gateway of a hub.
 pub fn gateway_rank(reached_outside_at: Moment?, failing_partners: Int, now: Moment) -> Int {
-  if is_reaching(reached_outside_at, now) { 0 } else { 1 + failing_partners }
+  if is_reaching(reached_outside_at, now) { reaching_rank } else { 1 + failing_partners }
 }
 
 fn is_reaching(reached_outside_at: Moment?, now: Moment) -> Bool {
@@ -49,6 +54,12 @@ fn is_reaching(reached_outside_at: Moment?, now: Moment) -> Bool {
 // The first and the last of a server's failures with other offices, or with one partner, since it
 // last succeeded there.
 pub data Streak { from: Moment, until: Moment }
+
+pub fn Streak.is_long(self) -> Bool { @until > @from + patience }
+
+pub fn Streak.spanning(self, other: Streak) -> Streak {
+  Streak { from: min(@from, other.from), until: max(@until, other.until) }
+}
 
 // `before` is the streak that the server had there.
 pub fn Outcomes.streak(self, before: Streak?) -> Streak? {
@@ -65,5 +76,5 @@ pub fn Streak.suspends_preference(self, office_reached_outside_at: Moment?, now:
   // would make it fail every time.
   is_due_a_retry =
     is_reaching(office_reached_outside_at, now) and now > @until + retry_after + patience
-  @until > @from + patience and not is_due_a_retry
+  @is_long() and not is_due_a_retry
 }

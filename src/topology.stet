@@ -9,6 +9,7 @@ import ./plan { Holder, Plan }
 import ./replica { Replica }
 import ./routing { Edge, Network, Weight }
 import ./state { max_cost, max_offices, Folder, Link, State }
+import ./turns { Contender }
 
 part proofs/topology
 
@@ -194,6 +195,28 @@ fn Topology.preferred_among(self, replicas: [(Text, Replica)], now: Moment) -> S
   preferred
 }
 
+fn usual_rank(replica: Replica, now: Moment) -> Int {
+  failures.gateway_rank(replica.reached_outside_at, replica.failing_partners, now)
+}
+
+// The holders of one folder whose turn it is to try to reach each other.
+fn Topology.on_turn_among(
+  self,
+  replicas: [(Text, Replica)],
+  deadlines: [Moment],
+  now: Moment,
+) -> List<Text> {
+  var healthy = List<Contender>()
+  for position, (server, replica) in replicas {
+    if replica.is_online(now) and not replica.is_isolated() and now <= deadlines[position] {
+      office = number_of(@server_offices, server)
+      healthy.push(Contender { server, office, rank: usual_rank(replica, now), replica })
+    }
+  }
+
+  turns.pair_among(healthy)
+}
+
 // The plan for a folder. Its holders are in the order of their names.
 pub fn Topology.plan_for(self, state: State, name: Str, folder: Folder, now: Moment) -> Choice {
   // All healthy holders are connected whenever the available links allow it.
@@ -259,6 +282,7 @@ pub fn Topology.plan_for(self, state: State, name: Str, folder: Folder, now: Mom
 
   (replicas, deadlines) = isolation.deadlines_of(state, name, folder, now)
   preferred = @preferred_among(replicas, now)
+  on_turn = @on_turn_among(replicas, deadlines, now)
   var holders = List<Holder>()
   for position, (server, replica) in replicas {
     invariant every holder in holders {
@@ -286,9 +310,7 @@ pub fn Topology.plan_for(self, state: State, name: Str, folder: Folder, now: Mom
       is_stuck: replica.is_stuck,
       is_preferred: preferred.has(server),
       deadline: deadlines[position],
-      gateway_rank: failures.gateway_rank(
-        replica.reached_outside_at, replica.failing_partners, now,
-      ),
+      gateway_rank: if on_turn.has(server) { failures.turn_rank } else { usual_rank(replica, now) },
     })
   }
 

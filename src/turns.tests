@@ -135,3 +135,18 @@ test "turns wait while the link is closed, and the pair has the job whenever it 
   _ = walls.live(hours: 3 * 24)
   expect walls.live(hours: 1)
 }
+
+test "while they take turns, a preference doesn't change the other office's gateway" (seed: u32) {
+  var rng = random.new(seed), walls = Walls(edit rng, hours.all_week)
+  walls.wall_in_all()
+  _ = walls.live(hours: 2 + rng.below(4))
+  edit company = walls.company
+  preferred = rng.below(company.machines.size)
+  others = company.running()
+    .filter(it => company.machines[it].office != company.machines[preferred].office)
+  expect company.state.replicas.update(("docs", "{preferred}"), it => it.failing_outside = none)
+  before = others.map(it => company.assignment_of(it, walls.now).is_gateway)
+  company.set_preferred(preferred, true)
+  expect company.assignment_of(preferred, walls.now).is_gateway
+  expect others.map(it => company.assignment_of(it, walls.now).is_gateway) == before
+}

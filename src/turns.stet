@@ -1,0 +1,100 @@
+// Has the holders of two offices take turns in pairs, while nothing crosses between them.
+//
+// If each office only chooses by its own failures, both can change gateways in step and never meet
+// on the pair that works. Turns go by reports and not by the clock, so none is lost to a link
+// that's closed. Preferences are left out, so that one can't change the other office's gateway
+// (rule 15).
+import ./failures { Outcomes }
+import ./replica { Replica }
+
+// A healthy holder, and its rank in the usual order.
+pub data Contender { server: Str, office: Size, rank: Int, replica: read Replica }
+
+// The two whose turn it is. There are none unless just two offices have healthy holders, and the
+// usual order would pair two that have failed with each other.
+pub fn pair_among(healthy: [Contender]) -> List<Text> {
+  office = healthy.first()?.office else return []
+  (here, there) =
+    (healthy.filter(it => it.office == office), healthy.filter(it => it.office != office))
+  if there.is_empty() or there.any(it => it.office != there[0].office) { return [] }
+  if not have_long_failed(here, there) { return [] }
+
+  (first, second) = (front_runners(here), front_runners(there))
+  if failed_at(first[0], second[0]) is none { return [] }
+  (a, b) = last_to_work(first, second) else longest_waiting(first, second)
+  [first[a].server, second[b].server]
+}
+
+// A first failure is left to the usual order, which mends most.
+fn have_long_failed(here: [Contender], there: [Contender]) -> Bool {
+  var all: failures.Streak? = none
+  for (side, others) in [(here, there), (there, here)] {
+    names = Set.of(others.map(it => it.server))
+    for holder in side {
+      for partner, streak in holder.replica.failing_with {
+        if names.has(partner) { all = streak.spanning(all else streak) }
+      }
+    }
+  }
+
+  all?.is_long() == true
+}
+
+// In the usual order, those of an office that nobody comes before for being stuck or reaching out.
+fn front_runners(holders: [Contender]) -> List<Contender> {
+  sorted = holders.sorted_by(it => (it.replica.is_stuck, it.rank))
+  best = sorted[0]
+  sorted.filter(it => {
+    it.replica.is_stuck == best.replica.is_stuck
+      and (it.rank == failures.reaching_rank) == (best.rank == failures.reaching_rank)
+  })
+}
+
+// When the two last lost their turn, unless they've worked since. One end may try before the other
+// has its new list, so it takes a failure from each, or else two from one.
+fn failed_at(a: Contender, b: Contender) -> Moment? {
+  at = match (a.replica.failing_with.get(b.server), b.replica.failing_with.get(a.server)) {
+    (some(first), some(second)) => min(first.until, second.until)
+    (some(only), none) | (none, some(only)) if only.from < only.until => only.until
+    else => return none
+  }
+
+  succeeded_at =
+    failures.later(a.replica.exchanges.get(b.server), b.replica.exchanges.get(a.server))
+  Outcomes { succeeded_at, failed_at: at }.blamed_failure()
+}
+
+// The positions of the pair with the latest success, unless it has failed since.
+fn last_to_work(first: [Contender], second: [Contender]) -> (Size, Size)? {
+  successes =
+    successes_of(first, second) + successes_of(second, first).map(((at, b, a)) => (at, a, b))
+  (_, a, b) = try successes.max()
+  if failed_at(first[a], second[b]) is none { (a, b) } else { none }
+}
+
+// Each success that one of `holders` has had with one of `others`, and the positions of the two.
+fn successes_of(holders: [Contender], others: [Contender]) -> List<(Moment, Size, Size)> {
+  var positions = Map<Str, Size>(), successes = List<(Moment, Size, Size)>()
+  for position, other in others { positions[other.server] = position }
+  for position, holder in holders {
+    for partner, at in holder.replica.exchanges {
+      if positions.get(partner) is some(other) { successes.push((at, position, other)) }
+    }
+  }
+
+  successes
+}
+
+// The positions of the first pair that hasn't failed, or else of the one that failed longest ago.
+fn longest_waiting(first: [Contender], second: [Contender]) -> (Size, Size) {
+  var oldest: (Moment, Size, Size)? = none
+  for a, here in first {
+    for b, there in second {
+      turn = (failed_at(here, there) else return (a, b), a, b)
+      oldest = min(oldest else turn, turn)
+    }
+  }
+
+  (_, a, b) = oldest else panic("each office has a front runner")
+  (a, b)
+}
