@@ -21,6 +21,33 @@ test "a server may only check in, and a stranger may only ask if the service is 
   })
 }
 
+// This finds the routes by itself too.
+test "saving anything under a bad name gets 400, with the rule for names" {
+  with_server(() => {
+    add_offices(["paris", "rome"])
+    bodies = Map.of_pairs([
+      ("/offices", `{}`),
+      ("/links", `{"offices":["paris","rome"],"cost":1}`),
+      ("/servers", `{"office":"paris"}`),
+      ("/folders", `{"deletions_remembered_days":30}`),
+    ])
+
+    for (method, pattern) in served_routes() {
+      if method != "PUT" { continue }
+      list = pattern.trim_suffix("/:name")
+      (body, before) = (bodies.get(list) else panic("give it a sound body"), admin().get(list).body)
+      for name in ["FS01", ".hidden", "a%20b", "%C3%A9", "a".repeat(65)] {
+        reply = admin().put("{list}/{name}", body)
+        expect reply.status() == 400 and reply.text_at("message").contains("1 to 64 of a-z, 0-9")
+        expect admin().delete("{list}/{name}").status() == 404
+      }
+
+      expect admin().get(list).body == before
+      expect admin().put("{list}/fs01", body).status() == 201
+    }
+  })
+}
+
 fn set_up(name: Str) -> Customer {
   (here, there) = ("{name}-here", "{name}-there")
   add_offices([here, there])

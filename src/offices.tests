@@ -6,7 +6,7 @@ with scenarios
 test "an administrator adds an office, and it survives a crash" {
   with_server(() => {
     expect anonymous().put("/offices/paris", `{}`).status() == 401
-    expect admin().put("/offices/Paris", `{}`).status() == 404
+    expect admin().put("/offices/Paris", `{}`).status() == 400
     expect admin().put("/offices/paris", `{}`).status() == 201
     kill()
     start([])
