@@ -205,7 +205,8 @@ few minutes still has to be rebuilt.
 
 It takes up to 1,000 offices, 5,000 links, 2,000 servers and 1,000 folders, and 100 folders on one
 server. A check-in may list 2,000 partners for a folder, former ones included, and be up to 48 MiB.
-A name is 1 to 64 of `a-z`, `0-9`, `-`, `_` and `.`, and doesn't begin with `.`.
+A name is 1 to 64 of `a-z`, `0-9`, `-`, `_` and `.`, and doesn't begin with `.`. Saving anything
+under another gets 400, with that rule.
 
 On four cores it keeps up with 2,000 servers that share 10 folders, even if all of those miss their
 targets. If they share 100, it falls behind, and they begin to seem offline. Servers are trusted: one

@@ -38,7 +38,8 @@ fn list(_: Admin, request: Request, wanted: WantedPage) -> Listing<FolderView> {
   })
 }
 
-fn put(admin: Admin, request: Request, name: Name, settings: FolderSettings) -> Response {
+fn put(admin: Admin, request: Request, name: Text, settings: FolderSettings) -> Response {
+  names.check(name)
   database.write(request, admin, (state, tx) => {
     is_new = not state.folders.has(name)
     FolderSettings { deletions_remembered_days: days, target_delay_minutes } = settings

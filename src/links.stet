@@ -57,7 +57,8 @@ fn list(_: Admin, request: Request, wanted: WantedPage) -> Listing<LinkView> {
   })
 }
 
-fn put(admin: Admin, request: Request, name: Name, settings: LinkSettings) -> Response {
+fn put(admin: Admin, request: Request, name: Text, settings: LinkSettings) -> Response {
+  names.check(name)
   link = Link {
     offices: (settings.offices[0], settings.offices[1]),
     cost: settings.cost,

@@ -1,8 +1,19 @@
 // The names of offices, links, servers and folders.
+import error
 
 // Upper case is left out so that a host name has only one spelling.
 pub type Name = Text
   where is_name(it), "must be 1 to 64 of a-z, 0-9, '-', '_' and '.', and not begin with '.'"
+
+// For a path's name that's to be saved. One that was read as a Name would get 404, and no reason.
+pub fn check(name: Str) {
+  if not is_name(name) {
+    fail error.bad_request(
+      "A name must be 1 to 64 of a-z, 0-9, '-', '_' and '.', and not begin with '.'.",
+      code: "bad_name",
+    )
+  }
+}
 
 fn is_name(text: Str) -> Bool {
   1 <= text.size <= 64

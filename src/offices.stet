@@ -31,7 +31,8 @@ fn list(_: Admin, request: Request, wanted: WantedPage) -> Listing<OfficeView> {
   })
 }
 
-fn put(admin: Admin, request: Request, name: Name, settings: OfficeSettings) -> Response {
+fn put(admin: Admin, request: Request, name: Text, settings: OfficeSettings) -> Response {
+  names.check(name)
   database.write(request, admin, (state, _) => {
     is_new = not state.offices.has(name)
     office = Office { description: settings.description }

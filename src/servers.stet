@@ -50,7 +50,8 @@ fn list(_: Admin, request: Request, wanted: WantedPage) -> Listing<ServerView> {
 }
 
 // Registers a server, or replaces its settings, which may move it to another office.
-fn put(admin: Admin, request: Request, name: Name, settings: ServerSettings) -> Response {
+fn put(admin: Admin, request: Request, name: Text, settings: ServerSettings) -> Response {
+  names.check(name)
   database.write(request, admin, (state, _) => {
     is_new = not state.servers.has(name)
     var server = state.servers.get(name) else Server { office: settings.office }
