@@ -557,6 +557,16 @@ test "an administrator sees which offices are cut off, and why" {
   })
 }
 
+test "a folder whose holders are all offline or isolated has no worst delay" {
+  with_server(() => {
+    Company { p1, r1, .. } = company()
+    expect summary("worst_delay_minutes") == "0"
+    all_check_in([p1, r1])
+    wait(each(1h, day * 31))
+    expect summary("healthy") == "0" and summary("worst_delay_minutes") == "null"
+  })
+}
+
 // This runs many times, with a crash, a power loss or a disk fault at each write in turn.
 test "whatever fails, a server that comes back too late is isolated" {
   with_server(() => {
