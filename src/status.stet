@@ -123,6 +123,11 @@ fn summarize(state: State, topology: Topology, name: Str, chosen: Choice) -> Sum
     }
   }
 
+  // A delay is only shown if some holder could pass a change on, or nobody holds the folder.
+  claim if result.worst_delay_minutes is not none {
+    chosen.plan.holders.is_empty() or chosen.plan.holders.any(holder => holder.is_healthy())
+  }
+
   plan = chosen.plan
   var healthy_by_office = Map<Size, Size>()
   for holder in plan.holders {
