@@ -137,4 +137,4 @@ None.
 - An office is cut off if it's outside the group with the most healthy holders, or in the list that
   goes by links alone, with the most offices. A tie goes by name.
 - The worst delay is between healthy holders, allows a quarter of an hour for each exchange whatever
-  its size, and is null if some of them are cut off.
+  its size, and is null if some of them are cut off, or the folder has holders and none is healthy.

@@ -272,6 +272,7 @@ that was restored, are only tested.
 - The target is no more than what's saved, and no more than half the memory. A summary only says that
   it's met if it lists no office as cut off, the plan's delay is within it, and neither of two partners
   that exchange both ways is on record as failing with the other.
+- No worst delay is shown for a folder that has holders, but no healthy one.
 
 How each plan weighs the links, working out its delay, finding who is cut off, and which failures are
 put on record are only tested. **The delay assumes that every exchange works,** and a server that makes

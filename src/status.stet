@@ -24,7 +24,7 @@ data CutOffView is Json { office: Text, reason: Reason }
 
 data FailingExchange is Json { server: Text, partner: Text }
 
-// `worst_delay_minutes` is null if a change may never reach some healthy holder.
+// `worst_delay_minutes` is null if a change may never reach some healthy holder, or none is.
 data Summary {
   name: Text,
   worst_delay_minutes: Int?,
@@ -147,9 +147,11 @@ fn summarize(state: State, topology: Topology, name: Str, chosen: Choice) -> Sum
 
   cut_off = cut_off_views(topology, members.sorted_by(member => member.office), joins)
 
-  is_whole = cut_off.all(office => office.reason is :no_healthy_holder)
+  has_no_source = not plan.holders.is_empty() and not plan.holders.any(it => it.is_healthy())
+  is_whole = not has_no_source and cut_off.all(office => office.reason is :no_healthy_holder)
   failing = failing_exchanges(state, name, plan)
-  meets_target = cut_off.is_empty() and failing.is_empty() and chosen.delay <= chosen.target
+  meets_target =
+    is_whole and cut_off.is_empty() and failing.is_empty() and chosen.delay <= chosen.target
   Summary {
     name,
     worst_delay_minutes: if is_whole { chosen.delay.seconds() / 60 } else { none },
