@@ -3,8 +3,8 @@
 
 Every server holds SHARED_FOLDERS folders, and one sends the largest report. Each office is given a
 preferred gateway, and the folders targets that they all miss. Then links and servers fail, and one
-is restored from a backup. PROGRAM is the server, which saves its data in the current folder and
-listens on PORT.
+is renamed and restored from a backup. PROGRAM is the server, which saves its data in the current
+folder and listens on PORT.
 """
 import http.client
 import json
@@ -164,6 +164,24 @@ def miss_every_target(keys):
     timed("a tenth of the check-ins, all late", lambda: for_each(count, lambda n: check_in(keys[1 + n], SHARED_FOLDERS, [0])))
 
 
+def rename_the_hub(keys):
+    """It's given another name, and then its own again, which changes every holder's row."""
+    succeeded_at = datetime.now(timezone.utc).isoformat()
+
+    def report():
+        exchanges = [{"partner": server_name(n), "succeeded_at": succeeded_at} for n in range(1, SERVERS)]
+        folders = [{"name": f"f{number}", "exchanges": exchanges} for number in range(FOLDERS_PER_SERVER)]
+        return call("POST", "/check-in", {"folders": folders}, token=keys[0])
+
+    report()
+    for old, new in [(0, 2 * SERVERS), (2 * SERVERS, 0)]:
+        call("DELETE", f"/servers/{server_name(old)}", status=204)
+        keys[0] = add_server(new)
+        assert timed("a rename of the hub", report)["folders"][0]["status"] == "healthy"
+        succeeded_at = datetime.now(timezone.utc).isoformat()
+        report()
+
+
 def restore_the_hub(keys):
     """The server that joins all the others is restored, which changes every holder's row."""
     for days_ago, isolated in [(59, 0), (61, 1)]:
@@ -220,6 +238,7 @@ def main():
         miss_every_target(keys)
         retry_elsewhere(keys[0])
         break_things(keys)
+        rename_the_hub(keys)
         restore_the_hub(keys)
         partners = partners_in_plan()
 
