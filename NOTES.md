@@ -1,7 +1,9 @@
 # Notes
 
 ## Open questions
-None.
+- **Should a rebuild on the side of a split that later grows larger be followed up?** It's bug 4 of
+  REVIEWS.md, which no ticket has asked for. Both sides can then stay sources for too long, so
+  README.md lists it among rule 2's limits.
 
 ## Rules that must always hold
 1. All healthy holders of a folder, stuck ones too, are connected whenever the available links allow
@@ -112,6 +114,7 @@ None.
   isolation. Removing the folder forgets it.
 - A server that starts to list a folder is taken for the newest copy whose last success it repeats. If
   that copy's name is out of use, the success may be later, up to 30 minutes after it went out of use.
+  If not, it has to be the very same, and the partner has to confirm it under that name alone.
   It takes on that name's side, first listing, silences and restore, and its isolation unless it has
   had a success since. The old name then weighs only as a former holder.
 - A name that was out of use, and comes back without its last success or a backup's, stands for

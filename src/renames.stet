@@ -72,7 +72,8 @@ fn Arrival.follows(self, state: State, name: Str, replica: Replica) -> Moment? {
     // A name that's still in use needs the very same success, which is only confirmed under it.
     reported == at
       and state.replicas.get((@folder, partner)) is some(it)
-      and it.exchanges.has(name)
+      and it.exchanges.get(name) is some(confirmed_at)
+      and confirmed_at + longest_unreported >= at
       and not it.exchanges.has(@server)
   } else {
     reported <= (replica.released_at else replica.seen_at) + longest_unreported

@@ -68,6 +68,16 @@ test "the old names may be removed afterward, or never" {
   expect offices.isolated_at(day(30) + 1m) == ["b1", "b2", "b8", "b9"]
 }
 
+test "a new server isn't taken for one that met the same partner at the same time" {
+  var offices = split_until(20, ["h1", "h2"], ["b1"])
+  offices.now = day(21)
+  for server in ["h2", "h3"] { offices.meet("h1", server, offices.now) }
+  offices.all_check_in(["h2", "h3", "h1"])
+  offices.disks["h3"] = Disk {}
+  offices.check_in("h3")
+  expect offices.deadline_of("h3") == day(51)
+}
+
 test "a server that was switched off is still just back under its new name" {
   var offices = split(["h1"], ["b1"])
   offices.live(from: 1, to: 29, [["h1"]])
