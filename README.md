@@ -150,7 +150,9 @@ Saving the dead link with `is_up` false ends either.
 **When a split outlasts the memory,** the side with more holders in use goes on, and the other is
 isolated. A holder isn't in use if it has been silent for more than half the memory, or has come back
 from such a silence within the memory. **Shorter silences still count as use,** so two servers that
-were off for the first 15 days of 30 outweigh one that was on throughout.
+were off for the first 15 days of 30 outweigh one that was on throughout. If this service is itself down
+for more than half the memory, every holder has been silent, so for a whole memory a side with a new
+server outweighs one without.
 
 To go on from the other copy, act before its server sets it aside. Remove the servers that are still
 sources, restart the folder from the copy that you want, and register them again. They're then isolated,

@@ -216,6 +216,7 @@ data Outage {
   backups: List<Backup> = [],
   restored: Set<Text> = Set(),
   rebuilt: Set<Text> = Set(),
+  all_came_back_on: Int? = none,  // Nobody had checked in for more than half the memory.
 }
 
 const larger_paris: List<Text> = ["p1", "p2", "p3", "p4", "p5"]
@@ -225,6 +226,7 @@ fn Outage.new(edit rng: random.Rng) -> Outage {
   var outage = Outage { offices: Offices(), split: 10 + rng.below(19), originals: copy originals }
   for number in 0..=outage.split {
     if 0 < number < outage.split and rng.below(4) > 0 { continue }
+    if number - outage.today() > 15 { outage.all_came_back_on = number }
     outage.offices.live(from: number, to: number, [larger_paris, link, originals])
     outage.share(originals, Holding { really: number, at_best: number })
   }
@@ -235,6 +237,12 @@ fn Outage.new(edit rng: random.Rng) -> Outage {
 fn Outage.today(self) -> Int { (@offices.now - day(0)).seconds() / (24 * 3_600) }
 
 fn Outage.was_all_restored(self) -> Bool { @originals.all(server => @restored.has(server)) }
+
+// Paris's servers don't count while they're just back from a long silence, but a new one in Rome
+// does.
+fn Outage.is_rome_larger(self) -> Bool {
+  @all_came_back_on is some(number) and @today() <= number + 30 and @holdings.size > @originals.size
+}
 
 fn Outage.share(edit self, servers: [Text], holding: Holding) {
   for server in servers {
@@ -304,13 +312,16 @@ fn Outage.exchange(edit self, servers: [Text]) {
 }
 
 // A source's deadline isn't early, unless it and all the old copies were restored. Nor is it late,
-// unless Rome has had outages of its own, which may add up.
+// unless Rome has had outages of its own, which may add up, or is the larger side.
 fn Outage.check(self, has_own_outages: Bool) {
   expect @offices.isolated().all(server => @holdings.has(server))
   for server in @sources() {
     deadline = @offices.deadline_of(server) else panic("it's a source")
     Holding { really, at_best } = @holding_of(server)
-    if at_best is some(number) and not has_own_outages { expect deadline <= day(number + 30) }
+    if at_best is some(number) and not has_own_outages and not @is_rome_larger() {
+      expect deadline <= day(number + 30)
+    }
+
     if really is some(number) and not (@was_all_restored() and @restored.has(server)) {
       expect deadline >= day(number + 30)
     }
@@ -346,6 +357,10 @@ test "exchanges in a cut-off office make a copy just as current as the best that
 
 test "a new server that's restored twice doesn't hide the split once its partner is rebuilt" {
   live_through_outage(133656, has_own_outages: false)
+}
+
+test "a new server can outweigh a side whose servers are all just back from a long silence" {
+  live_through_outage(5, has_own_outages: false)
 }
 
 test "a restore that's taken back makes no partner more current" {
