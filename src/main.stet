@@ -39,7 +39,9 @@ pub fn main() {
 
   // Check the settings first, since opening the data may upgrade it, and that can't be undone.
   http_config.validate(host)
-  with saved_state.Store = database.open() {
+
+  // A restore, or a name that's handed over, can change every holder's row of 100 folders.
+  with saved_state.Store = database.open(saved_state.Options { max_change_bytes: 256 << 20 }) {
     cores.each(config.core_count(port), _ => {
       http.serve(
         host,
