@@ -88,6 +88,11 @@ def check_in(key, folder_count, partners, status=200, days_ago=0):
     return call("POST", "/check-in", {"folders": folders}, status, key)
 
 
+def usual_check_in(keys, number):
+    """One that's going to be stuck reports no success, or losing it would be a restore."""
+    return check_in(keys[number], SHARED_FOLDERS, [0] if number % 10 else [])
+
+
 def report_failures(key, folder_count, routes):
     """Reports no success, and a failure over each route with a different partner."""
     failed_at = datetime.now(timezone.utc).isoformat()
@@ -161,7 +166,7 @@ def miss_every_target(keys):
     assert {folder["name"] for folder in late} == {f"f{number}" for number in range(SHARED_FOLDERS)}
 
     count = SERVERS // 10
-    timed("a tenth of the check-ins, all late", lambda: for_each(count, lambda n: check_in(keys[1 + n], SHARED_FOLDERS, [0])))
+    timed("a tenth of the check-ins, all late", lambda: for_each(count, lambda n: usual_check_in(keys, 1 + n)))
 
 
 def rename_the_hub(keys):
@@ -223,7 +228,7 @@ def main():
     server = start()
     try:
         keys = timed("registering everything", fill)
-        timed("every server's check-in", lambda: for_each(SERVERS, lambda n: check_in(keys[n], SHARED_FOLDERS, [0])))
+        timed("every server's check-in", lambda: for_each(SERVERS, lambda n: usual_check_in(keys, n)))
         reply = timed("the largest check-in", lambda: check_in(keys[0], FOLDERS_PER_SERVER, range(SERVERS)))
         partners = partners_in_plan()
         assert {partner["server"] for partner in reply["folders"][0]["partners"]} == partners[server_name(0)]
