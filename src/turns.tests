@@ -16,6 +16,7 @@ fn gateways() -> List<Text> {
 }
 
 test "the one pair that works is found within 6 hours, and keeps the job" with scenarios {
+  set_time_limit(120s)
   with_server(() => {
     working = each<(Text, Text)>(("h2", "b1"), ("h1", "b2"), ("h2", "b2"))
     var sites = Sites(["h1", "h2", "b1", "b2"])
