@@ -1,42 +1,32 @@
 # Notes
 
-## Open questions
-- **Should a rebuild on the side of a split that later grows larger be followed up?** It's bug 4 of
-  REVIEWS.md, which no ticket has asked for. Both sides can then stay sources for too long, so
-  README.md lists it among rule 2's limits.
-
 ## Rules that must always hold
 1. All healthy holders of a folder, stuck ones too, are connected whenever the available links allow
-   it.
+   it, whatever the target. So when a link dies and another route works, changes go on arriving by
+   that route, whatever the hours of the two. The one exception to that is where the rules about blame
+   and stuck offices choose the dead link, since they win. README.md gives that limit.
 2. A server that was absent for longer than deletions are remembered is never a source until it's
    rebuilt, whatever is renamed, within the limits in README.md. The one exception is that an
    administrator may restart a folder from one copy, when every holder is isolated.
 3. Partners always both hold the folder that they exchange.
-4. A folder travels by the cheapest, the balanced or the quickest tree, as its target decides. Each
-   goes past stuck offices and then avoids failing links, and uses only links that are up and open.
+4. A folder travels by the cheapest, the balanced or the quickest tree. Each goes past stuck offices
+   and then avoids failing links, and uses only links that are up and open. The folder's delay is
+   within its target whenever one of the three's is. A target never makes the delay longer than the
+   cheapest plan's, and costs nothing when that plan meets it. It's never shown as met when a change
+   could take longer, or while partners report that they keep failing.
 5. An administrator is never shown a shorter delay than the plan can take, and every office that's
    cut off is shown.
 6. Only administrators change the network, and a server checks in only as itself.
-7. When a link dies and another route works, changes go on arriving by that route, whatever the
-   hours of the two. The one exception is where the rules about blame and stuck offices choose the
-   dead link, since they win. README.md gives that limit.
-8. A stuck server never keeps apart other offices that the links can join without it.
-9. A success that a server has reported over one route never clears or excuses a link outside that
+7. A stuck server never keeps apart other offices that the links can join without it.
+8. A success that a server has reported over one route never clears or excuses a link outside that
    route.
-10. If two offices' only way to each other is a pair of direct links, and one dies while the other is
-    always open and works, changes cross at least once an hour from when the dead one is first
-    blamed, whatever its hours. That's promised only for servers that check in every 5 minutes.
-11. While all servers report truly, the order of their first check-ins never gets the larger side of
+9. If two offices' only way to each other is a pair of direct links, and one dies while the other is
+   always open and works, changes cross at least once an hour from when the dead one is first blamed,
+   whatever its hours. That's promised only for servers that check in every 5 minutes.
+10. While all servers report truly, the order of their first check-ins never gets the larger side of
     a split isolated.
-12. A folder is never shown as meeting its target when a change could take longer, or while its
-    partners report that they keep failing. Its delay is within the target whenever one of the three
-    plans' is.
-13. A target never makes the delay longer than the cheapest plan's, and costs nothing when that plan
-    meets it.
-14. Rules 1 and 7 hold whatever the target.
-15. A preference never changes the gateway of another office, or of a folder that the server doesn't
+11. A preference never changes the gateway of another office, or of a folder that the server doesn't
     hold, while the servers report the same.
-16. While no server is preferred, every plan is as it would be without that setting.
 
 ## Other rules
 - A server is absent if it's silent, or checks in but can't exchange, and each folder is judged by
@@ -59,7 +49,7 @@
   that a folder compares has such a link, but the one that it would use tries none in that route's
   hours, all three are worked out as if those links were failing. That choice is used if its routes
   differ, even if a cheaper or quicker plan has such a link on a route that's closed in those hours.
-  Rules 4, 12 and 13 and `cheapest_cost` then go by those three.
+  Rule 4 and `cheapest_cost` then go by those three.
 - `failing_exchanges` goes by the last report alone, however old its failure is, and includes spare
   routes. So former partners that once failed are listed when they're paired again, until they succeed.
 - An empty `late` or `target_delay_minutes` in a query gets 400.
@@ -82,10 +72,10 @@
   gateway only if that's its own office's, or no other can be reached.
 - A link is blamed for a failure over it, unless something crossed it in the 30 minutes before or
   since. A reported route that's never open keeps it failing only for the hour.
-- Rule 10 outranks the rule that a new success counts for its report's `links`. The whole exception
+- Rule 9 outranks the rule that a new success counts for its report's `links`. The whole exception
   is that it doesn't clear a blamed link if a failure follows it in less than 5 minutes.
 - A report's `links` changes when an attempt ends, and not when it begins.
-- For rule 10, changes are crossing while an exchange is under way. Two that take most of a quarter
+- For rule 9, changes are crossing while an exchange is under way. Two that take most of a quarter
   of an hour can end a few minutes more than an hour apart.
 - A failed route's hours are those that its links have now, leaving out any that's down or removed.
   Of two routes that failed at the same moment, the one that was reported first counts.

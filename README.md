@@ -267,7 +267,7 @@ plans. No proof covers reading the request or writing the JSON.
 exchanges, as the limits above say. Splits that are older than the service, and chains through a copy
 that was restored, are only tested.
 
-**Proved, of targets (parts of rules 12 and 13):**
+**Proved, of targets (part of rule 4):**
 - The plan's delay is within the target if any of the three plans' is, and is otherwise the shortest
   of theirs. It's never longer than the cheapest plan's, and that plan is the one in use if it's within
   the target. While a link is on trial, those may be the three that avoid it.
@@ -280,7 +280,7 @@ How each plan weighs the links, working out its delay, finding who is cut off, a
 put on record are only tested. **The delay assumes that every exchange works,** and a server that makes
 no attempts, or reports none, isn't seen to fail.
 
-**Proved, of choosing among an office's healthy holders (parts of rules 15 and 16):**
+**Proved, of choosing among an office's healthy holders (part of rule 11):**
 - The gateway is only a stuck holder if they all are.
 - A preferred holder that isn't stuck comes before any that isn't preferred. Among holders that are all
   preferred, or all not, the usual order decides.
@@ -309,7 +309,7 @@ that a report's exchanges are stored, are only tested.
   It leaves that server as the only source, even among former holders, and even if it's switched off.
 - A success only counts for a link that it's reported with. Each server's newest success with a
   registered partner is remembered for each folder. If it's repeated with another route, or with a
-  later failure, it doesn't count again (part of rule 9). Nor does an older one that comes with a later
+  later failure, it doesn't count again (part of rule 8). Nor does an older one that comes with a later
   failure, but without one its route is believed. Routes are compared by a 64-bit hash.
 
 **Checked at every change to the data:**
@@ -323,18 +323,18 @@ that a report's exchanges are stored, are only tested.
 - That each plan has the best tree by its own weighing, and that the right one is chosen (rule 4),
   against a slow model, and that an isolated holder is given a source to rebuild from.
 - The worst delay, who is cut off, and that a change arrives within a target that's shown as met
-  (rules 5 and 12), against a model and against generated companies.
+  (rules 4 and 5), against a model and against generated companies.
 - That `failing_exchanges` lists just the partners that keep failing, in generated companies where
   servers and links break and are mended.
-- That changes go on arriving when a link dies, whatever the target, or a server breaks (rules 7, 8
-  and 14), in generated companies with random daily hours, except where the rules about blame and
+- That changes go on arriving when a link dies, whatever the target, or a server breaks (rules 1
+  and 7), in generated companies with random daily hours, except where the rules about blame and
   stuck offices win. A change is allowed a day for each hop, and one more while the fault is being
   found.
 - That changes also go on arriving, in such companies, when a link dies and some servers are
   preferred, or a preferred one breaks or can't reach any other office. One that only partly works
   can keep the job, and stop changes for good, as REVIEWS.md shows.
 - That while the reports are the same, a preference changes no route or delay, and no gateway but one
-  that its own server takes (rule 15). The whole order of gateways is compared with a slow model.
+  that its own server takes (rule 11). The whole order of gateways is compared with a slow model.
 - That two offices find the one pair that works in that time, and changes then cross every hour, with up
   to three servers in each that check in at their own minutes.
 - That a folder settles on one plan after an old failure, in such companies.
@@ -352,11 +352,11 @@ that a report's exchanges are stored, are only tested.
 - That restored, new and rebuilt servers in a cut-off office don't vouch for each other, and that no
   restore costs another copy what it has, in generated outages that track what each copy holds.
 - That a split which is older than the service isolates the smaller side on time and never the
-  larger, in any order of first check-ins (rule 11), against a slow model and against what really
+  larger, in any order of first check-ins (rule 10), against a slow model and against what really
   happened.
 - That a success does count for the route that it was first reported with, in generated histories.
 - That once a dead link is blamed, changes cross every hour by a direct backup that's always open
-  (rule 10), for two offices with random hours and up to four servers. If exchanges take up to 10
+  (rule 9), for two offices with random hours and up to four servers. If exchanges take up to 10
   minutes, one ends in every hour, whichever servers are preferred. If they take up to 14, one is
   under way in every hour.
 - The other rules about reported failures, who may call each route (rule 6), and crashes and races.

@@ -1,5 +1,5 @@
 // Two offices have a cheap link that dies, and a backup. Their servers check in and exchange at
-// their own minutes, and an exchange may still be running at a check-in. These test rules 9 and 10.
+// their own minutes, and an exchange may still be running at a check-in. These test rules 8 and 9.
 import random
 import ./company { first_monday, Company, Wire }
 import ./hours { Hours, Weekday, Window }

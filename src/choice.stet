@@ -31,7 +31,7 @@ data Candidate { routing: Routing, plan: Plan, delay: Duration }
 
 // A link that's on trial can sway the choice without being tried. The folder would then swap plans
 // for good as the link's failed route opens and closes, and each plan might be closed whenever it's
-// in use. So it keeps to the plan that it has while the link is failing (rule 7).
+// in use. So it keeps to the plan that it has while the link is failing (rule 1).
 pub fn choose(topology: Topology, holders: [Holder], target: Duration) -> Choice {
   claim result.target == target and result.delay == result.plan.delay()
 

@@ -251,7 +251,7 @@ pub fn Company.missed_in_a_day(edit self) -> List<(Int, Int)> {
 }
 
 // Reports can't tell a dead link from the others on its route, or from a broken server. These are
-// the pairs that are joinable without any such suspect, and so are outside rule 7's exception.
+// the pairs that are joinable without any such suspect, and so are outside rule 1's exception.
 pub fn Company.joinable_above_suspicion(self) -> List<(Int, Int)> {
   var wary = copy self
   for edit wire in wary.wires { wire.is_dead = wire.is_dead or wire.was_on_failed_route }

@@ -36,7 +36,7 @@ test "two offices that are stuck behind a dead link go on exchanging" {
 }
 
 // Reports can't tell a dead link from the others on its route, or from a broken server, so about
-// one company in 3,000 does lose changes. That's the exception to rule 7 in NOTES.md.
+// one company in 3,000 does lose changes. That's the exception to rule 1 in NOTES.md.
 fn expect_losses_only_through_suspects(seed: u32) {
   var company = company_with_dead_link(seed)
   lost = company.lost_changes()

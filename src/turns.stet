@@ -3,7 +3,7 @@
 // If each office only chooses by its own failures, both can change gateways in step and never meet
 // on the pair that works. Turns go by reports and not by the clock, so none is lost to a link
 // that's closed. Preferences are left out, so that one can't change the other office's gateway
-// (rule 15).
+// (rule 11).
 import ./failures { Outcomes }
 import ./replica { Replica }
 
