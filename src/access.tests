@@ -1,7 +1,9 @@
 import server/access_test { Customer }
 import server/request_search
 import server/scenarios { anonymous, served_routes }
-import ./scenes { add_folder, add_offices, add_server, admin, check_in, put_link, with_server }
+import ./test_helpers/scenes {
+  add_folder, add_offices, add_server, admin, check_in, put_link, with_server,
+}
 
 with scenarios
 

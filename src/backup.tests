@@ -1,9 +1,9 @@
 // Two offices have a cheap link that dies, and a backup. Their servers check in and exchange at
 // their own minutes, and an exchange may still be running at a check-in. These test rules 8 and 9.
 import random
-import ./company { first_monday, Company, Wire }
 import ./hours { Hours, Weekday, Window }
 import ./instructions { PartnerView }
+import ./test_helpers/company { first_monday, Company, Wire }
 
 // The minutes at which a server checks in, of every 5, and tries its partners, of every 15.
 data Rhythm {

@@ -1,5 +1,5 @@
 import server/scenarios { anonymous }
-import ./scenes { add_folder, add_offices, add_server, admin, check_in, with_server }
+import ./test_helpers/scenes { add_folder, add_offices, add_server, admin, check_in, with_server }
 
 with scenarios
 

@@ -1,9 +1,9 @@
 // The choice is compared with a slow model of README.md's words, which lists every route.
 import random
-import ./company { Company, Wire }
 import ./delay { Hop }
 import ./failures { Outcomes }
 import ./hours { Hours, Weekday, Window }
+import ./test_helpers/company { Company, Wire }
 
 // Offices and links are numbered as in the company.
 data Model {

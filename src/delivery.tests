@@ -2,12 +2,12 @@
 // quarter of an hour at a time, and changes have to go on arriving wherever they still can. That's
 // judged by the links and servers that really work, and not by what the service thinks of them.
 import random
-import ./company {
+import ./hours { Window }
+import ./state { Folder, Server }
+import ./test_helpers/company {
   daily, first_monday, number_of, quarters_per_day, random_company, random_target, Company, Machine,
   Wire,
 }
-import ./hours { Window }
-import ./state { Folder, Server }
 
 // A change that's made as the fault begins has a day to spare, in which to find it. From the second
 // day after that, each day's exchanges have to join all that can be joined.

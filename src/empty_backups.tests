@@ -1,6 +1,6 @@
 // Servers that are restored from a backup which was made before their first exchange.
 import ./isolation
-import ./two_offices { day, Disk, Offices }
+import ./test_helpers/two_offices { day, Disk, Offices }
 
 const everyone: List<Text> = ["b1", "h1", "b2"]
 

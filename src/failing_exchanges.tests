@@ -1,7 +1,7 @@
 // What an administrator is shown while partners report that they keep failing.
 import server/scenarios { kill, start }
-import ./scenes { admin, with_server }
-import ./sites { plan, Sites }
+import ./test_helpers/scenes { admin, with_server }
+import ./test_helpers/sites { plan, Sites }
 
 with scenarios
 

@@ -6,7 +6,9 @@ import ./failures { Outcomes }
 import ./hours { Weekday, Window }
 import ./names { Name }
 import ./reports { Exchange, Exchanges, FolderReport }
-import ./scenes { add_folder, add_offices, add_server, admin, partners, put_link, with_server }
+import ./test_helpers/scenes {
+  add_folder, add_offices, add_server, admin, partners, put_link, with_server,
+}
 
 with scenarios
 

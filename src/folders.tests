@@ -1,5 +1,5 @@
 import server/scenarios { Reply, kill, start }
-import ./scenes { admin, with_server }
+import ./test_helpers/scenes { admin, with_server }
 
 with scenarios
 

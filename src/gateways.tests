@@ -1,11 +1,11 @@
 // Who is chosen as a gateway in generated companies, whose servers are in every kind of condition.
 import random
-import ./company { quarters_per_day, random_company, random_target, Company, Wire }
 import ./failures { Streak }
 import ./hours
 import ./plan { Plan }
 import ./replica { Replica }
 import ./state { Server }
+import ./test_helpers/company { quarters_per_day, random_company, random_target, Company, Wire }
 import ./topology { Topology }
 
 fn Company.plan(self) -> Plan {

@@ -1,6 +1,6 @@
 import tasks
 import server/scenarios
-import ./scenes { add_offices, admin, with_server }
+import ./test_helpers/scenes { add_offices, admin, with_server }
 
 with scenarios
 

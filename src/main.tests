@@ -4,7 +4,7 @@ import tasks
 import server/scenarios { Reply, TestClient, day, kill, move_clock, start, wait }
 import ./names { Name }
 import ./reports { Exchange, Exchanges, FolderReport, Rebuild }
-import ./scenes {
+import ./test_helpers/scenes {
   add_folder, add_offices, add_server, admin, check_in, partners, put_link, with_server,
 }
 

@@ -1,5 +1,5 @@
 import server/scenarios { anonymous, kill, start }
-import ./scenes { add_offices, admin, put_link, with_server }
+import ./test_helpers/scenes { add_offices, admin, put_link, with_server }
 
 with scenarios
 

@@ -4,11 +4,11 @@
 import random
 import server/saved_state
 import ./access
-import ./company { first_monday, quarters_per_day, Company, Machine, Wire }
-import ./isolation
-import ./state { Days }
 import ./folders
 import ./hours
+import ./isolation
+import ./state { Days }
+import ./test_helpers/company { first_monday, quarters_per_day, Company, Machine, Wire }
 
 const branch = 2
 

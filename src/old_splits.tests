@@ -1,7 +1,7 @@
 // Splits that began before the service knew of the folder.
 import random
 import ./isolation
-import ./two_offices { day, paris, rome, Offices }
+import ./test_helpers/two_offices { day, paris, rome, Offices }
 
 // Each office exchanged inside itself 10 minutes ago. Nobody has checked in yet.
 fn parted_on(number: Int) -> Offices {

@@ -4,10 +4,10 @@
 import random
 import server/saved_state
 import ./access
-import ./company { number_of, quarters_per_day, random_company, Company }
 import ./instructions { Assignment }
 import ./isolation
 import ./state { Folder }
+import ./test_helpers/company { number_of, quarters_per_day, random_company, Company }
 
 const memory_days = 4
 const memory = 24h * memory_days

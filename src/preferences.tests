@@ -5,7 +5,9 @@ import server/scenarios { Reply, TestClient, day, kill, start, wait }
 import ./instructions { Assignment }
 import ./names { Name }
 import ./reports { Exchange, Exchanges, FolderReport }
-import ./scenes { add_folder, add_offices, add_server, admin, partners, with_new_key, with_server }
+import ./test_helpers/scenes {
+  add_folder, add_offices, add_server, admin, partners, with_new_key, with_server,
+}
 
 with scenarios
 

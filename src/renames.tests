@@ -1,6 +1,6 @@
 // Servers are renamed, or given old names, while their offices are apart.
 import random
-import ./two_offices { day, split, Disk, Offices }
+import ./test_helpers/two_offices { day, split, Disk, Offices }
 
 const head: List<Text> = ["h1", "h2", "h3"]
 const branch: List<Text> = ["b1", "b2"]

@@ -1,6 +1,6 @@
 // Copies that are restored or new while their office is cut off, and exchange with each other.
 import random
-import ./two_offices { day, paris, rome, Disk, Offices }
+import ./test_helpers/two_offices { day, paris, rome, Disk, Offices }
 
 const link: List<Text> = ["p1", "r1"]
 

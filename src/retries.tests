@@ -2,13 +2,15 @@
 // again, that goes on for good, and a folder mustn't swap between two plans that are each closed in
 // turn.
 import random
-import ./company { daily, quarters_per_day, random_company, random_target, Company, Wire }
+import ./choice { Choice }
 import ./failed_routes
 import ./hours
 import ./names { Name }
 import ./state
+import ./test_helpers/company {
+  daily, quarters_per_day, random_company, random_target, Company, Wire,
+}
 import ./topology { Topology }
-import ./choice { Choice }
 
 fn Company.choice(self) -> Choice {
   Topology.new(@state, @now()).plan_for(@state, "docs", @folder(), @now())

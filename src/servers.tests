@@ -1,5 +1,5 @@
 import server/scenarios
-import ./scenes { add_offices, add_server, admin, with_new_key, with_server }
+import ./test_helpers/scenes { add_offices, add_server, admin, with_new_key, with_server }
 
 with scenarios
 

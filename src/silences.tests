@@ -1,7 +1,7 @@
 // Which side of a split goes on, when servers have been switched off for part of it.
 import random
 import ./isolation
-import ./two_offices { day, split, Offices }
+import ./test_helpers/two_offices { day, split, Offices }
 
 test "a server that was switched off for most of a split doesn't win over one that was in use" {
   var offices = split(["h1"], ["b1"])

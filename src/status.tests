@@ -2,7 +2,7 @@
 import random
 import ./instructions { Assignment }
 import ./state
-import ./company { random_company, random_target, Company }
+import ./test_helpers/company { random_company, random_target, Company }
 
 fn summary_of(company: Company) -> Summary {
   (state, now) = (company.state, company.now())

@@ -4,7 +4,7 @@ import server/scenarios { Reply, TestClient, day, wait }
 import ./hours { Weekday, Window }
 import ./names { Name }
 import ./reports { Exchange, Exchanges, FolderReport }
-import ./scenes { add_offices, add_server, admin, check_in, partners, with_server }
+import ./test_helpers/scenes { add_offices, add_server, admin, check_in, partners, with_server }
 
 with scenarios
 

@@ -2,11 +2,11 @@
 import json
 import random
 import server/scenarios
-import ./company { daily, first_monday, number_of, Company, Wire }
 import ./hours { Hours }
 import ./instructions { PartnerView }
-import ./scenes { with_server }
-import ./sites { plan, Sites }
+import ./test_helpers/company { daily, first_monday, number_of, Company, Wire }
+import ./test_helpers/scenes { with_server }
+import ./test_helpers/sites { plan, Sites }
 
 data ListedHolder is json.Json { server: Text, is_gateway: Bool }
 

@@ -1,8 +1,8 @@
 // Helpers for the tests that run the real server on a simulated network, disk and clock.
 import json
 import server/scenarios { Reply, TestClient, as_user }
-import ./instructions { PartnerView }
-import ./main
+import ../instructions { PartnerView }
+import ../main
 
 const admin_token = "a-long-token-for-the-tests"
 

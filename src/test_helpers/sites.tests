@@ -3,9 +3,9 @@
 // every 15.
 import json
 import server/scenarios { Reply, TestClient, wait }
-import ./instructions { PartnerView }
-import ./names { Name }
-import ./reports { Exchange, Exchanges, FolderReport }
+import ../instructions { PartnerView }
+import ../names { Name }
+import ../reports { Exchange, Exchanges, FolderReport }
 import ./scenes { add_offices, add_server, admin, put_link }
 
 data Machine {

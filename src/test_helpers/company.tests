@@ -2,12 +2,12 @@
 // knows which links and servers really work, whatever the service thinks of them.
 import random
 import server/saved_state
-import ./access
-import ./hours { Hours, Weekday, Window }
-import ./instructions { Assignment, PartnerView }
-import ./names { Name }
-import ./reports { Exchange, Exchanges, FolderReport, Rebuild }
-import ./state { Folder, Link, Office, Server, State }
+import ../access
+import ../hours { Hours, Weekday, Window }
+import ../instructions { Assignment, PartnerView }
+import ../names { Name }
+import ../reports { Exchange, Exchanges, FolderReport, Rebuild }
+import ../state { Folder, Link, Office, Server, State }
 
 const office_count = 4
 pub const quarters_per_day = 24 * 4

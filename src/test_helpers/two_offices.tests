@@ -2,15 +2,15 @@
 // its name begins with "p", or with "h" for the head office. Tests say who exchanges and when,
 // whatever the servers are told.
 import server/saved_state
-import ./access
-import ./folders
-import ./hours
-import ./instructions { Assignment }
-import ./names { Name }
-import ./reports { Exchange, Exchanges, FolderReport, Rebuild }
-import ./state { Days, Folder, Link, Office, Server, State }
-import ./plan
-import ./topology
+import ../access
+import ../folders
+import ../hours
+import ../instructions { Assignment }
+import ../names { Name }
+import ../plan
+import ../reports { Exchange, Exchanges, FolderReport, Rebuild }
+import ../state { Days, Folder, Link, Office, Server, State }
+import ../topology
 
 pub const memory = 24h * 30
 pub const paris: List<Text> = ["p1", "p2", "p3"]
