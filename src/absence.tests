@@ -1,4 +1,5 @@
 import random
+import ./test_helpers/labels { merge }
 
 const memory = 24h * 30
 const today = Moment.epoch() + 24h * 1_000
@@ -116,10 +117,7 @@ test "of the sides that have been apart too long, exactly one goes on" (seed: u3
         if rng.below(3) != 0 { continue }
         days = rng.below(60)
         exchanges.push((a, b, days))
-        (kept, dropped) = (sides[a], sides[b])
-        if days <= 30 {
-          sides = sides.map(side => if side == dropped { kept } else { side })
-        }
+        if days <= 30 { merge(edit sides, a, b) }
       }
     }
 

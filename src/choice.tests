@@ -4,6 +4,7 @@ import ./delay { Hop }
 import ./failures { Outcomes }
 import ./hours { Hours, Weekday, Window }
 import ./test_helpers/company { Company, Wire }
+import ./test_helpers/labels { merge }
 
 // Offices and links are numbered as in the company.
 data Model {
@@ -69,9 +70,8 @@ fn Model.outcome(self, routing: Routing) -> Outcome {
 
   var groups: List<Int> = [0, 1, 2, 3], ways = List<Way>()
   for way in best_first {
-    (kept, dropped) = (groups[way.from], groups[way.to])
-    if kept == dropped { continue }
-    groups = groups.map(group => if group == dropped { kept } else { group })
+    if groups[way.from] == groups[way.to] { continue }
+    merge(edit groups, way.from, way.to)
     ways.push(way)
   }
 

@@ -1,9 +1,6 @@
 import random
 import ./hours { Weekday, Window }
-
-fn daily(from: hours.OpeningHour, to: hours.ClosingHour) -> Hours {
-  hours.from_windows([Window { days: copy Weekday.all[..], from, to }])
-}
+import ./test_helpers/opening_hours { daily }
 
 expect worst_case(1, []) == 0s
 expect worst_case(2, [Hop { a: 0, b: 1, hours: hours.all_week }]) == 30m

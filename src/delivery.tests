@@ -5,9 +5,9 @@ import random
 import ./hours { Window }
 import ./state { Folder, Server }
 import ./test_helpers/company {
-  daily, first_monday, number_of, quarters_per_day, random_company, random_target, Company, Machine,
-  Wire,
+  first_monday, number_of, quarters_per_day, random_company, random_target, Company, Machine, Wire,
 }
+import ./test_helpers/opening_hours { daily }
 
 // A change that's made as the fault begins has a day to spare, in which to find it. From the second
 // day after that, each day's exchanges have to join all that can be joined.

@@ -1,10 +1,10 @@
 import ./failures { Outcomes }
-import ./hours { Weekday, Window }
 import ./reports { Exchange, Exchanges, FolderReport }
 import ./state { Server }
+import ./test_helpers/opening_hours { daily }
 
 const midnight = Moment.epoch() + 24h * 1_000
-const nights = hours.from_windows([Window { days: copy Weekday.all[..], from: 20, to: 6 }])
+const nights = daily(20, 6)
 
 // Both links failed at 05:00, and are as they were saved before routes were recorded.
 fn old_state() -> State {

@@ -5,6 +5,7 @@ import ./hours { HourOfWeek, Hours }
 import ./names { Name }
 import ./reports { Exchange, Exchanges, FolderReport, Rebuild }
 import ./state { Folder, Link, Office, Server }
+import ./test_helpers/labels { merge }
 
 const office_count = 4
 const server_count = 6
@@ -72,11 +73,6 @@ fn World.assignments(self) -> List<Assignment?> {
 }
 
 fn number_of(partner: PartnerView) -> Int { partner.server.to_int() else panic("not a number") }
-
-fn merge(edit labels: List<Int>, a: Int, b: Int) {
-  (kept, dropped) = (labels[a], labels[b])
-  labels = labels.map(label => if label == dropped { kept } else { label })
-}
 
 // Gives two healthy servers the same label if the links let them be connected.
 fn World.joinable(self, healthy: [Int]) -> List<Int> {

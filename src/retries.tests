@@ -7,9 +7,8 @@ import ./failed_routes
 import ./hours
 import ./names { Name }
 import ./state
-import ./test_helpers/company {
-  daily, quarters_per_day, random_company, random_target, Company, Wire,
-}
+import ./test_helpers/company { quarters_per_day, random_company, random_target, Company, Wire }
+import ./test_helpers/opening_hours { daily }
 import ./topology { Topology }
 
 fn Company.choice(self) -> Choice {

@@ -1,5 +1,6 @@
 // The search is compared with a slow model, which finds every pair's cheapest path in each hour.
 import random
+import ./test_helpers/labels { merge }
 
 // The tests' links are only open in the week's first four hours.
 const hours_used = 4
@@ -47,11 +48,6 @@ fn model_costs(size: Size, edges: [Link]) -> List<List<Int>> {
   }
 
   best
-}
-
-fn merge(edit labels: List<Int>, a: Size, b: Size) {
-  (kept, dropped) = (labels[a], labels[b])
-  labels = labels.map(label => if label == dropped { kept } else { label })
 }
 
 // Walks a route, and returns its cost.

@@ -1,19 +1,16 @@
 // Stories of folders with delay targets, told to the real server.
 import json
 import server/scenarios { Reply, TestClient, day, wait }
-import ./hours { Weekday, Window }
+import ./hours { Window }
 import ./names { Name }
 import ./reports { Exchange, Exchanges, FolderReport }
+import ./test_helpers/opening_hours { daily_window }
 import ./test_helpers/scenes { add_offices, add_server, admin, check_in, partners, with_server }
 
 with scenarios
 
-fn daily(from: hours.OpeningHour, to: hours.ClosingHour) -> Window {
-  Window { days: copy Weekday.all[..], from, to }
-}
-
-const always_open = daily(0, 24)
-const nights = daily(20, 6)
+const always_open = daily_window(0, 24)
+const nights = daily_window(20, 6)
 const sundays = Window { days: [:sun], from: 0, to: 24 }
 
 fn put_link(name: Str, offices: List<Text>, cost: Int, open: Window, is_up: Bool = true) {
@@ -112,7 +109,7 @@ test "the quickest plan is used when waits add up, even if it misses the target 
   with_server(() => {
     add_offices(["a", "b", "c"])
     put_link("ab", ["a", "b"], 10, nights)
-    put_link("bc", ["b", "c"], 12, daily(8, 18))
+    put_link("bc", ["b", "c"], 12, daily_window(8, 18))
     put_link("ac", ["a", "c"], 60, always_open)
     put_folder(1_590)
     for office in ["a", "b", "c"] { _ = add_holder(office) }

@@ -4,7 +4,8 @@ import random
 import server/scenarios
 import ./hours { Hours }
 import ./instructions { PartnerView }
-import ./test_helpers/company { daily, first_monday, number_of, Company, Wire }
+import ./test_helpers/company { first_monday, number_of, Company, Wire }
+import ./test_helpers/opening_hours { daily }
 import ./test_helpers/scenes { with_server }
 import ./test_helpers/sites { plan, Sites }
 

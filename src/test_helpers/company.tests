@@ -3,11 +3,13 @@
 import random
 import server/saved_state
 import ../access
-import ../hours { Hours, Weekday, Window }
+import ../hours { Hours }
 import ../instructions { Assignment, PartnerView }
 import ../names { Name }
 import ../reports { Exchange, Exchanges, FolderReport, Rebuild }
 import ../state { Folder, Link, Office, Server, State }
+import ./labels { merge }
+import ./opening_hours { daily }
 
 const office_count = 4
 pub const quarters_per_day = 24 * 4
@@ -39,10 +41,6 @@ pub data Machine {
 
 // Offices, links and servers are named by their numbers. Quarter 0 begins a Monday.
 pub data Company { state: State, wires: List<Wire>, machines: List<Machine>, quarter: Size = 0 }
-
-pub fn daily(from: hours.OpeningHour, to: hours.ClosingHour) -> Hours {
-  hours.from_windows([Window { days: copy Weekday.all[..], from, to }])
-}
 
 fn random_wire(edit rng: random.Rng) -> Wire {
   a = rng.below(office_count)
@@ -185,11 +183,6 @@ pub fn Company.all_exchange(edit self, told: [(Size, Assignment)]) {
 }
 
 pub fn Company.live_a_quarter(edit self) { @all_exchange(@all_check_in()) }
-
-fn merge(edit labels: List<Int>, a: Int, b: Int) {
-  (kept, dropped) = (labels[a], labels[b])
-  labels = labels.map(label => if label == dropped { kept } else { label })
-}
 
 // The pairs of servers that a change could still pass between.
 pub fn Company.joinable(self) -> List<(Int, Int)> {
