@@ -1,15 +1,9 @@
 // What an administrator is shown while partners report that they keep failing.
 import server/scenarios { kill, start }
-import ./test_helpers/scenes { admin, with_server }
-import ./test_helpers/sites { plan, Sites }
+import ./test_helpers/scenes { admin, summary, with_server }
+import ./test_helpers/sites { Sites }
 
 with scenarios
-
-fn summary(field: Str) -> Text {
-  shown = plan().json_at("summary.{field}")
-  expect admin().get("/status").json_at("folders.0.{field}") == shown
-  shown
-}
 
 fn expect_listed(pairs: Str) {
   is_met = pairs == "[]"

@@ -3,11 +3,13 @@ import json
 import tasks
 import server/scenarios { TestClient, day, kill, start, wait }
 import ./failures { Outcomes }
-import ./hours { Weekday, Window }
+import ./hours { Weekday }
 import ./names { Name }
-import ./reports { Exchange, Exchanges, FolderReport }
+import ./reports { Exchange }
+import ./test_helpers/opening_hours { daily_window }
 import ./test_helpers/scenes {
-  add_folder, add_offices, add_server, admin, partners, put_link, with_server,
+  add_folder, add_offices, add_server, admin, get_plan, holders_where, put_link, put_timed_link,
+  report, status_at, with_server,
 }
 
 with scenarios
@@ -29,17 +31,7 @@ fn put_daily_link(
   from: hours.OpeningHour,
   to: hours.ClosingHour,
 ) {
-  windows: List<Window> = [Window { days: copy Weekday.all[..], from, to }]
-  body = json.object().put("offices", offices).put("cost", cost).put("hours", windows).finish()
-  expect admin().put("/links/{name}", body).status() is 200 | 201
-}
-
-// Checks in with one folder, and returns the partners for it.
-fn report(server: TestClient, exchanges: List<Exchange>, folder: Name = "docs") -> List<Text> {
-  folders = [FolderReport { name: folder, exchanges: Exchanges(exchanges) }]
-  reply = server.post("/check-in", json.object().put("folders", folders[..]).finish())
-  expect reply.status() == 200
-  partners(reply)
+  put_timed_link(name, offices, cost, daily_window(from, to))
 }
 
 data ListedLink is json.Json { name: Text, is_failing: Bool }
@@ -48,8 +40,6 @@ fn failing_links() -> List<Text> {
   links = json.decode<List<ListedLink>>(admin().get("/links").json_at("items"))
   links.filter(link => link.is_failing).map(link => link.name)
 }
-
-fn status(path: Str) -> Text { admin().get("/status").json_at(path) }
 
 data Pair { h1: TestClient, r1: TestClient }
 
@@ -81,10 +71,10 @@ test "a dead night link gives way to a day link, and comes back by itself once i
     put_day_link()
     wait_until(on(:tue, 10))
     expect servers.report_dead(["night"]) == ["h1 by day"]
-    expect admin().get("/folders/docs/plan").int_at("connections.0.cost") == 50
+    expect get_plan().int_at("connections.0.cost") == 50
     expect failing_links() == ["night"]
-    expect status("cut_off") == "[]" and status("folders.0.cut_off") == "[]"
-    expect status("folders.0.worst_delay_minutes") == "990"
+    expect status_at("cut_off") == "[]" and status_at("folders.0.cut_off") == "[]"
+    expect status_at("folders.0.worst_delay_minutes") == "990"
 
     failed_at = on(:tue, 5, 50)
     wait_until(on(:tue, 19, 59))
@@ -105,8 +95,8 @@ test "an office whose only link died in the night is cut off by day too, even af
     expect servers.report_dead(["night"]) == ["h1 by night"]
     for _ in 0..2 {
       rome = `[{"office":"rome","reason":"failing_links"}]`
-      expect status("cut_off") == rome and status("folders.0.cut_off") == rome
-      expect status("folders.0.worst_delay_minutes") == "null"
+      expect status_at("cut_off") == rome and status_at("folders.0.cut_off") == rome
+      expect status_at("folders.0.worst_delay_minutes") == "null"
       kill()
       start([])
     }
@@ -268,8 +258,8 @@ test "a dead link that's tried again is blamed at once, and the backup is used u
 
     wait_until(on(:mon, 22))
     expect servers.report_retry() == ["h1 by backup"]
-    expect status("cut_off") == "[]" and status("folders.0.cut_off") == "[]"
-    expect status("folders.0.worst_delay_minutes") == "30"
+    expect status_at("cut_off") == "[]" and status_at("folders.0.cut_off") == "[]"
+    expect status_at("folders.0.worst_delay_minutes") == "30"
 
     wait_until(on(:tue, 8))
     expect servers.report_retry() == ["h1 by day"]
@@ -288,7 +278,7 @@ test "a repeated success still counts for a link that both routes share" {
     wait_until(on(:mon, 16, 40))
     expect servers.report_retry(first: ["hq-oslo"]) == ["h1 by backup hq-oslo"]
     expect failing_links() == ["day"]
-    expect status("cut_off") == "[]" and status("folders.0.cut_off") == "[]"
+    expect status_at("cut_off") == "[]" and status_at("folders.0.cut_off") == "[]"
   })
 }
 
@@ -397,12 +387,9 @@ fn exchange(partner: Name, links: List<Name>, outcomes: Outcomes) -> Exchange {
   Exchange { partner, links, succeeded_at: outcomes.succeeded_at, failed_at: outcomes.failed_at }
 }
 
-data ListedHolder is json.Json { server: Text, status: Text, is_stuck: Bool }
-
 fn stuck_holders() -> List<Text> {
-  holders = json.decode<List<ListedHolder>>(admin().get("/folders/docs/plan").json_at("holders"))
-  expect holders.all(holder => holder.status == "healthy")
-  holders.filter(holder => holder.is_stuck).map(holder => holder.server)
+  expect holders_where(it => it.status != "healthy").is_empty()
+  holders_where(it => it.is_stuck)
 }
 
 const through_h1: List<List<Text>> = [
@@ -425,18 +412,18 @@ test "branches exchange past a server with which every exchange fails, until it 
     wait_until(on(:tue, 9, 55))
     expect servers.report(broken, broken) == past_h1
     expect stuck_holders() == ["h1"]
-    expect admin().get("/folders/docs/plan").int_at("connections.0.cost") == 30
+    expect get_plan().int_at("connections.0.cost") == 30
 
     wait_until(on(:tue, 10, 10))
     expect servers.report(broken, broken, past_at: on(:tue, 10, 5)) == past_h1
-    expect status("folders.0.cut_off") == `[{"office":"hq","reason":"failing_servers"}]`
-    expect status("folders.0.worst_delay_minutes") == "null" and status("cut_off") == "[]"
+    expect status_at("folders.0.cut_off") == `[{"office":"hq","reason":"failing_servers"}]`
+    expect status_at("folders.0.worst_delay_minutes") == "null" and status_at("cut_off") == "[]"
 
     wait_until(on(:tue, 10, 25))
     mended = Outcomes { ..broken, succeeded_at: on(:tue, 10, 20) }
     expect servers.report(mended, broken, past_at: on(:tue, 10, 5)) == through_h1
-    expect stuck_holders().is_empty() and status("folders.0.cut_off") == "[]"
-    expect status("folders.0.worst_delay_minutes") == "45"
+    expect stuck_holders().is_empty() and status_at("folders.0.cut_off") == "[]"
+    expect status_at("folders.0.worst_delay_minutes") == "45"
   })
 }
 
@@ -484,7 +471,7 @@ test "a stuck server gives way to another in its office, even one with more fail
     _ = servers.report(broken, broken)
     failed = Exchange { partner: "h1", failed_at: Clock.now() }
     expect report(add_server("h2", "hq"), [failed]) == ["h1", "o1 by hq-oslo", "r1 by hq-rome"]
-    expect stuck_holders() == ["h1"] and status("folders.0.cut_off") == "[]"
+    expect stuck_holders() == ["h1"] and status_at("folders.0.cut_off") == "[]"
   })
 }
 
@@ -503,13 +490,13 @@ test "a way past a stuck office is taken even if it's dearer and failing, and th
     _ = report(servers.o1, [])
     expect report(servers.r1, [Exchange { partner: "o1", links: ["oslo-rome"], failed_at }])
       == ["o1 by oslo-rome"]
-    expect status("folders.0.cut_off")
+    expect status_at("folders.0.cut_off")
       == `[{"office":"hq","reason":"failing_servers"},{"office":"rome","reason":"failing_links"}]`
 
     put_link("hq", "oslo", 10, is_up: false)
     put_link("hq", "rome", 20, is_up: false)
     put_link("oslo", "rome", 1)
-    expect status("folders.0.cut_off") == `[{"office":"hq","reason":"no_route"}]`
+    expect status_at("folders.0.cut_off") == `[{"office":"hq","reason":"no_route"}]`
   })
 }
 
@@ -542,10 +529,10 @@ test "two branches that a dead link has made stuck are still partners over a lin
     both: List<Name> = ["oslo-rome", "hq-oslo"]
     expect report(r1, [exchange("h1", both, last_night), exchange("h2", both, last_night)])
       == ["h1 by oslo-rome hq-oslo", "o1 by oslo-rome"]
-    expect stuck_holders() == ["o1", "r1"] and status("folders.0.worst_delay_minutes") == "null"
+    expect stuck_holders() == ["o1", "r1"] and status_at("folders.0.worst_delay_minutes") == "null"
 
     // With a route that isn't failing, each can recover without the other.
     put_link("hq", "oslo", 10)
-    expect admin().get("/folders/docs/plan").int_at("connections.size") == 3
+    expect get_plan().int_at("connections.size") == 3
   })
 }

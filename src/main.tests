@@ -1,11 +1,11 @@
 // Whole stories, told to the real server: who is partnered with whom, as things fail and recover.
-import json
 import tasks
 import server/scenarios { Reply, TestClient, day, kill, move_clock, start, wait }
 import ./names { Name }
 import ./reports { Exchange, Exchanges, FolderReport, Rebuild }
 import ./test_helpers/scenes {
-  add_folder, add_offices, add_server, admin, check_in, partners, put_link, with_server,
+  add_folder, add_offices, add_server, admin, check_in, get_plan, partners, put_link, report,
+  send_reports, status_at, summary, with_server,
 }
 
 // Each server's successes, which it repeats. One that didn't would seem to have been restored.
@@ -43,10 +43,7 @@ fn company() -> Company {
 
 // Checks in with the folder "docs", and nothing new to report.
 fn repeat_report(server: TestClient) -> Reply {
-  reply =
-    send_report(server, FolderReport { name: "docs", exchanges: Disks.exchanges_of(server.name) })
-  expect reply.status() == 200
-  reply
+  check_in(server, ["docs"], Disks.exchanges_of(server.name))
 }
 
 fn ask(server: TestClient) -> List<Text> { partners(repeat_report(server)) }
@@ -118,10 +115,6 @@ test "servers that check in at the same time are all recorded" {
 }
 
 fn status_of(server: TestClient) -> Text { repeat_report(server).text_at("folders.0.status") }
-
-fn send_report(server: TestClient, report: FolderReport) -> Reply {
-  server.post("/check-in", json.object().put("folders", [report][..]).finish())
-}
 
 // Each of these servers reports that it has just exchanged with all the others.
 fn all_exchange(servers: [TestClient]) {
@@ -200,7 +193,7 @@ test "a longer memory doesn't excuse an absence that nobody had noticed" {
 }
 
 fn report_rebuild(server: TestClient, from: Str, at: Moment) -> Reply {
-  send_report(server, FolderReport { name: "docs", rebuilt: Rebuild { from: Name(from), at } })
+  send_reports(server, [FolderReport { name: "docs", rebuilt: Rebuild { from: Name(from), at } }])
 }
 
 fn status_after_rebuild(server: TestClient, from: Str, at: Moment) -> Text {
@@ -270,7 +263,7 @@ test "a restart counts even if it's made before that server is back" {
 
     wait(day)
     for _ in 0..2 {
-      expect report_one(p1, unreported).is_empty() and status_of(p1) == "healthy"
+      expect report(p1, [unreported]).is_empty() and status_of(p1) == "healthy"
     }
 
     expect ask(o1) == ["p1 by oslo-paris (receive)"]
@@ -340,10 +333,6 @@ test "servers that have never exchanged don't add up to a side against those tha
   })
 }
 
-fn report_one(server: TestClient, exchange: Exchange) -> List<Text> {
-  partners(send_report(server, FolderReport { name: "docs", exchanges: Exchanges([exchange]) }))
-}
-
 fn failed(partner: Name, links: List<Name>) -> Exchange {
   Exchange { partner, links, failed_at: Clock.now() }
 }
@@ -357,10 +346,10 @@ test "a restored server is isolated once its backup is too old, if it hasn't exc
     Company { o1, p1, r1, .. } = company()
     all_exchange([o1, p1, r1])
     backup = Exchange { partner: "p1", succeeded_at: Clock.now() - day * 29 }
-    expect report_one(r1, backup) == ["p1 by paris-rome"]
+    expect report(r1, [backup]) == ["p1 by paris-rome"]
 
     stay_in_touch([o1, p1], day * 2)
-    expect report_one(r1, backup) == ["p1 by paris-rome (receive)"]
+    expect report(r1, [backup]) == ["p1 by paris-rome (receive)"]
   })
 }
 
@@ -385,7 +374,7 @@ test "restored servers don't vouch for each other, even if the service is restar
     stay_in_touch([o1, p1, p2, r1, r2], day * 28)
 
     stay_in_touch([o1, p1, p2], day)
-    _ = tasks.map_index(2, i => report_one([r1, r2][i], backup))
+    _ = tasks.map_index(2, i => report([r1, r2][i], [backup]))
     for _ in 0..2 {
       kill()
       start([])
@@ -405,14 +394,14 @@ test "a longer memory doesn't excuse an old copy that only turns up afterward" {
     all_exchange(each<List<TestClient>>([o1, p1], [o1, p1, r1]))
     expect admin().put("/folders/docs", `{"deletions_remembered_days":90}`).status() == 200
     old_copy = Exchange { partner: "p1", succeeded_at: Clock.now() - day * 60 }
-    expect report_one(r1, old_copy) == ["p1 by paris-rome (receive)"]
+    expect report(r1, [old_copy]) == ["p1 by paris-rome (receive)"]
   })
 }
 
 test "a stale copy that's the first to check in doesn't isolate the current ones" {
   with_server(() => {
     Company { o1, p1, r1, .. } = company()
-    _ = report_one(r1, Exchange { partner: "p1", succeeded_at: Clock.now() - day * 40 })
+    _ = report(r1, [Exchange { partner: "p1", succeeded_at: Clock.now() - day * 40 }])
     all_exchange([o1, p1])
     expect ask(p1) == ["o1 by oslo-paris", "r1 by paris-rome (send)"]
   })
@@ -431,7 +420,7 @@ test "a server from an office that was cut off too long isn't a source under a n
 
     expect admin().delete("/servers/r2").status() == 204
     last = Exchange { partner: "r1", succeeded_at: Clock.now() - day * 8 }
-    expect report_one(add_server("r3", "rome"), last) == ["p1 by paris-rome (receive)"]
+    expect report(add_server("r3", "rome"), [last]) == ["p1 by paris-rome (receive)"]
   })
 }
 
@@ -463,7 +452,7 @@ test "a rebuild that was given up doesn't keep its source in touch with the rest
   with_server(() => {
     Company { o1, p1, p2, r1 } = company()
     all_exchange([o1, p1, r1])
-    _ = report_one(p2, Exchange { partner: "p1", succeeded_at: Clock.now() - day * 40 })
+    _ = report(p2, [Exchange { partner: "p1", succeeded_at: Clock.now() - day * 40 }])
 
     // Rome is cut off from here on, apart from sending p2 part of a copy.
     stay_in_touch([o1, p1], day * 20)
@@ -471,7 +460,7 @@ test "a rebuild that was given up doesn't keep its source in touch with the rest
     given_up = Exchange { partner: "r1", succeeded_at: Clock.now() }
     wait(day)
     rebuilt = Rebuild { from: "p1", at: Clock.now() }
-    _ = send_report(p2, FolderReport { name: "docs", exchanges: Exchanges([given_up]), rebuilt })
+    _ = send_reports(p2, [FolderReport { name: "docs", exchanges: Exchanges([given_up]), rebuilt }])
 
     stay_in_touch([o1, p1, p2], day * 10)
     expect status_of(p2) == "healthy" and status_of(r1) == "isolated"
@@ -482,13 +471,13 @@ test "a link that fails is avoided for an hour, unless it's the only way" {
   with_server(() => {
     Company { o1, p1, r1, .. } = company()
     all_check_in([o1, p1, r1])
-    expect report_one(r1, failed("p1", ["paris-rome"])) == ["o1 by oslo-rome"]
+    expect report(r1, [failed("p1", ["paris-rome"])]) == ["o1 by oslo-rome"]
     expect admin().get("/links").json_at("items.2.is_failing") == "true"
-    expect report_one(r1, failed("o1", ["oslo-rome"])) == ["p1 by paris-rome"]
+    expect report(r1, [failed("o1", ["oslo-rome"])]) == ["p1 by paris-rome"]
 
     wait(50m)
     all_check_in([o1, p1])
-    _ = report_one(r1, succeeded("o1", ["oslo-rome"]))
+    _ = report(r1, [succeeded("o1", ["oslo-rome"])])
     expect ask(r1) == ["o1 by oslo-rome"]
     wait(11m)
     expect ask(r1) == ["p1 by paris-rome"]
@@ -499,9 +488,9 @@ test "a link that works for others isn't blamed for one server's failure" {
   with_server(() => {
     Company { o1, p1, r1, .. } = company()
     all_check_in([o1, p1, r1])
-    _ = report_one(p1, succeeded("r2", ["paris-rome"]))
+    _ = report(p1, [succeeded("r2", ["paris-rome"])])
     wait(5m)
-    expect report_one(r1, failed("p1", ["paris-rome"])) == ["p1 by paris-rome"]
+    expect report(r1, [failed("p1", ["paris-rome"])]) == ["p1 by paris-rome"]
   })
 }
 
@@ -509,14 +498,12 @@ test "a gateway that can't exchange gives way to one that can, which then keeps 
   with_server(() => {
     Company { o1, p1, p2, .. } = company()
     all_check_in([o1, p1, p2])
-    expect report_one(p1, failed("o1", [])) == ["p2"]
-    _ = report_one(p2, succeeded("o1", ["oslo-paris"]))
+    expect report(p1, [failed("o1", [])]) == ["p2"]
+    _ = report(p2, [succeeded("o1", ["oslo-paris"])])
     expect ask(p1) == ["p2"]
     expect ask(o1) == ["p2 by oslo-paris"]
   })
 }
-
-fn summary(field: Str) -> Text { admin().get("/status").json_at("folders.0.{field}") }
 
 test "an administrator sees the plan, and how long a change can take" {
   with_server(() => {
@@ -527,7 +514,7 @@ test "an administrator sees the plan, and how long a change can take" {
     // A change made in Rome at 03:45 on Sunday is in Paris by 02:15 a week later, and then in Oslo.
     sundays = `{"offices":["paris","rome"],"cost":20,"hours":[{"days":["sun"],"from":2,"to":4}]}`
     expect admin().put("/links/paris-rome", sundays).status() == 200
-    plan = admin().get("/folders/docs/plan")
+    plan = get_plan()
     expect plan.int_at("summary.worst_delay_minutes") == (7 * 24 - 2) * 60 + 45
     expect plan.json_at("connections.1")
       == `{"from":"r1","to":"p1","is_one_way":false,"links":["paris-rome"],"cost":20,"hours":[{"days":["sun"],"from":2,"to":4}]}`
@@ -541,9 +528,9 @@ test "an administrator sees which offices are cut off, and why" {
     Company { o1, p1, p2, r1 } = company()
     all_check_in([o1, p1, p2, r1])
     put_link("oslo", "rome", 100, is_up: false)
-    expect summary("cut_off") == "[]" and admin().get("/status").json_at("cut_off") == "[]"
+    expect summary("cut_off") == "[]" and status_at("cut_off") == "[]"
 
-    _ = report_one(o1, failed("p1", ["oslo-paris"]))
+    _ = report(o1, [failed("p1", ["oslo-paris"])])
     put_link("paris", "rome", 20, is_up: false)
     both = `[{"office":"oslo","reason":"failing_links"},{"office":"rome","reason":"no_route"}]`
     expect summary("cut_off") == both and summary("worst_delay_minutes") == "null"
@@ -551,8 +538,8 @@ test "an administrator sees which offices are cut off, and why" {
     put_link("oslo", "paris", 10)
     wait(20m)
     all_check_in([o1, p1])
-    expect admin().get("/status").json_at("cut_off") == `[{"office":"rome","reason":"no_route"}]`
-    expect admin().get("/status").json_at("folders.0")
+    expect status_at("cut_off") == `[{"office":"rome","reason":"no_route"}]`
+    expect status_at("folders.0")
       == `{"name":"docs","worst_delay_minutes":30,"cut_off":[{"office":"rome","reason":"no_healthy_holder"}],"failing_exchanges":[],"healthy":2,"offline":2,"isolated":0,"target_minutes":21600,"routing":"cheapest","cost":10,"cheapest_cost":10,"meets_target":false}`
   })
 }
@@ -596,7 +583,7 @@ test "an administrator sees who is isolated, and where it's being rebuilt from" 
   with_server(() => {
     Company { p1, .. } = company_without_p1_for(day * 31)
     all_check_in([p1])
-    plan = admin().get("/folders/docs/plan")
+    plan = get_plan()
     expect plan.json_at("holders.1")
       == `{"server":"p1","office":"paris","status":"isolated","is_gateway":false,"is_stuck":false}`
     expect plan.text_at("connections.2.from") == "p2"

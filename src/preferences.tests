@@ -4,9 +4,10 @@ import tasks
 import server/scenarios { Reply, TestClient, day, kill, start, wait }
 import ./instructions { Assignment }
 import ./names { Name }
-import ./reports { Exchange, Exchanges, FolderReport }
+import ./reports { Exchange }
 import ./test_helpers/scenes {
-  add_folder, add_offices, add_server, admin, partners, with_new_key, with_server,
+  add_folder, add_offices, add_server, admin, gateways, get_plan, partners, with_new_key,
+  with_server,
 }
 
 with scenarios
@@ -40,10 +41,7 @@ fn Company.machine(self, name: Str) -> edit Machine {
 
 fn Company.check_in(self, name: Str) -> Reply {
   Machine { client, folders, exchanges } = @machine(name)
-  listed = folders.map(it => FolderReport { name: it, exchanges: Exchanges(exchanges.values()) })
-  reply = client.post("/check-in", json.object().put("folders", listed).finish())
-  expect reply.status() == 200
-  reply
+  scenes.check_in(client, folders.map(it => it[..]), exchanges.values())
 }
 
 fn Company.all_check_in(self) {
@@ -86,15 +84,8 @@ fn preferred_servers() -> List<Text> {
   listed.filter(it => it.is_preferred_gateway).map(it => "{it.name} in {it.office}")
 }
 
-data ListedHolder is json.Json { server: Text, is_gateway: Bool }
-
-fn gateways(folder: Str = "docs") -> List<Text> {
-  holders = admin().get("/folders/{folder}/plan").json_at("holders")
-  json.decode<List<ListedHolder>>(holders).filter(it => it.is_gateway).map(it => it.server)
-}
-
 fn cost_and_delay() -> (Int, Int) {
-  plan = admin().get("/folders/docs/plan")
+  plan = get_plan()
   (plan.int_at("summary.cost"), plan.int_at("summary.worst_delay_minutes"))
 }
 

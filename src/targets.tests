@@ -3,9 +3,11 @@ import json
 import server/scenarios { Reply, TestClient, day, wait }
 import ./hours { Window }
 import ./names { Name }
-import ./reports { Exchange, Exchanges, FolderReport }
+import ./reports { Exchange }
 import ./test_helpers/opening_hours { daily_window }
-import ./test_helpers/scenes { add_offices, add_server, admin, check_in, partners, with_server }
+import ./test_helpers/scenes {
+  add_offices, add_server, admin, check_in, get_plan, put_timed_link, report, summary, with_server,
+}
 
 with scenarios
 
@@ -13,27 +15,11 @@ const always_open = daily_window(0, 24)
 const nights = daily_window(20, 6)
 const sundays = Window { days: [:sun], from: 0, to: 24 }
 
-fn put_link(name: Str, offices: List<Text>, cost: Int, open: Window, is_up: Bool = true) {
-  windows: List<Window> = [open]
-  body = json.object()
-    .put("offices", offices)
-    .put("cost", cost)
-    .put("hours", windows)
-    .put("is_up", is_up)
-  expect admin().put("/links/{name}", body.finish()).status() is 200 | 201
-}
-
 data FolderSettings is json.Json { deletions_remembered_days: Int, target_delay_minutes: Int? }
 
 fn put_folder(target: Int?, days: Int = 60, name: Str = "docs") {
   settings = FolderSettings { deletions_remembered_days: days, target_delay_minutes: target }
   expect admin().put("/folders/{name}", json.encode(settings)).status() is 200 | 201
-}
-
-// Checks in with "docs", and returns the partners for it.
-fn report(server: TestClient, exchanges: List<Exchange> = []) -> List<Text> {
-  folders = [FolderReport { name: "docs", exchanges: Exchanges(exchanges) }]
-  partners(server.post("/check-in", json.object().put("folders", folders[..]).finish()))
 }
 
 // Registers a server that has its office's name, and checks it in.
@@ -47,9 +33,9 @@ data Pair { hq: TestClient, br: TestClient }
 
 fn pair(target: Int?, days: Int = 60) -> Pair {
   add_offices(["hq", "br"])
-  put_link("sunday", ["hq", "br"], 9, sundays)
-  put_link("night", ["hq", "br"], 20, nights)
-  put_link("always", ["hq", "br"], 50, always_open)
+  put_timed_link("sunday", ["hq", "br"], 9, sundays)
+  put_timed_link("night", ["hq", "br"], 20, nights)
+  put_timed_link("always", ["hq", "br"], 50, always_open)
   put_folder(target, days)
   Pair { hq: add_holder("hq"), br: add_holder("br") }
 }
@@ -68,13 +54,7 @@ fn result_of(plan: Reply) -> Text {
   "{plan.text_at("summary.routing")}, {links.sorted().join(" and ")}, {numbers}"
 }
 
-fn in_use() -> Text { result_of(admin().get("/folders/docs/plan")) }
-
-fn summary(field: Str) -> Text {
-  shown = admin().get("/folders/docs/plan").json_at("summary.{field}")
-  expect admin().get("/status").json_at("folders.0.{field}") == shown
-  shown
-}
+fn in_use() -> Text { result_of(get_plan()) }
 
 test "a folder uses the cheapest link that meets its target" {
   with_server(() => {
@@ -108,9 +88,9 @@ test "a target is at most half the memory, whatever is saved" {
 test "the quickest plan is used when waits add up, even if it misses the target too" {
   with_server(() => {
     add_offices(["a", "b", "c"])
-    put_link("ab", ["a", "b"], 10, nights)
-    put_link("bc", ["b", "c"], 12, daily_window(8, 18))
-    put_link("ac", ["a", "c"], 60, always_open)
+    put_timed_link("ab", ["a", "b"], 10, nights)
+    put_timed_link("bc", ["b", "c"], 12, daily_window(8, 18))
+    put_timed_link("ac", ["a", "c"], 60, always_open)
     put_folder(1_590)
     for office in ["a", "b", "c"] { _ = add_holder(office) }
     expect in_use() == "cheapest, ab and bc, 22, 1590" and summary("meets_target") == "true"
@@ -131,8 +111,8 @@ test "a failing link is avoided whatever the target, and a slow one is used if t
     for server in [servers.hq, servers.br] { _ = report(server) }
     expect in_use() == "balanced, always, 50, 30"
 
-    put_link("always", ["hq", "br"], 50, always_open, is_up: false)
-    put_link("night", ["hq", "br"], 20, nights, is_up: false)
+    put_timed_link("always", ["hq", "br"], 50, always_open, is_up: false)
+    put_timed_link("night", ["hq", "br"], 20, nights, is_up: false)
     expect in_use() == "quickest, sunday, 9, 8670"
   })
 }
@@ -144,9 +124,9 @@ fn failures_with(names: [Str]) -> List<Exchange> {
 test "a stuck office is passed by links that are quick enough, and each crossing is paid for" {
   with_server(() => {
     add_offices(["a", "m", "b"])
-    put_link("am", ["a", "m"], 10, always_open)
-    put_link("mb", ["m", "b"], 11, always_open)
-    put_link("ab", ["a", "b"], 5, sundays)
+    put_timed_link("am", ["a", "m"], 10, always_open)
+    put_timed_link("mb", ["m", "b"], 11, always_open)
+    put_timed_link("ab", ["a", "b"], 5, sundays)
     put_folder(60)
     (a, m, _) = (add_holder("a"), add_holder("m"), add_holder("b"))
     _ = report(m, failures_with(["a", "b"]))
@@ -161,8 +141,8 @@ test "an isolated holder's route is weighed as the plan's are, but counts for no
   with_server(() => {
     _ = pair(60)
     add_offices(["c"])
-    put_link("c-sunday", ["c", "hq"], 1, sundays)
-    put_link("c-always", ["c", "hq"], 40, always_open)
+    put_timed_link("c-sunday", ["c", "hq"], 1, sundays)
+    put_timed_link("c-always", ["c", "hq"], 40, always_open)
     c = add_server("c", "c")
     too_old = Exchange { partner: "hq", succeeded_at: Clock.now() - day * 61 }
     expect report(c, [too_old]) == ["hq by c-always (receive)"]
@@ -178,10 +158,10 @@ test "a spare route is weighed as the plan's are, but counts for no cost or dela
   with_server(() => {
     servers = pair(60)
     add_offices(["c", "d"])
-    put_link("hq-c", ["hq", "c"], 100, always_open)
-    put_link("hq-d", ["hq", "d"], 200, always_open)
-    put_link("cd-sunday", ["c", "d"], 1, sundays)
-    put_link("cd-night", ["c", "d"], 2, nights)
+    put_timed_link("hq-c", ["hq", "c"], 100, always_open)
+    put_timed_link("hq-d", ["hq", "d"], 200, always_open)
+    put_timed_link("cd-sunday", ["c", "d"], 1, sundays)
+    put_timed_link("cd-night", ["c", "d"], 2, nights)
     (c, d) = (add_holder("c"), add_holder("d"))
     for server in [c, d] { _ = report(server, failures_with(["hq", "br"])) }
     dead = Exchange { partner: "c", links: ["hq-c", "hq-d"], failed_at: Clock.now() }
@@ -220,7 +200,7 @@ test "each folder chooses for itself, and an office that's cut off doesn't cost 
 test "late folders are listed in pages, and `late` has to be true or false" {
   with_server(() => {
     servers = pair(none)
-    put_link("always", ["hq", "br"], 50, always_open, is_up: false)
+    put_timed_link("always", ["hq", "br"], 50, always_open, is_up: false)
     for name in ["a", "c", "e"] { put_folder(none, name: name) }
     for name in ["b", "d"] { put_folder(60, name: name) }
     for server in [servers.hq, servers.br] { _ = check_in(server, ["a", "b", "c", "d", "e"]) }
@@ -250,7 +230,7 @@ test "a target can be tried without saving it" {
     for bad in ["29", "525601", "60.5", "soon", "", "null"] { expect preview(bad).status() == 400 }
 
     put_folder(60)
-    expect admin().get("/folders/docs/plan").json_at("summary") == tried.json_at("summary")
+    expect get_plan().json_at("summary") == tried.json_at("summary")
     expect result_of(preview("8670")) == "cheapest, sunday, 9, 8670"
   })
 }

@@ -1,20 +1,12 @@
 // Two offices have a sound link, but only some of their servers can exchange over it.
-import json
 import random
 import server/scenarios
 import ./hours { Hours }
 import ./instructions { PartnerView }
 import ./test_helpers/company { first_monday, number_of, Company, Wire }
 import ./test_helpers/opening_hours { daily }
-import ./test_helpers/scenes { with_server }
-import ./test_helpers/sites { plan, Sites }
-
-data ListedHolder is json.Json { server: Text, is_gateway: Bool }
-
-fn gateways() -> List<Text> {
-  holders = json.decode<List<ListedHolder>>(plan().json_at("holders"))
-  holders.filter(it => it.is_gateway).map(it => it.server)
-}
+import ./test_helpers/scenes { gateways, get_plan, with_server }
+import ./test_helpers/sites { Sites }
 
 test "the one pair that works is found within 6 hours, and keeps the job" with scenarios {
   set_time_limit(120s)
@@ -32,7 +24,7 @@ test "the one pair that works is found within 6 hours, and keeps the job" with s
 
     _ = sites.live(minutes: 6 * 60)
     for _ in 0..24 {
-      expect gateways() == [working.1, working.0] and plan().json_at("summary.cut_off") == "[]"
+      expect gateways() == [working.1, working.0] and get_plan().json_at("summary.cut_off") == "[]"
       expect sites.live(minutes: 60)
     }
   })

@@ -1,8 +1,11 @@
 // Helpers for the tests that run the real server on a simulated network, disk and clock.
 import json
 import server/scenarios { Reply, TestClient, as_user }
+import ../hours { Window }
 import ../instructions { PartnerView }
 import ../main
+import ../names { Name }
+import ../reports { Exchange, Exchanges, FolderReport }
 
 const admin_token = "a-long-token-for-the-tests"
 
@@ -25,6 +28,16 @@ pub fn put_link(a: Str, b: Str, cost: Int, is_up: Bool = true) {
   expect admin().put("/links/{a}-{b}", body).status() is 200 | 201
 }
 
+pub fn put_timed_link(name: Str, offices: List<Text>, cost: Int, open: Window, is_up: Bool = true) {
+  windows: List<Window> = [open]
+  body = json.object()
+    .put("offices", offices)
+    .put("cost", cost)
+    .put("hours", windows)
+    .put("is_up", is_up)
+  expect admin().put("/links/{name}", body.finish()).status() is 200 | 201
+}
+
 // Registers a file server, and returns a client that has its key.
 pub fn add_server(name: Str, office: Str) -> TestClient {
   expect admin().put("/servers/{name}", json.object().put("office", office).finish()).status()
@@ -42,12 +55,26 @@ pub fn add_folder(name: Str) {
   expect admin().put("/folders/{name}", `{"deletions_remembered_days":30}`).status() == 201
 }
 
-// Checks in with these folders, and no exchanges.
-pub fn check_in(server: TestClient, folders: [Str]) -> Reply {
-  reports = folders.map(name => json.object().put("name", name).finish())
-  reply = server.post("/check-in", `{"folders":[` + reports.join(",") + `]}`)
+// Sends a check-in, which may be refused.
+pub fn send_reports(server: TestClient, folders: [FolderReport]) -> Reply {
+  server.post("/check-in", json.object().put("folders", folders).finish())
+}
+
+// Checks in with these folders, and the same exchanges for each.
+pub fn check_in(server: TestClient, folders: [Str], exchanges: List<Exchange> = []) -> Reply {
+  listed = folders.map(name => FolderReport { name: Name(name), exchanges: Exchanges(exchanges) })
+  reply = send_reports(server, listed)
   expect reply.status() == 200
   reply
+}
+
+// Checks in with one folder, and returns the partners for it.
+pub fn report(
+  server: TestClient,
+  exchanges: List<Exchange> = [],
+  folder: Str = "docs",
+) -> List<Text> {
+  partners(check_in(server, [folder], exchanges))
 }
 
 // The partners for a reply's first folder, in order, as in "p2 (send)" or "r1 by paris-rome".
@@ -61,3 +88,25 @@ pub fn partners(reply: Reply) -> List<Text> {
     })
     .sorted()
 }
+
+pub fn get_plan(folder: Str = "docs") -> Reply { admin().get("/folders/{folder}/plan") }
+
+// The JSON at that path in the status.
+pub fn status_at(path: Str) -> Text { admin().get("/status").json_at(path) }
+
+// The JSON of a field in the summary of "docs", which its plan and the status have to agree on.
+pub fn summary(field: Str) -> Text {
+  shown = get_plan().json_at("summary.{field}")
+  expect status_at("folders.0.{field}") == shown
+  shown
+}
+
+pub data ListedHolder is json.Json { server: Text, status: Text, is_gateway: Bool, is_stuck: Bool }
+
+// The names of the holders in the folder's plan that pass the test.
+pub fn holders_where(passes: fn(ListedHolder) -> Bool, folder: Str = "docs") -> List<Text> {
+  holders = json.decode<List<ListedHolder>>(get_plan(folder).json_at("holders"))
+  holders.filter(passes).map(holder => holder.server)
+}
+
+pub fn gateways(folder: Str = "docs") -> List<Text> { holders_where(it => it.is_gateway, folder) }

@@ -2,11 +2,11 @@
 // begin with "h" are in hq. They check in every 5 minutes, and exchange with their partners
 // every 15.
 import json
-import server/scenarios { Reply, TestClient, wait }
+import server/scenarios { TestClient, wait }
 import ../instructions { PartnerView }
 import ../names { Name }
-import ../reports { Exchange, Exchanges, FolderReport }
-import ./scenes { add_offices, add_server, admin, put_link }
+import ../reports { Exchange }
+import ./scenes { add_offices, add_server, admin, check_in, put_link }
 
 data Machine {
   client: TestClient,
@@ -35,8 +35,7 @@ pub fn Sites.new(servers: [Str]) -> Sites {
 
 fn Sites.all_check_in(edit self) {
   for _, edit machine in @machines {
-    folders = [FolderReport { name: "docs", exchanges: Exchanges(machine.exchanges.values()) }]
-    reply = machine.client.post("/check-in", json.object().put("folders", folders[..]).finish())
+    reply = check_in(machine.client, ["docs"], machine.exchanges.values())
     machine.partners = json.decode<List<PartnerView>>(reply.json_at("folders.0.partners"))
   }
 }
@@ -76,5 +75,3 @@ pub fn Sites.live(edit self, minutes: Int) -> Bool {
 
   has_crossed
 }
-
-pub fn plan() -> Reply { admin().get("/folders/docs/plan") }
