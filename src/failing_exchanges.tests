@@ -1,7 +1,7 @@
 // What an administrator is shown while partners report that they keep failing.
 import server/scenarios { kill, start }
 import ./test_helpers/scenes { admin, summary, with_server }
-import ./test_helpers/sites { Sites }
+import ./test_helpers/sites { hq_and_branch }
 
 with scenarios
 
@@ -14,7 +14,8 @@ fn expect_listed(pairs: Str) {
 
 test "a folder doesn't meet its target while every exchange with one holder fails" {
   with_server(() => {
-    var sites = Sites(["h1", "h2", "b1"])
+    var sites = hq_and_branch(["h1", "h2", "b1"], target_minutes: 60)
+    sites.introduce()
     _ = sites.live(minutes: 120)
     sites.failing = [("h1", "h2"), ("h2", "h1")]
     _ = sites.live(minutes: 30)
@@ -33,7 +34,8 @@ test "a folder doesn't meet its target while every exchange with one holder fail
 
 test "only the end whose attempts fail is listed" {
   with_server(() => {
-    var sites = Sites(["h1", "h2", "b1"])
+    var sites = hq_and_branch(["h1", "h2", "b1"], target_minutes: 60)
+    sites.introduce()
     _ = sites.live(minutes: 120)
     sites.failing = [("b1", "h1")]
     _ = sites.live(minutes: 60)

@@ -6,7 +6,8 @@ import ./names { Name }
 import ./reports { Exchange }
 import ./test_helpers/opening_hours { daily_window }
 import ./test_helpers/scenes {
-  add_offices, add_server, admin, check_in, get_plan, put_timed_link, report, summary, with_server,
+  add_offices, add_server, admin, check_in, get_plan, put_timed_link, report, save_folder, summary,
+  with_server,
 }
 
 with scenarios
@@ -15,11 +16,8 @@ const always_open = daily_window(0, 24)
 const nights = daily_window(20, 6)
 const sundays = Window { days: [:sun], from: 0, to: 24 }
 
-data FolderSettings is json.Json { deletions_remembered_days: Int, target_delay_minutes: Int? }
-
 fn put_folder(target: Int?, days: Int = 60, name: Str = "docs") {
-  settings = FolderSettings { deletions_remembered_days: days, target_delay_minutes: target }
-  expect admin().put("/folders/{name}", json.encode(settings)).status() is 200 | 201
+  expect save_folder(name, days, target).status() is 200 | 201
 }
 
 // Registers a server that has its office's name, and checks it in.

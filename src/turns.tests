@@ -6,13 +6,14 @@ import ./instructions { PartnerView }
 import ./test_helpers/company { first_monday, number_of, Company, Wire }
 import ./test_helpers/opening_hours { daily }
 import ./test_helpers/scenes { gateways, get_plan, with_server }
-import ./test_helpers/sites { Sites }
+import ./test_helpers/sites { hq_and_branch }
 
 test "the one pair that works is found within 6 hours, and keeps the job" with scenarios {
   set_time_limit(120s)
   with_server(() => {
     working = each<(Text, Text)>(("h2", "b1"), ("h1", "b2"), ("h2", "b2"))
-    var sites = Sites(["h1", "h2", "b1", "b2"])
+    var sites = hq_and_branch(["h1", "h2", "b1", "b2"], target_minutes: 60)
+    sites.introduce()
     _ = sites.live(minutes: 120)
     for here in ["h1", "h2"] {
       for there in ["b1", "b2"] {

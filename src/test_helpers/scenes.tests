@@ -51,8 +51,19 @@ pub fn with_new_key(name: Str) -> TestClient {
 }
 
 // Registers a folder whose deletions are remembered for 30 days.
-pub fn add_folder(name: Str) {
-  expect admin().put("/folders/{name}", `{"deletions_remembered_days":30}`).status() == 201
+pub fn add_folder(name: Str, target_minutes: Int? = none) {
+  expect save_folder(name, days: 30, target_minutes).status() == 201
+}
+
+data FolderSettings is json.Json { deletions_remembered_days: Int, target_delay_minutes: Int? }
+
+pub fn save_folder(name: Str, days: Int, target_minutes: Int?) -> Reply {
+  settings = FolderSettings {
+    deletions_remembered_days: days,
+    target_delay_minutes: target_minutes,
+  }
+
+  admin().put("/folders/{name}", json.encode(settings))
 }
 
 // Sends a check-in, which may be refused.

@@ -1,46 +1,85 @@
-// The offices hq and br on the real server, with one link that's always open. Servers whose names
-// begin with "h" are in hq. They check in every 5 minutes, and exchange with their partners
-// every 15.
+// File servers that check in with the real service. Each keeps its exchanges and repeats them, as
+// README.md asks. One that didn't would seem to have been restored.
 import json
-import server/scenarios { TestClient, wait }
+import server/scenarios { Reply, TestClient, wait }
 import ../instructions { PartnerView }
 import ../names { Name }
 import ../reports { Exchange }
-import ./scenes { add_offices, add_server, admin, check_in, put_link }
+import ./scenes { add_folder, add_offices, add_server, partners, put_link }
 
-data Machine {
+pub data Machine {
   client: TestClient,
+  office: Text,
+  folders: List<Text> = ["docs"],
   exchanges: Map<Text, Exchange> = Map(),
-  partners: List<PartnerView> = [],
+  partners: List<PartnerView> = [],  // For its first folder, as of the last `all_check_in`.
 }
 
-// `failing` has each server and partner whose attempts fail.
+// `failing` has each server and partner whose attempts fail in `live`.
 pub data Sites { machines: Map<Text, Machine> = Map(), failing: List<(Text, Text)> = [] }
 
-// "docs" has a target of 60 minutes.
-pub fn Sites.new(servers: [Str]) -> Sites {
+// Servers whose names begin with "h" are in hq, and the rest are in br. The link "hq-br" is always
+// open. Nobody has checked in yet.
+pub fn hq_and_branch(servers: [Str], target_minutes: Int? = none) -> Sites {
   add_offices(["hq", "br"])
   put_link("hq", "br", 10)
-  settings = `{"deletions_remembered_days":30,"target_delay_minutes":60}`
-  expect admin().put("/folders/docs", settings).status() == 201
+  add_folder("docs", target_minutes)
   var sites = Sites {}
   for name in servers {
-    office = if name.starts_with("h") { "hq" } else { "br" }
-    sites.machines[name] = Machine { client: add_server(name, office) }
+    sites.add(name, office: if name.starts_with("h") { "hq" } else { "br" })
   }
 
-  for _ in 0..2 { sites.all_check_in() }
   sites
 }
 
-fn Sites.all_check_in(edit self) {
-  for _, edit machine in @machines {
-    reply = check_in(machine.client, ["docs"], machine.exchanges.values())
-    machine.partners = json.decode<List<PartnerView>>(reply.json_at("folders.0.partners"))
+// Registers a server that has no exchanges.
+pub fn Sites.add(edit self, name: Str, office: Str) {
+  @machines[name] = Machine { client: add_server(name, office), office }
+}
+
+pub fn Sites.machine(self, name: Str) -> edit Machine {
+  @machines.get(name) else panic("there's no such server")
+}
+
+pub fn Sites.check_in(self, name: Str) -> Reply {
+  Machine { client, folders, exchanges, .. } = @machine(name)
+  scenes.check_in(client, folders.map(it => it[..]), exchanges.values())
+}
+
+// Checks in, and returns the partners for its first folder.
+pub fn Sites.partners_of(self, name: Str) -> List<Text> { partners(@check_in(name)) }
+
+pub fn Sites.all_check_in(edit self) {
+  for name in @machines.keys() {
+    listed = @check_in(name).json_at("folders.0.partners")
+    @machine(name).partners = json.decode<List<PartnerView>>(listed)
   }
 }
 
-// The attempts are made at that time, and then reported. Returns whether one crossed the link.
+// All check in twice, so that the first are told of the last.
+pub fn Sites.introduce(edit self) {
+  for _ in 0..2 { @all_check_in() }
+}
+
+// All check in every 5 minutes, and nobody tries an exchange.
+pub fn Sites.idle(edit self, minutes: Int) {
+  for _ in 0..minutes / 5 {
+    wait(5m)
+    @all_check_in()
+  }
+}
+
+// Two servers of `hq_and_branch` both report an attempt with each other, dated now.
+pub fn Sites.attempt(edit self, a: Name, b: Name, has_worked: Bool) {
+  links: List<Name> = if @machine(a).office == @machine(b).office { [] } else { ["hq-br"] }
+  for (server, partner) in [(a, b), (b, a)] {
+    edit exchange = @machine(server).exchanges.get_or_insert(partner, Exchange { partner, links })
+    if has_worked { exchange.succeeded_at = Clock.now() } else { exchange.failed_at = Clock.now() }
+    _ = @check_in(server)
+  }
+}
+
+// The attempts are made at that time, and then reported. Returns whether one crossed a link.
 fn Sites.live_a_quarter(edit self, at: Moment) -> Bool {
   var has_crossed = false
   for name, edit machine in @machines {
@@ -56,15 +95,12 @@ fn Sites.live_a_quarter(edit self, at: Moment) -> Bool {
     }
   }
 
-  for _ in 0..3 {
-    wait(5m)
-    @all_check_in()
-  }
-
+  @idle(minutes: 15)
   has_crossed
 }
 
-// Returns whether changes crossed the link. Attempts end 2 minutes into each quarter of an hour.
+// All check in every 5 minutes, and try their partners 2 minutes into each quarter of an hour.
+// Returns whether changes crossed a link.
 pub fn Sites.live(edit self, minutes: Int) -> Bool {
   var has_crossed = false
   for _ in 0..minutes / 15 {
