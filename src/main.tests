@@ -7,188 +7,119 @@ import ./test_helpers/scenes {
   add_folder, add_offices, add_server, admin, check_in, get_plan, partners, put_link, report,
   send_reports, status_at, summary, with_server,
 }
+import ./test_helpers/sites { triangle, triangle_without_p1_for }
 
-// Each server's successes, which it repeats. One that didn't would seem to have been restored.
-port Disks {
-  save(server: Str, exchanges: Exchanges)
-  exchanges_of(server: Str) -> Exchanges
-}
-
-shared type FakeDisks { saved: Map<Text, Exchanges> = Map() }
-
-FakeDisks is Disks {
-  fn save(edit self, server: Str, exchanges: Exchanges) { @saved[server] = exchanges }
-  fn exchanges_of(self, server: Str) -> Exchanges { @saved.get(server) else [] }
-}
-
-with scenarios, Disks = FakeDisks {}
-
-data Company { o1: TestClient, p1: TestClient, p2: TestClient, r1: TestClient }
-
-// Oslo, Paris and Rome are in a triangle, whose dearest side is from Oslo to Rome. Paris has two
-// servers. Nobody has checked in yet.
-fn company() -> Company {
-  add_offices(["oslo", "paris", "rome"])
-  put_link("oslo", "paris", 10)
-  put_link("paris", "rome", 20)
-  put_link("oslo", "rome", 100)
-  add_folder("docs")
-  Company {
-    o1: add_server("o1", "oslo"),
-    p1: add_server("p1", "paris"),
-    p2: add_server("p2", "paris"),
-    r1: add_server("r1", "rome"),
-  }
-}
-
-// Checks in with the folder "docs", and nothing new to report.
-fn repeat_report(server: TestClient) -> Reply {
-  check_in(server, ["docs"], Disks.exchanges_of(server.name))
-}
-
-fn ask(server: TestClient) -> List<Text> { partners(repeat_report(server)) }
-
-fn all_check_in(servers: [TestClient]) {
-  for server in servers { _ = ask(server) }
-}
+with scenarios
 
 test "holders are joined through their gateways by the cheapest links, even after a crash" {
   with_server(() => {
-    Company { o1, p1, p2, r1 } = company()
-    all_check_in([o1, p1, p2, r1])
+    sites = triangle()
+    sites.check_in_each(["o1", "p1", "p2", "r1"])
     kill()
     start([])
-    expect ask(o1) == ["p1 by oslo-paris"]
-    expect ask(p1) == ["o1 by oslo-paris", "p2", "r1 by paris-rome"]
-    expect ask(p2) == ["p1"]
-    expect ask(r1) == ["p1 by paris-rome"]
-    expect check_in(p1, ["docs"]).json_at("folders.0.is_gateway") == "true"
-    expect check_in(p2, ["docs"]).json_at("folders.0.is_gateway") == "false"
+    expect sites.partners_of("o1") == ["p1 by oslo-paris"]
+    expect sites.partners_of("p1") == ["o1 by oslo-paris", "p2", "r1 by paris-rome"]
+    expect sites.partners_of("p2") == ["p1"]
+    expect sites.partners_of("r1") == ["p1 by paris-rome"]
+    expect check_in(sites.client("p1"), ["docs"]).json_at("folders.0.is_gateway") == "true"
+    expect check_in(sites.client("p2"), ["docs"]).json_at("folders.0.is_gateway") == "false"
   })
 }
 
 test "a route crosses an office that doesn't hold the folder, without using its servers" {
   with_server(() => {
-    Company { o1, p1, r1, .. } = company()
-    all_check_in([o1, p1, r1])
-    _ = check_in(p1, [])
-    expect ask(o1) == ["r1 by oslo-paris paris-rome"]
-    expect ask(r1) == ["o1 by paris-rome oslo-paris"]
-    expect check_in(o1, ["docs"]).int_at("folders.0.partners.0.cost") == 30
+    sites = triangle()
+    sites.check_in_each(["o1", "p1", "r1"])
+    _ = check_in(sites.client("p1"), [])
+    expect sites.partners_of("o1") == ["r1 by oslo-paris paris-rome"]
+    expect sites.partners_of("r1") == ["o1 by paris-rome oslo-paris"]
+    expect check_in(sites.client("o1"), ["docs"]).int_at("folders.0.partners.0.cost") == 30
   })
 }
 
 test "a silent gateway is replaced, and a removed one at once" {
   with_server(() => {
-    Company { o1, p1, p2, .. } = company()
-    all_check_in([o1, p1, p2])
+    sites = triangle()
+    sites.check_in_each(["o1", "p1", "p2"])
     wait(14m)
-    all_check_in([p2])
-    expect ask(o1) == ["p1 by oslo-paris"]
+    sites.check_in_each(["p2"])
+    expect sites.partners_of("o1") == ["p1 by oslo-paris"]
     wait(2m)
-    expect ask(o1) == ["p2 by oslo-paris"]
+    expect sites.partners_of("o1") == ["p2 by oslo-paris"]
     expect admin().delete("/servers/p2").status() == 204
-    expect ask(o1).is_empty()
+    expect sites.partners_of("o1").is_empty()
   })
 }
 
 test "a link that's down is routed around until it's up again" {
   with_server(() => {
-    Company { o1, p1, r1, .. } = company()
-    all_check_in([o1, p1, r1])
+    sites = triangle()
+    sites.check_in_each(["o1", "p1", "r1"])
     put_link("paris", "rome", 20, is_up: false)
-    expect ask(r1) == ["o1 by oslo-rome"]
+    expect sites.partners_of("r1") == ["o1 by oslo-rome"]
     put_link("oslo", "rome", 100, is_up: false)
-    expect ask(r1).is_empty()
+    expect sites.partners_of("r1").is_empty()
     put_link("paris", "rome", 20)
-    expect ask(r1) == ["p1 by paris-rome"]
+    expect sites.partners_of("r1") == ["p1 by paris-rome"]
   })
 }
 
 test "servers that check in at the same time are all recorded" {
   with_server(() => {
-    Company { o1, p1, p2, r1 } = company()
-    servers = [o1, p1, p2, r1]
-    _ = simulate(only: [], () => tasks.map_index(4, i => ask(servers[i])))
-    expect ask(p1) == ["o1 by oslo-paris", "p2", "r1 by paris-rome"]
+    sites = triangle()
+    servers = ["o1", "p1", "p2", "r1"]
+    _ = simulate(only: [], () => tasks.map_index(4, i => sites.partners_of(servers[i])))
+    expect sites.partners_of("p1") == ["o1 by oslo-paris", "p2", "r1 by paris-rome"]
   })
-}
-
-fn status_of(server: TestClient) -> Text { repeat_report(server).text_at("folders.0.status") }
-
-// Each of these servers reports that it has just exchanged with all the others.
-fn all_exchange(servers: [TestClient]) {
-  now = Clock.now()
-  for server in servers {
-    others = servers.filter(other => other.name != server.name)
-    exchanges =
-      Exchanges(others.map(other => Exchange { partner: Name(other.name), succeeded_at: now }))
-    Disks.save(server.name, exchanges)
-    _ = repeat_report(server)
-  }
-}
-
-fn stay_in_touch(servers: [TestClient], time: Duration) {
-  for _ in 0..2 {
-    wait(time / 2)
-    all_exchange(servers)
-  }
-}
-
-// Everyone exchanges, and then all but p1 go on doing so for this long.
-fn company_without_p1_for(time: Duration) -> Company {
-  all = company()
-  all_exchange([all.o1, all.p1, all.p2, all.r1])
-  stay_in_touch([all.o1, all.p2, all.r1], time)
-  all
 }
 
 test "a server that's back just in time is a source again" {
   with_server(() => {
-    Company { o1, p1, .. } = company_without_p1_for(day * 30 - 1m)
-    expect status_of(p1) == "healthy"
-    expect ask(o1) == ["p1 by oslo-paris"]
+    sites = triangle_without_p1_for(day * 30 - 1m)
+    expect sites.status_of("p1") == "healthy"
+    expect sites.partners_of("o1") == ["p1 by oslo-paris"]
   })
 }
 
 test "a server that was away too long only receives" {
   with_server(() => {
-    Company { o1, p1, p2, .. } = company_without_p1_for(day * 30 + 1m)
-    expect status_of(p1) == "isolated"
-    expect ask(p1) == ["p2 (receive)"]
-    expect ask(p2) == ["o1 by oslo-paris", "p1 (send)", "r1 by paris-rome"]
+    sites = triangle_without_p1_for(day * 30 + 1m)
+    expect sites.status_of("p1") == "isolated"
+    expect sites.partners_of("p1") == ["p2 (receive)"]
+    expect sites.partners_of("p2") == ["o1 by oslo-paris", "p1 (send)", "r1 by paris-rome"]
 
-    _ = check_in(p2, [])
-    expect ask(p1) == ["o1 by oslo-paris (receive)"]
-    expect ask(o1) == ["p1 by oslo-paris (send)", "r1 by oslo-paris paris-rome"]
+    _ = check_in(sites.client("p2"), [])
+    expect sites.partners_of("p1") == ["o1 by oslo-paris (receive)"]
+    expect sites.partners_of("o1") == ["p1 by oslo-paris (send)", "r1 by oslo-paris paris-rome"]
   })
 }
 
 test "nothing but a rebuild ends an isolation" {
   with_server(() => {
-    Company { p1, .. } = company_without_p1_for(day * 31)
-    expect status_of(p1) == "isolated"
+    var sites = triangle_without_p1_for(day * 31)
+    expect sites.status_of("p1") == "isolated"
 
-    _ = check_in(p1, [])
-    expect status_of(p1) == "isolated"
+    _ = check_in(sites.client("p1"), [])
+    expect sites.status_of("p1") == "isolated"
 
     expect admin().put("/folders/docs", `{"deletions_remembered_days":90}`).status() == 200
     kill()
     start([])
     move_clock(day * -20)
-    expect status_of(p1) == "isolated"
+    expect sites.status_of("p1") == "isolated"
 
     expect admin().delete("/servers/p1").status() == 204
-    expect status_of(add_server("p1", "rome")) == "isolated"
+    sites.add("p1", "rome")
+    expect sites.status_of("p1") == "isolated"
   })
 }
 
 test "a longer memory doesn't excuse an absence that nobody had noticed" {
   with_server(() => {
-    Company { p1, .. } = company_without_p1_for(day * 29)
+    sites = triangle_without_p1_for(day * 29)
     wait(day * 2)
     expect admin().put("/folders/docs", `{"deletions_remembered_days":90}`).status() == 200
-    expect status_of(p1) == "isolated"
+    expect sites.status_of("p1") == "isolated"
   })
 }
 
@@ -202,134 +133,136 @@ fn status_after_rebuild(server: TestClient, from: Str, at: Moment) -> Text {
 
 test "a rebuild counts if it's from a source and came after the isolation, and counts only once" {
   with_server(() => {
-    Company { o1, p1, p2, r1 } = company_without_p1_for(day * 31)
+    var sites = triangle_without_p1_for(day * 31)
     wait(1m)
     at = Clock.now()
-    expect status_after_rebuild(p1, "p2", at - day * 2) == "isolated"
-    expect status_after_rebuild(p1, each("p1", "nobody"), at) == "isolated"
-    expect report_rebuild(p1, "p2", at + 6m).status() == 400
-    expect status_after_rebuild(p1, "p2", at) == "healthy"
-    expect ask(o1) == ["p1 by oslo-paris"]
+    expect status_after_rebuild(sites.client("p1"), "p2", at - day * 2) == "isolated"
+    expect status_after_rebuild(sites.client("p1"), each("p1", "nobody"), at) == "isolated"
+    expect report_rebuild(sites.client("p1"), "p2", at + 6m).status() == 400
+    expect status_after_rebuild(sites.client("p1"), "p2", at) == "healthy"
+    expect sites.partners_of("o1") == ["p1 by oslo-paris"]
 
-    stay_in_touch([o1, p2, r1], day * 31)
-    expect status_after_rebuild(p1, "p2", at) == "isolated"
+    sites.stay_in_touch(["o1", "p2", "r1"], day * 31)
+    expect status_after_rebuild(sites.client("p1"), "p2", at) == "isolated"
   })
 }
 
 test "a longer memory doesn't revive a rebuild that was already too old to count" {
   with_server(() => {
-    Company { o1, p1, p2, r1 } = company_without_p1_for(day * 31)
+    var sites = triangle_without_p1_for(day * 31)
     wait(1m)
     at = Clock.now()
     days = each(29, 31)
-    stay_in_touch([o1, p2, r1], day * days)
+    sites.stay_in_touch(["o1", "p2", "r1"], day * days)
     expect admin().put("/folders/docs", `{"deletions_remembered_days":90}`).status() == 200
-    expect (status_after_rebuild(p1, "p2", at) == "isolated") == (days == 31)
+    expect (status_after_rebuild(sites.client("p1"), "p2", at) == "isolated") == (days == 31)
   })
 }
 
 test "when every holder is isolated, an administrator chooses the copy to go on from" {
   with_server(() => {
-    Company { o1, p1, r1, .. } = company()
-    all_check_in([o1, p1])
+    sites = triangle()
+    sites.check_in_each(["o1", "p1"])
     expect admin().post("/folders/docs/restart", `{"server":"p1"}`).status() == 409
 
     wait(day * 31)
-    for server in [o1, p1, r1] {
-      expect status_of(server) == "isolated" and ask(server).is_empty()
+    for server in ["o1", "p1", "r1"] {
+      expect sites.status_of(server) == "isolated" and sites.partners_of(server).is_empty()
     }
 
     wait(1m)
-    expect status_after_rebuild(o1, "p1", Clock.now()) == "isolated"
+    expect status_after_rebuild(sites.client("o1"), "p1", Clock.now()) == "isolated"
 
     expect admin().post("/folders/docs/restart", `{"server":"p2"}`).status() == 409
     expect admin().post("/folders/docs/restart", `{"server":"p1"}`).status() == 204
-    expect ask(p1) == ["o1 by oslo-paris (send)", "r1 by paris-rome (send)"]
+    expect sites.partners_of("p1") == ["o1 by oslo-paris (send)", "r1 by paris-rome (send)"]
     expect admin().post("/folders/docs/restart", `{"server":"o1"}`).status() == 409
   })
 }
 
 test "a restart counts even if it's made before that server is back" {
   with_server(() => {
-    Company { o1, p1, .. } = company()
-    all_check_in([o1, p1])
+    sites = triangle()
+    sites.check_in_each(["o1", "p1"])
     wait(1m)
     unreported = Exchange { partner: "o1", succeeded_at: Clock.now() }
 
     wait(day * 31)
     expect admin().post("/folders/docs/restart", `{"server":"p1"}`).status() == 204
-    expect status_of(o1) == "isolated" and ask(o1).is_empty()
+    expect sites.status_of("o1") == "isolated" and sites.partners_of("o1").is_empty()
     expect summary("offline") == "1"
 
     wait(day)
     for _ in 0..2 {
-      expect report(p1, [unreported]).is_empty() and status_of(p1) == "healthy"
+      expect report(sites.client("p1"), [unreported]).is_empty()
+        and sites.status_of("p1") == "healthy"
     }
 
-    expect ask(o1) == ["p1 by oslo-paris (receive)"]
+    expect sites.partners_of("o1") == ["p1 by oslo-paris (receive)"]
   })
 }
 
 test "a list of partners runs out when one of them would have been away too long" {
   with_server(() => {
-    Company { o1, p1, .. } = company_without_p1_for(day * 30 - 2m)
-    expect repeat_report(o1).is_time_near("folders.0.valid_until", 15m)
-    all_check_in([p1])
-    expect repeat_report(o1).is_time_near("folders.0.valid_until", 2m)
-    all_exchange([o1, p1])
-    expect repeat_report(o1).is_time_near("folders.0.valid_until", 15m)
+    var sites = triangle_without_p1_for(day * 30 - 2m)
+    expect sites.check_in("o1").is_time_near("folders.0.valid_until", 15m)
+    sites.check_in_each(["p1"])
+    expect sites.check_in("o1").is_time_near("folders.0.valid_until", 2m)
+    sites.all_exchange(["o1", "p1"])
+    expect sites.check_in("o1").is_time_near("folders.0.valid_until", 15m)
   })
 }
 
 test "an office that was cut off for too long isn't a source when its link comes back" {
   with_server(() => {
-    Company { o1, p1, p2, r1 } = company()
-    r2 = add_server("r2", "rome")
-    all_exchange([o1, p1, p2, r1, r2])
+    var sites = triangle()
+    sites.add("r2", "rome")
+    sites.all_exchange(["o1", "p1", "p2", "r1", "r2"])
     for other in ["oslo", "paris"] { put_link(other, "rome", 20, is_up: false) }
     for _ in 0..4 {
       wait(day * 8)
-      all_exchange([o1, p1, p2])
-      all_exchange([r1, r2])
+      sites.all_exchange(["o1", "p1", "p2"])
+      sites.all_exchange(["r1", "r2"])
     }
 
     put_link("paris", "rome", 20)
-    expect ask(p1)
+    expect sites.partners_of("p1")
       == ["o1 by oslo-paris", "p2", "r1 by paris-rome (send)", "r2 by paris-rome (send)"]
-    expect ask(r2) == ["p1 by paris-rome (receive)"]
+    expect sites.partners_of("r2") == ["p1 by paris-rome (receive)"]
   })
 }
 
 test "a server that was off for most of a split loses it, even if the service is restarted" {
   with_server(() => {
-    Company { o1, p1, .. } = company()
-    all_exchange([o1, p1])
+    var sites = triangle()
+    sites.all_exchange(["o1", "p1"])
     for number in 1..=31 {
       wait(day)
-      all_check_in(if number < 29 { [p1] } else { [o1, p1] })
+      sites.check_in_each(if number < 29 { ["p1"] } else { ["o1", "p1"] })
       if number == 29 {
         kill()
         start([])
       }
     }
 
-    expect status_of(o1) == "isolated" and status_of(p1) == "healthy"
+    expect sites.status_of("o1") == "isolated" and sites.status_of("p1") == "healthy"
   })
 }
 
 test "servers that have never exchanged don't add up to a side against those that have" {
   with_server(() => {
-    Company { p1, p2, .. } = company()
+    var sites = triangle()
     add_offices(["a", "b", "c"])
-    unlinked = [add_server("a1", "a"), add_server("b1", "b"), add_server("c1", "c")]
+    for office in ["a", "b", "c"] { sites.add("{office}1", office) }
+    unlinked = ["a1", "b1", "c1"]
     for _ in 0..4 {
-      all_exchange([p1, p2])
-      all_check_in(unlinked)
+      sites.all_exchange(["p1", "p2"])
+      sites.check_in_each(unlinked)
       wait(day * 8)
     }
 
-    expect status_of(p1) == "healthy" and status_of(p2) == "healthy"
-    expect unlinked.all(server => status_of(server) == "isolated")
+    expect sites.status_of("p1") == "healthy" and sites.status_of("p2") == "healthy"
+    expect unlinked.all(server => sites.status_of(server) == "isolated")
   })
 }
 
@@ -343,79 +276,82 @@ fn succeeded(partner: Name, links: List<Name>) -> Exchange {
 
 test "a restored server is isolated once its backup is too old, if it hasn't exchanged by then" {
   with_server(() => {
-    Company { o1, p1, r1, .. } = company()
-    all_exchange([o1, p1, r1])
+    var sites = triangle()
+    sites.all_exchange(["o1", "p1", "r1"])
     backup = Exchange { partner: "p1", succeeded_at: Clock.now() - day * 29 }
-    expect report(r1, [backup]) == ["p1 by paris-rome"]
+    expect report(sites.client("r1"), [backup]) == ["p1 by paris-rome"]
 
-    stay_in_touch([o1, p1], day * 2)
-    expect report(r1, [backup]) == ["p1 by paris-rome (receive)"]
+    sites.stay_in_touch(["o1", "p1"], day * 2)
+    expect report(sites.client("r1"), [backup]) == ["p1 by paris-rome (receive)"]
   })
 }
 
 test "a server that leaves out all its exchanges is taken for a backup from its first listing" {
   with_server(() => {
-    Company { o1, p1, .. } = company()
-    all_check_in([o1, p1])
-    stay_in_touch([o1, p1], day * 31)
+    var sites = triangle()
+    sites.check_in_each(["o1", "p1"])
+    sites.stay_in_touch(["o1", "p1"], day * 31)
     kill()
     start([])
     body = each(`{"folders":[{"name":"docs"}]}`, `{"folders":[{"name":"docs","exchanges":[]}]}`)
-    expect partners(p1.post("/check-in", body)) == ["o1 by oslo-paris (receive)"]
+    expect partners(sites.client("p1").post("/check-in", body)) == ["o1 by oslo-paris (receive)"]
   })
 }
 
 test "restored servers don't vouch for each other, even if the service is restarted in between" {
   with_server(() => {
-    Company { o1, p1, p2, r1 } = company()
-    r2 = add_server("r2", "rome")
-    all_exchange([o1, p1, p2, r1, r2])
+    var sites = triangle()
+    sites.add("r2", "rome")
+    sites.all_exchange(["o1", "p1", "p2", "r1", "r2"])
     backup = Exchange { partner: "p1", succeeded_at: Clock.now() }
-    stay_in_touch([o1, p1, p2, r1, r2], day * 28)
+    sites.stay_in_touch(["o1", "p1", "p2", "r1", "r2"], day * 28)
 
-    stay_in_touch([o1, p1, p2], day)
-    _ = tasks.map_index(2, i => report([r1, r2][i], [backup]))
+    sites.stay_in_touch(["o1", "p1", "p2"], day)
+    _ = tasks.map_index(2, i => report(sites.client(["r1", "r2"][i]), [backup]))
     for _ in 0..2 {
       kill()
       start([])
-      all_exchange([r1, r2])
+      sites.all_exchange(["r1", "r2"])
     }
 
-    stay_in_touch([o1, p1, p2], day - 1m)
-    expect status_of(r1) == "healthy" and status_of(r2) == "healthy"
+    sites.stay_in_touch(["o1", "p1", "p2"], day - 1m)
+    expect sites.status_of("r1") == "healthy" and sites.status_of("r2") == "healthy"
     wait(2m)
-    expect ask(r1) == ["p1 by paris-rome (receive)"] and ask(r2) == ask(r1)
+    expect sites.partners_of("r1") == ["p1 by paris-rome (receive)"]
+      and sites.partners_of("r2") == sites.partners_of("r1")
   })
 }
 
 test "a longer memory doesn't excuse an old copy that only turns up afterward" {
   with_server(() => {
-    Company { o1, p1, r1, .. } = company()
-    all_exchange(each<List<TestClient>>([o1, p1], [o1, p1, r1]))
+    var sites = triangle()
+    sites.all_exchange(each<List<Str>>(["o1", "p1"], ["o1", "p1", "r1"]))
     expect admin().put("/folders/docs", `{"deletions_remembered_days":90}`).status() == 200
     old_copy = Exchange { partner: "p1", succeeded_at: Clock.now() - day * 60 }
-    expect report(r1, [old_copy]) == ["p1 by paris-rome (receive)"]
+    expect report(sites.client("r1"), [old_copy]) == ["p1 by paris-rome (receive)"]
   })
 }
 
 test "a stale copy that's the first to check in doesn't isolate the current ones" {
   with_server(() => {
-    Company { o1, p1, r1, .. } = company()
-    _ = report(r1, [Exchange { partner: "p1", succeeded_at: Clock.now() - day * 40 }])
-    all_exchange([o1, p1])
-    expect ask(p1) == ["o1 by oslo-paris", "r1 by paris-rome (send)"]
+    var sites = triangle()
+    _ = report(sites.client("r1"), [
+      Exchange { partner: "p1", succeeded_at: Clock.now() - day * 40 },
+    ])
+    sites.all_exchange(["o1", "p1"])
+    expect sites.partners_of("p1") == ["o1 by oslo-paris", "r1 by paris-rome (send)"]
   })
 }
 
 test "a server from an office that was cut off too long isn't a source under a new name" {
   with_server(() => {
-    Company { o1, p1, p2, r1 } = company()
-    r2 = add_server("r2", "rome")
-    all_exchange([o1, p1, p2, r1, r2])
+    var sites = triangle()
+    sites.add("r2", "rome")
+    sites.all_exchange(["o1", "p1", "p2", "r1", "r2"])
     for _ in 0..4 {
       wait(day * 8)
-      all_exchange([o1, p1, p2])
-      all_exchange([r1, r2])
+      sites.all_exchange(["o1", "p1", "p2"])
+      sites.all_exchange(["r1", "r2"])
     }
 
     expect admin().delete("/servers/r2").status() == 204
@@ -426,89 +362,93 @@ test "a server from an office that was cut off too long isn't a source under a n
 
 test "renamed servers share their old names' absence, even if they check in at the same time" {
   with_server(() => {
-    Company { o1, p1, p2, r1 } = company()
-    r2 = add_server("r2", "rome")
-    all_exchange([o1, p1, p2, r1, r2])
-    for side in [[o1, p1, p2][..], [r1, r2][..]] { stay_in_touch(side, day * 10) }
+    var sites = triangle()
+    sites.add("r2", "rome")
+    sites.all_exchange(["o1", "p1", "p2", "r1", "r2"])
+    for side in [["o1", "p1", "p2"][..], ["r1", "r2"][..]] { sites.stay_in_touch(side, day * 10) }
 
-    renamed = [("r1", "r8"), ("r2", "r9")].map(((server, name)) => {
+    renamed = ["r8", "r9"]
+    for i, server in ["r1", "r2"] {
       expect admin().delete("/servers/{server}").status() == 204
-      Disks.save(name, Disks.exchanges_of(server))
-      add_server(name, "rome")
-    })
+      sites.add(renamed[i], "rome")
+      sites.machine(renamed[i]).exchanges = sites.machine(server).exchanges
+    }
 
-    _ = simulate(only: [], () => tasks.map_index(2, i => ask(renamed[i])))
+    _ = simulate(only: [], () => tasks.map_index(2, i => sites.partners_of(renamed[i])))
     kill()
     start([])
-    all_exchange(renamed)
-    stay_in_touch([o1, p1, p2], day * 10 - 1m)
-    expect renamed.all(server => status_of(server) == "healthy")
+    sites.all_exchange(renamed)
+    sites.stay_in_touch(["o1", "p1", "p2"], day * 10 - 1m)
+    expect renamed.all(server => sites.status_of(server) == "healthy")
     wait(2m)
-    expect renamed.all(server => status_of(server) == "isolated")
+    expect renamed.all(server => sites.status_of(server) == "isolated")
   })
 }
 
 test "a rebuild that was given up doesn't keep its source in touch with the rest" {
   with_server(() => {
-    Company { o1, p1, p2, r1 } = company()
-    all_exchange([o1, p1, r1])
-    _ = report(p2, [Exchange { partner: "p1", succeeded_at: Clock.now() - day * 40 }])
+    var sites = triangle()
+    sites.all_exchange(["o1", "p1", "r1"])
+    _ = report(sites.client("p2"), [
+      Exchange { partner: "p1", succeeded_at: Clock.now() - day * 40 },
+    ])
 
     // Rome is cut off from here on, apart from sending p2 part of a copy.
-    stay_in_touch([o1, p1], day * 20)
-    all_exchange([p2, r1])
+    sites.stay_in_touch(["o1", "p1"], day * 20)
+    sites.all_exchange(["p2", "r1"])
     given_up = Exchange { partner: "r1", succeeded_at: Clock.now() }
     wait(day)
     rebuilt = Rebuild { from: "p1", at: Clock.now() }
-    _ = send_reports(p2, [FolderReport { name: "docs", exchanges: Exchanges([given_up]), rebuilt }])
+    docs = FolderReport { name: "docs", exchanges: Exchanges([given_up]), rebuilt }
+    _ = send_reports(sites.client("p2"), [docs])
 
-    stay_in_touch([o1, p1, p2], day * 10)
-    expect status_of(p2) == "healthy" and status_of(r1) == "isolated"
+    sites.stay_in_touch(["o1", "p1", "p2"], day * 10)
+    expect sites.status_of("p2") == "healthy" and sites.status_of("r1") == "isolated"
   })
 }
 
 test "a link that fails is avoided for an hour, unless it's the only way" {
   with_server(() => {
-    Company { o1, p1, r1, .. } = company()
-    all_check_in([o1, p1, r1])
-    expect report(r1, [failed("p1", ["paris-rome"])]) == ["o1 by oslo-rome"]
+    sites = triangle()
+    sites.check_in_each(["o1", "p1", "r1"])
+    expect report(sites.client("r1"), [failed("p1", ["paris-rome"])]) == ["o1 by oslo-rome"]
     expect admin().get("/links").json_at("items.2.is_failing") == "true"
-    expect report(r1, [failed("o1", ["oslo-rome"])]) == ["p1 by paris-rome"]
+    expect report(sites.client("r1"), [failed("o1", ["oslo-rome"])]) == ["p1 by paris-rome"]
 
     wait(50m)
-    all_check_in([o1, p1])
-    _ = report(r1, [succeeded("o1", ["oslo-rome"])])
-    expect ask(r1) == ["o1 by oslo-rome"]
+    sites.check_in_each(["o1", "p1"])
+    _ = report(sites.client("r1"), [succeeded("o1", ["oslo-rome"])])
+    expect sites.partners_of("r1") == ["o1 by oslo-rome"]
     wait(11m)
-    expect ask(r1) == ["p1 by paris-rome"]
+    expect sites.partners_of("r1") == ["p1 by paris-rome"]
   })
 }
 
 test "a link that works for others isn't blamed for one server's failure" {
   with_server(() => {
-    Company { o1, p1, r1, .. } = company()
-    all_check_in([o1, p1, r1])
-    _ = report(p1, [succeeded("r2", ["paris-rome"])])
+    sites = triangle()
+    sites.check_in_each(["o1", "p1", "r1"])
+    _ = report(sites.client("p1"), [succeeded("r2", ["paris-rome"])])
     wait(5m)
-    expect report(r1, [failed("p1", ["paris-rome"])]) == ["p1 by paris-rome"]
+    expect report(sites.client("r1"), [failed("p1", ["paris-rome"])]) == ["p1 by paris-rome"]
   })
 }
 
 test "a gateway that can't exchange gives way to one that can, which then keeps the job" {
   with_server(() => {
-    Company { o1, p1, p2, .. } = company()
-    all_check_in([o1, p1, p2])
-    expect report(p1, [failed("o1", [])]) == ["p2"]
-    _ = report(p2, [succeeded("o1", ["oslo-paris"])])
-    expect ask(p1) == ["p2"]
-    expect ask(o1) == ["p2 by oslo-paris"]
+    sites = triangle()
+    sites.check_in_each(["o1", "p1", "p2"])
+    expect report(sites.client("p1"), [failed("o1", [])]) == ["p2"]
+    _ = report(sites.client("p2"), [succeeded("o1", ["oslo-paris"])])
+    expect sites.partners_of("p1") == ["p2"]
+    expect sites.partners_of("o1") == ["p2 by oslo-paris"]
   })
 }
 
 test "an administrator sees the plan, and how long a change can take" {
   with_server(() => {
-    Company { o1, p1, p2, r1 } = company()
-    all_check_in([o1, p1, p2, r1])
+    sites = triangle()
+    sites.check_in_each(["o1", "p1", "p2", "r1"])
     expect summary("worst_delay_minutes") == "45"
 
     // A change made in Rome at 03:45 on Sunday is in Paris by 02:15 a week later, and then in Oslo.
@@ -525,19 +465,19 @@ test "an administrator sees the plan, and how long a change can take" {
 
 test "an administrator sees which offices are cut off, and why" {
   with_server(() => {
-    Company { o1, p1, p2, r1 } = company()
-    all_check_in([o1, p1, p2, r1])
+    sites = triangle()
+    sites.check_in_each(["o1", "p1", "p2", "r1"])
     put_link("oslo", "rome", 100, is_up: false)
     expect summary("cut_off") == "[]" and status_at("cut_off") == "[]"
 
-    _ = report(o1, [failed("p1", ["oslo-paris"])])
+    _ = report(sites.client("o1"), [failed("p1", ["oslo-paris"])])
     put_link("paris", "rome", 20, is_up: false)
     both = `[{"office":"oslo","reason":"failing_links"},{"office":"rome","reason":"no_route"}]`
     expect summary("cut_off") == both and summary("worst_delay_minutes") == "null"
 
     put_link("oslo", "paris", 10)
     wait(20m)
-    all_check_in([o1, p1])
+    sites.check_in_each(["o1", "p1"])
     expect status_at("cut_off") == `[{"office":"rome","reason":"no_route"}]`
     expect status_at("folders.0")
       == `{"name":"docs","worst_delay_minutes":30,"cut_off":[{"office":"rome","reason":"no_healthy_holder"}],"failing_exchanges":[],"healthy":2,"offline":2,"isolated":0,"target_minutes":21600,"routing":"cheapest","cost":10,"cheapest_cost":10,"meets_target":false}`
@@ -546,9 +486,9 @@ test "an administrator sees which offices are cut off, and why" {
 
 test "a folder whose holders are all offline or isolated has no worst delay" {
   with_server(() => {
-    Company { p1, r1, .. } = company()
+    sites = triangle()
     expect summary("worst_delay_minutes") == "0"
-    all_check_in([p1, r1])
+    sites.check_in_each(["p1", "r1"])
     wait(each(1h, day * 31))
     expect summary("healthy") == "0" and summary("worst_delay_minutes") == "null"
   })
@@ -557,32 +497,32 @@ test "a folder whose holders are all offline or isolated has no worst delay" {
 // This runs many times, with a crash, a power loss or a disk fault at each write in turn.
 test "whatever fails, a server that comes back too late is isolated" {
   with_server(() => {
-    Company { p1, p2, .. } = company_without_p1_for(day * 29)
+    sites = triangle_without_p1_for(day * 29)
     wait(day * 2)
-    _ = simulate(() => p1.post("/check-in", `{"folders":[{"name":"docs"}]}`))
-    all_check_in([p2])
-    expect ask(p1) == ["p2 (receive)"]
+    _ = simulate(() => sites.client("p1").post("/check-in", `{"folders":[{"name":"docs"}]}`))
+    sites.check_in_each(["p2"])
+    expect sites.partners_of("p1") == ["p2 (receive)"]
   })
 }
 
 test "when a late server checks in as the memory is lengthened, it's isolated either way" {
   with_server(() => {
-    Company { p1, .. } = company_without_p1_for(day * 29)
+    sites = triangle_without_p1_for(day * 29)
     wait(day * 2)
     calls = [
-      p1.new_request("POST", "/check-in", `{"folders":[{"name":"docs"}]}`),
+      sites.client("p1").new_request("POST", "/check-in", `{"folders":[{"name":"docs"}]}`),
       admin().new_request("PUT", "/folders/docs", `{"deletions_remembered_days":90}`),
     ]
 
     expect simulate(only: [], () => tasks.map_index(2, i => calls[i].send().status())) == [200, 200]
-    expect status_of(p1) == "isolated"
+    expect sites.status_of("p1") == "isolated"
   })
 }
 
 test "an administrator sees who is isolated, and where it's being rebuilt from" {
   with_server(() => {
-    Company { p1, .. } = company_without_p1_for(day * 31)
-    all_check_in([p1])
+    sites = triangle_without_p1_for(day * 31)
+    sites.check_in_each(["p1"])
     plan = get_plan()
     expect plan.json_at("holders.1")
       == `{"server":"p1","office":"paris","status":"isolated","is_gateway":false,"is_stuck":false}`

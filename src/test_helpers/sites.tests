@@ -32,6 +32,30 @@ pub fn hq_and_branch(servers: [Str], target_minutes: Int? = none) -> Sites {
   sites
 }
 
+// Oslo, Paris and Rome are in a triangle, whose dearest side is from Oslo to Rome. They have the
+// servers o1, p1, p2 and r1. Nobody has checked in yet.
+pub fn triangle() -> Sites {
+  add_offices(["oslo", "paris", "rome"])
+  put_link("oslo", "paris", 10)
+  put_link("paris", "rome", 20)
+  put_link("oslo", "rome", 100)
+  add_folder("docs")
+  var sites = Sites {}
+  for (name, office) in [("o1", "oslo"), ("p1", "paris"), ("p2", "paris"), ("r1", "rome")] {
+    sites.add(name, office)
+  }
+
+  sites
+}
+
+// Everyone exchanges, and then all but p1 go on doing so for this long.
+pub fn triangle_without_p1_for(time: Duration) -> Sites {
+  var sites = triangle()
+  sites.all_exchange(["o1", "p1", "p2", "r1"])
+  sites.stay_in_touch(["o1", "p2", "r1"], time)
+  sites
+}
+
 // Registers a server that has no exchanges.
 pub fn Sites.add(edit self, name: Str, office: Str) {
   @machines[name] = Machine { client: add_server(name, office), office }
@@ -41,6 +65,9 @@ pub fn Sites.machine(self, name: Str) -> edit Machine {
   @machines.get(name) else panic("there's no such server")
 }
 
+// For sending something other than its usual report.
+pub fn Sites.client(self, name: Str) -> TestClient { @machine(name).client }
+
 pub fn Sites.check_in(self, name: Str) -> Reply {
   Machine { client, folders, exchanges, .. } = @machine(name)
   scenes.check_in(client, folders.map(it => it[..]), exchanges.values())
@@ -48,6 +75,13 @@ pub fn Sites.check_in(self, name: Str) -> Reply {
 
 // Checks in, and returns the partners for its first folder.
 pub fn Sites.partners_of(self, name: Str) -> List<Text> { partners(@check_in(name)) }
+
+// Checks in, and returns the status for its first folder.
+pub fn Sites.status_of(self, name: Str) -> Text { @check_in(name).text_at("folders.0.status") }
+
+pub fn Sites.check_in_each(self, names: [Str]) {
+  for name in names { _ = @partners_of(name) }
+}
 
 pub fn Sites.all_check_in(edit self) {
   for name in @machines.keys() {
@@ -66,6 +100,26 @@ pub fn Sites.idle(edit self, minutes: Int) {
   for _ in 0..minutes / 5 {
     wait(5m)
     @all_check_in()
+  }
+}
+
+// Each of these servers reports that it has just exchanged with all the others, and nothing else.
+pub fn Sites.all_exchange(edit self, names: [Str]) {
+  now = Clock.now()
+  for name in names {
+    @machine(name).exchanges = Map.of(
+      names.filter(other => other != name),
+      other => (copy other, Exchange { partner: Name(other), succeeded_at: now }),
+    )
+    _ = @check_in(name)
+  }
+}
+
+// These servers exchange halfway through that time, and at its end.
+pub fn Sites.stay_in_touch(edit self, names: [Str], time: Duration) {
+  for _ in 0..2 {
+    wait(time / 2)
+    @all_exchange(names)
   }
 }
 
