@@ -1,5 +1,8 @@
 // Servers that are restored from a backup which was made before their first exchange.
+import server/scenarios { kill, start }
 import ./isolation
+import ./test_helpers/scenes { partners, with_server }
+import ./test_helpers/sites { triangle }
 import ./test_helpers/two_offices { day, Disk, Offices }
 
 const everyone: List<Text> = ["b1", "h1", "b2"]
@@ -57,4 +60,17 @@ test "a rebuilt server may report no exchanges, until it has reported a later on
   offices.disks["h1"] = Disk {}
   offices.check_in("h1")
   expect offices.isolated() == if has_exchanged { ["h1"] } else { [] }
+}
+
+test "a server that leaves out all its exchanges is taken for a backup from its first listing"
+    with scenarios {
+  with_server(() => {
+    var sites = triangle()
+    sites.check_in_each(["o1", "p1"])
+    sites.stay_in_touch(["o1", "p1"], 24h * 31)
+    kill()
+    start([])
+    body = each(`{"folders":[{"name":"docs"}]}`, `{"folders":[{"name":"docs","exchanges":[]}]}`)
+    expect partners(sites.client("p1").post("/check-in", body)) == ["o1 by oslo-paris (receive)"]
+  })
 }

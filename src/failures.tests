@@ -1,4 +1,4 @@
-// Stories of dead links and broken servers, told to the real server. Every link's hours are daily.
+// Stories of dead links and broken servers, told to the real server.
 import json
 import tasks
 import server/scenarios { TestClient, day, kill, start, wait }
@@ -8,9 +8,10 @@ import ./names { Name }
 import ./reports { Exchange }
 import ./test_helpers/opening_hours { daily_window }
 import ./test_helpers/scenes {
-  add_folder, add_offices, add_server, admin, get_plan, holders_where, put_link, put_timed_link,
-  report, status_at, with_server,
+  add_folder, add_offices, add_server, admin, failed, get_plan, holders_where, put_link,
+  put_timed_link, report, status_at, succeeded, with_server,
 }
+import ./test_helpers/sites { triangle }
 
 with scenarios
 
@@ -534,5 +535,32 @@ test "two branches that a dead link has made stuck are still partners over a lin
     // With a route that isn't failing, each can recover without the other.
     put_link("hq", "oslo", 10)
     expect get_plan().int_at("connections.size") == 3
+  })
+}
+
+test "a link that fails is avoided for an hour, unless it's the only way" {
+  with_server(() => {
+    sites = triangle()
+    sites.check_in_each(["o1", "p1", "r1"])
+    expect report(sites.client("r1"), [failed("p1", ["paris-rome"])]) == ["o1 by oslo-rome"]
+    expect admin().get("/links").json_at("items.2.is_failing") == "true"
+    expect report(sites.client("r1"), [failed("o1", ["oslo-rome"])]) == ["p1 by paris-rome"]
+
+    wait(50m)
+    sites.check_in_each(["o1", "p1"])
+    _ = report(sites.client("r1"), [succeeded("o1", ["oslo-rome"])])
+    expect sites.partners_of("r1") == ["o1 by oslo-rome"]
+    wait(11m)
+    expect sites.partners_of("r1") == ["p1 by paris-rome"]
+  })
+}
+
+test "a link that works for others isn't blamed for one server's failure" {
+  with_server(() => {
+    sites = triangle()
+    sites.check_in_each(["o1", "p1", "r1"])
+    _ = report(sites.client("p1"), [succeeded("r2", ["paris-rome"])])
+    wait(5m)
+    expect report(sites.client("r1"), [failed("p1", ["paris-rome"])]) == ["p1 by paris-rome"]
   })
 }

@@ -1,11 +1,14 @@
-// Who is chosen as a gateway in generated companies, whose servers are in every kind of condition.
+// Who is chosen as a gateway. Generated companies have servers in every kind of condition.
 import random
+import server/scenarios
 import ./failures { Streak }
 import ./hours
 import ./plan { Plan }
 import ./replica { Replica }
 import ./state { Server }
 import ./test_helpers/company { quarters_per_day, random_company, random_target, Company, Wire }
+import ./test_helpers/scenes { failed, report, succeeded, with_server }
+import ./test_helpers/sites { triangle }
 import ./topology { Topology }
 
 fn Company.plan(self) -> Plan {
@@ -139,4 +142,16 @@ test "holders that are all stuck can recover, though a preferred one is still br
 
   for number, edit machine in company.machines { machine.is_broken = number == broken }
   expect company.spread_changes(spare_days: 1) == []
+}
+
+test "a gateway that can't exchange gives way to one that can, which then keeps the job"
+    with scenarios {
+  with_server(() => {
+    sites = triangle()
+    sites.check_in_each(["o1", "p1", "p2"])
+    expect report(sites.client("p1"), [failed("o1", [])]) == ["p2"]
+    _ = report(sites.client("p2"), [succeeded("o1", ["oslo-paris"])])
+    expect sites.partners_of("p1") == ["p2"]
+    expect sites.partners_of("o1") == ["p2 by oslo-paris"]
+  })
 }

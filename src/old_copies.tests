@@ -3,12 +3,16 @@
 // the others have forgotten.
 import random
 import server/saved_state
+import server/scenarios { day }
 import ./access
 import ./folders
 import ./hours
 import ./isolation
+import ./reports { Exchange }
 import ./state { Days }
 import ./test_helpers/company { first_monday, quarters_per_day, Company, Machine, Wire }
+import ./test_helpers/scenes { admin, report, with_server }
+import ./test_helpers/sites { triangle }
 
 const branch = 2
 
@@ -108,3 +112,13 @@ test "a copy is a source just until it lacks a forgotten deletion, however it's 
 }
 
 expect live_with_backups(1).isolations > 0
+
+test "a longer memory doesn't excuse an old copy that only turns up afterward" with scenarios {
+  with_server(() => {
+    var sites = triangle()
+    sites.all_exchange(each<List<Str>>(["o1", "p1"], ["o1", "p1", "r1"]))
+    expect admin().put("/folders/docs", `{"deletions_remembered_days":90}`).status() == 200
+    old_copy = Exchange { partner: "p1", succeeded_at: Clock.now() - day * 60 }
+    expect report(sites.client("r1"), [old_copy]) == ["p1 by paris-rome (receive)"]
+  })
+}

@@ -1,5 +1,10 @@
 // Servers are renamed, or given old names, while their offices are apart.
 import random
+import tasks
+import server/scenarios { kill, start, wait }
+import ./reports { Exchange }
+import ./test_helpers/scenes { add_server, admin, report, with_server }
+import ./test_helpers/sites { triangle }
 import ./test_helpers/two_offices { day, split, Disk, Offices }
 
 const head: List<Text> = ["h1", "h2", "h3"]
@@ -245,4 +250,48 @@ test "whatever is renamed or replaced, just the smaller side is isolated, and on
 
 test "so it is when names are swapped among servers whose last successes are alike" {
   live_through_renames(each(19, 1000, 1000000000, 1775824558, 2116238982))
+}
+
+test "a server from an office that was cut off too long isn't a source under a new name"
+    with scenarios {
+  with_server(() => {
+    var sites = triangle()
+    sites.add("r2", "rome")
+    sites.all_exchange(["o1", "p1", "p2", "r1", "r2"])
+    for _ in 0..4 {
+      wait(24h * 8)
+      sites.all_exchange(["o1", "p1", "p2"])
+      sites.all_exchange(["r1", "r2"])
+    }
+
+    expect admin().delete("/servers/r2").status() == 204
+    last = Exchange { partner: "r1", succeeded_at: Clock.now() - 24h * 8 }
+    expect report(add_server("r3", "rome"), [last]) == ["p1 by paris-rome (receive)"]
+  })
+}
+
+test "renamed servers share their old names' absence, even if they check in at the same time"
+    with scenarios {
+  with_server(() => {
+    var sites = triangle()
+    sites.add("r2", "rome")
+    sites.all_exchange(["o1", "p1", "p2", "r1", "r2"])
+    for side in [["o1", "p1", "p2"][..], ["r1", "r2"][..]] { sites.stay_in_touch(side, 24h * 10) }
+
+    renamed = ["r8", "r9"]
+    for i, server in ["r1", "r2"] {
+      expect admin().delete("/servers/{server}").status() == 204
+      sites.add(renamed[i], "rome")
+      sites.machine(renamed[i]).exchanges = sites.machine(server).exchanges
+    }
+
+    _ = simulate(only: [], () => tasks.map_index(2, i => sites.partners_of(renamed[i])))
+    kill()
+    start([])
+    sites.all_exchange(renamed)
+    sites.stay_in_touch(["o1", "p1", "p2"], 24h * 10 - 1m)
+    expect renamed.all(server => sites.status_of(server) == "healthy")
+    wait(2m)
+    expect renamed.all(server => sites.status_of(server) == "isolated")
+  })
 }

@@ -1,5 +1,10 @@
 // Copies that are restored or new while their office is cut off, and exchange with each other.
 import random
+import tasks
+import server/scenarios { kill, start, wait }
+import ./reports { Exchange }
+import ./test_helpers/scenes { report, with_server }
+import ./test_helpers/sites { triangle }
 import ./test_helpers/two_offices { day, paris, rome, Disk, Offices }
 
 const link: List<Text> = ["p1", "r1"]
@@ -391,4 +396,42 @@ test "while all stay joined, no restore shortens another's time, or its own once
     story.live(until: today, pairs)
     expect servers.all(server => story.offices.deadline_of(server) == day(today + 30))
   }
+}
+
+test "a restored server is isolated once its backup is too old, if it hasn't exchanged by then"
+    with scenarios {
+  with_server(() => {
+    var sites = triangle()
+    sites.all_exchange(["o1", "p1", "r1"])
+    backup = Exchange { partner: "p1", succeeded_at: Clock.now() - 24h * 29 }
+    expect report(sites.client("r1"), [backup]) == ["p1 by paris-rome"]
+
+    sites.stay_in_touch(["o1", "p1"], 24h * 2)
+    expect report(sites.client("r1"), [backup]) == ["p1 by paris-rome (receive)"]
+  })
+}
+
+test "restored servers don't vouch for each other, even if the service is restarted in between"
+    with scenarios {
+  with_server(() => {
+    var sites = triangle()
+    sites.add("r2", "rome")
+    sites.all_exchange(["o1", "p1", "p2", "r1", "r2"])
+    backup = Exchange { partner: "p1", succeeded_at: Clock.now() }
+    sites.stay_in_touch(["o1", "p1", "p2", "r1", "r2"], 24h * 28)
+
+    sites.stay_in_touch(["o1", "p1", "p2"], 24h)
+    _ = tasks.map_index(2, i => report(sites.client(["r1", "r2"][i]), [backup]))
+    for _ in 0..2 {
+      kill()
+      start([])
+      sites.all_exchange(["r1", "r2"])
+    }
+
+    sites.stay_in_touch(["o1", "p1", "p2"], 24h - 1m)
+    expect sites.status_of("r1") == "healthy" and sites.status_of("r2") == "healthy"
+    wait(2m)
+    expect sites.partners_of("r1") == ["p1 by paris-rome (receive)"]
+      and sites.partners_of("r2") == sites.partners_of("r1")
+  })
 }

@@ -1,9 +1,12 @@
-// Generated groups of servers report their exchanges. Just the stale ones have to be isolated,
+// Groups of servers report their exchanges. Just the stale ones have to be isolated,
 // whatever their names and order, and whoever has been rebuilt.
 import random
+import server/scenarios { wait }
 import ./names { Name }
 import ./reports { Exchange, Exchanges, FolderReport, Rebuild }
 import ./state { Folder, State }
+import ./test_helpers/scenes { add_offices, put_link, report, with_server }
+import ./test_helpers/sites { triangle }
 
 const today = Moment.epoch() + 24h * 1_000
 
@@ -105,4 +108,53 @@ test "nothing that's sent to an isolated server joins the sides of a split" (see
     rebuilt = if day == rebuilt_on { Rebuild { from: Name("{smaller}"), at: now } } else { none }
     expect servers.check_in(count, "{count}", now, rebuilt) == (day < rebuilt_on)
   }
+}
+
+test "an office that was cut off for too long isn't a source when its link comes back"
+    with scenarios {
+  with_server(() => {
+    var sites = triangle()
+    sites.add("r2", "rome")
+    sites.all_exchange(["o1", "p1", "p2", "r1", "r2"])
+    for other in ["oslo", "paris"] { put_link(other, "rome", 20, is_up: false) }
+    for _ in 0..4 {
+      wait(24h * 8)
+      sites.all_exchange(["o1", "p1", "p2"])
+      sites.all_exchange(["r1", "r2"])
+    }
+
+    put_link("paris", "rome", 20)
+    expect sites.partners_of("p1")
+      == ["o1 by oslo-paris", "p2", "r1 by paris-rome (send)", "r2 by paris-rome (send)"]
+    expect sites.partners_of("r2") == ["p1 by paris-rome (receive)"]
+  })
+}
+
+test "servers that have never exchanged don't add up to a side against those that have"
+    with scenarios {
+  with_server(() => {
+    var sites = triangle()
+    add_offices(["a", "b", "c"])
+    for office in ["a", "b", "c"] { sites.add("{office}1", office) }
+    unlinked = ["a1", "b1", "c1"]
+    for _ in 0..4 {
+      sites.all_exchange(["p1", "p2"])
+      sites.check_in_each(unlinked)
+      wait(24h * 8)
+    }
+
+    expect sites.status_of("p1") == "healthy" and sites.status_of("p2") == "healthy"
+    expect unlinked.all(server => sites.status_of(server) == "isolated")
+  })
+}
+
+test "a stale copy that's the first to check in doesn't isolate the current ones" with scenarios {
+  with_server(() => {
+    var sites = triangle()
+    _ = report(sites.client("r1"), [
+      Exchange { partner: "p1", succeeded_at: Clock.now() - 24h * 40 },
+    ])
+    sites.all_exchange(["o1", "p1"])
+    expect sites.partners_of("p1") == ["o1 by oslo-paris", "r1 by paris-rome (send)"]
+  })
 }

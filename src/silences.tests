@@ -1,6 +1,9 @@
 // Which side of a split goes on, when servers have been switched off for part of it.
 import random
+import server/scenarios { kill, start, wait }
 import ./isolation
+import ./test_helpers/scenes { with_server }
+import ./test_helpers/sites { triangle }
 import ./test_helpers/two_offices { day, split, Offices }
 
 test "a server that was switched off for most of a split doesn't win over one that was in use" {
@@ -69,4 +72,22 @@ test "the side that goes on has more servers that weren't off for over half the 
   if in_use != head.size {
     offices.expect_last_moment_of(if in_use > head.size { head } else { branch })
   }
+}
+
+test "a server that was off for most of a split loses it, even if the service is restarted"
+    with scenarios {
+  with_server(() => {
+    var sites = triangle()
+    sites.all_exchange(["o1", "p1"])
+    for number in 1..=31 {
+      wait(24h)
+      sites.check_in_each(if number < 29 { ["p1"] } else { ["o1", "p1"] })
+      if number == 29 {
+        kill()
+        start([])
+      }
+    }
+
+    expect sites.status_of("o1") == "isolated" and sites.status_of("p1") == "healthy"
+  })
 }

@@ -66,6 +66,16 @@ pub fn save_folder(name: Str, days: Int, target_minutes: Int?) -> Reply {
   admin().put("/folders/{name}", json.encode(settings))
 }
 
+// An attempt that has just failed.
+pub fn failed(partner: Name, links: List<Name>) -> Exchange {
+  Exchange { partner, links, failed_at: Clock.now() }
+}
+
+// An attempt that has just succeeded.
+pub fn succeeded(partner: Name, links: List<Name>) -> Exchange {
+  Exchange { partner, links, succeeded_at: Clock.now() }
+}
+
 // Sends a check-in, which may be refused.
 pub fn send_reports(server: TestClient, folders: [FolderReport]) -> Reply {
   server.post("/check-in", json.object().put("folders", folders).finish())
