@@ -1,13 +1,15 @@
 // Splits that began before the service knew of the folder.
 import random
 import ./isolation
-import ./test_helpers/two_offices { day, paris, rome, Offices }
+import ./test_helpers/two_offices { day, head, Offices }
+
+const branch: List<Text> = ["r1", "r2"]
 
 // Each office exchanged inside itself 10 minutes ago. Nobody has checked in yet.
 fn parted_on(number: Int) -> Offices {
   var offices = Offices()
-  offices.meet("p1", "r1", day(number))
-  for (a, b) in [("p1", "p2"), ("p1", "p3"), ("r1", "r2")] { offices.meet(a, b, day(0) - 10m) }
+  offices.meet("h1", "r1", day(number))
+  for (a, b) in [("h1", "h2"), ("h1", "h3"), ("r1", "r2")] { offices.meet(a, b, day(0) - 10m) }
   offices
 }
 
@@ -16,14 +18,14 @@ fn orders_of(servers: [Text]) -> List<List<Text>> {
   servers.flat_map(last => orders_of(servers.filter(it => it != last)).map(order => order + [last]))
 }
 
-expect Set.of(orders_of(paris + rome)).size == 120
+expect Set.of(orders_of(head + branch)).size == 120
 
 test "an office that parted too long ago is isolated, in any order of first check-ins" {
-  for order in orders_of(paris + rome) {
+  for order in orders_of(head + branch) {
     var offices = parted_on(-40)
     offices.all_check_in(order)
-    expect offices.isolated() == rome
-    for server in rome {
+    expect offices.isolated() == branch
+    for server in branch {
       offices.check_in(server)
       expect offices.told(server).partners.map(it => it.direction) == [:receive]
     }
@@ -31,16 +33,16 @@ test "an office that parted too long ago is isolated, in any order of first chec
 }
 
 test "nobody is isolated if other servers have joined the offices since" {
-  for order in orders_of(paris + rome) {
+  for order in orders_of(head + branch) {
     var offices = parted_on(-40)
-    offices.meet("p3", "r2", day(0) - 10m)
+    offices.meet("h3", "r2", day(0) - 10m)
     offices.all_check_in(order)
     expect offices.isolated().is_empty()
   }
 }
 
 test "the split is missed while one of the smaller side's servers hasn't reported" {
-  for order in orders_of(paris + ["r1"]) {
+  for order in orders_of(head + ["r1"]) {
     var offices = parted_on(-40)
     offices.all_check_in(order)
     expect offices.isolated().is_empty()
@@ -49,18 +51,18 @@ test "the split is missed while one of the smaller side's servers hasn't reporte
 
 test "a split that isn't too old yet is counted from when it began" {
   var offices = parted_on(-20)
-  offices.all_check_in(paris + rome)
-  expect (paris + rome).all(server => offices.told(server).status is :healthy)
+  offices.all_check_in(head + branch)
+  expect (head + branch).all(server => offices.told(server).status is :healthy)
 
   offices.set_link(is_up: false)
-  offices.live(from: 1, to: 10, [paris, rome])
-  offices.expect_last_moment_of(rome)
+  offices.live(from: 1, to: 10, [head, branch])
+  offices.expect_last_moment_of(branch)
 }
 
 test "the server whose report shows the split can be rebuilt before anyone else checks in" {
   var offices = parted_on(-40)
-  offices.all_check_in(paris + rome)
-  offices.rebuild("r2", from: "p1")
+  offices.all_check_in(head + branch)
+  offices.rebuild("r2", from: "h1")
   expect offices.isolated() == ["r1"]
 }
 
@@ -68,26 +70,26 @@ test "a longer memory doesn't excuse a split that only shows afterward" {
   number = each(-30, -31)
   var offices = parted_on(number)
   offices.set_memory(90)
-  offices.all_check_in(paris + rome)
-  expect offices.isolated() == if number == -31 { rome } else { [] }
+  offices.all_check_in(head + branch)
+  expect offices.isolated() == if number == -31 { branch } else { [] }
 }
 
 test "a success from before either one's rebuild doesn't date a split" {
   var offices = parted_on(-20)
-  offices.all_check_in(paris + rome)
-  (server, source) = each(("p1", "p2"), ("r1", "r2"))
+  offices.all_check_in(head + branch)
+  (server, source) = each(("h1", "h2"), ("r1", "r2"))
   expect offices.state.replicas.update(("docs", server), replica => replica.isolate(day(0)))
   offices.rebuild(server, from: source)
-  offices.live(from: 1, to: 11, [paris, rome])
+  offices.live(from: 1, to: 11, [head, branch])
   expect offices.isolated().is_empty()
 }
 
 test "nor does one from before a restart" {
   var offices = parted_on(-40)
-  offices.disks["r1"] = two_offices.Disk { met: Map.of_pairs([("p1", day(-40))]) }
+  offices.disks["r1"] = two_offices.Disk { met: Map.of_pairs([("h1", day(-40))]) }
   offices.check_in("r1")
   offices.as_admin((state, now) => isolation.restart(edit state, "docs", "r1", now))
-  offices.all_check_in(["r1"] + paris + ["r1"])
+  offices.all_check_in(["r1"] + head + ["r1"])
   expect offices.isolated().is_empty()
 }
 
@@ -140,7 +142,7 @@ test "after each first report, just the groups that are known to be stale are is
   seed: u32,
 ) {
   var rng = random.new(seed), offices = Offices(), servers = List<Text>()
-  for prefix in ["p", "r", "s"][..2 + rng.below(2)] {
+  for prefix in ["h", "r", "s"][..2 + rng.below(2)] {
     side = named(prefix, 2 + rng.below(3))
     offices.join(side, edit rng)
     for _ in 0..if servers.is_empty() { 0 } else { rng.below(4) } {
@@ -168,7 +170,7 @@ test "however old a split is, the smaller side goes on just until it lacks a for
 ) {
   var rng = random.new(seed), offices = Offices(), parted = -99
   smaller = named(if rng.below(2) == 0 { "a" } else { "r" }, 1 + rng.below(3))
-  larger = named("p", smaller.size + 1 + rng.below(2))
+  larger = named("h", smaller.size + 1 + rng.below(2))
   for side in [smaller, larger] { offices.join(side, edit rng) }
   for _ in 0..=rng.below(3) {
     parted = max(parted, -1 - rng.below(60))

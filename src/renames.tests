@@ -5,9 +5,8 @@ import server/scenarios { kill, start, wait }
 import ./reports { Exchange }
 import ./test_helpers/scenes { add_server, admin, report, with_server }
 import ./test_helpers/sites { triangle }
-import ./test_helpers/two_offices { day, split, Disk, Offices }
+import ./test_helpers/two_offices { day, head, split, Disk, Offices }
 
-const head: List<Text> = ["h1", "h2", "h3"]
 const branch: List<Text> = ["b1", "b2"]
 
 fn split_until(number: Int, first: List<Text>, second: List<Text>) -> Offices {
@@ -44,7 +43,7 @@ test "nor does renaming the other side's" {
 test "nor does giving a name from the other side to a new server" {
   var offices = split_until(20, head + ["h4"], ["b1"])
   offices.remove("h4")
-  offices.register("h4", is_in_paris: false)
+  offices.register("h4", office: "br")
   offices.disks["h4"] = Disk {}
   offices.check_in("h4")
   if offices.told("h4").status is :isolated { offices.rebuild("h4", from: "b1") }
@@ -162,7 +161,7 @@ fn Split.take_name(edit self, side: Size, edit rng: random.Rng) -> Text {
   @name_count += 1
   @unused.push("name-{@name_count}")
   name = @unused.swap_remove(rng.below(@unused.size))
-  @offices.register(name, is_in_paris: side == 0)
+  @offices.register(name, office: ["hq", "br"][side])
   name
 }
 

@@ -5,9 +5,10 @@ import server/scenarios { kill, start, wait }
 import ./reports { Exchange }
 import ./test_helpers/scenes { report, with_server }
 import ./test_helpers/sites { triangle }
-import ./test_helpers/two_offices { day, paris, rome, Disk, Offices }
+import ./test_helpers/two_offices { day, head, Disk, Offices }
 
-const link: List<Text> = ["p1", "r1"]
+const branch: List<Text> = ["r1", "r2"]
+const link: List<Text> = ["h1", "r1"]
 
 // The offices, and each of their servers' disks at the end of each day from day 0.
 data Story { offices: Offices, backups: List<Map<Text, Disk>> = [] }
@@ -20,14 +21,14 @@ fn Story.live(edit self, until: Int, groups: [List<Text>]) {
   }
 }
 
-fn together_until(number: Int, in_rome: List<Text> = rome) -> Story {
+fn together_until(number: Int, in_branch: List<Text> = branch) -> Story {
   var story = Story { offices: Offices() }
-  story.live(until: number, [paris, link, in_rome])
+  story.live(until: number, [head, link, in_branch])
   story
 }
 
-fn cut_off_on(number: Int, in_rome: List<Text> = rome) -> Story {
-  var story = together_until(number, in_rome)
+fn cut_off_on(number: Int, in_branch: List<Text> = branch) -> Story {
+  var story = together_until(number, in_branch)
   story.offices.set_link(is_up: false)
   story
 }
@@ -41,7 +42,7 @@ fn Story.restore(edit self, server: Str, to: Int) {
 
 // Paris and these servers exchange daily, each among themselves, and they last just until that day.
 fn Story.expect_isolated_after(edit self, number: Int, servers: List<Text>) {
-  @live(until: number, [paris, servers])
+  @live(until: number, [head, servers])
   @offices.expect_last_moment_of(servers)
 }
 
@@ -50,138 +51,138 @@ test "an office whose copies were all restored is absent from the newest backup"
   newest = each(0, 5)
   story.restore("r1", to: 0)
   story.restore("r2", to: newest)
-  story.expect_isolated_after(30 + newest, rome)
+  story.expect_isolated_after(30 + newest, branch)
 }
 
 test "a copy that wasn't restored keeps its office current up to the split" {
   var story = cut_off_on(28)
   story.restore(each("r1", "r2"), to: 0)
-  story.expect_isolated_after(58, rome)
+  story.expect_isolated_after(58, branch)
 }
 
 test "restored copies that exchange with the larger side again aren't isolated" {
   var story = together_until(28)
-  for server in each(rome, paris + rome) { story.restore(server, to: 0) }
-  story.live(until: 70, each([rome, link, paris], [paris, link, rome]))
+  for server in each(branch, head + branch) { story.restore(server, to: 0) }
+  story.live(until: 70, each([branch, link, head], [head, link, branch]))
   expect story.offices.isolated().is_empty()
 }
 
 test "the larger side isn't isolated for its restores" {
   var story = cut_off_on(28)
-  for server in paris { story.restore(server, to: 0) }
-  story.expect_isolated_after(58, rome)
+  for server in head { story.restore(server, to: 0) }
+  story.expect_isolated_after(58, branch)
 }
 
 test "a bad restore of the server that joined the others isolates only that one" {
   var story = together_until(35)
-  story.restore("p1", to: 0)
-  expect story.offices.isolated() == ["p1"]
-  story.offices.all_check_in(paris + rome)
-  expect story.offices.isolated_at(day(65)) == ["p1"]
+  story.restore("h1", to: 0)
+  expect story.offices.isolated() == ["h1"]
+  story.offices.all_check_in(head + branch)
+  expect story.offices.isolated_at(day(65)) == ["h1"]
 }
 
 const three: List<Text> = ["r1", "r2", "r3"]
 
 test "a copy that wasn't restored doesn't vouch for those that it hasn't met since" {
   var story = cut_off_on(28, three)
-  story.live(until: 29, [paris + ["p4"], three])
-  for server in rome { story.restore(server, to: 1) }
-  story.live(until: 31, [paris + ["p4"], rome])
-  story.offices.expect_last_moment_of(rome)
+  story.live(until: 29, [head + ["h4"], three])
+  for server in branch { story.restore(server, to: 1) }
+  story.live(until: 31, [head + ["h4"], branch])
+  story.offices.expect_last_moment_of(branch)
   expect story.offices.deadline_of("r3") == day(58)
 }
 
 test "a copy that was off doesn't take on the exchanges that its partner has lost" {
   var story = together_until(3)
-  story.live(until: 28, [paris, link])
+  story.live(until: 28, [head, link])
   story.restore("r1", to: 0)
-  story.expect_isolated_after(33, rome)
+  story.expect_isolated_after(33, branch)
 }
 
 test "restores that come one after the other count too, if they're all since the split" {
   var story = cut_off_on(28)
   story.restore("r1", to: 10)
-  story.live(until: 32, [paris, rome])
+  story.live(until: 32, [head, branch])
   story.restore("r2", to: 5)
-  story.expect_isolated_after(40, rome)
+  story.expect_isolated_after(40, branch)
 }
 
 test "a backup that was made after a restore is no newer than what was restored" {
   var story = cut_off_on(28)
-  for server in rome { story.restore(server, to: 5) }
-  story.live(until: 32, [paris, rome])
-  for server in rome { story.restore(server, to: 31) }
-  story.expect_isolated_after(35, rome)
+  for server in branch { story.restore(server, to: 5) }
+  story.live(until: 32, [head, branch])
+  for server in branch { story.restore(server, to: 31) }
+  story.expect_isolated_after(35, branch)
 }
 
 test "a better backup makes up for an earlier restore" {
   var story = cut_off_on(28)
-  for server in rome { story.restore(server, to: 5) }
-  story.live(until: 32, [paris, rome])
+  for server in branch { story.restore(server, to: 5) }
+  story.live(until: 32, [head, branch])
   story.restore("r1", to: 20)
-  story.expect_isolated_after(50, rome)
+  story.expect_isolated_after(50, branch)
 }
 
 test "a new server shares the absence of the restored copy that it began with" {
   var story = cut_off_on(20, ["r1"])
   if each(true, false) { story.offices.check_in("r2") }
-  story.live(until: 28, [paris, ["r1"]])
+  story.live(until: 28, [head, ["r1"]])
   story.restore("r1", to: 0)
   story.offices.check_in("r2")
-  story.expect_isolated_after(30, rome)
+  story.expect_isolated_after(30, branch)
 }
 
 test "a new server keeps what it took from its partner before that was restored" {
   var story = cut_off_on(20, ["r1"])
   story.offices.now += 1h
   story.offices.check_in("r2")
-  story.live(until: 27, [paris, ["r1"]])
+  story.live(until: 27, [head, ["r1"]])
   story.offices.meet("r1", "r2", day(27))
-  story.offices.all_check_in(each(rome, ["r1"], ["r2"]))
-  story.live(until: 28, [paris])
+  story.offices.all_check_in(each(branch, ["r1"], ["r2"]))
+  story.live(until: 28, [head])
   story.restore("r1", to: 0)
   story.offices.check_in("r2")
-  story.expect_isolated_after(50, rome)
+  story.expect_isolated_after(50, branch)
 }
 
 test "new servers that have only met each other vouch for nobody" {
   var story = cut_off_on(20, ["r1"])
-  story.live(until: 21, [paris + ["p4"], ["r2"], ["r3"]])
-  story.live(until: 28, [paris + ["p4"], ["r2", "r3"]])
+  story.live(until: 21, [head + ["h4"], ["r2"], ["r3"]])
+  story.live(until: 28, [head + ["h4"], ["r2", "r3"]])
   story.restore("r1", to: 0)
-  story.live(until: 30, [paris + ["p4"], three])
+  story.live(until: 30, [head + ["h4"], three])
   story.offices.expect_last_moment_of(three)
 }
 
 test "a new server shares the absence of a partner that dies before it reports their exchange" {
   var story = cut_off_on(0, ["r1"])
-  story.live(until: 19, [paris + ["p4"], ["r1"]])
-  story.live(until: 20, [paris + ["p4"], ["r1"], ["r2"]])
+  story.live(until: 19, [head + ["h4"], ["r1"]])
+  story.live(until: 20, [head + ["h4"], ["r1"], ["r2"]])
   story.offices.meet("r1", "r2", day(20))
   left = each<List<Text>>(["r2"], ["r2", "r3"])
-  story.live(until: 30, [paris + ["p4"], left])
+  story.live(until: 30, [head + ["h4"], left])
   expect story.offices.deadline_of("r1") == day(30)
   expect left.all(server => story.offices.deadline_of(server) == day(30))
 }
 
 test "but not that of an isolated server that it only sends to" {
   var story = cut_off_on(0, ["r1"])
-  story.live(until: 31, [paris, ["r1"]])
-  story.live(until: 33, [paris, ["r2"]])
-  story.offices.exchange(rome)
+  story.live(until: 31, [head, ["r1"]])
+  story.live(until: 33, [head, ["r2"]])
+  story.offices.exchange(branch)
   expect story.offices.isolated() == ["r1"]
 }
 
-type Fate = switched_off | removed | rebuilt_in_rome | rebuilt_in_paris
+type Fate = switched_off | removed | rebuilt_in_branch | rebuilt_in_head
 
 test "a new server shares its office's absence, whatever becomes of its partner" {
   var story = cut_off_on(0, ["r1"])
-  story.live(until: 20, [paris, ["r1"]])
+  story.live(until: 20, [head, ["r1"]])
   story.offices.check_in("r2")
-  story.offices.exchange(rome)
-  story.live(until: 21, [paris, rome])
-  story.live(until: 22, [paris])
-  story.offices.disks["r1"] = Disk { met: Map.of_pairs([("p1", day(-15))]) }
+  story.offices.exchange(branch)
+  story.live(until: 21, [head, branch])
+  story.live(until: 22, [head])
+  story.offices.disks["r1"] = Disk { met: Map.of_pairs([("h1", day(-15))]) }
   story.offices.check_in("r1")
   expect story.offices.isolated() == ["r1"]
 
@@ -189,18 +190,18 @@ test "a new server shares its office's absence, whatever becomes of its partner"
   match each(Fate.all) {
     :switched_off => {}
     :removed => story.offices.remove("r1")
-    :rebuilt_in_paris => story.offices.rebuild("r1", from: "p1")
-    :rebuilt_in_rome => {
+    :rebuilt_in_head => story.offices.rebuild("r1", from: "h1")
+    :rebuilt_in_branch => {
       story.offices.rebuild("r1", from: "r2")
-      left = rome
+      left = branch
     }
   }
 
   story.expect_isolated_after(30, left)
 }
 
-// The day up to which a copy has Paris's changes, or none if it's empty. `really` is what happened.
-// `at_best` is all that reports can show, since a backup's date doesn't say what's in it.
+// The day up to which a copy has the head office's changes, or none if it's empty. `really` is what
+// happened. `at_best` is all that reports can show, since a backup's date doesn't say what's in it.
 data Holding { really: Int? = none, at_best: Int? = none }
 
 fn newest_of(holdings: [Holding]) -> Holding {
@@ -212,7 +213,7 @@ fn newest_of(holdings: [Holding]) -> Holding {
 
 data Backup { server: Text, disk: Disk, holding: Holding }
 
-// Rome is cut off on day `split`. `holdings` has each of its servers.
+// The branch is cut off on day `split`. `holdings` has each of its servers.
 data Outage {
   offices: Offices,
   split: Int,
@@ -224,7 +225,7 @@ data Outage {
   all_came_back_on: Int? = none,  // Nobody had checked in for more than half the memory.
 }
 
-const larger_paris: List<Text> = ["p1", "p2", "p3", "p4", "p5"]
+const larger_head: List<Text> = ["h1", "h2", "h3", "h4", "h5"]
 
 fn Outage.new(edit rng: random.Rng) -> Outage {
   originals = copy three[..1 + rng.below(3)]
@@ -232,7 +233,7 @@ fn Outage.new(edit rng: random.Rng) -> Outage {
   for number in 0..=outage.split {
     if 0 < number < outage.split and rng.below(4) > 0 { continue }
     if number - outage.today() > 15 { outage.all_came_back_on = number }
-    outage.offices.live(from: number, to: number, [larger_paris, link, originals])
+    outage.offices.live(from: number, to: number, [larger_head, link, originals])
     outage.share(originals, Holding { really: number, at_best: number })
   }
 
@@ -243,9 +244,9 @@ fn Outage.today(self) -> Int { (@offices.now - day(0)).seconds() / (24 * 3_600) 
 
 fn Outage.was_all_restored(self) -> Bool { @originals.all(server => @restored.has(server)) }
 
-// Paris's servers don't count while they're just back from a long silence, but a new one in Rome
-// does.
-fn Outage.is_rome_larger(self) -> Bool {
+// The head office's servers don't count while they're just back from a long silence, but a new one
+// in the branch does.
+fn Outage.is_branch_larger(self) -> Bool {
   @all_came_back_on is some(number) and @today() <= number + 30 and @holdings.size > @originals.size
 }
 
@@ -260,7 +261,7 @@ fn Outage.share(edit self, servers: [Text], holding: Holding) {
 }
 
 fn Outage.holding_of(self, server: Str) -> Holding {
-  @holdings.get(server) else panic("it's in Rome")
+  @holdings.get(server) else panic("it's in the branch")
 }
 
 fn Outage.sources(self) -> List<Text> {
@@ -274,7 +275,8 @@ fn Outage.restore(edit self, backup: Backup) {
   @offices.disks[server] = disk
   @holdings[server] = holding
   if made_at > day(@split) and holding.at_best is not none {
-    // After a rebuild, nothing may be left to show what the old copy lacked. NOTES.md has this.
+    // After a rebuild, nothing may be left to show what the old copy lacked. That's one of
+    // README.md's limits.
     at_best = if @rebuilt.has(server) { @today() } else { @split }
     @holdings[server] = newest_of([holding, Holding { at_best }])
   }
@@ -317,13 +319,13 @@ fn Outage.exchange(edit self, servers: [Text]) {
 }
 
 // A source's deadline isn't early, unless it and all the old copies were restored. Nor is it late,
-// unless Rome has had outages of its own, which may add up, or is the larger side.
+// unless the branch has had outages of its own, which may add up, or is the larger side.
 fn Outage.check(self, has_own_outages: Bool) {
   expect @offices.isolated().all(server => @holdings.has(server))
   for server in @sources() {
     deadline = @offices.deadline_of(server) else panic("it's a source")
     Holding { really, at_best } = @holding_of(server)
-    if at_best is some(number) and not has_own_outages and not @is_rome_larger() {
+    if at_best is some(number) and not has_own_outages and not @is_branch_larger() {
       expect deadline <= day(number + 30)
     }
 
@@ -337,7 +339,7 @@ fn live_through_outage(seed: u32, has_own_outages: Bool) {
   var rng = random.new(seed), outage = Outage(edit rng)
   var today = outage.split + 1
   while today <= outage.split + 30 {
-    outage.offices.live(from: today, to: today, [larger_paris])
+    outage.offices.live(from: today, to: today, [larger_head])
     outage.offices.all_check_in(outage.holdings.keys())
     for _ in 0..rng.below(4) {
       outage.upset(edit rng)
@@ -383,7 +385,7 @@ test "whoever exchanges there, no copy loses what it has by another's restore" (
 test "while all stay joined, no restore shortens another's time, or its own once it exchanges" (
   seed: u32,
 ) {
-  var rng = random.new(seed), story = together_until(0), servers = paris + rome
+  var rng = random.new(seed), story = together_until(0), servers = head + branch
   for today in 1..45 {
     restored = servers.filter(_ => rng.below(6) == 0)
     for server in restored { story.restore(server, to: max(0, today - 1 - rng.below(29))) }

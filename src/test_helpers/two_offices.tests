@@ -1,6 +1,6 @@
-// Paris and Rome share a folder with a memory of 30 days, over one link. A server is in Paris if
-// its name begins with "p", or with "h" for the head office. Tests say who exchanges and when,
-// whatever the servers are told.
+// A head office and a branch share a folder with a memory of 30 days, over one link. As in
+// sites.tests, servers whose names begin with "h" are in hq, and the rest are in br. Tests say who
+// exchanges and when, whatever the servers are told, and no HTTP is involved.
 import server/saved_state
 import ../access
 import ../folders
@@ -13,8 +13,7 @@ import ../state { Days, Folder, Link, Office, Server, State }
 import ../topology
 
 pub const memory = 24h * 30
-pub const paris: List<Text> = ["p1", "p2", "p3"]
-pub const rome: List<Text> = ["r1", "r2"]
+pub const head: List<Text> = ["h1", "h2", "h3"]
 
 pub fn day(number: Int) -> Moment { Moment.epoch() + 24h * (1_000 + number) }
 
@@ -25,9 +24,9 @@ pub data Offices { state: State, disks: Map<Text, Disk> = Map(), now: Moment = d
 
 pub fn Offices.new() -> Offices {
   var state = State {}
-  for name in ["paris", "rome"] { state.offices.put(name, Office { description: "" }) }
-  link = Link { offices: ("paris", "rome"), cost: 1, hours: hours.all_week, is_up: true }
-  state.links.put("paris-rome", link)
+  for name in ["hq", "br"] { state.offices.put(name, Office { description: "" }) }
+  link = Link { offices: ("hq", "br"), cost: 1, hours: hours.all_week, is_up: true }
+  state.links.put("hq-br", link)
   state.folders.put("docs", Folder { deletions_remembered_days: 30 })
   Offices { state }
 }
@@ -42,7 +41,7 @@ pub fn split(first: List<Text>, second: List<Text>) -> Offices {
 }
 
 pub fn Offices.set_link(edit self, is_up: Bool) {
-  expect @state.links.update("paris-rome", link => { link.is_up = is_up })
+  expect @state.links.update("hq-br", link => { link.is_up = is_up })
 }
 
 pub fn Offices.as_admin(edit self, make_edit: fn(edit State, Moment)) {
@@ -68,13 +67,16 @@ pub fn Offices.meet(edit self, a: Str, b: Str, at: Moment) {
   @disks.get_or_insert(b, Disk {}).met[a] = at
 }
 
-pub fn Offices.register(edit self, server: Str, is_in_paris: Bool) {
-  @state.servers.put(server, Server { office: if is_in_paris { "paris" } else { "rome" } })
+pub fn Offices.register(edit self, server: Str, office: Str) {
+  @state.servers.put(server, Server { office })
 }
 
 // A server is registered just before its first check-in.
 pub fn Offices.check_in(edit self, server: Str) {
-  if not @state.servers.has(server) { @register(server, is_in_paris: server[0] is 'p' | 'h') }
+  if not @state.servers.has(server) {
+    @register(server, office: if server.starts_with("h") { "hq" } else { "br" })
+  }
+
   (before, Disk { met, rebuilt }) = (copy @state, @disk_of(server))
   exchanges = met.map((partner, at) => Exchange { partner: Name(partner), succeeded_at: at })
   report = FolderReport { name: "docs", exchanges: Exchanges(exchanges), rebuilt }
