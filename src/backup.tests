@@ -2,57 +2,14 @@
 // their own minutes, and an exchange may still be running at a check-in. These test rules 8 and 9.
 import random
 import ./hours { Hours, Weekday, Window }
-import ./instructions { PartnerView }
 import ./test_helpers/company { first_monday, Company, Wire }
-
-// The minutes at which a server checks in, of every 5, and tries its partners, of every 15.
-data Rhythm {
-  checks_in: Int,
-  tries: Int,
-  longest_attempt: Int = 0,  // In minutes. An attempt ends within its quarter of an hour.
-}
-
-data Attempt { partner: PartnerView, ends_at: Moment }
-
-data Routine { rhythm: Rhythm, partners: List<PartnerView> = [], running: List<Attempt> = [] }
-
-type Pair { company: Company, routines: List<Routine>, rng: random.Rng }
+import ./test_helpers/timetable { Rhythm, Timetable }
 
 // Offices 0 and 1 are joined only by a cheap link, and by a backup that's always open.
-fn Pair.new(open: Hours, homes: [Size], rhythms: [Rhythm], seed: u32 = 0) -> Pair {
+fn pair_of_offices(open: Hours, homes: [Size], rhythms: [Rhythm], seed: u32 = 0) -> Timetable {
   cheap = Wire { ends: (0, 1), cost: 10, hours: open }
-  Pair {
-    company: Company.new([cheap, Wire { ends: (0, 1), cost: 50, hours: hours.all_week }], homes),
-    routines: rhythms.map(rhythm => Routine { rhythm }),
-    rng: random.new(seed),
-  }
-}
-
-// Returns whether one of the server's exchanges crossed between the offices in this minute.
-fn Pair.live_a_minute(edit self, number: Size, now: Moment) -> Bool {
-  edit routine = @routines[number]
-  (rhythm, minute) = (copy routine.rhythm, now.seconds() / 60)
-  if minute % 5 == rhythm.checks_in {
-    @company.send_report(number, now)
-    routine.partners = @company.partners_of(number, now)
-  }
-
-  for partner in routine.partners {
-    if minute % 15 == rhythm.tries and @company.is_open(partner, now) {
-      minutes = @rng.choice([0, rhythm.longest_attempt, @rng.below(rhythm.longest_attempt + 1)])
-      routine.running.push(Attempt { partner, ends_at: now + 1m * (minutes else 0) })
-    }
-  }
-
-  var has_crossed = false
-  for Attempt { partner, ends_at } in routine.running {
-    if ends_at == now and @company.end_attempt(number, partner, now) {
-      has_crossed = has_crossed or not partner.links.is_empty()
-    }
-  }
-
-  routine.running.retain(attempt => attempt.ends_at > now)
-  has_crossed
+  backup = Wire { ends: (0, 1), cost: 50, hours: hours.all_week }
+  Timetable(Company.new([cheap, backup], homes), rhythms, seed)
 }
 
 // These are the longest times, once the dead link had been blamed, in which no exchange finished
@@ -65,15 +22,13 @@ data Outcome {
 }
 
 // Lives from an hour before the cheap link dies.
-fn Pair.live(edit self, dies_at: Moment, until: Moment) -> Outcome {
-  var now = dies_at - 1h, silent_since: Moment? = none, idle = 0s, outcome = Outcome {}
-  while now <= until {
+fn Timetable.live(edit self, dies_at: Moment, until: Moment) -> Outcome {
+  @now = dies_at - 1h
+  var silent_since: Moment? = none, idle = 0s, outcome = Outcome {}
+  while @now <= until {
+    now = @now
     @company.wires[0].is_dead = now >= dies_at
-    var has_crossed = false
-    for number in 0..@routines.size {
-      if @live_a_minute(number, now) { has_crossed = true }
-    }
-
+    has_crossed = @live_a_minute()
     cheap = @company.state.links.get("0") else panic("the cheap link is never removed")
     if cheap.outcomes.succeeded_at is some(at) and at >= dies_at { outcome.was_excused = true }
     if silent_since is some(since) {
@@ -86,8 +41,6 @@ fn Pair.live(edit self, dies_at: Moment, until: Moment) -> Outcome {
     } else if cheap.outcomes.blamed_failure() is not none {
       silent_since = now
     }
-
-    now += 1m
   }
 
   outcome
@@ -102,7 +55,7 @@ const weekdays =
 
 test "a weekday link that has died leaves no hour without a success, for two weeks" {
   rhythm = Rhythm { checks_in: 0, tries: each(0, 5, 10) }
-  var pair = Pair(weekdays, [0, 1], [rhythm, rhythm])
+  var pair = pair_of_offices(weekdays, [0, 1], [rhythm, rhythm])
   (tuesday, wednesday) = (first_monday + 33h, first_monday + 57h)
   expect pair.live(dies_at: tuesday, until: wednesday + 24h * 14).keeps_the_rules()
 }
@@ -123,7 +76,7 @@ fn live_with_dead_link(seed: u32, longest_attempt: Int, has_preferences: Bool = 
     Rhythm { checks_in: rng.below(5), tries: rng.below(15), longest_attempt }
   })
 
-  var pair = Pair(open, homes, rhythms, seed)
+  var pair = pair_of_offices(open, homes, rhythms, seed)
   dies_at = first_monday + 1m * rng.below(hours.per_week * 60)
   if has_preferences { pair.company.prefer_some(edit rng) }
   if open.is_empty() { none } else { pair.live(dies_at, until: dies_at + 24h * 8) }
