@@ -88,17 +88,21 @@ test "once a dead link is blamed, changes cross by its backup every hour, whatev
   expect (live_with_dead_link(seed, longest_attempt: 0) else return).keeps_the_rules()
 }
 
-test "they still do when an exchange takes up to 10 minutes" (seed: u32) {
+test "changes cross by a dead link's backup every hour, when exchanges take up to 10 minutes" (
+  seed: u32,
+) {
   expect (live_with_dead_link(seed, longest_attempt: 10) else return).keeps_the_rules()
 }
 
-test "and whichever servers are preferred" (seed: u32) {
+test "changes cross by a dead link's backup every hour, whichever servers are preferred" (
+  seed: u32,
+) {
   outcome = live_with_dead_link(seed, longest_attempt: 10, has_preferences: true) else return
   expect outcome.keeps_the_rules()
 }
 
 // The backup's success and the dead link's failure may then be first reported together.
-test "and when it takes nearly its whole quarter of an hour" (seed: u32) {
+test "a dead link's backup is in use every hour, when exchanges take up to 14 minutes" (seed: u32) {
   outcome = live_with_dead_link(seed, longest_attempt: 14) else return
   expect not outcome.was_excused and outcome.longest_silence is not none
   expect outcome.longest_idle <= 1h

@@ -71,7 +71,9 @@ test "the worst case is that of a change from each server, in each quarter of th
   expect worst_case(count, hops) == 15m * (most_quarters_to_spread(count, hops) + 1)
 }
 
-test "and so it is when hops are always open, or close for any scattered hours" (seed: u32) {
+test "the worst case is the slow model's when hops are always open, or close at odd hours" (
+  seed: u32,
+) {
   var rng = random.new(seed), hops = List<Hop>()
   count = 2 + rng.below(6)
   for child in 1..count {

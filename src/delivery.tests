@@ -5,7 +5,7 @@ import random
 import ./hours { Window }
 import ./state { Folder, Server }
 import ./test_helpers/company {
-  first_monday, number_of, quarters_per_day, random_company, random_target, Company, Machine, Wire,
+  number_of, quarters_per_day, random_company, random_target, Company, Machine, Wire,
 }
 import ./test_helpers/opening_hours { daily }
 
@@ -49,7 +49,7 @@ test "a dead link never stops changes between links and servers that are above s
   expect_losses_only_through_suspects(seed)
 }
 
-test "nor does it when a sound link is blamed with it, or a sound server is stuck" {
+test "when a sound link is blamed or a sound server is stuck, only suspects lose changes" {
   expect_losses_only_through_suspects(each(14680, 5635))
 }
 
@@ -132,6 +132,6 @@ test "a preferred server that can't reach other offices doesn't cut its own off"
   expect_no_loss_behind_a_wall(seed)
 }
 
-test "not even if the routes that it would fail on are only open for an hour" {
+test "a preferred server that can't get out doesn't take up routes that are open for an hour" {
   expect_no_loss_behind_a_wall(each(5726, 1083, 1875))
 }

@@ -26,7 +26,7 @@ test "a backup with no success in it is isolated at once if the first listing is
   expect offices.told("h1").partners.map(it => "{it.server} {it.direction}") == ["b1 receive"]
 }
 
-test "after a restart from such a backup, it may go on reporting no exchanges" {
+test "after a restart from a backup with no success in it, it may go on reporting none" {
   var offices = restored_on(61)
   for server in ["b1", "b2"] { offices.remove(server) }
   offices.as_admin((state, now) => isolation.restart(edit state, "docs", "h1", now))
@@ -34,7 +34,7 @@ test "after a restart from such a backup, it may go on reporting no exchanges" {
   expect offices.told("h1").status is :healthy
 }
 
-test "a newer one is absent from its first listing, even if it's the only holder" {
+test "a backup with no success is absent from its first listing, even if it's the only holder" {
   var offices = restored_on(20)
   if each(true, false) {
     offices.live(from: 21, to: 30, [["h1"], ["b1", "b2"]])
@@ -46,7 +46,7 @@ test "a newer one is absent from its first listing, even if it's the only holder
   offices.expect_last_moment_of(["h1"])
 }
 
-test "one that exchanges again in time isn't isolated" {
+test "a backup with no success in it isn't isolated if it exchanges again in time" {
   var offices = restored_on(20)
   offices.live(from: 21, to: 70, [everyone])
   expect offices.isolated().is_empty()

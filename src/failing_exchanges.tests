@@ -32,7 +32,7 @@ test "a folder doesn't meet its target while every exchange with one holder fail
   })
 }
 
-test "only the end whose attempts fail is listed" {
+test "only the end whose attempts fail is listed in `failing_exchanges`" {
   with_server(() => {
     var sites = hq_and_branch(["h1", "h2", "b1"], target_minutes: 60)
     sites.introduce()

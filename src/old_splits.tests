@@ -32,7 +32,7 @@ test "an office that parted too long ago is isolated, in any order of first chec
   }
 }
 
-test "nobody is isolated if other servers have joined the offices since" {
+test "an old split isolates nobody if other servers have joined the offices since" {
   for order in orders_of(head + branch) {
     var offices = parted_on(-40)
     offices.meet("h3", "r2", day(0) - 10m)
@@ -41,7 +41,7 @@ test "nobody is isolated if other servers have joined the offices since" {
   }
 }
 
-test "the split is missed while one of the smaller side's servers hasn't reported" {
+test "an old split is missed while one of the smaller side's servers hasn't reported" {
   for order in orders_of(head + ["r1"]) {
     var offices = parted_on(-40)
     offices.all_check_in(order)
@@ -84,7 +84,7 @@ test "a success from before either one's rebuild doesn't date a split" {
   expect offices.isolated().is_empty()
 }
 
-test "nor does one from before a restart" {
+test "a success from before a restart doesn't date a split" {
   var offices = parted_on(-40)
   offices.disks["r1"] = two_offices.Disk { met: Map.of_pairs([("h1", day(-40))]) }
   offices.check_in("r1")

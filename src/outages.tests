@@ -187,7 +187,7 @@ test "a server that's switched on only long enough to check in isn't silent" {
   _ = live_through_outages(240)
 }
 
-test "the stories do meet isolation, and need a restart" {
+test "the generated outages do isolate servers, and need a restart" {
   story = live_through_outages(7)
   expect story.isolations > 0 and story.restarts == 1 and live_with_one_fault(2) > 0
 }

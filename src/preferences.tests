@@ -55,7 +55,7 @@ test "a preferred server takes the job, at the same cost and delay" {
   })
 }
 
-test "it takes over from a working gateway, and keeps the job as any would once it's not preferred" {
+test "a preferred server unseats a working gateway, and ranks as any would once it's not preferred" {
   with_server(() => {
     var sites = four_holders()
     sites.attempt("h1", "b1", has_worked: true)
@@ -194,7 +194,7 @@ test "a preferred server gives way after failing to reach other offices for 30 m
   })
 }
 
-test "it's tried again after 90 minutes, and keeps the job if it has been mended" {
+test "a preferred server that gave way is tried after 90 minutes, and keeps the job if it's mended" {
   with_server(() => {
     var sites = sites_with_h3_failing_for(35)
     sites.idle(minutes: 85)
@@ -212,7 +212,7 @@ test "it's tried again after 90 minutes, and keeps the job if it has been mended
   })
 }
 
-test "but only while another holder is getting through" {
+test "a preferred server that gave way is only tried again while another holder is getting through" {
   with_server(() => {
     var sites = sites_with_h3_failing_for(35)
     sites.idle(minutes: 120)

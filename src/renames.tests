@@ -23,7 +23,7 @@ test "renaming a cut-off office's servers doesn't start its 30 days again" {
   offices.expect_last_moment_of(["b8", "b9"])
 }
 
-test "nor does renaming the one that's left" {
+test "renaming a cut-off office's last running server doesn't start its 30 days again" {
   var offices = split_until(20, head, branch)
   offices.live(from: 21, to: 25, [head, ["b2"]])
   offices.rename("b2", to: "b9")
@@ -32,7 +32,7 @@ test "nor does renaming the one that's left" {
   expect offices.isolated_at(day(30) + 1m) == ["b1", "b9"]
 }
 
-test "nor does renaming the other side's" {
+test "renaming the larger side's servers doesn't start a split's 30 days again" {
   var offices = split_until(20, ["h1", "h2"], ["b1"])
   offices.rename("h1", to: "h8")
   offices.rename("h2", to: "h9")
@@ -40,7 +40,7 @@ test "nor does renaming the other side's" {
   offices.expect_last_moment_of(["b1"])
 }
 
-test "nor does giving a name from the other side to a new server" {
+test "giving a new server a name from the other side doesn't start a split's 30 days again" {
   var offices = split_until(20, head + ["h4"], ["b1"])
   offices.remove("h4")
   offices.register("h4", office: "br")
@@ -60,7 +60,7 @@ test "renames isolate nobody while the link works" {
   expect offices.isolated().is_empty()
 }
 
-test "the old names may be removed afterward, or never" {
+test "a rename is followed even while the old name is still registered" {
   var offices = split_until(20, head, branch)
   for (server, name) in [("b1", "b8"), ("b2", "b9")] {
     offices.disks[name] = offices.disk_of(server)
@@ -247,7 +247,7 @@ test "whatever is renamed or replaced, just the smaller side is isolated, and on
   live_through_renames(seed)
 }
 
-test "so it is when names are swapped among servers whose last successes are alike" {
+test "just the smaller side is isolated when servers whose last successes are alike swap names" {
   live_through_renames(each(19, 1000, 1000000000, 1775824558, 2116238982))
 }
 

@@ -99,7 +99,7 @@ test "a copy that was off doesn't take on the exchanges that its partner has los
   story.expect_isolated_after(33, branch)
 }
 
-test "restores that come one after the other count too, if they're all since the split" {
+test "an office whose copies were restored in turn since a split is absent from the newest backup" {
   var story = cut_off_on(28)
   story.restore("r1", to: 10)
   story.live(until: 32, [head, branch])
@@ -165,7 +165,7 @@ test "a new server shares the absence of a partner that dies before it reports t
   expect left.all(server => story.offices.deadline_of(server) == day(30))
 }
 
-test "but not that of an isolated server that it only sends to" {
+test "a new server doesn't share the absence of an isolated server that it only sends to" {
   var story = cut_off_on(0, ["r1"])
   story.live(until: 31, [head, ["r1"]])
   story.live(until: 33, [head, ["r2"]])
@@ -378,7 +378,9 @@ test "empty copies don't vouch for a restored one because they met it before" {
   live_through_outage(4097, has_own_outages: false)
 }
 
-test "whoever exchanges there, no copy loses what it has by another's restore" (seed: u32) {
+test "whoever exchanges in a cut-off office, no copy loses anything by another's restore" (
+  seed: u32,
+) {
   live_through_outage(seed, has_own_outages: true)
 }
 

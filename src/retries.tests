@@ -62,7 +62,7 @@ test "a dead link that's only in a plan that isn't used doesn't stop changes" {
 
 // It died on the night route through office 2. By night the plan would have it on the day route,
 // and by day, when it's failing, have the direct link.
-test "nor does one that the plan only has on a route that's closed whenever it may be tried" {
+test "a dead link whose planned route is closed whenever it may be tried doesn't stop changes" {
   wires = [
     Wire { ends: (0, 2), cost: 1, hours: hours.all_week },
     Wire { ends: (2, 1), cost: 1, hours: daily(20, 6) },
@@ -74,7 +74,7 @@ test "nor does one that the plan only has on a route that's closed whenever it m
   company.expect_arrival_within(16h + 30m)
 }
 
-test "where the routes would be the same either way, the link counts as sound in its hours" {
+test "a link on trial counts as sound in its hours, where the routes would be the same either way" {
   wires = [
     Wire { ends: (0, 1), cost: 9, hours: daily(0, 1) },
     Wire { ends: (0, 1), cost: 50, hours: hours.all_week },
@@ -114,4 +114,6 @@ test "after an old failure a folder settles on one plan" (seed: u32) {
   settle_after_old_failures(seed)
 }
 
-test "so does the first such company that didn't" { settle_after_old_failures(126) }
+test "a folder whose old failure once made it swap plans every day settles on one" {
+  settle_after_old_failures(126)
+}

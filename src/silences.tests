@@ -13,7 +13,7 @@ test "a server that was switched off for most of a split doesn't win over one th
   offices.expect_last_moment_of(["b1"])
 }
 
-test "nor do two that only check in once" {
+test "two servers that only check in once during a split don't win over one that was in use" {
   var offices = split(["h1"], ["b1", "b2"])
   offices.live(from: 1, to: 16, [["h1"]])
   offices.all_check_in(["b1", "b2"])

@@ -123,7 +123,7 @@ fn credited(state: State, link: Str) -> Moment? { state.links.get(link)?.outcome
 
 const worked = Exchange { partner: "r1", links: ["a"], succeeded_at: start }
 
-test "a success that was saved before this table existed is a repeat too, even if it's isolated" {
+test "a success that was saved before successes had a table is a repeat too, even if it's isolated" {
   var state = company()
   if each(false, true) {
     reports.record(edit state, "h1", [FolderReport { name: "docs" }], start - 25h)

@@ -87,7 +87,9 @@ test "whichever pair works, changes cross every hour within 6 hours" (seed: u32,
   find_the_pair(seed, within_hours: 6, has_preferences: false, are_strict)
 }
 
-test "and within 8, whichever servers are preferred" (seed: u32) {
+test "whichever pair works and whoever is preferred, changes cross hourly within 8 hours" (
+  seed: u32,
+) {
   find_the_pair(seed, within_hours: 8, has_preferences: true, are_strict: false)
 }
 
@@ -99,7 +101,9 @@ test "turns wait while the link is closed, and the pair has the job whenever it 
   expect offices.live(hours: 1)
 }
 
-test "while they take turns, a preference doesn't change the other office's gateway" (seed: u32) {
+test "while two offices take turns, a preference in one doesn't change the other's gateway" (
+  seed: u32,
+) {
   var rng = random.new(seed), offices = random_pair_of_offices(edit rng, hours.all_week)
   offices.wall_in_all()
   _ = offices.live(hours: 2 + rng.below(4))
