@@ -1,5 +1,8 @@
-import server/scenarios { anonymous }
-import ./test_helpers/scenes { add_folder, add_offices, add_server, admin, check_in, with_server }
+import server/scenarios { anonymous, day }
+import ./test_helpers/scenes {
+  add_folder, add_offices, add_server, admin, check_in, get_plan, with_server,
+}
+import ./test_helpers/sites { hq_and_branch }
 
 with scenarios
 
@@ -36,5 +39,22 @@ test "a folder can't be removed while a server holds it" {
     expect admin().delete("/servers/p1").status() == 204
     expect admin().delete("/folders/maps").status() == 204
     expect admin().get("/folders").int_at("items.size") == 0
+  })
+}
+
+test "one bad entry gets a whole check-in refused, and nothing in it is recorded" {
+  with_server(() => {
+    sites = hq_and_branch(["h1"])
+    (now, tomorrow) = ("\"{Clock.now()}\"", "\"{Clock.now() + day}\"")
+    folders = each<Text>(
+      `{"name":"docs"},{"name":"HR Docs"}`,
+      `{"name":"docs","exchanges":[{"partner":"OLD-FS","succeeded_at":` + now + `}]}`,
+      `{"name":"docs"},{"name":"maps","exchanges":[{"partner":"b1","failed_at":` + tomorrow + `}]}`,
+    )
+
+    reply = sites.client("h1").post("/check-in", `{"folders":[` + folders + `]}`)
+    expect reply.status() == 400 and reply.contains("clock_ahead") == folders.contains("maps")
+    expect get_plan().json_at("holders") == "[]"
+    expect admin().get("/servers").json_at("items.0.checked_in_at") == "null"
   })
 }

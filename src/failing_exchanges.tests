@@ -1,6 +1,7 @@
 // What an administrator is shown while partners report that they keep failing.
-import server/scenarios { kill, start }
-import ./test_helpers/scenes { admin, summary, with_server }
+import server/scenarios { day, kill, start, wait }
+import ./reports { Exchange }
+import ./test_helpers/scenes { admin, failed, report, summary, with_server }
 import ./test_helpers/sites { hq_and_branch }
 
 with scenarios
@@ -40,5 +41,22 @@ test "only the end whose attempts fail is listed in `failing_exchanges`" {
     sites.failing = [("b1", "h1")]
     _ = sites.live(minutes: 60)
     expect_listed(`[{"server":"b1","partner":"h1"}]`)
+  })
+}
+
+test "a failure with a partner that's isolated or offline isn't in `failing_exchanges`" {
+  with_server(() => {
+    sites = hq_and_branch(["h1", "h2", "b1"])
+    sites.check_in_each(["h1", "b1"])
+    too_old = Exchange { partner: "h1", succeeded_at: Clock.now() - day * 40 }
+    expect report(sites.client("h2"), [too_old]) == ["h1 (receive)"]
+
+    failures: List<Exchange> = [failed("h2", []), failed("b1", ["hq-br"])]
+    _ = report(sites.client("h1"), failures)
+    expect summary("failing_exchanges") == `[{"server":"h1","partner":"b1"}]`
+
+    wait(16m)
+    _ = report(sites.client("h1"), failures)
+    expect summary("failing_exchanges") == "[]"
   })
 }

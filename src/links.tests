@@ -1,6 +1,7 @@
 import tasks
 import server/scenarios
-import ./test_helpers/scenes { add_offices, admin, with_server }
+import ./test_helpers/scenes { add_offices, admin, summary, with_server }
+import ./test_helpers/sites { hq_and_branch }
 
 with scenarios
 
@@ -42,5 +43,17 @@ test "when an office is linked and removed at the same time, only one of those h
 
     statuses = simulate(only: [], () => tasks.map_index(2, i => calls[i].send().status()))
     expect statuses == [201, 409] or statuses == [409, 204]
+  })
+}
+
+test "a link with an empty list of hours is never open" {
+  with_server(() => {
+    var sites = hq_and_branch(["h1", "h2", "b1"])
+    never_open = `{"offices":["hq","br"],"cost":10,"hours":[]}`
+    expect admin().put("/links/hq-br", never_open).status() == 200
+    sites.all_check_in()
+    expect sites.partners_of("b1").is_empty()
+    expect summary("cut_off") == `[{"office":"br","reason":"no_route"}]`
+    expect summary("worst_delay_minutes") == "null"
   })
 }

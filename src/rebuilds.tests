@@ -1,9 +1,10 @@
 // Stories of the rebuilds and restarts that end an isolation, told to the real server.
-import server/scenarios { Reply, TestClient, day, wait }
+import json
+import server/scenarios { Reply, TestClient, day, move_clock, wait }
 import ./names { Name }
 import ./reports { Exchange, Exchanges, FolderReport, Rebuild }
-import ./test_helpers/scenes { admin, report, send_reports, summary, with_server }
-import ./test_helpers/sites { triangle, triangle_without_p1_for }
+import ./test_helpers/scenes { admin, holders_where, report, send_reports, summary, with_server }
+import ./test_helpers/sites { hq_and_branch, triangle, triangle_without_p1_for }
 
 with scenarios
 
@@ -65,11 +66,15 @@ test "a rebuild that was given up doesn't keep its source in touch with the rest
   })
 }
 
+fn restart_from(server: Str) -> Reply {
+  admin().post("/folders/docs/restart", json.object().put("server", server).finish())
+}
+
 test "when every holder is isolated, an administrator chooses the copy to go on from" {
   with_server(() => {
     sites = triangle()
     sites.check_in_each(["o1", "p1"])
-    expect admin().post("/folders/docs/restart", `{"server":"p1"}`).status() == 409
+    expect restart_from("p1").status() == 409
 
     wait(day * 31)
     for server in ["o1", "p1", "r1"] {
@@ -79,10 +84,10 @@ test "when every holder is isolated, an administrator chooses the copy to go on 
     wait(1m)
     expect status_after_rebuild(sites.client("o1"), "p1", Clock.now()) == "isolated"
 
-    expect admin().post("/folders/docs/restart", `{"server":"p2"}`).status() == 409
-    expect admin().post("/folders/docs/restart", `{"server":"p1"}`).status() == 204
+    expect restart_from("p2").status() == 409
+    expect restart_from("p1").status() == 204
     expect sites.partners_of("p1") == ["o1 by oslo-paris (send)", "r1 by paris-rome (send)"]
-    expect admin().post("/folders/docs/restart", `{"server":"o1"}`).status() == 409
+    expect restart_from("o1").status() == 409
   })
 }
 
@@ -94,7 +99,7 @@ test "a restart counts even if it's made before that server is back" {
     unreported = Exchange { partner: "o1", succeeded_at: Clock.now() }
 
     wait(day * 31)
-    expect admin().post("/folders/docs/restart", `{"server":"p1"}`).status() == 204
+    expect restart_from("p1").status() == 204
     expect sites.status_of("o1") == "isolated" and sites.partners_of("o1").is_empty()
     expect summary("offline") == "1"
 
@@ -105,5 +110,46 @@ test "a restart counts even if it's made before that server is back" {
     }
 
     expect sites.partners_of("o1") == ["p1 by oslo-paris (receive)"]
+  })
+}
+
+fn expect_refused(reply: Reply, code: Str) {
+  expect reply.status() == 409 and reply.text_at("error") == code
+}
+
+fn isolated() -> List<Text> { holders_where(it => it.status == "isolated") }
+
+test "an empty new server is the only source once the others are too old, until it's removed" {
+  with_server(() => {
+    var sites = hq_and_branch(["h1", "b1", "b2"])
+    sites.all_exchange(["b1", "b2"])
+    for days in [29, 1, 1] {
+      wait(day * days)
+      _ = sites.check_in("h1")
+    }
+
+    expect sites.partners_of("b1") == ["h1 by hq-br (receive)"] and isolated() == ["b1", "b2"]
+    expect_refused(restart_from("b1"), "has_source")
+
+    expect admin().delete("/servers/h1").status() == 204
+    expect_refused(restart_from("h1"), "not_a_holder")
+    expect restart_from("b1").status() == 204 and isolated() == ["b2"]
+  })
+}
+
+test "isolations by a clock that was ahead last until a restart and a rebuild" {
+  with_server(() => {
+    var sites = hq_and_branch(["h1", "b1"])
+    sites.all_exchange(["h1", "b1"])
+    move_clock(day * 365)
+    _ = sites.check_in("h1")
+    move_clock(day * -364)
+    sites.all_check_in()
+    expect isolated() == ["b1", "h1"]
+
+    expect restart_from("h1").status() == 204
+    wait(5m)
+    expect status_after_rebuild(sites.client("b1"), "h1", Clock.now()) == "healthy"
+    expect isolated().is_empty()
   })
 }

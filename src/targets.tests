@@ -6,8 +6,8 @@ import ./names { Name }
 import ./reports { Exchange }
 import ./test_helpers/opening_hours { daily_window }
 import ./test_helpers/scenes {
-  add_offices, add_server, admin, check_in, get_plan, put_timed_link, report, save_folder, summary,
-  with_server,
+  add_offices, add_server, admin, check_in, get_plan, put_link, put_timed_link, report, save_folder,
+  summary, with_server,
 }
 
 with scenarios
@@ -230,5 +230,18 @@ test "a target can be tried without saving it" {
     put_folder(60)
     expect get_plan().json_at("summary") == tried.json_at("summary")
     expect result_of(preview("8670")) == "cheapest, sunday, 9, 8670"
+  })
+}
+
+test "no plan takes a dearer short cut past a chain of cheap links, even to meet the target" {
+  with_server(() => {
+    offices = ["a", "b", "c", "d", "e"]
+    add_offices(offices)
+    for i in 1..offices.size { put_link(offices[i - 1], offices[i], 1) }
+    for end in ["a", "e"] { put_link("c", end, 9) }
+    put_folder(45, days: 30)
+    for office in offices { _ = add_holder(office) }
+    expect in_use() == "quickest, a-b and b-c and c-d and d-e, 4, 75"
+    expect summary("meets_target") == "false"
   })
 }
