@@ -40,7 +40,9 @@ test "saving anything under a bad name gets 400, with the rule for names" {
       (body, before) = (bodies.get(list) else panic("give it a sound body"), admin().get(list).body)
       for name in ["FS01", ".hidden", "a%20b", "%C3%A9", "a".repeat(65)] {
         reply = admin().put("{list}/{name}", body)
-        expect reply.status() == 400 and reply.text_at("message").contains("1 to 64 of a-z, 0-9")
+        expect reply.status() == 400 and reply.text_at("error") == "bad_name"
+        expect reply.text_at("message")
+          == "A name must be 1 to 64 of a-z, 0-9, '-', '_' and '.', and not begin with '.'."
         expect admin().delete("{list}/{name}").status() == 404
       }
 

@@ -6,8 +6,8 @@ pub type Reason = no_route | failing_links | no_healthy_holder | failing_servers
 // An office that should be joined. A group's size is the total of its members' weights.
 pub data Member { office: Size, weight: Size, is_stuck: Bool = false }
 
-// A route of the cheapest tree. That only uses a failing link if there's no other way, or to pass a
-// stuck office.
+// A route that's planned between two offices. However the links are weighed, it only has a failing
+// one if there's no other way, or to pass a stuck office.
 pub data Join { a: Size, b: Size, is_failing: Bool }
 
 pub data CutOff { office: Size, reason: Reason }

@@ -1,9 +1,10 @@
 // Decides who exchanges one folder with whom.
 //
 // Each office's healthy holders exchange with its gateway, and the gateways are joined by the
-// cheapest tree. A stuck gateway passes changes between offices only as a last resort. An isolated
-// holder only receives, from the nearest gateway, so that it can be rebuilt. A plan depends only on
-// what it's made from, so two servers are told the same one.
+// lightest tree for the weights that it's given. src/choice.stet tries up to three sets of those. A
+// stuck gateway passes changes between offices only as a last resort. An isolated holder only
+// receives, from the nearest gateway, so that it can be rebuilt. A plan depends only on what it's
+// made from, so two servers are told the same one.
 import graph
 import ./chains
 import ./delay { Hop }

@@ -1,4 +1,6 @@
-// The stored offices, links and servers, numbered for planning.
+// Makes each folder's plan from the stored data. A Topology numbers the offices, links and servers
+// once for a request, and weighs the links. `plan_for` finds a folder's holders and their
+// condition, and has src/choice.stet choose among the plans for them.
 import ./chains
 import ./choice { Choice }
 import ./failed_routes { Judge }
