@@ -9,8 +9,8 @@
 // group has been away since that exchange, and the heavier one goes on as "the rest".
 import graph
 import ./chains
-import ./failures
 import ./replica { Gap, Replica }
+import ./times
 
 part old_splits, restores, proofs/absence
 
@@ -261,12 +261,7 @@ fn group_of(position: Size, replica: Replica, memory: Duration, now: Moment) -> 
 }
 
 fn Group.joined_by(self, other: Group) -> Group {
-  started_at = if @started_at is some(at) {
-    min(at, other.started_at else at)
-  } else {
-    other.started_at
-  }
-
+  started_at = times.earlier(@started_at, other.started_at)
   Group { leader: @leader, weight: @weight.plus(other.weight), started_at }
 }
 

@@ -4,6 +4,7 @@ import server/http { Request }
 import server/verbs { Verbs }
 import ./access { FileServer }
 import ./instructions { Instructions }
+import ./recording
 import ./reports { FolderReports }
 import ./state { database }
 
@@ -20,7 +21,7 @@ data CheckIn is Json { folders: FolderReports }
 // no other writer.
 fn answer(server: FileServer, request: Request, body: CheckIn) -> Instructions {
   now = database.change(server.caller, (state, tx) => {
-    reports.record(edit state, server.name, body.folders, tx.now)
+    recording.record(edit state, server.name, body.folders, tx.now)
     tx.now
   })
 

@@ -1,4 +1,5 @@
 import ./failures { Outcomes }
+import ./recording
 import ./reports { Exchange, Exchanges, FolderReport }
 import ./state { Server }
 import ./test_helpers/opening_hours { daily }
@@ -21,7 +22,7 @@ fn old_state() -> State {
 
 fn report_failure(edit state: State, links: List<Name>, at: Moment) {
   exchanges = Exchanges([Exchange { partner: "r1", links, failed_at: at }])
-  reports.record(edit state, "h1", [FolderReport { name: "docs", exchanges }], at)
+  recording.record(edit state, "h1", [FolderReport { name: "docs", exchanges }], at)
 }
 
 fn failing_at_noon(state: State) -> List<Text> {

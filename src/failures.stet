@@ -1,5 +1,6 @@
 // When reported failures count against a link or a server. Neither is ever ruled out for them,
 // only used as a last resort, so a wrong guess can't disconnect a folder.
+import ./times
 
 // How long a failure counts. After that, what failed is tried again as soon as it can be.
 const retry_after = 1h
@@ -12,13 +13,9 @@ pub data Outcomes { succeeded_at: Moment? = none, failed_at: Moment? = none }
 
 pub fn Outcomes.with_later(self, other: Outcomes) -> Outcomes {
   Outcomes {
-    succeeded_at: later(@succeeded_at, other.succeeded_at),
-    failed_at: later(@failed_at, other.failed_at),
+    succeeded_at: times.later(@succeeded_at, other.succeeded_at),
+    failed_at: times.later(@failed_at, other.failed_at),
   }
-}
-
-pub fn later(a: Moment?, b: Moment?) -> Moment? {
-  if a is some(first) and b is some(second) { max(first, second) } else { a else b }
 }
 
 pub fn is_recent(failed_at: Moment, now: Moment) -> Bool { now <= failed_at + retry_after }

@@ -1,8 +1,9 @@
 // A small company lives through months of outages. Its servers do as they're told, and the three
 // rules in SPEC.md are checked against what really happened, not against the stored rows.
 import random
-import ./hours { HourOfWeek, Hours }
+import ./hours { Hours }
 import ./names { Name }
+import ./recording
 import ./reports { Exchange, Exchanges, FolderReport, Rebuild }
 import ./state { Folder, Link, Office, Server }
 import ./test_helpers/labels { merge }
@@ -53,14 +54,14 @@ fn World.new(edit rng: random.Rng) -> World {
 
 fn World.check_in(edit self, number: Size) {
   edit machine = @machines[number]
-  if not machine.holds_folder { return reports.record(edit @state, "{number}", [], @now) }
+  if not machine.holds_folder { return recording.record(edit @state, "{number}", [], @now) }
 
   if machine.last_listed is some(at) and @now - at > memory { machine.must_rebuild = true }
   machine.last_listed = @now
   exchanges =
     machine.exchanges.map((partner, at) => Exchange { partner: Name(partner), succeeded_at: at })
   report = FolderReport { name: "docs", exchanges: Exchanges(exchanges), rebuilt: machine.rebuilt }
-  reports.record(edit @state, "{number}", [report], @now)
+  recording.record(edit @state, "{number}", [report], @now)
 }
 
 // What each server is told. It's none for one that's off, or doesn't hold the folder.

@@ -5,11 +5,11 @@ import server/http { Request, Response }
 import server/verbs { Verbs }
 import ./access { Admin }
 import ./failed_routes { Judge }
-import ./failures
 import ./hours { Window }
 import ./names { Name }
 import ./replies { Listing, WantedPage }
 import ./state { database, Cost, Link }
+import ./times
 
 pub fn add_routes(edit router: http.Router<Text>) {
   router.read("GET /links", list)
@@ -68,7 +68,7 @@ fn put(admin: Admin, request: Request, name: Text, settings: LinkSettings) -> Re
 
   database.write(request, admin, (state, _) => {
     was = state.links.get(name)
-    cleared_failure = failures.later(was?.cleared_failure, was?.outcomes.failed_at)
+    cleared_failure = times.later(was?.cleared_failure, was?.outcomes.failed_at)
     state.links.put(name, Link { ..link, cleared_failure })
     replies.saved(view(name, link, is_failing: false), is_new: was is none)
   })

@@ -95,7 +95,6 @@ fn left_larger_side_at(
   left
 }
 
-fn set_earlier(edit times: [Moment?], positions: [Size], time: Moment?) {
-  at = time else return
-  for position in positions { times[position] = min(times[position] else at, at) }
+fn set_earlier(edit left: [Moment?], positions: [Size], at: Moment?) {
+  for position in positions { left[position] = times.earlier(left[position], at) }
 }

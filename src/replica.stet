@@ -1,5 +1,6 @@
 // What the service knows of one server's copy of one folder.
 import ./failures { Streak }
+import ./times
 
 // A server that misses three check-ins is routed around.
 pub const check_in_every = 5m
@@ -121,7 +122,7 @@ pub fn Replica.is_news(self, newest: Moment) -> Bool {
 // Its last exchange, rebuild or restart, if a copy from that time would be without it.
 fn Replica.undone_by(self, backup: Moment) -> Moment? {
   started_at = if @started_again_after(backup) { @started_at } else { none }
-  at = try failures.later(@last_exchange(), started_at)
+  at = try times.later(@last_exchange(), started_at)
   if backup < at { at } else { none }
 }
 
@@ -133,7 +134,7 @@ pub fn Replica.goes_back(self, newest: Moment) -> Bool {
 // The date of the backup that a report with no success is taken for. It's none if the copy has had
 // no success to lose since it began, or was last rebuilt or restarted.
 pub fn Replica.empty_backup(self) -> Moment? {
-  newest = try failures.later(@last_reported, @last_exchange())
+  newest = try times.later(@last_reported, @last_exchange())
   if @is_just_restarted or (@has_started_again() and newest <= @started_at) { return none }
   min(@first_listing(), @restored_to else @first_listing())
 }
@@ -167,7 +168,7 @@ pub fn Replica.own_changes(self, split_at: Moment) -> Moment? {
 pub fn Replica.set_gap(edit self, gap: Gap) {
   if @current_restore() is not none { return }
   @gap = gap
-  @most_held = failures.later(@most_held, gap.from)
+  @most_held = times.later(@most_held, gap.from)
 }
 
 // Call this before `seen_at` is brought up to date.

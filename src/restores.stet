@@ -20,7 +20,7 @@ pub fn gaps_before_restore(
   for position in 0..replicas.size {
     partner = copy replicas[position].0
     reported = replicas[restored].1.exchanges.get(partner)
-    at = failures.later(reported, replicas[position].1.exchanges.get(server)) else continue
+    at = times.later(reported, replicas[position].1.exchanges.get(server)) else continue
     if replicas[position].1.is_isolated() { continue }
     replicas[position].1.exchanges[server] = at
     replicas[restored].1.exchanges[partner] = at
@@ -42,7 +42,7 @@ fn copied_at(replicas: [(Text, Replica)], contacts: [Contact], apart: [Moment?])
   copies = Copies(replicas, contacts, apart)
   by_circle = copies.by_circle(replicas, apart)
   by_side = newest_in_each(copies.sides, copies.backups)
-  List.filled_by(replicas.size, at => [by_circle[at], by_side[at]].filter_map(it => it).min())
+  List.filled_by(replicas.size, at => times.earlier(by_circle[at], by_side[at]))
 }
 
 // A side is joined by exchanges since its split, and a circle by those that neither end has lost.
@@ -100,19 +100,19 @@ fn Copies.by_circle(self, replicas: [(Text, Replica)], apart: [Moment?]) -> List
       other = positions.get(partner) else continue
       was_isolated = replicas[other].1.isolated_at is some(isolated_at) and isolated_at <= at
       if labels[other] == labels[position] or was_isolated { continue }
-      held[position] = failures.later(held[position], apart[other] else at)
+      held[position] = times.later(held[position], apart[other] else at)
     }
   }
 
   newest_in_each(@circles, held)
 }
 
-// For each replica, the newest of the times in its set.
-fn newest_in_each(sets: graph.UnionFind, times: [Moment?]) -> List<Moment?> {
-  labels = sets.labels(times.size)
-  var newest = List.filled_by<Moment?>(times.size, _ => none)
+// For each replica, the newest of the moments in its set.
+fn newest_in_each(sets: graph.UnionFind, moments: [Moment?]) -> List<Moment?> {
+  labels = sets.labels(moments.size)
+  var newest = List.filled_by<Moment?>(moments.size, _ => none)
   for position, label in labels {
-    newest[label] = failures.later(newest[label], times[position])
+    newest[label] = times.later(newest[label], moments[position])
   }
 
   labels.map(label => newest[label])

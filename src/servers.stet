@@ -7,8 +7,8 @@ import server/http { Request, Response }
 import server/verbs { Verbs }
 import ./access { Admin }
 import ./names { Name }
+import ./recording
 import ./replies { Listing, WantedPage }
-import ./reports
 import ./state { database, Server }
 
 pub fn add_routes(edit router: http.Router<Text>) {
@@ -77,7 +77,7 @@ fn issue_key(admin: Admin, request: Request, name: Name) -> Response {
 fn remove(admin: Admin, request: Request, name: Name) -> Response {
   database.write(request, admin, (state, tx) => {
     if not state.servers.has(name) { fail error.not_found() }
-    reports.release_others(edit state, name, kept: [], tx.now)
+    recording.release_others(edit state, name, kept: [], tx.now)
     state.servers.remove(name)
     http.empty(204)
   })

@@ -2,6 +2,7 @@
 import random
 import ./hours
 import ./names { Name }
+import ./recording
 import ./reports { Exchange, Exchanges, FolderReport }
 import ./state { Folder, Link, Office, Server, State }
 
@@ -90,7 +91,7 @@ fn History.check_in(edit self, server: Name, edit rng: random.Rng) {
     listed.push(FolderReport { name: folder, exchanges: Exchanges(exchanges) })
   }
 
-  reports.record(edit @state, server, listed, @now)
+  recording.record(edit @state, server, listed, @now)
 }
 
 // The long waits isolate holders, and outlast the folders' memory.
@@ -111,7 +112,7 @@ test "a link is credited with each success that was first reported over it, and 
 }
 
 fn report_one(edit state: State, exchange: Exchange, now: Moment, folder: Name = "docs") {
-  reports.record(
+  recording.record(
     edit state,
     "h1",
     [FolderReport { name: folder, exchanges: Exchanges([exchange]) }],
@@ -126,7 +127,7 @@ const worked = Exchange { partner: "r1", links: ["a"], succeeded_at: start }
 test "a success that was saved before successes had a table is a repeat too, even if it's isolated" {
   var state = company()
   if each(false, true) {
-    reports.record(edit state, "h1", [FolderReport { name: "docs" }], start - 25h)
+    recording.record(edit state, "h1", [FolderReport { name: "docs" }], start - 25h)
   }
 
   report_one(edit state, worked, start)

@@ -11,6 +11,7 @@ import ./plan { Holder, Plan }
 import ./replica { Replica }
 import ./routing { Edge, Network, Weight }
 import ./state { max_cost, max_offices, Folder, Link, State }
+import ./times
 import ./turns { Contender }
 
 part proofs/topology
@@ -184,7 +185,7 @@ fn Topology.preferred_among(self, replicas: [(Text, Replica)], now: Moment) -> S
   for (server, replica) in replicas {
     if not replica.is_held { continue }
     edit latest = reached_outside_at[number_of(@server_offices, server)]
-    latest = failures.later(latest, replica.reached_outside_at)
+    latest = times.later(latest, replica.reached_outside_at)
   }
 
   var preferred = Set<Text>()

@@ -6,6 +6,7 @@
 // (rule 11).
 import ./failures { Outcomes }
 import ./replica { Replica }
+import ./times
 
 // A healthy holder, and its rank in the usual order.
 pub data Contender { server: Str, office: Size, rank: Int, replica: read Replica }
@@ -59,8 +60,7 @@ fn failed_at(a: Contender, b: Contender) -> Moment? {
     else => return none
   }
 
-  succeeded_at =
-    failures.later(a.replica.exchanges.get(b.server), b.replica.exchanges.get(a.server))
+  succeeded_at = times.later(a.replica.exchanges.get(b.server), b.replica.exchanges.get(a.server))
   Outcomes { succeeded_at, failed_at: at }.blamed_failure()
 }
 

@@ -6,6 +6,7 @@ import ../access
 import ../hours { Hours }
 import ../instructions { Assignment, PartnerView }
 import ../names { Name }
+import ../recording
 import ../reports { Exchange, Exchanges, FolderReport, Rebuild }
 import ../state { Folder, Link, Office, Server, State }
 import ./labels { merge }
@@ -112,7 +113,7 @@ pub fn Company.send_report(edit self, number: Size, now: Moment) {
   exchanges = Exchanges(@machines[number].exchanges.values())
   report = FolderReport { name: "docs", exchanges, rebuilt: @machines[number].rebuilt }
   tx = saved_state.fake_tx(access.id_of("{number}"), now)
-  @change(tx, state => reports.record(edit state, "{number}", [report], now))
+  @change(tx, state => recording.record(edit state, "{number}", [report], now))
 }
 
 pub fn Company.assignment_of(self, number: Size, now: Moment) -> Assignment {

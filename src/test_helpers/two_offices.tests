@@ -8,6 +8,7 @@ import ../hours
 import ../instructions { Assignment }
 import ../names { Name }
 import ../plan
+import ../recording
 import ../reports { Exchange, Exchanges, FolderReport, Rebuild }
 import ../state { Days, Folder, Link, Office, Server, State }
 import ../topology
@@ -80,13 +81,13 @@ pub fn Offices.check_in(edit self, server: Str) {
   (before, Disk { met, rebuilt }) = (copy @state, @disk_of(server))
   exchanges = met.map((partner, at) => Exchange { partner: Name(partner), succeeded_at: at })
   report = FolderReport { name: "docs", exchanges: Exchanges(exchanges), rebuilt }
-  reports.record(edit @state, server, [report], @now)
+  recording.record(edit @state, server, [report], @now)
   @check_rules(before, saved_state.fake_tx(access.id_of(server), @now))
 }
 
 pub fn Offices.remove(edit self, server: Str) {
   @as_admin((state, now) => {
-    reports.release_others(edit state, server, kept: [], now)
+    recording.release_others(edit state, server, kept: [], now)
     state.servers.remove(server)
   })
 }

@@ -1,4 +1,6 @@
-import ./state { Folder, Office, Server }
+import ./names { Name }
+import ./reports { Exchanges }
+import ./state { Office, Server }
 
 const today = Moment.epoch() + 24h * 1_000
 
