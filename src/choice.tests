@@ -135,7 +135,7 @@ fn Model.real_choice(self) -> Choice {
 
   for server, office in @homes {
     expect company.state.replicas.update(("docs", "{server}"), it => {
-      it.is_stuck = @stuck.has(office)
+      it.attempts.is_stuck = @stuck.has(office)
     })
   }
 

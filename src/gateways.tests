@@ -27,12 +27,12 @@ fn company_in_any_condition(edit rng: random.Rng) -> Company {
       it.is_held = rng.below(8) > 0
       if rng.below(8) == 0 { it.seen_at = now - 16m }
       if rng.below(8) == 0 { it.isolated_at = now }
-      it.is_stuck = rng.below(3) == 0
-      it.failing_partners = rng.below(3)
-      it.reached_outside_at = now - 30m * rng.below(6)
+      it.attempts.is_stuck = rng.below(3) == 0
+      it.attempts.failing_partners = rng.below(3)
+      it.attempts.reached_outside_at = now - 30m * rng.below(6)
       until = now - 30m * rng.below(6)
       if rng.below(2) == 0 {
-        it.failing_outside = Streak { from: until - 30m * rng.below(4), until }
+        it.attempts.failing_outside = Streak { from: until - 30m * rng.below(4), until }
       }
     })
   }
@@ -42,12 +42,12 @@ fn company_in_any_condition(edit rng: random.Rng) -> Company {
 }
 
 fn Company.is_suspended(self, office: Str, replica: Replica) -> Bool {
-  Streak { from, until } = replica.failing_outside else return false
+  Streak { from, until } = replica.attempts.failing_outside else return false
   has_got_through = @state.servers.all().to_list().any(((name, server)) => {
     other = @state.replicas.get(("docs", name)) else return false
     server.office == office
       and other.is_held
-      and other.reached_outside_at is some(at)
+      and other.attempts.reached_outside_at is some(at)
       and @now() - at <= 30m
   })
 
@@ -57,10 +57,10 @@ fn Company.is_suspended(self, office: Str, replica: Replica) -> Bool {
 // The order in NOTES.md, apart from the names. The least comes first.
 fn Company.place_of(self, server: Server, replica: Replica) -> (Bool, Bool, Bool, Int, Bool) {
   is_preferred = server.is_preferred_gateway and not @is_suspended(server.office, replica)
-  is_reaching = replica.reached_outside_at is some(at) and @now() - at <= 30m
-  failing_partners = if is_reaching { 0 } else { replica.failing_partners }
-  comes_first = is_preferred and not replica.is_stuck
-  (replica.is_stuck, not comes_first, not is_reaching, failing_partners, not is_preferred)
+  is_reaching = replica.attempts.reached_outside_at is some(at) and @now() - at <= 30m
+  failing_partners = if is_reaching { 0 } else { replica.attempts.failing_partners }
+  comes_first = is_preferred and not replica.attempts.is_stuck
+  (replica.attempts.is_stuck, not comes_first, not is_reaching, failing_partners, not is_preferred)
 }
 
 fn Company.expected_gateway(self, office: Size) -> Text? {

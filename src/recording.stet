@@ -1,7 +1,6 @@
 // Records a check-in: which folders the server holds, and what each report does to its replica.
 import error
 import ./blame
-import ./failures { Outcomes }
 import ./isolation
 import ./renames
 import ./replica { Gap, Replica }
@@ -154,23 +153,7 @@ fn updated_replica(
     record_exchanges(edit replica, state, server, report, since: now - folder.memory())
   }
 
-  replica.is_stuck = report.is_stuck()
-  replica.failing_with = report.failing_with(before: replica.failing_with)
-  replica.failing_partners = report.exchanges.count(it => it.outcomes().is_failing_partner(now))
-  var outside = Outcomes { succeeded_at: replica.reached_outside_at }
-  for exchange in report.exchanges {
-    if not exchange.links.is_empty() { outside = outside.with_later(exchange.outcomes()) }
-  }
-
-  replica.reached_outside_at = outside.succeeded_at
-
-  // A stuck server gives way as it is, and has its preference back as soon as it recovers.
-  replica.failing_outside = if replica.is_stuck {
-    none
-  } else {
-    outside.streak(replica.failing_outside)
-  }
-
+  replica.attempts.note(report, now)
   replica
 }
 

@@ -81,7 +81,7 @@ fn is_stuck_after(success: Duration?, failed: [(Name, Duration)]) -> Bool {
   exchanges = failed.map(((partner, ago)) => Exchange { partner, failed_at: today - ago })
   report = FolderReport { name: "docs", exchanges: Exchanges(exchanges + [worked]) }
   record(edit state, "p1", [report], today)
-  state.replicas.get(("docs", "p1"))?.is_stuck == true
+  state.replicas.get(("docs", "p1"))?.attempts.is_stuck == true
 }
 
 test "a holder is stuck after failures with two partners, over 30 minutes after any success" {
@@ -99,5 +99,5 @@ test "a partner that's listed twice is failing by its last success and its last 
   failed = Exchange { partner: "p2", succeeded_at: days_ago(1), failed_at: today }
   exchanges = Exchanges([failed, Exchange { partner: "p2", succeeded_at: today - age }])
   record(edit state, "p1", [FolderReport { name: "docs", exchanges }], today)
-  expect state.replicas.get(("docs", "p1"))?.failing_with.has("p2") == (age > 30m)
+  expect state.replicas.get(("docs", "p1"))?.attempts.failing_with.has("p2") == (age > 30m)
 }

@@ -1,6 +1,10 @@
 // What the service knows of one server's copy of one folder.
-import ./failures { Streak }
+import server/store
+import ./failures { Outcomes, Streak }
+import ./reports { FolderReport }
 import ./times
+
+part replica/attempts, replica/upgrade
 
 // A server that misses three check-ins is routed around.
 pub const check_in_every = 5m
@@ -20,10 +24,7 @@ pub data Replica {
   isolated_at: Moment? = none,
   rebuilt_from: Text? = none,
   exchanges: Map<Text, Moment> = Map(),  // The last success with each partner, while not isolated.
-  last_reported: Moment? = none,         // Its last report's newest success, or `empty_backup`.
-  reached_outside_at: Moment? = none,    // The last success with another office.
-  failing_partners: Int = 0,
-  is_stuck: Bool = false,  // Its last report looks as if the server itself is broken.
+  last_reported: Moment? = none,  // Its last report's newest success, or `empty_backup`.
   is_just_restarted: Bool = false,  // The folder was restarted from it, and it hasn't checked in.
   restored_to: Moment? = none,  // Its newest success went back to this, and is still there.
   was_restarted: Bool = false,  // `started_at` is the time of a restart from it.
@@ -31,13 +32,12 @@ pub data Replica {
   restore: Restore? = none,  // The last one that it has exchanged since.
   gap: Gap? = none,  // What it was last known to lack. src/restores.stet says why.
   most_held: Moment? = none,  // The latest `from` that its gap has had.
-  failing_outside: Streak? = none,
   first_listed_at: Moment? = none,  // It's none in a row from before this was saved.
   silences: List<Silence> = [],  // Each is longer than every one since.
   released_at: Moment? = none,  // It was removed, renamed or left out, and not listed since.
   handovers: List<Moment> = [],  // When its name was first listed for another copy, in order.
   former_names: Map<Text, Moment> = Map(),  // With its last meeting under each.
-  failing_with: Map<Text, Streak> = Map(),  // The partners that its last report keeps failing with.
+  attempts: Attempts = Attempts {},
 }
 
 // The time between two check-ins that listed the folder.

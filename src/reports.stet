@@ -1,6 +1,6 @@
 // What a server says when it checks in. src/recording.stet records it.
 import json { Json }
-import ./failures { Outcomes, Streak }
+import ./failures { Outcomes }
 import ./names { Name }
 import ./replica { clock_tolerance }
 
@@ -22,32 +22,6 @@ pub fn Exchange.outcomes(self) -> Outcomes {
 
 pub fn FolderReport.newest_success(self) -> Moment? {
   @exchanges.filter_map(exchange => exchange.succeeded_at).max()
-}
-
-// Failures with two partners, and no success with anyone, suggest that the server itself is broken.
-pub fn FolderReport.is_stuck(self) -> Bool {
-  succeeded_at = @newest_success()
-  var failing = Set<Str>()
-  for exchange in @exchanges {
-    outcomes = Outcomes { succeeded_at, failed_at: exchange.failed_at }
-    if outcomes.blamed_failure() is not none { failing.add(exchange.partner) }
-  }
-
-  failing.size >= 2
-}
-
-// The partners with which it has a failure over 30 minutes after its last success, or no success.
-pub fn FolderReport.failing_with(self, before: Map<Text, Streak>) -> Map<Text, Streak> {
-  var by_partner = Map<Str, Outcomes>()
-  for exchange in @exchanges {
-    edit outcomes = by_partner.get_or_insert(exchange.partner, Outcomes {})
-    outcomes = outcomes.with_later(exchange.outcomes())
-  }
-
-  Map.of_pairs(by_partner.filter_map((partner, outcomes) => {
-    if outcomes.blamed_failure() is none { return none }
-    some((copy partner, try outcomes.streak(before.get(partner))))
-  }))
 }
 
 // The server threw its copy away, and had received a new one by this time.

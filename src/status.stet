@@ -81,7 +81,8 @@ fn cut_off_views(topology: Topology, members: [Member], joins: [Join]) -> List<C
 }
 
 fn is_failing_with(state: State, folder: Str, server: Str, partner: Str) -> Bool {
-  state.replicas.get((folder, server)) is some(replica) and replica.failing_with.has(partner)
+  state.replicas.get((folder, server)) is some(replica)
+    and replica.attempts.failing_with.has(partner)
 }
 
 fn failing_exchanges(state: State, folder: Str, plan: Plan) -> List<FailingExchange> {

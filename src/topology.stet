@@ -176,7 +176,9 @@ pub fn Topology.holds_a_trial(self, made: Plan) -> Bool {
 fn Topology.preferred_among(self, replicas: [(Text, Replica)], now: Moment) -> Set<Text> {
   claim every server in result { @preferred_servers.has(server) }
   claim every (server, replica) in replicas {
-    if replica.is_held and @preferred_servers.has(server) and replica.failing_outside is none {
+    if replica.is_held
+        and @preferred_servers.has(server)
+        and replica.attempts.failing_outside is none {
       result.has(server)
     }
   }
@@ -185,21 +187,23 @@ fn Topology.preferred_among(self, replicas: [(Text, Replica)], now: Moment) -> S
   for (server, replica) in replicas {
     if not replica.is_held { continue }
     edit latest = reached_outside_at[number_of(@server_offices, server)]
-    latest = times.later(latest, replica.reached_outside_at)
+    latest = times.later(latest, replica.attempts.reached_outside_at)
   }
 
   var preferred = Set<Text>()
   for (server, replica) in replicas {
     if not replica.is_held or not @preferred_servers.has(server) { continue }
     latest = reached_outside_at[number_of(@server_offices, server)]
-    if replica.failing_outside?.suspends_preference(latest, now) != true { preferred.add(server) }
+    if replica.attempts.failing_outside?.suspends_preference(latest, now) != true {
+      preferred.add(server)
+    }
   }
 
   preferred
 }
 
 fn usual_rank(replica: Replica, now: Moment) -> Int {
-  failures.gateway_rank(replica.reached_outside_at, replica.failing_partners, now)
+  failures.gateway_rank(replica.attempts.reached_outside_at, replica.attempts.failing_partners, now)
 }
 
 // The holders of one folder whose turn it is to try to reach each other.
@@ -279,7 +283,7 @@ pub fn Topology.plan_for(self, state: State, name: Str, folder: Folder, now: Mom
   claim every holder in result.plan.holders {
     if @is_of(state) and state.replicas.row((name, holder.server)) is some(replica) {
       holder.is_preferred == is_saved_as_preferred(state, holder.server)
-        or (not holder.is_preferred and replica.failing_outside is not none)
+        or (not holder.is_preferred and replica.attempts.failing_outside is not none)
     }
   }
 
@@ -310,7 +314,7 @@ pub fn Topology.plan_for(self, state: State, name: Str, folder: Folder, now: Mom
       office: number_of(@server_offices, server),
       is_online: replica.is_online(now),
       is_isolated: replica.is_isolated() or now > deadlines[position],
-      is_stuck: replica.is_stuck,
+      is_stuck: replica.attempts.is_stuck,
       is_preferred: preferred.has(server),
       deadline: deadlines[position],
       gateway_rank: if on_turn.has(server) { failures.turn_rank } else { usual_rank(replica, now) },

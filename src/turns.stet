@@ -32,7 +32,7 @@ fn have_long_failed(here: [Contender], there: [Contender]) -> Bool {
   for (side, others) in [(here, there), (there, here)] {
     names = Set.of(others.map(it => it.server))
     for holder in side {
-      for partner, streak in holder.replica.failing_with {
+      for partner, streak in holder.replica.attempts.failing_with {
         if names.has(partner) { all = streak.spanning(all else streak) }
       }
     }
@@ -43,10 +43,10 @@ fn have_long_failed(here: [Contender], there: [Contender]) -> Bool {
 
 // In the usual order, those of an office that nobody comes before for being stuck or reaching out.
 fn front_runners(holders: [Contender]) -> List<Contender> {
-  sorted = holders.sorted_by(it => (it.replica.is_stuck, it.rank))
+  sorted = holders.sorted_by(it => (it.replica.attempts.is_stuck, it.rank))
   best = sorted[0]
   sorted.filter(it => {
-    it.replica.is_stuck == best.replica.is_stuck
+    it.replica.attempts.is_stuck == best.replica.attempts.is_stuck
       and (it.rank == failures.reaching_rank) == (best.rank == failures.reaching_rank)
   })
 }
@@ -54,7 +54,10 @@ fn front_runners(holders: [Contender]) -> List<Contender> {
 // When the two last lost their turn, unless they've worked since. One end may try before the other
 // has its new list, so it takes a failure from each, or else two from one.
 fn failed_at(a: Contender, b: Contender) -> Moment? {
-  at = match (a.replica.failing_with.get(b.server), b.replica.failing_with.get(a.server)) {
+  at = match (
+    a.replica.attempts.failing_with.get(b.server),
+    b.replica.attempts.failing_with.get(a.server),
+  ) {
     (some(first), some(second)) => min(first.until, second.until)
     (some(only), none) | (none, some(only)) if only.from < only.until => only.until
     else => return none

@@ -111,7 +111,10 @@ test "while two offices take turns, a preference in one doesn't change the other
   preferred = rng.below(company.machines.size)
   others = company.running()
     .filter(it => company.machines[it].office != company.machines[preferred].office)
-  expect company.state.replicas.update(("docs", "{preferred}"), it => it.failing_outside = none)
+  expect company.state.replicas.update(
+    ("docs", "{preferred}"),
+    it => it.attempts.failing_outside = none,
+  )
   before = others.map(it => company.assignment_of(it, offices.now).is_gateway)
   company.set_preferred(preferred, true)
   expect company.assignment_of(preferred, offices.now).is_gateway
