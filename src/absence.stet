@@ -20,7 +20,7 @@ pub spec fn have_met(a: Str, first: Replica, b: Str, second: Replica, since: Mom
   (first.exchanges.get(b) is some(at)
       and second.exchanges.get(a) is some(confirmed_at)
       and since <= min(at, confirmed_at))
-    or (first.rebuilt_from is some(source) and source == b and since <= first.started_at)
+    or (first.start.origin is :rebuild(source) and source == b and since <= first.start.at)
     or (first.former_names.get(b) is some(met_at) and since <= met_at)
 }
 
@@ -35,7 +35,7 @@ pub spec fn is_split(replicas: [(Text, Replica)], side: Set<Text>, since: Moment
 
 // It began before that time, and hasn't been isolated since.
 pub spec fn is_source_from_before(replica: Replica, time: Moment) -> Bool {
-  replica.isolated_at is none and replica.started_at < time
+  replica.isolated_at is none and replica.start.at < time
 }
 
 // The two were both sources before the split, and are on different sides of it.
@@ -97,8 +97,8 @@ pub fn deadlines(
       last_present = min(last_present, since)
 
       // It arrived with this exchange and has had none since, even if its partner is unknown here.
-      if replica.last_exchange() == replica.started_at {
-        last_present = min(last_present, replica.started_at)
+      if replica.last_exchange() == replica.start.at {
+        last_present = min(last_present, replica.start.at)
       }
 
       if copied[position] is some(at) { last_present = min(last_present, at) }
@@ -251,13 +251,13 @@ fn group_of(position: Size, replica: Replica, memory: Duration, now: Moment) -> 
   }
 
   weight = Weight {
-    active: if replica.is_in_use(memory, now) { 1 } else { 0 },
-    online: if replica.is_online(now) { 1 } else { 0 },
+    active: if replica.presence.is_in_use(memory, now) { 1 } else { 0 },
+    online: if replica.presence.is_online(now) { 1 } else { 0 },
     all: 1,
     last_exchange: replica.last_exchange() else Moment.epoch(),
   }
 
-  Group { leader: position, weight, started_at: replica.started_at }
+  Group { leader: position, weight, started_at: replica.start.at }
 }
 
 fn Group.joined_by(self, other: Group) -> Group {
@@ -293,8 +293,8 @@ fn contacts_newest_first(replicas: [(Text, Replica)], groups: [Group]) -> List<C
       }
     }
 
-    if replica.rebuilt_from is some(source) and positions.get(source) is some(b) {
-      contacts.push(Contact { a, b, at: replica.started_at })
+    if replica.start.origin is :rebuild(source) and positions.get(source) is some(b) {
+      contacts.push(Contact { a, b, at: replica.start.at })
     }
 
     for name, at in replica.former_names {

@@ -1,4 +1,5 @@
 import random
+import ./replica { Presence, Start }
 import ./test_helpers/labels { merge }
 
 const memory = 24h * 30
@@ -9,7 +10,8 @@ fn days_ago(days: Int) -> Moment { today - 24h * days }
 // Servers are numbered from 0. They're all online, and have held the folder for a year.
 fn holders(count: Size) -> List<(Text, Replica)> {
   List.filled_by(count, number => {
-    ("{number}", Replica { is_held: true, seen_at: today, started_at: days_ago(365) })
+    presence = Presence { is_held: true, seen_at: today }
+    ("{number}", Replica { presence, start: Start { at: days_ago(365) } })
   })
 }
 
@@ -42,7 +44,7 @@ test "servers that only exchange with each other are away together" {
 
 test "a newcomer that has only met those servers is away with them" {
   var replicas = with_exchanges(5, [(0, 1, 0), (1, 2, 31), (2, 3, 0), (3, 4, 0)])
-  replicas[0].1.started_at = days_ago(1)
+  replicas[0].1.start.at = days_ago(1)
   expect overdue(replicas) == [0, 1]
 }
 
@@ -54,39 +56,44 @@ test "a partner can't vouch for a server that says otherwise" {
 
 test "a lone survivor outweighs servers that have died" {
   var replicas = with_exchanges(3, [(0, 1, 25), (1, 2, 31)])
-  for dead in 0..2 { replicas[dead].1.seen_at = days_ago(25) }
+  for dead in 0..2 { replicas[dead].1.presence.seen_at = days_ago(25) }
   expect overdue(replicas) == [0, 1]
 }
 
 test "newcomers don't make the only holder seem to have been away" {
   var replicas = with_exchanges(3, [(0, 1, 0)])
-  for new in 0..2 { replicas[new].1.started_at = days_ago(1) }
+  for new in 0..2 { replicas[new].1.start.at = days_ago(1) }
   expect overdue(replicas).is_empty()
 }
 
 test "exchanges through a gateway still count once it's removed or isolated" {
   var replicas = with_exchanges(4, [(0, 1, 1), (0, 2, 1), (0, 3, 1)])
-  if each(true, false) { replicas[0].1.is_held = false } else { replicas[0].1.isolate(today) }
+  if each(true, false) {
+    replicas[0].1.presence.is_held = false
+  } else {
+    replicas[0].1.isolate(today)
+  }
+
   expect overdue(replicas).is_empty()
 }
 
 test "a rebuild takes the place of the exchanges before it" {
   var replicas = with_exchanges(3, [(0, 1, 40), (1, 2, 0)])
-  replicas[0].1.start_again(days_ago(1), from: "2")
+  replicas[0].1.rebuild(days_ago(1), from: "2")
   expect overdue(replicas).is_empty()
 }
 
 test "a contact with a copy that was thrown away doesn't count against the only old holder" {
   var replicas = with_exchanges(3, [(0, 1, 0)])
-  replicas[1].1.started_at = days_ago(3)
-  replicas[0].1.start_again(today, from: "1")
-  replicas[2].1.start_again(days_ago(40), from: "0")
+  replicas[1].1.start.at = days_ago(3)
+  replicas[0].1.rebuild(today, from: "1")
+  replicas[2].1.rebuild(days_ago(40), from: "0")
   expect overdue(replicas).is_empty()
 }
 
 test "newcomers don't make a lone survivor answer for its dead partner" {
   var replicas = with_exchanges(4, [(0, 1, 0), (2, 3, 31)])
-  for new in 0..2 { replicas[new].1.started_at = days_ago(1) }
+  for new in 0..2 { replicas[new].1.start.at = days_ago(1) }
   replicas[2].1.isolate(days_ago(1))
   expect not overdue(replicas).has(3)
 }
@@ -94,15 +101,15 @@ test "newcomers don't make a lone survivor answer for its dead partner" {
 test "a lone survivor that leaves the folder out of a check-in still outweighs the isolated" {
   var replicas = with_exchanges(2, [(0, 1, 100)])
   replicas[0].1.isolate(days_ago(70))
-  replicas[1].1.is_held = false
+  replicas[1].1.presence.is_held = false
   expect not overdue(replicas).has(1)
 }
 
 test "an absence that began before the service knew of the folder still counts" {
   var replicas = with_exchanges(3, [(1, 2, 0)])
   replicas[0].1.exchanges["retired"] = days_ago(31)
-  replicas[0].1.started_at = days_ago(31)
-  for known in 1..3 { replicas[known].1.started_at = days_ago(2) }
+  replicas[0].1.start.at = days_ago(31)
+  for known in 1..3 { replicas[known].1.start.at = days_ago(2) }
   expect overdue(replicas) == [0]
 }
 
@@ -144,7 +151,7 @@ test "a side that has met no other is away just if a larger one has been there a
     exchanges = List.filled_by(sides.size, number => (Int(firsts[number]), Int(number), 0))
     var replicas = with_exchanges(sides.size, exchanges.filter(((a, b, _)) => a != b))
     for number, side in sides {
-      if not is_old[side] { replicas[number].1.started_at = days_ago(1) }
+      if not is_old[side] { replicas[number].1.start.at = days_ago(1) }
     }
 
     // Of sides that are equally large, the one with the first name goes on.

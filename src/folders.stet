@@ -71,7 +71,7 @@ pub fn save(
 fn remove(admin: Admin, request: Request, name: Name) -> Response {
   database.write(request, admin, (state, _) => {
     if not state.folders.has(name) { fail error.not_found() }
-    if state.replicas.all().under(name).values().any(replica => replica.is_held) {
+    if state.replicas.all().under(name).values().any(replica => replica.presence.is_held) {
       fail error.conflict("A server still holds the folder.", code: "folder_held")
     }
 

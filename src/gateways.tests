@@ -24,8 +24,8 @@ fn company_in_any_condition(edit rng: random.Rng) -> Company {
   now = company.now()
   for number in 0..company.machines.size {
     expect company.state.replicas.update(("docs", "{number}"), it => {
-      it.is_held = rng.below(8) > 0
-      if rng.below(8) == 0 { it.seen_at = now - 16m }
+      it.presence.is_held = rng.below(8) > 0
+      if rng.below(8) == 0 { it.presence.seen_at = now - 16m }
       if rng.below(8) == 0 { it.isolated_at = now }
       it.attempts.is_stuck = rng.below(3) == 0
       it.attempts.failing_partners = rng.below(3)
@@ -46,7 +46,7 @@ fn Company.is_suspended(self, office: Str, replica: Replica) -> Bool {
   has_got_through = @state.servers.all().to_list().any(((name, server)) => {
     other = @state.replicas.get(("docs", name)) else return false
     server.office == office
-      and other.is_held
+      and other.presence.is_held
       and other.attempts.reached_outside_at is some(at)
       and @now() - at <= 30m
   })
@@ -66,7 +66,9 @@ fn Company.place_of(self, server: Server, replica: Replica) -> (Bool, Bool, Bool
 fn Company.expected_gateway(self, office: Size) -> Text? {
   candidates = @state.servers.all().to_list().filter_map(((name, server)) => {
     replica = try @state.replicas.get(("docs", name))
-    is_healthy = replica.is_held and not replica.is_isolated() and @now() - replica.seen_at <= 15m
+    is_healthy = replica.presence.is_held
+      and not replica.is_isolated()
+      and @now() - replica.presence.seen_at <= 15m
     if server.office != "{office}" or not is_healthy { return none }
     some((@place_of(server, replica), copy name))
   })

@@ -188,7 +188,7 @@ pub spec fn is_isolated(state: State, folder: Str, server: Str) -> Bool {
 }
 
 pub spec fn holds(state: State, folder: Str, server: Str) -> Bool {
-  state.replicas.row((folder, server)) is some(replica) and replica.is_held
+  state.replicas.row((folder, server)) is some(replica) and replica.presence.is_held
 }
 
 pub fn has_only_isolated_holders(state: State, folder: Str) -> Bool {
@@ -215,8 +215,8 @@ pub fn has_only_isolated_holders(state: State, folder: Str) -> Bool {
     }
 
     replica = row.value()
-    prove holds(state, folder, row.key().1) == replica.is_held
-    if not replica.is_held { continue }
+    prove holds(state, folder, row.key().1) == replica.presence.is_held
+    if not replica.presence.is_held { continue }
     if not replica.is_isolated() { return false }
     has_holder = true
   }
@@ -254,7 +254,7 @@ pub fn restart(edit state: State, name: Str, server: Str, now: Moment) {
   }
 
   isolate_overdue(edit state, name, error.found(state.folders.get(name)), now)
-  if state.replicas.get((name, server))?.is_held != true {
+  if state.replicas.get((name, server))?.presence.is_held != true {
     fail error.conflict("That server doesn't hold the folder.", code: "not_a_holder")
   }
 
@@ -267,7 +267,8 @@ pub fn restart(edit state: State, name: Str, server: Str, now: Moment) {
   spec before = state
   for done, key in keys {
     invariant every other: Text {
-      state.replicas.row((name, other))?.is_held == before.replicas.row((name, other))?.is_held
+      state.replicas.row((name, other))?.presence.is_held
+        == before.replicas.row((name, other))?.presence.is_held
     }
 
     invariant every i in 0..done { is_isolated(state, name, keys[i].1) }
@@ -279,5 +280,5 @@ pub fn restart(edit state: State, name: Str, server: Str, now: Moment) {
     if before.replicas.row((name, other)) is not none { keys.has((name, other)) }
   }
 
-  _ = state.replicas.update((name, server), replica => replica.start_again(now, from: none))
+  _ = state.replicas.update((name, server), replica => replica.restart(now))
 }

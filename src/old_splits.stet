@@ -48,8 +48,8 @@ fn Sides.left_at(
       latest = max(latest, at)
       if other is some(position)
           and @all[@numbers[position]].is_larger_than(@all[number])
-          and not replica.started_again_after(at)
-          and not replicas[position].1.started_again_after(at) {
+          and not replica.start.is_fresh_after(at)
+          and not replicas[position].1.start.is_fresh_after(at) {
         has_met_larger = true
       }
     }

@@ -3,7 +3,7 @@ import error
 import ./blame
 import ./isolation
 import ./renames
-import ./replica { Gap, Replica }
+import ./replica { Gap, Presence, Replica, Start }
 import ./reports { Exchange, FolderReport, Rebuild }
 import ./state { Folder, State }
 import ./successes
@@ -49,7 +49,7 @@ fn record_folder(edit state: State, server: Str, report: FolderReport, now: Mome
 
   folder = state.folders.get(report.name) else return
   isolation.isolate_overdue(edit state, report.name, folder, now)
-  is_arriving = state.replicas.get((report.name, server))?.is_held != true
+  is_arriving = state.replicas.get((report.name, server))?.presence.is_held != true
   rename = if is_arriving { renames.note_arrival(edit state, server, report, now) } else { none }
   before = state.replicas.get((report.name, server))
   is_restored = before is some(was)
@@ -74,7 +74,8 @@ fn record_folder(edit state: State, server: Str, report: FolderReport, now: Mome
 // A report that ends an isolation is left out, since its source has to be one after the change too.
 fn has_new_partners(before: Replica?, replica: Replica) -> Bool {
   was = before else return true
-  not was.is_isolated() and (not was.is_held or was.partner_count() < replica.partner_count())
+  not was.is_isolated()
+    and (not was.presence.is_held or was.partner_count() < replica.partner_count())
 }
 
 fn updated_replica(
@@ -89,7 +90,7 @@ fn updated_replica(
     result.is_isolated()
       or (report.rebuilt is some(rebuild)
         and rebuild.at > min(isolated_at, now)
-        and result.started_at == rebuild.at
+        and result.start.at == rebuild.at
         and state.replicas.row((report.name, rebuild.from)) is some(source)
         and source.isolated_at is none)
   }
@@ -99,7 +100,7 @@ fn updated_replica(
   claim if report.newest_success() is some(newest)
       and (now > newest + folder.memory() or folder.forgotten_before is some(at) and newest < at)
       and state.replicas.row((report.name, server))?.last_reported != newest
-      and state.replicas.row((report.name, server))?.is_just_restarted != true {
+      and state.replicas.row((report.name, server))?.start.awaits_report != true {
     result.is_isolated()
   }
 
@@ -107,24 +108,23 @@ fn updated_replica(
   claim if state.replicas.row((report.name, server)) is some(was)
       and report.newest_success() is none
       and was.last_reported is some(newest)
-      and (newest > was.started_at or (was.rebuilt_from is none and not was.was_restarted))
-      and not was.is_just_restarted
+      and (newest > was.start.at or was.start.origin is :arrival)
+      and not was.start.awaits_report
       and (report.rebuilt is none or not was.is_isolated())
-      and was.first_listed_at is some(at) {
+      and was.presence.first_listed_at is some(at) {
     result.present_at() <= at and (now <= at + folder.memory() or result.is_isolated())
   }
 
   // Nothing in the first report after a restart undoes it, and only that report is let off.
   claim if state.replicas.row((report.name, server)) is some(was)
-      and was.is_just_restarted
+      and was.start.awaits_report
       and not was.is_isolated() {
     not result.is_isolated()
   }
 
-  claim result.present_at() <= now and not result.is_just_restarted
+  claim result.present_at() <= now and not result.start.awaits_report
 
   var replica = state.replicas.get((report.name, server)) else newcomer(state, report, folder, now)
-  (replica.is_held, replica.released_at) = (true, none)
   if replica.is_isolated() { replica.isolate(now) }
 
   var is_too_old = false
@@ -136,7 +136,7 @@ fn updated_replica(
   if report.rebuilt is some(rebuild)
       and state.replicas.get((report.name, rebuild.from)) is some(source)
       and ends_isolation(rebuild, replica, source, folder.remembers_from(now)) {
-    replica.start_again(rebuild.at, rebuild.from)
+    replica.rebuild(rebuild.at, rebuild.from)
   }
 
   if report.newest_success() is none and replica.empty_backup() is some(backup) {
@@ -144,9 +144,8 @@ fn updated_replica(
     (replica.restored_to, replica.last_reported) = (backup, backup)
   }
 
-  replica.note_silence(from: replica.seen_at, until: now)
-  replica.seen_at = now
-  replica.is_just_restarted = false
+  replica.presence.note_listing(now)
+  replica.start.awaits_report = false
   if is_too_old { replica.isolate(now) }
 
   if not replica.is_isolated() {
@@ -178,7 +177,7 @@ fn record_exchanges(
     row = renames.row_at(state, report.name, partner, at)
 
     // What it received while it was isolated joined nobody, since it passed none of that on.
-    if row != server and not replica.was_rebuilt_after(at) {
+    if row != server and not replica.start.is_rebuild_after(at) {
       keep_latest(edit replica.exchanges, row, at)
     }
   }
@@ -202,10 +201,8 @@ fn keep_latest(edit times: Map<Text, Moment>, name: Str, at: Moment) {
 // if every holder is, since it may be empty, and they'd be rebuilt from it.
 fn newcomer(state: State, report: FolderReport, folder: Folder, now: Moment) -> Replica {
   var replica = Replica {
-    is_held: true,
-    seen_at: now,
-    started_at: report.newest_success() else now,
-    first_listed_at: now,
+    presence: Presence { is_held: true, seen_at: now, first_listed_at: now },
+    start: Start { at: report.newest_success() else now },
   }
 
   // With no success it's taken to be current, but has nothing with which to vouch for another copy.
@@ -221,7 +218,7 @@ fn newcomer(state: State, report: FolderReport, folder: Folder, now: Moment) -> 
   } else {
     recent.all(((partner, at)) => {
       state.replicas.get((report.name, renames.row_at(state, report.name, partner, at))) is some(it)
-        and (it.is_isolated() or it.was_rebuilt_after(at))
+        and (it.is_isolated() or it.start.is_rebuild_after(at))
     })
   }
 
@@ -233,7 +230,7 @@ fn newcomer(state: State, report: FolderReport, folder: Folder, now: Moment) -> 
 fn ends_isolation(rebuild: Rebuild, replica: Replica, source: Replica, earliest: Moment) -> Bool {
   isolated_at = replica.isolated_at else return false
   is_same_copy = source.handovers.all(at => at < rebuild.at)
-  was_a_source = is_same_copy and not source.is_isolated() and source.started_at <= rebuild.at
+  was_a_source = is_same_copy and not source.is_isolated() and source.start.at <= rebuild.at
   was_a_source and rebuild.at > isolated_at and rebuild.at >= earliest
 }
 
@@ -242,7 +239,7 @@ pub fn release_others(edit state: State, server: Str, kept: [Text], now: Moment)
   for key in state.replicas.all_with_key(it => it.holder, server).keys() {
     if not kept.has(key.0) {
       _ = state.replicas.update(key, replica => {
-        (replica.is_held, replica.released_at) = (false, now)
+        (replica.presence.is_held, replica.presence.released_at) = (false, now)
       })
     }
   }

@@ -41,8 +41,8 @@ fn meetings_in(state: State, report: FolderReport) -> Map<Text, Moment> {
 // The newest meetings of the copy that the replica has now. They're all at the same time.
 fn last_meetings(replica: Replica) -> List<(Str, Moment)> {
   var met = replica.exchanges.map((partner, at) => (partner[..], at))
-  met.retain(((_, at)) => not replica.started_again_after(at))
-  if replica.rebuilt_from is some(source) { met.push((source, replica.started_at)) }
+  met.retain(((_, at)) => not replica.start.is_fresh_after(at))
+  if replica.start.origin is :rebuild(source) { met.push((source, replica.start.at)) }
   newest = met.map(it => it.1).max()
   met.filter(it => it.1 == newest)
 }
@@ -61,14 +61,14 @@ fn Arrival.repeats(self, meetings: [(Str, Moment)]) -> Bool {
 // If it may be that replica's copy, returns when that was last known to meet another.
 fn Arrival.follows(self, state: State, name: Str, replica: Replica) -> Moment? {
   if replica.restored_to is some(backup) {
-    return if not replica.is_held and @newest == backup { backup } else { none }
+    return if not replica.presence.is_held and @newest == backup { backup } else { none }
   }
 
   last = last_meetings(replica)
   (partner, at) = try last.first()
   if not @repeats(last) { return none }
   reported = @met.get(partner) else panic("it repeats that meeting")
-  is_match = if replica.is_held {
+  is_match = if replica.presence.is_held {
     // A name that's still in use needs the very same success, which is only confirmed under it.
     reported == at
       and state.replicas.get((@folder, partner)) is some(it)
@@ -76,7 +76,7 @@ fn Arrival.follows(self, state: State, name: Str, replica: Replica) -> Moment? {
       and confirmed_at + longest_unreported >= at
       and not it.exchanges.has(@server)
   } else {
-    reported <= (replica.released_at else replica.seen_at) + longest_unreported
+    reported <= (replica.presence.released_at else replica.presence.seen_at) + longest_unreported
   }
 
   if is_match { at } else { none }
@@ -90,7 +90,8 @@ fn Arrival.rename(self, state: State) -> Rename? {
   for row in state.replicas.all().under(@folder) {
     (name, replica) = (row.key().1, row.value())
     at = @follows(state, name, replica) else continue
-    found = (at, Int(last_meetings(replica).size), name == @server, not replica.is_held, name)
+    found =
+      (at, Int(last_meetings(replica).size), name == @server, not replica.presence.is_held, name)
     best = max(best else found, found)
   }
 
@@ -158,14 +159,14 @@ pub fn carry_over(edit state: State, folder: Str, server: Str, rename: Rename, n
   Rename { former_name, met_at, newest_success } = rename
   was = state.replicas.get((folder, former_name)) else panic("a row is never removed by itself")
   _ = state.replicas.update((folder, former_name), row => {
-    row.released_at = row.released_at else now
+    row.presence.released_at = row.presence.released_at else now
   })
 
   _ = state.replicas.update((folder, server), row => {
     row.former_names[former_name] = met_at
-    row.first_listed_at = min(row.first_listing(), was.first_listing())
-    row.silences = was.silences
-    row.note_silence(from: max(was.seen_at, newest_success), until: now)
+    row.presence.first_listed_at = min(row.first_listing(), was.first_listing())
+    row.presence.silences = was.presence.silences
+    row.presence.note_silence(from: max(was.presence.seen_at, newest_success), until: now)
     if was.restored_to is some(backup) {
       (row.restored_to, row.gap) = (backup, Gap { from: was.own_changes(backup), until: now })
     }

@@ -4,7 +4,7 @@ import ./failures { Outcomes, Streak }
 import ./reports { FolderReport }
 import ./times
 
-part replica/attempts, replica/upgrade
+part replica/attempts, replica/presence, replica/start, replica/upgrade
 
 // A server that misses three check-ins is routed around.
 pub const check_in_every = 5m
@@ -13,35 +13,22 @@ pub const offline_after = check_in_every * 3
 // How far a server's clock may be ahead of this one.
 pub const clock_tolerance = 5m
 
-// Half of the shortest memory that a folder can have.
-const harmless_silence = 12h
-
 // A replica is remembered after its server stops listing it, or is removed, in case it comes back.
 pub data Replica {
-  is_held: Bool,
-  seen_at: Moment,     // The last check-in that listed the folder.
-  started_at: Moment,  // When it was first known to be current, or was last rebuilt.
+  presence: Presence,
+  start: Start,
   isolated_at: Moment? = none,
-  rebuilt_from: Text? = none,
   exchanges: Map<Text, Moment> = Map(),  // The last success with each partner, while not isolated.
   last_reported: Moment? = none,  // Its last report's newest success, or `empty_backup`.
-  is_just_restarted: Bool = false,  // The folder was restarted from it, and it hasn't checked in.
   restored_to: Moment? = none,  // Its newest success went back to this, and is still there.
-  was_restarted: Bool = false,  // `started_at` is the time of a restart from it.
   older_exchanges: Map<Text, Moment> = Map(),  // Too old for `exchanges`, but may show a split.
   restore: Restore? = none,  // The last one that it has exchanged since.
   gap: Gap? = none,  // What it was last known to lack. src/restores.stet says why.
   most_held: Moment? = none,  // The latest `from` that its gap has had.
-  first_listed_at: Moment? = none,  // It's none in a row from before this was saved.
-  silences: List<Silence> = [],  // Each is longer than every one since.
-  released_at: Moment? = none,  // It was removed, renamed or left out, and not listed since.
   handovers: List<Moment> = [],  // When its name was first listed for another copy, in order.
   former_names: Map<Text, Moment> = Map(),  // With its last meeting under each.
   attempts: Attempts = Attempts {},
 }
-
-// The time between two check-ins that listed the folder.
-pub data Silence { length: Duration, ended_at: Moment }
 
 // A copy went back to its `backup`, which undid its exchanges up to `lost_until`. It was still
 // there at its check-in at `seen_at`.
@@ -52,26 +39,11 @@ pub data Gap { from: Moment?, until: Moment }
 
 // Its absence is counted from this time, or from an earlier one if it's apart from the rest.
 pub fn Replica.present_at(self) -> Moment {
-  if @is_just_restarted { @started_at } else { min(@restored_to else @seen_at, @seen_at) }
-}
-
-// A check-in can seem to be in the future if the clock was set back.
-pub fn Replica.is_online(self, now: Moment) -> Bool {
-  @is_held and now - offline_after <= @seen_at <= now + offline_after
-}
-
-// Whether it counts among those that are checking in, when the sides of a split are weighed.
-pub fn Replica.is_in_use(self, memory: Duration, now: Moment) -> Bool {
-  has_come_back = @silences.any(it => it.length > memory / 2 and now <= it.ended_at + memory)
-  @is_held and @released_at is none and now <= @seen_at + memory / 2 and not has_come_back
-}
-
-// The memory may be changed, so this keeps all that could count under any.
-pub fn Replica.note_silence(edit self, from: Moment, until: Moment) {
-  length = until - from
-  if length <= harmless_silence { return }
-  @silences.retain(it => it.length > length)
-  @silences.push(Silence { length, ended_at: until })
+  if @start.awaits_report {
+    @start.at
+  } else {
+    min(@restored_to else @presence.seen_at, @presence.seen_at)
+  }
 }
 
 pub fn Replica.last_exchange(self) -> Moment? { @exchanges.values().max() }
@@ -88,26 +60,14 @@ pub fn Replica.partner_count(self) -> Int { @exchanges.size + @older_exchanges.s
 // otherwise. It can't if both were sources by then, or the partner had been isolated.
 pub fn Replica.may_have_parted_from(self, partner: Replica, since: Moment) -> Bool {
   if partner.isolated_at is some(at) { return at >= since }
-  max(@started_at, partner.started_at) >= since
+  max(@start.at, partner.start.at) >= since
 }
 
 pub fn Replica.is_isolated(self) -> Bool { @isolated_at is not none }
 
-// Whether the copy that it had at that time has been set aside since.
-pub fn Replica.was_rebuilt_after(self, at: Moment) -> Bool {
-  @rebuilt_from is not none and at < @started_at
-}
-
-// Whether it has been rebuilt since that time, or the folder has been restarted from it.
-pub fn Replica.started_again_after(self, at: Moment) -> Bool {
-  @was_rebuilt_after(at) or (@was_restarted and at < @started_at)
-}
-
-fn Replica.has_started_again(self) -> Bool { @rebuilt_from is not none or @was_restarted }
-
 // An older row's start will do, unless a rebuild or a restart has replaced it.
 pub fn Replica.first_listing(self) -> Moment {
-  @first_listed_at else if @has_started_again() { Moment.epoch() } else { @started_at }
+  @presence.first_listed_at else if @start.is_fresh() { Moment.epoch() } else { @start.at }
 }
 
 // Keeps the earlier time, so that a clock that was once fast doesn't hold up every rebuild.
@@ -116,12 +76,12 @@ pub fn Replica.isolate(edit self, now: Moment) { @isolated_at = min(@isolated_at
 // Whether a report's newest success tells of a copy that wasn't known. One that was reported last
 // time may only mean that there has been nobody to exchange with.
 pub fn Replica.is_news(self, newest: Moment) -> Bool {
-  @last_reported != newest and not @is_just_restarted
+  @last_reported != newest and not @start.awaits_report
 }
 
 // Its last exchange, rebuild or restart, if a copy from that time would be without it.
 fn Replica.undone_by(self, backup: Moment) -> Moment? {
-  started_at = if @started_again_after(backup) { @started_at } else { none }
+  started_at = if @start.is_fresh_after(backup) { @start.at } else { none }
   at = try times.later(@last_exchange(), started_at)
   if backup < at { at } else { none }
 }
@@ -135,14 +95,14 @@ pub fn Replica.goes_back(self, newest: Moment) -> Bool {
 // no success to lose since it began, or was last rebuilt or restarted.
 pub fn Replica.empty_backup(self) -> Moment? {
   newest = try times.later(@last_reported, @last_exchange())
-  if @is_just_restarted or (@has_started_again() and newest <= @started_at) { return none }
+  if @start.awaits_report or (@start.is_fresh() and newest <= @start.at) { return none }
   min(@first_listing(), @restored_to else @first_listing())
 }
 
 // The restore that it has reported no success since.
 fn Replica.current_restore(self) -> Restore? {
   backup = try @restored_to
-  Restore { backup, lost_until: try @undone_by(backup), seen_at: @seen_at }
+  Restore { backup, lost_until: try @undone_by(backup), seen_at: @presence.seen_at }
 }
 
 pub fn Replica.last_restore(self) -> Restore? { @current_restore() else @restore }
@@ -152,7 +112,7 @@ pub fn Replica.last_restore(self) -> Restore? { @current_restore() else @restore
 fn Replica.changes_in(self, backup: Moment) -> Moment? {
   gap = @gap else return backup
   is_from_before =
-    @started_again_after(backup) or (@restore is some(earlier) and backup <= earlier.lost_until)
+    @start.is_fresh_after(backup) or (@restore is some(earlier) and backup <= earlier.lost_until)
   held = if is_from_before { @most_held } else { gap.from }
   min(try held, backup)
 }
@@ -161,7 +121,7 @@ fn Replica.changes_in(self, backup: Moment) -> Moment? {
 pub fn Replica.own_changes(self, split_at: Moment) -> Moment? {
   if @current_restore() is some(restore) { return min(try @changes_in(restore.backup), split_at) }
   if @gap is some(gap) and split_at <= gap.until { return min(try gap.from, split_at) }
-  if @started_at <= split_at { split_at } else { none }
+  if @start.at <= split_at { split_at } else { none }
 }
 
 // One that's still at its backup keeps the gap that it had before, which says what's in a backup.
@@ -179,46 +139,53 @@ pub fn Replica.note_newest_success(edit self, newest: Moment) {
       @restore = restore
     }
 
-    known_at = max(@last_exchange() else @started_at, @started_at)
+    known_at = max(@last_exchange() else @start.at, @start.at)
     @restored_to = if newest < known_at { newest } else { none }
   }
 
   @last_reported = newest
 }
 
-// Makes an isolated replica a source again, by a rebuild `from` another, or else by a restart.
-pub fn Replica.start_again(edit self, at: Moment, take from: Text?) {
+// This and `restart` are the only ways to make an isolated replica a source again.
+pub fn Replica.rebuild(edit self, at: Moment, from: Str) {
+  @start_again(Start { at, origin: :rebuild(from) })
+}
+
+pub fn Replica.restart(edit self, at: Moment) {
+  @start_again(Start { at, origin: :restart, awaits_report: true })
+}
+
+fn Replica.start_again(edit self, take start: Start) {
   @isolated_at = none
-  @started_at = at
-  @rebuilt_from = from
-  @is_just_restarted = from is none
-  @was_restarted = from is none
+  @start = start
   @restored_to = none
   @restore = none
   @gap = none
 }
 
 pub fn Replica.refers_to(self, name: Str) -> Bool {
-  @exchanges.has(name) or @former_names.has(name) or @rebuilt_from == name
+  @exchanges.has(name) or @former_names.has(name) or @start.is_rebuild_from(name)
 }
 
 // The copy that it knew by that name has been moved to another row.
 pub fn Replica.redirect(edit self, name: Str, to: Str) {
   if @exchanges.swap_remove(name) is some(at) { @exchanges[to] = at }
   if @former_names.swap_remove(name) is some(at) { @former_names[to] = at }
-  if @rebuilt_from == name { @rebuilt_from = to }
+  if @start.is_rebuild_from(name) { @start.origin = :rebuild(to) }
 }
 
 // Its name now stands for another copy, which has met nobody yet and has nothing to vouch with.
 pub fn Replica.hand_over(edit self, now: Moment) {
   self = Replica {
-    is_held: @is_held,
-    seen_at: now,
-    started_at: @started_at,
+    presence: Presence {
+      is_held: @presence.is_held,
+      seen_at: now,
+      first_listed_at: @first_listing(),
+    },
+    start: Start { at: @start.at },
     isolated_at: @isolated_at,
     last_reported: @last_reported,
     gap: Gap { from: none, until: now },
-    first_listed_at: @first_listing(),
     handovers: @handovers + [now],
   }
 }

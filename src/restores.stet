@@ -65,7 +65,7 @@ fn Copies.new(replicas: [(Text, Replica)], contacts: [Contact], apart: [Moment?]
   var circles = graph.UnionFind.new(), sides = graph.UnionFind.new()
   for Contact { a, b, at } in contacts {
     is_lost = [a, b].any(end => {
-      replicas[end].1.started_again_after(at) or restores[end] is some(it) and at <= it.lost_until
+      replicas[end].1.start.is_fresh_after(at) or restores[end] is some(it) and at <= it.lost_until
     })
 
     for (end, other) in [(a, b), (b, a)] {

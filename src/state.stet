@@ -85,7 +85,7 @@ pub data ReplicaIndexes { holder: store.Index<Text> }
 
 ReplicaIndexes is store.Indexes<(Text, Text), Replica> {
   fn add_keys(edit self, key: (Text, Text), replica: Replica) {
-    if replica.is_held { @holder.add(key.1) }
+    if replica.presence.is_held { @holder.add(key.1) }
   }
 }
 
@@ -178,7 +178,7 @@ pub State is saved_state.Stored {
     tx.guard_rule("a forgotten deletion stays forgotten", stays_forgotten)
 
     holders_exist = replicas.all_changes(before.replicas, ((folder, server), _, replica) => {
-      replica?.is_held != true or (folders.has(folder) and servers.has(server))
+      replica?.presence.is_held != true or (folders.has(folder) and servers.has(server))
     })
 
     holders_stay = servers.all_changes(before.servers, (name, _, server) => {
@@ -228,8 +228,8 @@ fn starts_again(before: State, folder: Str, was: Replica, replica: Replica, now:
   was_silent =
     before.folders.get(folder) is some(settings) and now > was.present_at() + settings.memory()
   was.is_isolated()
-    or replica.started_at != was.started_at
-    or (replica.is_just_restarted and not was.is_just_restarted)
+    or replica.start.at != was.start.at
+    or (replica.start.awaits_report and not was.start.awaits_report)
     or (was_silent and replica.present_at() != was.present_at())
 }
 
@@ -244,8 +244,8 @@ fn is_rebuild(
 ) -> Bool {
   (folder, server) = key
   settings = after.folders.get(folder) else return false
-  from = replica.rebuilt_from else return false
-  at = replica.started_at
+  :rebuild(from) = replica.start.origin else return false
+  at = replica.start.at
   tx.user_id == access.id_of(server)
     and from != server
     and was_source_at(before, folder, from, at)
@@ -256,21 +256,21 @@ fn is_rebuild(
 
 fn was_source_at(state: State, folder: Str, server: Str, at: Moment) -> Bool {
   source = state.replicas.get((folder, server)) else return false
-  not source.is_isolated() and source.started_at <= at
+  not source.is_isolated() and source.start.at <= at
 }
 
 // An administrator makes one holder the only source of a folder that had none.
 fn is_restart(before: State, after: State, key: (Text, Text), replica: Replica, tx: Tx) -> Bool {
   (folder, server) = key
   settings = before.folders.get(folder) else return false
-  if tx.role != access.admin_role or not replica.is_held or replica.started_at != tx.now {
+  if tx.role != access.admin_role or not replica.presence.is_held or replica.start.at != tx.now {
     return false
   }
 
   (earlier, deadlines) = isolation.deadlines_of(before, folder, settings, tx.now)
   for position, deadline in deadlines {
     (_, was) = earlier[position]
-    if was.is_held and not was.is_isolated() and tx.now <= deadline { return false }
+    if was.presence.is_held and not was.is_isolated() and tx.now <= deadline { return false }
   }
 
   isolation.replicas_of(after, folder).all(((other, it)) => other == server or it.is_isolated())

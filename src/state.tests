@@ -1,4 +1,5 @@
 // The routes never break these rules, so these tests do, in case one is weakened or removed.
+import ./replica { Presence, Start }
 
 const isolated_at = Moment.epoch() + 24h * 1_000
 const now = isolated_at + 2h
@@ -7,7 +8,7 @@ const long_ago = now - 24h * 30 - 1ms
 type Caller = p1 | p2 | admin
 
 fn replica_since(started_at: Moment) -> Replica {
-  Replica { is_held: true, seen_at: now, started_at }
+  Replica { presence: Presence { is_held: true, seen_at: now }, start: Start { at: started_at } }
 }
 
 // Of the holders of "docs", p1 is isolated and p2 is a source.
@@ -42,13 +43,17 @@ fn State.allows(self, caller: Caller, make_edit: fn(edit State)) -> Bool {
 
 fn is_allowed(make_edit: fn(edit State)) -> Bool { company().allows(:admin, make_edit) }
 
-fn State.allows_start(self, caller: Caller, at: Moment, from: Text?) -> Bool {
-  @allows(caller, state => state.edit_replica("p1", it => it.start_again(at, from)))
+fn State.allows_rebuild(self, caller: Caller, at: Moment, from: Str) -> Bool {
+  @allows(caller, state => state.edit_replica("p1", it => it.rebuild(at, from)))
+}
+
+fn State.allows_restart(self, caller: Caller, at: Moment) -> Bool {
+  @allows(caller, state => state.edit_replica("p1", it => it.restart(at)))
 }
 
 test "an isolation can't be ended by moving the replica's start, or by forgetting it" {
   started_at = each(Moment.epoch(), isolated_at, isolated_at + 1h, now)
-  expect not company().allows_start(each(Caller.all), started_at, from: none)
+  expect not company().allows_restart(each(Caller.all), started_at)
   expect not is_allowed(state => state.replicas.remove(("docs", each("p1", "p2"))))
 }
 
@@ -59,27 +64,27 @@ test "an isolation can't be dated back, which would let an older rebuild count" 
 
 test "a rebuild is the server's own, and comes after the isolation and from a source" {
   var state = company()
-  expect state.allows_start(:p1, each(isolated_at + 1ms, now + 5m), from: "p2")
-  expect not state.allows_start(:p1, isolated_at, from: "p2")
-  expect not state.allows_start(:p1, now + 5m + 1ms, from: "p2")
-  for caller in [Caller.p2, :admin] { expect not state.allows_start(caller, now, from: "p2") }
-  for from in ["p1", "nobody"] { expect not state.allows_start(:p1, now, from) }
+  expect state.allows_rebuild(:p1, each(isolated_at + 1ms, now + 5m), from: "p2")
+  expect not state.allows_rebuild(:p1, isolated_at, from: "p2")
+  expect not state.allows_rebuild(:p1, now + 5m + 1ms, from: "p2")
+  for caller in [Caller.p2, :admin] { expect not state.allows_rebuild(caller, now, from: "p2") }
+  for from in ["p1", "nobody"] { expect not state.allows_rebuild(:p1, now, from) }
 
-  state.edit_replica("p2", it => it.start_again(now, from: none))
-  expect not state.allows_start(:p1, now - 1ms, from: "p2")
+  state.edit_replica("p2", it => it.restart(now))
+  expect not state.allows_rebuild(:p1, now - 1ms, from: "p2")
   state.edit_replica("p2", it => it.isolate(now))
-  expect not state.allows_start(:p1, now, from: "p2")
+  expect not state.allows_rebuild(:p1, now, from: "p2")
 }
 
 test "a rebuild doesn't count once it's older than deletions are remembered" {
   var state = company()
   state.edit_replica("p1", it => it.isolate(Moment.epoch()))
-  expect state.allows_start(:p1, long_ago + 1ms, from: "p2")
-  expect not state.allows_start(:p1, long_ago, from: "p2")
+  expect state.allows_rebuild(:p1, long_ago + 1ms, from: "p2")
+  expect not state.allows_rebuild(:p1, long_ago, from: "p2")
 }
 
 fn restart_from_p1(edit state: State) {
-  state.edit_replica("p1", it => it.start_again(now, from: none))
+  state.edit_replica("p1", it => it.restart(now))
   state.edit_replica("p2", it => it.isolate(now))
 }
 
@@ -88,19 +93,19 @@ test "a restart is an administrator's, of a folder with no source, and leaves on
   expect not state.allows(:admin, restart_from_p1)
 
   state.edit_replica("p2", it => if each(true, false) {
-    it.seen_at = long_ago
+    it.presence.seen_at = long_ago
   } else {
-    it.is_held = false
+    it.presence.is_held = false
   })
 
   expect state.allows(:admin, restart_from_p1)
   expect not state.allows(:p1, restart_from_p1)
-  expect not state.allows_start(:admin, now, from: none)
+  expect not state.allows_restart(:admin, now)
 }
 
 test "a source can't be marked as restarted, which would excuse an old copy" {
   expect not company().allows(each(Caller.all), state => {
-    state.edit_replica("p2", it => it.is_just_restarted = true)
+    state.edit_replica("p2", it => it.start.awaits_report = true)
   })
 }
 
@@ -116,14 +121,14 @@ test "a longer memory can't bring back a forgotten deletion" {
 
 test "a silence isn't excused by a check-in, a later start or a longer memory" {
   var state = company()
-  state.edit_replica("p2", it => it.seen_at = long_ago)
+  state.edit_replica("p2", it => it.presence.seen_at = long_ago)
   for is_isolated in [false, true] {
     for excuse in 0..3 {
       expect is_isolated == state.allows(:p2, after => {
         if is_isolated { after.edit_replica("p2", it => it.isolate(now)) }
         match excuse {
-          0 => after.edit_replica("p2", it => it.seen_at = now)
-          1 => after.edit_replica("p2", it => it.started_at = now)
+          0 => after.edit_replica("p2", it => it.presence.seen_at = now)
+          1 => after.edit_replica("p2", it => it.start.at = now)
           else =>
             after.folders.put("docs", remembered_for_90_days(forgotten_before: now - 24h * 30))
         }

@@ -176,7 +176,7 @@ pub fn Topology.holds_a_trial(self, made: Plan) -> Bool {
 fn Topology.preferred_among(self, replicas: [(Text, Replica)], now: Moment) -> Set<Text> {
   claim every server in result { @preferred_servers.has(server) }
   claim every (server, replica) in replicas {
-    if replica.is_held
+    if replica.presence.is_held
         and @preferred_servers.has(server)
         and replica.attempts.failing_outside is none {
       result.has(server)
@@ -185,14 +185,14 @@ fn Topology.preferred_among(self, replicas: [(Text, Replica)], now: Moment) -> S
 
   var reached_outside_at = List.filled_by<Moment?>(@offices.size, _ => none)
   for (server, replica) in replicas {
-    if not replica.is_held { continue }
+    if not replica.presence.is_held { continue }
     edit latest = reached_outside_at[number_of(@server_offices, server)]
     latest = times.later(latest, replica.attempts.reached_outside_at)
   }
 
   var preferred = Set<Text>()
   for (server, replica) in replicas {
-    if not replica.is_held or not @preferred_servers.has(server) { continue }
+    if not replica.presence.is_held or not @preferred_servers.has(server) { continue }
     latest = reached_outside_at[number_of(@server_offices, server)]
     if replica.attempts.failing_outside?.suspends_preference(latest, now) != true {
       preferred.add(server)
@@ -215,7 +215,9 @@ fn Topology.on_turn_among(
 ) -> List<Text> {
   var healthy = List<Contender>()
   for position, (server, replica) in replicas {
-    if replica.is_online(now) and not replica.is_isolated() and now <= deadlines[position] {
+    if replica.presence.is_online(now)
+        and not replica.is_isolated()
+        and now <= deadlines[position] {
       office = number_of(@server_offices, server)
       healthy.push(Contender { server, office, rank: usual_rank(replica, now), replica })
     }
@@ -247,16 +249,16 @@ pub fn Topology.plan_for(self, state: State, name: Str, folder: Folder, now: Mom
   // Each server that holds the folder is in it, once.
   claim result.plan.holders.all_distinct(holder => holder.server)
   claim every server: Text {
-    if state.replicas.row((name, server)) is some(replica) and replica.is_held {
+    if state.replicas.row((name, server)) is some(replica) and replica.presence.is_held {
       any holder in result.plan.holders {
-        holder.server == server and holder.is_online == replica.is_online(now)
+        holder.server == server and holder.is_online == replica.presence.is_online(now)
       }
     }
   }
 
   claim every holder in result.plan.holders {
     state.replicas.row((name, holder.server)) is some(replica)
-      and replica.is_held
+      and replica.presence.is_held
       and holder.deadline <= replica.present_at() + folder.memory()
       and (holder.is_isolated or (replica.isolated_at is none and now <= holder.deadline))
   }
@@ -301,18 +303,18 @@ pub fn Topology.plan_for(self, state: State, name: Str, folder: Folder, now: Mom
     invariant holders.all_distinct(holder => holder.server)
     invariant every holder in holders { @server_offices.get(holder.server) == holder.office }
     invariant every (earlier, it) in replicas[..position] {
-      if it.is_held {
+      if it.presence.is_held {
         any holder in holders {
-          holder.server == earlier and holder.is_online == it.is_online(now)
+          holder.server == earlier and holder.is_online == it.presence.is_online(now)
         }
       }
     }
 
-    if not replica.is_held { continue }
+    if not replica.presence.is_held { continue }
     holders.push(Holder {
       server,
       office: number_of(@server_offices, server),
-      is_online: replica.is_online(now),
+      is_online: replica.presence.is_online(now),
       is_isolated: replica.is_isolated() or now > deadlines[position],
       is_stuck: replica.attempts.is_stuck,
       is_preferred: preferred.has(server),

@@ -83,7 +83,7 @@ spec fn accounts_for(replicas: [(Text, Replica)], group: Group, member: Replica)
     and 0 <= online <= all
     and (all > 0) == (leader.isolated_at is none)
     and (member.isolated_at is not none
-      or (all > 0 and group.started_at is some(at) and at <= member.started_at))
+      or (all > 0 and group.started_at is some(at) and at <= member.start.at))
 }
 
 // No group has members on both sides.

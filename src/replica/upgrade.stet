@@ -33,24 +33,29 @@ pub ReplicaV1 is store.Row
 pub Replica is store.Row {
   version = 2
   fn upgrade(take old: ReplicaV1) -> Replica {
+    // No row was both rebuilt and restarted, since each cleared the other's field.
+    origin: Origin = match old.rebuilt_from {
+      some(source) => :rebuild(source)
+      none => if old.was_restarted { :restart } else { :arrival }
+    }
+
     Replica {
-      is_held: old.is_held,
-      seen_at: old.seen_at,
-      started_at: old.started_at,
+      presence: Presence {
+        is_held: old.is_held,
+        seen_at: old.seen_at,
+        released_at: old.released_at,
+        first_listed_at: old.first_listed_at,
+        silences: old.silences,
+      },
+      start: Start { at: old.started_at, origin, awaits_report: old.is_just_restarted },
       isolated_at: old.isolated_at,
-      rebuilt_from: old.rebuilt_from,
       exchanges: old.exchanges,
       last_reported: old.last_reported,
-      is_just_restarted: old.is_just_restarted,
       restored_to: old.restored_to,
-      was_restarted: old.was_restarted,
       older_exchanges: old.older_exchanges,
       restore: old.restore,
       gap: old.gap,
       most_held: old.most_held,
-      first_listed_at: old.first_listed_at,
-      silences: old.silences,
-      released_at: old.released_at,
       handovers: old.handovers,
       former_names: old.former_names,
       attempts: Attempts {
