@@ -21,7 +21,7 @@ pub spec fn have_met(a: Str, first: Replica, b: Str, second: Replica, since: Mom
       and second.exchanges.get(a) is some(confirmed_at)
       and since <= min(at, confirmed_at))
     or (first.start.origin is :rebuild(source) and source == b and since <= first.start.at)
-    or (first.former_names.get(b) is some(met_at) and since <= met_at)
+    or (first.naming.former_names.get(b) is some(met_at) and since <= met_at)
 }
 
 // None of the servers in `side` has met any of the others since that time.
@@ -297,7 +297,7 @@ fn contacts_newest_first(replicas: [(Text, Replica)], groups: [Group]) -> List<C
       contacts.push(Contact { a, b, at: replica.start.at })
     }
 
-    for name, at in replica.former_names {
+    for name, at in replica.naming.former_names {
       if positions.get(name) is some(b) { contacts.push(Contact { a, b, at }) }
     }
   }

@@ -42,7 +42,7 @@ fn Sides.left_at(
   var latest = Moment.epoch(), has_met_larger = false
   for member in @all[number].members {
     (_, replica) = replicas[member]
-    for (partner, at) in replica.successes() {
+    for (partner, at) in replica.all_exchanges() {
       other = positions.get(partner)
       if other is some(position) and @numbers[position] == number { continue }
       latest = max(latest, at)

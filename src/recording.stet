@@ -99,7 +99,7 @@ fn updated_replica(
   // unless an administrator has just chosen it.
   claim if report.newest_success() is some(newest)
       and (now > newest + folder.memory() or folder.forgotten_before is some(at) and newest < at)
-      and state.replicas.row((report.name, server))?.last_reported != newest
+      and state.replicas.row((report.name, server))?.contents.dated_at != newest
       and state.replicas.row((report.name, server))?.start.awaits_report != true {
     result.is_isolated()
   }
@@ -107,7 +107,7 @@ fn updated_replica(
   // A copy that has lost all its successes is absent from when it first listed the folder.
   claim if state.replicas.row((report.name, server)) is some(was)
       and report.newest_success() is none
-      and was.last_reported is some(newest)
+      and was.contents.dated_at is some(newest)
       and (newest > was.start.at or was.start.origin is :arrival)
       and not was.start.awaits_report
       and (report.rebuilt is none or not was.is_isolated())
@@ -141,7 +141,7 @@ fn updated_replica(
 
   if report.newest_success() is none and replica.empty_backup() is some(backup) {
     is_too_old = backup < folder.remembers_from(now)
-    (replica.restored_to, replica.last_reported) = (backup, backup)
+    (replica.contents.restored_to, replica.contents.dated_at) = (backup, backup)
   }
 
   replica.presence.note_listing(now)
@@ -206,7 +206,7 @@ fn newcomer(state: State, report: FolderReport, folder: Folder, now: Moment) -> 
   }
 
   // With no success it's taken to be current, but has nothing with which to vouch for another copy.
-  if report.newest_success() is none { replica.gap = Gap { from: none, until: now } }
+  if report.newest_success() is none { replica.contents.gap = Gap { from: none, until: now } }
 
   recent = report.exchanges.filter_map(exchange => {
     at = try exchange.succeeded_at
@@ -229,7 +229,7 @@ fn newcomer(state: State, report: FolderReport, folder: Folder, now: Moment) -> 
 // A server may go on reporting an old rebuild, which mustn't excuse a later absence.
 fn ends_isolation(rebuild: Rebuild, replica: Replica, source: Replica, earliest: Moment) -> Bool {
   isolated_at = replica.isolated_at else return false
-  is_same_copy = source.handovers.all(at => at < rebuild.at)
+  is_same_copy = source.naming.handovers.all(at => at < rebuild.at)
   was_a_source = is_same_copy and not source.is_isolated() and source.start.at <= rebuild.at
   was_a_source and rebuild.at > isolated_at and rebuild.at >= earliest
 }

@@ -18,7 +18,7 @@ fn former_row(server: Str, handover: Size) -> Text { "{server} {handover}" }
 // The row of the copy that had the server's name at that time.
 pub fn row_at(state: State, folder: Str, server: Str, at: Moment) -> Text {
   replica = state.replicas.get((folder, server)) else return server
-  former_row(server, replica.handovers.find_where(it => at <= it) else return server)
+  former_row(server, replica.naming.handovers.find_where(it => at <= it) else return server)
 }
 
 // When the reported copy last met each other row, by an exchange or by a rebuild from it.
@@ -60,7 +60,7 @@ fn Arrival.repeats(self, meetings: [(Str, Moment)]) -> Bool {
 
 // If it may be that replica's copy, returns when that was last known to meet another.
 fn Arrival.follows(self, state: State, name: Str, replica: Replica) -> Moment? {
-  if replica.restored_to is some(backup) {
+  if replica.contents.restored_to is some(backup) {
     return if not replica.presence.is_held and @newest == backup { backup } else { none }
   }
 
@@ -101,7 +101,7 @@ fn Arrival.rename(self, state: State) -> Rename? {
 
   // With a newer success it could be another copy, so the row is kept for this one to be found by.
   own = state.replicas.get((@folder, @server)) else panic("it was just found")
-  Rename { former_name: former_row(@server, own.handovers.size), met_at, newest_success }
+  Rename { former_name: former_row(@server, own.naming.handovers.size), met_at, newest_success }
 }
 
 // Whether it may be the copy that last had its name, or a backup of that with a success in it.
@@ -136,7 +136,7 @@ fn hand_over(edit state: State, folder: Str, server: Str, was: Replica, now: Mom
     if is_isolated(old state, folder, name) { is_isolated(state, folder, name) }
   }
 
-  former = former_row(server, was.handovers.size)
+  former = former_row(server, was.naming.handovers.size)
   if state.replicas.has((folder, former)) { panic("each handover has its own number") }
   state.replicas.put((folder, former), was)
 
@@ -163,12 +163,13 @@ pub fn carry_over(edit state: State, folder: Str, server: Str, rename: Rename, n
   })
 
   _ = state.replicas.update((folder, server), row => {
-    row.former_names[former_name] = met_at
+    row.naming.former_names[former_name] = met_at
     row.presence.first_listed_at = min(row.first_listing(), was.first_listing())
     row.presence.silences = was.presence.silences
     row.presence.note_silence(from: max(was.presence.seen_at, newest_success), until: now)
-    if was.restored_to is some(backup) {
-      (row.restored_to, row.gap) = (backup, Gap { from: was.own_changes(backup), until: now })
+    if was.contents.restored_to is some(backup) {
+      (row.contents.restored_to, row.contents.gap) =
+        (backup, Gap { from: was.own_changes(backup), until: now })
     }
 
     if was.isolated_at is some(at) and newest_success <= at { row.isolate(now) }

@@ -123,7 +123,7 @@ fn from_replica(state: State, server: Str, report: FolderReport) -> Successes {
   var known = Map<Text, Success>()
   replica = state.replicas.get((report.name, server)) else return known
   for partner, at in replica.exchanges { known[partner] = Success { at, route: none } }
-  if replica.is_isolated() and replica.last_reported is some(newest) {
+  if replica.is_isolated() and replica.contents.dated_at is some(newest) {
     for Exchange { partner, succeeded_at, .. } in report.exchanges {
       if succeeded_at is some(at) and at <= newest { known[partner] = Success { at, route: none } }
     }

@@ -50,14 +50,15 @@ pub Replica is store.Row {
       start: Start { at: old.started_at, origin, awaits_report: old.is_just_restarted },
       isolated_at: old.isolated_at,
       exchanges: old.exchanges,
-      last_reported: old.last_reported,
-      restored_to: old.restored_to,
       older_exchanges: old.older_exchanges,
-      restore: old.restore,
-      gap: old.gap,
-      most_held: old.most_held,
-      handovers: old.handovers,
-      former_names: old.former_names,
+      contents: Contents {
+        dated_at: old.last_reported,
+        restored_to: old.restored_to,
+        restore: old.restore,
+        gap: old.gap,
+        most_held: old.most_held,
+      },
+      naming: Naming { former_names: old.former_names, handovers: old.handovers },
       attempts: Attempts {
         is_stuck: old.is_stuck,
         failing_with: old.failing_with,
