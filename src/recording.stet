@@ -48,14 +48,14 @@ fn record_folder(edit state: State, server: Str, report: FolderReport, now: Mome
   }
 
   folder = state.folders.get(report.name) else return
+
+  // These three steps change other rows too, and go by what was known before this report.
   isolation.isolate_overdue(edit state, report.name, folder, now)
   is_arriving = state.replicas.get((report.name, server))?.presence.is_held != true
   rename = if is_arriving { renames.note_arrival(edit state, server, report, now) } else { none }
   before = state.replicas.get((report.name, server))
-  is_restored = before is some(was)
-    and not was.is_isolated()
-    and (report.newest_success() else was.empty_backup()) is some(newest)
-    and was.goes_back(newest)
+  is_restored =
+    before is some(was) and not was.is_isolated() and was.goes_back(report.newest_success())
   if is_restored {
     isolation.save_gaps(edit state, report.name, folder, server, now)
   }
@@ -125,29 +125,21 @@ fn updated_replica(
   claim result.present_at() <= now and not result.start.awaits_report
 
   var replica = state.replicas.get((report.name, server)) else newcomer(state, report, folder, now)
+  remembers_from = folder.remembers_from(now)
+
+  // A rebuild has to come after the isolation, so first bring back one that a fast clock dated.
   if replica.is_isolated() { replica.isolate(now) }
+  rebuild = rebuild_that_counts(state, report, replica, earliest: remembers_from)
 
-  var is_too_old = false
-  if report.newest_success() is some(newest) {
-    is_too_old = replica.is_news(newest) and newest < folder.remembers_from(now)
-    replica.note_newest_success(newest)
-  }
+  // A copy that's too old is isolated, even if the same report has a rebuild.
+  date = replica.note_copy(report.newest_success(), rebuild)
+  if date is some(at) and at < remembers_from { replica.isolate(now) }
 
-  if report.rebuilt is some(rebuild)
-      and state.replicas.get((report.name, rebuild.from)) is some(source)
-      and ends_isolation(rebuild, replica, source, folder.remembers_from(now)) {
-    replica.rebuild(rebuild.at, rebuild.from)
-  }
-
-  if report.newest_success() is none and replica.empty_backup() is some(backup) {
-    is_too_old = backup < folder.remembers_from(now)
-    (replica.contents.restored_to, replica.contents.dated_at) = (backup, backup)
-  }
-
+  // The copy was judged by its previous check-in, and by any restart since, so these come after.
   replica.presence.note_listing(now)
   replica.start.awaits_report = false
-  if is_too_old { replica.isolate(now) }
 
+  // Only now is it known whether it's a source, whose exchanges keep others in touch.
   if not replica.is_isolated() {
     record_exchanges(edit replica, state, server, report, since: now - folder.memory())
   }
@@ -226,12 +218,20 @@ fn newcomer(state: State, report: FolderReport, folder: Folder, now: Moment) -> 
   replica
 }
 
-// A server may go on reporting an old rebuild, which mustn't excuse a later absence.
-fn ends_isolation(rebuild: Rebuild, replica: Replica, source: Replica, earliest: Moment) -> Bool {
-  isolated_at = replica.isolated_at else return false
+// The report's rebuild, if it ends the replica's isolation. A server may go on reporting an old
+// one, which mustn't excuse a later absence.
+fn rebuild_that_counts(
+  state: State,
+  report: FolderReport,
+  replica: Replica,
+  earliest: Moment,
+) -> Rebuild? {
+  rebuild = try report.rebuilt
+  isolated_at = try replica.isolated_at
+  source = try state.replicas.get((report.name, rebuild.from))
   is_same_copy = source.naming.handovers.all(at => at < rebuild.at)
   was_a_source = is_same_copy and not source.is_isolated() and source.start.at <= rebuild.at
-  was_a_source and rebuild.at > isolated_at and rebuild.at >= earliest
+  if was_a_source and rebuild.at > isolated_at and rebuild.at >= earliest { rebuild } else { none }
 }
 
 // Records that the server holds no folders but those in `kept`.

@@ -2,7 +2,7 @@
 // src/replica.
 import server/store
 import ./failures { Outcomes, Streak }
-import ./reports { FolderReport }
+import ./reports { FolderReport, Rebuild }
 import ./times
 
 part replica/attempts

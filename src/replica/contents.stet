@@ -1,5 +1,8 @@
 // How current a copy is by its own reports, and what it has lost by being restored from a backup.
 // src/restores.stet works out what that means for the copies that it exchanges with.
+//
+// A report dates its copy, by its newest success or else as an empty backup. A copy whose date goes
+// back has been restored.
 part of replica
 
 pub data Contents {
@@ -17,10 +20,10 @@ pub data Restore { backup: Moment, lost_until: Moment, seen_at: Moment }
 // By `until`, a copy only had the rest's changes up to `from`. That's none if it had none of them.
 pub data Gap { from: Moment?, until: Moment }
 
-// Whether a report's newest success tells of a copy that wasn't known. One that was reported last
+// Whether a report's date tells of a copy that wasn't known. One that was reported last
 // time may only mean that there has been nobody to exchange with.
-pub fn Replica.is_news(self, newest: Moment) -> Bool {
-  @contents.dated_at != newest and not @start.awaits_report
+fn Replica.is_news(self, date: Moment) -> Bool {
+  @contents.dated_at != date and not @start.awaits_report
 }
 
 // Its last exchange, rebuild or restart, if a copy from that time would be without it.
@@ -30,14 +33,9 @@ fn Replica.undone_by(self, backup: Moment) -> Moment? {
   if backup < at { at } else { none }
 }
 
-// Whether a report with that newest success tells of a restore that loses something.
-pub fn Replica.goes_back(self, newest: Moment) -> Bool {
-  @is_news(newest) and @undone_by(newest) is not none
-}
-
 // The date of the backup that a report with no success is taken for. It's none if the copy has had
 // no success to lose since it began, or was last rebuilt or restarted.
-pub fn Replica.empty_backup(self) -> Moment? {
+fn Replica.empty_backup(self) -> Moment? {
   newest = try times.later(@contents.dated_at, @last_exchange())
   if @start.awaits_report or (@start.is_fresh() and newest <= @start.at) { return none }
   min(@first_listing(), @contents.restored_to else @first_listing())
@@ -75,8 +73,31 @@ pub fn Replica.set_gap(edit self, gap: Gap) {
   @contents.most_held = times.later(@contents.most_held, gap.from)
 }
 
-// Call this before `seen_at` is brought up to date.
-pub fn Replica.note_newest_success(edit self, newest: Moment) {
+// Whether a report with that newest success, or with none, tells of a restore that loses something.
+pub fn Replica.goes_back(self, newest_success: Moment?) -> Bool {
+  date = newest_success else @empty_backup() else return false
+  @is_news(date) and @undone_by(date) is not none
+}
+
+// Records which copy a report is of. `rebuild` is its rebuild, if that counts. Returns the copy's
+// date, if it's one that the copy could be too old by.
+pub fn Replica.note_copy(edit self, newest_success: Moment?, rebuild: Rebuild?) -> Moment? {
+  // A success comes before the rebuild, which then wipes out any restore that it seemed to show.
+  if newest_success is some(newest) {
+    is_news = @is_news(newest)
+    @note_newest_success(newest)
+    if rebuild is some(it) { @rebuild(it.at, it.from) }
+    return if is_news { newest } else { none }
+  }
+
+  // Here the rebuild comes first, since a copy that's just rebuilt has no successes to have lost.
+  if rebuild is some(it) { @rebuild(it.at, it.from) }
+  backup = try @empty_backup()
+  (@contents.dated_at, @contents.restored_to) = (backup, backup)
+  backup
+}
+
+fn Replica.note_newest_success(edit self, newest: Moment) {
   if @is_news(newest) {
     if @current_restore() is some(restore) and newest > restore.lost_until {
       @contents.gap = Gap { from: @changes_in(restore.backup), until: newest }
