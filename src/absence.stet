@@ -7,6 +7,10 @@
 // exchanging with each other, and the last holder of a folder has nobody to exchange with. So the
 // replicas are merged into groups along their exchanges, newest first. At each merge the lighter
 // group has been away since that exchange, and the heavier one goes on as "the rest".
+//
+// That trusts every chain of exchanges, and only goes back as far as the service has known the
+// copies. So src/restores.stet and src/old_splits.stet may each find an earlier time, and
+// `deadlines` counts from the earliest.
 import graph
 import ./chains
 import ./replica { Gap, Replica }
@@ -85,38 +89,54 @@ pub fn deadlines(
     }
   }
 
-  groups = List.filled_by(replicas.size, at => group_of(at, replicas[at].1, memory, now))
-  contacts = contacts_newest_first(replicas, groups)
-  apart = apart_since(replicas.size, merge_groups(replicas, groups, contacts, memory, now))
-  left = left_larger_side_at(replicas, groups, contacts, apart, remembers_from)
-  copied = copied_at(replicas, contacts, apart)
+  history = History(replicas, memory, now)
+  copied_at = history.copied_at(replicas)
+  left_at = history.left_larger_group_at(replicas, since: remembers_from)
   List.filled_by(replicas.size, position => {
     (_, replica) = replicas[position]
-    var last_present = replica.present_at()
-    if apart[position] is some(since) {
-      last_present = min(last_present, since)
 
-      // It arrived with this exchange and has had none since, even if its partner is unknown here.
-      if replica.last_exchange() == replica.start.at {
-        last_present = min(last_present, replica.start.at)
-      }
+    // The one that goes on as the rest is only ever absent by its own silence or backup.
+    parted_at = history.apart[position] else return replica.present_at() + memory
 
-      if copied[position] is some(at) { last_present = min(last_present, at) }
+    // Any other can't have had the rest's changes after any of these times.
+    var last_present = min(replica.present_at(), parted_at)
+    if lone_exchange(replica) is some(at) { last_present = min(last_present, at) }
+    if copied_at[position] is some(at) { last_present = min(last_present, at) }
+    if left_at[position] is some(at) { last_present = min(last_present, at) }
 
-      if left[position] is some(at) {
-        last_present = min(last_present, at)
-
-        // A longer memory doesn't bring back what had been forgotten by then.
-        if at < remembers_from { return min(last_present + memory, now - 1ms) }
-      }
-    }
-
-    last_present + memory
+    // An old split may only show once the memory is longer, but what was forgotten stays so.
+    was_too_old = left_at[position] is some(at) and at < remembers_from
+    if was_too_old { min(last_present + memory, now - 1ms) } else { last_present + memory }
   })
+}
+
+// The exchange that it arrived with, if it has had none since. Its partner may be unknown here.
+fn lone_exchange(replica: Replica) -> Moment? {
+  if replica.last_exchange() == replica.start.at { replica.start.at } else { none }
+}
+
+// How a folder's replicas merge into one group, going back in time.
+data History {
+  singles: List<Group>,     // Each replica by itself.
+  contacts: List<Contact>,  // Newest first.
+  merges: List<Merge>,      // One for each contact that joined two groups.
+  apart: List<Moment?>,     // When each replica was last joined to the rest.
+}
+
+fn History.new(replicas: [(Text, Replica)], memory: Duration, now: Moment) -> History {
+  singles = List.filled_by(replicas.size, at => group_of(at, replicas[at].1, memory, now))
+  contacts = contacts_newest_first(replicas, singles)
+  merges = merge_groups(replicas, singles, contacts, memory, now)
+  apart = apart_since(replicas.size, merges)
+  History { singles, contacts, merges, apart }
 }
 
 // Two replicas had the same changes at this time. They're positions in the folder's list.
 data Contact { a: Size, b: Size, at: Moment }
+
+// A contact at `met_at` joined two groups. `loser` led the lighter, which has been apart from the
+// other since `parted_at`.
+data Merge { loser: Size, winner: Size, met_at: Moment, parted_at: Moment }
 
 // Counts of replicas that aren't isolated. Those that are still checking in matter most, so that a
 // lone survivor outweighs servers that have died.
@@ -124,19 +144,27 @@ data Weight is Ordered { active: Int, online: Int, all: Int, last_exchange: Mome
 
 const no_weight = Weight { active: 0, online: 0, all: 0, last_exchange: Moment.epoch() }
 
-// `leader` is the one member that has been on the heavier side of every merge, and `started_at` is
-// that of the oldest member that isn't isolated.
-data Group { leader: Size, weight: Weight, started_at: Moment? }
+// Replicas that contacts join.
+data Group {
+  leader: Size,  // The one member that has won every merge.
+  first: Size,   // The member whose name comes first, which settles a tie.
+  weight: Weight,
+  started_at: Moment?,  // That of the oldest member that isn't isolated.
+}
+
+fn Group.is_larger_than(self, other: Group) -> Bool {
+  @weight > other.weight or (@weight == other.weight and @first < other.first)
+}
 
 // When each replica was last joined to the heaviest group's leader. It's none for that leader.
-fn apart_since(count: Size, losses: [Contact]) -> List<Moment?> {
+fn apart_since(count: Size, merges: [Merge]) -> List<Moment?> {
   claim result.size == count
-  claim every position, since in result { since == parted_at(losses, position) }
+  claim every position, since in result { since == parted_at(merges, position) }
 
   var since = List.filled_by<Moment?>(count, _ => none)
-  for done, Contact { a: loser, b: winner, at } in reverse losses {
+  for done, Merge { loser, winner, parted_at: at, .. } in reverse merges {
     // A winner can only lose later, so going backward its own time is already known.
-    invariant every position in 0..count { since[position] == parted_at(losses[done..], position) }
+    invariant every position in 0..count { since[position] == parted_at(merges[done..], position) }
 
     since[loser] = min(since[winner] else at, at)
   }
@@ -144,15 +172,14 @@ fn apart_since(count: Size, losses: [Contact]) -> List<Moment?> {
   since
 }
 
-// Merges the replicas into one group. For each merge, it returns the leaders of the lighter group
-// and the heavier one, and when they parted.
+// Merges the replicas into one group, and returns the merges in order.
 fn merge_groups(
   replicas: [(Text, Replica)],
   take groups: List<Group>,
   contacts: [Contact],
   memory: Duration,
   now: Moment,
-) -> List<Contact> {
+) -> List<Merge> {
   proved require groups.size == replicas.size and are_in_merging_order(replicas, contacts)
   proved require every at, group in groups { group == group_of(at, replicas[at].1, memory, now) }
   claim every side: Set<Text> {
@@ -173,10 +200,10 @@ fn merge_groups(
     }
   }
 
-  var sets = graph.UnionFind.new(), losses = List<Contact>()
+  var sets = graph.UnionFind.new(), merges = List<Merge>()
   spec since = now - memory
   for done, Contact { a, b, at } in contacts {
-    invariant has_leaders(sets, groups, losses)
+    invariant has_leaders(sets, groups, merges)
     invariant sums_up(replicas, sets, groups)
     invariant every contact in contacts[..done] {
       sets.smallest_in_set(contact.a) == sets.smallest_in_set(contact.b)
@@ -184,21 +211,21 @@ fn merge_groups(
 
     invariant every side: Set<Text> {
       if is_split(replicas, side, since) {
-        has_judged(replicas, side, since, sets, losses)
+        has_judged(replicas, side, since, sets, merges)
           and (is_divided(replicas, side, sets) or (done > 0 and contacts[done - 1].at < since))
       }
     }
 
     prove done == 0 or at <= max(contacts[done - 1].at, Moment.epoch())
-    spec (sets_before, groups_before, losses_before) = (sets, groups, losses)
+    spec (sets_before, groups_before, merges_before) = (sets, groups, merges)
     (first, second) = (chains.root(edit sets, a), chains.root(edit sets, b))
     (low, high) = (min(first, second), max(first, second))
     if not sets.union(a, b) {
-      prove is_merge(sets_before, sets, a, a)
+      prove is_union(sets_before, sets, a, a)
       continue
     }
 
-    (winner, loser) = if groups[low].weight < groups[high].weight {
+    (winner, loser) = if groups[high].is_larger_than(groups[low]) {
       (groups[high], groups[low])
     } else {
       (groups[low], groups[high])
@@ -207,8 +234,8 @@ fn merge_groups(
     // Two groups can't have been apart since before one of them began. An older contact was with a
     // copy that has been thrown away since.
     parted = max(at, max(winner.started_at else at, loser.started_at else at))
-    loss = Contact { a: loser.leader, b: winner.leader, at: parted }
-    losses.push(loss)
+    merge = Merge { loser: loser.leader, winner: winner.leader, met_at: at, parted_at: parted }
+    merges.push(merge)
     groups[low] = winner.joined_by(loser)
     proof merge_keeps_groups(
       replicas,
@@ -216,15 +243,15 @@ fn merge_groups(
       sets,
       groups_before,
       groups,
-      losses_before,
+      merges_before,
       contacts[done],
       winner,
       loser,
-      loss,
+      merge,
     )
     prove every side: Set<Text> {
       if is_split(replicas, side, since) {
-        has_judged(replicas, side, since, sets, losses)
+        has_judged(replicas, side, since, sets, merges)
           and (is_divided(replicas, side, sets) or at < since)
       }
     } by {
@@ -235,19 +262,19 @@ fn merge_groups(
         sets_before,
         sets,
         groups_before,
-        losses_before,
+        merges_before,
         contacts[done],
-        loss,
+        merge,
       )
     }
   }
 
-  losses
+  merges
 }
 
 fn group_of(position: Size, replica: Replica, memory: Duration, now: Moment) -> Group {
   if replica.is_isolated() {
-    return Group { leader: position, weight: no_weight, started_at: none }
+    return Group { leader: position, first: position, weight: no_weight, started_at: none }
   }
 
   weight = Weight {
@@ -257,12 +284,17 @@ fn group_of(position: Size, replica: Replica, memory: Duration, now: Moment) -> 
     last_exchange: replica.last_exchange() else Moment.epoch(),
   }
 
-  Group { leader: position, weight, started_at: replica.start.at }
+  Group { leader: position, first: position, weight, started_at: replica.start.at }
 }
 
 fn Group.joined_by(self, other: Group) -> Group {
   started_at = times.earlier(@started_at, other.started_at)
-  Group { leader: @leader, weight: @weight.plus(other.weight), started_at }
+  Group {
+    leader: @leader,
+    first: min(@first, other.first),
+    weight: @weight.plus(other.weight),
+    started_at,
+  }
 }
 
 fn Weight.plus(self, other: Weight) -> Weight {
@@ -304,9 +336,9 @@ fn contacts_newest_first(replicas: [(Text, Replica)], groups: [Group]) -> List<C
 
   contacts.sort_by_int(contact => -contact.at.micros())
 
-  // These come last, and merge the sides that have never exchanged. Each is merged into the
+  // These come last, and merge the groups that have never exchanged. Each is merged into the
   // heaviest, so that lighter ones can't add up against it.
-  order = heaviest_side_first(groups, contacts)
+  order = heaviest_group_first(groups, contacts)
   contacts + order.map(b => Contact { a: order[0], b, at: Moment.epoch() })
 }
 
@@ -320,18 +352,20 @@ fn positions_of(replicas: [(Text, Replica)]) -> Map<Str, Size> {
 }
 
 // Each replica's position, by the weight of all that the contacts join to it.
-fn heaviest_side_first(groups: [Group], contacts: [Contact]) -> List<Size> {
+fn heaviest_group_first(groups: [Group], contacts: [Contact]) -> List<Size> {
   claim every position in result { position < groups.size }
   claim every position in 0..groups.size { result.has(position) }
 
   var sets = graph.UnionFind.new()
   for Contact { a, b, .. } in contacts { _ = sets.union(a, b) }
 
-  sides = sets.labels(groups.size)
+  labels = sets.labels(groups.size)
   var weights = List.filled(groups.size, no_weight)
-  for position, side in sides { weights[side] = weights[side].plus(groups[position].weight) }
+  for position, label in labels {
+    weights[label] = weights[label].plus(groups[position].weight)
+  }
 
   var order: List<Size> = List.filled_by(groups.size, position => position)
-  order.sort_with((a, b) => weights[sides[a]] > weights[sides[b]])
+  order.sort_with((a, b) => weights[labels[a]] > weights[labels[b]])
   order
 }

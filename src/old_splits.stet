@@ -1,53 +1,72 @@
 // Dates a split that began before the service knew the copies on both sides of it.
 //
-// Merging groups only counts a split from the time that they were known, since a side may seem
+// Merging groups only counts a split from the time that they were known, since a group may seem
 // small just because its other servers have yet to check in. Those would show as successes with
-// servers outside it. So a side that has no recent ones is whole, and its reports can date the
+// servers outside it. So a group that has no recent ones is whole, and its reports can date the
 // split.
 part of absence
 
-// Replicas that contacts join. `first` is the one whose name settles a tie.
-data Side { members: List<Size> = [], weight: Weight = no_weight, first: Size = 0 }
+// When each replica's group left a larger one, by its own reports. The groups are those that the
+// contacts from `since` on make now, and the parts that they'll fall into as those grow old.
+fn History.left_larger_group_at(self, replicas: [(Text, Replica)], since: Moment) -> List<Moment?> {
+  positions = positions_of(replicas)
+  var replay = Replay(@singles), left = List.filled_by<Moment?>(replicas.size, _ => none)
+  for merge in @merges {
+    if merge.met_at < since { break }
 
-fn Side.is_larger_than(self, other: Side) -> Bool {
-  @weight > other.weight or (@weight == other.weight and @first < other.first)
-}
+    // Usually it's known to have been apart since this contact, and then there's nothing to find.
+    members = replay.members[merge.loser]
+    if members.any(member => @apart[member] is some(known) and known > merge.met_at) {
+      set_earlier(edit left, members, replay.left_at(merge.loser, replicas, positions))
+    }
 
-// `numbers` has each replica's place in `all`, where a side that has been merged is left empty.
-data Sides { all: List<Side>, numbers: List<Size> }
-
-fn Sides.new(groups: [Group]) -> Sides {
-  Sides {
-    all: groups.map(it => Side { members: [it.leader], weight: it.weight, first: it.leader }),
-    numbers: groups.map(it => it.leader),
+    replay.apply(merge)
   }
+
+  for leader, members in replay.members {
+    // The group that goes on is left out, or the two ways of judging could isolate everybody.
+    if replay.groups[leader].weight.all > 0 and members.all(member => @apart[member] is not none) {
+      set_earlier(edit left, members, replay.left_at(leader, replicas, positions))
+    }
+  }
+
+  left
 }
 
-fn Sides.merge(edit self, smaller: Size, larger: Size) {
-  Side { members, weight, first } = replace(edit @all[smaller], Side {})
-  for member in members { @numbers[member] = larger }
-  edit side = @all[larger]
-  side.members.append(members)
-  side.weight = side.weight.plus(weight)
-  side.first = min(side.first, first)
+// The groups after some of a History's merges. `leaders` has each replica's leader, by which the
+// other two are looked up. A leader that has lost has no members.
+data Replay { leaders: List<Size>, groups: List<Group>, members: List<List<Size>> }
+
+fn Replay.new(singles: [Group]) -> Replay {
+  leaders = singles.map(it => it.leader)
+  members: List<List<Size>> = leaders.map(leader => [leader])
+  Replay { leaders, groups: copy singles, members }
 }
 
-// A side's last success with any other server, if it has had one with a larger side.
-fn Sides.left_at(
+fn Replay.apply(edit self, merge: Merge) {
+  Merge { loser, winner, .. } = merge
+  moved = replace(edit @members[loser], [])
+  for member in moved { @leaders[member] = winner }
+  @members[winner].append(moved)
+  @groups[winner] = @groups[winner].joined_by(@groups[loser])
+}
+
+// A group's last success with any other server, if it has had one with a larger group.
+fn Replay.left_at(
   self,
-  number: Size,
+  leader: Size,
   replicas: [(Text, Replica)],
   positions: Map<Str, Size>,
 ) -> Moment? {
   var latest = Moment.epoch(), has_met_larger = false
-  for member in @all[number].members {
+  for member in @members[leader] {
     (_, replica) = replicas[member]
     for (partner, at) in replica.all_exchanges() {
       other = positions.get(partner)
-      if other is some(position) and @numbers[position] == number { continue }
+      if other is some(position) and @leaders[position] == leader { continue }
       latest = max(latest, at)
       if other is some(position)
-          and @all[@numbers[position]].is_larger_than(@all[number])
+          and @groups[@leaders[position]].is_larger_than(@groups[leader])
           and not replica.start.is_fresh_after(at)
           and not replicas[position].1.start.is_fresh_after(at) {
         has_met_larger = true
@@ -56,43 +75,6 @@ fn Sides.left_at(
   }
 
   if has_met_larger { latest } else { none }
-}
-
-// When each replica's side left a larger one, by its own reports. The sides are those that the
-// contacts from `since` on make now, and the parts that they'll fall into as those grow old.
-fn left_larger_side_at(
-  replicas: [(Text, Replica)],
-  groups: [Group],
-  contacts: [Contact],
-  apart: [Moment?],
-  since: Moment,
-) -> List<Moment?> {
-  positions = positions_of(replicas)
-  var sides = Sides(groups), left = List.filled_by<Moment?>(replicas.size, _ => none)
-  for Contact { a, b, at } in contacts {
-    if at < since { break }
-    (first, second) = (sides.numbers[a], sides.numbers[b])
-    if first == second { continue }
-    is_first_larger = sides.all[first].is_larger_than(sides.all[second])
-    (smaller, larger) = if is_first_larger { (second, first) } else { (first, second) }
-
-    // Usually it's known to have been apart since this contact, and then there's nothing to find.
-    members = sides.all[smaller].members
-    if members.any(member => apart[member] is some(known) and known > at) {
-      set_earlier(edit left, members, sides.left_at(smaller, replicas, positions))
-    }
-
-    sides.merge(smaller, larger)
-  }
-
-  for number, Side { members, weight, .. } in sides.all {
-    // The side that goes on is left out, or the two ways of judging could isolate everybody.
-    if weight.all > 0 and members.all(member => apart[member] is not none) {
-      set_earlier(edit left, members, sides.left_at(number, replicas, positions))
-    }
-  }
-
-  left
 }
 
 fn set_earlier(edit left: [Moment?], positions: [Size], at: Moment?) {

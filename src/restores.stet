@@ -26,9 +26,7 @@ pub fn gaps_before_restore(
     replicas[restored].1.exchanges[partner] = at
   }
 
-  groups = List.filled_by(replicas.size, at => group_of(at, replicas[at].1, memory, now))
-  contacts = contacts_newest_first(replicas, groups)
-  apart = apart_since(replicas.size, merge_groups(replicas, groups, contacts, memory, now))
+  History { contacts, apart, .. } = History(replicas, memory, now)
   copies = Copies(replicas, contacts, apart)
   held = newest_in_each(copies.circles, copies.own)
   List.filled_by(replicas.size, at => {
@@ -37,20 +35,21 @@ pub fn gaps_before_restore(
 }
 
 // How far each replica has the rest's changes, if that's known. It's no more current than the best
-// copy in its circle, or than the newest backup if all of its side have been restored.
-fn copied_at(replicas: [(Text, Replica)], contacts: [Contact], apart: [Moment?]) -> List<Moment?> {
-  copies = Copies(replicas, contacts, apart)
-  by_circle = copies.by_circle(replicas, apart)
-  by_side = newest_in_each(copies.sides, copies.backups)
-  List.filled_by(replicas.size, at => times.earlier(by_circle[at], by_side[at]))
+// copy in its circle, or than the newest backup if all of its wider circle have been restored.
+fn History.copied_at(self, replicas: [(Text, Replica)]) -> List<Moment?> {
+  copies = Copies(replicas, @contacts, @apart)
+  by_circle = copies.by_circle(replicas, @apart)
+  by_backups = newest_in_each(copies.wider_circles, copies.backups)
+  List.filled_by(replicas.size, at => times.earlier(by_circle[at], by_backups[at]))
 }
 
-// A side is joined by exchanges since its split, and a circle by those that neither end has lost.
+// Replicas that parted from the rest together are in one circle if exchanges since then join them,
+// which neither end has lost. A wider circle counts the lost ones too.
 data Copies {
   own: List<Moment?>,      // What each has without its circle. It's none if it's new.
   backups: List<Moment?>,  // Its backup if restored since the split. Else the split, unless new.
   circles: graph.UnionFind,
-  sides: graph.UnionFind,
+  wider_circles: graph.UnionFind,
 }
 
 fn Copies.new(replicas: [(Text, Replica)], contacts: [Contact], apart: [Moment?]) -> Copies {
@@ -62,7 +61,7 @@ fn Copies.new(replicas: [(Text, Replica)], contacts: [Contact], apart: [Moment?]
     own[at].map(_ => since)
   })
 
-  var circles = graph.UnionFind.new(), sides = graph.UnionFind.new()
+  var circles = graph.UnionFind.new(), wider_circles = graph.UnionFind.new()
   for Contact { a, b, at } in contacts {
     is_lost = [a, b].any(end => {
       replicas[end].1.start.is_fresh_after(at) or restores[end] is some(it) and at <= it.lost_until
@@ -72,7 +71,7 @@ fn Copies.new(replicas: [(Text, Replica)], contacts: [Contact], apart: [Moment?]
       since = apart[end] else continue
       if at < since { continue }
       if apart[other] == since {
-        _ = sides.union(a, b)
+        _ = wider_circles.union(a, b)
         if not is_lost { _ = circles.union(a, b) }
       } else if not is_lost {
         // It was last joined to the rest by this very exchange.
@@ -81,7 +80,7 @@ fn Copies.new(replicas: [(Text, Replica)], contacts: [Contact], apart: [Moment?]
     }
   }
 
-  Copies { own, backups, circles, sides }
+  Copies { own, backups, circles, wider_circles }
 }
 
 // What the best copy in each replica's circle has, or else what its new servers can have been

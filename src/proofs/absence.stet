@@ -20,51 +20,55 @@ spec fn are_in_merging_order(replicas: [(Text, Replica)], contacts: [Contact]) -
 }
 
 // Follows a replica from each leader that loses to the one that it loses to.
-spec fn leader_of(losses: [Contact], position: Int) -> Int {
-  first = losses.first() else return position
-  leader_of(losses[1..], if first.a == position { first.b } else { position })
+spec fn leader_of(merges: [Merge], position: Int) -> Int {
+  first = merges.first() else return position
+  leader_of(merges[1..], if first.loser == position { first.winner } else { position })
 }
 
 // The earliest parting on that way.
-spec fn parted_at(losses: [Contact], position: Int) -> Moment? {
-  first = losses.first() else return none
-  if first.a != position { return parted_at(losses[1..], position) }
-  min(parted_at(losses[1..], first.b) else first.at, first.at)
+spec fn parted_at(merges: [Merge], position: Int) -> Moment? {
+  first = merges.first() else return none
+  if first.loser != position { return parted_at(merges[1..], position) }
+  min(parted_at(merges[1..], first.winner) else first.parted_at, first.parted_at)
 }
 
-spec fn parted_before(losses: [Contact], position: Int, time: Moment) -> Bool {
-  parted_at(losses, position) is some(at) and at < time
+spec fn parted_before(merges: [Merge], position: Int, time: Moment) -> Bool {
+  parted_at(merges, position) is some(at) and at < time
 }
 
-spec fn follows(losses: [Contact], loss: Contact, position: Int) -> Bool {
-  if leader_of(losses, position) == loss.a {
-    leader_of(losses + [loss], position) == loss.b
-      and parted_at(losses + [loss], position)
-        == min(parted_at(losses, position) else loss.at, loss.at)
+spec fn follows(merges: [Merge], merge: Merge, position: Int) -> Bool {
+  if leader_of(merges, position) == merge.loser {
+    leader_of(merges + [merge], position) == merge.winner
+      and parted_at(merges + [merge], position)
+        == min(parted_at(merges, position) else merge.parted_at, merge.parted_at)
   } else {
-    leader_of(losses + [loss], position) == leader_of(losses, position)
-      and parted_at(losses + [loss], position) == parted_at(losses, position)
+    leader_of(merges + [merge], position) == leader_of(merges, position)
+      and parted_at(merges + [merge], position) == parted_at(merges, position)
   }
 }
 
-proof fn one_more_loss(losses: [Contact], loss: Contact, position: Int) {
-  claim follows(losses, loss, position)
+proof fn one_more_merge(merges: [Merge], merge: Merge, position: Int) {
+  claim follows(merges, merge, position)
 
-  if losses.first() is some(first) {
-    one_more_loss(losses[1..], loss, if first.a == position { first.b } else { position })
+  if merges.first() is some(first) {
+    one_more_merge(
+      merges[1..],
+      merge,
+      if first.loser == position { first.winner } else { position },
+    )
   }
 }
 
 // Each replica is led by a member of its group that has never lost.
-spec fn has_leaders(sets: graph.UnionFind, groups: [Group], losses: [Contact]) -> Bool {
+spec fn has_leaders(sets: graph.UnionFind, groups: [Group], merges: [Merge]) -> Bool {
   opaque
   every x in 0..groups.size {
     root = sets.smallest_in_set(x)
     0 <= root < groups.size
       and groups[root].leader < groups.size
-      and leader_of(losses, x) == groups[root].leader
+      and leader_of(merges, x) == groups[root].leader
       and sets.smallest_in_set(groups[root].leader) == root
-      and parted_at(losses, groups[root].leader) is none
+      and parted_at(merges, groups[root].leader) is none
   }
 }
 
@@ -104,14 +108,14 @@ spec fn has_judged(
   side: Set<Text>,
   since: Moment,
   sets: graph.UnionFind,
-  losses: [Contact],
+  merges: [Merge],
 ) -> Bool {
   opaque
   every a in 0..replicas.size {
     every b in 0..replicas.size {
       if are_rivals(replicas, side, since, a, b)
           and sets.smallest_in_set(a) == sets.smallest_in_set(b) {
-        parted_before(losses, a, since) or parted_before(losses, b, since)
+        parted_before(merges, a, since) or parted_before(merges, b, since)
       }
     }
   }
@@ -126,22 +130,22 @@ proof fn merge_judges(
   sets: graph.UnionFind,
   merged: graph.UnionFind,
   groups: [Group],
-  losses: [Contact],
+  merges: [Merge],
   contact: Contact,
-  loss: Contact,
+  merge: Merge,
 ) {
   require groups.size == replicas.size, is_real(replicas, contact), is_split(replicas, side, since)
-  require has_leaders(sets, groups, losses), sums_up(replicas, sets, groups)
-  require has_judged(replicas, side, since, sets, losses)
+  require has_leaders(sets, groups, merges), sums_up(replicas, sets, groups)
+  require has_judged(replicas, side, since, sets, merges)
   require is_divided(replicas, side, sets) or contact.at < since
-  require is_merge(sets, merged, contact.a, contact.b)
-  require is_loss(
+  require is_union(sets, merged, contact.a, contact.b)
+  require is_merge_of(
     groups[sets.smallest_in_set(contact.a)],
     groups[sets.smallest_in_set(contact.b)],
     contact.at,
-    loss,
+    merge,
   )
-  claim has_judged(replicas, side, since, merged, losses + [loss])
+  claim has_judged(replicas, side, since, merged, merges + [merge])
   claim is_divided(replicas, side, merged) or contact.at < since
 
   if contact.at >= since { return }
@@ -150,16 +154,16 @@ proof fn merge_judges(
     every b in 0..replicas.size {
       if are_rivals(replicas, side, since, a, b)
           and merged.smallest_in_set(a) == merged.smallest_in_set(b) {
-        parted_before(losses + [loss], a, since) or parted_before(losses + [loss], b, since)
+        parted_before(merges + [merge], a, since) or parted_before(merges + [merge], b, since)
       }
     }
   } by {
-    one_more_loss(losses, loss, a)
-    one_more_loss(losses, loss, b)
+    one_more_merge(merges, merge, a)
+    one_more_merge(merges, merge, b)
   }
 }
 
-spec fn is_merge(sets: graph.UnionFind, merged: graph.UnionFind, a: Int, b: Int) -> Bool {
+spec fn is_union(sets: graph.UnionFind, merged: graph.UnionFind, a: Int, b: Int) -> Bool {
   (first, second) = (sets.smallest_in_set(a), sets.smallest_in_set(b))
   every x: Size {
     root = sets.smallest_in_set(x)
@@ -168,9 +172,9 @@ spec fn is_merge(sets: graph.UnionFind, merged: graph.UnionFind, a: Int, b: Int)
   }
 }
 
-spec fn is_loss(first: Group, second: Group, at: Moment, loss: Contact) -> Bool {
-  (loss.a == first.leader or loss.a == second.leader)
-    and loss.at == max(at, max(first.started_at else at, second.started_at else at))
+spec fn is_merge_of(first: Group, second: Group, at: Moment, merge: Merge) -> Bool {
+  (merge.loser == first.leader or merge.loser == second.leader)
+    and merge.parted_at == max(at, max(first.started_at else at, second.started_at else at))
 }
 
 proof fn merge_keeps_groups(
@@ -179,25 +183,29 @@ proof fn merge_keeps_groups(
   merged: graph.UnionFind,
   groups: [Group],
   after: [Group],
-  losses: [Contact],
+  merges: [Merge],
   contact: Contact,
   winner: Group,
   loser: Group,
-  loss: Contact,
+  merge: Merge,
 ) {
   require groups.size == replicas.size, contact.a < groups.size, contact.b < groups.size
-  require has_leaders(sets, groups, losses), sums_up(replicas, sets, groups)
-  require is_merge(sets, merged, contact.a, contact.b)
+  require has_leaders(sets, groups, merges), sums_up(replicas, sets, groups)
+  require is_union(sets, merged, contact.a, contact.b)
 
   spec (first, second) = (sets.smallest_in_set(contact.a), sets.smallest_in_set(contact.b))
 
   require first != second
   require (winner == groups[first] and loser == groups[second])
     or (winner == groups[second] and loser == groups[first])
-  require not (winner.weight < loser.weight), loss.a == loser.leader, loss.b == winner.leader
+  require not (winner.weight < loser.weight),
+    merge.loser == loser.leader,
+    merge.winner == winner.leader
   require after == groups.with_item_at(min(first, second), winner.joined_by(loser))
 
-  claim has_leaders(merged, after, losses + [loss]) and sums_up(replicas, merged, after)
+  claim has_leaders(merged, after, merges + [merge]) and sums_up(replicas, merged, after)
 
-  prove every x in 0..groups.size { follows(losses, loss, x) } by { one_more_loss(losses, loss, x) }
+  prove every x in 0..groups.size { follows(merges, merge, x) } by {
+    one_more_merge(merges, merge, x)
+  }
 }
