@@ -71,56 +71,68 @@ pub spec fn are_apart(state: State, folder: Str, a: Str, b: Str, since: Moment) 
     }
 }
 
-// A folder's replicas, and the last moment at which each may still be a source.
-pub fn deadlines_of(
-  state: State,
-  name: Str,
-  folder: Folder,
-  now: Moment,
-) -> (List<(Text, Replica)>, List<Moment>) {
-  claim result.1.size == result.0.size and result.0.all_distinct(it => it.0)
-  claim every position, (server, replica) in result.0 {
-    state.replicas.row((name, server)) is some(row)
-      and identical(row, replica)
-      and result.1[position] <= replica.present_at() + folder.memory()
+// A server's replica, and the last moment at which it may still be a source.
+pub data Judged { server: Text, replica: Replica, deadline: Moment }
+
+// It may be past its deadline without that having been saved yet.
+pub fn Judged.is_isolated_by(self, now: Moment) -> Bool {
+  @replica.is_isolated() or now > @deadline
+}
+
+// Each of a folder's replicas with its deadline, in the order of their servers' names.
+pub fn deadlines_of(state: State, name: Str, folder: Folder, now: Moment) -> List<Judged> {
+  claim result.all_distinct(it => it.server)
+  claim every it in result {
+    state.replicas.row((name, it.server)) is some(row)
+      and identical(row, it.replica)
+      and it.deadline <= it.replica.present_at() + folder.memory()
   }
 
   claim every server: Text {
     if state.replicas.row((name, server)) is not none {
-      any (listed, _) in result.0 { listed == server }
+      any it in result { it.server == server }
     }
   }
 
-  claim if result.0.any(it => not it.1.is_isolated()) {
-    any position, (_, replica) in result.0 {
-      not replica.is_isolated() and result.1[position] == replica.present_at() + folder.memory()
+  claim if result.any(it => not it.replica.is_isolated()) {
+    any it in result {
+      not it.replica.is_isolated() and it.deadline == it.replica.present_at() + folder.memory()
     }
   }
 
-  claim every i, (a, _) in result.0 {
-    every j, (b, _) in result.0 {
-      if are_apart(state, name, a, b, now - folder.memory()) {
-        result.1[i] < now or result.1[j] < now
+  claim every a in result {
+    every b in result {
+      if are_apart(state, name, a.server, b.server, now - folder.memory()) {
+        a.deadline < now or b.deadline < now
       }
     }
   }
 
   replicas = replicas_of(state, name)
   deadlines = absence.deadlines(replicas, folder.memory(), folder.remembers_from(now), now)
-
-  (replicas, deadlines)
+  paired(replicas, deadlines)
 }
 
-// `judged` is what `deadlines_of` returns.
-pub spec fn is_overdue(
-  judged: (List<(Text, Replica)>, List<Moment>),
-  server: Str,
-  now: Moment,
-) -> Bool {
-  (replicas, deadlines) = judged
-  any i, (listed, _) in replicas {
-    listed == server and deadlines.get(i) is some(deadline) and now > deadline
+// This moves each replica, where `map` would copy it.
+fn paired(take replicas: List<(Text, Replica)>, deadlines: [Moment]) -> List<Judged> {
+  claim result.size == (old replicas).size
+  claim every position, it in result {
+    it.server == (old replicas)[position].0
+      and identical(it.replica, (old replicas)[position].1)
+      and it.deadline == deadlines[position]
   }
+
+  var judged = List<Judged>()
+  judged.reserve(replicas.size)
+  for position, (server, replica) in take replicas {
+    judged.push(Judged { server, replica, deadline: deadlines[position] })
+  }
+
+  judged
+}
+
+pub spec fn is_overdue(judged: [Judged], server: Str, now: Moment) -> Bool {
+  any it in judged { it.server == server and now > it.deadline }
 }
 
 // Call this before anything that could put a replica's deadline off.
@@ -149,18 +161,17 @@ pub fn isolate_overdue(edit state: State, name: Str, folder: Folder, now: Moment
     }
   }
 
-  (replicas, deadlines) = deadlines_of(state, name, folder, now)
-  for position, deadline in deadlines {
-    invariant every (server, was) in replicas {
-      state.replicas.row((name, server)) is some(row)
-        and (row.is_isolated() or not was.is_isolated())
+  judged = deadlines_of(state, name, folder, now)
+  for done, Judged { server, replica, deadline } in judged {
+    invariant every it in judged {
+      state.replicas.row((name, it.server)) is some(row)
+        and (row.is_isolated() or not it.replica.is_isolated())
     }
 
-    invariant every i in 0..position {
-      if now > deadlines[i] { is_isolated(state, name, replicas[i].0) }
+    invariant every it in judged[..done] {
+      if now > it.deadline { is_isolated(state, name, it.server) }
     }
 
-    (server, replica) = replicas[position]
     if now > deadline and not replica.is_isolated() {
       _ = state.replicas.update((name, server), row => row.isolate(now))
     }

@@ -82,21 +82,35 @@ fn Arrival.follows(self, state: State, name: Str, replica: Replica) -> Moment? {
   if is_match { at } else { none }
 }
 
-// It's taken for the newest copy that it may be. A tie goes to the one that met the most others
-// then, to the name that it has, and to one that's out of use.
+// How well an arrival matches a row that it may be. Each field only settles a tie in those before.
+data Likeness is Ordered {
+  met_at: Moment,      // The row's last meeting.
+  partner_count: Int,  // How many it met then.
+  is_own_name: Bool,
+  is_out_of_use: Bool,
+  name: Text,
+}
+
+// It's taken for the copy that it's most like.
 fn Arrival.rename(self, state: State) -> Rename? {
   newest_success = try @newest
-  var best: (Moment, Int, Bool, Bool, Text)? = none
+  var best: Likeness? = none
   for row in state.replicas.all().under(@folder) {
     (name, replica) = (row.key().1, row.value())
-    at = @follows(state, name, replica) else continue
-    found =
-      (at, Int(last_meetings(replica).size), name == @server, not replica.presence.is_held, name)
+    met_at = @follows(state, name, replica) else continue
+    found = Likeness {
+      met_at,
+      partner_count: last_meetings(replica).size,
+      is_own_name: name == @server,
+      is_out_of_use: not replica.presence.is_held,
+      name,
+    }
+
     best = max(best else found, found)
   }
 
-  (met_at, _, is_own, _, former_name) = try best
-  if not is_own { return Rename { former_name, met_at, newest_success } }
+  Likeness { met_at, is_own_name, name: former_name, .. } = try best
+  if not is_own_name { return Rename { former_name, met_at, newest_success } }
   if newest_success == met_at { return none }
 
   // With a newer success it could be another copy, so the row is kept for this one to be found by.

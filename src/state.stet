@@ -267,10 +267,8 @@ fn is_restart(before: State, after: State, key: (Text, Text), replica: Replica, 
     return false
   }
 
-  (earlier, deadlines) = isolation.deadlines_of(before, folder, settings, tx.now)
-  for position, deadline in deadlines {
-    (_, was) = earlier[position]
-    if was.presence.is_held and not was.is_isolated() and tx.now <= deadline { return false }
+  for it in isolation.deadlines_of(before, folder, settings, tx.now) {
+    if it.replica.presence.is_held and not it.is_isolated_by(tx.now) { return false }
   }
 
   isolation.replicas_of(after, folder).all(((other, it)) => other == server or it.is_isolated())

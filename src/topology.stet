@@ -6,7 +6,7 @@ import ./choice { Choice }
 import ./failed_routes { Judge }
 import ./failures
 import ./hours { HourOfWeek, Hours }
-import ./isolation
+import ./isolation { Judged }
 import ./plan { Holder, Plan }
 import ./replica { Replica }
 import ./routing { Edge, Network, Weight }
@@ -173,9 +173,10 @@ pub fn Topology.holds_a_trial(self, made: Plan) -> Bool {
 }
 
 // The holders of one folder that are preferred gateways, unless that's suspended.
-fn Topology.preferred_among(self, replicas: [(Text, Replica)], now: Moment) -> Set<Text> {
+fn Topology.preferred_among(self, judged: [Judged], now: Moment) -> Set<Text> {
   claim every server in result { @preferred_servers.has(server) }
-  claim every (server, replica) in replicas {
+  claim every it in judged {
+    Judged { server, replica, .. } = it
     if replica.presence.is_held
         and @preferred_servers.has(server)
         and replica.attempts.failing_outside is none {
@@ -184,14 +185,14 @@ fn Topology.preferred_among(self, replicas: [(Text, Replica)], now: Moment) -> S
   }
 
   var reached_outside_at = List.filled_by<Moment?>(@offices.size, _ => none)
-  for (server, replica) in replicas {
+  for Judged { server, replica, .. } in judged {
     if not replica.presence.is_held { continue }
     edit latest = reached_outside_at[number_of(@server_offices, server)]
     latest = times.later(latest, replica.attempts.reached_outside_at)
   }
 
   var preferred = Set<Text>()
-  for (server, replica) in replicas {
+  for Judged { server, replica, .. } in judged {
     if not replica.presence.is_held or not @preferred_servers.has(server) { continue }
     latest = reached_outside_at[number_of(@server_offices, server)]
     if replica.attempts.failing_outside?.suspends_preference(latest, now) != true {
@@ -207,17 +208,10 @@ fn usual_rank(replica: Replica, now: Moment) -> Int {
 }
 
 // The holders of one folder whose turn it is to try to reach each other.
-fn Topology.on_turn_among(
-  self,
-  replicas: [(Text, Replica)],
-  deadlines: [Moment],
-  now: Moment,
-) -> List<Text> {
+fn Topology.on_turn_among(self, judged: [Judged], now: Moment) -> List<Text> {
   var healthy = List<Contender>()
-  for position, (server, replica) in replicas {
-    if replica.presence.is_online(now)
-        and not replica.is_isolated()
-        and now <= deadlines[position] {
+  for Judged { server, replica, deadline } in judged {
+    if replica.presence.is_online(now) and not replica.is_isolated() and now <= deadline {
       office = number_of(@server_offices, server)
       healthy.push(Contender { server, office, rank: usual_rank(replica, now), replica })
     }
@@ -289,20 +283,21 @@ pub fn Topology.plan_for(self, state: State, name: Str, folder: Folder, now: Mom
     }
   }
 
-  (replicas, deadlines) = isolation.deadlines_of(state, name, folder, now)
-  preferred = @preferred_among(replicas, now)
-  on_turn = @on_turn_among(replicas, deadlines, now)
+  judged = isolation.deadlines_of(state, name, folder, now)
+  preferred = @preferred_among(judged, now)
+  on_turn = @on_turn_among(judged, now)
   var holders = List<Holder>()
-  for position, (server, replica) in replicas {
+  for position, Judged { server, replica, deadline } in judged {
     invariant every holder in holders {
       any i in 0..position {
-        replicas[i].0 == holder.server and (holder.is_isolated or now <= deadlines[i])
+        judged[i].server == holder.server and (holder.is_isolated or now <= judged[i].deadline)
       }
     }
 
     invariant holders.all_distinct(holder => holder.server)
     invariant every holder in holders { @server_offices.get(holder.server) == holder.office }
-    invariant every (earlier, it) in replicas[..position] {
+    invariant every done in judged[..position] {
+      Judged { server: earlier, replica: it, .. } = done
       if it.presence.is_held {
         any holder in holders {
           holder.server == earlier and holder.is_online == it.presence.is_online(now)
@@ -315,10 +310,10 @@ pub fn Topology.plan_for(self, state: State, name: Str, folder: Folder, now: Mom
       server,
       office: number_of(@server_offices, server),
       is_online: replica.presence.is_online(now),
-      is_isolated: replica.is_isolated() or now > deadlines[position],
+      is_isolated: replica.is_isolated() or now > deadline,
       is_stuck: replica.attempts.is_stuck,
       is_preferred: preferred.has(server),
-      deadline: deadlines[position],
+      deadline: deadline,
       gateway_rank: if on_turn.has(server) { failures.turn_rank } else { usual_rank(replica, now) },
     })
   }
