@@ -3,10 +3,10 @@
 import ./times
 
 // How long a failure counts. After that, what failed is tried again as soon as it can be.
-const retry_after = 1h
+pub const retry_after = 1h
 
 // Partners exchange every quarter of an hour, so what works has worked within this time.
-const patience = 30m
+pub const patience = 30m
 
 // The last success and the last failure that were reported over a link, or with a partner.
 pub data Outcomes { succeeded_at: Moment? = none, failed_at: Moment? = none }
@@ -32,22 +32,6 @@ fn Outcomes.failure_after_success(self, margin: Duration) -> Moment? {
   if @succeeded_at is some(at) and at >= failed_at - margin { none } else { failed_at }
 }
 
-// The ranks of a holder whose turn it is (src/turns.stet), and of one that's reaching other
-// offices.
-pub const turn_rank = -1
-pub const reaching_rank = 0
-
-// Other things being equal, the holder with the lowest rank is its office's gateway. One that's
-// reaching other offices keeps the job even if some partner fails, or one broken branch would
-// unseat each gateway of a hub.
-pub fn gateway_rank(reached_outside_at: Moment?, failing_partners: Int, now: Moment) -> Int {
-  if is_reaching(reached_outside_at, now) { reaching_rank } else { 1 + failing_partners }
-}
-
-fn is_reaching(reached_outside_at: Moment?, now: Moment) -> Bool {
-  reached_outside_at is some(at) and now <= at + patience
-}
-
 // The first and the last of a server's failures with other offices, or with one partner, since it
 // last succeeded there.
 pub data Streak { from: Moment, until: Moment }
@@ -63,15 +47,4 @@ pub fn Outcomes.streak(self, before: Streak?) -> Streak? {
   until = try @failure_after_success(margin: 0s)
   from = min(before?.from else until, until)
   Streak { from: if @succeeded_at is some(at) and at >= from { until } else { from }, until }
-}
-
-// A server that works inside its office but can't get out is never stuck, so a preference would cut
-// the office off for good. Its first failures may be a link's fault, which a backup route mends.
-pub fn Streak.suspends_preference(self, office_reached_outside_at: Moment?, now: Moment) -> Bool {
-  // It's only tried again just after another holder has got through, so that it doesn't take a
-  // route's few open hours. That's also later than a link that was blamed with it, or a dead one
-  // would make it fail every time.
-  is_due_a_retry =
-    is_reaching(office_reached_outside_at, now) and now > @until + retry_after + patience
-  @is_long() and not is_due_a_retry
 }

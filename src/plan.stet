@@ -9,6 +9,7 @@ import graph
 import ./chains
 import ./delay { Hop }
 import ./forest
+import ./gateways { choose_gateways, Rank }
 import ./hours { Hours }
 import ./routing { Network, Route, Weight }
 
@@ -23,7 +24,7 @@ pub data Holder {
   is_stuck: Bool,
   is_preferred: Bool,
   deadline: Moment,
-  gateway_rank: Int,
+  rank: Rank,
 }
 
 pub type Status = healthy | offline | isolated
@@ -57,7 +58,7 @@ spec fn is_safe(holders: [Holder], connection: Connection) -> Bool {
     and holders[connection.to].is_online
 }
 
-spec fn is_source(holders: [Holder], position: Int) -> Bool {
+pub spec fn is_source(holders: [Holder], position: Int) -> Bool {
   0 <= position < holders.size and holders[position].is_online and not holders[position].is_isolated
 }
 
@@ -201,94 +202,6 @@ fn offices_of(holders: [Holder]) -> List<Size> {
   claim every holder in holders { result.has(holder.office) }
 
   Set.of(holders.map(it => it.office)).keys()
-}
-
-// An office's gateway is the first of its healthy holders that no other outranks, and is only a
-// stuck one if they all are.
-fn choose_gateways(office_count: Size, holders: [Holder]) -> List<Size?> {
-  claim result.size == office_count
-  claim every office, gateway in result {
-    if gateway is some(position) {
-      is_source(holders, position) and holders[position].office == office
-    }
-  }
-
-  claim every holder in holders {
-    if holder.is_healthy() {
-      holder.office < office_count and result[holder.office] is not none
-    }
-  }
-
-  claim every holder in holders {
-    if holder.is_healthy() and not holder.is_stuck {
-      result[holder.office] is some(position) and not holders[position].is_stuck
-    }
-  }
-
-  claim every holder in holders {
-    if holder.is_healthy() and not holder.is_stuck and holder.is_preferred {
-      result[holder.office] is some(position) and holders[position].is_preferred
-    }
-  }
-
-  // Between two that are both preferred, or where neither is, the order is the usual one.
-  claim every position, holder in holders {
-    if holder.is_healthy()
-        and result[holder.office] is some(best)
-        and holders[best].is_preferred == holder.is_preferred {
-      is_usually_no_later(holders[best], best, holder, position)
-    }
-  }
-
-  claim every position in 0..holders.size { has_best_gateway(holders, result, position) }
-
-  var gateways = List.filled_by<Size?>(office_count, _ => none)
-  for position, holder in holders {
-    invariant every gateway in gateways {
-      if gateway is some(best) { best < position }
-    }
-
-    invariant every earlier in 0..position { has_best_gateway(holders, gateways, earlier) }
-
-    if not holder.is_healthy() { continue }
-    if gateways[holder.office] is some(best) and not holder.outranks(holders[best]) { continue }
-
-    gateways[holder.office] = position
-  }
-
-  gateways
-}
-
-// The order without preferences: those that aren't stuck, then by rank, and then by position.
-spec fn is_usually_no_later(a: Holder, a_position: Int, b: Holder, b_position: Int) -> Bool {
-  (b.is_stuck and not a.is_stuck)
-    or (a.is_stuck == b.is_stuck
-      and (a.gateway_rank < b.gateway_rank
-        or (a.gateway_rank == b.gateway_rank and a_position <= b_position)))
-}
-
-// Preferences elsewhere never change an office's gateway.
-pub proof fn preferences_are_local(office_count: Size, a: [Holder], b: [Holder], office: Size) {
-  require office < office_count, a.size == b.size
-  require every i, holder in a {
-    b[i] == Holder { ..holder, is_preferred: b[i].is_preferred }
-      and (holder.office != office or b[i].is_preferred == holder.is_preferred)
-  }
-
-  claim if choose_gateways(office_count, a) returns first
-      and choose_gateways(office_count, b) returns second {
-    first[office] == second[office]
-  }
-}
-
-fn Holder.outranks(self, other: Holder) -> Bool {
-  if @is_stuck != other.is_stuck { return other.is_stuck }
-
-  // Stuck holders take turns by their failures, so that a broken one can't stop the rest
-  // recovering.
-  is_a_turn = @is_stuck and @gateway_rank != other.gateway_rank
-  if @is_preferred != other.is_preferred and not is_a_turn { return @is_preferred }
-  @gateway_rank < other.gateway_rank
 }
 
 fn gateway_of(gateways: [Size?], office: Size) -> Size {

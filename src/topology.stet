@@ -4,15 +4,12 @@
 import ./chains
 import ./choice { Choice }
 import ./failed_routes { Judge }
-import ./failures
+import ./gateways { Contender }
 import ./hours { HourOfWeek, Hours }
 import ./isolation { Judged }
 import ./plan { Holder, Plan }
-import ./replica { Replica }
 import ./routing { Edge, Network, Weight }
 import ./state { max_cost, max_offices, Folder, Link, State }
-import ./times
-import ./turns { Contender }
 
 part proofs/topology
 
@@ -172,52 +169,18 @@ pub fn Topology.holds_a_trial(self, made: Plan) -> Bool {
   }))
 }
 
-// The holders of one folder that are preferred gateways, unless that's suspended.
-fn Topology.preferred_among(self, judged: [Judged], now: Moment) -> Set<Text> {
-  claim every server in result { @preferred_servers.has(server) }
-  claim every it in judged {
-    Judged { server, replica, .. } = it
-    if replica.presence.is_held
-        and @preferred_servers.has(server)
-        and replica.attempts.failing_outside is none {
-      result.has(server)
-    }
+fn Topology.holder_of(self, judged: Judged, now: Moment) -> Holder {
+  Judged { server, replica, deadline } = judged
+  Holder {
+    server,
+    office: number_of(@server_offices, server),
+    is_online: replica.presence.is_online(now),
+    is_isolated: judged.is_isolated_by(now),
+    is_stuck: replica.attempts.is_stuck,
+    is_preferred: @preferred_servers.has(server),
+    deadline,
+    rank: gateways.usual_rank(replica.attempts, now),
   }
-
-  var reached_outside_at = List.filled_by<Moment?>(@offices.size, _ => none)
-  for Judged { server, replica, .. } in judged {
-    if not replica.presence.is_held { continue }
-    edit latest = reached_outside_at[number_of(@server_offices, server)]
-    latest = times.later(latest, replica.attempts.reached_outside_at)
-  }
-
-  var preferred = Set<Text>()
-  for Judged { server, replica, .. } in judged {
-    if not replica.presence.is_held or not @preferred_servers.has(server) { continue }
-    latest = reached_outside_at[number_of(@server_offices, server)]
-    if replica.attempts.failing_outside?.suspends_preference(latest, now) != true {
-      preferred.add(server)
-    }
-  }
-
-  preferred
-}
-
-fn usual_rank(replica: Replica, now: Moment) -> Int {
-  failures.gateway_rank(replica.attempts.reached_outside_at, replica.attempts.failing_partners, now)
-}
-
-// The holders of one folder whose turn it is to try to reach each other.
-fn Topology.on_turn_among(self, judged: [Judged], now: Moment) -> List<Text> {
-  var healthy = List<Contender>()
-  for Judged { server, replica, deadline } in judged {
-    if replica.presence.is_online(now) and not replica.is_isolated() and now <= deadline {
-      office = number_of(@server_offices, server)
-      healthy.push(Contender { server, office, rank: usual_rank(replica, now), replica })
-    }
-  }
-
-  turns.pair_among(healthy)
 }
 
 // The plan for a folder. Its holders are in the order of their names.
@@ -284,40 +247,37 @@ pub fn Topology.plan_for(self, state: State, name: Str, folder: Folder, now: Mom
   }
 
   judged = isolation.deadlines_of(state, name, folder, now)
-  preferred = @preferred_among(judged, now)
-  on_turn = @on_turn_among(judged, now)
-  var holders = List<Holder>()
-  for position, Judged { server, replica, deadline } in judged {
-    invariant every holder in holders {
-      any i in 0..position {
-        judged[i].server == holder.server and (holder.is_isolated or now <= judged[i].deadline)
+  var contenders = List<Contender>()
+  for done, it in judged {
+    invariant every contender in contenders {
+      any i in 0..done {
+        judged[i].replica.presence.is_held
+          and identical(contender.holder, @holder_of(judged[i], now))
+          and identical(contender.replica, judged[i].replica)
       }
     }
 
-    invariant holders.all_distinct(holder => holder.server)
-    invariant every holder in holders { @server_offices.get(holder.server) == holder.office }
-    invariant every done in judged[..position] {
-      Judged { server: earlier, replica: it, .. } = done
-      if it.presence.is_held {
-        any holder in holders {
-          holder.server == earlier and holder.is_online == it.presence.is_online(now)
+    invariant contenders.all_distinct(contender => contender.holder.server)
+    invariant every contender in contenders {
+      @server_offices.get(contender.holder.server) == contender.holder.office
+    }
+
+    invariant every earlier in judged[..done] {
+      Judged { server, replica, .. } = earlier
+      if replica.presence.is_held {
+        any contender in contenders {
+          contender.holder.server == server
+            and contender.holder.is_online == replica.presence.is_online(now)
         }
       }
     }
 
-    if not replica.presence.is_held { continue }
-    holders.push(Holder {
-      server,
-      office: number_of(@server_offices, server),
-      is_online: replica.presence.is_online(now),
-      is_isolated: replica.is_isolated() or now > deadline,
-      is_stuck: replica.attempts.is_stuck,
-      is_preferred: preferred.has(server),
-      deadline: deadline,
-      gateway_rank: if on_turn.has(server) { failures.turn_rank } else { usual_rank(replica, now) },
-    })
+    if it.replica.presence.is_held {
+      contenders.push(Contender { holder: @holder_of(it, now), replica: it.replica })
+    }
   }
 
+  holders = gateways.with_standings(contenders, @offices.size, now)
   prove every a in holders {
     every b in holders {
       if @is_of(state) and links_allow(state, a.server, b.server) {

@@ -1,38 +1,40 @@
 // Has the holders of two offices take turns in pairs, while nothing crosses between them.
+// src/gateways.stet says where a turn comes in the order of gateways.
 //
 // If each office only chooses by its own failures, both can change gateways in step and never meet
 // on the pair that works. Turns go by reports and not by the clock, so none is lost to a link
 // that's closed. Preferences are left out, so that one can't change the other office's gateway
 // (rule 11).
 import ./failures { Outcomes }
-import ./replica { Replica }
+import ./gateways { Contender }
 import ./times
-
-// A healthy holder, and its rank in the usual order.
-pub data Contender { server: Str, office: Size, rank: Int, replica: read Replica }
 
 // The two whose turn it is. There are none unless just two offices have healthy holders, and the
 // usual order would pair two that have failed with each other.
-pub fn pair_among(healthy: [Contender]) -> List<Text> {
-  office = healthy.first()?.office else return []
-  (here, there) =
-    (healthy.filter(it => it.office == office), healthy.filter(it => it.office != office))
-  if there.is_empty() or there.any(it => it.office != there[0].office) { return [] }
+pub fn pair_among(contenders: [Contender]) -> List<Text> {
+  [one, other] = Set.of(contenders.filter_map(healthy_in)).keys() else return []
+  here = contenders.filter(it => healthy_in(it) == one)
+  there = contenders.filter(it => healthy_in(it) == other)
   if not have_long_failed(here, there) { return [] }
 
   (first, second) = (front_runners(here), front_runners(there))
   if failed_at(first[0], second[0]) is none { return [] }
   (a, b) = last_to_work(first, second) else longest_waiting(first, second)
-  [first[a].server, second[b].server]
+  [first[a].holder.server, second[b].holder.server]
+}
+
+// Its office, if it's healthy.
+fn healthy_in(contender: Contender) -> Size? {
+  if contender.holder.is_healthy() { contender.holder.office } else { none }
 }
 
 // A first failure is left to the usual order, which mends most.
 fn have_long_failed(here: [Contender], there: [Contender]) -> Bool {
   var all: failures.Streak? = none
   for (side, others) in [(here, there), (there, here)] {
-    names = Set.of(others.map(it => it.server))
-    for holder in side {
-      for partner, streak in holder.replica.attempts.failing_with {
+    names = Set.of(others.map(it => it.holder.server))
+    for contender in side {
+      for partner, streak in contender.replica.attempts.failing_with {
         if names.has(partner) { all = streak.spanning(all else streak) }
       }
     }
@@ -42,12 +44,12 @@ fn have_long_failed(here: [Contender], there: [Contender]) -> Bool {
 }
 
 // In the usual order, those of an office that nobody comes before for being stuck or reaching out.
-fn front_runners(holders: [Contender]) -> List<Contender> {
-  sorted = holders.sorted_by(it => (it.replica.attempts.is_stuck, it.rank))
-  best = sorted[0]
+fn front_runners(contenders: [Contender]) -> List<Contender> {
+  sorted = contenders.sorted_by(it => (it.holder.is_stuck, it.holder.rank.sort_key()))
+  best = sorted[0].holder
   sorted.filter(it => {
-    it.replica.attempts.is_stuck == best.replica.attempts.is_stuck
-      and (it.rank == failures.reaching_rank) == (best.rank == failures.reaching_rank)
+    it.holder.is_stuck == best.is_stuck
+      and (it.holder.rank is :reaching) == (best.rank is :reaching)
   })
 }
 
@@ -55,15 +57,16 @@ fn front_runners(holders: [Contender]) -> List<Contender> {
 // has its new list, so it takes a failure from each, or else two from one.
 fn failed_at(a: Contender, b: Contender) -> Moment? {
   at = match (
-    a.replica.attempts.failing_with.get(b.server),
-    b.replica.attempts.failing_with.get(a.server),
+    a.replica.attempts.failing_with.get(b.holder.server),
+    b.replica.attempts.failing_with.get(a.holder.server),
   ) {
     (some(first), some(second)) => min(first.until, second.until)
     (some(only), none) | (none, some(only)) if only.from < only.until => only.until
     else => return none
   }
 
-  succeeded_at = times.later(a.replica.exchanges.get(b.server), b.replica.exchanges.get(a.server))
+  succeeded_at =
+    times.later(a.replica.exchanges.get(b.holder.server), b.replica.exchanges.get(a.holder.server))
   Outcomes { succeeded_at, failed_at: at }.blamed_failure()
 }
 
@@ -78,9 +81,9 @@ fn last_to_work(first: [Contender], second: [Contender]) -> (Size, Size)? {
 // Each success that one of `holders` has had with one of `others`, and the positions of the two.
 fn successes_of(holders: [Contender], others: [Contender]) -> List<(Moment, Size, Size)> {
   var positions = Map<Str, Size>(), successes = List<(Moment, Size, Size)>()
-  for position, other in others { positions[other.server] = position }
-  for position, holder in holders {
-    for partner, at in holder.replica.exchanges {
+  for position, other in others { positions[other.holder.server] = position }
+  for position, contender in holders {
+    for partner, at in contender.replica.exchanges {
       if positions.get(partner) is some(other) { successes.push((at, position, other)) }
     }
   }

@@ -1,4 +1,4 @@
-// Why a tree of offices connects all their healthy holders, and each gateway is the best one.
+// Why a tree of offices connects all their healthy holders.
 part of plan
 
 spec fn follows(gateways: [Size?], route: Route, connection: Connection) -> Bool {
@@ -8,15 +8,6 @@ spec fn follows(gateways: [Size?], route: Route, connection: Connection) -> Bool
     and gateways[route.to] == connection.to
     and connection.links == route.links
     and connection.hours == route.hours
-}
-
-// If the holder is healthy, its office's gateway outranks it, or is as good and comes no later.
-spec fn has_best_gateway(holders: [Holder], gateways: [Size?], position: Int) -> Bool {
-  holder = holders.get(position) else return true
-  if not holder.is_healthy() { return true }
-  best = (gateways.get(holder.office) else none) else return false
-  gateway = holders.get(best) else return false
-  gateway.outranks(holder) or (best <= position and not holder.outranks(gateway))
 }
 
 spec fn is_local_or_spur(
