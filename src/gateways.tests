@@ -54,7 +54,7 @@ fn Company.is_suspended(self, office: Str, replica: Replica) -> Bool {
   until - from > 30m and (@now() - until <= 90m or not has_got_through)
 }
 
-// The order in NOTES.md, apart from the names. The least comes first.
+// The order in README.md and NOTES.md, apart from the names. The least comes first.
 fn Company.place_of(self, server: Server, replica: Replica) -> (Bool, Bool, Bool, Int, Bool) {
   is_preferred = server.is_preferred_gateway and not @is_suspended(server.office, replica)
   is_reaching = replica.attempts.reached_outside_at is some(at) and @now() - at <= 30m
