@@ -117,18 +117,20 @@ fn lone_exchange(replica: Replica) -> Moment? {
 
 // How a folder's replicas merge into one group, going back in time.
 data History {
-  singles: List<Group>,     // Each replica by itself.
-  contacts: List<Contact>,  // Newest first.
-  merges: List<Merge>,      // One for each contact that joined two groups.
-  apart: List<Moment?>,     // When each replica was last joined to the rest.
+  positions: Map<Str, Size>,  // Of the replicas, by name.
+  singles: List<Group>,       // Each replica by itself.
+  contacts: List<Contact>,    // Newest first.
+  merges: List<Merge>,        // One for each contact that joined two groups.
+  apart: List<Moment?>,       // When each replica was last joined to the rest.
 }
 
 fn History.new(replicas: [(Text, Replica)], memory: Duration, now: Moment) -> History {
   singles = List.filled_by(replicas.size, at => group_of(at, replicas[at].1, memory, now))
-  contacts = contacts_newest_first(replicas, singles)
+  positions = positions_of(replicas)
+  contacts = contacts_newest_first(replicas, positions, singles)
   merges = merge_groups(replicas, singles, contacts, memory, now)
   apart = apart_since(replicas.size, merges)
-  History { singles, contacts, merges, apart }
+  History { positions, singles, contacts, merges, apart }
 }
 
 // Two replicas had the same changes at this time. They're positions in the folder's list.
@@ -308,11 +310,15 @@ fn Weight.plus(self, other: Weight) -> Weight {
 
 // An exchange counts only as far as both sides have reported it, so that a server whose incoming
 // changes fail isn't vouched for by a partner whose don't. Rebuilds and renames are contacts too.
-fn contacts_newest_first(replicas: [(Text, Replica)], groups: [Group]) -> List<Contact> {
+fn contacts_newest_first(
+  replicas: [(Text, Replica)],
+  positions: Map<Str, Size>,
+  groups: [Group],
+) -> List<Contact> {
   require groups.size == replicas.size
+  proved require every name, b in positions { b < replicas.size and replicas[b].0 == name }
   claim are_in_merging_order(replicas, result)
 
-  positions = positions_of(replicas)
   var contacts = List<Contact>()
   for a, (server, replica) in replicas {
     invariant every contact in contacts { is_real(replicas, contact) }

@@ -72,17 +72,28 @@ pub spec fn are_apart(state: State, folder: Str, a: Str, b: Str, since: Moment) 
 }
 
 // A server's replica, and the last moment at which it may still be a source.
-pub data Judged { server: Text, replica: Replica, deadline: Moment }
+pub data Judged { server: read Text, replica: read Replica, deadline: Moment }
 
 // It may be past its deadline without that having been saved yet.
 pub fn Judged.is_isolated_by(self, now: Moment) -> Bool {
   @replica.is_isolated() or now > @deadline
 }
 
-// Each of a folder's replicas with its deadline, in the order of their servers' names.
-pub fn deadlines_of(state: State, name: Str, folder: Folder, now: Moment) -> List<Judged> {
-  claim result.all_distinct(it => it.server)
-  claim every it in result {
+// A folder's replicas and their deadlines. They're paired by `all`, which only borrows them, since
+// moving every replica to a second list would slow each check-in.
+pub type Deadlines { replicas: List<(Text, Replica)>, moments: List<Moment> }
+  where replicas.size == moments.size
+
+// In the order of their servers' names.
+pub fn Deadlines.all(self) -> List<Judged> {
+  List.filled_by(@replicas.size, at => {
+    Judged { server: @replicas[at].0, replica: @replicas[at].1, deadline: @moments[at] }
+  })
+}
+
+pub fn deadlines_of(state: State, name: Str, folder: Folder, now: Moment) -> Deadlines {
+  claim result.all().all_distinct(it => it.server)
+  claim every it in result.all() {
     state.replicas.row((name, it.server)) is some(row)
       and identical(row, it.replica)
       and it.deadline <= it.replica.present_at() + folder.memory()
@@ -90,18 +101,18 @@ pub fn deadlines_of(state: State, name: Str, folder: Folder, now: Moment) -> Lis
 
   claim every server: Text {
     if state.replicas.row((name, server)) is not none {
-      any it in result { it.server == server }
+      any it in result.all() { it.server == server }
     }
   }
 
-  claim if result.any(it => not it.replica.is_isolated()) {
-    any it in result {
+  claim if result.all().any(it => not it.replica.is_isolated()) {
+    any it in result.all() {
       not it.replica.is_isolated() and it.deadline == it.replica.present_at() + folder.memory()
     }
   }
 
-  claim every a in result {
-    every b in result {
+  claim every a in result.all() {
+    every b in result.all() {
       if are_apart(state, name, a.server, b.server, now - folder.memory()) {
         a.deadline < now or b.deadline < now
       }
@@ -109,26 +120,8 @@ pub fn deadlines_of(state: State, name: Str, folder: Folder, now: Moment) -> Lis
   }
 
   replicas = replicas_of(state, name)
-  deadlines = absence.deadlines(replicas, folder.memory(), folder.remembers_from(now), now)
-  paired(replicas, deadlines)
-}
-
-// This moves each replica, where `map` would copy it.
-fn paired(take replicas: List<(Text, Replica)>, deadlines: [Moment]) -> List<Judged> {
-  claim result.size == (old replicas).size
-  claim every position, it in result {
-    it.server == (old replicas)[position].0
-      and identical(it.replica, (old replicas)[position].1)
-      and it.deadline == deadlines[position]
-  }
-
-  var judged = List<Judged>()
-  judged.reserve(replicas.size)
-  for position, (server, replica) in take replicas {
-    judged.push(Judged { server, replica, deadline: deadlines[position] })
-  }
-
-  judged
+  moments = absence.deadlines(replicas, folder.memory(), folder.remembers_from(now), now)
+  Deadlines { replicas, moments }
 }
 
 pub spec fn is_overdue(judged: [Judged], server: Str, now: Moment) -> Bool {
@@ -153,16 +146,17 @@ pub fn isolate_overdue(edit state: State, name: Str, folder: Folder, now: Moment
   }
 
   // It isolates nobody else.
-  claim if deadlines_of(old state, name, folder, now) returns judged {
+  claim if deadlines_of(old state, name, folder, now) returns found {
     every server: Text {
       holds(state, name, server) == holds(old state, name, server)
         and is_isolated(state, name, server)
-          == (is_isolated(old state, name, server) or is_overdue(judged, server, now))
+          == (is_isolated(old state, name, server) or is_overdue(found.all(), server, now))
     }
   }
 
-  judged = deadlines_of(state, name, folder, now)
-  for done, Judged { server, replica, deadline } in judged {
+  deadlines = deadlines_of(state, name, folder, now)
+  judged = deadlines.all()
+  for done, next in judged {
     invariant every it in judged {
       state.replicas.row((name, it.server)) is some(row)
         and (row.is_isolated() or not it.replica.is_isolated())
@@ -172,8 +166,8 @@ pub fn isolate_overdue(edit state: State, name: Str, folder: Folder, now: Moment
       if now > it.deadline { is_isolated(state, name, it.server) }
     }
 
-    if now > deadline and not replica.is_isolated() {
-      _ = state.replicas.update((name, server), row => row.isolate(now))
+    if now > next.deadline and not next.replica.is_isolated() {
+      _ = state.replicas.update((name, next.server), row => row.isolate(now))
     }
   }
 }
@@ -249,17 +243,17 @@ pub fn restart(edit state: State, name: Str, server: Str, now: Moment) {
   // And nothing that happened before the restart leaves it overdue.
   claim if succeeds
       and state.folders.row(name) is some(folder)
-      and deadlines_of(state, name, folder, now) returns judged {
-    not is_overdue(judged, server, now)
+      and deadlines_of(state, name, folder, now) returns found {
+    not is_overdue(found.all(), server, now)
   }
 
   // It's refused while any holder is still a source, and not otherwise.
   claim if (old state).folders.row(name) is some(folder)
-      and deadlines_of(old state, name, folder, now) returns judged {
+      and deadlines_of(old state, name, folder, now) returns found {
     succeeds
       == (holds(old state, name, server) and every other: Text {
         if holds(old state, name, other) {
-          is_isolated(old state, name, other) or is_overdue(judged, other, now)
+          is_isolated(old state, name, other) or is_overdue(found.all(), other, now)
         }
       })
   }

@@ -69,8 +69,8 @@ fn History.check(edit self) {
   }
 
   folder = @company.state.folders.get("docs") else panic("the company has this folder")
-  judged = isolation.deadlines_of(@company.state, "docs", folder, now)
-  expect @must_rebuild or judged[branch].deadline == @copied_at() + memory
+  deadlines = isolation.deadlines_of(@company.state, "docs", folder, now)
+  expect @must_rebuild or deadlines.all()[branch].deadline == @copied_at() + memory
 }
 
 // The branch exchanges or is rebuilt, unless its link is dead. That's reported at once, since an

@@ -9,7 +9,6 @@ part of absence
 // When each replica's group left a larger one, by its own reports. The groups are those that the
 // contacts from `since` on make now, and the parts that they'll fall into as those grow old.
 fn History.left_larger_group_at(self, replicas: [(Text, Replica)], since: Moment) -> List<Moment?> {
-  positions = positions_of(replicas)
   var replay = Replay(@singles), left = List.filled_by<Moment?>(replicas.size, _ => none)
   for merge in @merges {
     if merge.met_at < since { break }
@@ -17,7 +16,7 @@ fn History.left_larger_group_at(self, replicas: [(Text, Replica)], since: Moment
     // Usually it's known to have been apart since this contact, and then there's nothing to find.
     members = replay.members[merge.loser]
     if members.any(member => @apart[member] is some(known) and known > merge.met_at) {
-      set_earlier(edit left, members, replay.left_at(merge.loser, replicas, positions))
+      set_earlier(edit left, members, replay.left_at(merge.loser, replicas, @positions))
     }
 
     replay.apply(merge)
@@ -26,7 +25,7 @@ fn History.left_larger_group_at(self, replicas: [(Text, Replica)], since: Moment
   for leader, members in replay.members {
     // The group that goes on is left out, or the two ways of judging could isolate everybody.
     if replay.groups[leader].weight.all > 0 and members.all(member => @apart[member] is not none) {
-      set_earlier(edit left, members, replay.left_at(leader, replicas, positions))
+      set_earlier(edit left, members, replay.left_at(leader, replicas, @positions))
     }
   }
 

@@ -40,7 +40,13 @@ pub fn Replica.present_at(self) -> Moment {
   }
 }
 
-pub fn Replica.last_exchange(self) -> Moment? { @exchanges.values().max() }
+// Every check-in asks this of every replica, so it makes no list.
+pub fn Replica.last_exchange(self) -> Moment? {
+  var last: Moment? = none
+  for _, at in @exchanges { last = max(last else at, at) }
+
+  last
+}
 
 // Its partners, and its last success with each, including the older ones.
 pub fn Replica.all_exchanges(self) -> List<(Str, Moment)> {

@@ -38,7 +38,7 @@ pub fn gaps_before_restore(
 // copy in its circle, or than the newest backup if all of its wider circle have been restored.
 fn History.copied_at(self, replicas: [(Text, Replica)]) -> List<Moment?> {
   copies = Copies(replicas, @contacts, @apart)
-  by_circle = copies.by_circle(replicas, @apart)
+  by_circle = copies.by_circle(replicas, self)
   by_backups = newest_in_each(copies.wider_circles, copies.backups)
   List.filled_by(replicas.size, at => times.earlier(by_circle[at], by_backups[at]))
 }
@@ -85,13 +85,13 @@ fn Copies.new(replicas: [(Text, Replica)], contacts: [Contact], apart: [Moment?]
 
 // What the best copy in each replica's circle has, or else what its new servers can have been
 // given.
-fn Copies.by_circle(self, replicas: [(Text, Replica)], apart: [Moment?]) -> List<Moment?> {
+fn Copies.by_circle(self, replicas: [(Text, Replica)], history: History) -> List<Moment?> {
+  History { positions, apart, .. } = history
   var held = newest_in_each(@circles, @own)
   unvouched = List.filled_by(replicas.size, at => held[at] is none and apart[at] is not none)
   if not unvouched.has(true) { return held }
 
   // New servers share the absence of those that they say they've met, which may never confirm it.
-  positions = positions_of(replicas)
   labels = @circles.labels(replicas.size)
   for position, (_, replica) in replicas {
     if not unvouched[position] { continue }

@@ -267,7 +267,7 @@ fn is_restart(before: State, after: State, key: (Text, Text), replica: Replica, 
     return false
   }
 
-  for it in isolation.deadlines_of(before, folder, settings, tx.now) {
+  for it in isolation.deadlines_of(before, folder, settings, tx.now).all() {
     if it.replica.presence.is_held and not it.is_isolated_by(tx.now) { return false }
   }
 

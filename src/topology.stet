@@ -221,11 +221,11 @@ pub fn Topology.plan_for(self, state: State, name: Str, folder: Folder, now: Mom
   }
 
   // The claims above would hold if it isolated everybody, so this says that it adds nobody.
-  claim if isolation.deadlines_of(state, name, folder, now) returns judged {
+  claim if isolation.deadlines_of(state, name, folder, now) returns found {
     every holder in result.plan.holders {
       if holder.is_isolated {
         isolation.is_isolated(state, name, holder.server)
-          or isolation.is_overdue(judged, holder.server, now)
+          or isolation.is_overdue(found.all(), holder.server, now)
       }
     }
   }
@@ -246,13 +246,14 @@ pub fn Topology.plan_for(self, state: State, name: Str, folder: Folder, now: Mom
     }
   }
 
-  judged = isolation.deadlines_of(state, name, folder, now)
+  deadlines = isolation.deadlines_of(state, name, folder, now)
+  judged = deadlines.all()
   var contenders = List<Contender>()
+  contenders.reserve(judged.size)
   for done, it in judged {
     invariant every contender in contenders {
       any i in 0..done {
-        judged[i].replica.presence.is_held
-          and identical(contender.holder, @holder_of(judged[i], now))
+        @stands_for(contender.holder, judged[i], now)
           and identical(contender.replica, judged[i].replica)
       }
     }
@@ -278,6 +279,10 @@ pub fn Topology.plan_for(self, state: State, name: Str, folder: Folder, now: Mom
   }
 
   holders = gateways.with_standings(contenders, @offices.size, now)
+  prove every holder in holders {
+    any it in judged { @stands_for(holder, it, now) }
+  }
+
   prove every a in holders {
     every b in holders {
       if @is_of(state) and links_allow(state, a.server, b.server) {

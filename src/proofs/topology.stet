@@ -1,4 +1,4 @@
-// Why numbering the offices loses no way between them.
+// Why numbering the offices loses no way between them, and each holder is true to its replica.
 part of topology
 
 spec fn is_edge_of(edge: Edge, numbers: Map<Text, Size>, link: Link) -> Bool {
@@ -42,4 +42,14 @@ proof fn Topology.has_the_same_ways(self, state: State, a: Holder, b: Holder) {
       second.office,
     )
   }
+}
+
+// The holder is that replica's, whether or not its preference has been suspended.
+spec fn Topology.stands_for(self, holder: Holder, judged: Judged, now: Moment) -> Bool {
+  holder.server == judged.server
+    and judged.replica.presence.is_held
+    and holder.deadline == judged.deadline
+    and holder.is_isolated == (judged.replica.isolated_at is not none or now > judged.deadline)
+    and (holder.is_preferred == @preferred_servers.has(holder.server)
+      or (not holder.is_preferred and judged.replica.attempts.failing_outside is not none))
 }
