@@ -65,7 +65,8 @@ pub fn Replica.may_have_parted_from(self, partner: Replica, since: Moment) -> Bo
 
 pub fn Replica.is_isolated(self) -> Bool { @isolated_at is not none }
 
-// An older row's start will do, unless a rebuild or a restart has replaced it.
+// When it first listed the folder. For a row that didn't save that, its start will do, unless a
+// rebuild or a restart has replaced it.
 pub fn Replica.first_listing(self) -> Moment {
   @presence.first_listed_at else if @start.is_fresh() { Moment.epoch() } else { @start.at }
 }

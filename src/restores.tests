@@ -40,7 +40,8 @@ fn Story.restore(edit self, server: Str, to: Int) {
   @offices.check_in(server)
 }
 
-// Paris and these servers exchange daily, each among themselves, and they last just until that day.
+// The head office and these servers exchange daily, each among themselves. These servers are
+// sources just until that day.
 fn Story.expect_isolated_after(edit self, number: Int, servers: List<Text>) {
   @live(until: number, [head, servers])
   @offices.expect_last_moment_of(servers)

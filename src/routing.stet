@@ -43,6 +43,7 @@ pub fn Network.new(office_count: Size, take edges: List<Edge>) -> Network {
 
   var exits = List.filled(office_count, List<Exit>()), joined = graph.UnionFind.new()
   for link, edge in edges {
+    // Each link so far has its two exits, and has joined its ends unless it's never open.
     invariant exits.size == office_count and has_exits(exits, edges[..link])
     invariant every earlier in edges[..link] {
       earlier.hours.is_empty()

@@ -20,8 +20,8 @@ pub data Restore { backup: Moment, lost_until: Moment, seen_at: Moment }
 // By `until`, a copy only had the rest's changes up to `from`. That's none if it had none of them.
 pub data Gap { from: Moment?, until: Moment }
 
-// Whether a report's date tells of a copy that wasn't known. One that was reported last
-// time may only mean that there has been nobody to exchange with.
+// Whether a report's date tells of a copy that wasn't known. One that was reported last time may
+// only mean that there has been nobody to exchange with.
 fn Replica.is_news(self, date: Moment) -> Bool {
   @contents.dated_at != date and not @start.awaits_report
 }
