@@ -1,5 +1,12 @@
 # Notes
 
+## Open questions
+- **Should the one change of behavior in the tidying ticket stay?** That ticket asked for none, but an
+  existing test drew a company in which two offices never found their working pair, though README.md
+  promises that within 6 hours. The program did the same before. One end tried before the other had its
+  new list, was refused, and so ended the pair's turn every time. Such a turn now goes on, as under
+  "Gateways" below. Without that, the promise would need a limit.
+
 ## Rules that must always hold
 1. All healthy holders of a folder, stuck ones too, are connected whenever the available links allow
    it, whatever the target. So when a link dies and another route works, changes go on arriving by
@@ -64,7 +71,9 @@ These are the ones that neither SPEC.md nor README.md gives.
   then the one that failed longest ago. Preferences play no part in that, and then apply in their own
   offices.
 - A pair has failed once both ends report a failure, or one reports two, more than 30 minutes after
-  either's last success with the other. So a turn takes up to 25 minutes of open link.
+  either's last success with the other. When every pair has failed, the latest keeps its turn while only
+  one end has a failure, and that's less than 15 minutes after the turn before. So a turn takes up to
+  25 minutes of open link.
 
 ### Failing links and stuck offices
 - A way past a stuck office is taken even if it's dearer, or has failing links.

@@ -9,6 +9,8 @@ import ./failures { Outcomes }
 import ./gateways { Contender }
 import ./times
 
+const exchange_every = 15m
+
 // The two whose turn it is. There are none unless just two offices have healthy holders, and the
 // usual order would pair two that have failed with each other.
 pub fn pair_among(contenders: [Contender]) -> List<Text> {
@@ -56,10 +58,7 @@ fn front_runners(contenders: [Contender]) -> List<Contender> {
 // When the two last lost their turn, unless they've worked since. One end may try before the other
 // has its new list, so it takes a failure from each, or else two from one.
 fn failed_at(a: Contender, b: Contender) -> Moment? {
-  at = match (
-    a.replica.attempts.failing_with.get(b.holder.server),
-    b.replica.attempts.failing_with.get(a.holder.server),
-  ) {
+  at = match (streak_with(a, b), streak_with(b, a)) {
     (some(first), some(second)) => min(first.until, second.until)
     (some(only), none) | (none, some(only)) if only.from < only.until => only.until
     else => return none
@@ -91,16 +90,39 @@ fn successes_of(holders: [Contender], others: [Contender]) -> List<(Moment, Size
   successes
 }
 
-// The positions of the first pair that hasn't failed, or else of the one that failed longest ago.
+// The positions of the first pair that hasn't failed, or else of the one that failed longest ago,
+// once the last turn is over.
 fn longest_waiting(first: [Contender], second: [Contender]) -> (Size, Size) {
-  var oldest: (Moment, Size, Size)? = none
+  var failed = List<(Moment, Size, Size)>()
   for a, here in first {
     for b, there in second {
-      turn = (failed_at(here, there) else return (a, b), a, b)
-      oldest = min(oldest else turn, turn)
+      failed.push((failed_at(here, there) else return (a, b), a, b))
     }
   }
 
-  (_, a, b) = oldest else panic("each office has a front runner")
+  failed.sort()
+  if failed.last_items(2) is [(earlier, c, d), (at, a, b)]
+      and earlier < at
+      and is_cut_short(last_failures(first[a], second[b]), last_failures(first[c], second[d])) {
+    return (a, b)
+  }
+
+  (_, a, b) = failed.first() else panic("each office has a front runner")
   (a, b)
+}
+
+// Whether a turn has had just one attempt, going by its failures and those of the turn before. That
+// attempt may have been refused for want of a new list, and `failed_at` can't tell, since it also
+// counts a failure from an earlier turn.
+fn is_cut_short(turn: [Moment], before: [Moment]) -> Bool {
+  turn is [only] and before.any(at => only < at + exchange_every)
+}
+
+// The last failure that each of the two has reported with the other, if it has.
+fn last_failures(a: Contender, b: Contender) -> List<Moment> {
+  [streak_with(a, b), streak_with(b, a)].filter_map(it => it?.until)
+}
+
+fn streak_with(contender: Contender, partner: Contender) -> failures.Streak? {
+  contender.replica.attempts.failing_with.get(partner.holder.server)
 }

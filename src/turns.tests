@@ -87,6 +87,10 @@ test "whichever pair works, changes cross every hour within 6 hours" (seed: u32,
   find_the_pair(seed, within_hours: 6, has_preferences: false, are_strict)
 }
 
+test "a pair keeps its turn when one end is refused because the other has yet to check in" {
+  find_the_pair(each(61, 1039), within_hours: 6, has_preferences: false, are_strict: true)
+}
+
 test "whichever pair works and whoever is preferred, changes cross hourly within 8 hours" (
   seed: u32,
 ) {
